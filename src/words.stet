@@ -1,0 +1,93 @@
+// Splits text into words, and gives each word the spelling by which it's compared.
+//
+// Phrases and labels both go through here, so this module alone decides which differences between
+// them count.
+
+import unicode
+
+// `start` and `end` are byte offsets into the text.
+pub data Word { start: Size, end: Size, follows_comma: Bool, spelling: Spelling }
+
+// A word in UTF-8, with its case and its Unicode form made uniform. Nearly all words are short, and
+// those can be hashed and compared as two numbers, with no allocation.
+pub type Spelling = short(Packed) | long(Text)
+
+// Up to 16 bytes in little-endian order, padded with zeros. No word has a zero byte of its own.
+pub data Packed { low: u64, high: u64 }
+
+const packed_size = 16
+
+// A word is a run of one of the first three kinds, so "CI77891" has the same words as "CI 77891".
+// Numerals such as ² are kept apart from digits, or a footnote would turn "PEG-4²" into "PEG-42".
+type Kind = letter | digit | numeral | comma | gap | invisible
+
+fn kind_of(c: Char) -> Kind {
+  match c {
+    ',' | ';' | '|' | '，' | '；' | '、' | '､' | '،' | '؛' | '•' | '●' | '·' => :comma
+    '\u{200b}' => :gap     // The zero-width space is invisible, but it's there to part two words.
+    '\u{fffd}' => :letter  // This is what's left of a letter that was decoded wrongly.
+    _ if unicode.is_default_ignorable(c) => :invisible
+    _ if c.is_space() or unicode.is_punctuation_or_symbol(c) => :gap
+    else => match unicode.category(c) {
+      :control => :gap
+      :decimal_number => :digit
+      :other_number => :numeral
+      else => :letter
+    }
+  }
+}
+
+// An iterator over the words of a text.
+pub type Words { text: Str, at: Size }
+
+pub fn words(text: Str) -> Words { Words { text, at: 0 } }
+
+pub Words is Iterator {
+  fn next(edit self) -> Word? {
+    var follows_comma = false
+    while @text.bytes.decode_char(@at) is some((c, size)) {
+      kind = kind_of(c)
+      match kind {
+        :letter | :digit | :numeral => {
+          start = @at
+          @at = word_end(@text, start + size, kind)
+          return Word { start, end: @at, follows_comma, spelling: spelling_of(@text[start..@at]) }
+        }
+        :comma => follows_comma = true
+        :gap | :invisible => {}
+      }
+
+      @at += size
+    }
+
+    none
+  }
+}
+
+// Returns where a word of this kind ends, given that it has got as far as `from`. An invisible
+// character, such as a soft hyphen, is part of the word only if the word goes on after it.
+fn word_end(text: Str, from: Size, kind: Kind) -> Size {
+  var at = from, end = from
+  while text.bytes.decode_char(at) is some((c, size)) {
+    next_kind = kind_of(c)
+    if next_kind != kind and next_kind != :invisible { break }
+    at += size
+    if next_kind == kind { end = at }
+  }
+
+  end
+}
+
+fn spelling_of(word: Str) -> Spelling {
+  var visible = ""
+  for c in word.chars {
+    if not unicode.is_default_ignorable(c) { visible.push_char(c) }
+  }
+
+  // Decomposing can uncover a capital, and folding can undo the normal form.
+  folded = unicode.nfkd(unicode.fold_full(unicode.nfkd(visible)))
+  if folded.size > packed_size { return :long(folded) }
+
+  high_bytes = folded.bytes[min(folded.size, 8)..]
+  :short(Packed { low: folded.bytes.load_le64_padded(), high: high_bytes.load_le64_padded() })
+}

@@ -1,0 +1,54 @@
+fn texts(text: Str) -> List<Text> { words(text).map(word => "{text[word.start..word.end]}") }
+
+fn spellings(text: Str) -> List<Spelling> { words(text).map(word => word.spelling) }
+
+test "spaces and punctuation part words, and belong to none" {
+  expect texts(" Aqua/Water (Eau),\r\n\tGlycerin*.") == ["Aqua", "Water", "Eau", "Glycerin"]
+  expect texts("a\u{a0}b\u{2011}c\u{200b}d®e\u{0}f") == ["a", "b", "c", "d", "e", "f"]
+  expect texts(each("", " ", "+/-, ™\u{ad}")).is_empty()
+}
+
+test "letters, digits and numerals make separate words" {
+  expect texts("CI77891 C12-15") == ["CI", "77891", "C", "12", "15"]
+  expect texts("PEG-4² B₁₂") == ["PEG", "4", "²", "B", "₁₂"]
+}
+
+test "words of any script are kept, and so are damaged ones" {
+  expect texts("水、グリセリン, масло ши") == ["水", "グリセリン", "масло", "ши"]
+  expect texts("Cr\u{fffd}me, \u{fffd}, \u{e000}") == ["Cr\u{fffd}me", "\u{fffd}", "\u{e000}"]
+}
+
+test "an invisible character is part of a word only in its middle" {
+  expect texts("\u{feff}Gly\u{ad}cerin\u{ad} x\u{ad}1") == ["Gly\u{ad}cerin", "x", "1"]
+}
+
+test "a word knows whether a comma came before it" {
+  comma = each(",", ";", "|", "，", "；", "、", "､", "،", "؛", "•", "●", "·")
+  expect words("a{comma} (b) c.\nd").map(word => word.follows_comma) == [false, true, false, false]
+}
+
+test "case and Unicode form don't change a spelling" {
+  (one, other) = each(
+    ("GLYCERIN", "glycerin"),
+    ("KARITÉ", "karite\u{301}"),
+    ("Süßholz", "SÜSSHOLZ"),
+    ("ＰＥＧ－４０", "peg 40"),
+    ("Sun\u{fb02}ower", "Sunflower"),
+    ("Gly\u{ad}cerin", "Glycerin"),
+    ("TiO₂", "TIO2"),
+    ("METHYLCHLOROISOTHIAZOLINONE", "Methylchloroisothiazolinone"),
+  )
+
+  expect spellings(one) == spellings(other)
+}
+
+test "accents count" {
+  expect spellings("karité") != spellings("karite")
+  expect spellings("ハ") != spellings("パ")
+}
+
+test "every letter counts, however long the word" {
+  stem = "a".repeat(each(0..34))
+  expect spellings("{stem}b") != spellings("{stem}c")
+  expect spellings("{stem}a") != spellings("{stem}aa")
+}
