@@ -4,6 +4,7 @@
 // them count.
 
 import unicode
+import ./flat_table { TableKey, hash_pair }
 
 // `start` and `end` are byte offsets into the text.
 pub data Word { start: Size, end: Size, follows_comma: Bool, spelling: Spelling }
@@ -14,6 +15,11 @@ pub type Spelling = short(Packed) | long(Text)
 
 // Up to 16 bytes in little-endian order, padded with zeros. No word has a zero byte of its own.
 pub data Packed { low: u64, high: u64 }
+
+pub Packed is TableKey {
+  fn hash(self) -> u64 { hash_pair(@low, @high) }
+  fn vacant() -> Packed { Packed { low: 0, high: 0 } }  // No word is empty.
+}
 
 const packed_size = 16
 
