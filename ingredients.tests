@@ -1,0 +1,56 @@
+fn dictionary_of(entries: [(Str, Ingredient)]) -> Dictionary {
+  var dictionary = Dictionary.new()
+  for (phrase, ingredient) in entries { dictionary.add(phrase, ingredient) }
+  dictionary
+}
+
+test "a phrase is found whatever its case and punctuation" {
+  dictionary = dictionary_of([("PEG-40 Castor Oil", 7)])
+  expect dictionary.get(each("PEG-40 Castor Oil", "peg40 castor-oil.", " Peg 40, CASTOR\nOIL")) == 7
+}
+
+test "only the whole phrase is found" {
+  dictionary = dictionary_of([("PEG-40 Castor Oil", 7)])
+  other =
+    each("", "PEG-40", "Castor Oil", "PEG-4 Castor Oil", "PEG-40 Castor Oil Oil", "PEG-40 Wax")
+  expect dictionary.get(other) is none
+}
+
+test "synonyms share a number, and any number will do" {
+  number = each(0, 1, u32.max_value())
+  dictionary = dictionary_of([("Aqua", number), ("Water", number), ("WATER", number)])
+  expect dictionary.get("aqua") == number and dictionary.get("water") == number
+  expect dictionary.size == 2
+}
+
+test "words and beginnings that phrases share are stored once" {
+  dictionary = dictionary_of([("Rose Oil", 1), ("Rose Water", 2), ("Rose", 3), ("Water", 4)])
+  expect dictionary.vocabulary.size() == 3 and dictionary.trie.edge_count() == 4
+}
+
+test "a phrase can't name two ingredients" {
+  var dictionary = dictionary_of([("Shea Butter", 1)])
+  expect dictionary.add("shea-butter", 2) fails :taken(1)
+  expect dictionary.get("Shea Butter") == 1 and dictionary.size == 1
+}
+
+test "a phrase needs a word" {
+  var dictionary = Dictionary.new()
+  expect dictionary.add(each("", " ", "+/-"), 1) fails :no_words
+}
+
+test "a phrase that doesn't fit is refused whole" {
+  var dictionary = Dictionary { ..Dictionary.new(), trie: Trie.new(max_edges: 3) }
+  dictionary.add("a b", 1)
+  expect dictionary.add("a c d", 2) fails :full
+  expect dictionary.vocabulary.size() == 2
+  dictionary.add("a c", 3)
+  dictionary.add("a", 4)
+  expect dictionary.add("e", 5) fails :full
+}
+
+test "a refusal says why" {
+  expect "{Refusal.no_words}" == "the phrase has no words"
+  expect "{Refusal.taken(7)}" == "the phrase already names ingredient 7"
+  expect "{Refusal.full}" == "the dictionary has no room for the phrase"
+}
