@@ -59,6 +59,27 @@ pub fn Dictionary.get(self, phrase: Str) -> Ingredient? {
   @trie.ingredient(try @path(phrase_words).get(phrase_words.size))
 }
 
+// Removes a phrase, and returns the ingredient that it named, or none if it wasn't there. Longer
+// phrases that begin with it stay, and so do its synonyms.
+pub fn Dictionary.remove(edit self, phrase: Str) -> Ingredient? {
+  claim result == (old self).get(phrase)
+  claim if result is none { identical(self, old self) }
+
+  phrase_words = words(phrase).list()
+  path = @path(phrase_words)
+  last = try path.get(phrase_words.size)
+  ingredient = try @trie.ingredient(last)
+  @trie.set_ingredient(last, none)
+  @size -= 1
+
+  for at, word in reverse phrase_words {
+    if @trie.is_needed(path[at + 1]) { break }
+    @trie.remove_child(path[at], @vocabulary.release(word.spelling), path[at + 1])
+  }
+
+  ingredient
+}
+
 // Follows the words as far as the trie has them. Item n is the node that the first n words lead to.
 fn Dictionary.path(self, phrase_words: [Word]) -> List<NodeId> {
   var path: List<NodeId> = [root], node = root

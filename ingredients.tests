@@ -54,3 +54,32 @@ test "a refusal says why" {
   expect "{Refusal.taken(7)}" == "the phrase already names ingredient 7"
   expect "{Refusal.full}" == "the dictionary has no room for the phrase"
 }
+
+test "removing a phrase leaves longer phrases that begin with it" {
+  var dictionary = dictionary_of([("Castor Oil", 1), ("Castor Oil Ester", 2)])
+  expect dictionary.remove("castor-oil") == 1
+  expect dictionary.get("Castor Oil") is none and dictionary.get("Castor Oil Ester") == 2
+}
+
+test "removing a phrase leaves its beginnings, its siblings and its synonyms" {
+  var dictionary = dictionary_of([("Rose", 1), ("Rose Oil", 2), ("Rose Wax", 3), ("Oil", 2)])
+  expect dictionary.remove("Rose Oil") == 2
+  expect dictionary.get("Rose Wax") == 3 and dictionary.get("Oil") == 2
+  expect dictionary.remove("Rose Wax") == 3
+  expect dictionary.get("Rose") == 1 and dictionary.size == 2
+}
+
+test "removing what isn't a phrase changes nothing" {
+  var dictionary = dictionary_of([("Castor Oil", 1)])
+  expect dictionary.remove(each("", "Castor", "Oil", "Castor Oil Ester")) is none
+  expect dictionary.get("Castor Oil") == 1 and dictionary.size == 1
+}
+
+test "a removed phrase gives back its room, and doesn't haunt the phrase that takes it" {
+  var dictionary = Dictionary { ..Dictionary.new(), trie: Trie.new(max_edges: 3) }
+  dictionary.add("a b a", 1)
+  expect dictionary.remove("a b a") == 1
+  expect dictionary.vocabulary.size() == 0 and dictionary.trie.edge_count() == 0
+  dictionary.add("c d e", 2)
+  expect dictionary.get(each("a b a", "c", "c d")) is none and dictionary.get("c d e") == 2
+}

@@ -21,7 +21,13 @@ Edge is TableKey {
 // A node has an ingredient if the words that lead to it are a whole phrase.
 type Node { ingredient: u32? = none, child_count: u32 = 0 }
 
-pub type Trie { edges: FlatTable<Edge, NodeId>, nodes: List<Node>, max_edges: Size }
+// `free_nodes` lists the nodes that were removed. Each has no ingredient and no children.
+pub type Trie {
+  edges: FlatTable<Edge, NodeId>,
+  nodes: List<Node>,
+  free_nodes: List<NodeId>,
+  max_edges: Size,
+}
 
 // Every node but the root has one edge that leads to it, so the ids allow this many edges.
 pub const edge_limit = Int(no_node) - 1
@@ -29,7 +35,7 @@ pub const edge_limit = Int(no_node) - 1
 pub fn Trie.new(max_edges: Size = edge_limit) -> Trie {
   require max_edges <= edge_limit
 
-  Trie { edges: FlatTable.new(no_node), nodes: [Node {}], max_edges }
+  Trie { edges: FlatTable.new(no_node), nodes: [Node {}], free_nodes: [], max_edges }
 }
 
 pub fn Trie.edge_count(self) -> Size { @edges.size }
@@ -52,9 +58,25 @@ pub fn Trie.set_ingredient(edit self, node: NodeId, ingredient: u32?) {
 pub fn Trie.add_child(edit self, parent: NodeId, word: WordId) -> NodeId {
   require @has_room_for(1)
 
-  child = NodeId(@nodes.size)
-  @nodes.push(Node {})
+  child = @free_nodes.pop() else { @push_node() }
   @edges.insert(Edge { parent, word }, child)
   @nodes[Int(parent)].child_count += 1
   child
+}
+
+fn Trie.push_node(edit self) -> NodeId {
+  @nodes.push(Node {})
+  NodeId(@nodes.size - 1)
+}
+
+// Whether a phrase ends at this node or passes through it.
+pub fn Trie.is_needed(self, node: NodeId) -> Bool { @nodes[Int(node)] != Node {} }
+
+// Removes a child that the parent has, and that no phrase needs.
+pub fn Trie.remove_child(edit self, parent: NodeId, word: WordId, child: NodeId) {
+  require not @is_needed(child)
+
+  @edges.remove(Edge { parent, word })
+  @nodes[Int(parent)].child_count -= 1
+  @free_nodes.push(child)
 }
