@@ -2,12 +2,17 @@
 
 pub module
 
+import ./src/matching { Commas, Token }
 import ./src/trie { NodeId, Trie, root }
 import ./src/vocabulary { Vocabulary }
 import ./src/words { Word, words }
 
 // A standard ingredient number, from whichever register the caller uses.
 pub type Ingredient = u32
+
+// A part of a label: one ingredient's name, or an unrecognized stretch if `ingredient` is none.
+// `start` and `end` are byte offsets, and `label[piece.start..piece.end]` is its text.
+pub type Piece = matching.Piece
 
 // Why a phrase wasn't added. `taken` holds the other ingredient that its words already name, and
 // `full` means that the trie would need 2^32 nodes.
@@ -25,13 +30,14 @@ Refusal is Shown {
 
 // A set of phrases, each of which names one ingredient. Two phrases are the same if their words
 // are, whatever their case and punctuation. `size` counts the phrases.
-pub type Dictionary { vocabulary: Vocabulary, trie: Trie, pub readonly size: Size }
+pub type Dictionary { vocabulary: Vocabulary, trie: Trie, commas: Commas, pub readonly size: Size }
 
 pub fn Dictionary.new() -> Dictionary {
-  Dictionary { vocabulary: Vocabulary.new(), trie: Trie.new(), size: 0 }
+  Dictionary { vocabulary: Vocabulary.new(), trie: Trie.new(), commas: Set(), size: 0 }
 }
 
 // Makes a phrase a name of an ingredient. For a synonym, add another phrase with the same number.
+// Adding a phrase again with other commas lets labels have those commas too.
 pub fn Dictionary.add(edit self, phrase: Str, ingredient: Ingredient) fails Refusal {
   claim if fails { identical(self, old self) }
 
@@ -51,6 +57,10 @@ pub fn Dictionary.add(edit self, phrase: Str, ingredient: Ingredient) fails Refu
 
   @trie.set_ingredient(node, ingredient)
   if existing is none { @size += 1 }
+
+  for at in 1..phrase_words.size {
+    if phrase_words[at].follows_comma { @commas.add((node, at)) }
+  }
 }
 
 // Returns the ingredient that exactly this phrase names.
@@ -71,6 +81,7 @@ pub fn Dictionary.remove(edit self, phrase: Str) -> Ingredient? {
   ingredient = try @trie.ingredient(last)
   @trie.set_ingredient(last, none)
   @size -= 1
+  for at in 1..phrase_words.size { _ = @commas.swap_remove((last, at)) }
 
   for at, word in reverse phrase_words {
     if @trie.is_needed(path[at + 1]) { break }
@@ -78,6 +89,23 @@ pub fn Dictionary.remove(edit self, phrase: Str) -> Ingredient? {
   }
 
   ingredient
+}
+
+// Returns a label's ingredients and unrecognized stretches, in order. Every word is in one of them.
+//
+// The longest phrase wins at each position. It may cross a comma in the label only if it was added
+// with a comma there, so "Lavender, Water" is never taken for "Lavender Water".
+pub fn Dictionary.scan(self, label: Str) -> List<Piece> {
+  matching.pieces(@trie, @commas, @tokens(label))
+}
+
+fn Dictionary.tokens(self, label: Str) -> List<Token> {
+  words(label).map(word => Token {
+    start: word.start,
+    end: word.end,
+    follows_comma: word.follows_comma,
+    id: @vocabulary.find(word.spelling),
+  })
 }
 
 // Follows the words as far as the trie has them. Item n is the node that the first n words lead to.

@@ -1,0 +1,84 @@
+import ingredients { Dictionary, Ingredient, Piece }
+
+fn dictionary_of(entries: [(Str, Ingredient)]) -> Dictionary {
+  var dictionary = Dictionary.new()
+  for (phrase, ingredient) in entries { dictionary.add(phrase, ingredient) }
+  dictionary
+}
+
+// Shows an ingredient as "text=number", and an unrecognized stretch as "text=?".
+fn shown(dictionary: Dictionary, label: Str) -> Text {
+  parts = dictionary.scan(label).map(piece => {
+    number = if piece.ingredient is some(ingredient) { "{ingredient}" } else { "?" }
+    "{label[piece.start..piece.end]}={number}"
+  })
+
+  parts.join(" | ")
+}
+
+test "ingredients keep their label order, repeats included" {
+  dictionary = dictionary_of([("Aqua", 1), ("Water", 1), ("Glycerin", 2)])
+  expect shown(dictionary, "GLYCERIN; Aqua (water).") == "GLYCERIN=2 | Aqua=1 | water=1"
+}
+
+test "positions are byte offsets into the label as it was given" {
+  expect dictionary_of([("Süßholz", 9)]).scan("水、 SÜSSHOLZ*")
+    == [Piece { start: 0, end: 3, ingredient: none }, Piece { start: 7, end: 16, ingredient: 9 }]
+}
+
+test "the longest phrase wins" {
+  dictionary = dictionary_of([("Castor", 1), ("Castor Oil", 2), ("Oil", 3)])
+  expect shown(dictionary, "Castor Oil Castor") == "Castor Oil=2 | Castor=1"
+}
+
+test "a phrase that starts earlier beats a longer one that overlaps it" {
+  expect shown(dictionary_of([("a b", 1), ("b c d", 2)]), "a b c d") == "a b=1 | c d=?"
+}
+
+test "the words of a phrase that breaks off are tried again" {
+  dictionary = dictionary_of([("a", 1), ("a b c d", 2), ("b c", 3), ("x b y", 4)])
+  expect shown(dictionary, "a b c") == "a=1 | b c=3"
+  expect shown(dictionary, "x b c") == "x=? | b c=3"
+}
+
+test "a phrase wins even when it contains a comma, which the label may leave out" {
+  dictionary = dictionary_of([("1,2-Hexanediol", 1), ("Hexanediol", 2), ("Polysorbate 20", 3)])
+  name = each("1,2-Hexanediol", "1, 2 hexanediol", "1.2-Hexanediol", "1，2–Hexanediol")
+  expect shown(dictionary, "Polysorbate 20,{name}") == "Polysorbate 20=3 | {name}=1"
+}
+
+test "two ingredients in a list aren't merged into a third" {
+  dictionary = dictionary_of([("Rose", 1), ("Water", 2), ("Rose Water", 3), ("Rose, Water X", 4)])
+  expect shown(dictionary, "Rose, Water, Rose\nWater") == "Rose=1 | Water=2 | Rose\nWater=3"
+  expect shown(dictionary, "Rose, Water, X") == "Rose=1 | Water=2 | X=?"
+}
+
+test "a phrase's commas come and go with it" {
+  var dictionary = dictionary_of([("Alcohol", 1), ("Alcohol Denat.", 2)])
+  expect shown(dictionary, "Alcohol, Denat") == "Alcohol=1 | Denat=?"
+  expect dictionary.add("Alcohol, Denat.", 3) fails :taken(2)
+  expect shown(dictionary, "Alcohol, Denat") == "Alcohol=1 | Denat=?"
+
+  dictionary.add("Alcohol, Denat.", 2)
+  dictionary.add("Alcohol Denat.", 2)
+  expect shown(dictionary, "Alcohol, Denat") == "Alcohol, Denat=2"
+
+  _ = dictionary.remove("Alcohol Denat")
+  dictionary.add("Alcohol Denat.", 2)
+  expect shown(dictionary, "Alcohol, Denat") == "Alcohol=1 | Denat=?"
+}
+
+test "unknown words in a row are one stretch" {
+  dictionary = dictionary_of([("Aqua", 1)])
+  expect shown(dictionary, "New: Aqua, 1,3-Foo, Bar.") == "New=? | Aqua=1 | 1,3-Foo, Bar=?"
+  expect shown(Dictionary.new(), "Aqua, Mica") == "Aqua, Mica=?"
+}
+
+test "a phrase doesn't match part of a word" {
+  dictionary = dictionary_of([("Ethanol", 1), ("PEG-4", 2)])
+  expect shown(dictionary, "Methanol Ethanolamine PEG-40") == "Methanol Ethanolamine PEG-40=?"
+}
+
+test "a label with no words has no pieces" {
+  expect dictionary_of([("Aqua", 1)]).scan(each("", " ,.; ")).is_empty()
+}
