@@ -1,0 +1,97 @@
+// Fills dictionaries of a realistic size and of a million phrases, scans labels made from them, and
+// removes every phrase again. It panics at a wrong answer, and prints how long each part took.
+
+import ingredients { Dictionary, Piece }
+import random
+
+const names_per_label = 30
+const label_count = 20_000
+
+// Each number has its own word of 3 to 13 letters. One in fifty is 12 letters longer.
+fn word(number: Size) -> Text {
+  var text = "Hydroxyethyl".repeat(Int(number % 50 == 49)), left = number
+  text.add("aeiouaeio"[..2 + number % 7])
+  loop {
+    text.add("{Char("bcdfghjklmnpqrstvwxz"[left % 20])}")
+    left /= 20
+    if left == 0 { return text }
+  }
+}
+
+// Four phrases share each first word, and the shortest of them begins the other three.
+fn phrase(number: Size) -> Text {
+  family = number / 4
+  match number % 4 {
+    0 => word(family)
+    1 => "{word(family)} {word(family % 300)}"
+    2 => "{word(family)} {word(family % 300)} ({word(family % 41)}) Extract"
+    else => "{word(family)}-{family % 100},{word(family % 997)}"
+  }
+}
+
+data Label { text: Text, pieces: List<Piece> }
+
+fn random_label(edit rng: random.Rng, phrases: [Text]) -> Label {
+  var text = "", pieces = List<Piece>()
+  for place in 0..names_per_label {
+    start = text.size
+    number = rng.below(phrases.size)
+    is_known = place % 10 != 9
+    text.add(if is_known { phrases[number][..] } else { "Unlisted Powder" })
+    pieces.push(Piece {
+      start,
+      end: text.size,
+      ingredient: if is_known { u32(number) } else { none },
+    })
+
+    text.add(", ")
+  }
+
+  Label { text, pieces }
+}
+
+fn timed<E>(what: Str, count: Int, work: fn() fails E) fails E {
+  start = Clock.monotonic()
+  work()
+  Console.print("  {what}: {(Clock.monotonic() - start).micros() * 1000 / count} ns each")
+}
+
+fn exercise(phrase_count: Size) {
+  var dictionary = Dictionary.new(), rng = random.new(1)
+  phrases = List.filled_by(phrase_count, phrase)
+  labels = List.filled_by(label_count, _ => random_label(edit rng, phrases))
+  Console.print(
+    "{phrase_count} phrases, labels of {labels.sum(label => label.text.size) / label_count} bytes"
+  )
+
+  timed("add a phrase", phrase_count, () => {
+    for number, text in phrases { dictionary.add(text, u32(number)) }
+  })
+
+  timed("scan a label", label_count, () => {
+    for label in labels {
+      if dictionary.scan(label.text) != label.pieces { panic("a label was misread") }
+    }
+  })
+
+  all_labels = labels.map(label => label.text).join("")
+  timed("scan a label, with all of them in one text", label_count, () => {
+    if dictionary.scan(all_labels).size != label_count * names_per_label {
+      panic("a piece was lost")
+    }
+  })
+
+  // Each phrase goes before the longer ones that begin with it.
+  timed("remove a phrase", phrase_count, () => {
+    for number, text in phrases {
+      if dictionary.remove(text) != u32(number) { panic("a phrase was lost") }
+    }
+  })
+
+  if dictionary.size != 0 or dictionary.scan(all_labels).size != 1 { panic("a phrase was left") }
+}
+
+fn main() {
+  exercise(50_000)
+  exercise(1_000_000)
+}
