@@ -49,25 +49,97 @@ pub type Words { text: Str, at: Size }
 pub fn words(text: Str) -> Words { Words { text, at: 0 } }
 
 pub Words is Iterator {
-  fn next(edit self) -> Word? {
-    var follows_comma = false
-    while @text.bytes.decode_char(@at) is some((c, size)) {
-      kind = kind_of(c)
-      match kind {
-        :letter | :digit | :numeral => {
-          start = @at
-          @at = word_end(@text, start + size, kind)
-          return Word { start, end: @at, follows_comma, spelling: spelling_of(@text[start..@at]) }
-        }
-        :comma => follows_comma = true
-        :gap | :invisible => {}
-      }
-
-      @at += size
+  // This reads an ASCII word many bytes at a time, and leaves any other to `next_general`.
+  inline fn next(edit self) -> Word? {
+    bytes = @text.bytes
+    var start = @at, follows_comma = false, kind = Kind.gap
+    loop {
+      kind = ascii_kinds[try bytes.get(start)] else return @next_general()
+      if kind is :letter | :digit { break }
+      follows_comma |= kind == :comma
+      start += 1
     }
 
-    none
+    (size, packed) = ascii_run(bytes[start..], kind == :letter)
+    var end = start + size
+    if size == packed_size {
+      end = if kind == :letter { bytes.skip(end, letters) } else { bytes.skip(end, digits) }
+    }
+
+    // What follows may be more of the word, such as an accent.
+    if bytes.get(end) is some(byte) and byte >= 0x80 { return @next_general() }
+
+    @at = end
+    spelling: Spelling = if end - start <= packed_size {
+      :short(packed)
+    } else {
+      :long(@text[start..end].lower_ascii())
+    }
+
+    Word { start, end, follows_comma, spelling }
   }
+}
+
+const letters = ascii_set_where(byte => byte.is_letter())
+const digits = ascii_set_where(byte => byte.is_digit())
+
+// The kind of each byte that's a character by itself.
+const ascii_kinds: List<Kind?> =
+  List.filled_by(256, byte => if byte < 0x80 { kind_of(Char(u8(byte))) } else { none })
+
+// Multiplying a byte by this repeats it eight times.
+const each_byte: u64 = 0x0101_0101_0101_0101
+
+// Returns the size and the spelling of the letters, or else the digits, that begin the first 16
+// bytes.
+inline fn ascii_run(bytes: [u8], is_letters: Bool) -> (Size, Packed) {
+  (low, high) = if bytes.size >= packed_size {
+    (bytes.load_le64(0), bytes.load_le64(8))
+  } else {
+    (bytes.load_le64_padded(), bytes[min(bytes.size, 8)..].load_le64_padded())
+  }
+
+  low_mask = run_mask(low, is_letters)
+  high_mask = run_mask(high, is_letters) & (0 -% (low_mask >> 63))
+  size = (low_mask.count_ones() + high_mask.count_ones()) / 8
+
+  // This bit makes a letter small, and a digit has it already.
+  small = 0x20 * each_byte
+  (size, Packed { low: (low | small) & low_mask, high: (high | small) & high_mask })
+}
+
+// Returns 0xff for each of the letters, or else the digits, that begin eight little-endian bytes,
+// and 0 for the rest.
+inline fn run_mask(chunk: u64, is_letters: Bool) -> u64 {
+  (first, last, small): (u64, u64, u64) = if is_letters { ('a', 'z', 0x20) } else { ('0', '9', 0) }
+
+  // With its top bit cleared, a byte can't carry into the next. Each sum sets that bit again if the
+  // byte has reached a bound.
+  seven_bits = (chunk | (small * each_byte)) & (0x7f * each_byte)
+  from_first = seven_bits + (0x80 - first) * each_byte
+  past_last = seven_bits + (0x7f - last) * each_byte
+  stops = (chunk | ~from_first | past_last) & (0x80 * each_byte)
+  ((stops & (0 -% stops)) >> 7) -% 1
+}
+
+fn Words.next_general(edit self) -> Word? {
+  var follows_comma = false
+  while @text.bytes.decode_char(@at) is some((c, size)) {
+    kind = kind_of(c)
+    match kind {
+      :letter | :digit | :numeral => {
+        start = @at
+        @at = word_end(@text, start + size, kind)
+        return Word { start, end: @at, follows_comma, spelling: spelling_of(@text[start..@at]) }
+      }
+      :comma => follows_comma = true
+      :gap | :invisible => {}
+    }
+
+    @at += size
+  }
+
+  none
 }
 
 // Returns where a word of this kind ends, given that it has got as far as `from`. An invisible

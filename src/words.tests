@@ -52,3 +52,23 @@ test "every letter counts, however long the word" {
   expect spellings("{stem}b") != spellings("{stem}c")
   expect spellings("{stem}a") != spellings("{stem}aa")
 }
+
+fn expect_same_as_general(text: Str) {
+  var fast = words(text), general = words(text)
+  while general.next_general() is some(word) { expect fast.next() == word }
+  expect fast.next() is none
+}
+
+test "the ASCII path agrees with the general one" (parts: List<Text>) {
+  expect_same_as_general(parts.join(""))
+}
+
+test "the ASCII path agrees with the general one, whatever ends a run of any size" {
+  run = each("AZazBYbyMmQqAZazBY", "091827364509182736")
+  rest = each("", "x1, and enough text for a full load")
+  for size in 0..=run.size {
+    for code in 0..=255 {
+      expect_same_as_general("{run[..size]}{Char(u8(code))}{rest}")
+    }
+  }
+}
