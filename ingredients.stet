@@ -99,12 +99,18 @@ pub fn Dictionary.scan(self, label: Str) -> List<Piece> {
   matching.pieces(@trie, @commas, @tokens(label))
 }
 
+// A scan mostly waits for memory, so each pass starts loading what the next will look up.
 fn Dictionary.tokens(self, label: Str) -> List<Token> {
-  words(label).map(word => Token {
-    start: word.start,
-    end: word.end,
-    follows_comma: word.follows_comma,
-    id: @vocabulary.find(word.spelling),
+  var label_words = List<Word>()
+  for word in words(label) {
+    @vocabulary.prefetch(word.spelling)
+    label_words.push(word)
+  }
+
+  label_words.map(word => {
+    id = @vocabulary.find(word.spelling)
+    if word.follows_comma and id is some(known) { @trie.prefetch_first_word(known) }
+    Token { start: word.start, end: word.end, follows_comma: word.follows_comma, id }
   })
 }
 

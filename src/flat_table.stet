@@ -27,6 +27,9 @@ pub inline fn FlatTable.get(self, key: K) -> edit V? {
   if slot.key == K.vacant() { none } else { slot.value }
 }
 
+// Starts loading the slot where a search for this key begins.
+pub inline fn FlatTable.prefetch(self, key: K) { @slots.prefetch(@home(key)) }
+
 // Adds a key that the table doesn't have yet.
 pub fn FlatTable.insert(edit self, key: K, value: V) {
   require key != K.vacant()

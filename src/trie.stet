@@ -48,6 +48,10 @@ pub inline fn Trie.child(self, parent: NodeId, word: WordId) -> NodeId? {
   @edges.get(Edge { parent, word })
 }
 
+pub inline fn Trie.prefetch_first_word(self, word: WordId) {
+  @edges.prefetch(Edge { parent: root, word })
+}
+
 pub fn Trie.ingredient(self, node: NodeId) -> u32? { @nodes[Int(node)].ingredient }
 
 pub fn Trie.set_ingredient(edit self, node: NodeId, ingredient: u32?) {

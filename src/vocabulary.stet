@@ -24,6 +24,10 @@ pub fn Vocabulary.size(self) -> Int { @short.size + @long.size }
 
 pub inline fn Vocabulary.find(self, spelling: Spelling) -> WordId? { @entry(spelling)?.id }
 
+pub inline fn Vocabulary.prefetch(self, spelling: Spelling) {
+  if spelling is :short(packed) { @short.prefetch(packed) }
+}
+
 // Counts one more use of a word, which is added if it's new.
 pub fn Vocabulary.acquire(edit self, spelling: Spelling) -> WordId {
   if edit @entry(spelling) is some(entry) {
