@@ -69,3 +69,22 @@ test "a steady turnover of keys needs no more slots" {
 
   expect table.slots.size == first_capacity
 }
+
+// At this load, random hashes put a key 1.5 slots from its home on average.
+test "keys that differ in only a few bits are spread as well as random ones" {
+  (a_step, b_step): (u64, u64) =
+    each((1, 0), (0, 1), (1, 1), (1 << 16, 0), (1 << 40, 0), (0, 1 << 40))
+  var table = FlatTable<Rigged, Int>.new(0), distance = 0
+  for id in 0..6144 {
+    key = Rigged { hash_value: hash_pair(u64(id) * a_step, u64(id) * b_step), id }
+    table.insert(key, id)
+  }
+
+  for at, slot in table.slots {
+    if slot.key != Rigged.vacant() {
+      distance += (at - table.home(slot.key)).floor_mod(table.slots.size)
+    }
+  }
+
+  expect distance <= 3 * table.size
+}
