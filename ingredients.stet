@@ -72,7 +72,7 @@ pub fn Dictionary.get(self, phrase: Str) -> Ingredient? {
 // Removes a phrase, and returns the ingredient that it named, or none if it wasn't there. Longer
 // phrases that begin with it stay, and so do its synonyms.
 pub fn Dictionary.remove(edit self, phrase: Str) -> Ingredient? {
-  claim result == (old self).get(phrase)
+  tested claim result == (old self).get(phrase)
   claim if result is none { identical(self, old self) }
 
   phrase_words = words(phrase).list()
@@ -96,13 +96,25 @@ pub fn Dictionary.remove(edit self, phrase: Str) -> Ingredient? {
 // The longest phrase wins at each position. It may cross a comma in the label only if it was added
 // with a comma there, so "Lavender, Water" is never taken for "Lavender Water".
 pub fn Dictionary.scan(self, label: Str) -> List<Piece> {
+  claim matching.are_apart(result)
+  claim every piece in result { piece.end <= label.size }
+
   matching.pieces(@trie, @commas, @tokens(label))
 }
 
 // A scan mostly waits for memory, so each pass starts loading what the next will look up.
 fn Dictionary.tokens(self, label: Str) -> List<Token> {
+  claim matching.are_in_order(result)
+  claim every token in result { token.end <= label.size }
+
   var label_words = List<Word>()
   for word in words(label) {
+    invariant _rest.text == label
+    invariant every j, earlier in label_words {
+      earlier.start < earlier.end <= min(_rest.at, label.size)
+        and every i in 0..j { label_words[i].end <= earlier.start }
+    }
+
     @vocabulary.prefetch(word.spelling)
     label_words.push(word)
   }

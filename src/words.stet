@@ -44,26 +44,31 @@ fn kind_of(c: Char) -> Kind {
 }
 
 // An iterator over the words of a text.
-pub type Words { text: Str, at: Size }
+pub type Words { pub readonly text: Str, pub readonly at: Size }
 
 pub fn words(text: Str) -> Words { Words { text, at: 0 } }
 
 pub Words is Iterator {
   // This reads an ASCII word many bytes at a time, and leaves any other to `next_general`.
   inline fn next(edit self) -> Word? {
+    claim @text == old @text
+    claim if result is some(word) { old @at <= word.start < word.end <= @at <= @text.size }
+
     bytes = @text.bytes
-    var start = @at, follows_comma = false, kind = Kind.gap
+    var start = @at, follows_comma = false
     loop {
-      kind = ascii_kinds[try bytes.get(start)] else return @next_general()
-      if kind is :letter | :digit { break }
-      follows_comma |= kind == :comma
+      byte = try bytes.get(start)
+      if byte.is_letter() or byte.is_digit() { break }
+      if byte >= 0x80 { return @next_general() }
+      follows_comma |= ascii_commas.has(byte)
       start += 1
     }
 
-    (size, packed) = ascii_run(bytes[start..], kind == :letter)
+    is_letters = bytes[start].is_letter()
+    (size, packed) = ascii_run(bytes[start..], is_letters)
     var end = start + size
     if size == packed_size {
-      end = if kind == :letter { bytes.skip(end, letters) } else { bytes.skip(end, digits) }
+      end = if is_letters { bytes.skip(end, letters) } else { bytes.skip(end, digits) }
     }
 
     // What follows may be more of the word, such as an accent.
@@ -82,10 +87,7 @@ pub Words is Iterator {
 
 const letters = ascii_set_where(byte => byte.is_letter())
 const digits = ascii_set_where(byte => byte.is_digit())
-
-// The kind of each byte that's a character by itself.
-const ascii_kinds: List<Kind?> =
-  List.filled_by(256, byte => if byte < 0x80 { kind_of(Char(u8(byte))) } else { none })
+const ascii_commas = ascii_set_where(byte => kind_of(Char(byte)) == :comma)
 
 // Multiplying a byte by this repeats it eight times.
 const each_byte: u64 = 0x0101_0101_0101_0101
@@ -93,19 +95,36 @@ const each_byte: u64 = 0x0101_0101_0101_0101
 // Returns the size and the spelling of the letters, or else the digits, that begin the first 16
 // bytes.
 inline fn ascii_run(bytes: [u8], is_letters: Bool) -> (Size, Packed) {
+  claim result.0 <= bytes.size
+  claim if bytes.size > 0 and is_in_run(bytes[0], is_letters) { result.0 > 0 }
+
   (low, high) = if bytes.size >= packed_size {
     (bytes.load_le64(0), bytes.load_le64(8))
   } else {
     (bytes.load_le64_padded(), bytes[min(bytes.size, 8)..].load_le64_padded())
   }
 
-  low_mask = run_mask(low, is_letters)
-  high_mask = run_mask(high, is_letters) & (0 -% (low_mask >> 63))
+  leading_run(Packed { low, high }, is_letters)
+}
+
+inline fn leading_run(chunk: Packed, is_letters: Bool) -> (Size, Packed) {
+  claim result.0 <= packed_size by bits
+  claim every k in 0..16 {
+    if k < result.0 {
+      is_in_run(byte_of(chunk, k), is_letters)
+        and byte_of(result.1, k) == byte_of(chunk, k).lower_ascii()
+    } else {
+      byte_of(result.1, k) == 0 and (k > result.0 or not is_in_run(byte_of(chunk, k), is_letters))
+    }
+  } by bits
+
+  low_mask = run_mask(chunk.low, is_letters)
+  high_mask = run_mask(chunk.high, is_letters) & (0 -% (low_mask >> 63))
   size = (low_mask.count_ones() + high_mask.count_ones()) / 8
 
   // This bit makes a letter small, and a digit has it already.
   small = 0x20 * each_byte
-  (size, Packed { low: (low | small) & low_mask, high: (high | small) & high_mask })
+  (size, Packed { low: (chunk.low | small) & low_mask, high: (chunk.high | small) & high_mask })
 }
 
 // Returns 0xff for each of the letters, or else the digits, that begin eight little-endian bytes,
@@ -122,7 +141,20 @@ inline fn run_mask(chunk: u64, is_letters: Bool) -> u64 {
   ((stops & (0 -% stops)) >> 7) -% 1
 }
 
+spec fn byte_of(chunk: Packed, k: Int) -> u8 {
+  require 0 <= k < packed_size
+
+  u8.wrap(if k < 8 { chunk.low >> (8 * k) } else { chunk.high >> (8 * (k - 8)) })
+}
+
+spec fn is_in_run(byte: u8, is_letters: Bool) -> Bool {
+  if is_letters { byte is 'a'..='z' | 'A'..='Z' } else { byte is '0'..='9' }
+}
+
 fn Words.next_general(edit self) -> Word? {
+  claim @text == old @text
+  claim if result is some(word) { old @at <= word.start < word.end <= @at <= @text.size }
+
   var follows_comma = false
   while @text.bytes.decode_char(@at) is some((c, size)) {
     kind = kind_of(c)
