@@ -98,6 +98,11 @@ pub fn Dictionary.remove(edit self, phrase: Str) -> Ingredient? {
 pub fn Dictionary.scan(self, label: Str) -> List<Piece> {
   claim matching.are_apart(result)
   claim every piece in result { piece.end <= label.size }
+  claim every token in @tokens(label) {
+    any piece in result { matching.covers(piece, token) }
+  }
+
+  claim every piece in result { matching.is_longest(piece, @trie, @commas, @tokens(label)) }
 
   matching.pieces(@trie, @commas, @tokens(label))
 }

@@ -23,15 +23,19 @@ pub fn pieces(trie: Trie, commas: Commas, tokens: [Token]) -> List<Piece> {
     }
   }
 
-  claim every piece in result {
-    any token in tokens { piece.end == token.end }
+  claim every piece in result { is_whole_words(piece, tokens) }
+  claim if are_in_order(tokens) {
+    every piece in result { is_longest(piece, trie, commas, tokens) }
   }
 
   var found = List<Piece>(), at = 0
   while at < tokens.size {
     invariant 0 <= at <= tokens.size and found.is_empty() == (at == 0)
-    invariant every piece in found {
-      any token in tokens { piece.end == token.end }
+    invariant every piece in found { is_whole_words(piece, tokens) }
+    invariant if are_in_order(tokens) {
+      every piece in found {
+        piece.end <= tokens[at - 1].end and is_longest(piece, trie, commas, tokens)
+      }
     }
 
     invariant if at > 0 { found[found.size - 1].end == tokens[at - 1].end }
@@ -66,11 +70,33 @@ fn add_unknown(edit found: List<Piece>, token: Token) {
 
 // Returns the longest phrase that the tokens begin with.
 fn longest_match(trie: Trie, commas: Commas, tokens: [Token]) -> Match? {
-  claim if result is some(best) { 1 <= best.word_count <= tokens.size }
+  claim if result is some(best) {
+    1 <= best.word_count <= tokens.size
+      and named_by(trie, commas, tokens, best.word_count) == best.ingredient
+  }
+
+  claim every n in (result?.word_count else 0) + 1..=tokens.size {
+    named_by(trie, commas, tokens, n) is none
+  }
 
   var best: Match? = none, node = root, has_comma = false
   for at, token in tokens {
-    invariant if best is some(earlier) { 1 <= earlier.word_count <= at }
+    invariant node_after(trie, tokens, at) == node
+    invariant has_comma == any i in 1..at { tokens[i].follows_comma }
+    invariant if best is some(earlier) {
+      1 <= earlier.word_count <= at
+        and named_by(trie, commas, tokens, earlier.word_count) == earlier.ingredient
+    }
+
+    invariant every n in (best?.word_count else 0) + 1..at + 1 {
+      named_by(trie, commas, tokens, n) is none
+    }
+
+    prove every n in at + 1..=tokens.size {
+      if node_after(trie, tokens, at + 1) is none { node_after(trie, tokens, n) is none }
+    } by {
+      dead_end_is_final(trie, tokens, at + 1, n)
+    }
 
     id = token.id else break
     node = trie.child(node, id) else break
@@ -107,4 +133,46 @@ pub spec fn are_apart(found: [Piece]) -> Bool {
 
 pub spec fn covers(piece: Piece, token: Token) -> Bool {
   piece.start <= token.start and token.end <= piece.end
+}
+
+// The node that the first n tokens lead to.
+spec fn node_after(trie: Trie, tokens: [Token], n: Int) -> NodeId? {
+  if n <= 0 { return root }
+  trie.child(try node_after(trie, tokens, n - 1), try (try tokens.get(n - 1)).id)
+}
+
+// The ingredient that the first n tokens name, if they're a phrase and have no comma that it lacks.
+spec fn named_by(trie: Trie, commas: Commas, tokens: [Token], n: Int) -> u32? {
+  node = try node_after(trie, tokens, n)
+  if any at in 1..min(n, tokens.size) { tokens[at].follows_comma and not commas.has((node, at)) } {
+    return none
+  }
+
+  trie.ingredient(node)
+}
+
+pub spec fn is_whole_words(piece: Piece, tokens: [Token]) -> Bool {
+  (any token in tokens { token.start == piece.start })
+    and any token in tokens { token.end == piece.end }
+}
+
+// An ingredient is the longest match at its first word, and nothing matches at any word of an
+// unrecognized stretch.
+pub spec fn is_longest(piece: Piece, trie: Trie, commas: Commas, tokens: [Token]) -> Bool {
+  every at, token in tokens {
+    if piece.ingredient is none {
+      if covers(piece, token) { longest_match(trie, commas, tokens[at..]) is none }
+    } else if token.start == piece.start {
+      longest_match(trie, commas, tokens[at..]) is some(best)
+        and piece.ingredient == best.ingredient
+        and piece.end == tokens[at + best.word_count - 1].end
+    }
+  }
+}
+
+proof fn dead_end_is_final(trie: Trie, tokens: [Token], from: Int, to: Int) {
+  require 0 <= from <= to
+  claim if node_after(trie, tokens, from) is none { node_after(trie, tokens, to) is none }
+
+  if from < to { dead_end_is_final(trie, tokens, from, to - 1) }
 }
