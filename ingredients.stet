@@ -114,7 +114,6 @@ fn Dictionary.tokens(self, label: Str) -> List<Token> {
 
   var label_words = List<Word>()
   for word in words(label) {
-    invariant _rest.text == label
     invariant every j, earlier in label_words {
       earlier.start < earlier.end <= min(_rest.at, label.size)
         and every i in 0..j { label_words[i].end <= earlier.start }

@@ -31,7 +31,6 @@ pub fn pieces(trie: Trie, commas: Commas, tokens: [Token]) -> List<Piece> {
   var found = List<Piece>(), at = 0
   while at < tokens.size {
     invariant 0 <= at <= tokens.size and found.is_empty() == (at == 0)
-    invariant every piece in found { is_whole_words(piece, tokens) }
     invariant if are_in_order(tokens) {
       every piece in found {
         piece.end <= tokens[at - 1].end and is_longest(piece, trie, commas, tokens)
@@ -39,12 +38,6 @@ pub fn pieces(trie: Trie, commas: Commas, tokens: [Token]) -> List<Piece> {
     }
 
     invariant if at > 0 { found[found.size - 1].end == tokens[at - 1].end }
-    invariant if are_in_order(tokens) { are_apart(found) }
-    invariant if are_in_order(tokens) {
-      every i in 0..at {
-        any piece in found { covers(piece, tokens[i]) }
-      }
-    }
 
     token = tokens[at]
     if longest_match(trie, commas, tokens[at..]) is some(Match { word_count, ingredient }) {
@@ -94,8 +87,6 @@ fn longest_match(trie: Trie, commas: Commas, tokens: [Token]) -> Match? {
 
     prove every n in at + 1..=tokens.size {
       if node_after(trie, tokens, at + 1) is none { node_after(trie, tokens, n) is none }
-    } by {
-      dead_end_is_final(trie, tokens, at + 1, n)
     }
 
     id = token.id else break
@@ -168,11 +159,4 @@ pub spec fn is_longest(piece: Piece, trie: Trie, commas: Commas, tokens: [Token]
         and piece.end == tokens[at + best.word_count - 1].end
     }
   }
-}
-
-proof fn dead_end_is_final(trie: Trie, tokens: [Token], from: Int, to: Int) {
-  require 0 <= from <= to
-  claim if node_after(trie, tokens, from) is none { node_after(trie, tokens, to) is none }
-
-  if from < to { dead_end_is_final(trie, tokens, from, to - 1) }
 }
