@@ -195,7 +195,10 @@ fn spelling_of(word: Str) -> Spelling {
   }
 
   // Decomposing can uncover a capital, and folding can undo the normal form.
-  folded = unicode.nfkd(unicode.fold_full(unicode.nfkd(visible)))
+  caseless = unicode.nfkd(unicode.fold_full(unicode.nfkd(visible)))
+
+  // Turkish pairs ı with I and i with İ. A label doesn't say its language, so all four are alike.
+  folded = caseless.replace("ı", "i").replace("i\u{307}", "i")
   if folded.size > packed_size { return :long(folded) }
 
   high_bytes = folded.bytes[min(folded.size, 8)..]

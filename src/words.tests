@@ -36,6 +36,8 @@ test "case and Unicode form don't change a spelling" {
     ("Sun\u{fb02}ower", "Sunflower"),
     ("Gly\u{ad}cerin", "Glycerin"),
     ("TiO₂", "TIO2"),
+    ("Gül Yağı", "GÜL YAĞI"),
+    ("Gliserin", "GLİSERİN"),
     ("METHYLCHLOROISOTHIAZOLINONE", "Methylchloroisothiazolinone"),
   )
 
