@@ -25,11 +25,13 @@ const packed_size = 16
 
 // A word is a run of one of the first three kinds, so "CI77891" has the same words as "CI 77891".
 // Numerals such as ² are kept apart from digits, or a footnote would turn "PEG-4²" into "PEG-42".
+// A `comma` is any mark that parts the items of a list.
 type Kind = letter | digit | numeral | comma | gap | invisible
 
 fn kind_of(c: Char) -> Kind {
   match c {
-    ',' | ';' | '|' | '，' | '；' | '、' | '､' | '،' | '؛' | '•' | '●' | '·' => :comma
+    ',' | '，' | '﹐' | '、' | '､' | '﹑' | '،' => :comma
+    ';' | '；' | '﹔' | '؛' | '|' | '｜' | '•' | '●' | '·' => :comma
     '\u{200b}' => :gap     // The zero-width space is invisible, but it's there to part two words.
     '\u{fffd}' => :letter  // This is what's left of a letter that was decoded wrongly.
     _ if unicode.is_default_ignorable(c) => :invisible

@@ -23,7 +23,7 @@ test "an invisible character is part of a word only in its middle" {
 }
 
 test "a word knows whether a comma came before it" {
-  comma = each(",", ";", "|", "，", "；", "、", "､", "،", "؛", "•", "●", "·")
+  comma = each(",，﹐、､﹑،;；﹔؛|｜•●·".char_list())
   expect words("a{comma} (b) c.\nd").map(word => word.follows_comma) == [false, true, false, false]
 }
 
