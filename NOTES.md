@@ -11,3 +11,13 @@
 4. An ingredient is reported only where the label has one of its names. Case and punctuation don't hide a name, and two ingredients in a list aren't merged into a third.
 5. Adding or removing a phrase changes no other phrase, not even a longer one that begins with it.
 6. A phrase that's refused changes nothing.
+
+## Other rules
+- A word is a run of letters and accents, of digits, or of numerals such as ² and ½. So "B12" is two words, and "Linalool¹" is an ingredient and an unknown "¹".
+- Punctuation and symbols, such as `*`, `%`, `®`, `+/-` and emoji, aren't words, and are never reported as unknown. So "(+)-Limonene" and "(-)-Limonene" are the same phrase, and an apostrophe parts "John's" into two words.
+- The replacement character U+FFFD counts as a letter, so a damaged word is reported as unknown.
+- Words are compared after Unicode's compatibility normalization and full case folding, with the Turkish ı and İ taken as i. Invisible characters such as a soft hyphen are ignored, but a zero-width space parts words.
+- A piece runs from the start of its first word to the end of its last, so it leaves out a closing bracket or period.
+- Unknown words in a row are one stretch, even across commas.
+- An ingredient that's named twice, as in "Aqua (Water)", is reported twice.
+- Adding a phrase again with the same number is allowed, and labels may then have the commas of either spelling. `get` and `remove` ignore commas, and a removal forgets all of the phrase's spellings.
