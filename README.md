@@ -63,7 +63,7 @@ These hold for every call that returns.
 - A scan's pieces are in label order, lie inside the label, aren't empty and don't overlap.
 - Every word that's read from the label is in a piece.
 - Each ingredient is the longest phrase that the trie has at its first word, among those whose commas fit. No such phrase starts at any word of an unrecognized stretch.
-- A refused `add` changes nothing, and nor does a `remove` that returns none.
+- A refused `add` changes nothing. `remove` returns what `get` would have, and changes nothing if that is none.
 - The bit trick that reads 16 bytes at once finds exactly their leading ASCII letters or digits, and makes the letters small.
 
 ## What's only tested

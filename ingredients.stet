@@ -5,7 +5,7 @@ pub module
 import ./src/matching { Commas, Token }
 import ./src/trie { NodeId, Trie, root }
 import ./src/vocabulary { Vocabulary }
-import ./src/words { Word, words }
+import ./src/words { Word, word_list, words }
 
 // A standard ingredient number, from whichever register the caller uses.
 pub type Ingredient = u32
@@ -41,7 +41,7 @@ pub fn Dictionary.new() -> Dictionary {
 pub fn Dictionary.add(edit self, phrase: Str, ingredient: Ingredient) fails Refusal {
   claim if fails { identical(self, old self) }
 
-  phrase_words = words(phrase).list()
+  phrase_words = word_list(phrase)
   if phrase_words.is_empty() { fail :no_words }
 
   path = @path(phrase_words)
@@ -65,17 +65,17 @@ pub fn Dictionary.add(edit self, phrase: Str, ingredient: Ingredient) fails Refu
 
 // Returns the ingredient that exactly this phrase names.
 pub fn Dictionary.get(self, phrase: Str) -> Ingredient? {
-  phrase_words = words(phrase).list()
+  phrase_words = word_list(phrase)
   @trie.ingredient(try @path(phrase_words).get(phrase_words.size))
 }
 
 // Removes a phrase, and returns the ingredient that it named, or none if it wasn't there. Longer
 // phrases that begin with it stay, and so do its synonyms.
 pub fn Dictionary.remove(edit self, phrase: Str) -> Ingredient? {
-  tested claim result == (old self).get(phrase)
+  claim result == (old self).get(phrase)
   claim if result is none { identical(self, old self) }
 
-  phrase_words = words(phrase).list()
+  phrase_words = word_list(phrase)
   path = @path(phrase_words)
   last = try path.get(phrase_words.size)
   ingredient = try @trie.ingredient(last)

@@ -50,6 +50,8 @@ pub type Words { pub readonly text: Str, pub readonly at: Size }
 
 pub fn words(text: Str) -> Words { Words { text, at: 0 } }
 
+pub fn word_list(text: Str) -> List<Word> { words(text).list() }
+
 pub Words is Iterator {
   // This reads an ASCII word many bytes at a time, and leaves any other to `next_general`.
   inline fn next(edit self) -> Word? {
