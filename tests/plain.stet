@@ -1,0 +1,115 @@
+// The dictionary written as plainly as can be, for tests to compare the real one with. It reads a
+// character at a time, keeps whole phrases in a Map, and shares no code with the package.
+
+import ingredients { Ingredient, Piece, Refusal }
+import unicode
+
+type Kind = letter | digit | numeral | comma | gap | invisible
+
+fn kind_of(c: Char) -> Kind {
+  match c {
+    ',' | '，' | '﹐' | '、' | '､' | '﹑' | '،' => :comma
+    ';' | '；' | '﹔' | '؛' | '|' | '｜' | '•' | '●' | '·' => :comma
+    '\u{200b}' => :gap
+    '\u{fffd}' => :letter
+    _ if unicode.is_default_ignorable(c) => :invisible
+    _ if c.is_space() or unicode.is_punctuation_or_symbol(c) => :gap
+    else => match unicode.category(c) {
+      :control => :gap
+      :decimal_number => :digit
+      :other_number => :numeral
+      else => :letter
+    }
+  }
+}
+
+pub data Word { start: Size, end: Size, follows_comma: Bool }
+
+pub fn words(text: Str) -> List<Word> {
+  var found = List<Word>(), last_kind = Kind.gap, follows_comma = false
+  for (at, c) in unicode.char_indices(text) {
+    kind = kind_of(c)
+    match kind {
+      :invisible => continue
+      :comma => follows_comma = true
+      :gap => {}
+      :letter | :digit | :numeral => {
+        if kind != last_kind { found.push(Word { start: at, end: at, follows_comma }) }
+        found[found.size - 1].end = at + c.utf8_size()
+        follows_comma = false
+      }
+    }
+
+    last_kind = kind
+  }
+
+  found
+}
+
+pub fn spelling_of(word: Str) -> Text {
+  var visible = ""
+  for c in word.chars {
+    if not unicode.is_default_ignorable(c) { visible.push_char(c) }
+  }
+
+  caseless = unicode.nfkd(unicode.fold_full(unicode.nfkd(visible)))
+  caseless.replace("ı", "i").replace("i\u{307}", "i")
+}
+
+fn spellings(text: Str) -> List<Text> {
+  words(text).map(word => spelling_of(text[word.start..word.end]))
+}
+
+// `commas` has n if a comma may come after the phrase's first n words.
+data Phrase { ingredient: Ingredient, commas: Set<Int> = Set() }
+
+pub type Dictionary { phrases: Map<List<Text>, Phrase> = Map(), most_words: Size = 0 }
+
+pub fn Dictionary.new() -> Dictionary { Dictionary {} }
+
+pub fn Dictionary.size(self) -> Size { @phrases.size }
+
+pub fn Dictionary.add(edit self, text: Str, ingredient: Ingredient) -> Refusal? {
+  key = spellings(text)
+  if key.is_empty() { return :no_words }
+
+  @most_words = max(@most_words, key.size)
+  edit phrase = @phrases.get_or_insert(key, Phrase { ingredient })
+  if phrase.ingredient != ingredient { return :taken(phrase.ingredient) }
+  for at, word in words(text) {
+    if word.follows_comma { phrase.commas.add(at) }
+  }
+
+  none
+}
+
+pub fn Dictionary.get(self, text: Str) -> Ingredient? { @phrases.get(spellings(text))?.ingredient }
+
+pub fn Dictionary.remove(edit self, text: Str) -> Ingredient? {
+  @phrases.swap_remove(spellings(text))?.ingredient
+}
+
+pub fn Dictionary.scan(self, label: Str) -> List<Piece> {
+  (found, spelled) = (words(label), spellings(label))
+  var pieces = List<Piece>(), at = 0
+  while at < found.size {
+    var start = found[at].start, size = 1, ingredient: Ingredient? = none
+    for n in 1..=min(@most_words, found.size - at) {
+      phrase = @phrases.get(spelled[at..at + n]) else continue
+      if every i in 1..n { not found[at + i].follows_comma or phrase.commas.has(i) } {
+        (size, ingredient) = (n, phrase.ingredient)
+      }
+    }
+
+    if ingredient is none
+        and pieces.last() is some(Piece { start: earlier, ingredient: none, .. }) {
+      start = earlier
+      pieces.pop()
+    }
+
+    at += size
+    pieces.push(Piece { start, end: found[at - 1].end, ingredient })
+  }
+
+  pieces
+}

@@ -1,0 +1,112 @@
+// Runs the real dictionary and the plain one side by side.
+
+import ingredients { Dictionary, Ingredient, Refusal }
+import random
+import /bench/load { Load }
+import ./plain
+
+type Both { real: Dictionary = Dictionary.new(), model: plain.Dictionary = plain.Dictionary.new() }
+
+fn Both.add(edit self, phrase: Str, ingredient: Ingredient) {
+  var refusal: Refusal? = none
+  @real.add(phrase, ingredient) catch e { refusal = e }
+  expect refusal == @model.add(phrase, ingredient)
+  expect @real.size == @model.size()
+}
+
+fn Both.remove(edit self, phrase: Str) {
+  expect @real.remove(phrase) == @model.remove(phrase)
+  expect @real.size == @model.size()
+}
+
+fn Both.read(self, text: Str) {
+  expect @real.get(text) == @model.get(text)
+  expect @real.scan(text) == @model.scan(text)
+}
+
+test "it agrees with the plain version on an exporter's batch" {
+  load = Load.new(300, 20)
+  var both = Both {}
+  for entry in load.entries { both.add(entry.phrase, entry.ingredient) }
+  for label in load.labels { both.read(label) }
+  for at in 0..load.entries.size by 3 { both.remove(load.entries[at].phrase) }
+  for label in load.labels { both.read(label) }
+}
+
+test "it agrees with the plain version on any text" (phrases: List<Text>, rest: Text) {
+  var both = Both {}
+  for number, phrase in phrases { both.add(phrase, u32(number)) }
+  both.read("{rest}{phrases.join(rest)}")
+  both.read(phrases.join(","))
+}
+
+// Side by side with no gap, these make words of every kind and of many sizes.
+const scraps: List<Text> = [
+  "a",
+  "A",
+  "oil",
+  "OIL",
+  "Hydroxyethyl",
+  "methylchloroisothiazolinone",
+  "1",
+  "40",
+  "12345678",
+  "é",
+  "É",
+  "e\u{301}",
+  "\u{323}",
+  "ß",
+  "SS",
+  "İ",
+  "ı",
+  "\u{307}",
+  "Масло",
+  "水",
+  "パ",
+  "\u{fb02}",
+  "１",
+  "²",
+  "½",
+  "\u{ad}",
+  "\u{200b}",
+  "\u{1d400}",
+  " ",
+  " ",
+  " ",
+  " ",
+  " ",
+  "-",
+  ", ",
+  ", ",
+  ";",
+  " • ",
+  "•",
+  "、",
+  "®",
+  "\u{a0}",
+  "–",
+  "\u{0}",
+  "🌿",
+  "                               ",
+]
+
+fn jumble(edit rng: random.Rng, choices: [Text], most: Int) -> Text {
+  List.filled_by(1 + rng.below(most), _ => "{choices[rng.below(choices.size)]}").join("")
+}
+
+test "it agrees with the plain version on jumbles of odd characters" (seed: u32) {
+  var rng = random.new(seed), both = Both {}
+  few = List.filled_by(3 + rng.below(12), _ => jumble(edit rng, scraps, 2))
+  phrases = List.filled_by(12, _ => jumble(edit rng, few, 6))
+  parts = phrases + [" ", ", ", ", ", ", ", " • ", "/"]
+  for _ in 0..30 {
+    phrase = phrases[rng.below(phrases.size)]
+    match rng.below(4) {
+      0 => both.remove(phrase)
+      1 => both.read(jumble(edit rng, parts, 20))
+      else => both.add(phrase, u32(rng.below(3)))
+    }
+
+    both.read(phrase)
+  }
+}
