@@ -2,10 +2,11 @@
 
 pub module
 
+import ./src/id_table { Hash }
 import ./src/matching { Commas, Token }
-import ./src/trie { NodeId, Trie, root }
-import ./src/vocabulary { Vocabulary }
-import ./src/words { Word, word_list, words }
+import ./src/trie { NodeId, Trie, edge_hash, root, root_hash }
+import ./src/vocabulary { unknown_key }
+import ./src/words { word_list, words }
 
 // A standard ingredient number, from whichever register the caller uses.
 pub type Ingredient = u32
@@ -30,65 +31,89 @@ Refusal is Shown {
 
 // A set of phrases, each of which names one ingredient. Two phrases are the same if their words
 // are, whatever their case and punctuation. `size` counts the phrases.
-pub type Dictionary { vocabulary: Vocabulary, trie: Trie, commas: Commas, pub readonly size: Size }
+//
+// A removal leaves its nodes and words in the trie until the next sweep. `litter` is at least the
+// number of nodes and chunks that a sweep would free.
+pub type Dictionary { trie: Trie, commas: Commas, litter: Size, pub readonly size: Size }
 
 pub fn Dictionary.new() -> Dictionary {
-  Dictionary { vocabulary: Vocabulary.new(), trie: Trie.new(), commas: Set(), size: 0 }
+  Dictionary { trie: Trie.new(), commas: Set(), litter: 0, size: 0 }
 }
 
 // Makes a phrase a name of an ingredient. For a synonym, add another phrase with the same number.
 // Adding a phrase again with other commas lets labels have those commas too.
 pub fn Dictionary.add(edit self, phrase: Str, ingredient: Ingredient) fails Refusal {
-  claim if fails { identical(self, old self) }
+  tested claim if fails { identical(self, old self) }
 
-  phrase_words = word_list(phrase)
-  if phrase_words.is_empty() { fail :no_words }
+  if @add_if_room(phrase, ingredient) { return }
+  if @litter == 0 { fail :full }
 
-  path = @path(phrase_words)
-  new_words = phrase_words[path.size - 1..]
-  var node = path[path.size - 1]
-  existing = if new_words.is_empty() { @trie.ingredient(node) } else { none }
+  var swept = @swept()
+  if not swept.add_if_room(phrase, ingredient) { fail :full }
+  self = swept
+}
+
+// Returns false, having changed nothing, if the trie has no room.
+simd fn Dictionary.add_if_room(edit self, phrase: Str, ingredient: Ingredient) -> Bool
+    fails Refusal {
+  tokens = @tokens(phrase)
+  if tokens.is_empty() { fail :no_words }
+
+  for token in tokens { @trie.vocabulary.prefetch(token.hash) }
+  var Path { node, hash, word_count } = @path(tokens)
+  existing = if word_count == tokens.size { @trie.ingredient(node) } else { none }
   if existing is some(other) and other != ingredient { fail :taken(other) }
-  if not @trie.has_room_for(new_words.size) { fail :full }
+  if not @trie.has_room_for(tokens.size - word_count) { return false }
 
-  for word in new_words {
-    node = @trie.add_child(node, @vocabulary.acquire(word.spelling))
+  for token in tokens[word_count..] {
+    word = if token.key == unknown_key {
+      @trie.intern_spelling(word_list(phrase[token.start..token.end])[0].spelling.chunks())
+    } else {
+      @trie.intern(token.key, token.hash)
+    }
+
+    hash = edge_hash(hash, token.hash)
+    node = @trie.add_child(node, word, hash)
   }
 
   @trie.set_ingredient(node, ingredient)
   if existing is none { @size += 1 }
 
-  for at in 1..phrase_words.size {
-    if phrase_words[at].follows_comma { @commas.add((node, at)) }
+  for at in 1..tokens.size {
+    if tokens[at].follows_comma { @commas.add((node, at)) }
   }
+
+  true
 }
 
 // Returns the ingredient that exactly this phrase names.
 pub fn Dictionary.get(self, phrase: Str) -> Ingredient? {
-  phrase_words = word_list(phrase)
-  @trie.ingredient(try @path(phrase_words).get(phrase_words.size))
+  @trie.ingredient(try @find(@tokens(phrase)))
 }
 
 // Removes a phrase, and returns the ingredient that it named, or none if it wasn't there. Longer
 // phrases that begin with it stay, and so do its synonyms.
 pub fn Dictionary.remove(edit self, phrase: Str) -> Ingredient? {
-  claim result == (old self).get(phrase)
-  claim if result is none { identical(self, old self) }
+  tested claim result == (old self).get(phrase)
+  tested claim if result is none { identical(self, old self) }
 
-  phrase_words = word_list(phrase)
-  path = @path(phrase_words)
-  last = try path.get(phrase_words.size)
-  ingredient = try @trie.ingredient(last)
-  @trie.set_ingredient(last, none)
+  tokens = @tokens(phrase)
+  node = try @find(tokens)
+  ingredient = try @trie.ingredient(node)
+  @trie.set_ingredient(node, none)
   @size -= 1
-  for at in 1..phrase_words.size { _ = @commas.swap_remove((last, at)) }
+  for at in 1..tokens.size { _ = @commas.swap_remove((node, at)) }
 
-  for at, word in reverse phrase_words {
-    if @trie.is_needed(path[at + 1]) { break }
-    @trie.remove_child(path[at], @vocabulary.release(word.spelling), path[at + 1])
-  }
-
+  // A sweep takes time in proportion to the trie, so it waits until half of that may be litter.
+  @litter += tokens.sum(token => 1 + token.key.chunk_count())
+  if 2 * @litter > @trie.edge_count() + @trie.vocabulary.chunk_count() { self = @swept() }
   ingredient
+}
+
+fn Dictionary.swept(self) -> Dictionary {
+  (trie, new_ids) = @trie.swept()
+  commas = Set.of(@commas.map(((node, at)) => (new_ids[Int(node)], at)))
+  Dictionary { trie, commas, litter: 0, size: @size }
 }
 
 // Returns a label's ingredients and unrecognized stretches, in order. Every word is in one of them.
@@ -96,48 +121,64 @@ pub fn Dictionary.remove(edit self, phrase: Str) -> Ingredient? {
 // The longest phrase wins at each position. It may cross a comma in the label only if it was added
 // with a comma there, so "Lavender, Water" is never taken for "Lavender Water".
 pub fn Dictionary.scan(self, label: Str) -> List<Piece> {
-  claim matching.are_apart(result)
-  claim every piece in result { piece.end <= label.size }
-  claim every token in @tokens(label) {
+  tested claim matching.are_apart(result)
+  tested claim every piece in result { piece.end <= label.size }
+  tested claim every token in @tokens(label) {
     any piece in result { matching.covers(piece, token) }
   }
 
-  claim every piece in result { matching.is_longest(piece, @trie, @commas, @tokens(label)) }
+  tested claim every piece in result { matching.is_longest(piece, @trie, @commas, @tokens(label)) }
 
   matching.pieces(@trie, @commas, @tokens(label))
 }
 
-// A scan mostly waits for memory, so each pass starts loading what the next will look up.
-fn Dictionary.tokens(self, label: Str) -> List<Token> {
-  claim matching.are_in_order(result)
-  claim every token in result { token.end <= label.size }
+fn Dictionary.tokens(self, text: Str) -> List<Token> {
+  tested claim matching.are_in_order(result)
+  tested claim every token in result { token.end <= text.size }
 
-  var label_words = List<Word>()
-  for word in words(label) {
-    invariant every j, earlier in label_words {
-      earlier.start < earlier.end <= min(_rest.at, label.size)
-        and every i in 0..j { label_words[i].end <= earlier.start }
+  var tokens = List<Token>(), path_hash = root_hash
+  for word in words(text) {
+    invariant every j, earlier in tokens {
+      earlier.start < earlier.end <= min(_rest.at, text.size)
+        and every i in 0..j { tokens[i].end <= earlier.start }
     }
 
-    @vocabulary.prefetch(word.spelling)
-    label_words.push(word)
+    (key, hash) = match word.spelling {
+      :short(packed) => (packed.key(), packed.key().hash())
+      :long(_) => @trie.vocabulary.identify(word.spelling.chunks())
+    }
+
+    // Most phrases begin after a comma, so this is the edge that the word is likely to take.
+    path_hash = edge_hash(if word.follows_comma { root_hash } else { path_hash }, hash)
+    @trie.prefetch(path_hash)
+    tokens.push(Token {
+      key,
+      start: word.start,
+      end: word.end,
+      hash,
+      follows_comma: word.follows_comma,
+    })
   }
 
-  label_words.map(word => {
-    id = @vocabulary.find(word.spelling)
-    if word.follows_comma and id is some(known) { @trie.prefetch_first_word(known) }
-    Token { start: word.start, end: word.end, follows_comma: word.follows_comma, id }
-  })
+  tokens
 }
 
-// Follows the words as far as the trie has them. Item n is the node that the first n words lead to.
-fn Dictionary.path(self, phrase_words: [Word]) -> List<NodeId> {
-  var path: List<NodeId> = [root], node = root
-  for word in phrase_words {
-    id = @vocabulary.find(word.spelling) else break
-    node = @trie.child(node, id) else break
-    path.push(node)
+// The node that the first `word_count` words of a phrase lead to, and its hash.
+data Path { node: NodeId, hash: Hash, word_count: Size }
+
+// Follows the words as far as the trie has them.
+inline fn Dictionary.path(self, tokens: [Token]) -> Path {
+  var path = Path { node: root, hash: root_hash, word_count: 0 }
+  for at, token in tokens {
+    hash = edge_hash(path.hash, token.hash)
+    node = @trie.child(path.node, token.key, hash) else break
+    path = Path { node, hash, word_count: at + 1 }
   }
 
   path
+}
+
+simd fn Dictionary.find(self, tokens: [Token]) -> NodeId? {
+  path = @path(tokens)
+  if path.word_count == tokens.size { path.node } else { none }
 }

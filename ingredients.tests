@@ -25,7 +25,7 @@ test "synonyms share a number, and any number will do" {
 
 test "words and beginnings that phrases share are stored once" {
   dictionary = dictionary_of([("Rose Oil", 1), ("Rose Water", 2), ("Rose", 3), ("Water", 4)])
-  expect dictionary.vocabulary.size() == 3 and dictionary.trie.edge_count() == 4
+  expect dictionary.trie.vocabulary.size() == 3 and dictionary.trie.edge_count() == 4
 }
 
 test "a phrase can't name two ingredients" {
@@ -43,7 +43,7 @@ test "a phrase that doesn't fit is refused whole" {
   var dictionary = Dictionary { ..Dictionary.new(), trie: Trie.new(max_edges: 3) }
   dictionary.add("a b", 1)
   expect dictionary.add("a c d", 2) fails :full
-  expect dictionary.vocabulary.size() == 2
+  expect dictionary.trie.vocabulary.size() == 2
   dictionary.add("a c", 3)
   dictionary.add("a", 4)
   expect dictionary.add("e", 5) fails :full
@@ -79,7 +79,29 @@ test "a removed phrase gives back its room, and doesn't haunt the phrase that ta
   var dictionary = Dictionary { ..Dictionary.new(), trie: Trie.new(max_edges: 3) }
   dictionary.add("a b a", 1)
   expect dictionary.remove("a b a") == 1
-  expect dictionary.vocabulary.size() == 0 and dictionary.trie.edge_count() == 0
+  expect dictionary.trie.vocabulary.size() == 0 and dictionary.trie.edge_count() == 0
   dictionary.add("c d e", 2)
   expect dictionary.get(each("a b a", "c", "c d")) is none and dictionary.get("c d e") == 2
+}
+
+test "a phrase that fits only after a sweep is added, and one that doesn't changes nothing" {
+  var dictionary = Dictionary { ..Dictionary.new(), trie: Trie.new(max_edges: 5) }
+  dictionary.add("a", 1)
+  dictionary.add("b c, d e", 2)
+  expect dictionary.remove("a") == 1 and dictionary.trie.edge_count() == 5
+  expect dictionary.add("f g", 3) fails :full
+  expect dictionary.trie.edge_count() == 5
+  dictionary.add("f", 3)
+  expect dictionary.scan("a f, b c, d e").map(piece => piece.ingredient) == [none, 3, 2]
+}
+
+test "a steady turnover of phrases needs no more nodes or words" {
+  var dictionary = dictionary_of([("a b c d e f g h i j", 1)])
+  stem = "z".repeat(each(1, 400))
+  for number in 0..100 {
+    dictionary.add("{number} {stem}{Char(u8('a' + number % 26))}", 2)
+    expect dictionary.remove("{number} {stem}{Char(u8('a' + number % 26))}") == 2
+    expect dictionary.trie.edge_count() + dictionary.trie.vocabulary.chunk_count() <= 20
+    expect dictionary.trie.vocabulary.size() <= 20
+  }
 }

@@ -36,8 +36,9 @@ pub fn IdTable.has_room_for(self, id: u32) -> Bool { has_room(Int(@id_mask) + 1,
 pub inline fn IdTable.insert(edit self, hash: Hash, id: u32) {
   require id != no_id, @has_room_for(id)
 
-  var (at, tag) = @home(hash)
-  while @buckets[at][15] != no_id { at = @after(at) }
+  (home, tag) = @home(hash)
+  var at = home
+  while @buckets[at][15] != no_id { at = @after(at, home) }
   edit bucket = @buckets[at]
   bucket[masks.bitmask_x16(k => bucket[k] == no_id).trailing_zeros()] = tag | id
 }
@@ -45,7 +46,8 @@ pub inline fn IdTable.insert(edit self, hash: Hash, id: u32) {
 // Returns an id that was added with this hash, and that `is_wanted` accepts. That may also be asked
 // about other ids, and about `no_id`, which it has to refuse.
 pub inline fn IdTable.find(self, hash: Hash, is_wanted: fn(u32) -> Bool) -> u32? {
-  var (at, tag) = @home(hash)
+  (home, tag) = @home(hash)
+  var at = home
   loop {
     bucket = @buckets[at]
     var tagged = u64(masks.bitmask_x16(k => (bucket[k] & ~@id_mask) == tag))
@@ -56,7 +58,7 @@ pub inline fn IdTable.find(self, hash: Hash, is_wanted: fn(u32) -> Bool) -> u32?
     }
 
     if bucket[15] == no_id { return none }
-    at = @after(at)
+    at = @after(at, home)
   }
 }
 
@@ -69,4 +71,8 @@ inline fn IdTable.home(self, hash: Hash) -> (Int, u32) {
   (Int(spread >> 32), u32.wrap(spread))
 }
 
-inline fn IdTable.after(self, at: Int) -> Int { (at + 1) & (@buckets.size - 1) }
+inline fn IdTable.after(self, at: Int, home: Int) -> Int {
+  next = if at + 1 == @buckets.size { 0 } else { at + 1 }
+  if next == home { panic("a table always has a vacant slot") }
+  next
+}

@@ -1,10 +1,11 @@
 // Groups a label's words into the longest phrases that the trie has, from left to right.
 
-import ./trie { NodeId, Trie, root }
-import ./vocabulary { WordId }
+import ./id_table { Hash }
+import ./trie { NodeId, Trie, edge_hash, root, root_hash }
+import ./vocabulary { Key }
 
-// A word of a label. It has no id if no phrase uses it.
-pub data Token { start: Size, end: Size, follows_comma: Bool, id: WordId? }
+// A word of a label or a phrase.
+pub data Token { key: Key, start: Size, end: Size, hash: Hash, follows_comma: Bool }
 
 pub data Piece { start: Size, end: Size, ingredient: u32? }
 
@@ -15,16 +16,16 @@ pub type Commas = Set<(NodeId, Int)>
 
 data Match { word_count: Size, ingredient: u32 }
 
-pub fn pieces(trie: Trie, commas: Commas, tokens: [Token]) -> List<Piece> {
-  claim if are_in_order(tokens) { are_apart(result) }
-  claim if are_in_order(tokens) {
+pub simd fn pieces(trie: Trie, commas: Commas, tokens: [Token]) -> List<Piece> {
+  tested claim if are_in_order(tokens) { are_apart(result) }
+  tested claim if are_in_order(tokens) {
     every token in tokens {
       any piece in result { covers(piece, token) }
     }
   }
 
-  claim every piece in result { is_whole_words(piece, tokens) }
-  claim if are_in_order(tokens) {
+  tested claim every piece in result { is_whole_words(piece, tokens) }
+  tested claim if are_in_order(tokens) {
     every piece in result { is_longest(piece, trie, commas, tokens) }
   }
 
@@ -62,19 +63,19 @@ fn add_unknown(edit found: List<Piece>, token: Token) {
 }
 
 // Returns the longest phrase that the tokens begin with.
-fn longest_match(trie: Trie, commas: Commas, tokens: [Token]) -> Match? {
-  claim if result is some(best) {
+inline fn longest_match(trie: Trie, commas: Commas, tokens: [Token]) -> Match? {
+  tested claim if result is some(best) {
     1 <= best.word_count <= tokens.size
       and named_by(trie, commas, tokens, best.word_count) == best.ingredient
   }
 
-  claim every n in (result?.word_count else 0) + 1..=tokens.size {
+  tested claim every n in (result?.word_count else 0) + 1..=tokens.size {
     named_by(trie, commas, tokens, n) is none
   }
 
-  var best: Match? = none, node = root, has_comma = false
+  var best: Match? = none, node = root, hash = root_hash, has_comma = false
   for at, token in tokens {
-    invariant node_after(trie, tokens, at) == node
+    invariant node_after(trie, tokens, at) == node and hash_after(tokens, at) == hash
     invariant has_comma == any i in 1..at { tokens[i].follows_comma }
     invariant if best is some(earlier) {
       1 <= earlier.word_count <= at
@@ -89,8 +90,8 @@ fn longest_match(trie: Trie, commas: Commas, tokens: [Token]) -> Match? {
       if node_after(trie, tokens, at + 1) is none { node_after(trie, tokens, n) is none }
     }
 
-    id = token.id else break
-    node = trie.child(node, id) else break
+    hash = edge_hash(hash, token.hash)
+    node = trie.child(node, token.key, hash) else break
     if at > 0 and token.follows_comma { has_comma = true }
 
     ingredient = trie.ingredient(node) else continue
@@ -129,7 +130,17 @@ pub spec fn covers(piece: Piece, token: Token) -> Bool {
 // The node that the first n tokens lead to.
 spec fn node_after(trie: Trie, tokens: [Token], n: Int) -> NodeId? {
   if n <= 0 { return root }
-  trie.child(try node_after(trie, tokens, n - 1), try (try tokens.get(n - 1)).id)
+  trie.child(
+    try node_after(trie, tokens, n - 1),
+    (try tokens.get(n - 1)).key,
+    hash_after(tokens, n),
+  )
+}
+
+// The hash of the last edge that the first n tokens would take.
+spec fn hash_after(tokens: [Token], n: Int) -> Hash {
+  if n <= 0 or n > tokens.size { return root_hash }
+  edge_hash(hash_after(tokens, n - 1), tokens[n - 1].hash)
 }
 
 // The ingredient that the first n tokens name, if they're a phrase and have no comma that it lacks.

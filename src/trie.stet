@@ -1,86 +1,117 @@
 // A trie over word ids. All of its edges are in one hash table, keyed by the parent node and the
 // next word, so a node is the same few bytes however many children it has.
+//
+// An edge's hash is made from its parent's hash and its word's hash, and not from their ids. So
+// the text alone says where each edge of a phrase is, and they can all be fetched at once.
 
-import ./flat_table { FlatTable, TableKey, hash_pair }
-import ./vocabulary { WordId }
+import ./id_table { Hash, IdTable, no_id }
+import ./vocabulary { Key, Vocabulary, WordId, no_word }
 
 pub type NodeId = distinct u32
 
-pub const root: NodeId = 0
+pub const root = NodeId(no_id)
+pub const root_hash: Hash = 0
 
-// The last u32 isn't a node's id, since it marks the table's vacant slots.
-const no_node: NodeId = 0xffff_ffff
+// A node also stands for the edge that leads to it. `bits` has that edge's hash, with the flags
+// below in the four bits that a Hash doesn't use. `ingredient` counts only if it `is_phrase`.
+type Node { parent: NodeId, word: WordId, ingredient: u32 = 0, bits: u32 = 0 }
 
-data Edge { parent: NodeId, word: WordId }
+const hash_bits: u32 = (1 << 28) - 1
+const is_phrase: u32 = 1 << 28
+const has_children: u32 = 1 << 29
 
-Edge is TableKey {
-  fn hash(self) -> u64 { hash_pair(u64(@parent), u64(@word)) }
-  fn vacant() -> Edge { Edge { parent: no_node, word: 0 } }
-}
-
-// A node has an ingredient if the words that lead to it are a whole phrase.
-type Node { ingredient: u32? = none, child_count: u32 = 0 }
-
-// `free_nodes` lists the nodes that were removed. Each has no ingredient and no children.
+// Nodes are only ever added, so each comes after its parent. `swept` drops those that aren't
+// needed.
 pub type Trie {
-  edges: FlatTable<Edge, NodeId>,
+  pub readonly vocabulary: Vocabulary,
   nodes: List<Node>,
-  free_nodes: List<NodeId>,
+  edges: IdTable,
   max_edges: Size,
 }
 
-// Every node but the root has one edge that leads to it, so the ids allow this many edges.
-pub const edge_limit = Int(no_node) - 1
+// Every node but the root has one edge that leads to it.
+pub const edge_limit = Int(u32.max_value()) - 1
 
 pub fn Trie.new(max_edges: Size = edge_limit) -> Trie {
   require max_edges <= edge_limit
 
-  Trie { edges: FlatTable.new(no_node), nodes: [Node {}], free_nodes: [], max_edges }
+  nodes: List<Node> = [Node { parent: root, word: no_word }]
+  Trie { vocabulary: Vocabulary.new(), nodes, edges: IdTable.new(0), max_edges }
 }
 
-pub fn Trie.edge_count(self) -> Size { @edges.size }
+pub fn Trie.edge_count(self) -> Int { @nodes.size - 1 }
 
-pub fn Trie.has_room_for(self, more_edges: Int) -> Bool { more_edges <= @max_edges - @edges.size }
+pub fn Trie.has_room_for(self, more_edges: Int) -> Bool { more_edges <= @max_edges - @edge_count() }
 
-pub inline fn Trie.child(self, parent: NodeId, word: WordId) -> NodeId? {
+pub inline fn edge_hash(parent: Hash, word: Hash) -> Hash { parent *% 0x9e37_79b5 +% word }
+
+// Starts loading the edge that has this hash.
+pub inline fn Trie.prefetch(self, hash: Hash) { @edges.prefetch(hash) }
+
+// `hash` is the hash of the edge that's wanted.
+pub inline fn Trie.child(self, parent: NodeId, key: Key, hash: Hash) -> NodeId? {
   // Most phrases end at a leaf, and this saves a search that would find nothing.
-  if @nodes[Int(parent)].child_count == 0 { return none }
-  @edges.get(Edge { parent, word })
+  if @nodes[Int(parent)].bits & has_children == 0 { return none }
+
+  found = try @edges.find(hash, id => {
+    node = @nodes[Int(id)]
+    node.parent == parent and @vocabulary.key(node.word) == key
+  })
+
+  NodeId(found)
 }
 
-pub inline fn Trie.prefetch_first_word(self, word: WordId) {
-  @edges.prefetch(Edge { parent: root, word })
+pub inline fn Trie.ingredient(self, id: NodeId) -> u32? {
+  node = @nodes[Int(id)]
+  if node.bits & is_phrase == 0 { none } else { node.ingredient }
 }
 
-pub fn Trie.ingredient(self, node: NodeId) -> u32? { @nodes[Int(node)].ingredient }
-
-pub fn Trie.set_ingredient(edit self, node: NodeId, ingredient: u32?) {
-  @nodes[Int(node)].ingredient = ingredient
+pub inline fn Trie.set_ingredient(edit self, id: NodeId, ingredient: u32?) {
+  edit node = @nodes[Int(id)]
+  node.ingredient = ingredient else 0
+  node.bits = if ingredient is none { node.bits & ~is_phrase } else { node.bits | is_phrase }
 }
 
-// Adds a child that the parent doesn't have yet.
-pub fn Trie.add_child(edit self, parent: NodeId, word: WordId) -> NodeId {
+pub inline fn Trie.intern(edit self, key: Key, hash: Hash) -> WordId {
+  @vocabulary.intern(key, hash)
+}
+
+pub fn Trie.intern_spelling(edit self, spelling: [Key]) -> WordId {
+  @vocabulary.intern_spelling(spelling)
+}
+
+// Adds a child that the parent doesn't have yet. `hash` is the new edge's.
+pub inline fn Trie.add_child(edit self, parent: NodeId, word: WordId, hash: Hash) -> NodeId {
   require @has_room_for(1)
 
-  child = @free_nodes.pop() else { @push_node() }
-  @edges.insert(Edge { parent, word }, child)
-  @nodes[Int(parent)].child_count += 1
-  child
+  id = u32(@nodes.size)
+  if not @edges.has_room_for(id) { @grow() }
+  @edges.insert(hash, id)
+  @nodes.push(Node { parent, word, bits: hash & hash_bits })
+  @nodes[Int(parent)].bits |= has_children
+  NodeId(id)
 }
 
-fn Trie.push_node(edit self) -> NodeId {
-  @nodes.push(Node {})
-  NodeId(@nodes.size - 1)
+simd fn Trie.grow(edit self) {
+  @edges = IdTable.new(u32(@nodes.size))
+  for id in 1..@nodes.size { @edges.insert(@nodes[id].bits, u32(id)) }
 }
 
-// Whether a phrase ends at this node or passes through it.
-pub fn Trie.is_needed(self, node: NodeId) -> Bool { @nodes[Int(node)] != Node {} }
+// Returns a trie of just the nodes and words that phrases need, and the id that each of those nodes
+// has there.
+pub simd fn Trie.swept(self) -> (Trie, List<NodeId>) {
+  var is_needed = @nodes.map(node => node.bits & is_phrase != 0)
+  for id, node in reverse @nodes { is_needed[Int(node.parent)] |= is_needed[id] }
 
-// Removes a child that the parent has, and that no phrase needs.
-pub fn Trie.remove_child(edit self, parent: NodeId, word: WordId, child: NodeId) {
-  require not @is_needed(child)
+  var kept = Trie.new(@max_edges), new_ids = List.filled(@nodes.size, root)
+  for id in 1..@nodes.size {
+    if not is_needed[id] { continue }
 
-  @edges.remove(Edge { parent, word })
-  @nodes[Int(parent)].child_count -= 1
-  @free_nodes.push(child)
+    node = @nodes[id]
+    word = kept.intern_spelling(@vocabulary.spelling(node.word))
+    new_ids[id] = kept.add_child(new_ids[Int(node.parent)], word, node.bits)
+    kept.set_ingredient(new_ids[id], @ingredient(NodeId(id)))
+  }
+
+  (kept, new_ids)
 }

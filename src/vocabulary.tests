@@ -1,29 +1,30 @@
-import ./words { words }
-
-// The last two are too long to pack, and they begin with the one before them.
+// The last three are too long for a key, and they begin with the one before them.
 const samples: List<Text> = [
   "a", "oil", "hydroxypropyltri", "hydroxypropyltrim", "hydroxypropyltrin",
+  "hydroxypropyltrihydroxypropyltrim",
 ]
 
-type Pick = Int where 0 <= it < 5
-type Step = acquire(Pick) | release(Pick)
+type Pick = Int where 0 <= it < 6
 
-fn sample(pick: Pick) -> Spelling { words(samples[pick]).list()[0].spelling }
-
-test "a word keeps an id of its own for as long as it's in use" (steps: List<Step>) {
-  var vocabulary = Vocabulary.new(), held = List.filled(samples.size, List<WordId>())
-  for step in steps {
-    match step {
-      :acquire(pick) => held[pick].push(vocabulary.acquire(sample(pick)))
-      :release(pick) => if held[pick].pop() is some(id) {
-        expect vocabulary.release(sample(pick)) == id
-      }
+test "a word keeps an id and a key of its own" (picks: List<Pick>) {
+  var vocabulary = Vocabulary.new(), held = Map<Pick, WordId>()
+  for pick in picks {
+    id = vocabulary.intern_spelling(chunks_of(samples[pick]))
+    expect held.get_or_insert(pick, id) == id and vocabulary.size() == held.size
+    for other, sample in samples {
+      (key, _) = vocabulary.identify(chunks_of(sample))
+      expect (key == vocabulary.key(id)) == (other == pick)
     }
+  }
+}
 
-    for pick, ids in held { expect vocabulary.find(sample(pick)) == ids.last() }
-
-    in_use = held.filter_map(ids => ids.last())
-    expect Set.of(in_use).size == in_use.size and vocabulary.size() == in_use.size
-    expect in_use.all(id => Int(id) < samples.size)  // Ids are reused.
+test "it keeps every word as it grows" {
+  var vocabulary = Vocabulary.new()
+  spellings = List.filled_by(2000, n => chunks_of("{"x".repeat(n % 40)}{n}"))
+  for _ in 0..2 {
+    for at, spelling in spellings {
+      id = vocabulary.intern_spelling(spelling)
+      expect Int(id) == at + 1 and vocabulary.spelling(id) == spelling
+    }
   }
 }

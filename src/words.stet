@@ -4,7 +4,7 @@
 // them count.
 
 import unicode
-import ./flat_table { TableKey, hash_pair }
+import ./vocabulary { Key, chunks_of }
 
 // `start` and `end` are byte offsets into the text.
 pub data Word { start: Size, end: Size, follows_comma: Bool, spelling: Spelling }
@@ -16,9 +16,19 @@ pub type Spelling = short(Packed) | long(Text)
 // Up to 16 bytes in little-endian order, padded with zeros. No word has a zero byte of its own.
 pub data Packed { low: u64, high: u64 }
 
-pub Packed is TableKey {
-  fn hash(self) -> u64 { hash_pair(@low, @high) }
-  fn vacant() -> Packed { Packed { low: 0, high: 0 } }  // No word is empty.
+// Returns the spelling in the form that the vocabulary takes.
+pub fn Spelling.chunks(self) -> List<Key> {
+  match self {
+    :short(packed) => [packed.key()]
+    :long(text) => chunks_of(text)
+  }
+}
+
+pub inline fn Packed.key(self) -> Key { Key { low: padded(@low), high: padded(@high) } }
+
+inline fn padded(half: u64) -> u64 {
+  size = half.bit_width().round_up(8)
+  if size == 64 { half } else { half | (u64.max_value() <<% size) }
 }
 
 const packed_size = 16
