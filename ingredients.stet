@@ -3,10 +3,11 @@
 pub module
 
 import ./src/id_table { Hash }
-import ./src/matching { Commas, Token }
+import ./src/matching { Commas }
+import ./src/spelling { spelling_of }
 import ./src/trie { NodeId, Trie, edge_hash, root, root_hash }
 import ./src/vocabulary { unknown_key }
-import ./src/words { word_list, words }
+import ./src/words { Token }
 
 // A standard ingredient number, from whichever register the caller uses.
 pub type Ingredient = u32
@@ -67,7 +68,7 @@ simd fn Dictionary.add_if_room(edit self, phrase: Str, ingredient: Ingredient) -
 
   for token in tokens[word_count..] {
     word = if token.key == unknown_key {
-      @trie.intern_spelling(word_list(phrase[token.start..token.end])[0].spelling.chunks())
+      @trie.intern_spelling(spelling_of(phrase[token.start..token.end]))
     } else {
       @trie.intern(token.key, token.hash)
     }
@@ -133,31 +134,13 @@ pub fn Dictionary.scan(self, label: Str) -> List<Piece> {
 }
 
 fn Dictionary.tokens(self, text: Str) -> List<Token> {
-  tested claim matching.are_in_order(result)
-  tested claim every token in result { token.end <= text.size }
+  tokens = words.tokens(text, @trie.vocabulary)
 
-  var tokens = List<Token>(), path_hash = root_hash
-  for word in words(text) {
-    invariant every j, earlier in tokens {
-      earlier.start < earlier.end <= min(_rest.at, text.size)
-        and every i in 0..j { tokens[i].end <= earlier.start }
-    }
-
-    (key, hash) = match word.spelling {
-      :short(packed) => (packed.key(), packed.key().hash())
-      :long(_) => @trie.vocabulary.identify(word.spelling.chunks())
-    }
-
-    // Most phrases begin after a comma, so this is the edge that the word is likely to take.
-    path_hash = edge_hash(if word.follows_comma { root_hash } else { path_hash }, hash)
-    @trie.prefetch(path_hash)
-    tokens.push(Token {
-      key,
-      start: word.start,
-      end: word.end,
-      hash,
-      follows_comma: word.follows_comma,
-    })
+  // Most phrases begin after a comma, so these are the edges that the words are likely to take.
+  var hash = root_hash
+  for token in tokens {
+    hash = edge_hash(if token.follows_comma { root_hash } else { hash }, token.hash)
+    @trie.prefetch(hash)
   }
 
   tokens

@@ -2,10 +2,7 @@
 
 import ./id_table { Hash }
 import ./trie { NodeId, Trie, edge_hash, root, root_hash }
-import ./vocabulary { Key }
-
-// A word of a label or a phrase.
-pub data Token { key: Key, start: Size, end: Size, hash: Hash, follows_comma: Bool }
+import ./words { Token, are_in_order }
 
 pub data Piece { start: Size, end: Size, ingredient: u32? }
 
@@ -109,12 +106,6 @@ fn allows_commas(commas: Commas, node: NodeId, tokens: [Token]) -> Bool {
 }
 
 // The claims are written in these terms.
-
-pub spec fn are_in_order(tokens: [Token]) -> Bool {
-  every j, token in tokens {
-    token.start < token.end and every i in 0..j { tokens[i].end <= token.start }
-  }
-}
 
 // No piece is empty, and each ends before the next starts.
 pub spec fn are_apart(found: [Piece]) -> Bool {

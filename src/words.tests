@@ -1,6 +1,10 @@
+import /tests/plain
+
+fn words(text: Str) -> List<Token> { tokens(text, Vocabulary.new()) }
+
 fn texts(text: Str) -> List<Text> { words(text).map(word => "{text[word.start..word.end]}") }
 
-fn spellings(text: Str) -> List<Spelling> { words(text).map(word => word.spelling) }
+fn spellings(text: Str) -> List<List<Key>> { texts(text).map(word => spelling_of(word)) }
 
 test "spaces and punctuation part words, and belong to none" {
   expect texts(" Aqua/Water (Eau),\r\n\tGlycerin*.") == ["Aqua", "Water", "Eau", "Glycerin"]
@@ -55,10 +59,19 @@ test "every letter counts, however long the word" {
   expect spellings("{stem}a") != spellings("{stem}aa")
 }
 
+// The vocabulary has the text's words, so that long ones get keys too.
 fn expect_same_as_general(text: Str) {
-  var fast = words(text), general = words(text)
-  while general.next_general() is some(word) { expect fast.next() == word }
-  expect fast.next() is none
+  var vocabulary = Vocabulary.new(), general = List<Token>()
+  for word in plain.words(text) {
+    _ = vocabulary.intern_spelling(spelling_of(text[word.start..word.end]))
+  }
+
+  for plain.Word { start, end, follows_comma } in plain.words(text) {
+    (key, hash) = vocabulary.identify(spelling_of(text[start..end]))
+    general.push(Token { key, start, end, hash, follows_comma })
+  }
+
+  expect tokens(text, vocabulary) == general
 }
 
 test "the ASCII path agrees with the general one" (parts: List<Text>) {
@@ -72,5 +85,15 @@ test "the ASCII path agrees with the general one, whatever ends a run of any siz
     for code in 0..=255 {
       expect_same_as_general("{run[..size]}{Char(u8(code))}{rest}")
     }
+  }
+}
+
+test "words and commas are read wherever a window's edge falls" {
+  sample =
+    each("ab,cd", "a1b", "é, É", "a•b", "a\u{ad}b", "a, 水", "Abcdefghijklmnopqrstuvwxyzabcdefg")
+  filler = each(" ", ",", "x", "y ", "1")
+  for size in 30..70 {
+    expect_same_as_general("{filler.repeat(70)[..size]}{sample}")
+    expect_same_as_general("q,{filler.repeat(70)[..size]}{sample}{" ".repeat(90)}z")
   }
 }
