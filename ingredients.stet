@@ -80,11 +80,20 @@ simd fn Dictionary.add_if_room(edit self, phrase: Str, ingredient: Ingredient) -
   @trie.set_ingredient(node, ingredient)
   if existing is none { @size += 1 }
 
-  for at in 1..tokens.size {
-    if tokens[at].follows_comma { @commas.add((node, at)) }
-  }
+  if tokens[1..].any(token => token.follows_comma) { @allow_commas(node, tokens) }
 
   true
+}
+
+fn Dictionary.allow_commas(edit self, last: NodeId, tokens: [Token]) {
+  var node = last
+  for at in reverse 1..tokens.size {
+    node = @trie.parent(node)
+    if tokens[at].follows_comma {
+      @commas.add((last, at))
+      @trie.mark_comma_after(node)
+    }
+  }
 }
 
 // Returns the ingredient that exactly this phrase names.
@@ -133,24 +142,14 @@ pub fn Dictionary.scan(self, label: Str) -> List<Piece> {
   matching.pieces(@trie, @commas, @tokens(label))
 }
 
-fn Dictionary.tokens(self, text: Str) -> List<Token> {
-  tokens = words.tokens(text, @trie.vocabulary)
-
-  // Most phrases begin after a comma, so these are the edges that the words are likely to take.
-  var hash = root_hash
-  for token in tokens {
-    hash = edge_hash(if token.follows_comma { root_hash } else { hash }, token.hash)
-    @trie.prefetch(hash)
-  }
-
-  tokens
-}
+fn Dictionary.tokens(self, text: Str) -> List<Token> { words.tokens(text, @trie.vocabulary) }
 
 // The node that the first `word_count` words of a phrase lead to, and its hash.
 data Path { node: NodeId, hash: Hash, word_count: Size }
 
 // Follows the words as far as the trie has them.
 inline fn Dictionary.path(self, tokens: [Token]) -> Path {
+  matching.prefetch_path(@trie, tokens)
   var path = Path { node: root, hash: root_hash, word_count: 0 }
   for at, token in tokens {
     hash = edge_hash(path.hash, token.hash)

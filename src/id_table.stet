@@ -62,6 +62,15 @@ pub inline fn IdTable.find(self, hash: Hash, is_wanted: fn(u32) -> Bool) -> u32?
   }
 }
 
+// Returns an id that was probably added with this hash, or `no_id`, and takes no branch. It can be
+// wrong either way, since it looks at one bucket and goes by tags alone.
+pub inline fn IdTable.guess(self, hash: Hash) -> u32 {
+  (home, tag) = @home(hash)
+  var least = u32.max_value()
+  for slot in @buckets[home] { least = min(least, slot ^ tag) }
+  if least <= @id_mask { least } else { no_id }
+}
+
 // Starts loading the bucket where a search for this hash begins.
 pub inline fn IdTable.prefetch(self, hash: Hash) { @buckets.prefetch(@home(hash).0) }
 

@@ -23,6 +23,7 @@ test "a search isn't shown the ids of other hashes" {
   hashes: List<Hash> = List.filled_by(3000, at => u32(at + 1) *% 0x9e37_79b1)
   table = table_of(hashes)
   for at, hash in hashes { expect table.find(hash, id => id != no_id) == u32(at + 1) }
+  expect hashes.count(hash => table.guess(hash) == table.find(hash, id => id != no_id)) >= 2900
 }
 
 test "the largest table has room for every id" { expect has_room(most_slots, u32.max_value()) }

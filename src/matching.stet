@@ -1,6 +1,7 @@
 // Groups a label's words into the longest phrases that the trie has, from left to right.
 
 import ./id_table { Hash }
+import ./items { find_items }
 import ./trie { NodeId, Trie, edge_hash, root, root_hash }
 import ./words { Token, are_in_order }
 
@@ -26,28 +27,38 @@ pub simd fn pieces(trie: Trie, commas: Commas, tokens: [Token]) -> List<Piece> {
     every piece in result { is_longest(piece, trie, commas, tokens) }
   }
 
+  items = find_items(trie, tokens)
   var found = List<Piece>(), at = 0
-  while at < tokens.size {
-    invariant 0 <= at <= tokens.size and found.is_empty() == (at == 0)
-    invariant if are_in_order(tokens) {
-      every piece in found {
-        piece.end <= tokens[at - 1].end and is_longest(piece, trie, commas, tokens)
-      }
+  found.reserve(items.size + 8)
+  for item in items {
+    if at == item.start and trie.ingredient_before_comma(item.node) is some(ingredient) {
+      found.push(Piece { start: tokens[at].start, end: tokens[item.end - 1].end, ingredient })
+      at = item.end
+      continue
     }
 
-    invariant if at > 0 { found[found.size - 1].end == tokens[at - 1].end }
-
-    token = tokens[at]
-    if longest_match(trie, commas, tokens[at..]) is some(Match { word_count, ingredient }) {
-      at += word_count
-      found.push(Piece { start: token.start, end: tokens[at - 1].end, ingredient })
-    } else {
-      at += 1
-      add_unknown(edit found, token)
+    while at < item.end {
+      token = tokens[at]
+      if longest_match(trie, commas, tokens[at..]) is some(Match { word_count, ingredient }) {
+        at += word_count
+        found.push(Piece { start: token.start, end: tokens[at - 1].end, ingredient })
+      } else {
+        at += 1
+        add_unknown(edit found, token)
+      }
     }
   }
 
   found
+}
+
+// Starts loading the edges that these words would take from the root.
+pub inline fn prefetch_path(trie: Trie, tokens: [Token]) {
+  var hash = root_hash
+  for token in tokens {
+    hash = edge_hash(hash, token.hash)
+    trie.prefetch(hash)
+  }
 }
 
 // Unknown words in a row make one stretch, even across a comma, which may be part of a name.

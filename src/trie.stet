@@ -20,6 +20,9 @@ const hash_bits: u32 = (1 << 28) - 1
 const is_phrase: u32 = 1 << 28
 const has_children: u32 = 1 << 29
 
+// Some phrase has, or once had, a comma after this node's word.
+const precedes_comma: u32 = 1 << 30
+
 // Nodes are only ever added, so each comes after its parent. `swept` drops those that aren't
 // needed.
 pub type Trie {
@@ -60,6 +63,32 @@ pub inline fn Trie.child(self, parent: NodeId, key: Key, hash: Hash) -> NodeId? 
 
   NodeId(found)
 }
+
+// Returns the node that an edge with this hash probably leads to, or else the root.
+pub inline fn Trie.guess(self, hash: Hash) -> NodeId {
+  id = @edges.guess(hash)
+  @nodes.prefetch(Int(id))
+  NodeId(id)
+}
+
+pub inline fn Trie.parent(self, id: NodeId) -> NodeId { @nodes[Int(id)].parent }
+
+pub inline fn Trie.prefetch_node(self, id: NodeId) { @nodes.prefetch(Int(id)) }
+
+// The key of the word that leads to a node.
+pub inline fn Trie.key(self, id: NodeId) -> Key { @vocabulary.key(@nodes[Int(id)].word) }
+
+// Returns the node's ingredient, unless a longer phrase might go on from it across a comma.
+pub inline fn Trie.ingredient_before_comma(self, id: NodeId) -> u32? {
+  node = @nodes[Int(id)]
+  if id != root and node.bits & (is_phrase | precedes_comma) == is_phrase {
+    node.ingredient
+  } else {
+    none
+  }
+}
+
+pub fn Trie.mark_comma_after(edit self, id: NodeId) { @nodes[Int(id)].bits |= precedes_comma }
 
 pub inline fn Trie.ingredient(self, id: NodeId) -> u32? {
   node = @nodes[Int(id)]
@@ -111,6 +140,7 @@ pub simd fn Trie.swept(self) -> (Trie, List<NodeId>) {
     word = kept.intern_spelling(@vocabulary.spelling(node.word))
     new_ids[id] = kept.add_child(new_ids[Int(node.parent)], word, node.bits)
     kept.set_ingredient(new_ids[id], @ingredient(NodeId(id)))
+    if node.bits & precedes_comma != 0 { kept.mark_comma_after(new_ids[id]) }
   }
 
   (kept, new_ids)
