@@ -3,7 +3,7 @@
 import hint
 import masks { bitmask_x64, clear_first_set_bit, first_set_bit }
 import ./id_table { Hash }
-import ./spelling { kind_of, spelling_of, word_end }
+import ./spelling { is_latin_letter, kind_of, spelling_of, word_end }
 import ./vocabulary { Key, Vocabulary, key_size }
 
 // A word of a label or a phrase. `start` and `end` are byte offsets into the text.
@@ -60,15 +60,37 @@ data Classes { letters: u64, digits: u64, commas: u64, size: Size }
 inline fn classify(window: [u8]) -> Classes {
   require window.size == reach
 
-  wide = bitmask_x64(k => window[k] >= 0x80)
-  before_wide = (wide -% 1) & ~wide
-  Classes {
-    letters: bitmask_x64(k => (window[k] | 0x20) -% 'a' < 26) & before_wide,
-    digits: bitmask_x64(k => window[k] -% '0' < 10) & before_wide,
-    commas: bitmask_x64(k => (window[k] == ',') | (window[k] == ';') | (window[k] == '|'))
-      & before_wide,
-    size: first_set_bit(wide),
+  var letters = bitmask_x64(k => (window[k] | 0x20) -% 'a' < 26)
+  digits = bitmask_x64(k => window[k] -% '0' < 10)
+  var commas = bitmask_x64(k => (window[k] == ',') | (window[k] == ';') | (window[k] == '|'))
+
+  // These are the first bytes of the characters that aren't ASCII.
+  var leads = bitmask_x64(k => window[k] >= 0xc0)
+  while leads != 0 {
+    at = first_set_bit(leads)
+    leads = clear_first_set_bit(leads)
+    fits = at <= window_size - 4
+    if fits and is_latin_letter(window[at], window[at + 1]) {
+      letters |= u64(0b11) << at
+      continue
+    }
+
+    (c, _) = window.decode_char(at) else panic("a text is UTF-8")
+    kind = kind_of(c)
+    if not fits or kind is not (:comma | :gap) {
+      before = (u64(1) << at) - 1
+      return Classes {
+        letters: letters & before,
+        digits: digits & before,
+        commas: commas & before,
+        size: at,
+      }
+    }
+
+    commas |= u64(Int(kind == :comma)) << at
   }
+
+  Classes { letters, digits, commas, size: window_size }
 }
 
 // Adds the words that are seen to end inside the window, and returns where the next should begin.

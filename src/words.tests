@@ -89,8 +89,16 @@ test "the ASCII path agrees with the general one, whatever ends a run of any siz
 }
 
 test "words and commas are read wherever a window's edge falls" {
-  sample =
-    each("ab,cd", "a1b", "é, É", "a•b", "a\u{ad}b", "a, 水", "Abcdefghijklmnopqrstuvwxyzabcdefg")
+  sample = each(
+    "ab,cd",
+    "a1b",
+    "é, É",
+    "a•b",
+    "a\u{ad}b",
+    "a, 水",
+    "a🌿b",
+    "Abcdefghijklmnopqrstuvwxyzabcdefg",
+  )
   filler = each(" ", ",", "x", "y ", "1")
   for size in 30..70 {
     expect_same_as_general("{filler.repeat(70)[..size]}{sample}")

@@ -1,7 +1,8 @@
-// Tries every Unicode character as a phrase, and panics at a wrong answer.
+// Tries every Unicode character as a phrase and beside others, and panics at a wrong answer.
 
-import ingredients { Dictionary, Piece }
+import ingredients { Dictionary, Piece, Refusal }
 import unicode
+import /tests/plain
 
 fn check(c: Char, holds: Bool, rule: Str) {
   if not holds { panic("U+{Int(c).hex(4)}: {rule}") }
@@ -24,7 +25,35 @@ fn try_character(edit dictionary: Dictionary, c: Char) {
   check(c, dictionary.remove(text) == 1, "a phrase can be removed")
 }
 
+// Gives each new plain spelling a number, and expects the dictionary to tell just the same apart.
+fn compare(edit dictionary: Dictionary, edit model: plain.Dictionary, text: Str) {
+  number = u32(dictionary.size)
+  var refusal: Refusal? = none
+  dictionary.add(text, number) catch e { refusal = e }
+  if refusal != model.add(text, number) or dictionary.scan(text) != model.scan(text) {
+    panic("the plain version differs on {text}")
+  }
+}
+
+fn compare_spellings() {
+  var dictionary = Dictionary.new(), model = plain.Dictionary.new()
+  for code in 0..0x2_0000 {
+    c = Char.of(u32(code)) else continue
+    compare(edit dictionary, edit model, "{c}")
+    if code >= 0x3100 { continue }
+
+    // Each is also written in two forms that take the general path.
+    for text in ["{c}", "i{c}", "É{c}a", "{c}\u{301}", "{c}\u{323}", "ǘ{c}", "1{c}2"] {
+      compare(edit dictionary, edit model, text)
+      compare(edit dictionary, edit model, unicode.nfd(text))
+      compare(edit dictionary, edit model, text.char_list().map(each => "{each}").join("\u{ad}"))
+    }
+  }
+}
+
 fn main() {
+  compare_spellings()
+
   var dictionary = Dictionary.new()
   for code in 0..=0x10_ffff {
     if Char.of(u32(code)) is some(c) { try_character(edit dictionary, c) }

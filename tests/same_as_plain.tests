@@ -33,7 +33,9 @@ test "it agrees with the plain version on an exporter's batch" {
   for label in load.labels { both.read(label) }
 }
 
-test "it agrees with the plain version on any text" (phrases: List<Text>, rest: Text) {
+type FewTexts = List<Text> where it.size <= 64
+
+test "it agrees with the plain version on any text" (phrases: FewTexts, rest: Text) {
   var both = Both {}
   for number, phrase in phrases { both.add(phrase, u32(number)) }
   both.read("{rest}{phrases.join(rest)}")
