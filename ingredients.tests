@@ -25,7 +25,7 @@ test "synonyms share a number, and any number will do" {
 
 test "words and beginnings that phrases share are stored once" {
   dictionary = dictionary_of([("Rose Oil", 1), ("Rose Water", 2), ("Rose", 3), ("Water", 4)])
-  expect dictionary.trie.vocabulary.size() == 3 and dictionary.trie.edge_count() == 4
+  expect dictionary.trie.vocabulary.size == 3 and dictionary.trie.edge_count() == 4
 }
 
 test "a phrase can't name two ingredients" {
@@ -43,7 +43,7 @@ test "a phrase that doesn't fit is refused whole" {
   var dictionary = Dictionary { ..Dictionary.new(), trie: Trie.new(max_edges: 3) }
   dictionary.add("a b", 1)
   expect dictionary.add("a c d", 2) fails :full
-  expect dictionary.trie.vocabulary.size() == 2
+  expect dictionary.trie.vocabulary.size == 2
   dictionary.add("a c", 3)
   dictionary.add("a", 4)
   expect dictionary.add("e", 5) fails :full
@@ -79,7 +79,7 @@ test "a removed phrase gives back its room, and doesn't haunt the phrase that ta
   var dictionary = Dictionary { ..Dictionary.new(), trie: Trie.new(max_edges: 3) }
   dictionary.add("a b a", 1)
   expect dictionary.remove("a b a") == 1
-  expect dictionary.trie.vocabulary.size() == 0 and dictionary.trie.edge_count() == 0
+  expect dictionary.trie.vocabulary.size == 0 and dictionary.trie.edge_count() == 0
   dictionary.add("c d e", 2)
   expect dictionary.get(each("a b a", "c", "c d")) is none and dictionary.get("c d e") == 2
 }
@@ -102,6 +102,6 @@ test "a steady turnover of phrases needs no more nodes or words" {
     dictionary.add("{number} {stem}{Char(u8('a' + number % 26))}", 2)
     expect dictionary.remove("{number} {stem}{Char(u8('a' + number % 26))}") == 2
     expect dictionary.trie.edge_count() + dictionary.trie.vocabulary.chunk_count() <= 20
-    expect dictionary.trie.vocabulary.size() <= 20
+    expect dictionary.trie.vocabulary.size <= 20
   }
 }

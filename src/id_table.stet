@@ -28,7 +28,7 @@ pub fn IdTable.new(last_id: u32) -> IdTable {
 
 // Searches are short while a quarter of the slots are vacant. The largest table has to fill up, but
 // it has more slots than there are ids, so every search still ends.
-fn has_room(slots: Int, last_id: u32) -> Bool { last_id <= slots / 4 * 3 or slots == most_slots }
+pub fn has_room(slots: Int, count: Int) -> Bool { count <= slots / 4 * 3 or slots == most_slots }
 
 pub fn IdTable.has_room_for(self, id: u32) -> Bool { has_room(Int(@id_mask) + 1, id) }
 

@@ -3,6 +3,12 @@ import ./words { tokens }
 
 fn tokens_of(trie: Trie, text: Str) -> List<Token> { tokens(text, trie.vocabulary) }
 
+fn find_items(trie: Trie, tokens: [Token]) -> List<Guess> {
+  var batch = Batch.new()
+  batch.fill(trie, tokens)
+  copy batch.items()
+}
+
 fn add_path(edit trie: Trie, phrase: Str) -> List<NodeId> {
   var node = root, hash = root_hash
   tokens_of(trie, phrase).map(token => {
@@ -26,15 +32,18 @@ test "a guess whose words are others, or too many or too few, is thrown out" {
   path = add_path(edit trie, "a a")
   (one, two) = (tokens_of(trie, "a")[0], tokens_of(trie, "b")[0])
   pair_hash = edge_hash(one.hash, one.hash)
+  (next_one, next_two) =
+    (Token { ..one, follows_comma: false }, Token { ..two, follows_comma: false })
   forged: List<Token> = each(
     [Token { ..two, hash: one.hash }],
-    [Token { ..two, hash: one.hash }, one],
-    [one, Token { ..two, hash: one.hash }],
+    [Token { ..two, hash: one.hash }, next_one],
+    [one, Token { ..next_two, hash: one.hash }],
     [Token { ..one, hash: pair_hash }],
-    [Token { ..one, hash: 0 }, one],
-    [Token { ..one, hash: 0 }, Token { ..one, hash: 0 }, one],
+    [Token { ..one, hash: 0 }, next_one],
+    [Token { ..one, hash: 0 }, Token { ..next_one, hash: one.hash }, next_one],
   )
 
-  honest = [Token { ..one, follows_comma: true }, one]
-  expect find_items(trie, forged + honest).map(item => item.node) == [root, path[1]]
+  honest = [one, next_one]
+  expect find_items(trie, honest + forged + honest).map(item => item.node)
+    == [path[1], root, path[1]]
 }

@@ -1,7 +1,8 @@
 // Groups a label's words into the longest phrases that the trie has, from left to right.
 
+import hint
 import ./id_table { Hash }
-import ./items { find_items }
+import ./items { Batch }
 import ./trie { NodeId, Trie, edge_hash, root, root_hash }
 import ./words { Token, are_in_order }
 
@@ -27,29 +28,52 @@ pub simd fn pieces(trie: Trie, commas: Commas, tokens: [Token]) -> List<Piece> {
     every piece in result { is_longest(piece, trie, commas, tokens) }
   }
 
-  items = find_items(trie, tokens)
   var found = List<Piece>(), at = 0
-  found.reserve(items.size + 8)
-  for item in items {
-    if at == item.start and trie.ingredient_before_comma(item.node) is some(ingredient) {
-      found.push(Piece { start: tokens[at].start, end: tokens[item.end - 1].end, ingredient })
-      at = item.end
-      continue
-    }
-
-    while at < item.end {
-      token = tokens[at]
-      if longest_match(trie, commas, tokens[at..]) is some(Match { word_count, ingredient }) {
-        at += word_count
-        found.push(Piece { start: token.start, end: tokens[at - 1].end, ingredient })
+  while at < tokens.size {
+    first = at
+    var batch = Batch.new()
+    batch.fill(trie, tokens[first..])
+    found.reserve(batch.items().size + 8)
+    for item in batch.items() {
+      // A walk may have gone past this item, but it never stops inside one.
+      end = first + item.end
+      if at < end and trie.ingredient_before_comma(item.node) is some(ingredient) {
+        found.push(Piece { start: tokens[at].start, end: tokens[end - 1].end, ingredient })
+        at = end
       } else {
-        at += 1
-        add_unknown(edit found, token)
+        hint.cold_path()
+        at = walk(trie, commas, tokens, at, end, edit found)
       }
     }
   }
 
   found
+}
+
+// Adds pieces word by word, as far as `until` and then on to the start of an item, which it
+// returns.
+simd fn walk(
+  trie: Trie,
+  commas: Commas,
+  tokens: [Token],
+  from: Size,
+  until: Size,
+  edit found: List<Piece>,
+) -> Size {
+  hint.no_inline()
+  var at = from
+  while at < until or (at < tokens.size and not tokens[at].follows_comma) {
+    token = tokens[at]
+    if longest_match(trie, commas, tokens[at..]) is some(Match { word_count, ingredient }) {
+      at += word_count
+      found.push(Piece { start: token.start, end: tokens[at - 1].end, ingredient })
+    } else {
+      at += 1
+      add_unknown(edit found, token)
+    }
+  }
+
+  at
 }
 
 // Starts loading the edges that these words would take from the root.
@@ -98,10 +122,13 @@ inline fn longest_match(trie: Trie, commas: Commas, tokens: [Token]) -> Match? {
       if node_after(trie, tokens, at + 1) is none { node_after(trie, tokens, n) is none }
     }
 
+    if at > 0 and token.follows_comma {
+      if not trie.may_precede_comma(node) { break }
+      has_comma = true
+    }
+
     hash = edge_hash(hash, token.hash)
     node = trie.child(node, token.key, hash) else break
-    if at > 0 and token.follows_comma { has_comma = true }
-
     ingredient = trie.ingredient(node) else continue
     if not has_comma or allows_commas(commas, node, tokens[..at + 1]) {
       best = Match { word_count: at + 1, ingredient }
@@ -129,14 +156,14 @@ pub spec fn covers(piece: Piece, token: Token) -> Bool {
   piece.start <= token.start and token.end <= piece.end
 }
 
-// The node that the first n tokens lead to.
+// The node that the first n tokens lead to, crossing only commas that some phrase may have.
 spec fn node_after(trie: Trie, tokens: [Token], n: Int) -> NodeId? {
   if n <= 0 { return root }
-  trie.child(
-    try node_after(trie, tokens, n - 1),
-    (try tokens.get(n - 1)).key,
-    hash_after(tokens, n),
-  )
+
+  parent = try node_after(trie, tokens, n - 1)
+  token = try tokens.get(n - 1)
+  if n > 1 and token.follows_comma and not trie.may_precede_comma(parent) { return none }
+  trie.child(parent, token.key, hash_after(tokens, n))
 }
 
 // The hash of the last edge that the first n tokens would take.

@@ -5,7 +5,7 @@
 // the text alone says where each edge of a phrase is, and they can all be fetched at once.
 
 import ./id_table { Hash, IdTable, no_id }
-import ./vocabulary { Key, Vocabulary, WordId, no_word }
+import ./vocabulary { Key, Vocabulary, WordId }
 
 pub type NodeId = distinct u32
 
@@ -38,7 +38,7 @@ pub const edge_limit = Int(u32.max_value()) - 1
 pub fn Trie.new(max_edges: Size = edge_limit) -> Trie {
   require max_edges <= edge_limit
 
-  nodes: List<Node> = [Node { parent: root, word: no_word }]
+  nodes: List<Node> = [Node { parent: root, word: 0 }]
   Trie { vocabulary: Vocabulary.new(), nodes, edges: IdTable.new(0), max_edges }
 }
 
@@ -58,7 +58,7 @@ pub inline fn Trie.child(self, parent: NodeId, key: Key, hash: Hash) -> NodeId? 
 
   found = try @edges.find(hash, id => {
     node = @nodes[Int(id)]
-    node.parent == parent and @vocabulary.key(node.word) == key
+    id != no_id and node.parent == parent and @vocabulary.key(node.word) == key
   })
 
   NodeId(found)
@@ -88,6 +88,10 @@ pub inline fn Trie.ingredient_before_comma(self, id: NodeId) -> u32? {
   }
 }
 
+pub inline fn Trie.may_precede_comma(self, id: NodeId) -> Bool {
+  @nodes[Int(id)].bits & precedes_comma != 0
+}
+
 pub fn Trie.mark_comma_after(edit self, id: NodeId) { @nodes[Int(id)].bits |= precedes_comma }
 
 pub inline fn Trie.ingredient(self, id: NodeId) -> u32? {
@@ -101,12 +105,20 @@ pub inline fn Trie.set_ingredient(edit self, id: NodeId, ingredient: u32?) {
   node.bits = if ingredient is none { node.bits & ~is_phrase } else { node.bits | is_phrase }
 }
 
+// Returns a word's id, which is good until the next word is interned.
 pub inline fn Trie.intern(edit self, key: Key, hash: Hash) -> WordId {
+  if not @vocabulary.has_room() { @grow_vocabulary() }
   @vocabulary.intern(key, hash)
 }
 
 pub fn Trie.intern_spelling(edit self, spelling: [Key]) -> WordId {
+  if not @vocabulary.has_room() { @grow_vocabulary() }
   @vocabulary.intern_spelling(spelling)
+}
+
+fn Trie.grow_vocabulary(edit self) {
+  new_ids = @vocabulary.grow()
+  for edit node in @nodes { node.word = new_ids[Int(node.word)] }
 }
 
 // Adds a child that the parent doesn't have yet. `hash` is the new edge's.
@@ -123,7 +135,10 @@ pub inline fn Trie.add_child(edit self, parent: NodeId, word: WordId, hash: Hash
 
 simd fn Trie.grow(edit self) {
   @edges = IdTable.new(u32(@nodes.size))
-  for id in 1..@nodes.size { @edges.insert(@nodes[id].bits, u32(id)) }
+  for id in 1..@nodes.size {
+    if @nodes.get(id + 24) is some(later) { @edges.prefetch(later.bits) }
+    @edges.insert(@nodes[id].bits, u32(id))
+  }
 }
 
 // Returns a trie of just the nodes and words that phrases need, and the id that each of those nodes

@@ -1,6 +1,6 @@
 // Interns the dictionary's words, so that each is stored once and the trie deals only in numbers.
 
-import ./id_table { Hash, IdTable, no_id }
+import ./id_table { Hash, has_room }
 
 pub type WordId = distinct u32
 
@@ -16,23 +16,23 @@ pub const key_size = 16
 // The key of every long word that the vocabulary doesn't have.
 pub const unknown_key = Key { low: 1, high: 0 }
 
-// An id whose key no word has.
-pub const no_word = WordId(no_id)
+const vacant = Key { low: 0, high: 0 }
 
-// A word's id is its index in `keys`. Words are only ever added.
-pub type Vocabulary { keys: List<Key>, chunks: List<Key>, ids: IdTable }
+// `slots` is a hash table with linear probing, and a word's id is the slot that has its key. So a
+// word's hash says where to fetch its key from, before its id is known. The number of slots is a
+// power of two, and words are only ever added.
+pub type Vocabulary { slots: List<Key>, chunks: List<Key>, pub readonly size: Size }
 
 pub fn Vocabulary.new() -> Vocabulary {
-  Vocabulary { keys: [Key { low: 0, high: 0 }], chunks: [], ids: IdTable.new(0) }
+  Vocabulary { slots: List.filled(8, vacant), chunks: [], size: 0 }
 }
-
-pub fn Vocabulary.size(self) -> Int { @keys.size - 1 }
 
 pub fn Vocabulary.chunk_count(self) -> Size { @chunks.size }
 
-pub inline fn Vocabulary.key(self, id: WordId) -> Key { @keys[Int(id)] }
+pub inline fn Vocabulary.key(self, id: WordId) -> Key { @slots[Int(id)] }
 
-pub inline fn Vocabulary.prefetch(self, hash: Hash) { @ids.prefetch(hash) }
+// Starts loading the slot where a word with this hash most likely is.
+pub inline fn Vocabulary.prefetch(self, hash: Hash) { @slots.prefetch(@home(hash)) }
 
 // How many chunks a long word has. A short one has none.
 pub fn Key.chunk_count(self) -> Size {
@@ -65,49 +65,65 @@ pub inline fn Vocabulary.identify(self, spelling: [Key]) -> (Key, Hash) {
   hash = hash_of(spelling)
   if spelling.size == 1 { return (spelling[0], hash) }
 
-  id = @find_long(spelling, hash) else return (unknown_key, hash)
-  (@keys[Int(id)], hash)
-}
+  key = @slots[
+    @find_slot(hash, other => {
+      other.high == u64(spelling.size) and @chunks[Int(other.low)..][..spelling.size] == spelling
+    })
+  ]
 
-inline fn Vocabulary.find_long(self, spelling: [Key], hash: Hash) -> u32? {
-  @ids.find(hash, id => {
-    key = @keys[Int(id)]
-    key.high == u64(spelling.size) and @chunks[Int(key.low)..][..spelling.size] == spelling
-  })
+  (if key == vacant { unknown_key } else { key }, hash)
 }
 
 // Returns a word's id, and adds the word if it's new. A long one goes to `intern_spelling` instead,
 // unless the vocabulary has it already.
 pub inline fn Vocabulary.intern(edit self, key: Key, hash: Hash) -> WordId {
-  require key != unknown_key
+  require key != unknown_key, @has_room()
 
-  WordId(@ids.find(hash, id => @keys[Int(id)] == key) else { @push(key, hash) })
+  at = @find_slot(hash, other => other == key)
+  @size += Int(@slots[at] == vacant)
+  @slots[at] = key
+  WordId(at)
 }
 
 pub fn Vocabulary.intern_spelling(edit self, spelling: [Key]) -> WordId {
-  (key, hash) = @identify(spelling)
-  if key != unknown_key { return @intern(key, hash) }
+  var (key, hash) = @identify(spelling)
+  if key == unknown_key {
+    key = Key { low: u64(@chunks.size), high: u64(spelling.size) }
+    @chunks.extend(spelling)
+  }
 
-  first = @chunks.size
-  @chunks.extend(spelling)
-  WordId(@push(Key { low: u64(first), high: u64(spelling.size) }, hash))
+  @intern(key, hash)
 }
 
 pub inline fn Vocabulary.spelling(self, id: WordId) -> [Key] {
   key = @key(id)
   count = key.chunk_count()
-  if count == 0 { @keys[Int(id)..][..1] } else { @chunks[Int(key.low)..][..count] }
+  if count == 0 { @slots[Int(id)..][..1] } else { @chunks[Int(key.low)..][..count] }
 }
 
-inline fn Vocabulary.push(edit self, key: Key, hash: Hash) -> u32 {
-  id = u32(@keys.size)
-  if not @ids.has_room_for(id) { @grow() }
-  @keys.push(key)
-  @ids.insert(hash, id)
-  id
+// Whether one more word may be added without growing.
+pub inline fn Vocabulary.has_room(self) -> Bool { has_room(@slots.size, @size + 1) }
+
+// Doubles the slots, which changes every word's id. Returns the new ids, by the old ones.
+pub fn Vocabulary.grow(edit self) -> List<WordId> {
+  var grown = Vocabulary { slots: List.filled(2 * @slots.size, vacant), chunks: [], size: 0 }
+  new_ids = List.filled_by(@slots.size, at => {
+    key = @slots[at]
+    if key == vacant { WordId(0) } else { grown.intern(key, hash_of(@spelling(WordId(at)))) }
+  })
+
+  @slots = take grown.slots
+  new_ids
 }
 
-simd fn Vocabulary.grow(edit self) {
-  @ids = IdTable.new(u32(@keys.size))
-  for id in 1..@keys.size { @ids.insert(hash_of(@spelling(WordId(id))), u32(id)) }
+inline fn Vocabulary.home(self, hash: Hash) -> Int { Int(hash) & (@slots.size - 1) }
+
+// Returns the slot of the key that's wanted, or else the vacant one where it belongs.
+inline fn Vocabulary.find_slot(self, hash: Hash, is_wanted: fn(Key) -> Bool) -> Int {
+  for distance in 0..@slots.size {
+    at = (Int(hash) + distance) & (@slots.size - 1)
+    if is_wanted(@slots[at]) | (@slots[at] == vacant) { return at }
+  }
+
+  panic("a vocabulary always has a vacant slot")
 }

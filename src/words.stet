@@ -6,7 +6,8 @@ import ./id_table { Hash }
 import ./spelling { is_latin_letter, kind_of, spelling_of, word_end }
 import ./vocabulary { Key, Vocabulary, key_size }
 
-// A word of a label or a phrase. `start` and `end` are byte offsets into the text.
+// A word of a label or a phrase. `start` and `end` are byte offsets into the text. The start
+// of the text counts as a comma.
 pub data Token { key: Key, start: Size, end: Size, hash: Hash, follows_comma: Bool }
 
 pub spec fn are_in_order(tokens: [Token]) -> Bool {
@@ -28,12 +29,16 @@ pub simd fn tokens(text: Str, vocabulary: Vocabulary) -> List<Token> {
   tested claim are_in_order(result)
   tested claim every token in result { token.end <= text.size }
 
+  // The processor is slow to see that a short text is read in order. What lies just past its end is
+  // often the caller's next one, and a prefetch is harmless wherever it points.
+  for ahead in 0..min(2 * text.size, 2048) by 64 { text.bytes.prefetch(ahead) }
+
   // The last windows are read from a padded copy.
   tail_start = max(text.size - reach, 0)
   var tail = [u8(0); 2 * reach]
   tail[..text.size - tail_start].copy_from(text.bytes[tail_start..])
 
-  var found = List<Token>(), place = Place { at: 0, follows_comma: false }
+  var found = List<Token>(), place = Place { at: 0, follows_comma: true }
   found.reserve(text.size / 6 + 8)
   while place.at < text.size {
     window = if place.at < tail_start {

@@ -28,7 +28,7 @@ test "an invisible character is part of a word only in its middle" {
 
 test "a word knows whether a comma came before it" {
   comma = each(",，﹐、､﹑،;；﹔؛|｜•●·".char_list())
-  expect words("a{comma} (b) c.\nd").map(word => word.follows_comma) == [false, true, false, false]
+  expect words("a{comma} (b) c.\nd").map(word => word.follows_comma) == [true, true, false, false]
 }
 
 test "case and Unicode form don't change a spelling" {
@@ -63,12 +63,19 @@ test "every letter counts, however long the word" {
 fn expect_same_as_general(text: Str) {
   var vocabulary = Vocabulary.new(), general = List<Token>()
   for word in plain.words(text) {
+    if not vocabulary.has_room() { _ = vocabulary.grow() }
     _ = vocabulary.intern_spelling(spelling_of(text[word.start..word.end]))
   }
 
   for plain.Word { start, end, follows_comma } in plain.words(text) {
     (key, hash) = vocabulary.identify(spelling_of(text[start..end]))
-    general.push(Token { key, start, end, hash, follows_comma })
+    general.push(Token {
+      key,
+      start,
+      end,
+      hash,
+      follows_comma: follows_comma or general.is_empty(),
+    })
   }
 
   expect tokens(text, vocabulary) == general

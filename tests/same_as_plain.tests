@@ -112,3 +112,18 @@ test "it agrees with the plain version on jumbles of odd characters" (seed: u32)
     both.read(phrase)
   }
 }
+
+test "it agrees with the plain version wherever a batch of words ends" {
+  var both = Both {}
+  for number, phrase in ["a", "a b", "a b c", "b, c a", "c"] { both.add(phrase, u32(number)) }
+  filler = each("a, ", "c ", "x ")
+  for count in 251..=256 { both.read("{filler.repeat(count)}, a b c, a b, c a, a b") }
+}
+
+test "it agrees with the plain version on a phrase that fills a batch" {
+  var both = Both {}
+  phrase = "a ".repeat(each(254..=256))
+  both.add(phrase, 1)
+  both.read(phrase)
+  both.read("{phrase}, b")
+}
