@@ -60,7 +60,6 @@ simd fn Dictionary.add_if_room(edit self, phrase: Str, ingredient: Ingredient) -
   tokens = @tokens(phrase)
   if tokens.is_empty() { fail :no_words }
 
-  for token in tokens { @trie.vocabulary.prefetch(token.hash) }
   var Path { node, hash, word_count } = @path(tokens)
   existing = if word_count == tokens.size { @trie.ingredient(node) } else { none }
   if existing is some(other) and other != ingredient { fail :taken(other) }

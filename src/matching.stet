@@ -82,6 +82,13 @@ pub inline fn prefetch_path(trie: Trie, tokens: [Token]) {
   for token in tokens {
     hash = edge_hash(hash, token.hash)
     trie.prefetch(hash)
+    trie.vocabulary.prefetch(token.hash)
+  }
+
+  hash = root_hash
+  for token in tokens {
+    hash = edge_hash(hash, token.hash)
+    _ = trie.guess(hash)
   }
 }
 

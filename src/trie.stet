@@ -134,6 +134,7 @@ pub inline fn Trie.add_child(edit self, parent: NodeId, word: WordId, hash: Hash
 }
 
 simd fn Trie.grow(edit self) {
+  @edges = IdTable.new(0)  // The old table is freed first, so that its memory can be reused.
   @edges = IdTable.new(u32(@nodes.size))
   for id in 1..@nodes.size {
     if @nodes.get(id + 24) is some(later) { @edges.prefetch(later.bits) }

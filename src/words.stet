@@ -129,7 +129,7 @@ inline fn read_window(
   }
 
   while lasts != 0 {
-    start = first_set_bit(starts) & 63
+    start = first_set_bit(starts)
     end = first_set_bit(lasts) + 1
     starts = clear_first_set_bit(starts)
     lasts = clear_first_set_bit(lasts)
