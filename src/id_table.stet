@@ -3,7 +3,7 @@
 
 import masks
 
-// Only the low 28 bits count, and the highest of those choose the bucket.
+// This table uses only the low 28 bits, and the highest of those choose the bucket.
 pub type Hash = u32
 
 // It marks a vacant slot, so it can't be stored.

@@ -15,7 +15,10 @@ pub type Commas = Set<(NodeId, Int)>
 
 data Match { word_count: Size, ingredient: u32 }
 
-pub simd fn pieces(trie: Trie, commas: Commas, tokens: [Token]) -> List<Piece> {
+// Setting up a batch takes longer than walking through fewer tokens than this.
+const fewest_for_batch = 5
+
+pub fn pieces(trie: Trie, commas: Commas, tokens: [Token]) -> List<Piece> {
   tested claim if are_in_order(tokens) { are_apart(result) }
   tested claim if are_in_order(tokens) {
     every token in tokens {
@@ -29,6 +32,8 @@ pub simd fn pieces(trie: Trie, commas: Commas, tokens: [Token]) -> List<Piece> {
   }
 
   var found = List<Piece>(), at = 0
+  if tokens.size < fewest_for_batch { at = walk(trie, commas, tokens, 0, tokens.size, edit found) }
+
   while at < tokens.size {
     first = at
     var batch = Batch.new()

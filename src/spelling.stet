@@ -13,8 +13,8 @@ pub type Kind = letter | digit | numeral | comma | gap | invisible
 
 pub inline fn kind_of(c: Char) -> Kind { common_kinds.get(Int(c)) else work_out_kind(c) }
 
-// These reach past the alphabets, to the end of Unicode's general punctuation.
-const common_kinds: List<Kind> = List.filled_by(0x2070, code => work_out_kind(char_of(code)))
+// These reach past the alphabets, past the symbols, to the end of the Japanese kana.
+const common_kinds: List<Kind> = List.filled_by(0x3100, code => work_out_kind(char_of(code)))
 
 fn char_of(code: Int) -> Char { Char.of(u32(code)) else panic("surrogates come later") }
 
@@ -22,8 +22,9 @@ fn work_out_kind(c: Char) -> Kind {
   match c {
     ',' | '，' | '﹐' | '、' | '､' | '﹑' | '،' => :comma
     ';' | '；' | '﹔' | '؛' | '|' | '｜' | '•' | '●' | '·' => :comma
-    '\u{200b}' => :gap     // The zero-width space is invisible, but it's there to part two words.
+    '\u{200b}' => :gap  // The zero-width space is invisible, but it's there to part two words.
     '\u{fffd}' => :letter  // This is what's left of a letter that was decoded wrongly.
+    '\u{4e00}'..='\u{9fff}' => :letter  // These are the common Chinese characters.
     _ if unicode.is_default_ignorable(c) => :invisible
     _ if c.is_space() or unicode.is_punctuation_or_symbol(c) => :gap
     else => match unicode.category(c) {
@@ -38,7 +39,10 @@ fn work_out_kind(c: Char) -> Kind {
 // Returns where a word of this kind ends, given that it has got as far as `from`. An invisible
 // character, such as a soft hyphen, is part of the word only if the word goes on after it.
 pub fn word_end(text: Str, from: Size, kind: Kind) -> Size {
-  var at = from, end = from
+  var end = if kind == :letter { text.bytes.skip(from, ascii_letters) } else { from }
+  if kind == :digit { end = text.bytes.skip(from, ascii_digits) }
+
+  var at = end
   while text.bytes.decode_char(at) is some((c, size)) {
     next_kind = kind_of(c)
     if next_kind != kind and next_kind != :invisible { break }
@@ -49,8 +53,13 @@ pub fn word_end(text: Str, from: Size, kind: Kind) -> Size {
   end
 }
 
+const ascii_letters = ascii_set_where(byte => byte.is_letter())
+const ascii_digits = ascii_set_where(byte => byte.is_digit())
+
 // Returns a word with its case and its Unicode form made uniform.
 pub fn spelling_of(word: Str) -> List<Key> {
+  if word.is_ascii() { return chunks_of(word.lower_ascii()) }
+
   var spelling = List<u8>()
   spelling.reserve(2 * word.size)
   for c in word.chars {
@@ -84,11 +93,13 @@ fn work_out_spelling(word: Str) -> List<u8> {
   }
 
   // Decomposing can uncover a capital, and folding can undo the normal form.
-  caseless = unicode.nfkd(unicode.fold_full(unicode.nfkd(visible)))
+  var folded = unicode.nfkd(unicode.fold_full(unicode.nfkd(visible)))
 
   // Turkish pairs ı with I and i with İ. A label doesn't say its language, so all four are alike.
-  var folded = caseless.replace("ı", "i").replace("i\u{307}", "i")
-  if folded.has(0xcc) { folded = with_latin_letters_composed(folded) }
+  if folded.contains("ı") { folded = folded.replace("ı", "i") }
+  if folded.has(accent_lead) {
+    folded = with_latin_letters_composed(folded.replace("i\u{307}", "i"))
+  }
 
   var spelling = folded.into_bytes()
   for edit byte in spelling {
@@ -113,6 +124,9 @@ fn with_latin_letters_composed(decomposed: Str) -> Text {
 
   text
 }
+
+// The first byte of the accents from U+0300 to U+033F.
+const accent_lead: u8 = 0xcc
 
 // The first byte of the characters from U+00C0 to U+00FF.
 const latin_lead: u8 = 0xc3

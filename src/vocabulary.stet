@@ -55,7 +55,8 @@ inline fn hash_of(spelling: [Key]) -> Hash {
 pub fn chunks_of(spelling: [u8]) -> List<Key> {
   List.filled_by(spelling.size.ceil_div(key_size), at => {
     var padded = [u8(0xff); key_size]
-    for i, byte in spelling.chunk_up_to(at, key_size) { padded[i] = byte }
+    chunk = spelling.chunk_up_to(at, key_size)
+    padded[..chunk.size].copy_from(chunk)
     Key { low: padded.load_le64(0), high: padded.load_le64(8) }
   })
 }

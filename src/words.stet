@@ -39,7 +39,7 @@ pub simd fn tokens(text: Str, vocabulary: Vocabulary) -> List<Token> {
   tail[..text.size - tail_start].copy_from(text.bytes[tail_start..])
 
   var found = List<Token>(), place = Place { at: 0, follows_comma: true }
-  found.reserve(text.size / 6 + 8)
+  found.reserve(min(text.size, 2048) / 6 + 8)
   while place.at < text.size {
     window = if place.at < tail_start {
       text.bytes[place.at..]
@@ -133,7 +133,7 @@ inline fn read_window(
     end = first_set_bit(lasts) + 1
     starts = clear_first_set_bit(starts)
     lasts = clear_first_set_bit(lasts)
-    (key, hash) = if u64.wrap(end - start) <= key_size {
+    (key, hash) = if end - start <= key_size {
       short = key_at(window, start, end - start)
       (short, short.hash())
     } else {
