@@ -44,7 +44,7 @@ pub fn Dictionary.new() -> Dictionary {
 // Makes a phrase a name of an ingredient. For a synonym, add another phrase with the same number.
 // Adding a phrase again with other commas lets labels have those commas too.
 pub fn Dictionary.add(edit self, phrase: Str, ingredient: Ingredient) fails Refusal {
-  tested claim if fails { identical(self, old self) }
+  claim if fails { identical(self, old self) }
 
   if @add_if_room(phrase, ingredient) { return }
   if @litter == 0 { fail :full }
@@ -103,8 +103,8 @@ pub fn Dictionary.get(self, phrase: Str) -> Ingredient? {
 // Removes a phrase, and returns the ingredient that it named, or none if it wasn't there. Longer
 // phrases that begin with it stay, and so do its synonyms.
 pub fn Dictionary.remove(edit self, phrase: Str) -> Ingredient? {
-  tested claim result == (old self).get(phrase)
-  tested claim if result is none { identical(self, old self) }
+  claim result == (old self).get(phrase)
+  claim if result is none { identical(self, old self) }
 
   tokens = @tokens(phrase)
   node = try @find(tokens)

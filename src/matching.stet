@@ -26,7 +26,7 @@ pub fn pieces(trie: Trie, commas: Commas, tokens: [Token]) -> List<Piece> {
     }
   }
 
-  tested claim every piece in result { is_whole_words(piece, tokens) }
+  claim every piece in result { is_whole_words(piece, tokens) }
   tested claim if are_in_order(tokens) {
     every piece in result { is_longest(piece, trie, commas, tokens) }
   }
@@ -108,12 +108,12 @@ fn add_unknown(edit found: List<Piece>, token: Token) {
 
 // Returns the longest phrase that the tokens begin with.
 inline fn longest_match(trie: Trie, commas: Commas, tokens: [Token]) -> Match? {
-  tested claim if result is some(best) {
+  claim if result is some(best) {
     1 <= best.word_count <= tokens.size
       and named_by(trie, commas, tokens, best.word_count) == best.ingredient
   }
 
-  tested claim every n in (result?.word_count else 0) + 1..=tokens.size {
+  claim every n in (result?.word_count else 0) + 1..=tokens.size {
     named_by(trie, commas, tokens, n) is none
   }
 
@@ -134,13 +134,18 @@ inline fn longest_match(trie: Trie, commas: Commas, tokens: [Token]) -> Match? {
       if node_after(trie, tokens, at + 1) is none { node_after(trie, tokens, n) is none }
     }
 
-    if at > 0 and token.follows_comma {
-      if not trie.may_precede_comma(node) { break }
-      has_comma = true
+    crosses_comma = at > 0 and token.follows_comma
+    hash = edge_hash(hash, token.hash)
+    prove hash == hash_after(tokens, at + 1)
+    next = if crosses_comma and not trie.may_precede_comma(node) {
+      none
+    } else {
+      trie.child(node, token.key, hash)
     }
 
-    hash = edge_hash(hash, token.hash)
-    node = trie.child(node, token.key, hash) else break
+    prove next == node_after(trie, tokens, at + 1)
+    node = next else break
+    has_comma |= crosses_comma
     ingredient = trie.ingredient(node) else continue
     if not has_comma or allows_commas(commas, node, tokens[..at + 1]) {
       best = Match { word_count: at + 1, ingredient }
