@@ -149,7 +149,13 @@ pub simd fn Trie.swept(self) -> (Trie, List<NodeId>) {
   for id, node in reverse @nodes { is_needed[Int(node.parent)] |= is_needed[id] }
 
   var kept = Trie.new(@max_edges), new_ids = List.filled(@nodes.size, root)
+  kept.edges = IdTable.new(u32(is_needed.count(needed => needed)))
   for id in 1..@nodes.size {
+    if @nodes.get(id + 24) is some(later) and is_needed[id + 24] {
+      kept.prefetch(later.bits)
+      @vocabulary.prefetch_key(later.word)
+    }
+
     if not is_needed[id] { continue }
 
     node = @nodes[id]

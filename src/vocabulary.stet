@@ -31,6 +31,8 @@ pub fn Vocabulary.chunk_count(self) -> Size { @chunks.size }
 
 pub inline fn Vocabulary.key(self, id: WordId) -> Key { @slots[Int(id)] }
 
+pub inline fn Vocabulary.prefetch_key(self, id: WordId) { @slots.prefetch(Int(id)) }
+
 // Starts loading the slot where a word with this hash most likely is.
 pub inline fn Vocabulary.prefetch(self, hash: Hash) { @slots.prefetch(@home(hash)) }
 
