@@ -47,26 +47,30 @@ demo/main.stet is a longer example. Build it with `stet build demo/main.stet -o 
 NOTES.md has the finer rules.
 
 ## Size and speed
-Each word is stored once, and a phrase is a path of word ids. All the edges are in one hash table, keyed by parent node and word, in slots of 12 bytes. What a removal frees is reused, but the tables never shrink.
+Each word is stored once, and a phrase is a path of 16-byte nodes. All the edges are in one hash table with slots of 4 bytes, and an edge's hash is made from its parent node's and its word's. A scan reads a label 64 bytes at a time. Where the words between two commas are exactly one phrase, it goes straight to that phrase's last edge and checks the words against the path. Elsewhere it walks the trie word by word.
 
-test/large.stet printed these times on one core of a shared x86-64 machine, for made-up labels of 30 names (650 bytes). A million phrases took about 80 MB at the peak.
+A removed phrase's nodes and words stay until about half of the trie may be unused. That removal then rebuilds the tables at the size that's needed, so it takes time in proportion to the dictionary, as an `add` does when a table grows.
 
-| Phrases | Add | Scan a label | Remove |
-|-|-|-|-|
-| 50,000 | 0.4 µs | 8 µs | 0.3 µs |
-| 1,000,000 | 0.5 µs | 15 µs | 0.6 µs |
+bench/batch.stet times an exporter's batch, made up of 100,000 phrases and 100,000 labels of about 650 bytes. These are its best rounds on one core of a shared x86-64 machine, where a busy neighbor can double them. The dictionary takes 7 to 9 MB at its peak.
 
-From each word of a label, a scan looks ahead no further than the longest phrase. The hash isn't keyed, so labels can come from anyone, but the dictionary should come from someone you trust.
+| Part | In all | Each |
+|-|-|-|
+| Add the phrases | 22 ms | 0.2 µs |
+| Scan the labels | 230 ms | 2.3 µs |
+| Get, remove and add again a tenth of the phrases | 6 ms | 0.2 µs a call |
+
+To run it, use `stet build bench/batch.stet -o tmp/batch && tmp/batch`. bench/unusual.stet times tiny and odd inputs. In test/large.stet, with a million phrases and no common names, a label takes about 6 µs.
+
+From each word of a label, a scan looks ahead no further than the longest phrase, counting removed ones until the next rebuild. The hash isn't keyed, so labels can come from anyone, but the dictionary should come from someone you trust.
 
 ## What's proved
 These hold for every call that returns.
-- A scan's pieces are in label order, lie inside the label, aren't empty and don't overlap.
-- Every word that's read from the label is in a piece.
-- Each ingredient is the longest phrase that the trie has at its first word, among those whose commas fit. No such phrase starts at any word of an unrecognized stretch.
 - A refused `add` changes nothing. `remove` returns what `get` would have, and changes nothing if that is none.
-- The bit trick that reads 16 bytes at once finds exactly their leading ASCII letters or digits, and makes the letters small.
+- Every piece starts where a word that was read starts, and ends where one ends.
+- The word-by-word walk finds the longest phrase that the trie has at a word, among those whose commas fit. That a scan's pieces agree with that walk is only tested.
 
 ## What's only tested
-- That the trie and its hash tables hold just the phrases and commas that were added and not removed, so that removing one leaves the others intact. tests/model.tests compares them with a plain list of phrases.
-- Where words begin and end, and which spellings are alike. The ASCII path is compared with the general one, and test/characters.stet tries every Unicode character.
+- That a scan's pieces are in label order, lie inside the label, aren't empty, don't overlap and cover every word. That each ingredient is the longest phrase at its first word, and that none starts in an unrecognized stretch. These are marked `tested claim` in the code.
+- That the trie and its hash tables hold just the phrases and commas that were added and not removed, so that removing one leaves the others intact. tests/model.tests compares them with a plain list of phrases. tests/same_as_plain.tests and test/batch.stet compare every call with the plain dictionary in tests/plain.stet.
+- Where words begin and end, and which spellings are alike. The fast paths are compared with the plain dictionary, and test/characters.stet tries every Unicode character.
 - That calls end and don't panic. Indexes and sums that aren't proved safe are checked at run time.
