@@ -2,10 +2,9 @@
 //
 // Most items are exactly one phrase. So this looks up just an item's last edge, and then checks its
 // words against that node's ancestors. Each pass goes over a batch of items with hardly a branch,
-// and starts loading what a later pass will read, so that the cache misses overlap. The passes
-// aren't inlined, since together they'd need more registers than there are.
+// and starts loading what a later pass will read, so that the cache misses overlap. Each pass is a
+// `simd fn`, which also keeps it from being inlined where it would run out of registers.
 
-import hint
 import ./id_table { Hash }
 import ./trie { NodeId, Trie, edge_hash, root, root_hash }
 import ./words { Token }
@@ -57,10 +56,9 @@ pub inline fn Batch.fill(edit self, trie: Trie, all_tokens: [Token]) {
 }
 
 // Finds each item's end and hash. Every token writes them, and an item's last has the final say.
-fn Batch.split(edit self, tokens: [Token]) {
+simd fn Batch.split(edit self, tokens: [Token]) {
   require 1 <= tokens.size <= batch_size
 
-  hint.no_inline()
   var last = 0, hash = tokens[0].hash
   for at in 1..tokens.size {
     @guesses[last].end = u32(at)
@@ -75,25 +73,21 @@ fn Batch.split(edit self, tokens: [Token]) {
   @item_count = u8(last + 1)
 }
 
-fn Batch.prefetch(self, trie: Trie, tokens: [Token]) {
-  hint.no_inline()
+simd fn Batch.prefetch(self, trie: Trie, tokens: [Token]) {
   for hash in @hashes[..@item_count] { trie.prefetch(hash) }
   for token in tokens { trie.vocabulary.prefetch(token.hash) }
 }
 
 simd fn Batch.guess(edit self, trie: Trie) {
-  hint.no_inline()
   for at in 0..Int(@item_count) { @guesses[at].node = trie.guess(@hashes[at]) }
 }
 
 // Checks each item's last token. Returns how many guesses there are then, and how many words the
 // wrong items have.
-fn Batch.check_items(edit self, trie: Trie, tokens: [Token]) -> (Int, Int) {
-  hint.no_inline()
+simd fn Batch.check_items(edit self, trie: Trie, tokens: [Token]) -> (Int, Int) {
   var queued = Int(@item_count), doubted = 0
   for at in 0..Int(@item_count) {
     if not @check(trie, tokens, @guesses[at], edit queued) {
-      hint.cold_path()
       @guesses[at].node = root
       start = if at == 0 { 0 } else { @guesses[at - 1].end }
       doubted = @prefetch_walk(trie, tokens[start..@guesses[at].end], doubted)
@@ -104,26 +98,20 @@ fn Batch.check_items(edit self, trie: Trie, tokens: [Token]) -> (Int, Int) {
 }
 
 simd fn Batch.prefetch_first_nodes(self, trie: Trie, doubted: Int) {
-  hint.no_inline()
   for hash in @hashes[..doubted] { _ = trie.guess(hash) }
 }
 
-fn Batch.check_rest(edit self, trie: Trie, tokens: [Token], first_queued: Int) {
-  hint.no_inline()
+simd fn Batch.check_rest(edit self, trie: Trie, tokens: [Token], first_queued: Int) {
   var at = Int(@item_count), queued = first_queued
   while at < queued {
     guess = @guesses[at]
-    if not @check(trie, tokens, guess, edit queued) {
-      hint.cold_path()
-      @reject(guess.end)
-    }
+    if not @check(trie, tokens, guess, edit queued) { @reject(guess.end) }
 
     at += 1
   }
 }
 
 fn Batch.reject(edit self, end: u32) {
-  hint.no_inline()
   @guesses[@items().partition_point(item => item.end < end)].node = root
 }
 
@@ -149,7 +137,6 @@ inline fn Batch.check(
 // A wrong item will be walked from the root, so this starts loading the edges that it's likely to
 // try. It adds the words' hashes to the `doubted` that `hashes` has, and returns the new count.
 fn Batch.prefetch_walk(edit self, trie: Trie, tokens: [Token], doubted: Int) -> Int {
-  hint.no_inline()
   var earlier = root_hash
   for at, token in tokens {
     trie.prefetch(token.hash)

@@ -1,6 +1,5 @@
 // Groups a label's words into the longest phrases that the trie has, from left to right.
 
-import hint
 import ./id_table { Hash }
 import ./items { Batch }
 import ./trie { NodeId, Trie, edge_hash, root, root_hash }
@@ -46,7 +45,6 @@ pub fn pieces(trie: Trie, commas: Commas, tokens: [Token]) -> List<Piece> {
         found.push(Piece { start: tokens[at].start, end: tokens[end - 1].end, ingredient })
         at = end
       } else {
-        hint.cold_path()
         at = walk(trie, commas, tokens, at, end, edit found)
       }
     }
@@ -65,7 +63,6 @@ simd fn walk(
   until: Size,
   edit found: List<Piece>,
 ) -> Size {
-  hint.no_inline()
   var at = from
   while at < until or (at < tokens.size and not tokens[at].follows_comma) {
     token = tokens[at]

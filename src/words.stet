@@ -1,6 +1,5 @@
 // Splits text into words, 64 bytes at a time.
 
-import hint
 import masks { bitmask_x64, clear_first_set_bit, first_set_bit }
 import ./id_table { Hash }
 import ./spelling { is_latin_letter, kind_of, spelling_of, word_end }
@@ -137,7 +136,6 @@ inline fn read_window(
       short = key_at(window, start, end - start)
       (short, short.hash())
     } else {
-      hint.cold_path()
       identify_long(window, start, end, vocabulary)
     }
 
@@ -167,7 +165,6 @@ inline fn key_at(window: [u8], start: Int, size: Int) -> Key {
 }
 
 simd fn identify_long(window: [u8], start: Int, end: Int, vocabulary: Vocabulary) -> (Key, Hash) {
-  hint.no_inline()
   var chunks = [Key { low: 0, high: 0 }; window_size / key_size], count = 0
   for at in start..end by key_size {
     chunks[count] = key_at(window, at, min(end - at, key_size))
@@ -179,7 +176,6 @@ simd fn identify_long(window: [u8], start: Int, end: Int, vocabulary: Vocabulary
 
 // Reads one character of any kind, or all of the word that it begins.
 fn read_general(text: Str, place: Place, vocabulary: Vocabulary, edit found: List<Token>) -> Place {
-  hint.no_inline()
   Place { at: start, follows_comma } = place
   (c, size) = text.bytes.decode_char(start) else panic("a place is never inside a character")
   kind = kind_of(c)
