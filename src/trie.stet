@@ -4,7 +4,7 @@
 // An edge's hash is made from its parent's hash and its word's hash, and not from their ids. So
 // the text alone says where each edge of a phrase is, and they can all be fetched at once.
 
-import ./id_table { Hash, IdTable, no_id }
+import ./id_table { Hash, IdTable, hash_bits, no_id }
 import ./vocabulary { Key, Vocabulary, WordId }
 
 pub type NodeId = distinct u32
@@ -16,7 +16,6 @@ pub const root_hash: Hash = 0
 // below in the four bits that a Hash doesn't use. `ingredient` counts only if it `is_phrase`.
 type Node { parent: NodeId, word: WordId, ingredient: u32 = 0, bits: u32 = 0 }
 
-const hash_bits: u32 = (1 << 28) - 1
 const is_phrase: u32 = 1 << 28
 const has_children: u32 = 1 << 29
 
