@@ -22,8 +22,10 @@ const vacant = Key { low: 0, high: 0 }
 // word's hash says where to fetch its key from, before its id is known. The number of slots is a
 // power of two, and words are only ever added.
 pub type Vocabulary { slots: List<Key>, chunks: List<Key>, pub readonly size: Size }
+  claim is_table(@slots, @chunks)
 
 pub fn Vocabulary.new() -> Vocabulary {
+  proof unfold is_table(List.filled(8, vacant), [])
   Vocabulary { slots: List.filled(8, vacant), chunks: [], size: 0 }
 }
 
@@ -49,8 +51,16 @@ pub inline fn Key.hash(self, earlier: Hash = 0) -> Hash {
 }
 
 inline fn hash_of(spelling: [Key]) -> Hash {
+  claim result == word_hash(spelling)
+
   var hash: Hash = 0
-  for chunk in spelling { hash = chunk.hash(hash) }
+  for at, chunk in spelling {
+    invariant hash == word_hash(spelling[..at])
+
+    proof unfold word_hash(spelling[..at + 1])
+    hash = chunk.hash(hash)
+  }
+
   hash
 }
 
@@ -65,15 +75,17 @@ pub fn chunks_of(spelling: [u8]) -> List<Key> {
 
 // Returns a word's key and its hash.
 pub inline fn Vocabulary.identify(self, spelling: [Key]) -> (Key, Hash) {
+  claim if is_spelling(spelling) { @identifies(result.0, result.1, spelling) }
+
   hash = hash_of(spelling)
   if spelling.size == 1 { return (spelling[0], hash) }
 
-  key = @slots[
-    @find_slot(hash, other => {
-      other.high == u64(spelling.size) and @chunks[Int(other.low)..][..spelling.size] == spelling
-    })
-  ]
+  at = find_slot(@slots, hash, other => {
+    other.high == u64(spelling.size) and @chunks[Int(other.low)..][..spelling.size] == spelling
+  })
 
+  proof unfold is_table(@slots, @chunks)
+  key = @slots[at]
   (if key == vacant { unknown_key } else { key }, hash)
 }
 
@@ -81,24 +93,38 @@ pub inline fn Vocabulary.identify(self, spelling: [Key]) -> (Key, Hash) {
 // unless the vocabulary has it already.
 pub inline fn Vocabulary.intern(edit self, key: Key, hash: Hash) -> WordId {
   require key != unknown_key, @has_room()
+  proved require @knows(key) or @is_new(key)
+  proved require hash == word_hash(@spelled(key))
+  claim @has(result) and @key(result) == key
+  claim @extends(old self)
 
-  at = @find_slot(hash, other => other == key)
+  at = find_slot(@slots, hash, other => other == key)
+  proof putting_keeps_table(@slots, @chunks, key, at)
   @size += Int(@slots[at] == vacant)
   @slots[at] = key
   WordId(at)
 }
 
 pub fn Vocabulary.intern_spelling(edit self, spelling: [Key]) -> WordId {
+  proved require is_spelling(spelling)
+  claim @has(result) and @word(result) == spelling
+  claim @extends(old self)
+
   var (key, hash) = @identify(spelling)
   if key == unknown_key {
     key = Key { low: u64(@chunks.size), high: u64(spelling.size) }
+    proof more_chunks_keep_table(@slots, @chunks, spelling)
     @chunks.extend(spelling)
+    prove @spelled(key) == spelling
   }
 
   @intern(key, hash)
 }
 
 pub inline fn Vocabulary.spelling(self, id: WordId) -> [Key] {
+  claim if @has(id) { result == @word(id) and is_spelling(result) }
+
+  proof unfold is_table(@slots, @chunks)
   key = @key(id)
   count = key.chunk_count()
   if count == 0 { @slots[Int(id)..][..1] } else { @chunks[Int(key.low)..][..count] }
@@ -109,24 +135,201 @@ pub inline fn Vocabulary.has_room(self) -> Bool { has_room(@slots.size, @size + 
 
 // Doubles the slots, which changes every word's id. Returns the new ids, by the old ones.
 pub fn Vocabulary.grow(edit self) -> List<WordId> {
-  var grown = Vocabulary { slots: List.filled(2 * @slots.size, vacant), chunks: [], size: 0 }
-  new_ids = List.filled_by(@slots.size, at => {
-    key = @slots[at]
-    if key == vacant { WordId(0) } else { grown.intern(key, hash_of(@spelling(WordId(at)))) }
-  })
+  claim result.size == old @slots.size and @chunks == old @chunks
+  claim every at, id in result {
+    if (old @slots)[at] != vacant { @has(id) and @key(id) == (old @slots)[at] }
+  }
 
-  @slots = take grown.slots
+  var slots = List.filled(2 * @slots.size, vacant), new_ids = List.filled(@slots.size, WordId(0))
+  proof unfold is_table(slots, @chunks)
+  for at, key in @slots {
+    invariant is_table(slots, @chunks) and new_ids.size == @slots.size
+    invariant every other in slots { other == vacant or @slots.has(other) }
+    invariant every i in 0..at {
+      if @slots[i] != vacant {
+        Int(new_ids[i]) < slots.size and slots[Int(new_ids[i])] == @slots[i]
+      }
+    }
+
+    if key == vacant { continue }
+
+    place = find_slot(slots, hash_of(@spelling(WordId(at))), other => other == key)
+    proof unfold is_table(@slots, @chunks)
+    proof putting_keeps_table(slots, @chunks, key, place)
+    slots[place] = key
+    new_ids[at] = WordId(place)
+  }
+
+  @slots = slots
   new_ids
 }
 
 inline fn Vocabulary.home(self, hash: Hash) -> Int { Int(hash) & (@slots.size - 1) }
 
 // Returns the slot of the key that's wanted, or else the vacant one where it belongs.
-inline fn Vocabulary.find_slot(self, hash: Hash, is_wanted: fn(Key) -> Bool) -> Int {
-  for distance in 0..@slots.size {
-    at = (Int(hash) + distance) & (@slots.size - 1)
-    if is_wanted(@slots[at]) | (@slots[at] == vacant) { return at }
+inline fn find_slot(slots: [Key], hash: Hash, is_wanted: fn(Key) -> Bool) -> Int {
+  claim is_reached(slots, hash, result) and (slots[result] == vacant or is_wanted(slots[result]))
+  claim if slots[result] == vacant {
+    every at, key in slots {
+      if key != vacant and is_reached(slots, hash, at) { not is_wanted(key) }
+    }
+  }
+
+  for distance in 0..slots.size {
+    invariant every d in 0..distance {
+      key = slots[probe(hash, d, slots.size)]
+      key != vacant and not is_wanted(key)
+    }
+
+    at = (Int(hash) + distance) & (slots.size - 1)
+    prove at == probe(hash, distance, slots.size) by { unfold probe(hash, distance, slots.size) }
+    if is_wanted(slots[at]) | (slots[at] == vacant) { return at }
   }
 
   panic("a vocabulary always has a vacant slot")
+}
+
+// The claims are written in these terms.
+
+// These chunks can't be mistaken for a long word's key, or for a vacant slot.
+pub spec fn is_spelling(chunks: [Key]) -> Bool {
+  chunks.size > 1 or (chunks.size == 1 and is_short(chunks[0]))
+}
+
+pub spec fn is_short(key: Key) -> Bool { key.high >= 1 << 56 }
+
+pub spec fn word_hash(spelling: [Key]) -> Hash {
+  opaque
+  last = spelling.last() else return 0
+  last.hash(word_hash(spelling[..spelling.size - 1]))
+}
+
+pub spec fn Vocabulary.has(self, id: WordId) -> Bool {
+  Int(id) < @slots.size and @slots[Int(id)] != vacant
+}
+
+// The spelling of the word that has this id.
+pub spec fn Vocabulary.word(self, id: WordId) -> [Key] { @spelled(@slots.get(Int(id)) else vacant) }
+
+pub spec fn Vocabulary.spelled(self, key: Key) -> [Key] { spelling_in(@chunks, key) }
+
+// A short word's key means the same to every vocabulary, and a long one's has to come from this
+// one.
+pub spec fn Vocabulary.knows(self, key: Key) -> Bool {
+  is_short(key) or (key != vacant and @slots.has(key))
+}
+
+// These are the key and the hash of a word that's spelled so.
+pub spec fn Vocabulary.identifies(self, key: Key, hash: Hash, spelling: [Key]) -> Bool {
+  hash == word_hash(spelling)
+    and is_spelling(spelling)
+    and if key == unknown_key {
+      @lacks(spelling)
+    } else {
+      @knows(key) and @spelled(key) == spelling
+    }
+}
+
+// Each of the earlier vocabulary's words has the same id, key and spelling in this one.
+pub spec fn Vocabulary.extends(self, earlier: Vocabulary) -> Bool {
+  @slots.size == earlier.slots.size and every at, key in earlier.slots {
+    if key != vacant { @slots[at] == key and @spelled(key) == earlier.spelled(key) }
+  }
+}
+
+// Comparing keys is as good as comparing spellings.
+pub proof fn keys_tell_words_apart(
+  vocabulary: Vocabulary,
+  key: Key,
+  hash: Hash,
+  spelling: [Key],
+  id: WordId,
+) {
+  require vocabulary.identifies(key, hash, spelling), vocabulary.has(id)
+  claim (vocabulary.key(id) == key) == (vocabulary.word(id) == spelling)
+
+  unfold is_table(vocabulary.slots, vocabulary.chunks)
+}
+
+spec fn Vocabulary.lacks(self, spelling: [Key]) -> Bool {
+  every key in @slots { key == vacant or @spelled(key) != spelling }
+}
+
+spec fn Vocabulary.is_new(self, key: Key) -> Bool {
+  is_key_in(@chunks, key) and @lacks(@spelled(key))
+}
+
+spec fn is_key_in(chunks: [Key], key: Key) -> Bool {
+  is_short(key) or (key.high >= 2 and key.low + key.high <= chunks.size)
+}
+
+spec fn spelling_in(chunks: [Key], key: Key) -> [Key] {
+  if is_short(key) { return [key] }
+  if is_key_in(chunks, key) { chunks[Int(key.low)..Int(key.low) + Int(key.high)] } else { [] }
+}
+
+// A search comes to each word, and no word has two keys.
+spec fn is_table(slots: [Key], chunks: [Key]) -> Bool {
+  opaque
+  (every at, key in slots {
+    if key != vacant {
+      is_key_in(chunks, key) and is_reached(slots, word_hash(spelling_in(chunks, key)), at)
+    }
+  })
+    and every key in slots {
+      every other in slots {
+        if key != vacant
+            and other != vacant
+            and spelling_in(chunks, key) == spelling_in(chunks, other) {
+          key == other
+        }
+      }
+    }
+}
+
+// A search for this hash meets no vacant slot on its way to `at`.
+spec fn is_reached(slots: [Key], hash: Hash, at: Int) -> Bool {
+  0 <= at < slots.size and any distance in 0..slots.size {
+    probe(hash, distance, slots.size) == at
+      and every d in 0..distance { slots[probe(hash, d, slots.size)] != vacant }
+  }
+}
+
+spec fn probe(hash: Hash, distance: Int, size: Int) -> Int {
+  opaque
+
+  require size > 0, distance >= 0
+  claim 0 <= result < size
+
+  (Int(hash) + distance) & (size - 1)
+}
+
+proof fn putting_keeps_table(slots: [Key], chunks: [Key], key: Key, at: Int) {
+  require is_table(slots, chunks), is_reached(slots, word_hash(spelling_in(chunks, key)), at)
+  require slots[at] == vacant or slots[at] == key
+  require is_key_in(chunks, key)
+  require every other in slots {
+    if other != vacant and spelling_in(chunks, other) == spelling_in(chunks, key) { other == key }
+  }
+
+  claim is_table(slots.with_item_at(at, key), chunks)
+
+  after = slots.with_item_at(at, key)
+  unfold is_table(slots, chunks)
+  unfold is_table(after, chunks)
+  prove every hash: Hash {
+    every i in 0..slots.size {
+      if is_reached(slots, hash, i) { is_reached(after, hash, i) }
+    }
+  }
+}
+
+proof fn more_chunks_keep_table(slots: [Key], chunks: [Key], more: [Key]) {
+  require is_table(slots, chunks)
+  claim is_table(slots, chunks + more)
+  claim every key in slots { spelling_in(chunks + more, key) == spelling_in(chunks, key) }
+
+  unfold is_table(slots, chunks)
+  unfold is_table(slots, chunks + more)
+  prove every key in slots { spelling_in(chunks + more, key) == spelling_in(chunks, key) }
 }
