@@ -96,7 +96,7 @@ pub inline fn Vocabulary.intern(edit self, key: Key, hash: Hash) -> WordId {
   proved require @knows(key) or @is_new(key)
   proved require hash == word_hash(@spelled(key))
   claim @has(result) and @key(result) == key
-  claim @extends(old self)
+  claim @extends(old self) and @has_keys_of(old self)
 
   at = find_slot(@slots, hash, other => other == key)
   proof putting_keeps_table(@slots, @chunks, key, at)
@@ -108,7 +108,7 @@ pub inline fn Vocabulary.intern(edit self, key: Key, hash: Hash) -> WordId {
 pub fn Vocabulary.intern_spelling(edit self, spelling: [Key]) -> WordId {
   proved require is_spelling(spelling)
   claim @has(result) and @word(result) == spelling
-  claim @extends(old self)
+  claim @extends(old self) and @has_keys_of(old self)
 
   var (key, hash) = @identify(spelling)
   if key == unknown_key {
@@ -135,7 +135,7 @@ pub inline fn Vocabulary.has_room(self) -> Bool { has_room(@slots.size, @size + 
 
 // Doubles the slots, which changes every word's id. Returns the new ids, by the old ones.
 pub fn Vocabulary.grow(edit self) -> List<WordId> {
-  claim result.size == old @slots.size and @chunks == old @chunks
+  claim result.size == old @slots.size and @chunks == old @chunks and @has_keys_of(old self)
   claim every at, id in result {
     if (old @slots)[at] != vacant { @has(id) and @key(id) == (old @slots)[at] }
   }
@@ -209,7 +209,9 @@ pub spec fn Vocabulary.has(self, id: WordId) -> Bool {
 }
 
 // The spelling of the word that has this id.
-pub spec fn Vocabulary.word(self, id: WordId) -> [Key] { @spelled(@slots.get(Int(id)) else vacant) }
+pub spec fn Vocabulary.word(self, id: WordId) -> [Key] { @spelled(@key_of(id)) }
+
+pub spec fn Vocabulary.key_of(self, id: WordId) -> Key { @slots.get(Int(id)) else vacant }
 
 pub spec fn Vocabulary.spelled(self, key: Key) -> [Key] { spelling_in(@chunks, key) }
 
@@ -237,6 +239,13 @@ pub spec fn Vocabulary.extends(self, earlier: Vocabulary) -> Bool {
   }
 }
 
+// Each key that the earlier vocabulary knew has the same spelling in this one.
+pub spec fn Vocabulary.has_keys_of(self, earlier: Vocabulary) -> Bool {
+  every key: Key {
+    if earlier.knows(key) { @knows(key) and @spelled(key) == earlier.spelled(key) }
+  }
+}
+
 // Comparing keys is as good as comparing spellings.
 pub proof fn keys_tell_words_apart(
   vocabulary: Vocabulary,
@@ -246,7 +255,7 @@ pub proof fn keys_tell_words_apart(
   id: WordId,
 ) {
   require vocabulary.identifies(key, hash, spelling), vocabulary.has(id)
-  claim (vocabulary.key(id) == key) == (vocabulary.word(id) == spelling)
+  claim (vocabulary.key_of(id) == key) == (vocabulary.word(id) == spelling)
 
   unfold is_table(vocabulary.slots, vocabulary.chunks)
 }
