@@ -3,15 +3,24 @@
 // Phrases and labels both go through here, so this module decides which differences between them
 // count. src/words.stet has shortcuts that give the same answers for common characters.
 
+part proofs/spelling
+
 import unicode
-import ./vocabulary { Key, chunks_of }
+import ./vocabulary { Key, chunked, chunks_of, is_spelling }
 
 // A word is a run of one of the first three kinds, so "CI77891" has the same words as "CI 77891".
 // Numerals such as ² are kept apart from digits, or a footnote would turn "PEG-4²" into "PEG-42".
 // A `comma` is any mark that parts the items of a list.
 pub type Kind = letter | digit | numeral | comma | gap | invisible
 
-pub inline fn kind_of(c: Char) -> Kind { common_kinds.get(Int(c)) else work_out_kind(c) }
+pub inline fn kind_of(c: Char) -> Kind {
+  claim result == kind_of_code(Int(c))
+
+  proof unfold kind_of_code(Int(c))
+  look_up_kind(c)
+}
+
+inline fn look_up_kind(c: Char) -> Kind { common_kinds.get(Int(c)) else work_out_kind(c) }
 
 // These reach past the alphabets, past the symbols, to the end of the Japanese kana.
 const common_kinds: List<Kind> = List.filled_by(0x3100, code => work_out_kind(char_of(code)))
@@ -39,17 +48,34 @@ fn work_out_kind(c: Char) -> Kind {
 // Returns where a word of this kind ends, given that it has got as far as `from`. An invisible
 // character, such as a soft hyphen, is part of the word only if the word goes on after it.
 pub fn word_end(text: Str, from: Size, kind: Kind) -> Size {
+  proved require is_between_characters(text, from) and from <= text.size
+  claim result == end_of_word(text, kind, from, from) and is_between_characters(text, result)
+
   var end = if kind == :letter { text.bytes.skip(from, ascii_letters) } else { from }
   if kind == :digit { end = text.bytes.skip(from, ascii_digits) }
+  prove every i in from..end { text[i] < 0x80 and kind_at(text, i) == kind } by {
+    ascii_has_its_kind(text, i)
+  }
+
+  proof run_is_passed(text, kind, kind, from, from, end)
 
   var at = end
   while text.bytes.decode_char(at) is some((c, size)) {
+    invariant end <= at <= text.size
+      and is_between_characters(text, at)
+      and is_between_characters(text, end)
+    invariant end_of_word(text, kind, end, at) == end_of_word(text, kind, from, from)
+
     next_kind = kind_of(c)
+    proof character_has_one_kind(text, at)
+    prove next_kind == kind_at(text, at)
     if next_kind != kind and next_kind != :invisible { break }
+    proof run_is_passed(text, kind, next_kind, end, at, at + size)
     at += size
     if next_kind == kind { end = at }
   }
 
+  proof unfold end_of_word(text, kind, end, at)
   end
 }
 
@@ -58,20 +84,84 @@ const ascii_digits = ascii_set_where(byte => byte.is_digit())
 
 // Returns a word with its case and its Unicode form made uniform.
 pub fn spelling_of(word: Str) -> List<Key> {
-  if word.is_ascii() { return chunks_of(word.lower_ascii()) }
+  claim result == spelled(word) and is_spelling(result)
+
+  proof unfold spelled(word)
+  spelling = chunks_of(uniform_bytes(word))
+  if spelling.is_empty() or (spelling.size == 1 and spelling[0].high >> 56 == 0) {
+    panic("a spelling is never empty, and has no zero byte")
+  }
+
+  spelling
+}
+
+inline fn uniform_bytes(word: Str) -> List<u8> {
+  claim if is_simple(word) { result == made_small(word) }
+
+  if word.is_ascii() { return word.lower_ascii().into_bytes() }
 
   var spelling = List<u8>()
   spelling.reserve(2 * word.size)
   for c in word.chars {
-    var bytes = common_spellings.get(Int(c)) else 0
-    if bytes == 0 { return chunks_of(work_out_spelling(word)) }
-    while bytes != 0 {
-      spelling.push(u8.wrap(bytes))
-      bytes >>= 8
+    invariant if is_simple(word) {
+      spelling.size <= word.size
+        and _rest == word[spelling.size..]
+        and every at, byte in spelling { byte == word[at] | 0x20 }
     }
+
+    spec done = spelling.size
+    prove if is_simple(word) { done < word.size and is_between_characters(word, done) }
+    proof if is_simple(word) { character_has_one_kind(word, done) }
+    prove if is_simple(word) { Int(c) == utf8_point(word[done..], 0) }
+    prove if is_simple(word) {
+      utf8_whole(word, done)
+        and Int(c) == utf8_point(word, done)
+        and c.utf8_size() == utf8_width(word[done])
+    }
+
+    var bytes = common_spelling(c)
+    prove if is_simple(word) {
+      bytes == small_pair(word[done], word.bytes.get(done + 1) else 0)
+    }
+
+    if bytes == 0 { return work_out_spelling(word) }
+    push_bytes(edit spelling, bytes)
   }
 
-  chunks_of(spelling)
+  spelling
+}
+
+inline fn push_bytes(edit spelling: List<u8>, packed: u32) {
+  claim if 0 < packed < 0x100 { spelling == old spelling + [u8.wrap(packed)] }
+  claim if 0x100 <= packed < 0x1_0000 {
+    spelling == old spelling + [u8.wrap(packed), u8.wrap(packed >> 8)]
+  }
+
+  var bytes = packed
+  while bytes != 0 {
+    invariant if packed < 0x1_0000 {
+      (bytes == packed and spelling == old spelling)
+        or (bytes == packed >> 8 and spelling == old spelling + [u8.wrap(packed)])
+        or (bytes == 0
+          and packed >= 0x100
+          and spelling == old spelling + [u8.wrap(packed), u8.wrap(packed >> 8)])
+    }
+
+    spelling.push(u8.wrap(bytes))
+    bytes >>= 8
+  }
+}
+
+inline fn common_spelling(c: Char) -> u32 {
+  claim if Int(c) < 0x80 and is_simple_byte(u8.wrap(Int(c))) {
+    result == small_pair(u8.wrap(Int(c)), 0)
+  }
+
+  claim if 0xc0 <= Int(c) <= 0xff and is_simple_byte(u8.wrap(Int(c) - 0x40)) {
+    result == small_pair(latin_lead, u8.wrap(Int(c) - 0x40))
+  }
+
+  common_spellings.get(Int(c)) else 0
 }
 
 // Each character's own spelling, in little-endian order. It's 0 if that's too long, or may depend
@@ -135,4 +225,73 @@ const latin_lead: u8 = 0xc3
 // which is spelled "ss".
 pub inline fn is_latin_letter(first: u8, second: u8) -> Bool {
   (first == latin_lead) & (second | 0x20 != 0xb7) & (second != 0x9f)
+}
+
+// The claims are written in these terms.
+
+// The kind of the character that this byte is part of. There's a gap on each side of a text.
+pub spec fn kind_at(text: [u8], at: Int) -> Kind {
+  opaque
+
+  decreases at + 1
+
+  if at < 0 or at >= text.size { return :gap }
+  if is_continuation_byte(text, at) { return kind_at(text, at - 1) }
+  if utf8_whole(text, at) { kind_of_code(utf8_point(text, at)) } else { :gap }
+}
+
+pub spec fn kind_of_code(code: Int) -> Kind {
+  opaque
+  if 0 <= code <= 0x10_ffff and Char.of(u32(code)) is some(c) { look_up_kind(c) } else { :gap }
+}
+
+pub spec fn is_between_characters(text: [u8], at: Int) -> Bool {
+  not is_continuation_byte(text, at)
+}
+
+// Where a word of this kind ends, if it has got as far as `end`, and only invisible characters lie
+// between there and `at`.
+pub spec fn end_of_word(text: [u8], kind: Kind, end: Int, at: Int) -> Int {
+  opaque
+
+  decreases text.size - at
+
+  if at >= text.size { return end }
+  if kind_at(text, at) == kind { return end_of_word(text, kind, at + 1, at + 1) }
+  if kind_at(text, at) == :invisible { end_of_word(text, kind, end, at + 1) } else { end }
+}
+
+// What `spelling_of` returns. Of a word that isn't simple, the proofs know only that it always gets
+// the same spelling.
+pub spec fn spelled(word: [u8]) -> [Key] {
+  opaque
+  if is_simple(word) { return chunked(made_small(word)) }
+  if word.size <= 1 << 48 and is_utf8(word) { chunked(uniform_bytes(word)) } else { [] }
+}
+
+// The word has only ASCII letters and digits, and the letters that `is_latin_letter` accepts.
+pub spec fn is_simple(word: [u8]) -> Bool {
+  every byte in word { is_simple_byte(byte) }
+}
+
+pub spec fn is_simple_byte(byte: u8) -> Bool {
+  byte is 'a'..='z' | 'A'..='Z' | '0'..='9'
+    or byte == latin_lead
+    or (0x80 <= byte < 0xc0 and byte is not (0x97 | 0x9f | 0xb7))
+}
+
+pub spec fn made_small(word: [u8]) -> [u8] { word.map(byte => byte | 0x20) }
+
+// A simple character's one or two bytes, made small.
+spec fn small_pair(first: u8, second: u8) -> u32 {
+  if first < 0x80 { u32(first | 0x20) } else { u32(first | 0x20) | u32(second | 0x20) << 8 }
+}
+
+pub spec fn ascii_kind(byte: u8) -> Kind {
+  match byte {
+    'a'..='z' | 'A'..='Z' => :letter
+    '0'..='9' => :digit
+    ',' | ';' | '|' => :comma
+    else => :gap
+  }
 }

@@ -65,12 +65,20 @@ inline fn hash_of(spelling: [Key]) -> Hash {
 }
 
 pub fn chunks_of(spelling: [u8]) -> List<Key> {
-  List.filled_by(spelling.size.ceil_div(key_size), at => {
-    var padded = [u8(0xff); key_size]
-    chunk = spelling.chunk_up_to(at, key_size)
-    padded[..chunk.size].copy_from(chunk)
-    Key { low: padded.load_le64(0), high: padded.load_le64(8) }
-  })
+  claim result == chunked(spelling)
+
+  List.filled_by(spelling.size.ceil_div(key_size), at => chunk_of(spelling, at))
+}
+
+inline fn chunk_of(spelling: [u8], at: Int) -> Key {
+  claim result == chunk_at(spelling, at * key_size)
+
+  var padded = [u8(0xff); key_size]
+  chunk = spelling.chunk_up_to(at, key_size)
+  padded[..chunk.size].copy_from(chunk)
+  prove every k in 0..key_size { padded[k] == padded_byte(spelling, at * key_size + k) }
+  proof unfold chunk_at(spelling, at * key_size)
+  Key { low: padded.load_le64(0), high: padded.load_le64(8) }
 }
 
 // Returns a word's key and its hash.
@@ -190,6 +198,33 @@ inline fn find_slot(slots: [Key], hash: Hash, is_wanted: fn(Key) -> Bool) -> Int
 }
 
 // The claims are written in these terms.
+
+pub spec fn chunked(bytes: [u8]) -> [Key] {
+  opaque
+
+  claim result.size == bytes.size.ceil_div(key_size)
+  claim every at, chunk in result { chunk == chunk_at(bytes, at * key_size) }
+
+  range_list(0, bytes.size.ceil_div(key_size)).map(at => chunk_at(bytes, at * key_size))
+}
+
+pub spec fn chunk_at(bytes: [u8], at: Int) -> Key {
+  opaque
+  Key { low: eight_at(bytes, at), high: eight_at(bytes, at + 8) }
+}
+
+pub spec fn eight_at(bytes: [u8], at: Int) -> u64 {
+  u64(padded_byte(bytes, at))
+    | u64(padded_byte(bytes, at + 1)) << 8
+    | u64(padded_byte(bytes, at + 2)) << 16
+    | u64(padded_byte(bytes, at + 3)) << 24
+    | u64(padded_byte(bytes, at + 4)) << 32
+    | u64(padded_byte(bytes, at + 5)) << 40
+    | u64(padded_byte(bytes, at + 6)) << 48
+    | u64(padded_byte(bytes, at + 7)) << 56
+}
+
+pub spec fn padded_byte(bytes: [u8], at: Int) -> u8 { bytes.get(at) else 0xff }
 
 // These chunks can't be mistaken for a long word's key, or for a vacant slot.
 pub spec fn is_spelling(chunks: [Key]) -> Bool {
