@@ -255,6 +255,10 @@ pub spec fn end_of_word(text: [u8], kind: Kind, end: Int, at: Int) -> Int {
   opaque
 
   decreases text.size - at
+  claim result == end or (at < result <= text.size and kind_at(text, result - 1) == kind)
+  claim if kind != :invisible and (end == at or kind_at(text, end) == :invisible) {
+    result >= text.size or kind_at(text, result) != kind
+  }
 
   if at >= text.size { return end }
   if kind_at(text, at) == kind { return end_of_word(text, kind, at + 1, at + 1) }

@@ -1,0 +1,91 @@
+// Says what the words of a text are, one byte at a time. Only claims use this: src/words.stet is
+// proved to read the same words, and the dictionary's claims are about them.
+
+import ./spelling { Kind, end_of_word, is_between_characters, kind_at, spelled }
+import ./vocabulary { Key }
+
+// `start` and `end` are byte offsets. The start of the text counts as a comma.
+pub spec data Word { start: Int, end: Int, follows_comma: Bool, spelling: List<Key> }
+
+pub spec fn words_of(text: [u8]) -> [Word] { words_from(text, 0, true) }
+
+pub spec fn words_from(text: [u8], at: Int, follows_comma: Bool) -> [Word] {
+  opaque
+
+  decreases text.size - at
+
+  if at < 0 or at >= text.size { return [] }
+
+  kind = kind_at(text, at)
+  if not is_word(kind) {
+    return words_from(text, at + 1, follows_comma or kind == :comma)
+  }
+
+  end = end_of_word(text, kind, at + 1, at + 1)
+  [Word { start: at, end, follows_comma, spelling: spelled(text[at..end]) }]
+    + words_from(text, end, false)
+}
+
+pub spec fn is_word(kind: Kind) -> Bool { kind is :letter | :digit | :numeral }
+
+// No word is empty, and each ends before any later one starts.
+pub spec fn are_in_order(words: [Word]) -> Bool {
+  every j, word in words {
+    word.start < word.end and every i in 0..j { words[i].end <= word.start }
+  }
+}
+
+// The text can be sliced from `start` to `end`.
+pub spec fn is_slice(text: [u8], start: Int, end: Int) -> Bool {
+  0 <= start <= end <= text.size
+    and is_between_characters(text, start)
+    and is_between_characters(text, end)
+}
+
+// The words are in order and inside the text, and no letter, digit or numeral is left out of them.
+pub proof fn words_lose_nothing(text: [u8], at: Int, follows_comma: Bool) {
+  require 0 <= at <= text.size
+  decreases text.size - at
+
+  spec words = words_from(text, at, follows_comma)
+  claim are_in_order(words)
+  claim every word in words { at <= word.start and word.end <= text.size }
+  claim every i in at..text.size {
+    if is_word(kind_at(text, i)) {
+      any word in words { word.start <= i < word.end }
+    }
+  }
+
+  unfold words_from(text, at, follows_comma)
+  kind = kind_at(text, at)
+  if at == text.size { return }
+  if is_word(kind) {
+    end = end_of_word(text, kind, at + 1, at + 1)
+    words_lose_nothing(text, end, false)
+    rest = words_from(text, end, false)
+    prove every j, word in rest { words[j + 1] == word }
+    prove words[0].start == at and words[0].end == end
+  } else {
+    words_lose_nothing(text, at + 1, follows_comma or kind == :comma)
+  }
+}
+
+// No word starts or ends inside a character.
+pub proof fn words_are_slices(text: [u8], at: Int, follows_comma: Bool) {
+  require 0 <= at <= text.size
+  require is_between_characters(text, at) or not is_word(kind_at(text, at - 1))
+  decreases text.size - at
+  claim every word in words_from(text, at, follows_comma) { is_slice(text, word.start, word.end) }
+
+  unfold words_from(text, at, follows_comma)
+  unfold kind_at(text, at)
+  kind = kind_at(text, at)
+  if at == text.size { return }
+  if is_word(kind) {
+    end = end_of_word(text, kind, at + 1, at + 1)
+    unfold kind_at(text, end)
+    words_are_slices(text, end, false)
+  } else {
+    words_are_slices(text, at + 1, follows_comma or kind == :comma)
+  }
+}
