@@ -1,8 +1,15 @@
 // Splits text into words, 64 bytes at a time.
 
+part proofs/classes
+
 import masks { bitmask_x64, clear_first_set_bit, first_set_bit }
 import ./id_table { Hash }
-import ./spelling { is_latin_letter, kind_of, spelling_of, word_end }
+import ./reading { is_word }
+import ./spelling {
+  Kind, ascii_has_its_kind, ascii_kind, character_has_one_kind, is_between_characters,
+  is_latin_letter, is_simple_byte, kind_at, kind_of, kind_of_code, latin_letters_are_letters,
+  spelling_of, word_end,
+}
 import ./vocabulary { Key, Vocabulary, key_size }
 
 // A word of a label or a phrase. `start` and `end` are byte offsets into the text. The start
@@ -40,13 +47,15 @@ pub simd fn tokens(text: Str, vocabulary: Vocabulary) -> List<Token> {
   var found = List<Token>(), place = Place { at: 0, follows_comma: true }
   found.reserve(min(text.size, 2048) / 6 + 8)
   while place.at < text.size {
+    invariant is_between_characters(text, place.at)
+
     window = if place.at < tail_start {
       text.bytes[place.at..]
     } else {
       tail[place.at - tail_start..]
     }
 
-    next = read_window(window[..reach], place, vocabulary, edit found)
+    next = read_window(window[..reach], text, place, vocabulary, edit found)
     place = if next.at > place.at {
       next
     } else {
@@ -61,8 +70,10 @@ pub simd fn tokens(text: Str, vocabulary: Vocabulary) -> List<Token> {
 // and the masks have no bits past those.
 data Classes { letters: u64, digits: u64, commas: u64, size: Size }
 
-inline fn classify(window: [u8]) -> Classes {
+inline fn classify(window: [u8], _text: Str, _base: Size) -> Classes {
   require window.size == reach
+  proved require is_window(window, _text, _base)
+  claim result.describe(_text, _base)
 
   var letters = bitmask_x64(k => (window[k] | 0x20) -% 'a' < 26)
   digits = bitmask_x64(k => window[k] -% '0' < 10)
@@ -70,19 +81,30 @@ inline fn classify(window: [u8]) -> Classes {
 
   // These are the first bytes of the characters that aren't ASCII.
   var leads = bitmask_x64(k => window[k] >= 0xc0)
+  spec var from = 0
+  proof ascii_is_classed(window, _text, _base, letters, digits, commas)
   while leads != 0 {
+    invariant every k in 0..64 { has_bit(leads, k) == (k >= from and window[k] >= 0xc0) }
+    invariant are_classed_until(window, _text, _base, letters, digits, commas, from)
+
     at = first_set_bit(leads)
+    proof ascii_is_passed(window, _text, _base, letters, digits, commas, from, at)
+    proof lead_starts_character(window, _text, _base, at)
+    spec from = at + utf8_width(window[at])
     leads = clear_first_set_bit(leads)
     fits = at <= window_size - 4
     if fits and is_latin_letter(window[at], window[at + 1]) {
+      proof latin_letter_is_classed(window, _text, _base, letters, digits, commas, at)
       letters |= u64(0b11) << at
       continue
     }
 
     (c, _) = window.decode_char(at) else panic("a text is UTF-8")
     kind = kind_of(c)
+    prove kind == kind_at(_text, _base + at)
     if not fits or kind is not (:comma | :gap) {
       before = (u64(1) << at) - 1
+      proof classes_are_cut(window, _text, _base, letters, digits, commas, at)
       return Classes {
         letters: letters & before,
         digits: digits & before,
@@ -91,22 +113,27 @@ inline fn classify(window: [u8]) -> Classes {
       }
     }
 
+    proof mark_is_classed(window, _text, _base, letters, digits, commas, at)
     commas |= u64(Int(kind == :comma)) << at
   }
 
+  proof ascii_is_passed(window, _text, _base, letters, digits, commas, from, window_size)
+  proof whole_window_is_classed(window, _text, _base, letters, digits, commas)
   Classes { letters, digits, commas, size: window_size }
 }
 
 // Adds the words that are seen to end inside the window, and returns where the next should begin.
 inline fn read_window(
   window: [u8],
+  text: Str,
   place: Place,
   vocabulary: Vocabulary,
   edit found: List<Token>,
 ) -> Place {
   require window.size == reach
+  proved require is_window(window, text, place.at)
 
-  Classes { letters, digits, commas, size } = classify(window)
+  Classes { letters, digits, commas, size } = classify(window, text, place.at)
   if size == 0 { return place }
 
   var starts = (letters & ~(letters <<% 1)) | (digits & ~(digits <<% 1))
