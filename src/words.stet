@@ -1,16 +1,18 @@
 // Splits text into words, 64 bytes at a time.
 
-part proofs/classes
+part proofs/classes, proofs/window
 
 import masks { bitmask_x64, clear_first_set_bit, first_set_bit }
 import ./id_table { Hash }
-import ./reading { is_word }
+import ./reading { Word, is_word, words_from, words_lose_nothing, words_of }
 import ./spelling {
-  Kind, ascii_has_its_kind, ascii_kind, character_has_one_kind, is_between_characters,
-  is_latin_letter, is_simple_byte, kind_at, kind_of, kind_of_code, latin_letters_are_letters,
-  spelling_of, word_end,
+  Kind, ascii_has_its_kind, ascii_kind, end_of_word, is_simple, made_small, run_is_passed, spelled,
+  character_has_one_kind, is_between_characters, is_latin_letter, is_simple_byte, kind_at, kind_of,
+  kind_of_code, latin_letters_are_letters, spelling_of, word_end,
 }
-import ./vocabulary { Key, Vocabulary, key_size }
+import ./vocabulary {
+  Key, Vocabulary, chunk_at, chunked, is_short, key_size, padded_byte, word_hash,
+}
 
 // A word of a label or a phrase. `start` and `end` are byte offsets into the text. The start
 // of the text counts as a comma.
@@ -20,6 +22,19 @@ pub spec fn are_in_order(tokens: [Token]) -> Bool {
   every j, token in tokens {
     token.start < token.end and every i in 0..j { tokens[i].end <= token.start }
   }
+}
+
+// Each token has its word's place and comma, and the key and the hash of its spelling.
+pub spec fn stand_for(tokens: [Token], words: [Word], vocabulary: Vocabulary) -> Bool {
+  tokens.size == words.size
+    and every at, token in tokens { token.stands_for(words[at], vocabulary) }
+}
+
+pub spec fn Token.stands_for(self, word: Word, vocabulary: Vocabulary) -> Bool {
+  @start == word.start
+    and @end == word.end
+    and @follows_comma == word.follows_comma
+    and vocabulary.identifies(@key, @hash, word.spelling)
 }
 
 const window_size = 64
@@ -32,8 +47,9 @@ const reach = window_size + key_size
 data Place { at: Size, follows_comma: Bool }
 
 pub simd fn tokens(text: Str, vocabulary: Vocabulary) -> List<Token> {
-  tested claim are_in_order(result)
-  tested claim every token in result { token.end <= text.size }
+  claim stand_for(result, words_of(text), vocabulary)
+  claim are_in_order(result)
+  claim every token in result { token.end <= text.size }
 
   // The processor is slow to see that a short text is read in order. What lies just past its end is
   // often the caller's next one, and a prefetch is harmless wherever it points.
@@ -46,8 +62,11 @@ pub simd fn tokens(text: Str, vocabulary: Vocabulary) -> List<Token> {
 
   var found = List<Token>(), place = Place { at: 0, follows_comma: true }
   found.reserve(min(text.size, 2048) / 6 + 8)
+  prove every k, byte in tail { byte == (text.bytes.get(tail_start + k) else 0) }
+  proof unfold has_read(found, words_of(text), text, vocabulary)
   while place.at < text.size {
     invariant is_between_characters(text, place.at)
+    invariant has_read(found, place.rest(text), text, vocabulary)
 
     window = if place.at < tail_start {
       text.bytes[place.at..]
@@ -55,6 +74,7 @@ pub simd fn tokens(text: Str, vocabulary: Vocabulary) -> List<Token> {
       tail[place.at - tail_start..]
     }
 
+    prove is_window(window[..reach], text, place.at)
     next = read_window(window[..reach], text, place, vocabulary, edit found)
     place = if next.at > place.at {
       next
@@ -63,6 +83,10 @@ pub simd fn tokens(text: Str, vocabulary: Vocabulary) -> List<Token> {
     }
   }
 
+  proof unfold words_from(text, place.at, place.follows_comma)
+  proof unfold has_read(found, place.rest(text), text, vocabulary)
+  prove stand_for(found, words_of(text), vocabulary)
+  proof words_lose_nothing(text, 0, true)
   found
 }
 
@@ -132,16 +156,23 @@ inline fn read_window(
 ) -> Place {
   require window.size == reach
   proved require is_window(window, text, place.at)
+  proved require has_read(found, place.rest(text), text, vocabulary)
+  claim has_read(found, result.rest(text), text, vocabulary)
+  claim (result.at > place.at or result == place) and is_between_characters(text, result.at)
 
-  Classes { letters, digits, commas, size } = classify(window, text, place.at)
+  classes = classify(window, text, place.at)
+  Classes { letters, digits, commas, size } = classes
   if size == 0 { return place }
 
   var starts = (letters & ~(letters <<% 1)) | (digits & ~(digits <<% 1))
   var lasts = (letters & ~(letters >> 1)) | (digits & ~(digits >> 1))
+  spec view = View { text, place, size, starts, lasts }
+  proof masks_mark_edges(view, classes)
 
   // A word that reaches the last byte may go on, so it's left for the next window.
   last_byte = u64(1) << (size - 1)
   next = if lasts & last_byte == 0 { size } else { starts.bit_width() - 1 }
+  proof last_byte_is_left(starts, lasts, size)
   lasts &= ~last_byte
 
   // Adding a comma's bit to a run of ones carries it as far as the next word's start. A comma that
@@ -154,28 +185,67 @@ inline fn read_window(
     (~starts).checked_add(comma_bits & ~starts) is none
   }
 
+  proof commas_are_carried(view, classes, comma_bits, after_commas)
+
+  spec var from = 0
   while lasts != 0 {
-    start = first_set_bit(starts)
-    end = first_set_bit(lasts) + 1
-    starts = clear_first_set_bit(starts)
-    lasts = clear_first_set_bit(lasts)
-    (key, hash) = if end - start <= key_size {
-      short = key_at(window, start, end - start)
-      (short, short.hash())
-    } else {
-      identify_long(window, start, end, vocabulary)
+    invariant 0 <= from < size and (from == 0 or has_bit(view.lasts, from - 1))
+    invariant every k in 0..64 {
+      has_bit(starts, k) == (k >= from and has_bit(view.starts, k))
     }
 
-    found.push(Token {
+    invariant every k in 0..64 {
+      has_bit(lasts, k) == (from <= k < size - 1 and has_bit(view.lasts, k))
+    }
+
+    invariant has_read(found, view.rest(from), text, vocabulary)
+
+    start = first_set_bit(starts)
+    end = first_set_bit(lasts) + 1
+    prove from < end < size and has_bit(view.lasts, end - 1)
+    prove every k in from..start { not has_bit(view.starts, k) }
+    prove every k in from..end - 1 { not has_bit(view.lasts, k) }
+    prove start == 64 or (from <= start and has_bit(view.starts, start))
+    proof next_word_is_marked(view, from, start, end)
+    proof word_is_simple(view, window, start, end)
+    starts = clear_first_set_bit(starts)
+    lasts = clear_first_set_bit(lasts)
+    (key, hash) = identify_simple(window, start, end, vocabulary)
+    token = Token {
       key,
       start: place.at + start,
       end: place.at + end,
       hash,
       follows_comma: (after_commas >> start) & 1 == 1,
-    })
+    }
+
+    prove token.follows_comma == view.is_after_comma(start)
+    proof token_is_read(found, token, view.word(start, end), view.rest(end), text, vocabulary)
+    found.push(token)
+    spec from = end
   }
 
+  prove every k in from..size - 1 { not has_bit(view.lasts, k) } by { zero_has_no_bits() }
+  proof rest_is_left(view, from, next)
+  prove follows_comma == view.is_after_comma(next)
   Place { at: place.at + next, follows_comma }
+}
+
+// Returns the key and the hash of a word that the masks have found.
+inline fn identify_simple(
+  window: [u8],
+  start: Int,
+  end: Int,
+  vocabulary: Vocabulary,
+) -> (Key, Hash) {
+  proved require 0 <= start < end < window_size and window.size == reach
+  claim vocabulary.identifies(result.0, result.1, chunked(made_small(window[start..end])))
+
+  if end - start > key_size { return identify_long(window, start, end, vocabulary) }
+
+  short = key_at(window, start, end - start)
+  proof short_key_is_spelling(short, made_small(window[start..end]))
+  (short, short.hash())
 }
 
 // What to OR into 16 bytes to get the key of a word of each size. The bit 0x20 makes a letter
@@ -187,32 +257,76 @@ const key_masks: List<Key> = List.filled_by(key_size + 1, size => {
 })
 
 inline fn key_at(window: [u8], start: Int, size: Int) -> Key {
+  proved require 0 <= start and start + key_size <= window.size and 0 <= size <= key_size
+  claim every k in 0..key_size {
+    byte_of(result, k) == if k < size { window[start + k] | 0x20 } else { 0xff }
+  }
+
   mask = key_masks[size]
+  prove every k in 0..key_size {
+    byte_of(mask, k) == if k < size { 0x20 } else { 0xff }
+  } by {
+    cases size
+  }
+
+  proof mask_is_applied(window, start, mask)
   Key { low: window.load_le64(start) | mask.low, high: window.load_le64(start + 8) | mask.high }
 }
 
 simd fn identify_long(window: [u8], start: Int, end: Int, vocabulary: Vocabulary) -> (Key, Hash) {
+  spec small = made_small(window[start..end])
+
+  proved require 0 <= start and start + key_size < end < window_size and window.size == reach
+  claim vocabulary.identifies(result.0, result.1, chunked(small))
+
   var chunks = [Key { low: 0, high: 0 }; window_size / key_size], count = 0
   for at in start..end by key_size {
+    invariant at == start + count * key_size and 0 <= count
+    invariant every i in 0..count { chunks[i] == chunk_at(small, i * key_size) }
+
     chunks[count] = key_at(window, at, min(end - at, key_size))
+    proof bytes_make_chunk(chunks[count], small, count * key_size)
     count += 1
   }
 
+  prove count == chunked(small).size
+  prove chunks[..count] == chunked(small)
   vocabulary.identify(chunks[..count])
 }
 
 // Reads one character of any kind, or all of the word that it begins.
 fn read_general(text: Str, place: Place, vocabulary: Vocabulary, edit found: List<Token>) -> Place {
+  proved require has_read(found, place.rest(text), text, vocabulary)
+  claim has_read(found, result.rest(text), text, vocabulary)
+    and is_between_characters(text, result.at)
+
   Place { at: start, follows_comma } = place
   (c, size) = text.bytes.decode_char(start) else panic("a place is never inside a character")
   kind = kind_of(c)
+  proof character_has_one_kind(text, start)
+  prove every i in start..start + size { kind_at(text, i) == kind }
+  proof if not is_word(kind) {
+    marks_are_passed(text, kind, start, start + size, follows_comma)
+  }
+
   match kind {
     :comma => Place { at: start + size, follows_comma: true }
     :gap | :invisible => Place { at: start + size, follows_comma }
     :letter | :digit | :numeral => {
       end = word_end(text, start + size, kind)
       (key, hash) = vocabulary.identify(spelling_of(text[start..end]))
-      found.push(Token { key, start, end, hash, follows_comma })
+      token = Token { key, start, end, hash, follows_comma }
+      proof run_is_passed(text, kind, kind, start + 1, start + 1, start + size)
+      proof unfold words_from(text, start, follows_comma)
+      proof token_is_read(
+        found,
+        token,
+        Word { start, end, follows_comma, spelling: spelled(text.bytes[start..end]) },
+        words_from(text, end, false),
+        text,
+        vocabulary,
+      )
+      found.push(token)
       Place { at: end, follows_comma: false }
     }
   }
