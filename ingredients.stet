@@ -2,12 +2,15 @@
 
 pub module
 
+part proofs/ingredients
+
 import ./src/id_table { Hash }
-import ./src/matching { Commas }
-import ./src/spelling { spelling_of }
-import ./src/trie { NodeId, Trie, edge_hash, root, root_hash }
-import ./src/vocabulary { unknown_key }
-import ./src/words { Token }
+import ./src/matching { Commas, allows_comma, are_marked }
+import ./src/reading { Word, words_of }
+import ./src/spelling { spelled, spelling_of }
+import ./src/trie { NodeId, Phrase, Trie, edge_hash, phrase_of, root, root_hash }
+import ./src/vocabulary { unknown_key, word_hash }
+import ./src/words { Token, stand_for }
 
 // A standard ingredient number, from whichever register the caller uses.
 pub type Ingredient = u32
@@ -36,8 +39,12 @@ Refusal is Shown {
 // A removal leaves its nodes and words in the trie until the next sweep. `litter` is at least the
 // number of nodes and chunks that a sweep would free.
 pub type Dictionary { trie: Trie, commas: Commas, litter: Size, pub readonly size: Size }
+  claim are_marked(@trie, @commas)
 
 pub fn Dictionary.new() -> Dictionary {
+  claim result.size == 0 and every phrase: Phrase { result.ingredient_of(phrase) is none }
+
+  proof trie.no_words_lead_to_root(Trie.new(), [])
   Dictionary { trie: Trie.new(), commas: Set(), litter: 0, size: 0 }
 }
 
@@ -45,6 +52,17 @@ pub fn Dictionary.new() -> Dictionary {
 // Adding a phrase again with other commas lets labels have those commas too.
 pub fn Dictionary.add(edit self, phrase: Str, ingredient: Ingredient) fails Refusal {
   claim if fails { identical(self, old self) }
+  claim if succeeds { @has_added(old self, words_of(phrase), ingredient) }
+  claim (fails :no_words) == words_of(phrase).is_empty()
+  claim if (old self).ingredient_of(phrase_in(phrase)) is some(other) and other != ingredient {
+    fails :taken(other)
+  }
+
+  claim if fails :taken(other) {
+    other != ingredient and (old self).ingredient_of(phrase_in(phrase)) == other
+  }
+
+  claim if fails :full { (old @trie).lacks_room_for(words_of(phrase).size) }
 
   if @add_if_room(phrase, ingredient) { return }
   if @litter == 0 { fail :full }
@@ -57,61 +75,152 @@ pub fn Dictionary.add(edit self, phrase: Str, ingredient: Ingredient) fails Refu
 // Returns false, having changed nothing, if the trie has no room.
 simd fn Dictionary.add_if_room(edit self, phrase: Str, ingredient: Ingredient) -> Bool
     fails Refusal {
-  tokens = @tokens(phrase)
-  if tokens.is_empty() { fail :no_words }
+  spec words = words_of(phrase)
+  spec known = (old self).ingredient_of(phrase_in(phrase))
 
-  var Path { node, hash, word_count } = @path(tokens)
-  existing = if word_count == tokens.size { @trie.ingredient(node) } else { none }
-  if existing is some(other) and other != ingredient { fail :taken(other) }
-  if not @trie.has_room_for(tokens.size - word_count) { return false }
-
-  for token in tokens[word_count..] {
-    word = if token.key == unknown_key {
-      @trie.intern_spelling(spelling_of(phrase[token.start..token.end]))
-    } else {
-      @trie.intern(token.key, token.hash)
-    }
-
-    hash = edge_hash(hash, token.hash)
-    node = @trie.add_child(node, word, hash)
+  claim if succeeds and result {
+    @has_added(old self, words, ingredient)
+  } else {
+    identical(self, old self)
   }
 
+  claim if succeeds and not result { (old @trie).lacks_room_for(words.size) }
+  claim (fails :no_words) == words.is_empty()
+  claim if known is some(other) and other != ingredient { fails :taken(other) }
+  claim if fails :taken(other) { other != ingredient and known == other }
+  claim never fails :full
+
+  tokens = @tokens(phrase)
+  proof trie.no_words_lead_to_root(@trie, words)
+  if tokens.is_empty() { fail :no_words }
+
+  path = @path(tokens, phrase)
+  existing = if path.word_count == tokens.size { @trie.ingredient(path.node) } else { none }
+  prove existing == known
+  if existing is some(other) and other != ingredient { fail :taken(other) }
+  if not @trie.has_room_for(tokens.size - path.word_count) { return false }
+
+  node = extend(edit @trie, path, phrase, tokens)
+  proof growing_keeps_commas(old @trie, @trie, @commas)
+  spec extended = @trie
   @trie.set_ingredient(node, ingredient)
+  proof growing_keeps_commas(extended, @trie, @commas)
   if existing is none { @size += 1 }
 
-  if tokens[1..].any(token => token.follows_comma) { @allow_commas(node, tokens) }
+  if tokens[1..].any(token => token.follows_comma) {
+    @allow_commas(node, tokens, proof_only(words))
+  } else {
+    prove every at in 1..words.size { not words[at].follows_comma } by {
+      prove tokens[1..][at - 1] == tokens[at]
+    }
+  }
 
   true
 }
 
-fn Dictionary.allow_commas(edit self, last: NodeId, tokens: [Token]) {
+// Adds nodes for the words that come after the path, and returns the whole phrase's node.
+inline fn extend(edit into: Trie, path: Path, phrase: Str, tokens: [Token]) -> NodeId {
+  spec words = words_of(phrase)
+
+  proved require stand_for(tokens, words, into.vocabulary) and path.follows(into, words)
+  claim into.node_of(phrase_in(phrase)) == result and into.has_grown_from(old into)
+  claim every other: Phrase { into.ingredient_of(other) == (old into).ingredient_of(other) }
+
+  proof reading.words_are_spelled(phrase, 0, true)
+  var Path { node, hash, word_count } = path
+  for at in word_count..tokens.size {
+    invariant into.node_of(phrase_of(words, at)) == node and hash == phrase_of(words, at).hash()
+    invariant every more in at + 1..words.size + 1 { into.node_of(phrase_of(words, more)) is none }
+    invariant into.has_grown_from(old into) and into.vocabulary.has_keys_of(old into.vocabulary)
+    invariant every other: Phrase { into.ingredient_of(other) == (old into).ingredient_of(other) }
+
+    token = tokens[at]
+    prove token.stands_for(words[at], old into.vocabulary)
+    word = if token.key == unknown_key {
+      into.intern_spelling(spelling_of(phrase[token.start..token.end]))
+    } else {
+      into.intern(token.key, token.hash)
+    }
+
+    prove into.vocabulary.word(word) == words[at].spelling
+    proof trie.one_more_word(words, at)
+    prove into.has(node) and into.phrase(node) == phrase_of(words, at)
+    hash = edge_hash(hash, token.hash)
+    node = into.add_child(node, word, hash)
+  }
+
+  node
+}
+
+fn Dictionary.allow_commas(edit self, last: NodeId, tokens: [Token], words: ProofOnly<List<Word>>) {
+  spec phrase = phrase_of(words, words.size)
+
+  proved require @trie.node_of(phrase) == last and @ingredient_of(phrase) is not none
+  proved require tokens.size == words.size
+    and every at, token in tokens { token.follows_comma == words[at].follows_comma }
+  claim @size == old @size
+  claim every other: Phrase { @ingredient_of(other) == (old self).ingredient_of(other) }
+  claim every other: Phrase {
+    every count: Int {
+      @allows_comma(other, count)
+        == ((old self).allows_comma(other, count) or (other == phrase and has_comma(words, count)))
+    }
+  }
+
   var node = last
   for at in reverse 1..tokens.size {
+    invariant are_marked(@trie, @commas) and @trie.has_nodes_of(old @trie)
+    invariant @trie.has(node) and @trie.phrase(node) == phrase_of(words, at)
+    invariant every other: Phrase {
+      @trie.ingredient_of(other) == (old @trie).ingredient_of(other)
+    }
+
+    invariant every id: NodeId {
+      every count: Int {
+        @commas.has((id, count))
+          == ((old @commas).has((id, count))
+            or (id == last and count >= at and has_comma(words, count)))
+      }
+    }
+
+    proof trie.one_more_word(words, at)
+    proof trie.node_follows_parent(@trie, node)
     node = @trie.parent(node)
     if tokens[at].follows_comma {
+      spec unmarked = @trie
+      spec fewer = @commas
       @commas.add((last, at))
       @trie.mark_comma_after(node)
+      proof growing_keeps_commas(unmarked, @trie, fewer)
+      proof trie.first_words(words, words.size, at)
+      prove @trie.is_marked(phrase.first(at)) and @trie.phrase(last) == phrase
+      proof unfold are_marked(@trie, fewer)
+      proof unfold are_marked(@trie, @commas)
     }
   }
 }
 
 // Returns the ingredient that exactly this phrase names.
 pub fn Dictionary.get(self, phrase: Str) -> Ingredient? {
-  @trie.ingredient(try @find(@tokens(phrase)))
+  claim result == @ingredient_of(phrase_in(phrase))
+
+  @trie.ingredient(try @find(@tokens(phrase), phrase))
 }
 
 // Removes a phrase, and returns the ingredient that it named, or none if it wasn't there. Longer
 // phrases that begin with it stay, and so do its synonyms.
 pub fn Dictionary.remove(edit self, phrase: Str) -> Ingredient? {
   claim result == (old self).get(phrase)
-  claim if result is none { identical(self, old self) }
+  claim if result is none {
+    identical(self, old self)
+  } else {
+    @has_removed(old self, phrase_in(phrase))
+  }
 
   tokens = @tokens(phrase)
-  node = try @find(tokens)
+  node = try @find(tokens, phrase)
   ingredient = try @trie.ingredient(node)
-  @trie.set_ingredient(node, none)
-  @size -= 1
-  for at in 1..tokens.size { _ = @commas.swap_remove((node, at)) }
+  @forget(node, tokens.size)
 
   // A sweep takes time in proportion to the trie, so it waits until half of that may be litter.
   @litter += tokens.sum(token => 1 + token.key.chunk_count())
@@ -119,10 +228,58 @@ pub fn Dictionary.remove(edit self, phrase: Str) -> Ingredient? {
   ingredient
 }
 
+inline fn Dictionary.forget(edit self, node: NodeId, word_count: Size) {
+  spec phrase = (old @trie).phrase(node)
+
+  proved require @trie.has(node)
+    and @ingredient_of(phrase) is not none
+    and word_count == phrase.size()
+  claim @has_removed(old self, phrase)
+
+  proof trie.no_words_lead_to_root(@trie, [])
+  proof trie.nodes_are_phrases(@trie)
+  proof unfold are_marked(@trie, @commas)
+  @trie.set_ingredient(node, none)
+  @size -= 1
+  for at in 1..word_count {
+    invariant every id: NodeId {
+      every count: Int {
+        @commas.has((id, count))
+          == ((old @commas).has((id, count)) and not (id == node and count < at))
+      }
+    }
+
+    _ = @commas.swap_remove((node, at))
+  }
+
+  proof unfold are_marked(@trie, @commas)
+}
+
 fn Dictionary.swept(self) -> Dictionary {
-  (trie, new_ids) = @trie.swept()
+  claim result.size == @size and every phrase: Phrase { result.agrees_on(self, phrase) }
+
+  (kept, new_ids) = @trie.swept()
   commas = Set.of(@commas.map(((node, at)) => (new_ids[Int(node)], at)))
-  Dictionary { trie, commas, litter: 0, size: @size }
+  prove every node: NodeId {
+    every count: Int {
+      if @commas.has((node, count)) {
+        Int(node) < new_ids.size and commas.has((new_ids[Int(node)], count))
+      }
+    }
+  }
+
+  prove every moved: NodeId {
+    every count: Int {
+      if commas.has((moved, count)) {
+        any node: NodeId {
+          @commas.has((node, count)) and new_ids.get(Int(node)) == moved
+        }
+      }
+    }
+  }
+
+  proof sweeping_keeps_commas(@trie, @commas, kept, commas, new_ids)
+  Dictionary { trie: kept, commas, litter: 0, size: @size }
 }
 
 // Returns a label's ingredients and unrecognized stretches, in order. Every word is in one of them.
@@ -146,20 +303,98 @@ fn Dictionary.tokens(self, text: Str) -> List<Token> { words.tokens(text, @trie.
 // The node that the first `word_count` words of a phrase lead to, and its hash.
 data Path { node: NodeId, hash: Hash, word_count: Size }
 
-// Follows the words as far as the trie has them.
-inline fn Dictionary.path(self, tokens: [Token]) -> Path {
+// Follows a text's tokens as far as the trie has them.
+inline fn Dictionary.path(self, tokens: [Token], _text: Str) -> Path {
+  spec words = words_of(_text)
+
+  proved require stand_for(tokens, words, @trie.vocabulary)
+  claim result.follows(@trie, words)
+
   matching.prefetch_path(@trie, tokens)
+  proof trie.no_words_lead_to_root(@trie, words)
   var path = Path { node: root, hash: root_hash, word_count: 0 }
   for at, token in tokens {
+    invariant path.word_count == at and path.hash == phrase_of(words, at).hash()
+    invariant @trie.node_of(phrase_of(words, at)) == path.node
+
+    proof trie.one_more_word(words, at)
+    prove @trie.is_step(path.node, token.key, phrase_of(words, at + 1))
     hash = edge_hash(path.hash, token.hash)
-    node = @trie.child(path.node, token.key, hash) else break
+    node = @trie.child(path.node, token.key, hash) else {
+      proof trie.dead_end(@trie, words, at + 1)
+      break
+    }
+
     path = Path { node, hash, word_count: at + 1 }
   }
 
   path
 }
 
-simd fn Dictionary.find(self, tokens: [Token]) -> NodeId? {
-  path = @path(tokens)
+simd fn Dictionary.find(self, tokens: [Token], text: Str) -> NodeId? {
+  proved require stand_for(tokens, words_of(text), @trie.vocabulary)
+  claim result == @trie.node_of(phrase_in(text))
+
+  path = @path(tokens, text)
   if path.word_count == tokens.size { path.node } else { none }
+}
+
+// The claims are written in these terms.
+
+// The spellings of a text's words, without their places or commas.
+spec fn phrase_in(text: [u8]) -> Phrase { phrase_of(words_of(text), words_of(text).size) }
+
+spec fn Dictionary.ingredient_of(self, phrase: Phrase) -> Ingredient? {
+  @trie.ingredient_of(phrase)
+}
+
+// The phrase may have a comma after its first `count` words.
+spec fn Dictionary.allows_comma(self, phrase: Phrase, count: Int) -> Bool {
+  allows_comma(@trie, @commas, phrase, count)
+}
+
+// There's a comma after the first `count` words, and more words after it.
+spec fn has_comma(words: [Word], count: Int) -> Bool {
+  1 <= count < words.size and words[count].follows_comma
+}
+
+// The phrase has the same ingredient, or none, and the same commas in both dictionaries.
+spec fn Dictionary.agrees_on(self, other: Dictionary, phrase: Phrase) -> Bool {
+  @ingredient_of(phrase) == other.ingredient_of(phrase) and every count: Int {
+    @allows_comma(phrase, count) == other.allows_comma(phrase, count)
+  }
+}
+
+// These words now name the ingredient, and may have their commas too. Nothing else has changed.
+spec fn Dictionary.has_added(
+  self,
+  before: Dictionary,
+  words: [Word],
+  ingredient: Ingredient,
+) -> Bool {
+  added = phrase_of(words, words.size)
+  @ingredient_of(added) == ingredient
+    and (every count: Int {
+      @allows_comma(added, count) == (before.allows_comma(added, count) or has_comma(words, count))
+    })
+    and @size == before.size + Int(before.ingredient_of(added) is none)
+    and every other: Phrase { other == added or @agrees_on(before, other) }
+}
+
+// The phrase is gone, and so are its commas. Nothing else has changed.
+spec fn Dictionary.has_removed(self, before: Dictionary, removed: Phrase) -> Bool {
+  @ingredient_of(removed) is none
+    and (every count: Int { not @allows_comma(removed, count) })
+    and @size == before.size - 1
+    and every other: Phrase { other == removed or @agrees_on(before, other) }
+}
+
+// The path goes as far along the words as the trie does.
+spec fn Path.follows(self, within: Trie, words: [Word]) -> Bool {
+  @word_count <= words.size
+    and within.node_of(phrase_of(words, @word_count)) == @node
+    and @hash == phrase_of(words, @word_count).hash()
+    and every more in @word_count + 1..words.size + 1 {
+      within.node_of(phrase_of(words, more)) is none
+    }
 }

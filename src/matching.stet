@@ -2,7 +2,7 @@
 
 import ./id_table { Hash }
 import ./items { Batch }
-import ./trie { NodeId, Trie, edge_hash, root, root_hash }
+import ./trie { NodeId, Phrase, Trie, edge_hash, root, root_hash }
 import ./words { Token, are_in_order }
 
 pub data Piece { start: Size, end: Size, ingredient: u32? }
@@ -158,6 +158,28 @@ fn allows_commas(commas: Commas, node: NodeId, tokens: [Token]) -> Bool {
 }
 
 // The claims are written in these terms.
+
+// The phrase may have a comma after its first `count` words.
+pub spec fn allows_comma(trie: Trie, commas: Commas, phrase: Phrase, count: Int) -> Bool {
+  trie.node_of(phrase) is some(node) and commas.has((node, count))
+}
+
+// Each comma is inside a phrase that names an ingredient, and the trie is marked at the word before
+// it. So a search that stops at a comma where there's no mark misses nothing.
+pub spec fn are_marked(trie: Trie, commas: Commas) -> Bool {
+  opaque
+  every node: NodeId {
+    every count: Int {
+      if commas.has((node, count)) {
+        phrase = trie.phrase(node)
+        trie.has(node)
+          and trie.ingredient_of(phrase) is not none
+          and 1 <= count < phrase.size()
+          and trie.is_marked(phrase.first(count))
+      }
+    }
+  }
+}
 
 // No piece is empty, and each ends before the next starts.
 pub spec fn are_apart(found: [Piece]) -> Bool {

@@ -89,3 +89,21 @@ pub proof fn words_are_slices(text: [u8], at: Int, follows_comma: Bool) {
     words_are_slices(text, at + 1, follows_comma or kind == :comma)
   }
 }
+
+pub proof fn words_are_spelled(text: [u8], at: Int, follows_comma: Bool) {
+  require 0 <= at <= text.size
+  decreases text.size - at
+  claim every word in words_from(text, at, follows_comma) {
+    0 <= word.start <= word.end <= text.size
+      and word.spelling == spelled(text[word.start..word.end])
+  }
+
+  unfold words_from(text, at, follows_comma)
+  kind = kind_at(text, at)
+  if at == text.size { return }
+  if is_word(kind) {
+    words_are_spelled(text, end_of_word(text, kind, at + 1, at + 1), false)
+  } else {
+    words_are_spelled(text, at + 1, follows_comma or kind == :comma)
+  }
+}

@@ -242,7 +242,11 @@ pub spec fn kind_at(text: [u8], at: Int) -> Kind {
 
 pub spec fn kind_of_code(code: Int) -> Kind {
   opaque
-  if 0 <= code <= 0x10_ffff and Char.of(u32(code)) is some(c) { look_up_kind(c) } else { :gap }
+  if 0 <= code <= 0x10_ffff and Char.of(u32(code)) is some(c) {
+    known_kind(c) else :gap
+  } else {
+    :gap
+  }
 }
 
 pub spec fn is_between_characters(text: [u8], at: Int) -> Bool {
@@ -270,8 +274,14 @@ pub spec fn end_of_word(text: [u8], kind: Kind, end: Int, at: Int) -> Int {
 pub spec fn spelled(word: [u8]) -> [Key] {
   opaque
   if is_simple(word) { return chunked(made_small(word)) }
-  if word.size <= 1 << 48 and is_utf8(word) { chunked(uniform_bytes(word)) } else { [] }
+  if word.size <= 1 << 48 and is_utf8(word) { chunked(known_bytes(word) else []) } else { [] }
 }
+
+// To a proof, these two are none if the call doesn't return. So it needn't show that Unicode's
+// functions do.
+fn known_kind(c: Char) -> Kind? { look_up_kind(c) }
+
+fn known_bytes(word: Str) -> List<u8>? { uniform_bytes(word) }
 
 // The word has only ASCII letters and digits, and the letters that `is_latin_letter` accepts.
 pub spec fn is_simple(word: [u8]) -> Bool {

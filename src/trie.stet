@@ -7,6 +7,7 @@
 part proofs/trie
 
 import ./id_table { Hash, IdTable, hash_bits, no_id }
+import ./reading { Word }
 import ./vocabulary { Key, Vocabulary, WordId, is_spelling, keys_tell_words_apart, word_hash }
 
 pub type NodeId = distinct u32
@@ -30,7 +31,7 @@ pub type Trie {
   pub readonly vocabulary: Vocabulary,
   nodes: List<Node>,
   edges: IdTable,
-  pub readonly max_edges: Size,
+  max_edges: Size,
 
   // The words that lead to each node.
   phrases: ProofOnly<List<Phrase>>,
@@ -250,13 +251,7 @@ simd fn Trie.grow(edit self) {
 // Returns a trie of just the nodes and words that phrases need, and the id that each of those nodes
 // has there.
 pub simd fn Trie.swept(self) -> (Trie, List<NodeId>) {
-  claim result.0.max_edges == @max_edges and result.1.size == @phrases.size
-  claim every phrase: Phrase { result.0.ingredient_of(phrase) == @ingredient_of(phrase) }
-  claim every phrase: Phrase {
-    if phrase != :empty and result.0.entry(phrase) is some(moved) {
-      @entry(phrase) is some(entry) and moved == Entry { ..entry, node: result.1[Int(entry.node)] }
-    }
-  }
+  claim result.0.is_swept_from(self, result.1)
 
   is_needed = @needed_nodes()
   var kept = Trie.new(@max_edges), new_ids = List.filled(@nodes.size, root)
@@ -356,6 +351,28 @@ inline fn Trie.add_copy(edit self, source: Trie, id: NodeId, parent: NodeId) -> 
 // A run of words, each given by its spelling.
 pub spec type Phrase = empty | then(Phrase, List<Key>)
 
+// The phrase that the first `count` of these words make.
+pub spec fn phrase_of(words: [Word], count: Int) -> Phrase {
+  opaque
+
+  claim result.size() == if 0 < count <= words.size { count } else { 0 }
+
+  if count <= 0 or count > words.size { return :empty }
+  :then(phrase_of(words, count - 1), words[count - 1].spelling)
+}
+
+pub spec fn Phrase.size(self) -> Int {
+  claim result >= 0
+
+  if self is :then(before, _) { before.size() + 1 } else { 0 }
+}
+
+// The phrase's first `count` words.
+pub spec fn Phrase.first(self, count: Int) -> Phrase {
+  opaque
+  if self is :then(before, _) and count < @size() { before.first(count) } else { self }
+}
+
 // The hash of the edge for the phrase's last word.
 pub spec fn Phrase.hash(self) -> Hash {
   opaque
@@ -377,6 +394,10 @@ pub spec fn Trie.node_of(self, phrase: Phrase) -> NodeId? { @entry(phrase)?.node
 
 pub spec fn Trie.ingredient_of(self, phrase: Phrase) -> u32? { (try @entry(phrase)).ingredient }
 
+pub spec fn Trie.is_marked(self, phrase: Phrase) -> Bool {
+  @entry(phrase) is some(entry) and entry.precedes_comma
+}
+
 pub spec fn Trie.has(self, id: NodeId) -> Bool { Int(id) < @phrases.size }
 
 pub spec fn Trie.phrase(self, id: NodeId) -> Phrase { @phrases.get(Int(id)) else :empty }
@@ -396,6 +417,34 @@ pub spec fn Trie.has_nodes_of(self, earlier: Trie) -> Bool {
   @phrases == earlier.phrases
     and @max_edges == earlier.max_edges
     and @vocabulary.has_keys_of(earlier.vocabulary)
+}
+
+// No node, ingredient or mark of the earlier trie has been lost.
+pub spec fn Trie.has_grown_from(self, earlier: Trie) -> Bool {
+  every phrase: Phrase {
+    if earlier.entry(phrase) is some(before) {
+      @entry(phrase) is some(now)
+        and now.node == before.node
+        and (before.ingredient is none or now.ingredient is not none)
+        and (now.precedes_comma or not before.precedes_comma)
+    }
+  }
+}
+
+// Every phrase names what it did, and each node that's left has its mark and its new id.
+pub spec fn Trie.is_swept_from(self, earlier: Trie, new_ids: [NodeId]) -> Bool {
+  new_ids.size == earlier.phrases.size
+    and (every phrase: Phrase { @ingredient_of(phrase) == earlier.ingredient_of(phrase) })
+    and every phrase: Phrase {
+      if phrase != :empty and @entry(phrase) is some(moved) {
+        earlier.entry(phrase) is some(entry)
+          and moved == Entry { ..entry, node: new_ids[Int(entry.node)] }
+      }
+    }
+}
+
+pub spec fn Trie.lacks_room_for(self, more_edges: Int) -> Bool {
+  @nodes.size - 1 + more_edges > @max_edges
 }
 
 pub spec fn Trie.has_entries_of(self, earlier: Trie) -> Bool {

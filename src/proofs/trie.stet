@@ -2,6 +2,72 @@
 
 part of trie
 
+pub proof fn one_more_word(words: [Word], count: Int) {
+  require 0 <= count < words.size
+
+  spec before = phrase_of(words, count)
+  claim phrase_of(words, count + 1) == :then(before, words[count].spelling)
+  claim phrase_of(words, count + 1).hash()
+    == edge_hash(before.hash(), word_hash(words[count].spelling))
+
+  unfold phrase_of(words, count + 1)
+  unfold phrase_of(words, count + 1).hash()
+}
+
+pub proof fn no_words_lead_to_root(trie: Trie, words: [Word]) {
+  claim phrase_of(words, 0) == :empty and phrase_of(words, 0).hash() == root_hash
+  claim trie.node_of(:empty) == root and trie.ingredient_of(:empty) is none
+
+  unfold Phrase.empty.hash()
+  unfold entry_in(trie.nodes[0], 0)
+}
+
+pub proof fn first_words(words: [Word], count: Int, fewer: Int) {
+  require 0 <= fewer <= count <= words.size
+  decreases count
+  claim phrase_of(words, count).first(fewer) == phrase_of(words, fewer)
+
+  unfold phrase_of(words, count).first(fewer)
+  if fewer < count {
+    one_more_word(words, count - 1)
+    first_words(words, count - 1, fewer)
+  }
+}
+
+// A trie that has a phrase has each of its beginnings.
+pub proof fn beginnings_have_nodes(trie: Trie, phrase: Phrase, count: Int) {
+  require trie.node_of(phrase) is not none
+  decreases phrase.size()
+  claim trie.node_of(phrase.first(count)) is not none
+  claim if 0 <= count <= phrase.size() { phrase.first(count).size() == count }
+
+  unfold phrase.first(count)
+  if phrase is :then(before, _) and trie.node_of(phrase) is some(node) {
+    node_follows_parent(trie, node)
+    beginnings_have_nodes(trie, before, count)
+  }
+}
+
+// Where the trie lacks the first few words, it lacks any more of them.
+pub proof fn dead_end(trie: Trie, words: [Word], count: Int) {
+  require 0 <= count <= words.size, trie.node_of(phrase_of(words, count)) is none
+  claim every more in count..words.size + 1 { trie.node_of(phrase_of(words, more)) is none } by {
+    first_words(words, more, count)
+    beginnings_have_nodes(trie, phrase_of(words, more), count)
+  }
+}
+
+// Each node stands for one phrase, and each phrase has at most one node.
+pub proof fn nodes_are_phrases(trie: Trie) {
+  claim every id: NodeId {
+    if trie.has(id) { trie.node_of(trie.phrase(id)) == id }
+  }
+
+  claim every phrase: Phrase {
+    if trie.node_of(phrase) is some(id) { trie.has(id) and trie.phrase(id) == phrase }
+  }
+}
+
 pub proof fn node_follows_parent(trie: Trie, id: NodeId) {
   require trie.has(id), id != root
   claim Int(trie.parent_of(id)) < Int(id)

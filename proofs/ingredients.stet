@@ -1,0 +1,83 @@
+// Why a change to the trie leaves each phrase with its commas.
+
+part of ingredients
+
+proof fn growing_keeps_commas(before: Trie, after: Trie, commas: Commas) {
+  require are_marked(before, commas), after.has_grown_from(before)
+  claim are_marked(after, commas)
+  claim every phrase: Phrase {
+    every count: Int {
+      allows_comma(after, commas, phrase, count) == allows_comma(before, commas, phrase, count)
+    }
+  }
+
+  trie.nodes_are_phrases(before)
+  trie.nodes_are_phrases(after)
+  prove every node: NodeId {
+    if before.has(node) {
+      after.has(node) and after.phrase(node) == before.phrase(node)
+    }
+  } by {
+    prove after.node_of(before.phrase(node)) == node
+  }
+
+  unfold are_marked(before, commas)
+  unfold are_marked(after, commas)
+}
+
+proof fn sweeping_keeps_commas(
+  before: Trie,
+  commas: Commas,
+  after: Trie,
+  moved: Commas,
+  new_ids: [NodeId],
+) {
+  require are_marked(before, commas), after.is_swept_from(before, new_ids)
+  require every node: NodeId {
+    every count: Int {
+      if commas.has((node, count)) {
+        Int(node) < new_ids.size and moved.has((new_ids[Int(node)], count))
+      }
+    }
+  }
+
+  require every id: NodeId {
+    every count: Int {
+      if moved.has((id, count)) {
+        any node: NodeId { commas.has((node, count)) and new_ids.get(Int(node)) == id }
+      }
+    }
+  }
+
+  claim are_marked(after, moved)
+  claim every phrase: Phrase {
+    every count: Int {
+      allows_comma(after, moved, phrase, count) == allows_comma(before, commas, phrase, count)
+    }
+  }
+
+  prove every node: NodeId {
+    every count: Int {
+      if commas.has((node, count)) {
+        phrase = before.phrase(node)
+        id = new_ids[Int(node)]
+        before.node_of(phrase) == node
+          and after.node_of(phrase) == id
+          and after.has(id)
+          and after.phrase(id) == phrase
+          and after.ingredient_of(phrase) is not none
+          and 1 <= count < phrase.size()
+          and after.is_marked(phrase.first(count))
+      }
+    }
+  } by {
+    unfold are_marked(before, commas)
+    phrase = before.phrase(node)
+    prove before.node_of(phrase) == node and after.ingredient_of(phrase) is not none
+    trie.beginnings_have_nodes(after, phrase, count)
+  }
+
+  trie.nodes_are_phrases(before)
+  trie.nodes_are_phrases(after)
+  unfold are_marked(after, moved)
+}
