@@ -404,6 +404,10 @@ pub spec fn Trie.phrase(self, id: NodeId) -> Phrase { @phrases.get(Int(id)) else
 
 pub spec fn Trie.parent_of(self, id: NodeId) -> NodeId { @nodes.get(Int(id))?.parent else root }
 
+pub spec fn Trie.key_of(self, id: NodeId) -> Key {
+  @vocabulary.key_of(@nodes.get(Int(id))?.word else 0)
+}
+
 // The phrase is the parent's, and then a word that has this key.
 pub spec fn Trie.is_step(self, parent: NodeId, key: Key, phrase: Phrase) -> Bool {
   phrase is :then(before, word)

@@ -68,6 +68,18 @@ pub proof fn nodes_are_phrases(trie: Trie) {
   }
 }
 
+// A node that has a word's key stands for its parent's phrase and then that word.
+pub proof fn key_says_word(trie: Trie, id: NodeId, key: Key, hash: Hash, word: [Key]) {
+  require trie.has(id),
+    id != root,
+    trie.key_of(id) == key,
+    trie.vocabulary.identifies(key, hash, word)
+  claim trie.phrase(id) == :then(trie.phrase(trie.parent_of(id)), word)
+
+  unfold are_linked(trie.nodes, trie.phrases, trie.vocabulary)
+  keys_tell_words_apart(trie.vocabulary, key, hash, word, trie.nodes[Int(id)].word)
+}
+
 pub proof fn node_follows_parent(trie: Trie, id: NodeId) {
   require trie.has(id), id != root
   claim Int(trie.parent_of(id)) < Int(id)
