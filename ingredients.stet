@@ -287,15 +287,19 @@ fn Dictionary.swept(self) -> Dictionary {
 // The longest phrase wins at each position. It may cross a comma in the label only if it was added
 // with a comma there, so "Lavender, Water" is never taken for "Lavender Water".
 pub fn Dictionary.scan(self, label: Str) -> List<Piece> {
-  tested claim matching.are_apart(result)
-  tested claim every piece in result { piece.end <= label.size }
-  tested claim every token in @tokens(label) {
-    any piece in result { matching.covers(piece, token) }
+  spec found = words_of(label)
+
+  claim matching.are_apart(result) and matching.are_joined(result)
+  claim every piece in result { piece.end <= label.size }
+  claim every word in found {
+    any piece in result { matching.covers(piece, word) }
   }
 
-  tested claim every piece in result { matching.is_longest(piece, @trie, @commas, @tokens(label)) }
+  claim every piece in result { matching.is_whole_words(piece, found) }
+  claim every piece in result { matching.is_longest(piece, @trie, @commas, found) }
 
-  matching.pieces(@trie, @commas, @tokens(label))
+  proof reading.words_lose_nothing(label, 0, true)
+  matching.pieces(@trie, @commas, @tokens(label), proof_only(found))
 }
 
 fn Dictionary.tokens(self, text: Str) -> List<Token> { words.tokens(text, @trie.vocabulary) }

@@ -1,9 +1,14 @@
 // Groups a label's words into the longest phrases that the trie has, from left to right.
 
-import ./id_table { Hash }
-import ./items { Batch }
-import ./trie { NodeId, Phrase, Trie, edge_hash, root, root_hash }
-import ./words { Token, are_in_order }
+part proofs/matching
+
+import ./items { Batch, Guess, batch_size, ends_item, is_item, is_right, right_guess_is_phrase }
+import ./reading { Word, are_in_order }
+import ./trie {
+  NodeId, Phrase, Trie, dead_end, edge_hash, first_words, no_words_lead_to_root, one_more_word,
+  phrase_of, root, root_hash,
+}
+import ./words { Token, stand_for }
 
 pub data Piece { start: Size, end: Size, ingredient: u32? }
 
@@ -17,39 +22,66 @@ data Match { word_count: Size, ingredient: u32 }
 // Setting up a batch takes longer than walking through fewer tokens than this.
 const fewest_for_batch = 5
 
-pub fn pieces(trie: Trie, commas: Commas, tokens: [Token]) -> List<Piece> {
-  tested claim if are_in_order(tokens) { are_apart(result) }
-  tested claim if are_in_order(tokens) {
-    every token in tokens {
-      any piece in result { covers(piece, token) }
-    }
+pub fn pieces(
+  trie: Trie,
+  commas: Commas,
+  tokens: [Token],
+  words: ProofOnly<List<Word>>,
+) -> List<Piece> {
+  proved require stand_for(tokens, words, trie.vocabulary)
+    and are_in_order(words)
+    and are_marked(trie, commas)
+  claim are_apart(result) and are_joined(result)
+  claim every word in words {
+    any piece in result { covers(piece, word) }
   }
 
-  claim every piece in result { is_whole_words(piece, tokens) }
-  tested claim if are_in_order(tokens) {
-    every piece in result { is_longest(piece, trie, commas, tokens) }
-  }
+  claim every piece in result { is_whole_words(piece, words) }
+  claim every piece in result { is_longest(piece, trie, commas, words) }
 
   var found = List<Piece>(), at = 0
-  if tokens.size < fewest_for_batch { at = walk(trie, commas, tokens, 0, tokens.size, edit found) }
+  proof unfold has_grouped(found, trie, commas, words, 0)
+  if tokens.size < fewest_for_batch {
+    at = walk(trie, commas, tokens, words, 0, tokens.size, edit found)
+  }
 
   while at < tokens.size {
+    invariant has_grouped(found, trie, commas, words, at)
+
     first = at
     var batch = Batch.new()
     batch.fill(trie, tokens[first..])
     found.reserve(batch.items().size + 8)
-    for item in batch.items() {
+    for _index, item in batch.items() {
+      invariant has_grouped(found, trie, commas, words, at)
+      invariant first + batch.start(_index) <= at and ends_item(tokens, at)
+
       // A walk may have gone past this item, but it never stops inside one.
       end = first + item.end
       if at < end and trie.ingredient_before_comma(item.node) is some(ingredient) {
-        found.push(Piece { start: tokens[at].start, end: tokens[end - 1].end, ingredient })
+        prove is_item(tokens[first..].first_items(batch_size), batch.start(_index), item.end)
+        proof item_is_longest(
+          trie,
+          commas,
+          tokens,
+          words,
+          first,
+          batch.start(_index),
+          at,
+          item,
+          ingredient,
+        )
+        piece = Piece { start: tokens[at].start, end: tokens[end - 1].end, ingredient }
+        proof ingredient_is_grouped(found, trie, commas, words, at, piece)
+        found.push(piece)
         at = end
       } else {
-        at = walk(trie, commas, tokens, at, end, edit found)
+        at = walk(trie, commas, tokens, words, at, end, edit found)
       }
     }
   }
 
+  proof unfold has_grouped(found, trie, commas, words, at)
   found
 }
 
@@ -59,19 +91,35 @@ simd fn walk(
   trie: Trie,
   commas: Commas,
   tokens: [Token],
+  words: ProofOnly<List<Word>>,
   from: Size,
   until: Size,
   edit found: List<Piece>,
 ) -> Size {
+  proved require stand_for(tokens, words, trie.vocabulary)
+    and are_in_order(words)
+    and are_marked(trie, commas)
+  proved require has_grouped(found, trie, commas, words, from)
+  claim has_grouped(found, trie, commas, words, result)
+  claim result >= until and ends_item(tokens, result)
+
   var at = from
   while at < until or (at < tokens.size and not tokens[at].follows_comma) {
+    invariant has_grouped(found, trie, commas, words, at)
+
     token = tokens[at]
-    if longest_match(trie, commas, tokens[at..]) is some(Match { word_count, ingredient }) {
+    if longest_match(trie, commas, tokens[at..], proof_only(words[at..]))
+        is some(Match { word_count, ingredient }) {
+      prove longest_count(trie, commas, words[at..]) == word_count
+      piece = Piece { start: token.start, end: tokens[at + word_count - 1].end, ingredient }
+      proof ingredient_is_grouped(found, trie, commas, words, at, piece)
+      found.push(piece)
       at += word_count
-      found.push(Piece { start: token.start, end: tokens[at - 1].end, ingredient })
     } else {
-      at += 1
+      prove longest_count(trie, commas, words[at..]) == 0
+      proof unknown_is_grouped(found, trie, commas, words, at, token)
       add_unknown(edit found, token)
+      at += 1
     }
   }
 
@@ -96,6 +144,8 @@ pub inline fn prefetch_path(trie: Trie, tokens: [Token]) {
 
 // Unknown words in a row make one stretch, even across a comma, which may be part of a name.
 fn add_unknown(edit found: List<Piece>, token: Token) {
+  claim found == with_unknown(old found, token)
+
   if not found.is_empty() and found[found.size - 1].ingredient is none {
     found[found.size - 1].end = token.end
   } else {
@@ -104,49 +154,56 @@ fn add_unknown(edit found: List<Piece>, token: Token) {
 }
 
 // Returns the longest phrase that the tokens begin with.
-inline fn longest_match(trie: Trie, commas: Commas, tokens: [Token]) -> Match? {
+inline fn longest_match(
+  trie: Trie,
+  commas: Commas,
+  tokens: [Token],
+  words: ProofOnly<List<Word>>,
+) -> Match? {
+  proved require stand_for(tokens, words, trie.vocabulary) and are_marked(trie, commas)
   claim if result is some(best) {
-    1 <= best.word_count <= tokens.size
-      and named_by(trie, commas, tokens, best.word_count) == best.ingredient
+    1 <= best.word_count <= words.size
+      and named_by(trie, commas, words, best.word_count) == best.ingredient
   }
 
-  claim every n in (result?.word_count else 0) + 1..=tokens.size {
-    named_by(trie, commas, tokens, n) is none
+  claim every n in (result?.word_count else 0) + 1..=words.size {
+    named_by(trie, commas, words, n) is none
   }
 
   var best: Match? = none, node = root, hash = root_hash, has_comma = false
+  proof no_words_lead_to_root(trie, words)
   for at, token in tokens {
-    invariant node_after(trie, tokens, at) == node and hash_after(tokens, at) == hash
-    invariant has_comma == any i in 1..at { tokens[i].follows_comma }
+    invariant trie.node_of(phrase_of(words, at)) == node and phrase_of(words, at).hash() == hash
+    invariant has_comma or every i in 1..at { not tokens[i].follows_comma }
     invariant if best is some(earlier) {
       1 <= earlier.word_count <= at
-        and named_by(trie, commas, tokens, earlier.word_count) == earlier.ingredient
+        and named_by(trie, commas, words, earlier.word_count) == earlier.ingredient
     }
 
     invariant every n in (best?.word_count else 0) + 1..at + 1 {
-      named_by(trie, commas, tokens, n) is none
-    }
-
-    prove every n in at + 1..=tokens.size {
-      if node_after(trie, tokens, at + 1) is none { node_after(trie, tokens, n) is none }
+      named_by(trie, commas, words, n) is none
     }
 
     crosses_comma = at > 0 and token.follows_comma
-    hash = edge_hash(hash, token.hash)
-    prove hash == hash_after(tokens, at + 1)
-    next = if crosses_comma and not trie.may_precede_comma(node) {
-      none
-    } else {
-      trie.child(node, token.key, hash)
+    if crosses_comma and not trie.may_precede_comma(node) {
+      proof no_phrase_crosses(trie, commas, words, at)
+      break
     }
 
-    prove next == node_after(trie, tokens, at + 1)
-    node = next else break
+    proof one_more_word(words, at)
+    prove trie.is_step(node, token.key, phrase_of(words, at + 1))
+    hash = edge_hash(hash, token.hash)
+    node = trie.child(node, token.key, hash) else {
+      proof no_phrase_goes_on(trie, commas, words, at + 1)
+      break
+    }
+
+    proof commas_decide(trie, commas, tokens, words, at + 1, node)
     has_comma |= crosses_comma
     ingredient = trie.ingredient(node) else continue
-    if not has_comma or allows_commas(commas, node, tokens[..at + 1]) {
-      best = Match { word_count: at + 1, ingredient }
-    }
+    is_allowed = not has_comma or allows_commas(commas, node, tokens[..at + 1])
+    prove is_allowed == has_its_commas(commas, node, tokens[..at + 1])
+    if is_allowed { best = Match { word_count: at + 1, ingredient } }
   }
 
   best
@@ -154,6 +211,8 @@ inline fn longest_match(trie: Trie, commas: Commas, tokens: [Token]) -> Match? {
 
 // Whether the phrase that ends at the node has a comma wherever these tokens have one between them.
 fn allows_commas(commas: Commas, node: NodeId, tokens: [Token]) -> Bool {
+  claim result == has_its_commas(commas, node, tokens)
+
   every at in 1..tokens.size { not tokens[at].follows_comma or commas.has((node, at)) }
 }
 
@@ -188,51 +247,61 @@ pub spec fn are_apart(found: [Piece]) -> Bool {
   }
 }
 
-pub spec fn covers(piece: Piece, token: Token) -> Bool {
-  piece.start <= token.start and token.end <= piece.end
+// No unrecognized stretch comes right after another.
+pub spec fn are_joined(found: [Piece]) -> Bool {
+  every j in 1..found.size {
+    found[j - 1].ingredient is not none or found[j].ingredient is not none
+  }
 }
 
-// The node that the first n tokens lead to, crossing only commas that some phrase may have.
-spec fn node_after(trie: Trie, tokens: [Token], n: Int) -> NodeId? {
-  if n <= 0 { return root }
-
-  parent = try node_after(trie, tokens, n - 1)
-  token = try tokens.get(n - 1)
-  if n > 1 and token.follows_comma and not trie.may_precede_comma(parent) { return none }
-  trie.child(parent, token.key, hash_after(tokens, n))
+pub spec fn covers(piece: Piece, word: Word) -> Bool {
+  piece.start <= word.start and word.end <= piece.end
 }
 
-// The hash of the last edge that the first n tokens would take.
-spec fn hash_after(tokens: [Token], n: Int) -> Hash {
-  if n <= 0 or n > tokens.size { return root_hash }
-  edge_hash(hash_after(tokens, n - 1), tokens[n - 1].hash)
-}
-
-// The ingredient that the first n tokens name, if they're a phrase and have no comma that it lacks.
-spec fn named_by(trie: Trie, commas: Commas, tokens: [Token], n: Int) -> u32? {
-  node = try node_after(trie, tokens, n)
-  if any at in 1..min(n, tokens.size) { tokens[at].follows_comma and not commas.has((node, at)) } {
+// The ingredient that the first n words name, if they're a phrase and have no comma that it lacks.
+pub spec fn named_by(trie: Trie, commas: Commas, words: [Word], n: Int) -> u32? {
+  opaque
+  phrase = phrase_of(words, n)
+  if any at in 1..min(n, words.size) {
+    words[at].follows_comma and not allows_comma(trie, commas, phrase, at)
+  } {
     return none
   }
 
-  trie.ingredient(node)
+  trie.ingredient_of(phrase)
 }
 
-pub spec fn is_whole_words(piece: Piece, tokens: [Token]) -> Bool {
-  (any token in tokens { token.start == piece.start })
-    and any token in tokens { token.end == piece.end }
+// The most of the first words that name an ingredient, or else 0.
+pub spec fn longest_count(trie: Trie, commas: Commas, words: [Word]) -> Int {
+  opaque
+
+  claim result == 0
+    or (1 <= result <= words.size and named_by(trie, commas, words, result) is not none)
+  claim every n in result + 1..words.size + 1 { named_by(trie, commas, words, n) is none }
+
+  var longest = 0
+  for n in 1..words.size + 1 {
+    if named_by(trie, commas, words, n) is not none { longest = n }
+  }
+
+  longest
+}
+
+pub spec fn is_whole_words(piece: Piece, words: [Word]) -> Bool {
+  (any word in words { word.start == piece.start }) and any word in words { word.end == piece.end }
 }
 
 // An ingredient is the longest match at its first word, and nothing matches at any word of an
 // unrecognized stretch.
-pub spec fn is_longest(piece: Piece, trie: Trie, commas: Commas, tokens: [Token]) -> Bool {
-  every at, token in tokens {
+pub spec fn is_longest(piece: Piece, trie: Trie, commas: Commas, words: [Word]) -> Bool {
+  every at, word in words {
+    count = longest_count(trie, commas, words[at..])
     if piece.ingredient is none {
-      if covers(piece, token) { longest_match(trie, commas, tokens[at..]) is none }
-    } else if token.start == piece.start {
-      longest_match(trie, commas, tokens[at..]) is some(best)
-        and piece.ingredient == best.ingredient
-        and piece.end == tokens[at + best.word_count - 1].end
+      if covers(piece, word) { count == 0 }
+    } else if word.start == piece.start {
+      count > 0
+        and piece.ingredient == named_by(trie, commas, words[at..], count)
+        and piece.end == words[at + count - 1].end
     }
   }
 }
