@@ -40,8 +40,10 @@ Refusal is Shown {
 // number of nodes and chunks that a sweep would free.
 pub type Dictionary { trie: Trie, commas: Commas, litter: Size, pub readonly size: Size }
   claim are_marked(@trie, @commas)
+  claim every pub method { @trie.max_edges == old @trie.max_edges }
 
 pub fn Dictionary.new() -> Dictionary {
+  claim result.trie.max_edges == trie.edge_limit
   claim result.size == 0 and every phrase: Phrase { result.ingredient_of(phrase) is none }
 
   proof trie.no_words_lead_to_root(Trie.new(), [])
@@ -53,6 +55,8 @@ pub fn Dictionary.new() -> Dictionary {
 pub fn Dictionary.add(edit self, phrase: Str, ingredient: Ingredient) fails Refusal {
   claim if fails { identical(self, old self) }
   claim if succeeds { @has_added(old self, words_of(phrase), ingredient) }
+
+  // It's refused for these reasons and no others.
   claim (fails :no_words) == words_of(phrase).is_empty()
   claim if (old self).ingredient_of(phrase_in(phrase)) is some(other) and other != ingredient {
     fails :taken(other)
@@ -63,6 +67,12 @@ pub fn Dictionary.add(edit self, phrase: Str, ingredient: Ingredient) fails Refu
   }
 
   claim if fails :full { (old @trie).lacks_room_for(words_of(phrase).size) }
+
+  // `get` returns what was added, and no name that it knew is lost or changed.
+  claim if succeeds and @get(phrase) returns found { found == ingredient }
+  claim every other: Text {
+    if (old self).get(other) returns some(number) and @get(other) returns found { found == number }
+  }
 
   if @add_if_room(phrase, ingredient) { return }
   if @litter == 0 { fail :full }
@@ -89,6 +99,7 @@ simd fn Dictionary.add_if_room(edit self, phrase: Str, ingredient: Ingredient) -
   claim if known is some(other) and other != ingredient { fails :taken(other) }
   claim if fails :taken(other) { other != ingredient and known == other }
   claim never fails :full
+  claim @trie.max_edges == old @trie.max_edges
 
   tokens = @tokens(phrase)
   proof trie.no_words_lead_to_root(@trie, words)
@@ -158,7 +169,7 @@ fn Dictionary.allow_commas(edit self, last: NodeId, tokens: [Token], words: Proo
   proved require @trie.node_of(phrase) == last and @ingredient_of(phrase) is not none
   proved require tokens.size == words.size
     and every at, token in tokens { token.follows_comma == words[at].follows_comma }
-  claim @size == old @size
+  claim @size == old @size and @trie.has_nodes_of(old @trie)
   claim every other: Phrase { @ingredient_of(other) == (old self).ingredient_of(other) }
   claim every other: Phrase {
     every count: Int {
@@ -217,6 +228,16 @@ pub fn Dictionary.remove(edit self, phrase: Str) -> Ingredient? {
     @has_removed(old self, phrase_in(phrase))
   }
 
+  // The phrase is gone, and no longer or shorter one goes with it.
+  claim if @get(phrase) returns found { found is none }
+  claim every other: Text {
+    if words_of(other).size != words_of(phrase).size
+        and (old self).get(other) returns before
+        and @get(other) returns now {
+      now == before
+    }
+  }
+
   tokens = @tokens(phrase)
   node = try @find(tokens, phrase)
   ingredient = try @trie.ingredient(node)
@@ -234,7 +255,7 @@ inline fn Dictionary.forget(edit self, node: NodeId, word_count: Size) {
   proved require @trie.has(node)
     and @ingredient_of(phrase) is not none
     and word_count == phrase.size()
-  claim @has_removed(old self, phrase)
+  claim @has_removed(old self, phrase) and @trie.has_nodes_of(old @trie)
 
   proof trie.no_words_lead_to_root(@trie, [])
   proof trie.nodes_are_phrases(@trie)
@@ -256,6 +277,7 @@ inline fn Dictionary.forget(edit self, node: NodeId, word_count: Size) {
 }
 
 fn Dictionary.swept(self) -> Dictionary {
+  claim result.trie.max_edges == @trie.max_edges
   claim result.size == @size and every phrase: Phrase { result.agrees_on(self, phrase) }
 
   (kept, new_ids) = @trie.swept()
@@ -298,8 +320,29 @@ pub fn Dictionary.scan(self, label: Str) -> List<Piece> {
   claim every piece in result { matching.is_whole_words(piece, found) }
   claim every piece in result { matching.is_longest(piece, @trie, @commas, found) }
 
+  // No letter, digit or numeral is dropped, and each piece's text can be sliced from the label.
+  claim every at in 0..label.size {
+    if reading.is_word(spelling.kind_at(label, at)) {
+      any piece in result { piece.start <= at < piece.end }
+    }
+  }
+
+  claim every piece in result { reading.is_slice(label, piece.start, piece.end) }
+
+  // A label that's just a known phrase is one ingredient, whichever of its commas the label has.
+  claim if @ingredient_of(phrase_in(label)) is some(number) and @allows_commas_of(label) {
+    result.size == 1 and result[0].ingredient == number
+  }
+
   proof reading.words_lose_nothing(label, 0, true)
-  matching.pieces(@trie, @commas, @tokens(label), proof_only(found))
+  proof reading.words_are_slices(label, 0, true)
+  pieces = matching.pieces(@trie, @commas, @tokens(label), proof_only(found))
+  proof if @ingredient_of(phrase_in(label)) is not none and @allows_commas_of(label) {
+    trie.no_words_lead_to_root(@trie, found)
+    matching.whole_phrase_is_one_piece(pieces, @trie, @commas, found)
+  }
+
+  pieces
 }
 
 fn Dictionary.tokens(self, text: Str) -> List<Token> { words.tokens(text, @trie.vocabulary) }
@@ -355,6 +398,17 @@ spec fn Dictionary.ingredient_of(self, phrase: Phrase) -> Ingredient? {
 // The phrase may have a comma after its first `count` words.
 spec fn Dictionary.allows_comma(self, phrase: Phrase, count: Int) -> Bool {
   allows_comma(@trie, @commas, phrase, count)
+}
+
+// The text is a name of the ingredient, with no comma that the name lacks.
+internal spec fn Dictionary.knows(self, text: [u8], ingredient: Ingredient) -> Bool {
+  @ingredient_of(phrase_in(text)) == ingredient and @allows_commas_of(text)
+}
+
+spec fn Dictionary.allows_commas_of(self, text: [u8]) -> Bool {
+  every count: Int {
+    if has_comma(words_of(text), count) { @allows_comma(phrase_in(text), count) }
+  }
 }
 
 // There's a comma after the first `count` words, and more words after it.

@@ -31,7 +31,7 @@ pub type Trie {
   pub readonly vocabulary: Vocabulary,
   nodes: List<Node>,
   edges: IdTable,
-  max_edges: Size,
+  pub readonly max_edges: Size,
 
   // The words that lead to each node.
   phrases: ProofOnly<List<Phrase>>,
@@ -425,7 +425,7 @@ pub spec fn Trie.has_nodes_of(self, earlier: Trie) -> Bool {
 
 // No node, ingredient or mark of the earlier trie has been lost.
 pub spec fn Trie.has_grown_from(self, earlier: Trie) -> Bool {
-  every phrase: Phrase {
+  @max_edges == earlier.max_edges and every phrase: Phrase {
     if earlier.entry(phrase) is some(before) {
       @entry(phrase) is some(now)
         and now.node == before.node
@@ -437,7 +437,8 @@ pub spec fn Trie.has_grown_from(self, earlier: Trie) -> Bool {
 
 // Every phrase names what it did, and each node that's left has its mark and its new id.
 pub spec fn Trie.is_swept_from(self, earlier: Trie, new_ids: [NodeId]) -> Bool {
-  new_ids.size == earlier.phrases.size
+  @max_edges == earlier.max_edges
+    and new_ids.size == earlier.phrases.size
     and (every phrase: Phrase { @ingredient_of(phrase) == earlier.ingredient_of(phrase) })
     and every phrase: Phrase {
       if phrase != :empty and @entry(phrase) is some(moved) {

@@ -193,3 +193,37 @@ proof fn unknown_is_grouped(
 
   unfold has_grouped(more, trie, commas, words, at + 1)
 }
+
+pub proof fn whole_phrase_is_one_piece(found: [Piece], trie: Trie, commas: Commas, words: [Word]) {
+  spec phrase = phrase_of(words, words.size)
+
+  require words.size > 0, are_in_order(words), trie.ingredient_of(phrase) is not none
+  require every at in 1..words.size {
+    if words[at].follows_comma { allows_comma(trie, commas, phrase, at) }
+  }
+
+  require are_apart(found), any piece in found { covers(piece, words[0]) }
+  require every piece in found {
+    is_whole_words(piece, words) and is_longest(piece, trie, commas, words)
+  }
+
+  claim found.size == 1 and found[0].ingredient == trie.ingredient_of(phrase)
+
+  prove words[0..] == words
+  prove named_by(trie, commas, words, words.size) == trie.ingredient_of(phrase) by {
+    unfold named_by(trie, commas, words, words.size)
+  }
+
+  prove longest_count(trie, commas, words) == words.size
+  prove every piece in found {
+    words[0].start <= piece.start and piece.end <= words[words.size - 1].end
+  }
+
+  if found.find_where(piece => covers(piece, words[0])) is some(j) {
+    prove found[j].start == words[0].start
+    prove found[j].ingredient == trie.ingredient_of(phrase)
+      and found[j].end == words[words.size - 1].end
+    prove j == 0 or found[j - 1].start < found[j - 1].end <= found[j].start
+    prove j + 1 == found.size or found[j].end <= found[j + 1].start < found[j + 1].end
+  }
+}
