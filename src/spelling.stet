@@ -6,7 +6,7 @@
 part proofs/spelling
 
 import unicode
-import ./vocabulary { Key, chunked, chunks_of, is_spelling }
+import ./vocabulary { Key, chunked, chunks_lose_no_byte, chunks_of, is_spelling }
 
 // A word is a run of one of the first three kinds, so "CI77891" has the same words as "CI 77891".
 // Numerals such as ² are kept apart from digits, or a footnote would turn "PEG-4²" into "PEG-42".

@@ -1,5 +1,7 @@
 // Interns the dictionary's words, so that each is stored once and the trie deals only in numbers.
 
+part proofs/vocabulary
+
 import ./id_table { Hash, has_room }
 
 pub type WordId = distinct u32
@@ -281,20 +283,6 @@ pub spec fn Vocabulary.has_keys_of(self, earlier: Vocabulary) -> Bool {
   }
 }
 
-// Comparing keys is as good as comparing spellings.
-pub proof fn keys_tell_words_apart(
-  vocabulary: Vocabulary,
-  key: Key,
-  hash: Hash,
-  spelling: [Key],
-  id: WordId,
-) {
-  require vocabulary.identifies(key, hash, spelling), vocabulary.has(id)
-  claim (vocabulary.key_of(id) == key) == (vocabulary.word(id) == spelling)
-
-  unfold is_table(vocabulary.slots, vocabulary.chunks)
-}
-
 spec fn Vocabulary.lacks(self, spelling: [Key]) -> Bool {
   every key in @slots { key == vacant or @spelled(key) != spelling }
 }
@@ -346,34 +334,4 @@ spec fn probe(hash: Hash, distance: Int, size: Int) -> Int {
   claim 0 <= result < size
 
   (Int(hash) + distance) & (size - 1)
-}
-
-proof fn putting_keeps_table(slots: [Key], chunks: [Key], key: Key, at: Int) {
-  require is_table(slots, chunks), is_reached(slots, word_hash(spelling_in(chunks, key)), at)
-  require slots[at] == vacant or slots[at] == key
-  require is_key_in(chunks, key)
-  require every other in slots {
-    if other != vacant and spelling_in(chunks, other) == spelling_in(chunks, key) { other == key }
-  }
-
-  claim is_table(slots.with_item_at(at, key), chunks)
-
-  after = slots.with_item_at(at, key)
-  unfold is_table(slots, chunks)
-  unfold is_table(after, chunks)
-  prove every hash: Hash {
-    every i in 0..slots.size {
-      if is_reached(slots, hash, i) { is_reached(after, hash, i) }
-    }
-  }
-}
-
-proof fn more_chunks_keep_table(slots: [Key], chunks: [Key], more: [Key]) {
-  require is_table(slots, chunks)
-  claim is_table(slots, chunks + more)
-  claim every key in slots { spelling_in(chunks + more, key) == spelling_in(chunks, key) }
-
-  unfold is_table(slots, chunks)
-  unfold is_table(slots, chunks + more)
-  prove every key in slots { spelling_in(chunks + more, key) == spelling_in(chunks, key) }
 }

@@ -51,3 +51,22 @@ pub proof fn run_is_passed(text: [u8], kind: Kind, run: Kind, end: Int, from: In
     run_is_passed(text, kind, run, if run == kind { from + 1 } else { end }, from + 1, to)
   }
 }
+
+// Case doesn't hide a word of ASCII letters or digits, and no two such words are taken for one.
+pub proof fn only_case_is_ignored(one: [u8], other: [u8]) {
+  require every byte in one { byte.is_letter() or byte.is_digit() }
+  require every byte in other { byte.is_letter() or byte.is_digit() }
+  claim (spelled(one) == spelled(other))
+    == (one.map(byte => byte.lower_ascii()) == other.map(byte => byte.lower_ascii()))
+
+  prove every byte: u8 {
+    if byte.is_letter() or byte.is_digit() { byte | 0x20 == byte.lower_ascii() < 0x80 }
+  }
+
+  prove made_small(one) == one.map(byte => byte.lower_ascii())
+  prove made_small(other) == other.map(byte => byte.lower_ascii())
+
+  unfold spelled(one)
+  unfold spelled(other)
+  if spelled(one) == spelled(other) { chunks_lose_no_byte(made_small(one), made_small(other)) }
+}
