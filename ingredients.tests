@@ -105,3 +105,35 @@ test "a steady turnover of phrases needs no more nodes or words" {
     expect dictionary.trie.vocabulary.size <= 20
   }
 }
+
+type Letter = a | b | c
+type FewLetters = List<Letter> where 1 <= it.size <= 4
+
+// The claims allow `:full` wherever the trie lacks room before a sweep, so this asks for more.
+test "a phrase is refused as full just if the phrases would need too many nodes" (
+  steps: List<(Bool, FewLetters)>,
+) {
+  var dictionary = Dictionary { ..Dictionary.new(), trie: Trie.new(max_edges: 6) }
+  var held = Set<List<Letter>>()
+  for (is_added, letters) in steps {
+    phrase = letters.map(letter => letter.name).join(" ")
+    if not is_added {
+      expect (dictionary.remove(phrase) is not none) == held.swap_remove(letters)
+      continue
+    }
+
+    var beginnings = Set<List<Letter>>()
+    for each_phrase in held.keys() + [letters] {
+      for size in 1..=each_phrase.size { beginnings.add(each_phrase[..size]) }
+    }
+
+    if beginnings.size > 6 {
+      expect dictionary.add(phrase, 1) fails :full
+    } else {
+      dictionary.add(phrase, 1)
+      held.add(letters)
+    }
+
+    expect dictionary.size == held.size
+  }
+}

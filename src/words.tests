@@ -112,3 +112,12 @@ test "words and commas are read wherever a window's edge falls" {
     expect_same_as_general("q,{filler.repeat(70)[..size]}{sample}{" ".repeat(90)}z")
   }
 }
+
+// The claims would also hold if every character were left to the slow, general path.
+test "a window reads an ordinary label by itself" {
+  text = "Aqua, Beurre de Karité • PEG-40 | Hydroxyethylcellulose®{" ".repeat(reach)}"
+  var found = List<Token>()
+  start = Place { at: 0, follows_comma: true }
+  next = read_window(text.bytes[..reach], text, start, Vocabulary.new(), edit found)
+  expect next.at == window_size and found == words(text) and found.size == 7
+}
