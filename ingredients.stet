@@ -7,9 +7,9 @@ part proofs/ingredients
 import ./src/id_table { Hash }
 import ./src/matching { Commas, allows_comma, are_marked }
 import ./src/reading { Word, words_of }
-import ./src/spelling { spelled, spelling_of }
+import ./src/spelling { spelling_of }
 import ./src/trie { NodeId, Phrase, Trie, edge_hash, phrase_of, root, root_hash }
-import ./src/vocabulary { unknown_key, word_hash }
+import ./src/vocabulary { unknown_key }
 import ./src/words { Token, stand_for }
 
 // A standard ingredient number, from whichever register the caller uses.
@@ -46,7 +46,6 @@ pub fn Dictionary.new() -> Dictionary {
   claim result.trie.max_edges == trie.edge_limit
   claim result.size == 0 and every phrase: Phrase { result.ingredient_of(phrase) is none }
 
-  proof trie.no_words_lead_to_root(Trie.new(), [])
   Dictionary { trie: Trie.new(), commas: Set(), litter: 0, size: 0 }
 }
 
@@ -143,7 +142,6 @@ inline fn extend(edit into: Trie, path: Path, phrase: Str, tokens: [Token]) -> N
     invariant into.node_of(phrase_of(words, at)) == node and hash == phrase_of(words, at).hash()
     invariant every more in at + 1..words.size + 1 { into.node_of(phrase_of(words, more)) is none }
     invariant into.has_grown_from(old into) and into.vocabulary.has_keys_of(old into.vocabulary)
-    invariant every other: Phrase { into.ingredient_of(other) == (old into).ingredient_of(other) }
 
     token = tokens[at]
     prove token.stands_for(words[at], old into.vocabulary)
@@ -282,23 +280,6 @@ fn Dictionary.swept(self) -> Dictionary {
 
   (kept, new_ids) = @trie.swept()
   commas = Set.of(@commas.map(((node, at)) => (new_ids[Int(node)], at)))
-  prove every node: NodeId {
-    every count: Int {
-      if @commas.has((node, count)) {
-        Int(node) < new_ids.size and commas.has((new_ids[Int(node)], count))
-      }
-    }
-  }
-
-  prove every moved: NodeId {
-    every count: Int {
-      if commas.has((moved, count)) {
-        any node: NodeId {
-          @commas.has((node, count)) and new_ids.get(Int(node)) == moved
-        }
-      }
-    }
-  }
 
   proof sweeping_keeps_commas(@trie, @commas, kept, commas, new_ids)
   Dictionary { trie: kept, commas, litter: 0, size: @size }
@@ -338,7 +319,6 @@ pub fn Dictionary.scan(self, label: Str) -> List<Piece> {
   proof reading.words_are_slices(label, 0, true)
   pieces = matching.pieces(@trie, @commas, @tokens(label), proof_only(found))
   proof if @ingredient_of(phrase_in(label)) is not none and @allows_commas_of(label) {
-    trie.no_words_lead_to_root(@trie, found)
     matching.whole_phrase_is_one_piece(pieces, @trie, @commas, found)
   }
 
@@ -358,7 +338,6 @@ inline fn Dictionary.path(self, tokens: [Token], _text: Str) -> Path {
   claim result.follows(@trie, words)
 
   matching.prefetch_path(@trie, tokens)
-  proof trie.no_words_lead_to_root(@trie, words)
   var path = Path { node: root, hash: root_hash, word_count: 0 }
   for at, token in tokens {
     invariant path.word_count == at and path.hash == phrase_of(words, at).hash()

@@ -15,10 +15,10 @@ pub fn add_change_and_scan(
   claim if succeeds { result.size == 1 and result[0].ingredient == ingredient }
 
   dictionary.add(phrase, ingredient)
-  prove dictionary.knows(phrase, ingredient)
   dictionary.add(other, other_ingredient) catch _ {}
-  prove dictionary.knows(phrase, ingredient)
   if dictionary.get(removed) != ingredient { _ = dictionary.remove(removed) }
+
+  // Neither change has touched the phrase or its commas.
   prove dictionary.knows(phrase, ingredient)
   dictionary.scan(phrase)
 }

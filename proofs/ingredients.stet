@@ -12,17 +12,11 @@ proof fn growing_keeps_commas(before: Trie, after: Trie, commas: Commas) {
   }
 
   trie.nodes_are_phrases(before)
-  trie.nodes_are_phrases(after)
   prove every node: NodeId {
     if before.has(node) {
       after.has(node) and after.phrase(node) == before.phrase(node)
     }
-  } by {
-    prove after.node_of(before.phrase(node)) == node
   }
-
-  unfold are_marked(before, commas)
-  unfold are_marked(after, commas)
 }
 
 proof fn sweeping_keeps_commas(
@@ -71,13 +65,7 @@ proof fn sweeping_keeps_commas(
       }
     }
   } by {
-    unfold are_marked(before, commas)
     phrase = before.phrase(node)
-    prove before.node_of(phrase) == node and after.ingredient_of(phrase) is not none
     trie.beginnings_have_nodes(after, phrase, count)
   }
-
-  trie.nodes_are_phrases(before)
-  trie.nodes_are_phrases(after)
-  unfold are_marked(after, moved)
 }

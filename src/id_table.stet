@@ -25,11 +25,7 @@ const most_slots = 1 << 32
 // Returns an empty table that has room for the ids from 1 to `last_id`.
 pub fn IdTable.new(last_id: u32) -> IdTable {
   var slots = 16
-  while not has_room(slots, last_id) {
-    invariant slots % 16 == 0 and is_bucket_count(slots / 16)
-
-    slots *= 2
-  }
+  while not has_room(slots, last_id) { slots *= 2 }
 
   IdTable { buckets: List.filled(slots / 16, [no_id; 16]), id_mask: u32(slots - 1) }
 }
@@ -52,15 +48,10 @@ pub inline fn IdTable.insert(edit self, hash: Hash, id: u32) {
 
   (home, tag) = @home(hash)
   var at = home
-  while @buckets[at][15] != no_id {
-    invariant 0 <= at < @buckets.size and @reaches(home, at)
-
-    at = @after(at, home)
-  }
+  while @buckets[at][15] != no_id { at = @after(at, home) }
 
   edit bucket = @buckets[at]
   lane = masks.bitmask_x16(k => bucket[k] == no_id).trailing_zeros()
-  prove lane < 16 and bucket[lane] == no_id
   bucket[lane] = tag | id
   prove @holds_at(hash & hash_bits, id, at, lane)
   prove every other_hash: Hash {
@@ -187,8 +178,6 @@ proof fn home_fits(hash: Hash, count: Int) {
   claim home_of(hash & hash_bits, count) == (Int(spread >> 32), u32.wrap(spread))
   claim spread >> 32 < count and u32.wrap(spread) & u32(16 * count - 1) == 0
 
-  prove (hash & hash_bits) <<% 4 == hash <<% 4 by bits
   n = u64(count).trailing_zeros()
   prove 0 <= n <= 28 and count == 1 << n by bits
-  prove spread >> 32 < count and u32.wrap(spread) & u32(16 * count - 1) == 0 by { cases n }
 }

@@ -7,10 +7,7 @@
 
 import ./id_table { Hash }
 import ./reading { Word }
-import ./trie {
-  NodeId, Trie, edge_hash, key_says_word, no_words_lead_to_root, one_more_word, phrase_of, root,
-  root_hash,
-}
+import ./trie { NodeId, Trie, edge_hash, key_says_word, phrase_of, root, root_hash }
 import ./words { Token }
 
 // The most tokens in a batch, which is enough for most labels.
@@ -74,13 +71,6 @@ simd fn Batch.split(edit self, tokens: [Token]) {
   var last = 0, hash = tokens[0].hash
   for at in 1..tokens.size {
     invariant 0 <= last < at and is_item(tokens, @start(last), at)
-    invariant every i in 0..last {
-      is_item(tokens, @start(i), @guesses[i].end) and @guesses[i].end <= @start(last)
-    }
-
-    invariant every j in 0..last {
-      every i in 0..j { @guesses[i].end <= @start(j) }
-    }
 
     @guesses[last].end = u32(at)
     @hashes[last] = hash
@@ -115,7 +105,6 @@ simd fn Batch.check_items(edit self, trie: Trie, tokens: [Token]) -> (Int, Int) 
   var queued = Int(@item_count), doubted = 0
   for at in 0..Int(@item_count) {
     invariant @has_ends_of(old self) and @item_count <= queued <= @guesses.size
-    invariant every i in 0..at { @will_be_checked(i, trie, tokens, @item_count, queued) }
 
     if not @check(trie, tokens, @guesses[at], edit queued) {
       @guesses[at].node = root
@@ -187,7 +176,6 @@ inline fn Batch.check(
       and not is_right(@guesses[old queued], trie, tokens)
   }
 
-  proof unfold is_right(guess, trie, tokens)
   at = Int(guess.end) - 1
   token = tokens[at]
   parent = trie.parent(guess.node)
@@ -300,12 +288,8 @@ pub proof fn right_guess_is_phrase(
   claim trie.phrase(guess.node) == phrase_of(words, guess.end - start)
 
   at = guess.end - 1
-  unfold is_right(guess, trie, tokens)
-  one_more_word(words, at - start)
   key_says_word(trie, guess.node, tokens[at].key, tokens[at].hash, words[at - start].spelling)
-  if at == start {
-    no_words_lead_to_root(trie, words)
-  } else {
+  if at > start {
     right_guess_is_phrase(
       Guess { node: trie.parent_of(guess.node), end: u32(at) },
       trie,

@@ -5,8 +5,7 @@ part proofs/matching
 import ./items { Batch, Guess, batch_size, ends_item, is_item, is_right, right_guess_is_phrase }
 import ./reading { Word, are_in_order }
 import ./trie {
-  NodeId, Phrase, Trie, dead_end, edge_hash, first_words, no_words_lead_to_root, one_more_word,
-  phrase_of, root, root_hash,
+  NodeId, Phrase, Trie, dead_end, edge_hash, first_words, one_more_word, phrase_of, root, root_hash,
 }
 import ./words { Token, stand_for }
 
@@ -40,12 +39,12 @@ pub fn pieces(
   claim every piece in result { is_longest(piece, trie, commas, words) }
 
   var found = List<Piece>(), at = 0
-  proof unfold has_grouped(found, trie, commas, words, 0)
   if tokens.size < fewest_for_batch {
     at = walk(trie, commas, tokens, words, 0, tokens.size, edit found)
   }
 
   while at < tokens.size {
+    // The pieces so far are right, and have just the words before `at`.
     invariant has_grouped(found, trie, commas, words, at)
 
     first = at
@@ -53,13 +52,11 @@ pub fn pieces(
     batch.fill(trie, tokens[first..])
     found.reserve(batch.items().size + 8)
     for _index, item in batch.items() {
-      invariant has_grouped(found, trie, commas, words, at)
       invariant first + batch.start(_index) <= at and ends_item(tokens, at)
 
       // A walk may have gone past this item, but it never stops inside one.
       end = first + item.end
       if at < end and trie.ingredient_before_comma(item.node) is some(ingredient) {
-        prove is_item(tokens[first..].first_items(batch_size), batch.start(_index), item.end)
         proof item_is_longest(
           trie,
           commas,
@@ -81,7 +78,6 @@ pub fn pieces(
     }
   }
 
-  proof unfold has_grouped(found, trie, commas, words, at)
   found
 }
 
@@ -110,14 +106,11 @@ simd fn walk(
     token = tokens[at]
     if longest_match(trie, commas, tokens[at..], proof_only(words[at..]))
         is some(Match { word_count, ingredient }) {
-      prove longest_count(trie, commas, words[at..]) == word_count
       piece = Piece { start: token.start, end: tokens[at + word_count - 1].end, ingredient }
       proof ingredient_is_grouped(found, trie, commas, words, at, piece)
       found.push(piece)
       at += word_count
     } else {
-      prove longest_count(trie, commas, words[at..]) == 0
-      proof unknown_is_grouped(found, trie, commas, words, at, token)
       add_unknown(edit found, token)
       at += 1
     }
@@ -171,18 +164,9 @@ inline fn longest_match(
   }
 
   var best: Match? = none, node = root, hash = root_hash, has_comma = false
-  proof no_words_lead_to_root(trie, words)
   for at, token in tokens {
     invariant trie.node_of(phrase_of(words, at)) == node and phrase_of(words, at).hash() == hash
     invariant has_comma or every i in 1..at { not tokens[i].follows_comma }
-    invariant if best is some(earlier) {
-      1 <= earlier.word_count <= at
-        and named_by(trie, commas, words, earlier.word_count) == earlier.ingredient
-    }
-
-    invariant every n in (best?.word_count else 0) + 1..at + 1 {
-      named_by(trie, commas, words, n) is none
-    }
 
     crosses_comma = at > 0 and token.follows_comma
     if crosses_comma and not trie.may_precede_comma(node) {
@@ -202,7 +186,6 @@ inline fn longest_match(
     has_comma |= crosses_comma
     ingredient = trie.ingredient(node) else continue
     is_allowed = not has_comma or allows_commas(commas, node, tokens[..at + 1])
-    prove is_allowed == has_its_commas(commas, node, tokens[..at + 1])
     if is_allowed { best = Match { word_count: at + 1, ingredient } }
   }
 

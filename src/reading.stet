@@ -56,15 +56,11 @@ pub proof fn words_lose_nothing(text: [u8], at: Int, follows_comma: Bool) {
     }
   }
 
-  unfold words_from(text, at, follows_comma)
   kind = kind_at(text, at)
   if at == text.size { return }
   if is_word(kind) {
     end = end_of_word(text, kind, at + 1, at + 1)
     words_lose_nothing(text, end, false)
-    rest = words_from(text, end, false)
-    prove every j, word in rest { words[j + 1] == word }
-    prove words[0].start == at and words[0].end == end
   } else {
     words_lose_nothing(text, at + 1, follows_comma or kind == :comma)
   }
@@ -77,13 +73,10 @@ pub proof fn words_are_slices(text: [u8], at: Int, follows_comma: Bool) {
   decreases text.size - at
   claim every word in words_from(text, at, follows_comma) { is_slice(text, word.start, word.end) }
 
-  unfold words_from(text, at, follows_comma)
-  unfold kind_at(text, at)
   kind = kind_at(text, at)
   if at == text.size { return }
   if is_word(kind) {
     end = end_of_word(text, kind, at + 1, at + 1)
-    unfold kind_at(text, end)
     words_are_slices(text, end, false)
   } else {
     words_are_slices(text, at + 1, follows_comma or kind == :comma)
@@ -98,7 +91,6 @@ pub proof fn words_are_spelled(text: [u8], at: Int, follows_comma: Bool) {
       and word.spelling == spelled(text[word.start..word.end])
   }
 
-  unfold words_from(text, at, follows_comma)
   kind = kind_at(text, at)
   if at == text.size { return }
   if is_word(kind) {

@@ -16,7 +16,6 @@ pub type Kind = letter | digit | numeral | comma | gap | invisible
 pub inline fn kind_of(c: Char) -> Kind {
   claim result == kind_of_code(Int(c))
 
-  proof unfold kind_of_code(Int(c))
   look_up_kind(c)
 }
 
@@ -75,7 +74,6 @@ pub fn word_end(text: Str, from: Size, kind: Kind) -> Size {
     if next_kind == kind { end = at }
   }
 
-  proof unfold end_of_word(text, kind, end, at)
   end
 }
 
@@ -86,7 +84,6 @@ const ascii_digits = ascii_set_where(byte => byte.is_digit())
 pub fn spelling_of(word: Str) -> List<Key> {
   claim result == spelled(word) and is_spelling(result)
 
-  proof unfold spelled(word)
   spelling = chunks_of(uniform_bytes(word))
   if spelling.is_empty() or (spelling.size == 1 and spelling[0].high >> 56 == 0) {
     panic("a spelling is never empty, and has no zero byte")

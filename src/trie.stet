@@ -8,7 +8,7 @@ part proofs/trie
 
 import ./id_table { Hash, IdTable, hash_bits, no_id }
 import ./reading { Word }
-import ./vocabulary { Key, Vocabulary, WordId, is_spelling, keys_tell_words_apart, word_hash }
+import ./vocabulary { Key, Vocabulary, WordId, is_spelling, word_hash }
 
 pub type NodeId = distinct u32
 
@@ -135,6 +135,7 @@ pub fn Trie.mark_comma_after(edit self, id: NodeId) {
   }
 
   @nodes[Int(id)].bits |= precedes_comma
+  proof flags_are_apart((old @nodes)[Int(id)], Int(id), none)
   proof flags_keep_links(old @nodes, Int(id), @nodes[Int(id)], @phrases, @vocabulary)
 }
 
@@ -160,6 +161,7 @@ pub inline fn Trie.set_ingredient(edit self, id: NodeId, ingredient: u32?) {
   edit node = @nodes[Int(id)]
   node.ingredient = ingredient else 0
   node.bits = if ingredient is none { node.bits & ~is_phrase } else { node.bits | is_phrase }
+  proof flags_are_apart((old @nodes)[Int(id)], Int(id), ingredient)
   proof flags_keep_links(old @nodes, Int(id), @nodes[Int(id)], @phrases, @vocabulary)
 }
 
@@ -170,9 +172,7 @@ pub inline fn Trie.intern(edit self, key: Key, hash: Hash) -> WordId {
   claim @has_nodes_of(old self) and @has_entries_of(old self)
 
   if not @vocabulary.has_room() { @grow_vocabulary() }
-  spec before = @vocabulary
   word = @vocabulary.intern(key, hash)
-  proof more_words_keep_links(@nodes, @phrases, before, @vocabulary)
   word
 }
 
@@ -182,9 +182,7 @@ pub fn Trie.intern_spelling(edit self, spelling: [Key]) -> WordId {
   claim @has_nodes_of(old self) and @has_entries_of(old self)
 
   if not @vocabulary.has_room() { @grow_vocabulary() }
-  spec before = @vocabulary
   word = @vocabulary.intern_spelling(spelling)
-  proof more_words_keep_links(@nodes, @phrases, before, @vocabulary)
   word
 }
 
@@ -193,8 +191,6 @@ fn Trie.grow_vocabulary(edit self) {
 
   new_ids = @vocabulary.grow()
   for edit node in @nodes { node.word = new_ids[Int(node.word)] }
-  proof unfold are_linked(old @nodes, @phrases, old @vocabulary)
-  proof unfold are_linked(@nodes, @phrases, @vocabulary)
 }
 
 // Adds a child that the parent doesn't have yet. `hash` is the new edge's.
@@ -217,25 +213,19 @@ pub inline fn Trie.add_child(edit self, parent: NodeId, word: WordId, hash: Hash
 
   id = u32(@nodes.size)
   if not @edges.has_room_for(id) { @grow() }
-  proof unfold are_indexed(@phrases, @edges)
   @edges.insert(hash, id)
   proof child_keeps_links(@nodes, @phrases, @vocabulary, parent, word, hash)
   proof pushing_keeps_places(@phrases, added)
   @nodes.push(Node { parent, word, bits: hash & hash_bits })
   @nodes[Int(parent)].bits |= has_children
   proof a_child_changes_no_entry((old @nodes)[Int(parent)], Int(parent))
-  prove every at, node in old @nodes { entry_in(@nodes[at], at) == entry_in(node, at) }
-  prove entry_in(@nodes[Int(id)], id)
-    == Entry { node: NodeId(id), ingredient: none, precedes_comma: false }
   @phrases = proof_only(@phrases + [added])
-  proof unfold are_indexed(@phrases, @edges)
   NodeId(id)
 }
 
 simd fn Trie.grow(edit self) {
   claim identical(self, Trie { ..old self, edges: @edges })
 
-  proof unfold are_linked(@nodes, @phrases, @vocabulary)
   @edges = IdTable.new(0)  // The old table is freed first, so that its memory can be reused.
   @edges = IdTable.new(u32(@nodes.size))
   for id in 1..@nodes.size {
@@ -244,8 +234,6 @@ simd fn Trie.grow(edit self) {
     if @nodes.get(id + 24) is some(later) { @edges.prefetch(later.bits) }
     @edges.insert(@nodes[id].bits, u32(id))
   }
-
-  proof unfold are_indexed(@phrases, @edges)
 }
 
 // Returns a trie of just the nodes and words that phrases need, and the id that each of those nodes
@@ -256,7 +244,6 @@ pub simd fn Trie.swept(self) -> (Trie, List<NodeId>) {
   is_needed = @needed_nodes()
   var kept = Trie.new(@max_edges), new_ids = List.filled(@nodes.size, root)
   kept.edges = IdTable.new(u32(is_needed.count(needed => needed)))
-  proof unfold are_indexed(kept.phrases, kept.edges)
   for id in 1..@nodes.size {
     invariant kept.max_edges == @max_edges and new_ids.size == @nodes.size and new_ids[0] == root
     invariant every phrase: Phrase {
@@ -300,20 +287,8 @@ inline fn Trie.needed_nodes(self) -> List<Bool> {
     if result[id] { result.get(Int(@nodes[id].parent)) == true }
   }
 
-  proof unfold are_linked(@nodes, @phrases, @vocabulary)
   var is_needed = @nodes.map(node => node.bits & is_phrase != 0)
-  for id, node in reverse @nodes {
-    invariant is_needed.size == @nodes.size
-    invariant every at, other in @nodes {
-      if has_flag(other, is_phrase) { is_needed[at] }
-    }
-
-    invariant every at in id..@nodes.size {
-      if is_needed[at] { is_needed[Int(@nodes[at].parent)] }
-    }
-
-    is_needed[Int(node.parent)] |= is_needed[id]
-  }
+  for id, node in reverse @nodes { is_needed[Int(node.parent)] |= is_needed[id] }
 
   is_needed
 }
@@ -337,7 +312,6 @@ inline fn Trie.add_copy(edit self, source: Trie, id: NodeId, parent: NodeId) -> 
   proof unfold are_linked(source.nodes, source.phrases, source.vocabulary)
   node = source.nodes[Int(id)]
   prove source.entry(copied) == entry_in(node, Int(id))
-  proof unfold entry_in(node, Int(id))
   word = @intern_spelling(source.vocabulary.spelling(node.word))
   prove copied == :then(@phrase(parent), @vocabulary.word(word))
   added = @add_child(parent, word, node.bits)

@@ -27,7 +27,6 @@ pub type Vocabulary { slots: List<Key>, chunks: List<Key>, pub readonly size: Si
   claim is_table(@slots, @chunks)
 
 pub fn Vocabulary.new() -> Vocabulary {
-  proof unfold is_table(List.filled(8, vacant), [])
   Vocabulary { slots: List.filled(8, vacant), chunks: [], size: 0 }
 }
 
@@ -56,12 +55,7 @@ inline fn hash_of(spelling: [Key]) -> Hash {
   claim result == word_hash(spelling)
 
   var hash: Hash = 0
-  for at, chunk in spelling {
-    invariant hash == word_hash(spelling[..at])
-
-    proof unfold word_hash(spelling[..at + 1])
-    hash = chunk.hash(hash)
-  }
+  for chunk in spelling { hash = chunk.hash(hash) }
 
   hash
 }
@@ -79,7 +73,6 @@ inline fn chunk_of(spelling: [u8], at: Int) -> Key {
   chunk = spelling.chunk_up_to(at, key_size)
   padded[..chunk.size].copy_from(chunk)
   prove every k in 0..key_size { padded[k] == padded_byte(spelling, at * key_size + k) }
-  proof unfold chunk_at(spelling, at * key_size)
   Key { low: padded.load_le64(0), high: padded.load_le64(8) }
 }
 
@@ -94,7 +87,6 @@ pub inline fn Vocabulary.identify(self, spelling: [Key]) -> (Key, Hash) {
     other.high == u64(spelling.size) and @chunks[Int(other.low)..][..spelling.size] == spelling
   })
 
-  proof unfold is_table(@slots, @chunks)
   key = @slots[at]
   (if key == vacant { unknown_key } else { key }, hash)
 }
@@ -109,7 +101,6 @@ pub inline fn Vocabulary.intern(edit self, key: Key, hash: Hash) -> WordId {
   claim @extends(old self) and @has_keys_of(old self)
 
   at = find_slot(@slots, hash, other => other == key)
-  proof putting_keeps_table(@slots, @chunks, key, at)
   @size += Int(@slots[at] == vacant)
   @slots[at] = key
   WordId(at)
@@ -123,9 +114,7 @@ pub fn Vocabulary.intern_spelling(edit self, spelling: [Key]) -> WordId {
   var (key, hash) = @identify(spelling)
   if key == unknown_key {
     key = Key { low: u64(@chunks.size), high: u64(spelling.size) }
-    proof more_chunks_keep_table(@slots, @chunks, spelling)
     @chunks.extend(spelling)
-    prove @spelled(key) == spelling
   }
 
   @intern(key, hash)
@@ -134,7 +123,6 @@ pub fn Vocabulary.intern_spelling(edit self, spelling: [Key]) -> WordId {
 pub inline fn Vocabulary.spelling(self, id: WordId) -> [Key] {
   claim if @has(id) { result == @word(id) and is_spelling(result) }
 
-  proof unfold is_table(@slots, @chunks)
   key = @key(id)
   count = key.chunk_count()
   if count == 0 { @slots[Int(id)..][..1] } else { @chunks[Int(key.low)..][..count] }
@@ -151,9 +139,7 @@ pub fn Vocabulary.grow(edit self) -> List<WordId> {
   }
 
   var slots = List.filled(2 * @slots.size, vacant), new_ids = List.filled(@slots.size, WordId(0))
-  proof unfold is_table(slots, @chunks)
   for at, key in @slots {
-    invariant is_table(slots, @chunks) and new_ids.size == @slots.size
     invariant every other in slots { other == vacant or @slots.has(other) }
     invariant every i in 0..at {
       if @slots[i] != vacant {
@@ -164,7 +150,6 @@ pub fn Vocabulary.grow(edit self) -> List<WordId> {
     if key == vacant { continue }
 
     place = find_slot(slots, hash_of(@spelling(WordId(at))), other => other == key)
-    proof unfold is_table(@slots, @chunks)
     proof putting_keeps_table(slots, @chunks, key, place)
     slots[place] = key
     new_ids[at] = WordId(place)
@@ -192,7 +177,7 @@ inline fn find_slot(slots: [Key], hash: Hash, is_wanted: fn(Key) -> Bool) -> Int
     }
 
     at = (Int(hash) + distance) & (slots.size - 1)
-    prove at == probe(hash, distance, slots.size) by { unfold probe(hash, distance, slots.size) }
+    prove at == probe(hash, distance, slots.size)
     if is_wanted(slots[at]) | (slots[at] == vacant) { return at }
   }
 

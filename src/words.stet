@@ -6,9 +6,9 @@ import masks { bitmask_x64, clear_first_set_bit, first_set_bit }
 import ./id_table { Hash }
 import ./reading { Word, is_word, words_from, words_lose_nothing, words_of }
 import ./spelling {
-  Kind, ascii_has_its_kind, ascii_kind, end_of_word, is_simple, made_small, run_is_passed, spelled,
-  character_has_one_kind, is_between_characters, is_latin_letter, is_simple_byte, kind_at, kind_of,
-  kind_of_code, latin_letters_are_letters, spelling_of, word_end,
+  Kind, ascii_has_its_kind, ascii_kind, character_has_one_kind, is_between_characters,
+  is_latin_letter, is_simple_byte, kind_at, kind_of, kind_of_code, latin_letters_are_letters,
+  made_small, run_is_passed, spelled, spelling_of, word_end,
 }
 import ./vocabulary {
   Key, Vocabulary, chunk_at, chunked, is_short, key_size, padded_byte, word_hash,
@@ -62,11 +62,8 @@ pub simd fn tokens(text: Str, vocabulary: Vocabulary) -> List<Token> {
 
   var found = List<Token>(), place = Place { at: 0, follows_comma: true }
   found.reserve(min(text.size, 2048) / 6 + 8)
-  prove every k, byte in tail { byte == (text.bytes.get(tail_start + k) else 0) }
-  proof unfold has_read(found, words_of(text), text, vocabulary)
   while place.at < text.size {
     invariant is_between_characters(text, place.at)
-    invariant has_read(found, place.rest(text), text, vocabulary)
 
     window = if place.at < tail_start {
       text.bytes[place.at..]
@@ -74,7 +71,6 @@ pub simd fn tokens(text: Str, vocabulary: Vocabulary) -> List<Token> {
       tail[place.at - tail_start..]
     }
 
-    prove is_window(window[..reach], text, place.at)
     next = read_window(window[..reach], text, place, vocabulary, edit found)
     place = if next.at > place.at {
       next
@@ -83,9 +79,6 @@ pub simd fn tokens(text: Str, vocabulary: Vocabulary) -> List<Token> {
     }
   }
 
-  proof unfold words_from(text, place.at, place.follows_comma)
-  proof unfold has_read(found, place.rest(text), text, vocabulary)
-  prove stand_for(found, words_of(text), vocabulary)
   proof words_lose_nothing(text, 0, true)
   found
 }
@@ -142,7 +135,6 @@ inline fn classify(window: [u8], _text: Str, _base: Size) -> Classes {
   }
 
   proof ascii_is_passed(window, _text, _base, letters, digits, commas, from, window_size)
-  proof whole_window_is_classed(window, _text, _base, letters, digits, commas)
   Classes { letters, digits, commas, size: window_size }
 }
 
@@ -189,7 +181,6 @@ inline fn read_window(
 
   spec var from = 0
   while lasts != 0 {
-    invariant 0 <= from < size and (from == 0 or has_bit(view.lasts, from - 1))
     invariant every k in 0..64 {
       has_bit(starts, k) == (k >= from and has_bit(view.starts, k))
     }
@@ -202,10 +193,6 @@ inline fn read_window(
 
     start = first_set_bit(starts)
     end = first_set_bit(lasts) + 1
-    prove from < end < size and has_bit(view.lasts, end - 1)
-    prove every k in from..start { not has_bit(view.starts, k) }
-    prove every k in from..end - 1 { not has_bit(view.lasts, k) }
-    prove start == 64 or (from <= start and has_bit(view.starts, start))
     proof next_word_is_marked(view, from, start, end)
     proof word_is_simple(view, window, start, end)
     starts = clear_first_set_bit(starts)
@@ -219,15 +206,12 @@ inline fn read_window(
       follows_comma: (after_commas >> start) & 1 == 1,
     }
 
-    prove token.follows_comma == view.is_after_comma(start)
     proof token_is_read(found, token, view.word(start, end), view.rest(end), text, vocabulary)
     found.push(token)
     spec from = end
   }
 
-  prove every k in from..size - 1 { not has_bit(view.lasts, k) } by { zero_has_no_bits() }
   proof rest_is_left(view, from, next)
-  prove follows_comma == view.is_after_comma(next)
   Place { at: place.at + next, follows_comma }
 }
 
@@ -265,8 +249,6 @@ inline fn key_at(window: [u8], start: Int, size: Int) -> Key {
   mask = key_masks[size]
   prove every k in 0..key_size {
     byte_of(mask, k) == if k < size { 0x20 } else { 0xff }
-  } by {
-    cases size
   }
 
   proof mask_is_applied(window, start, mask)
@@ -281,7 +263,6 @@ simd fn identify_long(window: [u8], start: Int, end: Int, vocabulary: Vocabulary
 
   var chunks = [Key { low: 0, high: 0 }; window_size / key_size], count = 0
   for at in start..end by key_size {
-    invariant at == start + count * key_size and 0 <= count
     invariant every i in 0..count { chunks[i] == chunk_at(small, i * key_size) }
 
     chunks[count] = key_at(window, at, min(end - at, key_size))
@@ -289,8 +270,6 @@ simd fn identify_long(window: [u8], start: Int, end: Int, vocabulary: Vocabulary
     count += 1
   }
 
-  prove count == chunked(small).size
-  prove chunks[..count] == chunked(small)
   vocabulary.identify(chunks[..count])
 }
 
@@ -317,15 +296,6 @@ fn read_general(text: Str, place: Place, vocabulary: Vocabulary, edit found: Lis
       (key, hash) = vocabulary.identify(spelling_of(text[start..end]))
       token = Token { key, start, end, hash, follows_comma }
       proof run_is_passed(text, kind, kind, start + 1, start + 1, start + size)
-      proof unfold words_from(text, start, follows_comma)
-      proof token_is_read(
-        found,
-        token,
-        Word { start, end, follows_comma, spelling: spelled(text.bytes[start..end]) },
-        words_from(text, end, false),
-        text,
-        vocabulary,
-      )
       found.push(token)
       Place { at: end, follows_comma: false }
     }

@@ -74,22 +74,11 @@ proof fn ascii_is_classed(
   require every k in 0..window_size { has_bit(commas, k) == (window[k] is ',' | ';' | '|') }
   claim are_classed_until(window, text, base, letters, digits, commas, 0)
 
-  prove every byte: u8 {
-    ((byte | 0x20) -% 'a' < 26) == (byte is 'a'..='z' | 'A'..='Z')
-  }
-
-  prove every byte: u8 { (byte -% '0' < 10) == (byte is '0'..='9') }
   prove every k in 0..window_size {
     if window[k] < 0x80 { kind_at(text, base + k) == ascii_kind(window[k]) }
   } by {
-    if base + k < text.size {
-      ascii_has_its_kind(text, base + k)
-    } else {
-      unfold kind_at(text, base + k)
-    }
+    if base + k < text.size { ascii_has_its_kind(text, base + k) }
   }
-
-  unfold are_classed_until(window, text, base, letters, digits, commas, 0)
 }
 
 // Up to the next first byte of a longer character, there's only ASCII.
@@ -110,10 +99,6 @@ proof fn ascii_is_passed(
   claim are_classed_until(window, text, base, letters, digits, commas, to)
 
   if from == to { return }
-  unfold are_classed_until(window, text, base, letters, digits, commas, from)
-  unfold are_classed_until(window, text, base, letters, digits, commas, from + 1)
-  prove window[from] < 0x80
-  if base + from < text.size { character_has_one_kind(text, base + from) }
   ascii_is_passed(window, text, base, letters, digits, commas, from + 1, to)
 }
 
@@ -127,13 +112,6 @@ proof fn lead_starts_character(window: [u8], text: [u8], base: Int, at: Int) {
   claim every k in at..end {
     kind_at(text, base + k) == kind_of_code(utf8_point(window, at))
   }
-
-  prove base + at < text.size and window[at] == text[base + at]
-  character_has_one_kind(text, base + at)
-  prove window[at + 1] == text[base + at + 1]
-  prove if end > at + 2 { window[at + 2] == text[base + at + 2] }
-  prove if end > at + 3 { window[at + 3] == text[base + at + 3] }
-  prove utf8_whole(window, at) and utf8_point(window, at) == utf8_point(text, base + at)
 }
 
 proof fn latin_letter_is_classed(
@@ -153,15 +131,7 @@ proof fn latin_letter_is_classed(
   claim are_classed_until(window, text, base, more, digits, commas, at + 2)
 
   lead_starts_character(window, text, base, at)
-  prove window[at + 1] is not (0x97 | 0x9f | 0xb7)
   latin_letters_are_letters(utf8_point(window, at))
-  prove kind_at(text, base + at) == :letter and kind_at(text, base + at + 1) == :letter
-  prove every k in 0..64 {
-    has_bit(more, k) == (has_bit(letters, k) or k == at or k == at + 1)
-  } by bits
-
-  unfold are_classed_until(window, text, base, letters, digits, commas, at)
-  unfold are_classed_until(window, text, base, more, digits, commas, at + 2)
 }
 
 proof fn mark_is_classed(
@@ -183,16 +153,6 @@ proof fn mark_is_classed(
   claim are_classed_until(window, text, base, letters, digits, more, end)
 
   lead_starts_character(window, text, base, at)
-  prove every k in 0..64 {
-    has_bit(more, k) == (has_bit(commas, k) or (k == at and is_comma))
-  } by bits
-
-  unfold are_classed_until(window, text, base, letters, digits, commas, at)
-  prove every k in at..end {
-    is_classed(text, base + k, has_bit(letters, k), has_bit(digits, k), has_bit(more, k))
-  }
-
-  unfold are_classed_until(window, text, base, letters, digits, more, end)
 }
 
 proof fn classes_are_cut(
@@ -215,34 +175,4 @@ proof fn classes_are_cut(
   }
 
   claim cut.describe(text, base)
-
-  low_bits_are_kept(letters, at)
-  low_bits_are_kept(digits, at)
-  low_bits_are_kept(commas, at)
-  unfold are_classed_until(window, text, base, letters, digits, commas, at)
-  unfold cut.describe(text, base)
-}
-
-proof fn low_bits_are_kept(mask: u64, count: Int) {
-  require 0 <= count < 64
-  claim every k in 0..64 {
-    has_bit(mask & u64((u64(1) << count) - 1), k) == (has_bit(mask, k) and k < count)
-  } by bits
-}
-
-proof fn whole_window_is_classed(
-  window: [u8],
-  text: [u8],
-  base: Int,
-  letters: u64,
-  digits: u64,
-  commas: u64,
-) {
-  require are_classed_until(window, text, base, letters, digits, commas, window_size)
-
-  spec whole = Classes { letters, digits, commas, size: window_size }
-  claim whole.describe(text, base)
-
-  unfold are_classed_until(window, text, base, letters, digits, commas, window_size)
-  unfold whole.describe(text, base)
 }

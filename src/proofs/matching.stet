@@ -8,11 +8,6 @@ proof fn no_phrase_crosses(trie: Trie, commas: Commas, words: [Word], at: Int) {
   require not trie.is_marked(phrase_of(words, at))
   claim every n in at + 1..words.size + 1 { named_by(trie, commas, words, n) is none } by {
     first_words(words, n, at)
-    prove not allows_comma(trie, commas, phrase_of(words, n), at) by {
-      unfold are_marked(trie, commas)
-    }
-
-    unfold named_by(trie, commas, words, n)
   }
 }
 
@@ -20,7 +15,6 @@ proof fn no_phrase_goes_on(trie: Trie, commas: Commas, words: [Word], count: Int
   require 0 <= count <= words.size, trie.node_of(phrase_of(words, count)) is none
   claim every n in count..words.size + 1 { named_by(trie, commas, words, n) is none } by {
     dead_end(trie, words, count)
-    unfold named_by(trie, commas, words, n)
   }
 }
 
@@ -45,11 +39,6 @@ proof fn commas_decide(
     } else {
       none
     }
-
-  prove every at in 0..count { tokens[..count][at].follows_comma == words[at].follows_comma }
-
-  unfold has_its_commas(commas, node, tokens[..count])
-  unfold named_by(trie, commas, words, count)
 }
 
 // An item that's exactly one phrase is the longest match, if no phrase goes on from it across a
@@ -80,18 +69,11 @@ proof fn item_is_longest(
   claim longest_count(trie, commas, words[at..]) == first + item.end - at
   claim named_by(trie, commas, words[at..], first + item.end - at) == ingredient
 
-  prove batched[at - first] == tokens[at] and at == first + start
   rest = words[at..]
   count = item.end - start
-  prove every i in start..Int(item.end) { batched[i].stands_for(rest[i - start], trie.vocabulary) }
   right_guess_is_phrase(item, trie, batched, start, rest)
-  prove every i in 1..count { not rest[i].follows_comma } by {
-    prove not batched[start + i].follows_comma
-  }
 
-  prove named_by(trie, commas, rest, count) == ingredient by {
-    unfold named_by(trie, commas, rest, count)
-  }
+  prove named_by(trie, commas, rest, count) == ingredient
 
   if count < rest.size { no_phrase_crosses(trie, commas, rest, count) }
 }
@@ -130,22 +112,6 @@ proof fn ingredient_is_grouped(
   require piece.start == words[at].start, piece.end == words[at + count - 1].end
 
   claim has_grouped(found + [piece], trie, commas, words, at + count)
-
-  more = found + [piece]
-  prove every j, word in words {
-    if word.start == piece.start { j == at }
-  }
-
-  prove is_longest(piece, trie, commas, words) and is_whole_words(piece, words)
-  prove every j in at..at + count { covers(more[found.size], words[j]) }
-  prove every i, earlier in found { more[i] == earlier }
-  unfold has_grouped(found, trie, commas, words, at)
-  prove are_apart(more) and are_joined(more)
-  prove every j in 0..at + count {
-    any other in more { covers(other, words[j]) }
-  }
-
-  unfold has_grouped(more, trie, commas, words, at + count)
 }
 
 spec fn with_unknown(found: [Piece], token: Token) -> [Piece] {
@@ -154,44 +120,6 @@ spec fn with_unknown(found: [Piece], token: Token) -> [Piece] {
   } else {
     found + [Piece { start: token.start, end: token.end, ingredient: none }]
   }
-}
-
-proof fn unknown_is_grouped(
-  found: [Piece],
-  trie: Trie,
-  commas: Commas,
-  words: [Word],
-  at: Int,
-  token: Token,
-) {
-  require has_grouped(found, trie, commas, words, at), are_in_order(words), at < words.size
-  require token.start == words[at].start, token.end == words[at].end
-  require longest_count(trie, commas, words[at..]) == 0
-  claim has_grouped(with_unknown(found, token), trie, commas, words, at + 1)
-
-  more = with_unknown(found, token)
-  piece = more[more.size - 1]
-  unfold has_grouped(found, trie, commas, words, at)
-  prove covers(piece, words[at]) and piece.ingredient is none and piece.end == token.end
-  prove every j, word in words {
-    if covers(piece, word) {
-      j == at or (more.size == found.size and covers(found[found.size - 1], word))
-    }
-  }
-
-  prove is_longest(piece, trie, commas, words)
-  prove is_whole_words(piece, words)
-  prove every i in 0..more.size - 1 { more[i] == found[i] }
-  prove every i, earlier in found {
-    more[i].start == earlier.start and more[i].end >= earlier.end
-  }
-
-  prove are_apart(more) and are_joined(more)
-  prove every j in 0..at + 1 {
-    any other in more { covers(other, words[j]) }
-  }
-
-  unfold has_grouped(more, trie, commas, words, at + 1)
 }
 
 pub proof fn whole_phrase_is_one_piece(found: [Piece], trie: Trie, commas: Commas, words: [Word]) {
@@ -209,21 +137,7 @@ pub proof fn whole_phrase_is_one_piece(found: [Piece], trie: Trie, commas: Comma
 
   claim found.size == 1 and found[0].ingredient == trie.ingredient_of(phrase)
 
-  prove words[0..] == words
-  prove named_by(trie, commas, words, words.size) == trie.ingredient_of(phrase) by {
-    unfold named_by(trie, commas, words, words.size)
-  }
+  prove named_by(trie, commas, words, words.size) == trie.ingredient_of(phrase)
 
   prove longest_count(trie, commas, words) == words.size
-  prove every piece in found {
-    words[0].start <= piece.start and piece.end <= words[words.size - 1].end
-  }
-
-  if found.find_where(piece => covers(piece, words[0])) is some(j) {
-    prove found[j].start == words[0].start
-    prove found[j].ingredient == trie.ingredient_of(phrase)
-      and found[j].end == words[words.size - 1].end
-    prove j == 0 or found[j - 1].start < found[j - 1].end <= found[j].start
-    prove j + 1 == found.size or found[j].end <= found[j + 1].start < found[j + 1].end
-  }
 }

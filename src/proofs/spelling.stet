@@ -7,22 +7,17 @@ pub proof fn ascii_has_its_kind(text: [u8], at: Int) {
   require 0 <= at < text.size, text[at] < 0x80
   claim kind_at(text, at) == ascii_kind(text[at])
 
-  unfold kind_at(text, at)
   ascii_codes_have_their_kinds(text[at])
 }
 
 proof fn ascii_codes_have_their_kinds(byte: u8) {
   require byte < 0x80
   claim kind_of_code(byte) == ascii_kind(byte)
-
-  unfold kind_of_code(byte)
 }
 
 pub proof fn latin_letters_are_letters(code: Int) {
   require 0xc0 <= code <= 0xff, code != 0xd7, code != 0xf7
   claim kind_of_code(code) == :letter
-
-  unfold kind_of_code(code)
 }
 
 pub proof fn character_has_one_kind(text: [u8], at: Int) {
@@ -31,11 +26,6 @@ pub proof fn character_has_one_kind(text: [u8], at: Int) {
   spec end = at + utf8_width(text[at])
   claim utf8_whole(text, at) and end <= text.size and is_between_characters(text, end)
   claim every i in at..end { kind_at(text, i) == kind_of_code(utf8_point(text, at)) }
-
-  unfold kind_at(text, at)
-  unfold kind_at(text, at + 1)
-  unfold kind_at(text, at + 2)
-  unfold kind_at(text, at + 3)
 }
 
 // A word takes in a run of its own kind, and looks past one that's invisible.
@@ -47,7 +37,6 @@ pub proof fn run_is_passed(text: [u8], kind: Kind, run: Kind, end: Int, from: In
     == end_of_word(text, kind, if run == kind and from < to { to } else { end }, to)
 
   if from < to {
-    unfold end_of_word(text, kind, end, from)
     run_is_passed(text, kind, run, if run == kind { from + 1 } else { end }, from + 1, to)
   }
 }
@@ -59,14 +48,8 @@ pub proof fn only_case_is_ignored(one: [u8], other: [u8]) {
   claim (spelled(one) == spelled(other))
     == (one.map(byte => byte.lower_ascii()) == other.map(byte => byte.lower_ascii()))
 
-  prove every byte: u8 {
-    if byte.is_letter() or byte.is_digit() { byte | 0x20 == byte.lower_ascii() < 0x80 }
-  }
-
   prove made_small(one) == one.map(byte => byte.lower_ascii())
   prove made_small(other) == other.map(byte => byte.lower_ascii())
 
-  unfold spelled(one)
-  unfold spelled(other)
   if spelled(one) == spelled(other) { chunks_lose_no_byte(made_small(one), made_small(other)) }
 }

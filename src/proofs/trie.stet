@@ -9,17 +9,11 @@ pub proof fn one_more_word(words: [Word], count: Int) {
   claim phrase_of(words, count + 1) == :then(before, words[count].spelling)
   claim phrase_of(words, count + 1).hash()
     == edge_hash(before.hash(), word_hash(words[count].spelling))
-
-  unfold phrase_of(words, count + 1)
-  unfold phrase_of(words, count + 1).hash()
 }
 
 pub proof fn no_words_lead_to_root(trie: Trie, words: [Word]) {
   claim phrase_of(words, 0) == :empty and phrase_of(words, 0).hash() == root_hash
   claim trie.node_of(:empty) == root and trie.ingredient_of(:empty) is none
-
-  unfold Phrase.empty.hash()
-  unfold entry_in(trie.nodes[0], 0)
 }
 
 pub proof fn first_words(words: [Word], count: Int, fewer: Int) {
@@ -27,11 +21,7 @@ pub proof fn first_words(words: [Word], count: Int, fewer: Int) {
   decreases count
   claim phrase_of(words, count).first(fewer) == phrase_of(words, fewer)
 
-  unfold phrase_of(words, count).first(fewer)
-  if fewer < count {
-    one_more_word(words, count - 1)
-    first_words(words, count - 1, fewer)
-  }
+  if fewer < count { first_words(words, count - 1, fewer) }
 }
 
 // A trie that has a phrase has each of its beginnings.
@@ -41,9 +31,7 @@ pub proof fn beginnings_have_nodes(trie: Trie, phrase: Phrase, count: Int) {
   claim trie.node_of(phrase.first(count)) is not none
   claim if 0 <= count <= phrase.size() { phrase.first(count).size() == count }
 
-  unfold phrase.first(count)
   if phrase is :then(before, _) and trie.node_of(phrase) is some(node) {
-    node_follows_parent(trie, node)
     beginnings_have_nodes(trie, before, count)
   }
 }
@@ -51,10 +39,7 @@ pub proof fn beginnings_have_nodes(trie: Trie, phrase: Phrase, count: Int) {
 // Where the trie lacks the first few words, it lacks any more of them.
 pub proof fn dead_end(trie: Trie, words: [Word], count: Int) {
   require 0 <= count <= words.size, trie.node_of(phrase_of(words, count)) is none
-  claim every more in count..words.size + 1 { trie.node_of(phrase_of(words, more)) is none } by {
-    first_words(words, more, count)
-    beginnings_have_nodes(trie, phrase_of(words, more), count)
-  }
+  claim every more in count..words.size + 1 { trie.node_of(phrase_of(words, more)) is none }
 }
 
 // Each node stands for one phrase, and each phrase has at most one node.
@@ -77,15 +62,12 @@ pub proof fn key_says_word(trie: Trie, id: NodeId, key: Key, hash: Hash, word: [
   claim trie.phrase(id) == :then(trie.phrase(trie.parent_of(id)), word)
 
   unfold are_linked(trie.nodes, trie.phrases, trie.vocabulary)
-  keys_tell_words_apart(trie.vocabulary, key, hash, word, trie.nodes[Int(id)].word)
 }
 
 pub proof fn node_follows_parent(trie: Trie, id: NodeId) {
   require trie.has(id), id != root
   claim Int(trie.parent_of(id)) < Int(id)
   claim trie.phrase(id) is :then(before, _) and before == trie.phrase(trie.parent_of(id))
-
-  unfold are_linked(trie.nodes, trie.phrases, trie.vocabulary)
 }
 
 // A node is a parent's child by some key just if it stands for that step's phrase.
@@ -100,14 +82,6 @@ proof fn steps_are_edges(trie: Trie, parent: NodeId, key: Key) {
     }
   } by {
     unfold are_linked(trie.nodes, trie.phrases, trie.vocabulary)
-    if phrase is :then(_, word) {
-      prove every id in 1..trie.nodes.size {
-        (trie.vocabulary.key_of(trie.nodes[id].word) == key)
-          == (trie.vocabulary.word(trie.nodes[id].word) == word)
-      } by {
-        keys_tell_words_apart(trie.vocabulary, key, word_hash(word), word, trie.nodes[id].word)
-      }
-    }
   }
 
   claim every id in 1..trie.nodes.size {
@@ -115,9 +89,6 @@ proof fn steps_are_edges(trie: Trie, parent: NodeId, key: Key) {
       and Int(trie.nodes[id].parent) < id
       and trie.vocabulary.has(trie.nodes[id].word)
       and has_flag(trie.nodes[Int(trie.nodes[id].parent)], has_children)
-  } by {
-    unfold are_linked(trie.nodes, trie.phrases, trie.vocabulary)
-    unfold are_indexed(trie.phrases, trie.edges)
   }
 }
 
@@ -133,22 +104,6 @@ proof fn flags_keep_links(
   require node.bits & hash_bits == nodes[id].bits & hash_bits
   require has_flag(node, has_children) or not has_flag(nodes[id], has_children)
   claim are_linked(nodes.with_item_at(id, node), phrases, vocabulary)
-
-  unfold are_linked(nodes, phrases, vocabulary)
-  unfold are_linked(nodes.with_item_at(id, node), phrases, vocabulary)
-}
-
-proof fn more_words_keep_links(
-  nodes: [Node],
-  phrases: [Phrase],
-  before: Vocabulary,
-  after: Vocabulary,
-) {
-  require are_linked(nodes, phrases, before), after.extends(before)
-  claim are_linked(nodes, phrases, after)
-
-  unfold are_linked(nodes, phrases, before)
-  unfold are_linked(nodes, phrases, after)
 }
 
 proof fn child_keeps_links(
@@ -177,12 +132,6 @@ proof fn child_keeps_links(
 
   flags_keep_links(nodes, Int(parent), marked, phrases, vocabulary)
   prove has_flag(marked, has_children) and child.bits & hash_bits == hash & hash_bits
-  unfold are_linked(nodes.with_item_at(Int(parent), marked), phrases, vocabulary)
-  unfold are_linked(
-    (nodes + [child]).with_item_at(Int(parent), marked),
-    phrases + [added],
-    vocabulary,
-  )
 }
 
 proof fn pushing_keeps_places(phrases: [Phrase], added: Phrase) {
@@ -197,9 +146,17 @@ proof fn pushing_keeps_places(phrases: [Phrase], added: Phrase) {
 proof fn a_child_changes_no_entry(node: Node, id: Int) {
   spec marked = Node { ..node, bits: node.bits | has_children }
   claim entry_in(marked, id) == entry_in(node, id)
+}
 
-  prove marked.bits & is_phrase == node.bits & is_phrase by bits
-  prove marked.bits & precedes_comma == node.bits & precedes_comma by bits
-  unfold entry_in(marked, id)
-  unfold entry_in(node, id)
+// Marking a comma or setting an ingredient changes nothing else of a node's entry.
+proof fn flags_are_apart(node: Node, id: Int, ingredient: u32?) {
+  spec entry = entry_in(node, id)
+  spec bits = if ingredient is none { node.bits & ~is_phrase } else { node.bits | is_phrase }
+  claim entry_in(Node { ..node, bits: node.bits | precedes_comma }, id)
+    == Entry { ..entry, precedes_comma: true }
+  claim entry_in(Node { ..node, ingredient: ingredient else 0, bits }, id)
+    == Entry { ..entry, ingredient }
+
+  prove (node.bits | precedes_comma) & is_phrase == node.bits & is_phrase by bits
+  prove bits & precedes_comma == node.bits & precedes_comma by bits
 }

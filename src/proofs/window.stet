@@ -24,12 +24,6 @@ proof fn token_is_read(
 ) {
   require has_read(found, [word] + rest, text, vocabulary), token.stands_for(word, vocabulary)
   claim has_read(found + [token], rest, text, vocabulary)
-
-  unfold has_read(found, [word] + rest, text, vocabulary)
-  unfold has_read(found + [token], rest, text, vocabulary)
-  words = words_of(text)
-  prove words[found.size..].size == rest.size + 1 and words[found.size..][0] == word
-  prove words[found.size..][1..] == rest
 }
 
 proof fn marks_are_passed(text: [u8], kind: Kind, from: Int, to: Int, follows_comma: Bool) {
@@ -39,7 +33,6 @@ proof fn marks_are_passed(text: [u8], kind: Kind, from: Int, to: Int, follows_co
   claim words_from(text, from, follows_comma)
     == words_from(text, to, follows_comma or kind == :comma)
 
-  unfold words_from(text, from, follows_comma)
   if from + 1 < to {
     marks_are_passed(text, kind, from + 1, to, follows_comma or kind == :comma)
   }
@@ -103,20 +96,6 @@ spec fn run_starts(mask: u64) -> u64 { mask & ~(mask <<% 1) }
 
 spec fn run_lasts(mask: u64) -> u64 { mask & ~(mask >> 1) }
 
-proof fn runs_have_edges(one: u64, other: u64) {
-  claim every k in 0..64 {
-    has_bit(run_starts(one) | run_starts(other), k)
-      == ((has_bit(one, k) and not has_bit(one, k - 1))
-        or (has_bit(other, k) and not has_bit(other, k - 1)))
-  } by bits
-
-  claim every k in 0..64 {
-    has_bit(run_lasts(one) | run_lasts(other), k)
-      == ((has_bit(one, k) and not has_bit(one, k + 1))
-        or (has_bit(other, k) and not has_bit(other, k + 1)))
-  } by bits
-}
-
 proof fn masks_mark_edges(view: View, classes: Classes) {
   require classes.describe(view.text, view.place.at), view.size == classes.size > 0
   require is_between_characters(view.text, view.place.at)
@@ -125,21 +104,9 @@ proof fn masks_mark_edges(view: View, classes: Classes) {
   claim view.is_marked()
   claim view.rest(0) == view.place.rest(view.text)
 
-  unfold classes.describe(view.text, view.place.at)
-  prove every k in -1..65 {
-    has_bit(classes.letters, k) == (0 <= k < view.size and view.kind(k) == :letter)
-  }
-
   prove every k in -1..65 {
     has_bit(classes.digits, k) == (0 <= k < view.size and view.kind(k) == :digit)
   }
-
-  prove every k in 0..view.size { view.kind(k) != :numeral }
-  runs_have_edges(classes.letters, classes.digits)
-  prove every k in 0..64 { has_bit(view.starts, k) == view.is_start(k) }
-  prove every k in 0..64 { has_bit(view.lasts, k) == view.is_last(k) }
-  unfold view.is_marked()
-  unfold view.is_after_comma(0)
 }
 
 proof fn last_byte_is_left(starts: u64, lasts: u64, size: Int) {
@@ -177,24 +144,6 @@ proof fn carry_moves_on(starts: u64, comma_bits: u64, k: Int) {
   claim not carries_into(starts, comma_bits, 0)
   claim carries_into(starts, comma_bits, k + 1) == (is_pending and not has_bit(starts, k))
   claim if has_bit(starts, k) { has_bit(after_commas, k) == is_pending }
-
-  all = carries(starts, comma_bits)
-  prove not has_bit(all, 0) by bits
-  prove every i in 0..63 {
-    has_bit(all, i + 1) == ((has_bit(all, i) or has_bit(comma_bits, i)) and not has_bit(starts, i))
-  } by bits
-
-  prove (~starts + (comma_bits & ~starts) > u64.max_value())
-    == ((has_bit(all, 63) or has_bit(comma_bits, 63)) and not has_bit(starts, 63)) by bits
-  prove every i in 0..64 {
-    if has_bit(starts, i) {
-      has_bit(after_commas, i) == (has_bit(all, i) or has_bit(comma_bits, i))
-    }
-  } by bits
-
-  unfold carries_into(starts, comma_bits, 0)
-  unfold carries_into(starts, comma_bits, k)
-  unfold carries_into(starts, comma_bits, k + 1)
 }
 
 spec fn View.has_commas(self, classes: Classes, comma_bits: u64) -> Bool {
@@ -212,9 +161,7 @@ proof fn carry_is_comma(view: View, classes: Classes, comma_bits: u64, k: Int) {
   if k > 0 { carry_is_comma(view, classes, comma_bits, k - 1) }
   carry_moves_on(view.starts, comma_bits, k)
   comma_bit_is_comma(view, classes, comma_bits, k)
-  prove has_bit(view.starts, k) == view.is_start(k) by { unfold view.is_marked() }
-  unfold view.is_after_comma(k + 1)
-  unfold view.is_after_comma(k)
+  prove has_bit(view.starts, k) == view.is_start(k)
 }
 
 proof fn comma_bit_is_comma(view: View, classes: Classes, comma_bits: u64, k: Int) {
@@ -224,12 +171,6 @@ proof fn comma_bit_is_comma(view: View, classes: Classes, comma_bits: u64, k: In
   claim if has_bit(comma_bits, k) { is_comma or (k == 0 and view.place.follows_comma) }
   claim if not has_bit(comma_bits, k) and is_comma { k > 0 and view.kind(k - 1) == :comma }
   claim if k == 0 and view.place.follows_comma { has_bit(comma_bits, k) }
-
-  prove has_bit(comma_bits, k)
-    == (has_bit(classes.commas, k) or (k == 0 and view.place.follows_comma)) by bits
-  prove is_between_characters(view.text, view.place.at) by { unfold view.is_marked() }
-  unfold classes.describe(view.text, view.place.at)
-  unfold kind_at(view.text, view.place.at + k)
 }
 
 proof fn commas_are_carried(view: View, classes: Classes, comma_bits: u64, after_commas: u64) {
@@ -242,15 +183,11 @@ proof fn commas_are_carried(view: View, classes: Classes, comma_bits: u64, after
     if has_bit(starts, k) { has_bit(after_commas, k) == view.is_after_comma(k) }
   } by {
     if k > 0 { carry_is_comma(view, classes, comma_bits, k - 1) }
-    carry_moves_on(starts, comma_bits, k)
     comma_bit_is_comma(view, classes, comma_bits, k)
-    prove view.is_start(k) by { unfold view.is_marked() }
-    unfold view.is_after_comma(0)
   }
 
   claim (~starts + (comma_bits & ~starts) > u64.max_value()) == view.is_after_comma(view.size) by {
     carry_is_comma(view, classes, comma_bits, 63)
-    unfold carries_into(starts, comma_bits, 64)
   }
 }
 
@@ -268,18 +205,8 @@ proof fn gap_is_passed(view: View, from: Int, to: Int) {
   claim every k in from..to { not is_word(view.kind(k)) }
 
   if from == to { return }
-  prove not is_word(view.kind(from)) by {
-    unfold view.is_marked()
-    prove not view.is_start(from)
-    prove from == 0 or has_bit(view.lasts, from - 1) == view.is_last(from - 1)
-  }
 
   gap_is_passed(view, from + 1, to)
-  unfold view.is_after_comma(from + 1)
-  unfold words_from(view.text, view.place.at + from, view.is_after_comma(from))
-  if view.place.at + from >= view.text.size {
-    unfold words_from(view.text, view.place.at + from + 1, view.is_after_comma(from + 1))
-  }
 }
 
 // A word goes on as far as the next last byte, and no other starts on the way.
@@ -292,8 +219,6 @@ proof fn word_goes_on(view: View, start: Int, last: Int) {
 
   if start == last { return }
   word_goes_on(view, start, last - 1)
-  prove not view.is_last(last - 1) by { unfold view.is_marked() }
-  prove not has_bit(view.starts, last) by { unfold view.is_marked() }
 }
 
 // The next first byte and the next last byte are those of the next word.
@@ -307,24 +232,15 @@ proof fn next_word_is_marked(view: View, from: Int, start: Int, end: Int) {
   claim every k in start + 1..end { not has_bit(view.starts, k) }
   claim view.rest(from) == [view.word(start, end)] + view.rest(end)
 
-  prove view.is_last(end - 1) and view.kind(end) != :invisible by { unfold view.is_marked() }
+  prove view.is_last(end - 1) and view.kind(end) != :invisible
 
   gap_is_passed(view, from, min(start, end))
-  prove start < end
-  prove view.is_start(start) by { unfold view.is_marked() }
+  prove view.is_start(start)
   word_goes_on(view, start, end - 1)
   base = view.place.at
   kind = view.kind(start)
-  prove base + end <= view.text.size by { unfold kind_at(view.text, base + end - 1) }
-  prove every i in base + start..base + end { kind_at(view.text, i) == kind } by {
-    prove view.kind(i - base) == kind
-  }
 
   run_is_passed(view.text, kind, kind, base + start + 1, base + start + 1, base + end)
-  unfold end_of_word(view.text, kind, base + end, base + end)
-  prove end_of_word(view.text, kind, base + start + 1, base + start + 1) == base + end
-  unfold view.is_after_comma(end)
-  unfold words_from(view.text, base + start, view.is_after_comma(start))
 }
 
 // After the last whole word, the next window starts at the word that's cut off, or else at the end.
@@ -341,24 +257,13 @@ proof fn rest_is_left(view: View, from: Int, next: Int) {
   last = view.size - 1
   last_byte_is_left(view.starts, view.lasts, view.size)
   prove has_bit(view.lasts, last) == is_word(view.kind(last)) by { unfold view.is_marked() }
-  prove every k in 0..64 {
-    if has_bit(view.starts, k) { view.is_start(k) }
-  } by {
-    unfold view.is_marked()
-  }
 
   prove every k in from..min(next, view.size) { not has_bit(view.starts, k) } by {
     word_goes_on(view, k, last)
   }
 
   if next < from { gap_is_passed(view, from, view.size) }
-  prove from <= next <= view.size
   gap_is_passed(view, from, next)
-  unfold view.is_after_comma(0)
-  prove is_between_characters(view.text, view.place.at + next) by {
-    unfold view.is_marked()
-    unfold kind_at(view.text, view.place.at + next)
-  }
 }
 
 // A word that the masks find is spelled by making its bytes small.
@@ -367,18 +272,6 @@ proof fn word_is_simple(view: View, window: [u8], start: Int, end: Int) {
   require 0 <= start < end < view.size, end <= view.text.size - view.place.at
   require every k in start..end { is_word(view.kind(k)) }
   claim view.word(start, end).spelling == chunked(made_small(window[start..end]))
-
-  word = view.text[view.place.at + start..view.place.at + end]
-  prove every k in start..end { is_simple_byte(view.text[view.place.at + k]) } by {
-    unfold view.is_marked()
-  }
-
-  prove every i, byte in word {
-    byte == window[start + i] and is_simple_byte(view.text[view.place.at + (start + i)])
-  }
-
-  prove word == window[start..end] and is_simple(word)
-  unfold spelled(word)
 }
 
 spec fn byte_of(key: Key, k: Int) -> u8 {
@@ -395,24 +288,16 @@ proof fn mask_is_applied(window: [u8], start: Int, mask: Key) {
     high: window.load_le64(start + 8) | mask.high,
   }
 
-  claim every k in 0..key_size { byte_of(key, k) == window[start + k] | byte_of(mask, k) } by {
-    cases k
-  }
+  claim every k in 0..key_size { byte_of(key, k) == window[start + k] | byte_of(mask, k) }
 }
 
 proof fn bytes_make_chunk(key: Key, bytes: [u8], at: Int) {
   require every k in 0..key_size { byte_of(key, k) == padded_byte(bytes, at + k) }
   claim key == chunk_at(bytes, at)
-
-  unfold chunk_at(bytes, at)
 }
 
 proof fn short_key_is_spelling(key: Key, small: [u8]) {
   require 0 < small.size <= key_size, every byte in small { byte != 0 }
   require every k in 0..key_size { byte_of(key, k) == padded_byte(small, k) }
   claim chunked(small) == [key] and is_short(key) and word_hash([key]) == key.hash()
-
-  bytes_make_chunk(key, small, 0)
-  prove byte_of(key, 15) != 0
-  unfold word_hash([key]) 2
 }
