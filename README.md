@@ -64,13 +64,37 @@ To run it, use `stet build bench/batch.stet -o tmp/batch && tmp/batch`. bench/un
 From each word of a label, a scan looks ahead no further than the longest phrase, counting removed ones until the next rebuild. The hash isn't keyed, so labels can come from anyone, but the dictionary should come from someone you trust.
 
 ## What's proved
-These hold for every call that returns.
-- A refused `add` changes nothing. `remove` returns what `get` would have, and changes nothing if that is none.
-- Every piece starts where a word that was read starts, and ends where one ends.
-- The word-by-word walk finds the longest phrase that the trie has at a word, among those whose commas fit. That a scan's pieces agree with that walk is only tested.
+These hold for every dictionary and every text, in each call that returns. The claims are on the calls in ingredients.stet, and proved.stet has one about several calls.
+
+**The dictionary**
+- A new dictionary has no phrases. After an `add`, `get` returns the number that was added, and after a `remove` it returns none. `remove` returns what `get` would have.
+- An `add` or a `remove` leaves every other phrase with the same number and the same commas, even a longer one that begins with it, and even if the tables grow or are rebuilt.
+- A phrase may have just the commas that it was added with since it was last removed. `size` goes up by one for a new phrase, and down by one for a removed one.
+- An `add` fails with `:no_words` just if the phrase has none, and with `:taken` just if it names another ingredient. It fails with `:full` only if a node for each of its words would pass the limit, counting removed nodes that are still there. A refused `add`, or a `remove` that returns none, changes nothing.
+
+**A scan**
+- The pieces are in label order, aren't empty and don't overlap. Each runs from the start of a word to the end of one, and can be sliced from the label.
+- Every word, and so every letter, digit and numeral, is in a piece. Unknown words in a row are one stretch.
+- Each ingredient is the longest phrase at its first word, among those that may have the label's commas. No such phrase starts at any word of an unrecognized stretch.
+- A phrase that was added is found whole when it's scanned, across its own commas, whatever else is added or removed.
+
+**The words**
+- Reading 64 bytes at a time gives just the words, positions and commas that src/reading.stet defines a byte at a time. Each word is compared by the spelling that src/spelling.stet gives it, however long it is and whichever hashes collide.
+- Two words of ASCII letters or digits are alike just if they differ only in case.
+
+### Where the proofs stop
+- They know the kind of each ASCII character and of the letters from À to ÿ, and how words of those are spelled, apart from ß. Of any other character or word, they know only that it gets the same kind or spelling each time.
+- They take it that Unicode's functions return, and say nothing of a call that panics or never ends.
+- They say nothing of time or memory. A shortcut that was never taken, or a rebuild that freed nothing, would pass.
 
 ## What's only tested
-- That a scan's pieces are in label order, lie inside the label, aren't empty, don't overlap and cover every word. That each ingredient is the longest phrase at its first word, and that none starts in an unrecognized stretch. These are marked `tested claim` in the code.
-- That the trie and its hash tables hold just the phrases and commas that were added and not removed, so that removing one leaves the others intact. tests/model.tests compares them with a plain list of phrases. tests/same_as_plain.tests and test/batch.stet compare every call with the plain dictionary in tests/plain.stet.
-- Where words begin and end, and which spellings are alike. The fast paths are compared with the plain dictionary, and test/characters.stet tries every Unicode character.
-- That calls end and don't panic. Indexes and sums that aren't proved safe are checked at run time.
+- Which other characters are letters, commas or invisible, and which of their spellings are alike. They're compared with the plain dictionary in tests/plain.stet, and test/characters.stet tries every Unicode character.
+- That `:full` comes only when the phrases that are left really need the room, and that removed phrases give their memory back.
+- That an ordinary label is read by the bit masks, and its items are found by their last edges.
+- That calls end and don't panic. tests/model.tests, tests/same_as_plain.tests and test/batch.stet run many, and compare their answers with plain versions.
+
+## What's checked at run time
+A call panics if one of these fails, and no input is known to cause that.
+- A word's spelling isn't empty, and can't be mistaken for a long word's key. That rests on Unicode's tables.
+- Each hash table has a vacant slot.
+- The indexes and sums that aren't proved safe are in range.
