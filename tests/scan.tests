@@ -82,3 +82,13 @@ test "a phrase doesn't match part of a word" {
 test "a label with no words has no pieces" {
   expect dictionary_of([("Aqua", 1)]).scan(each("", " ,.; ")).is_empty()
 }
+
+// Text that's copied from a PDF often has these radicals in place of 水, 甘 and 黄, which look
+// alike.
+test "a Chinese character that's written as a radical isn't dropped" {
+  dictionary = dictionary_of([("水", 1), ("甘油", 2), ("油", 3), ("原胶", 4)])
+  expect shown(dictionary, "\u{2f54}、\u{2f62}油") == "\u{2f54}=1 | \u{2f62}油=2"
+
+  // Unicode gives this one no normal form, so it can only be reported.
+  expect shown(dictionary, "\u{2ee9}原胶") == "\u{2ee9}原胶=?"
+}
