@@ -33,6 +33,11 @@ fn work_out_kind(c: Char) -> Kind {
     '\u{200b}' => :gap  // The zero-width space is invisible, but it's there to part two words.
     '\u{fffd}' => :letter  // This is what's left of a letter that was decoded wrongly.
     '\u{4e00}'..='\u{9fff}' => :letter  // These are the common Chinese characters.
+
+    // Unicode calls these symbols, but they're letters in another shape. The first are the Chinese
+    // radicals, which text from a PDF often has in place of characters such as 水. The others are
+    // the outlined capitals.
+    '\u{2e80}'..='\u{2fd5}' | '\u{1ccd6}'..='\u{1ccef}' => :letter
     _ if unicode.is_default_ignorable(c) => :invisible
     _ if c.is_space() or unicode.is_punctuation_or_symbol(c) => :gap
     else => match unicode.category(c) {

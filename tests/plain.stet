@@ -11,7 +11,7 @@ fn kind_of(c: Char) -> Kind {
     ',' | '，' | '﹐' | '、' | '､' | '﹑' | '،' => :comma
     ';' | '；' | '﹔' | '؛' | '|' | '｜' | '•' | '●' | '·' => :comma
     '\u{200b}' => :gap
-    '\u{fffd}' => :letter
+    '\u{fffd}' | '\u{2e80}'..='\u{2fd5}' | '\u{1ccd6}'..='\u{1ccef}' => :letter
     _ if unicode.is_default_ignorable(c) => :invisible
     _ if c.is_space() or unicode.is_punctuation_or_symbol(c) => :gap
     else => match unicode.category(c) {
