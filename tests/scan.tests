@@ -53,6 +53,12 @@ test "two ingredients in a list aren't merged into a third" {
   expect shown(dictionary, "Rose, Water, X") == "Rose=1 | Water=2 | X=?"
 }
 
+test "two ingredients aren't merged across any usual bullet, bar or semicolon" {
+  dictionary = dictionary_of([("Rose", 1), ("Water", 2), ("Rose Water", 3)])
+  mark = each("◦▪■◆►∙・¦│‚\u{37e}\u{387}".char_list())
+  expect shown(dictionary, "Rose {mark} Water") == "Rose=1 | Water=2"
+}
+
 test "a phrase's commas come and go with it" {
   var dictionary = dictionary_of([("Alcohol", 1), ("Alcohol Denat.", 2)])
   expect shown(dictionary, "Alcohol, Denat") == "Alcohol=1 | Denat=?"
