@@ -1,6 +1,6 @@
 // Tries every Unicode character as a phrase and beside others, and panics at a wrong answer.
 
-import ingredients { Dictionary, Piece, Refusal }
+import ingredients { Dictionary, Ingredient, Piece, Refusal }
 import unicode
 import /tests/plain
 
@@ -63,6 +63,47 @@ fn try_character(edit dictionary: Dictionary, c: Char) {
   check(c, dictionary.remove(text) == 1, "a phrase can be removed")
 }
 
+// These come from the names in Unicode 14. They leave out a mark that has another normal form.
+const named_marks: List<u32> = [
+  // Punctuation whose name ends in COMMA or SEMICOLON.
+  0x2c, 0x3b, 0x55d, 0x60c, 0x61b, 0x7f8, 0x1363, 0x1364, 0x1802, 0x1808, 0x204f, 0x2e32, 0x2e34,
+  0x2e35, 0x2e41, 0x2e49, 0x2e4c, 0x3001, 0xa4fe, 0xa60d, 0xa6f5, 0xa6f6, 0x1144d, 0x1145a, 0x16e97,
+  0x1da87, 0x1da89,
+
+  // BULLET and MIDDLE DOT.
+  0x2022, 0x2023, 0x2043, 0x204c, 0x204d, 0x2219, 0x25d8, 0x25e6, 0x2619, 0x2765, 0x2767, 0x29be,
+  0x29bf, 0xb7, 0x2e31, 0x30fb,
+
+  // A plain VERTICAL LINE or BAR.
+  0x7c, 0xa6, 0x2016, 0x2502, 0x2503, 0x2551, 0x2758, 0x2759, 0x275a,
+]
+
+fn try_list_marks() {
+  var dictionary = Dictionary.new()
+  for number, phrase in ["Rose", "Water", "Rose Water"] { dictionary.add(phrase, u32(number)) }
+
+  // Any of the geometric shapes, from ■ on, may be a bullet.
+  for code in named_marks + List.filled_by(0x60, at => u32(0x25a0 + at)) {
+    c = Char.of(code) else panic("a mark is a character")
+    check(c, reading(dictionary, c) == [0, 1], "a list's mark keeps two ingredients apart")
+  }
+
+  for c in characters_that_are("Dash") + "/\\()[]（）.:'’′\"“”+±&*†°®™©".char_list() {
+    check(c, reading(dictionary, c) == [2], "a name's punctuation doesn't hide it")
+  }
+
+  for code in 0..=0x10_ffff {
+    c = Char.of(u32(code)) else continue
+    [normal] = unicode.nfkc("{c}").char_list() else continue
+    if normal == c or is_sign(c) { continue }
+    check(c, reading(dictionary, c) == reading(dictionary, normal), "it's read as its normal form")
+  }
+}
+
+fn reading(dictionary: Dictionary, between: Char) -> List<Ingredient?> {
+  dictionary.scan("Rose {between} Water").map(piece => piece.ingredient)
+}
+
 // Gives each new plain spelling a number, and expects the dictionary to tell just the same apart.
 fn compare(edit dictionary: Dictionary, edit model: plain.Dictionary, text: Str) {
   number = u32(dictionary.size)
@@ -91,6 +132,7 @@ fn compare_spellings() {
 
 fn main() {
   compare_spellings()
+  try_list_marks()
 
   var dictionary = Dictionary.new()
   for code in 0..=0x10_ffff {
