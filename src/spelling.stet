@@ -28,8 +28,6 @@ fn char_of(code: Int) -> Char { Char.of(u32(code)) else panic("surrogates come l
 
 fn work_out_kind(c: Char) -> Kind {
   match c {
-    ',' | '，' | '﹐' | '、' | '､' | '﹑' | '،' => :comma
-    ';' | '；' | '﹔' | '؛' | '|' | '｜' | '•' | '●' | '·' => :comma
     '\u{200b}' => :gap  // The zero-width space is invisible, but it's there to part two words.
     '\u{fffd}' => :letter  // This is what's left of a letter that was decoded wrongly.
     '\u{4e00}'..='\u{9fff}' => :letter  // These are the common Chinese characters.
@@ -39,13 +37,42 @@ fn work_out_kind(c: Char) -> Kind {
     // the outlined capitals.
     '\u{2e80}'..='\u{2fd5}' | '\u{1ccd6}'..='\u{1ccef}' => :letter
     _ if unicode.is_default_ignorable(c) => :invisible
-    _ if c.is_space() or unicode.is_punctuation_or_symbol(c) => :gap
+    _ if unicode.is_punctuation_or_symbol(c) => if is_list_mark(c) { :comma } else { :gap }
+    _ if c.is_space() => :gap
     else => match unicode.category(c) {
       :control => :gap
       :decimal_number => :digit
       :other_number => :numeral
       else => :letter
     }
+  }
+}
+
+// If a list's mark is missing here, two ingredients can be taken for a third with no warning.
+fn is_list_mark(c: Char) -> Bool {
+  match c {
+    // Commas. The last is a low quotation mark, which looks just like one.
+    ',' | '，' | '﹐' | '︐' | '、' | '､' | '﹑' | '︑' | '\u{201a}' => true
+
+    // Semicolons. The last is the Greek question mark, whose normal form is one.
+    ';' | '；' | '﹔' | '︔' | '⁏' | '\u{37e}' => true
+
+    // The commas and semicolons of other scripts, such as Arabic, and some old ones.
+    '\u{60c}' | '\u{61b}' | '\u{55d}' | '\u{7f8}' | '\u{1363}' | '\u{1364}' | '\u{1802}' => true
+    '\u{1808}' | '\u{2e32}' | '\u{2e34}' | '\u{2e35}' | '\u{2e41}' | '\u{2e49}' | '\u{2e4c}' => true
+    '\u{a4fe}' | '\u{a60d}' | '\u{a6f5}' | '\u{a6f6}' | '\u{1144d}' | '\u{1145a}' => true
+    '\u{16e97}' | '\u{1da87}' | '\u{1da89}' => true
+
+    // Bars.
+    '|' | '｜' | '¦' | '￤' | '‖' | '∣' | '│' | '￨' | '┃' | '║' | '❘' | '❙' | '❚' => true
+
+    // Raised dots. The last is the Greek semicolon.
+    '·' | '∙' | '⋅' | '‧' | '⸱' | '・' | '･' | '\u{387}' => true
+
+    // Bullets, and the geometric shapes, such as ● and ▪.
+    '•' | '‣' | '⁃' | '⁌' | '⁍' | '☙' | '❥' | '❧' | '⦁' | '⦾' | '⦿' => true
+    '\u{25a0}'..='\u{25ff}' | '￭' | '￮' => true
+    else => false
   }
 }
 

@@ -6,10 +6,18 @@ import unicode
 
 type Kind = letter | digit | numeral | comma | gap | invisible
 
+const list_marks: Set<Char> = Set.of(
+  [
+    ",，﹐︐、､﹑︑‚;；﹔︔⁏\u{37e}|｜¦￤‖∣│￨┃║❘❙❚·∙⋅‧⸱・･\u{387}•‣⁃⁌⁍☙❥❧⦁⦾⦿￭￮",
+    "\u{55d}\u{60c}\u{61b}\u{7f8}\u{1363}\u{1364}\u{1802}\u{1808}\u{2e32}\u{2e34}\u{2e35}\u{2e41}",
+    "\u{2e49}\u{2e4c}\u{a4fe}\u{a60d}\u{a6f5}\u{a6f6}\u{1144d}\u{1145a}\u{16e97}\u{1da87}\u{1da89}",
+  ].join("").char_list()
+)
+
 fn kind_of(c: Char) -> Kind {
   match c {
-    ',' | '，' | '﹐' | '、' | '､' | '﹑' | '،' => :comma
-    ';' | '；' | '﹔' | '؛' | '|' | '｜' | '•' | '●' | '·' => :comma
+    '\u{25a0}'..='\u{25ff}' => :comma
+    _ if list_marks.has(c) => :comma
     '\u{200b}' => :gap
     '\u{fffd}' | '\u{2e80}'..='\u{2fd5}' | '\u{1ccd6}'..='\u{1ccef}' => :letter
     _ if unicode.is_default_ignorable(c) => :invisible
