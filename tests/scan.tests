@@ -98,3 +98,10 @@ test "a Chinese character that's written as a radical isn't dropped" {
   // Unicode gives this one no normal form, so it can only be reported.
   expect shown(dictionary, "\u{2ee9}原胶") == "\u{2ee9}原胶=?"
 }
+
+test "a keycap emoji doesn't hide the name after it" {
+  dictionary = dictionary_of([("Aqua", 1), ("Glycerin", 2)])
+  keycap = "\u{fe0f}\u{20e3}"
+  expect shown(dictionary, "*{keycap}Aqua, Glycerin#{keycap}") == "Aqua=1 | Glycerin=2"
+  expect shown(dictionary, "1{keycap}Aqua 2{keycap}Glycerin") == "1=? | Aqua=1 | 2=? | Glycerin=2"
+}
