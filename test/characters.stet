@@ -104,6 +104,19 @@ fn reading(dictionary: Dictionary, between: Char) -> List<Ingredient?> {
   dictionary.scan("Rose {between} Water").map(piece => piece.ingredient)
 }
 
+// Every emoji is made of these characters. Only the digits and ℹ among them are words.
+fn try_emoji() {
+  var dictionary = Dictionary.new()
+  dictionary.add("Aqua", 1)
+  for c in characters_that_are("Emoji") + characters_that_are("Emoji_Component") {
+    if is_letter_or_digit(c) { continue }
+
+    size = c.utf8_size()
+    found = [Piece { start: size, end: size + 4, ingredient: 1 }]
+    check(c, dictionary.scan("{c}Aqua{c}") == found, "an emoji is no part of a word")
+  }
+}
+
 // Gives each new plain spelling a number, and expects the dictionary to tell just the same apart.
 fn compare(edit dictionary: Dictionary, edit model: plain.Dictionary, text: Str) {
   number = u32(dictionary.size)
@@ -133,6 +146,7 @@ fn compare_spellings() {
 fn main() {
   compare_spellings()
   try_list_marks()
+  try_emoji()
 
   var dictionary = Dictionary.new()
   for code in 0..=0x10_ffff {
