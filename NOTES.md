@@ -14,7 +14,7 @@
 
 ## Other rules
 - A word is a run of letters and accents, of digits, or of numerals such as ² and ½. So "B12" is two words, and "Linalool¹" is an ingredient and an unknown "¹".
-- Punctuation and symbols, such as `*`, `%`, `®`, `+/-` and emoji, aren't words, and are never reported as unknown. So "(+)-Limonene" and "(-)-Limonene" are the same phrase, and an apostrophe parts "John's" into two words.
+- Punctuation and symbols, such as `*`, `%`, `®`, `+/-` and emoji, aren't words, and are never reported as unknown. So "(+)-Limonene" and "(-)-Limonene" are the same phrase, and an apostrophe parts "John's" into two words. But the digit of a keycap emoji is a word, and ℹ is a letter.
 - The marks that count as commas are the commas and semicolons of every script, the low quotation mark `‚`, upright bars, raised dots such as `·` and `・`, bullets, and the geometric shapes from U+25A0 to U+25FF, such as `▪` and `◆`.
 - The replacement character U+FFFD counts as a letter, so a damaged word is reported as unknown.
 - Chinese radicals, which text from a PDF often has in place of characters, count as letters, and so do Unicode's outlined capitals. So "⽔" is found as "水". A radical that has no normal form, such as "⻩", isn't taken for the character that it looks like.

@@ -29,6 +29,7 @@ fn char_of(code: Int) -> Char { Char.of(u32(code)) else panic("surrogates come l
 fn work_out_kind(c: Char) -> Kind {
   match c {
     '\u{200b}' => :gap  // The zero-width space is invisible, but it's there to part two words.
+    '\u{20e3}' => :gap  // The frame of a keycap emoji would otherwise count as an accent.
     '\u{fffd}' => :letter  // This is what's left of a letter that was decoded wrongly.
     '\u{4e00}'..='\u{9fff}' => :letter  // These are the common Chinese characters.
 

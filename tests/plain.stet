@@ -18,7 +18,7 @@ fn kind_of(c: Char) -> Kind {
   match c {
     '\u{25a0}'..='\u{25ff}' => :comma
     _ if list_marks.has(c) => :comma
-    '\u{200b}' => :gap
+    '\u{200b}' | '\u{20e3}' => :gap
     '\u{fffd}' | '\u{2e80}'..='\u{2fd5}' | '\u{1ccd6}'..='\u{1ccef}' => :letter
     _ if unicode.is_default_ignorable(c) => :invisible
     _ if c.is_space() or unicode.is_punctuation_or_symbol(c) => :gap
