@@ -1,7 +1,11 @@
 # Notes
 
 ## Open questions about the spec
-- **May a phrase that has no comma match across a label's comma?** The spec says that a phrase wins "even when it contains a comma", and that punctuation is inconsistent. Here a match crosses a comma only where the dictionary's phrase has one. Otherwise "Lavender, Water" would silently become the single ingredient "Lavender Water". The price is that "Alcohol, Denat." needs a spelling with that comma in the dictionary, or "Denat" is reported as unknown.
+- **May a phrase that has no comma match across a label's comma?** The spec says that a phrase wins "even when it contains a comma", and that punctuation is inconsistent. Here a match crosses a comma only where the dictionary's phrase has one. Otherwise "Lavender, Water" would silently become the single ingredient "Lavender Water". The price is that "Alcohol, Denat." needs a spelling with that comma in the dictionary, or "Denat" is reported as unknown. The same goes for the Japanese `・`, which both parts lists and appears inside names.
+- **Should more marks part a list?** A line break, tab, period, colon, slash, dash, star, arrow or emoji doesn't, since a name may be wrapped or have one inside it. So a label with "Lavender" and "Water" on two lines is read as "Lavender Water", with no warning. If they did, a name that's wrapped would be split instead.
+- **Should signs and primes tell two names apart?** They're ignored, so "(-)-Limonene" is taken for "(+)-Limonene", and "N,N-Dimethylurea" for "N,N'-Dimethylurea", with no warning. A dictionary can't give the two different numbers. If they counted, a label that left one out would need a synonym.
+- **May a footnote or an amount finish a name?** Here it may, so "Ceramide³" and "Ceramide 3%" are both read as "Ceramide 3", with no warning. The alternative is to keep raised digits, and numbers before a `%`, out of names.
+- **Are enclosed letters words?** Here they're symbols, because labels use Ⓡ for ®. So "Ⓐⓠⓤⓐ" gives no piece at all. As words they'd be found, and each Ⓡ would be reported as unknown.
 - **What is a standard ingredient number?** The spec names no register, so it's any u32 that the caller supplies.
 
 ## Rules that must always hold
@@ -22,4 +26,4 @@
 - A piece runs from the start of its first word to the end of its last, so it leaves out a closing bracket or period.
 - Unknown words in a row are one stretch, even across commas.
 - An ingredient that's named twice, as in "Aqua (Water)", is reported twice.
-- Adding a phrase again with the same number is allowed, and labels may then have the commas of either spelling. `get` and `remove` ignore commas, and a removal forgets all of the phrase's spellings.
+- Adding a phrase again with the same number is allowed, and labels may then have the commas of either spelling, or of both at once. `get` and `remove` ignore commas, and a removal forgets all of the phrase's spellings.

@@ -39,9 +39,9 @@ demo/main.stet is a longer example. Build it with `stet build demo/main.stet -o 
 | `size` | The number of phrases. |
 
 ## How names are matched
-- **Only words count.** Case, spaces, punctuation and symbols don't, so "PEG-40", "peg 40" and "PEG40" are one phrase. Accents do count, so add "Karite" as a synonym of "Karité" if your labels drop them.
+- **Only words count.** Case, spaces, punctuation and symbols don't, so "PEG-40", "peg 40" and "PEG40" are one phrase. But they do part words, so "SheaButter" and a hyphenated "Glyce-rin" are unknown. Accents do count, so add "Karite" as a synonym of "Karité" if your labels drop them.
 - **The longest phrase wins** at each position, from left to right.
-- **A match crosses a comma only where the phrase was added with one.** "1,2-Hexanediol" is found with or without its comma, but "Lavender, Water" is never taken for "Lavender Water". Semicolons, bars and bullets count as commas. Line breaks don't.
+- **A match crosses a comma only where the phrase was added with one.** "1,2-Hexanediol" is found with or without its comma, but "Lavender, Water" is never taken for "Lavender Water". Semicolons, upright bars, raised dots and bullets count as commas. Line breaks, periods, slashes and dashes don't, so if your labels have one ingredient on each line, put commas in first.
 - **Look at any label that has an unrecognized stretch.** It may be half of a name: with only "Alcohol" known, "Cetyl Alcohol" is an unknown "Cetyl" and then Alcohol.
 
 NOTES.md has the finer rules.
@@ -61,7 +61,7 @@ bench/batch.stet times an exporter's batch, made up of 100,000 phrases and 100,0
 
 To run it, use `stet build bench/batch.stet -o tmp/batch && tmp/batch`. bench/unusual.stet times tiny and odd inputs. In test/large.stet, with a million phrases and no common names, a label takes about 6 µs.
 
-From each word of a label, a scan looks ahead no further than the longest phrase, counting removed ones until the next rebuild. The hash isn't keyed, so labels can come from anyone, but the dictionary should come from someone you trust.
+From each word of a label, a scan looks ahead no further than the longest phrase, counting removed ones until the next rebuild. The hash isn't keyed, so labels can come from anyone, but the dictionary should come from someone you trust. A scan holds 40 bytes for each of the label's words, so limit the size of a stranger's label.
 
 ## What's proved
 These hold for every dictionary and every text, in each call that returns. The claims are on the calls in ingredients.stet, and proved.stet has one about several calls.
@@ -76,25 +76,25 @@ These hold for every dictionary and every text, in each call that returns. The c
 - The pieces are in label order, aren't empty and don't overlap. Each runs from the start of a word to the end of one, and can be sliced from the label.
 - Every word, and so every letter, digit and numeral, is in a piece. Unknown words in a row are one stretch.
 - Each ingredient is the longest phrase at its first word, among those that may have the label's commas. No such phrase starts at any word of an unrecognized stretch.
-- A phrase that was added is found whole when it's scanned, across its own commas, whatever else is added or removed.
+- A label that's just one known phrase is found whole, across the phrase's own commas, whatever else is added or removed. In a longer label, a phrase that starts earlier may take some of its words.
 
 **The words**
 - Reading 64 bytes at a time gives just the words, positions and commas that src/reading.stet defines a byte at a time. Each word is compared by the spelling that src/spelling.stet gives it, however long it is and whichever hashes collide.
 - Two words of ASCII letters or digits are alike just if they differ only in case.
 
 ### Where the proofs stop
-- They know the kind of each ASCII character and of the letters from À to ÿ, and how words of those are spelled, apart from ß. Of any other character or word, they know only that it gets the same kind or spelling each time.
+- They know the kind of each ASCII character and of the letters from À to ÿ, and how words of those are spelled, apart from ß. Of any other character or word, they know only that it gets the same kind or spelling each time. So for those, the proofs would miss a letter that was dropped as a symbol, or a bullet that didn't count as a comma.
 - They take it that Unicode's functions return, and say nothing of a call that panics or never ends.
 - They say nothing of time or memory. A shortcut that was never taken, or a rebuild that freed nothing, would pass.
 
 ## What's only tested
-- Which other characters are letters, commas or invisible, and which of their spellings are alike. They're compared with the plain dictionary in tests/plain.stet, and test/characters.stet tries every Unicode character.
+- Which other characters are letters, commas or invisible, and which of their spellings are alike. test/characters.stet tries every Unicode character, and checks it against Unicode's normal forms and its lists of marks, radicals and emoji. They're also compared with the plain dictionary in tests/plain.stet, which has a copy of the same rules.
 - That `:full` comes only when the phrases that are left really need the room, and that removed phrases give their memory back.
 - That an ordinary label is read by the bit masks, and its items are found by their last edges.
 - That calls end and don't panic. tests/model.tests, tests/same_as_plain.tests and test/batch.stet run many, and compare their answers with plain versions.
 
 ## What's checked at run time
-A call panics if one of these fails, and no input is known to cause that.
+A call panics if one of these fails, and no input has been seen to cause that.
 - A word's spelling isn't empty, and can't be mistaken for a long word's key. That rests on Unicode's tables.
 - Each hash table has a vacant slot.
-- The indexes and sums that aren't proved safe are in range.
+- The indexes and sums that aren't proved safe are in range. One of them would fail before `:full` in a dictionary of over 3 billion different words, where a word's id no longer fits.
