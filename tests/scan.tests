@@ -105,3 +105,27 @@ test "a keycap emoji doesn't hide the name after it" {
   expect shown(dictionary, "*{keycap}Aqua, Glycerin#{keycap}") == "Aqua=1 | Glycerin=2"
   expect shown(dictionary, "1{keycap}Aqua 2{keycap}Glycerin") == "1=? | Aqua=1 | 2=? | Glycerin=2"
 }
+
+// The dictionary of the cases about footnotes, amounts and lines.
+fn sample() -> Dictionary {
+  dictionary_of([
+    ("Lanolin", 1),
+    ("Alcohol", 2),
+    ("Lanolin Alcohol", 3),
+    ("Aqua", 4),
+    ("1,2-Hexanediol", 5),
+    ("Ceramide 3", 6),
+    ("Vitamin B12", 7),
+    ("Alcohol Denat.", 8),
+    ("Retinol 0.5%", 9),
+  ])
+}
+
+test "a footnote doesn't finish a name, but a lowered digit does" {
+  var dictionary = sample()
+  expect shown(dictionary, "Ceramide³") == "Ceramide³=?"
+  expect shown(dictionary, "Ceramide 3¹") == "Ceramide 3=6 | ¹=?"
+  expect shown(dictionary, "Vitamin B₁₂") == "Vitamin B₁₂=7"
+  expect dictionary.get("Ceramide³") is none and dictionary.remove("Ceramide³") is none
+  expect dictionary.size == 9
+}
