@@ -40,6 +40,8 @@ fn is_sign(c: Char) -> Bool {
   }
 }
 
+fn is_raised(c: Char) -> Bool { "⁰¹²³⁴⁵⁶⁷⁸⁹".char_list().has(c) }
+
 fn try_character(edit dictionary: Dictionary, c: Char) {
   text = "{c}"
   normal = unicode.nfkc(text)
@@ -55,7 +57,8 @@ fn try_character(edit dictionary: Dictionary, c: Char) {
   check(c, dictionary.scan(text) == found, "a phrase is found")
   check(c, dictionary.get(unicode.nfd(text)) == 1, "a decomposed phrase is found")
   if normal.char_count() == 1 {
-    check(c, dictionary.get(normal) == 1, "its normal form is found")
+    is_found = dictionary.get(normal) == 1
+    check(c, is_found != is_raised(c), "its normal form is found, unless it's a raised digit")
   }
 
   check(c, dictionary.get(unicode.lower(text)) == 1, "a phrase is found in small letters")

@@ -57,7 +57,11 @@ pub fn words(text: Str) -> List<Word> {
 pub fn spelling_of(word: Str) -> Text {
   var visible = ""
   for c in word.chars {
-    if not unicode.is_default_ignorable(c) { visible.push_char(c) }
+    if "⁰¹²³⁴⁵⁶⁷⁸⁹".contains("{c}") {
+      visible.add("<raised {c}>")
+    } else if not unicode.is_default_ignorable(c) {
+      visible.push_char(c)
+    }
   }
 
   caseless = unicode.nfkd(unicode.fold_full(unicode.nfkd(visible)))

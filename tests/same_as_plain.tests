@@ -67,7 +67,9 @@ const scraps: List<Text> = [
   "パ",
   "\u{fb02}",
   "１",
+  "¹",
   "²",
+  "₁",
   "½",
   "\u{ad}",
   "\u{200b}",
