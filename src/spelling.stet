@@ -209,6 +209,8 @@ const common_spellings: List<u32> = List.filled_by(0x800, code => {
 fn work_out_spelling(word: Str) -> List<u8> {
   var visible = ""
   for c in word.chars {
+    // A raised digit's normal form is a plain one, so it gets a mark that no other word has.
+    if c is '⁰' | '¹' | '²' | '³' | '⁴'..='⁹' { visible.push('^') }
     if not unicode.is_default_ignorable(c) { visible.push_char(c) }
   }
 
