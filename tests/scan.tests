@@ -129,3 +129,34 @@ test "a footnote doesn't finish a name, but a lowered digit does" {
   expect dictionary.get("Ceramide³") is none and dictionary.remove("Ceramide³") is none
   expect dictionary.size == 9
 }
+
+test "an amount doesn't finish or begin a name" {
+  expect sample().scan("Ceramide 3%, Aqua")
+    == [Piece { start: 0, end: 11, ingredient: none }, Piece { start: 13, end: 17, ingredient: 4 }]
+  label = each("Ceramide 3.5%", "Ceramide 3,5 %", "1,2% Hexanediol")
+  expect shown(sample(), label) == "{label}=?"
+}
+
+test "an amount after a name is reported as unknown" {
+  expect shown(sample(), "Ceramide 3 0.5%") == "Ceramide 3=6 | 0.5%=?"
+  expect shown(sample(), "Ceramide 3, 5%") == "Ceramide 3=6 | 5%=?"
+}
+
+test "an amount is read from the left" {
+  expect shown(dictionary_of([("1", 1), ("1,2", 2), ("2.5%", 3), ("5%", 4)]), "1,2,5%")
+    == "1=1 | 2,5%=3"
+}
+
+test "a name may have an amount" {
+  expect sample().scan("Retinol 0,5 %") == [Piece { start: 0, end: 13, ingredient: 9 }]
+  label = each("Retinol 0.5", "Retinol 0.55%")
+  expect shown(sample(), label) == "{label}=?"
+}
+
+test "a phrase with an amount isn't the phrase with that number" {
+  var dictionary = sample()
+  expect dictionary.get("Ceramide 3%") is none and dictionary.remove("Ceramide 3%") is none
+  expect dictionary.size == 9
+  dictionary.add("Ceramide 3%", 10)
+  expect shown(dictionary, "Ceramide 3 %, Ceramide 3") == "Ceramide 3 %=10 | Ceramide 3=6"
+}
