@@ -104,6 +104,8 @@ test "words and commas are read wherever a window's edge falls" {
     "a\u{ad}b",
     "a, 水",
     "a🌿b",
+    "a12,5 %b",
+    "1.2,5％3%",
     "Abcdefghijklmnopqrstuvwxyzabcdefg",
   )
   filler = each(" ", ",", "x", "y ", "1")

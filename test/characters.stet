@@ -120,6 +120,19 @@ fn try_emoji() {
   }
 }
 
+// Only spaces and invisible characters may come between an amount's number and its sign.
+fn try_amounts() {
+  var dictionary = Dictionary.new()
+  dictionary.add("3%", 1)
+  for code in 0..=0x10_ffff {
+    c = Char.of(u32(code)) else continue
+    is_sign = c is '%' | '％'
+    is_padding = unicode.category(c) == :space_separator or unicode.is_default_ignorable(c)
+    check(c, (dictionary.get("3{c}") == 1) == is_sign, "just two signs end an amount")
+    check(c, (dictionary.get("3{c}%") == 1) == (is_padding or is_sign), "an amount may have spaces")
+  }
+}
+
 // Gives each new plain spelling a number, and expects the dictionary to tell just the same apart.
 fn compare(edit dictionary: Dictionary, edit model: plain.Dictionary, text: Str) {
   number = u32(dictionary.size)
@@ -150,6 +163,7 @@ fn main() {
   compare_spellings()
   try_list_marks()
   try_emoji()
+  try_amounts()
 
   var dictionary = Dictionary.new()
   for code in 0..=0x10_ffff {

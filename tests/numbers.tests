@@ -33,3 +33,64 @@ test "raised digits are alike only to the same raised digits" (digits: Digits, o
   expect_alike(one.write(digits), other.write(digits), is_same_height)
   expect_alike(one.write(digits), other.write(others), is_same_height and digits == others)
 }
+
+// An invisible character, such as a word joiner, is ignored as it is in any word.
+table Spacing | text: Str {
+  tight       | ""
+  space       | " "
+  no_break    | "\u{a0}"
+  narrow      | "\u{202f}"
+  joined      | "\u{2060} \u{2060}"
+  wide        | "                                                                      "
+}
+
+data Number { whole: Digits, decimals: Digits? }
+data Form { is_full_width: Bool, has_comma: Bool, spacing: Spacing, has_wide_sign: Bool }
+
+fn Form.number(self, number: Number) -> Text {
+  style: Style = if @is_full_width { :full_width } else { :plain }
+  decimals = number.decimals else return style.write(number.whole)
+  "{style.write(number.whole)}{if @has_comma { "," } else { "." }}{style.write(decimals)}"
+}
+
+fn Form.amount(self, number: Number) -> Text {
+  "{@number(number)}{@spacing.text}{if @has_wide_sign { "％" } else { "%" }}"
+}
+
+test "two amounts are alike just if they have the same digits on each side of the mark" (
+  number: Number,
+  one: Form,
+  other: Form,
+  drawn: Number,
+) {
+  decimals = copy (number.decimals else [])
+  near = each(
+    number,
+    drawn,
+    Number { ..number, decimals: none },
+    Number { ..number, decimals: decimals.first_items(19) + [0] },
+    Number { whole: (number.whole + decimals).first_items(20), decimals: none },
+  )
+
+  expect_alike(one.amount(number), other.amount(near), number == near)
+}
+
+test "an amount is never alike to a plain number" (number: Number, one: Form, other: Form) {
+  plain = other.number(each(number, Number { ..number, decimals: none }))
+  expect_alike(plain, one.amount(number), false)
+  expect_alike(one.amount(number), plain, false)
+}
+
+type Offset = Int where 0 <= it < 140
+
+test "an amount is one word wherever it stands" (number: Number, form: Form, offset: Offset) {
+  amount = form.amount(number)
+  var dictionary = Dictionary.new()
+  dictionary.add(amount, 1)
+  before = "{each(" ", "a, ", "7, ", "%", "b").repeat(offset)[..offset]} "
+  label = "{before}{amount}{amount}{each("", "5", ",5", "%", " Aqua")}"
+  found = dictionary.scan(label).filter(piece => piece.ingredient == 1)
+  middle = before.size + amount.size
+  expect found.map(piece => (piece.start, piece.end))
+    == [(before.size, middle), (middle, middle + amount.size)]
+}

@@ -33,10 +33,43 @@ fn kind_of(c: Char) -> Kind {
 
 pub data Word { start: Size, end: Size, follows_comma: Bool }
 
+fn is_space(c: Char) -> Bool { unicode.category(c) == :space_separator or c == '\u{200b}' }
+
+// Returns the size of the amount that a text begins with.
+fn amount_size(text: Str) -> Size? {
+  var shape = ""
+  for (at, c) in unicode.char_indices(text) {
+    part = match c {
+      '%' | '％' => return if shape is "9" | "9 " | "9.9" | "9.9 " {
+        at + c.utf8_size()
+      } else {
+        none
+      }
+      '.' | ',' => "."
+      _ if kind_of(c) == :invisible => continue
+      _ if kind_of(c) == :digit => "9"
+      _ if is_space(c) => " "
+      else => return none
+    }
+
+    if part == "." or not shape.ends_with(part) { shape.add(part) }
+  }
+
+  none
+}
+
 pub fn words(text: Str) -> List<Word> {
   var found = List<Word>(), last_kind = Kind.gap, follows_comma = false
   for (at, c) in unicode.char_indices(text) {
+    if at < (found.last()?.end else 0) { continue }
+
     kind = kind_of(c)
+    if kind == :digit and last_kind != :digit and amount_size(text[at..]) is some(size) {
+      found.push(Word { start: at, end: at + size, follows_comma })
+      (last_kind, follows_comma) = (:gap, false)
+      continue
+    }
+
     match kind {
       :invisible => continue
       :comma => follows_comma = true
@@ -59,8 +92,8 @@ pub fn spelling_of(word: Str) -> Text {
   for c in word.chars {
     if "⁰¹²³⁴⁵⁶⁷⁸⁹".contains("{c}") {
       visible.add("<raised {c}>")
-    } else if not unicode.is_default_ignorable(c) {
-      visible.push_char(c)
+    } else if not unicode.is_default_ignorable(c) and not is_space(c) {
+      visible.push_char(if c == ',' { '.' } else { c })
     }
   }
 

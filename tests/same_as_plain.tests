@@ -71,6 +71,11 @@ const scraps: List<Text> = [
   "²",
   "₁",
   "½",
+  "%",
+  "％",
+  "5%",
+  "0,",
+  ".",
   "\u{ad}",
   "\u{200b}",
   "\u{1d400}",
