@@ -4,23 +4,25 @@
 - **May a phrase that has no comma match across a label's comma?** The spec says that a phrase wins "even when it contains a comma", and that punctuation is inconsistent. Here a match crosses a comma only where the dictionary's phrase has one. Otherwise "Lavender, Water" would silently become the single ingredient "Lavender Water". The price is that "Alcohol, Denat." needs a spelling with that comma in the dictionary, or "Denat" is reported as unknown. The same goes for the Japanese `・`, which both parts lists and appears inside names.
 - **Should more marks part a list?** A line break, tab, period, colon, slash, dash, star, arrow or emoji doesn't, since a name may be wrapped or have one inside it. So a label with "Lavender" and "Water" on two lines is read as "Lavender Water", with no warning. If they did, a name that's wrapped would be split instead.
 - **Should signs and primes tell two names apart?** They're ignored, so "(-)-Limonene" is taken for "(+)-Limonene", and "N,N-Dimethylurea" for "N,N'-Dimethylurea", with no warning. A dictionary can't give the two different numbers. If they counted, a label that left one out would need a synonym.
-- **May an amount finish a name?** Here it may, so "Ceramide 3%" is read as "Ceramide 3", with no warning.
 - **Are enclosed letters words?** Here they're symbols, because labels use Ⓡ for ®. So "Ⓐⓠⓤⓐ" gives no piece at all. As words they'd be found, and each Ⓡ would be reported as unknown.
 - **What is a standard ingredient number?** The spec names no register, so it's any u32 that the caller supplies.
 
 ## Rules that must always hold
-1. No word of a label is silently dropped: each is in exactly one ingredient or unrecognized stretch.
+1. No word of a label is silently dropped: each is in exactly one ingredient or unrecognized stretch. That includes amounts and footnotes.
 2. Ingredients come back in label order, and their positions point at the words that named them.
 3. At each position the longest known phrase wins, even when it contains a comma.
 4. An ingredient is reported only where the label has one of its names. Case and punctuation don't hide a name, and two ingredients in a list aren't merged into a third.
 5. Adding or removing a phrase changes no other phrase, not even a longer one that begins with it.
 6. A phrase that's refused changes nothing.
-7. A raised digit is never taken for a plain number in a name, nor the other way round.
+7. An amount or a raised digit is never taken for a plain number in a name, nor the other way round.
 
 ## Other rules
 - A word is a run of letters and accents, of digits, or of numerals such as ² and ½. So "B12" is two words, and "Linalool¹" is an ingredient and an unknown "¹".
+- An amount is a run of digits, then perhaps a `.` or `,` and another run, then perhaps spaces, then `%` or `％`. It's read from the left, so the amount in "1,2,5%" is "2,5%". It's one word, which ends after its sign, and its decimal comma doesn't count as a comma. Invisible characters inside it are ignored.
+- Two amounts are alike just if they have the same digits before and after the decimal mark, so "0,5 %" is "0.5%" but not "0.50%".
+- A space is any of Unicode's space separators, such as the no-break ones, or a zero-width space. A tab or a line break isn't one. A digit may be of any script, but a numeral isn't one.
 - The raised digits ⁰ to ⁹ are alike only to themselves. Lowered digits are alike to plain ones, so "B₁₂" is "B12". Both are numerals, so in "B₁₂¹" they make one word, which isn't 12.
-- Punctuation and symbols, such as `*`, `%`, `®`, `+/-` and emoji, aren't words, and are never reported as unknown. So "(+)-Limonene" and "(-)-Limonene" are the same phrase, and an apostrophe parts "John's" into two words. But the digit of a keycap emoji is a word, and ℹ is a letter.
+- Punctuation and symbols, such as `*`, `®`, `+/-`, emoji and a `%` that ends no amount, aren't words, and are never reported as unknown. So "(+)-Limonene" and "(-)-Limonene" are the same phrase, and an apostrophe parts "John's" into two words. But the digit of a keycap emoji is a word, and ℹ is a letter.
 - The marks that count as commas are the commas and semicolons of every script, the low quotation mark `‚`, upright bars, raised dots such as `·` and `・`, bullets, and the geometric shapes from U+25A0 to U+25FF, such as `▪` and `◆`.
 - The replacement character U+FFFD counts as a letter, so a damaged word is reported as unknown.
 - Chinese radicals, which text from a PDF often has in place of characters, count as letters, and so do Unicode's outlined capitals. So "⽔" is found as "水". A radical that has no normal form, such as "⻩", isn't taken for the character that it looks like.

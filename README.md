@@ -40,6 +40,7 @@ demo/main.stet is a longer example. Build it with `stet build demo/main.stet -o 
 
 ## How names are matched
 - **Only words count.** Case, spaces, punctuation and symbols don't, so "PEG-40", "peg 40" and "PEG40" are one phrase. But they do part words, so "SheaButter" and a hyphenated "Glyce-rin" are unknown. Accents do count, so add "Karite" as a synonym of "Karité" if your labels drop them.
+- **An amount or a footnote isn't a plain number.** "Ceramide 3%", "Ceramide 3.5%" and "Ceramide³" aren't Ceramide 3, but "B₁₂" is "B12". An amount is one word, so a dictionary may have "Retinol 0.5%", and then "Retinol 0,5 %" is found too. One that's in no name is reported as unknown, and so is a footnote.
 - **The longest phrase wins** at each position, from left to right.
 - **A match crosses a comma only where the phrase was added with one.** "1,2-Hexanediol" is found with or without its comma, but "Lavender, Water" is never taken for "Lavender Water". Semicolons, upright bars, raised dots and bullets count as commas. Line breaks, periods, slashes and dashes don't, so if your labels have one ingredient on each line, put commas in first.
 - **Look at any label that has an unrecognized stretch.** It may be half of a name: with only "Alcohol" known, "Cetyl Alcohol" is an unknown "Cetyl" and then Alcohol.

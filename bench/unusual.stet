@@ -33,7 +33,17 @@ fn main() {
     Int(small.remove("Castor Oil") else 0)
   })
 
-  for part in ["Масло ши, ", "水、グリセリン、", "Karite\u{301}, ", "a1", "x", "🌿", ","] {
+  for part in [
+    "Масло ши, ",
+    "水、グリセリン、",
+    "Karite\u{301}, ",
+    "a1",
+    "Aqua 0,5 %, ",
+    "Aqua，",
+    "x",
+    "🌿",
+    ",",
+  ] {
     label = part.repeat(1000)
     timed("1,000 times \"{part}\"", 100, () => small.scan(label).size)
   }

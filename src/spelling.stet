@@ -5,6 +5,7 @@
 
 part proofs/spelling
 
+import hint
 import unicode
 import ./vocabulary { Key, chunked, chunks_lose_no_byte, chunks_of, is_spelling }
 
@@ -77,6 +78,13 @@ fn is_list_mark(c: Char) -> Bool {
   }
 }
 
+// These are Unicode's space separators, and the zero-width space. A tab isn't one.
+pub fn is_space(c: Char) -> Bool {
+  c is ' ' | '\u{a0}' | '\u{1680}' | '\u{2000}'..='\u{200b}' | '\u{202f}' | '\u{205f}' | '\u{3000}'
+}
+
+pub fn is_percent_sign(c: Char) -> Bool { c is '%' | '％' }
+
 // Returns where a word of this kind ends, given that it has got as far as `from`. An invisible
 // character, such as a soft hyphen, is part of the word only if the word goes on after it.
 pub fn word_end(text: Str, from: Size, kind: Kind) -> Size {
@@ -117,12 +125,31 @@ const ascii_digits = ascii_set_where(byte => byte.is_digit())
 pub fn spelling_of(word: Str) -> List<Key> {
   claim result == spelled(word) and is_spelling(result)
 
-  spelling = chunks_of(uniform_bytes(word))
+  spelling = chunks_of(bytes_of(word))
   if spelling.is_empty() or (spelling.size == 1 and spelling[0].high >> 56 == 0) {
     panic("a spelling is never empty, and has no zero byte")
   }
 
   spelling
+}
+
+inline fn bytes_of(word: Str) -> List<u8> {
+  claim if is_simple(word) { result == made_small(word) }
+
+  if word.ends_with("%") or word.ends_with("％") { amount_bytes(word) } else { uniform_bytes(word) }
+}
+
+// An amount is spelled like "0.5%", whichever mark, spacing and sign it has.
+fn amount_bytes(amount: Str) -> List<u8> {
+  // If this is inlined, the readers of ordinary words lose their AVX-512 versions.
+  hint.no_inline()
+  var number = ""
+  for c in amount.chars {
+    if c is '.' | ',' { number.push('.') }
+    if kind_of(c) == :digit { number.push_char(c) }
+  }
+
+  uniform_bytes(number) + ['%']
 }
 
 inline fn uniform_bytes(word: Str) -> List<u8> {
@@ -313,7 +340,7 @@ pub spec fn spelled(word: [u8]) -> [Key] {
 // functions do.
 fn known_kind(c: Char) -> Kind? { look_up_kind(c) }
 
-fn known_bytes(word: Str) -> List<u8>? { uniform_bytes(word) }
+fn known_bytes(word: Str) -> List<u8>? { bytes_of(word) }
 
 // The word has only ASCII letters and digits, and the letters that `is_latin_letter` accepts.
 pub spec fn is_simple(word: [u8]) -> Bool {

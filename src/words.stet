@@ -3,6 +3,7 @@
 part proofs/classes, proofs/window
 
 import masks { bitmask_x64, clear_first_set_bit, first_set_bit }
+import ./amounts { amount_end, look_ahead }
 import ./id_table { Hash }
 import ./reading { Word, is_word, words_from, words_lose_nothing, words_of }
 import ./spelling {
@@ -62,16 +63,21 @@ pub simd fn tokens(text: Str, vocabulary: Vocabulary) -> List<Token> {
 
   var found = List<Token>(), place = Place { at: 0, follows_comma: true }
   found.reserve(min(text.size, 2048) / 6 + 8)
+
+  // A window can't see whether a sign comes after its digits, so it stops short of any amount.
+  var lookout = look_ahead(text, 0)
   while place.at < text.size {
     invariant is_between_characters(text, place.at)
 
+    if lookout is some(passed) and passed.sign < place.at { lookout = look_ahead(text, place.at) }
+    limit = if lookout is some(ahead) { ahead.start - place.at } else { window_size }
     window = if place.at < tail_start {
       text.bytes[place.at..]
     } else {
       tail[place.at - tail_start..]
     }
 
-    next = read_window(window[..reach], text, place, vocabulary, edit found)
+    next = read_window(window[..reach], limit, text, place, vocabulary, edit found)
     place = if next.at > place.at {
       next
     } else {
@@ -86,6 +92,13 @@ pub simd fn tokens(text: Str, vocabulary: Vocabulary) -> List<Token> {
 // Bit k of each mask is about byte k of a window. Only the first `size` bytes have been understood,
 // and the masks have no bits past those.
 data Classes { letters: u64, digits: u64, commas: u64, size: Size }
+
+inline fn Classes.cut(self, size: Size) -> Classes {
+  if size >= @size { return self }
+
+  before = (u64(1) << size) - 1
+  Classes { letters: @letters & before, digits: @digits & before, commas: @commas & before, size }
+}
 
 inline fn classify(window: [u8], _text: Str, _base: Size) -> Classes {
   require window.size == reach
@@ -120,14 +133,8 @@ inline fn classify(window: [u8], _text: Str, _base: Size) -> Classes {
     kind = kind_of(c)
     prove kind == kind_at(_text, _base + at)
     if not fits or kind is not (:comma | :gap) {
-      before = (u64(1) << at) - 1
       proof classes_are_cut(window, _text, _base, letters, digits, commas, at)
-      return Classes {
-        letters: letters & before,
-        digits: digits & before,
-        commas: commas & before,
-        size: at,
-      }
+      return Classes { letters, digits, commas, size: window_size }.cut(at)
     }
 
     proof mark_is_classed(window, _text, _base, letters, digits, commas, at)
@@ -138,9 +145,11 @@ inline fn classify(window: [u8], _text: Str, _base: Size) -> Classes {
   Classes { letters, digits, commas, size: window_size }
 }
 
-// Adds the words that are seen to end inside the window, and returns where the next should begin.
+// Adds the words that are seen to end inside the window's first `limit` bytes, and returns where
+// the next window should begin.
 inline fn read_window(
   window: [u8],
+  limit: Int,
   text: Str,
   place: Place,
   vocabulary: Vocabulary,
@@ -152,7 +161,9 @@ inline fn read_window(
   claim has_read(found, result.rest(text), text, vocabulary)
   claim (result.at > place.at or result == place) and is_between_characters(text, result.at)
 
-  classes = classify(window, text, place.at)
+  if limit <= 0 { return place }
+
+  classes = classify(window, text, place.at).cut(limit)
   Classes { letters, digits, commas, size } = classes
   if size == 0 { return place }
 
@@ -292,7 +303,8 @@ fn read_general(text: Str, place: Place, vocabulary: Vocabulary, edit found: Lis
     :comma => Place { at: start + size, follows_comma: true }
     :gap | :invisible => Place { at: start + size, follows_comma }
     :letter | :digit | :numeral => {
-      end = word_end(text, start + size, kind)
+      run_end = word_end(text, start + size, kind)
+      end = if kind == :digit { amount_end(text, run_end) else run_end } else { run_end }
       (key, hash) = vocabulary.identify(spelling_of(text[start..end]))
       token = Token { key, start, end, hash, follows_comma }
       proof run_is_passed(text, kind, kind, start + 1, start + 1, start + size)

@@ -120,6 +120,6 @@ test "a window reads an ordinary label by itself" {
   text = "Aqua, Beurre de Karité • PEG-40 | Hydroxyethylcellulose®{" ".repeat(reach)}"
   var found = List<Token>()
   start = Place { at: 0, follows_comma: true }
-  next = read_window(text.bytes[..reach], text, start, Vocabulary.new(), edit found)
+  next = read_window(text.bytes[..reach], window_size, text, start, Vocabulary.new(), edit found)
   expect next.at == window_size and found == words(text) and found.size == 7
 }
