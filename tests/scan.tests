@@ -160,3 +160,42 @@ test "a phrase with an amount isn't the phrase with that number" {
   dictionary.add("Ceramide 3%", 10)
   expect shown(dictionary, "Ceramide 3 %, Ceramide 3") == "Ceramide 3 %=10 | Ceramide 3=6"
 }
+
+test "a list with one ingredient to a line isn't merged" {
+  expect sample().scan(each("Lanolin\nAlcohol\nAqua", "Lanolin\tAlcohol\tAqua")) == [
+    Piece { start: 0, end: 7, ingredient: 1 },
+    Piece { start: 8, end: 15, ingredient: 2 },
+    Piece { start: 16, end: 20, ingredient: 4 },
+  ]
+}
+
+test "its lines may begin with a dash, end with a period and have a comma between digits" {
+  expect sample().scan("- Lanolin\r\n- Alcohol Denat.\r\n- 1,2-Hexanediol") == [
+    Piece { start: 2, end: 9, ingredient: 1 },
+    Piece { start: 13, end: 26, ingredient: 8 },
+    Piece { start: 31, end: 45, ingredient: 5 },
+  ]
+}
+
+test "its lines may have amounts and footnotes" {
+  expect shown(sample(), "Aqua 70,5%\nLanolin\nAlcohol¹")
+    == "Aqua=4 | 70,5%=? | Lanolin=1 | Alcohol=2 | ¹=?"
+}
+
+test "a name may be wrapped in a list that's parted by commas, periods or dashes" {
+  label = each("Aqua, Lanolin\nAlcohol", "Aqua. Lanolin\nAlcohol.", "Aqua - Lanolin\nAlcohol")
+  expect shown(sample(), label) == "Aqua=4 | Lanolin\nAlcohol=3"
+}
+
+test "a name runs across two lines if its phrase has a comma there" {
+  dictionary = dictionary_of([("Alcohol", 1), ("Alcohol, Denat.", 2)])
+  expect shown(dictionary, "Alcohol\nDenat.\nAlcohol") == "Alcohol\nDenat=2 | Alcohol=1"
+}
+
+test "a line break isn't a comma in a phrase that's added, looked up or removed" {
+  var dictionary = sample()
+  expect dictionary.get("Lanolin\nAlcohol") == 3 and dictionary.remove("Lanolin\nAlcohol") == 3
+  dictionary.add("Lanolin\nAlcohol", 3)
+  expect shown(dictionary, "Lanolin Alcohol") == "Lanolin Alcohol=3"
+  expect dictionary.scan(each("Lanolin, Alcohol", "Lanolin\nAlcohol")).size == 2
+}
