@@ -133,6 +133,46 @@ fn try_amounts() {
   }
 }
 
+// Unicode's rules for breaking lines always break at these, and only at these.
+const line_breaks: List<Char> = "\n\u{b}\u{c}\r\u{85}\u{2028}\u{2029}".char_list()
+
+fn try_lines() {
+  var dictionary = Dictionary.new()
+  for number, phrase in ["Rose", "Water", "Rose Water"] { dictionary.add(phrase, u32(number)) }
+
+  dashes = Set.of(characters_that_are("Dash"))
+  for code in 0..=0x10_ffff {
+    c = Char.of(u32(code)) else continue
+    if not dictionary.scan("{c}").is_empty() { continue }
+
+    is_comma = is_split(dictionary, "Rose {c} Water,")
+    is_break = c == '\t' or line_breaks.has(c)
+    is_stop = dashes.has(c) or unicode.nfkc("{c}") is "." | "。"
+    is_space = unicode.category(c) == :space_separator or c == '\u{200b}'
+    if is_comma {
+      check(c, not is_split(dictionary, "{c}Rose\nWater"), "a comma joins lines")
+      continue
+    }
+
+    check(
+      c,
+      is_split(dictionary, "Rose {c} Water") == is_break,
+      "a line break or a tab parts a list",
+    )
+    check(c, is_split(dictionary, "a{c} Rose\nWater") != is_stop, "a period or a dash joins lines")
+    check(c, is_split(dictionary, "a.{c}*Rose\nWater") != is_space, "it needs a space after it")
+    check(
+      c,
+      is_split(dictionary, "a{c}- Rose\nWater") == line_breaks.has(c),
+      "a line may begin with one",
+    )
+  }
+}
+
+fn is_split(dictionary: Dictionary, label: Str) -> Bool {
+  dictionary.scan(label).any(piece => piece.ingredient == 1)
+}
+
 // Gives each new plain spelling a number, and expects the dictionary to tell just the same apart.
 fn compare(edit dictionary: Dictionary, edit model: plain.Dictionary, text: Str) {
   number = u32(dictionary.size)
@@ -164,6 +204,7 @@ fn main() {
   try_list_marks()
   try_emoji()
   try_amounts()
+  try_lines()
 
   var dictionary = Dictionary.new()
   for code in 0..=0x10_ffff {

@@ -14,6 +14,7 @@ table Gap   | text: Str | is_comma: Bool {
   bracket   | ") ("     | false
   comma     | ","       | true
   semicolon | " ;\n"    | true
+  line      | "\n"      | false
 }
 
 // One stem is short, one isn't ASCII, and one is too long to pack.
@@ -68,8 +69,19 @@ fn Model.add(edit self, words: [Written], ingredient: Ingredient) -> Refusal? {
   none
 }
 
-fn Model.scan(self, label: [Written]) -> List<Piece> {
-  (_, spans) = write(label)
+// No gap has a period or a dash with a space after it, so a label with no comma is one to a line.
+fn with_commas(label: [Written]) -> List<Written> {
+  is_one_to_a_line = not label.any(word => word.gap.is_comma)
+  label.map(word => if is_one_to_a_line and word.gap == :line {
+    Written { ..word, gap: :comma }
+  } else {
+    word
+  })
+}
+
+fn Model.scan(self, written: [Written]) -> List<Piece> {
+  (_, spans) = write(written)
+  label = with_commas(written)
   var pieces = List<Piece>(), at = 0
   while at < label.size {
     var start = spans[at].0, ingredient: Ingredient? = none

@@ -87,10 +87,58 @@ pub fn words(text: Str) -> List<Word> {
   found
 }
 
+const line_breaks = "\n\u{b}\u{c}\r\u{85}\u{2028}\u{2029}"
+const periods = ".․﹒．。｡︒"
+const dash_ranges: List<Int> = unicode.property_ranges("Dash") else panic("Unicode has dashes")
+
+fn is_among(c: Char, set: Str) -> Bool { set.contains("{c}") }
+
+fn is_period_or_dash(c: Char) -> Bool {
+  is_among(c, periods) or dash_ranges.chunks(2).any(range => range[0] <= Int(c) <= range[1])
+}
+
+fn is_one_to_a_line(label: Str) -> Bool {
+  found = words(label)
+  chars = label.char_list()
+  var lines: List<Text> = [""], i = 0
+  for (at, c) in unicode.char_indices(label) {
+    if kind_of(c) == :comma and not found.any(word => word.start <= at < word.end) {
+      sides = [i - 1, i + 1].filter_map(side => chars.get(side).map(near => kind_of(near)))
+      if c != ',' or sides != [:digit, :digit] { return false }
+    }
+
+    if is_among(c, line_breaks) { lines.push("") } else { lines[lines.size - 1].push_char(c) }
+    i += 1
+  }
+
+  for line in lines {
+    on_line = words(line)
+    for n in 1..on_line.size {
+      between = line[on_line[n - 1].end..on_line[n].start].char_list()
+      if any k in 1..between.size { is_period_or_dash(between[k - 1]) and is_space(between[k]) } {
+        return false
+      }
+    }
+  }
+
+  true
+}
+
+// In a label that's one to a line, this puts commas in place of each line break and tab.
+fn with_commas(label: Str) -> Text {
+  if not is_one_to_a_line(label) { return label }
+
+  parts = label.char_list().map(c => {
+    if c == '\t' or is_among(c, line_breaks) { ";".repeat(c.utf8_size()) } else { "{c}" }
+  })
+
+  parts.join("")
+}
+
 pub fn spelling_of(word: Str) -> Text {
   var visible = ""
   for c in word.chars {
-    if "⁰¹²³⁴⁵⁶⁷⁸⁹".contains("{c}") {
+    if is_among(c, "⁰¹²³⁴⁵⁶⁷⁸⁹") {
       visible.add("<raised {c}>")
     } else if not unicode.is_default_ignorable(c) and not is_space(c) {
       visible.push_char(if c == ',' { '.' } else { c })
@@ -135,7 +183,7 @@ pub fn Dictionary.remove(edit self, text: Str) -> Ingredient? {
 }
 
 pub fn Dictionary.scan(self, label: Str) -> List<Piece> {
-  (found, spelled) = (words(label), spellings(label))
+  (found, spelled) = (words(with_commas(label)), spellings(label))
   var pieces = List<Piece>(), at = 0
   while at < found.size {
     var start = found[at].start, size = 1, ingredient: Ingredient? = none

@@ -85,6 +85,8 @@ const scraps: List<Text> = [
   " ",
   " ",
   "-",
+  "\n",
+  "\t",
   ", ",
   ", ",
   ";",
@@ -118,6 +120,18 @@ test "it agrees with the plain version on jumbles of odd characters" (seed: u32)
 
     both.read(phrase)
   }
+}
+
+// Most of these labels are one to a line, or nearly so.
+test "it agrees with the plain version on jumbles of lines" (seed: u32) {
+  var rng = random.new(seed), both = Both {}
+  for number, phrase in ["a", "a a", "1", "a 1", "1 a", "1,1", "a, 1%"] {
+    both.add(phrase, u32(number))
+  }
+
+  parts: List<Text> = ["a", "1", "a\na", "1\t1", "\r", "\u{2028}", "\t", " ", "\u{a0}", "\u{ad}"]
+  marks: List<Text> = [",", "1,1", "，", ".", "。", "-", "–", ". ", "- ", "%", "²"]
+  for _ in 0..30 { both.read(jumble(edit rng, parts + parts + marks, 10)) }
 }
 
 test "it agrees with the plain version wherever a batch of words ends" {
