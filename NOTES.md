@@ -2,7 +2,7 @@
 
 ## Open questions about the spec
 - **May a phrase that has no comma match across a label's comma?** The spec says that a phrase wins "even when it contains a comma", and that punctuation is inconsistent. Here a match crosses a comma only where the dictionary's phrase has one. Otherwise "Lavender, Water" would silently become the single ingredient "Lavender Water". The price is that "Alcohol, Denat." needs a spelling with that comma in the dictionary, or "Denat" is reported as unknown. The same goes for the Japanese `・`, which both parts lists and appears inside names.
-- **Should more marks part a list?** A line break, tab, period, colon, slash, dash, star, arrow or emoji doesn't, since a name may be wrapped or have one inside it. So a label with "Lavender" and "Water" on two lines is read as "Lavender Water", with no warning. If they did, a name that's wrapped would be split instead.
+- **Should more marks part a list?** A period, colon, slash, dash, star, arrow or emoji doesn't, since a name may have one inside it.
 - **Should signs and primes tell two names apart?** They're ignored, so "(-)-Limonene" is taken for "(+)-Limonene", and "N,N-Dimethylurea" for "N,N'-Dimethylurea", with no warning. A dictionary can't give the two different numbers. If they counted, a label that left one out would need a synonym.
 - **Are enclosed letters words?** Here they're symbols, because labels use Ⓡ for ®. So "Ⓐⓠⓤⓐ" gives no piece at all. As words they'd be found, and each Ⓡ would be reported as unknown.
 - **What is a standard ingredient number?** The spec names no register, so it's any u32 that the caller supplies.
@@ -11,10 +11,11 @@
 1. No word of a label is silently dropped: each is in exactly one ingredient or unrecognized stretch. That includes amounts and footnotes.
 2. Ingredients come back in label order, and their positions point at the words that named them.
 3. At each position the longest known phrase wins, even when it contains a comma.
-4. An ingredient is reported only where the label has one of its names. Case and punctuation don't hide a name, and two ingredients in a list aren't merged into a third.
+4. An ingredient is reported only where the label has one of its names. Case and punctuation don't hide a name, except as rules 7 and 8 say, and two ingredients in a list aren't merged into a third.
 5. Adding or removing a phrase changes no other phrase, not even a longer one that begins with it.
 6. A phrase that's refused changes nothing.
 7. An amount or a raised digit is never taken for a plain number in a name, nor the other way round.
+8. In a label that's one to a line, no ingredient runs across a line break or a tab, unless its phrase was added with a comma there.
 
 ## Other rules
 - A word is a run of letters and accents, of digits, or of numerals such as ² and ½. So "B12" is two words, and "Linalool¹" is an ingredient and an unknown "¹".
@@ -24,6 +25,7 @@
 - The raised digits ⁰ to ⁹ are alike only to themselves. Lowered digits are alike to plain ones, so "B₁₂" is "B12". Both are numerals, so in "B₁₂¹" they make one word, which isn't 12.
 - Punctuation and symbols, such as `*`, `®`, `+/-`, emoji and a `%` that ends no amount, aren't words, and are never reported as unknown. So "(+)-Limonene" and "(-)-Limonene" are the same phrase, and an apostrophe parts "John's" into two words. But the digit of a keycap emoji is a word, and ℹ is a letter.
 - The marks that count as commas are the commas and semicolons of every script, the low quotation mark `‚`, upright bars, raised dots such as `·` and `・`, bullets, and the geometric shapes from U+25A0 to U+25FF, such as `▪` and `◆`.
+- README.md says when a label is one to a line. A line break is a line feed, carriage return, vertical tab, form feed, U+0085, U+2028 or U+2029. A tab counts as a comma there but doesn't end a line, so "Aqua⇥- Mica" has a dash between two words. A period is `.` or `。` in any of their forms, and a dash is any that Unicode lists, including hyphens and minus signs. Either needs a space directly after it to turn the rule off, so "PEG-40" and "C.I.77491" don't.
 - The replacement character U+FFFD counts as a letter, so a damaged word is reported as unknown.
 - Chinese radicals, which text from a PDF often has in place of characters, count as letters, and so do Unicode's outlined capitals. So "⽔" is found as "水". A radical that has no normal form, such as "⻩", isn't taken for the character that it looks like.
 - Words are compared after Unicode's compatibility normalization and full case folding, with the Turkish ı and İ taken as i. Invisible characters such as a soft hyphen are ignored, but a zero-width space parts words.

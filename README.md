@@ -42,7 +42,11 @@ demo/main.stet is a longer example. Build it with `stet build demo/main.stet -o 
 - **Only words count.** Case, spaces, punctuation and symbols don't, so "PEG-40", "peg 40" and "PEG40" are one phrase. But they do part words, so "SheaButter" and a hyphenated "Glyce-rin" are unknown. Accents do count, so add "Karite" as a synonym of "Karité" if your labels drop them.
 - **An amount or a footnote isn't a plain number.** "Ceramide 3%", "Ceramide 3.5%" and "Ceramide³" aren't Ceramide 3, but "B₁₂" is "B12". An amount is one word, so a dictionary may have "Retinol 0.5%", and then "Retinol 0,5 %" is found too. One that's in no name is reported as unknown, and so is a footnote.
 - **The longest phrase wins** at each position, from left to right.
-- **A match crosses a comma only where the phrase was added with one.** "1,2-Hexanediol" is found with or without its comma, but "Lavender, Water" is never taken for "Lavender Water". Semicolons, upright bars, raised dots and bullets count as commas. Line breaks, periods, slashes and dashes don't, so if your labels have one ingredient on each line, put commas in first.
+- **A match crosses a comma only where the phrase was added with one.** "1,2-Hexanediol" is found with or without its comma, but "Lavender, Water" is never taken for "Lavender Water". Semicolons, upright bars, raised dots and bullets count as commas. Periods, slashes and dashes don't.
+- **A label may have one ingredient to a line,** as a spreadsheet's column does. Then every line break and tab counts as a comma, and in any other label they count for nothing. A label is one to a line if it passes two tests: it has no mark that counts as a comma, leaving out a "," between two digits, and none of its lines has a period or a dash with a space after it between two of its words. This is only for `scan`, and it has limits that give no warning:
+  - A period or a dash still doesn't keep two ingredients apart, so "Lanolin. Alcohol" is Lanolin Alcohol.
+  - One stray comma turns the rule off, and so does one line like "Alcohol Denat. 5%" or "1. Aqua". Two lines may then be merged.
+  - A wrapped name is split in a label that passes both tests.
 - **Look at any label that has an unrecognized stretch.** It may be half of a name: with only "Alcohol" known, "Cetyl Alcohol" is an unknown "Cetyl" and then Alcohol.
 
 NOTES.md has the finer rules.

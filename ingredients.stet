@@ -5,6 +5,7 @@ pub module
 part proofs/ingredients
 
 import ./src/id_table { Hash }
+import ./src/lines { part_lines }
 import ./src/matching { Commas, allows_comma, are_marked }
 import ./src/reading { Word, words_of }
 import ./src/spelling { spelling_of }
@@ -288,7 +289,8 @@ fn Dictionary.swept(self) -> Dictionary {
 // Returns a label's ingredients and unrecognized stretches, in order. Every word is in one of them.
 //
 // The longest phrase wins at each position. It may cross a comma in the label only if it was added
-// with a comma there, so "Lavender, Water" is never taken for "Lavender Water".
+// with a comma there, so "Lavender, Water" is never taken for "Lavender Water". In a label that has
+// one ingredient to a line, each line break and tab counts as a comma. README.md has that rule.
 pub fn Dictionary.scan(self, label: Str) -> List<Piece> {
   spec found = words_of(label)
 
@@ -317,7 +319,9 @@ pub fn Dictionary.scan(self, label: Str) -> List<Piece> {
 
   proof reading.words_lose_nothing(label, 0, true)
   proof reading.words_are_slices(label, 0, true)
-  pieces = matching.pieces(@trie, @commas, @tokens(label), proof_only(found))
+  var tokens = @tokens(label)
+  part_lines(label, edit tokens)
+  pieces = matching.pieces(@trie, @commas, tokens, proof_only(found))
   proof if @ingredient_of(phrase_in(label)) is not none and @allows_commas_of(label) {
     matching.whole_phrase_is_one_piece(pieces, @trie, @commas, found)
   }

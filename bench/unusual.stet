@@ -59,4 +59,12 @@ fn main() {
   timed("10,000 labels with line breaks for commas", 1, () => {
     unparted.sum(label => large.scan(label).size)
   })
+
+  for (marks, separator) in [("line breaks", "\n"), ("slashes", " / ")] {
+    names = load.entries.map(entry => entry.phrase.replace(",", " ").replace(".", ""))
+    labels = names.chunks(25).map(chunk => chunk.join(separator))
+    timed("4,000 labels parted only by {marks}", 1, () => {
+      labels.sum(label => large.scan(label).size)
+    })
+  }
 }

@@ -83,6 +83,21 @@ pub fn is_space(c: Char) -> Bool {
   c is ' ' | '\u{a0}' | '\u{1680}' | '\u{2000}'..='\u{200b}' | '\u{202f}' | '\u{205f}' | '\u{3000}'
 }
 
+pub fn is_line_break(c: Char) -> Bool { c is '\n'..='\r' | '\u{85}' | '\u{2028}' | '\u{2029}' }
+
+pub fn is_period_or_dash(c: Char) -> Bool {
+  match c {
+    '.' | '․' | '﹒' | '．' | '。' | '｡' | '︒' => true
+
+    // These are all that Unicode lists as dashes, which includes hyphens and minus signs.
+    '-' | '\u{58a}' | '\u{5be}' | '\u{1400}' | '\u{1806}' | '\u{2010}'..='\u{2015}' => true
+    '\u{2053}' | '\u{207b}' | '\u{208b}' | '\u{2212}' | '\u{2e17}' | '\u{2e1a}' | '\u{2e3a}' => true
+    '\u{2e3b}' | '\u{2e40}' | '\u{2e5d}' | '\u{301c}' | '\u{3030}' | '\u{30a0}' | '\u{fe31}' => true
+    '\u{fe32}' | '\u{fe58}' | '\u{fe63}' | '\u{ff0d}' | '\u{10d6e}' | '\u{10ead}' => true
+    else => false
+  }
+}
+
 pub fn is_percent_sign(c: Char) -> Bool { c is '%' | '％' }
 
 // Returns where a word of this kind ends, given that it has got as far as `from`. An invisible
