@@ -1,27 +1,55 @@
 // Finds the amounts in a text, such as "3%" and "0,5 %". Each of them is one word.
 
-import ./spelling { is_percent_sign, is_space, kind_of, word_end }
+part proofs/amounts
+
+import ./spelling {
+  ascii_has_its_kind, char_at, character_has_one_kind, character_is_decoded, end_of_word,
+  has_sign_before, is_between_characters, is_percent_sign, is_space, kind_at, kind_of, word_end,
+  word_has_one_kind,
+}
 
 // Returns where an amount ends, if one begins with the run of digits that ends at `whole`.
 pub fn amount_end(text: Str, whole: Size) -> Size? {
+  proved require is_between_characters(text, whole) and whole <= text.size
+  claim result == end_of_amount(text, whole)
+  claim if result is some(end) { is_between_characters(text, end) }
+
   var number = whole
   mark = skip_padding(text, whole, has_spaces: false)
   if text.get(mark) is some('.' | ',') {
     decimals = skip_padding(text, mark + 1, has_spaces: false)
     number = word_end(text, decimals, :digit)
+    prove (number == decimals) == (kind_at(text, decimals) != :digit)
+    proof if number == decimals { mark_ends_padding(text, whole) }
     if number == decimals { return none }
   }
 
   sign = skip_padding(text, number, has_spaces: true)
   (c, size) = try text.bytes.decode_char(sign)
+  proof character_has_one_kind(text, sign)
+  proof character_is_decoded(text, sign)
+  prove Int(c) == utf8_point(text, sign)
+  prove char_at(text, sign) == c
   if is_percent_sign(c) { sign + size } else { none }
 }
 
 // Skips invisible characters, which are ignored as they are in any word, and perhaps spaces.
 fn skip_padding(text: Str, from: Size, has_spaces: Bool) -> Size {
+  proved require is_between_characters(text, from) and from <= text.size
+  claim result == end_of_padding(text, from, has_spaces) and is_between_characters(text, result)
+  claim kind_at(text, result) != :invisible
+
   var at = from
   while text.bytes.decode_char(at) is some((c, size)) {
-    if kind_of(c) != :invisible and not (has_spaces and is_space(c)) { break }
+    invariant at <= text.size and is_between_characters(text, at)
+    invariant end_of_padding(text, at, has_spaces) == end_of_padding(text, from, has_spaces)
+
+    kind = kind_of(c)
+    proof character_has_one_kind(text, at)
+    proof character_is_decoded(text, at)
+    prove Int(c) == utf8_point(text, at)
+    prove kind == kind_at(text, at) and char_at(text, at) == c
+    if kind != :invisible and not (has_spaces and is_space(c)) { break }
     at += size
   }
 
@@ -34,11 +62,19 @@ pub data Lookout { start: Size, sign: Size }
 
 // Returns none if there's no sign from `from` on, and so no amount.
 pub inline fn look_ahead(text: Str, from: Size) -> Lookout? {
+  proved require from <= text.size and is_between_characters(text, from)
+  claim has_no_amount(text, from, result?.start else text.size)
+  claim if result is some(ahead) { is_between_characters(text, ahead.start) }
+
+  proof amounts_end_in_signs(text)
   sign = try find_sign(text, from)
 
   // An amount has no letter, and starts with a digit, which needn't be ASCII.
   var start = sign
   for at in reverse from..sign {
+    invariant start <= sign and every i in at..start { not may_start_amount(text[i]) }
+    invariant start == sign or may_start_amount(text[start])
+
     if text[at].is_letter() { break }
     if text[at].is_digit() or text[at] >= 0xc0 { start = at }
   }
@@ -48,10 +84,60 @@ pub inline fn look_ahead(text: Str, from: Size) -> Lookout? {
 
 // The last byte of ％ is 0x85. It's rarer than the first, which the full-width comma has too.
 inline fn find_sign(text: Str, from: Size) -> Size? {
+  proved require from <= text.size
+  claim if result is some(sign) { from <= sign < text.size and has_sign_before(text, sign + 1) }
+  claim every at in from..(result else text.size) { not has_sign_before(text, at + 1) }
+
   var at = from
   loop {
+    invariant from <= at <= text.size and every i in from..at { not has_sign_before(text, i + 1) }
+
     at += try text.bytes[at..].find_where(byte => (byte == '%') | (byte == 0x85))
     if text[at] == '%' or text.bytes[..at + 1].ends_with("％") { return at }
     at += 1
+  }
+}
+
+// The claims are written in these terms.
+
+// Where an amount ends, if its first run of digits ends at `whole`.
+pub spec fn end_of_amount(text: [u8], whole: Int) -> Int? {
+  opaque
+
+  claim if result is some(end) { whole < end <= text.size }
+
+  mark = end_of_padding(text, whole, false)
+  decimals = end_of_padding(text, mark + 1, false)
+  has_decimals = text.get(mark) is some('.' | ',') and kind_at(text, decimals) == :digit
+  number = if has_decimals { end_of_word(text, :digit, decimals, decimals) } else { whole }
+  sign = end_of_padding(text, number, true)
+  if char_at(text, sign) is some(c) and is_percent_sign(c) {
+    sign + utf8_width(text[sign])
+  } else {
+    none
+  }
+}
+
+spec fn end_of_padding(text: [u8], at: Int, has_spaces: Bool) -> Int {
+  opaque
+
+  decreases text.size - at
+  claim result == at or at < result <= text.size
+
+  c = char_at(text, at) else return at
+  if kind_at(text, at) != :invisible and not (has_spaces and is_space(c)) { return at }
+  end_of_padding(text, at + utf8_width(text[at]), has_spaces)
+}
+
+// Where the amount that starts here ends, if there is one.
+pub spec fn amount_from(text: [u8], start: Int) -> Int? {
+  if kind_at(text, start) != :digit { return none }
+  end_of_amount(text, end_of_word(text, :digit, start + 1, start + 1))
+}
+
+// No amount starts at any character from `from` to `to`.
+pub spec fn has_no_amount(text: [u8], from: Int, to: Int) -> Bool {
+  every at in from..to {
+    not is_between_characters(text, at) or amount_from(text, at) is none
   }
 }

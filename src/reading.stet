@@ -1,6 +1,7 @@
 // Says what the words of a text are, one byte at a time. Only claims use this: src/words.stet is
 // proved to read the same words, and the dictionary's claims are about them.
 
+import ./amounts { amount_from }
 import ./spelling { Kind, end_of_word, is_between_characters, kind_at, spelled }
 import ./vocabulary { Key }
 
@@ -21,9 +22,14 @@ pub spec fn words_from(text: [u8], at: Int, follows_comma: Bool) -> [Word] {
     return words_from(text, at + 1, follows_comma or kind == :comma)
   }
 
-  end = end_of_word(text, kind, at + 1, at + 1)
+  end = end_of_word_from(text, at)
   [Word { start: at, end, follows_comma, spelling: spelled(text[at..end]) }]
     + words_from(text, end, false)
+}
+
+// A word is an amount, or else a run of one kind.
+pub spec fn end_of_word_from(text: [u8], start: Int) -> Int {
+  amount_from(text, start) else end_of_word(text, kind_at(text, start), start + 1, start + 1)
 }
 
 pub spec fn is_word(kind: Kind) -> Bool { kind is :letter | :digit | :numeral }
@@ -59,7 +65,7 @@ pub proof fn words_lose_nothing(text: [u8], at: Int, follows_comma: Bool) {
   kind = kind_at(text, at)
   if at == text.size { return }
   if is_word(kind) {
-    end = end_of_word(text, kind, at + 1, at + 1)
+    end = end_of_word_from(text, at)
     words_lose_nothing(text, end, false)
   } else {
     words_lose_nothing(text, at + 1, follows_comma or kind == :comma)
@@ -68,7 +74,7 @@ pub proof fn words_lose_nothing(text: [u8], at: Int, follows_comma: Bool) {
 
 // No word starts or ends inside a character.
 pub proof fn words_are_slices(text: [u8], at: Int, follows_comma: Bool) {
-  require 0 <= at <= text.size
+  require is_utf8(text), 0 <= at <= text.size
   require is_between_characters(text, at) or not is_word(kind_at(text, at - 1))
   decreases text.size - at
   claim every word in words_from(text, at, follows_comma) { is_slice(text, word.start, word.end) }
@@ -76,7 +82,7 @@ pub proof fn words_are_slices(text: [u8], at: Int, follows_comma: Bool) {
   kind = kind_at(text, at)
   if at == text.size { return }
   if is_word(kind) {
-    end = end_of_word(text, kind, at + 1, at + 1)
+    end = end_of_word_from(text, at)
     words_are_slices(text, end, false)
   } else {
     words_are_slices(text, at + 1, follows_comma or kind == :comma)
@@ -94,7 +100,7 @@ pub proof fn words_are_spelled(text: [u8], at: Int, follows_comma: Bool) {
   kind = kind_at(text, at)
   if at == text.size { return }
   if is_word(kind) {
-    words_are_spelled(text, end_of_word(text, kind, at + 1, at + 1), false)
+    words_are_spelled(text, end_of_word_from(text, at), false)
   } else {
     words_are_spelled(text, at + 1, follows_comma or kind == :comma)
   }

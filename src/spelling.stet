@@ -150,12 +150,15 @@ pub fn spelling_of(word: Str) -> List<Key> {
 
 inline fn bytes_of(word: Str) -> List<u8> {
   claim if is_simple(word) { result == made_small(word) }
+  claim if has_sign_before(word, word.size) { result.last() == '%' }
 
   if word.ends_with("%") or word.ends_with("％") { amount_bytes(word) } else { uniform_bytes(word) }
 }
 
 // An amount is spelled like "0.5%", whichever mark, spacing and sign it has.
 fn amount_bytes(amount: Str) -> List<u8> {
+  claim result.last() == '%'
+
   // If this is inlined, the readers of ordinary words lose their AVX-512 versions.
   hint.no_inline()
   var number = ""
@@ -323,6 +326,14 @@ pub spec fn kind_of_code(code: Int) -> Kind {
   }
 }
 
+// The character that starts at this byte, if one does.
+pub spec fn char_at(text: [u8], at: Int) -> Char? {
+  if at < 0 or at >= text.size or not utf8_whole(text, at) { return none }
+
+  code = utf8_point(text, at)
+  if 0 <= code <= 0x10_ffff { Char.of(u32(code)) } else { none }
+}
+
 pub spec fn is_between_characters(text: [u8], at: Int) -> Bool {
   not is_continuation_byte(text, at)
 }
@@ -356,6 +367,12 @@ pub spec fn spelled(word: [u8]) -> [Key] {
 fn known_kind(c: Char) -> Kind? { look_up_kind(c) }
 
 fn known_bytes(word: Str) -> List<u8>? { bytes_of(word) }
+
+// The bytes of % or ％ come just before `end`.
+pub spec fn has_sign_before(text: [u8], end: Int) -> Bool {
+  text.get(end - 1) == '%'
+    or (text.get(end - 3) == 0xef and text.get(end - 2) == 0xbc and text.get(end - 1) == 0x85)
+}
 
 // The word has only ASCII letters and digits, and the letters that `is_latin_letter` accepts.
 pub spec fn is_simple(word: [u8]) -> Bool {

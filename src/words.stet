@@ -3,7 +3,7 @@
 part proofs/classes, proofs/window
 
 import masks { bitmask_x64, clear_first_set_bit, first_set_bit }
-import ./amounts { amount_end, look_ahead }
+import ./amounts { amount_end, amount_from, has_no_amount, look_ahead }
 import ./id_table { Hash }
 import ./reading { Word, is_word, words_from, words_lose_nothing, words_of }
 import ./spelling {
@@ -68,9 +68,11 @@ pub simd fn tokens(text: Str, vocabulary: Vocabulary) -> List<Token> {
   var lookout = look_ahead(text, 0)
   while place.at < text.size {
     invariant is_between_characters(text, place.at)
+    invariant has_no_amount(text, place.at, lookout?.start else text.size)
+    invariant if lookout is some(ahead) { is_between_characters(text, ahead.start) }
 
     if lookout is some(passed) and passed.sign < place.at { lookout = look_ahead(text, place.at) }
-    limit = if lookout is some(ahead) { ahead.start - place.at } else { window_size }
+    limit = if lookout is some(ahead) { max(ahead.start - place.at, 0) } else { window_size }
     window = if place.at < tail_start {
       text.bytes[place.at..]
     } else {
@@ -149,7 +151,7 @@ inline fn classify(window: [u8], _text: Str, _base: Size) -> Classes {
 // the next window should begin.
 inline fn read_window(
   window: [u8],
-  limit: Int,
+  limit: Size,
   text: Str,
   place: Place,
   vocabulary: Vocabulary,
@@ -157,13 +159,17 @@ inline fn read_window(
 ) -> Place {
   require window.size == reach
   proved require is_window(window, text, place.at)
+  proved require has_no_amount(text, place.at, place.at + limit)
+  proved require limit == 0 or limit >= window_size or is_between_characters(text, place.at + limit)
   proved require has_read(found, place.rest(text), text, vocabulary)
   claim has_read(found, result.rest(text), text, vocabulary)
   claim (result.at > place.at or result == place) and is_between_characters(text, result.at)
 
-  if limit <= 0 { return place }
+  if limit == 0 { return place }
 
-  classes = classify(window, text, place.at).cut(limit)
+  uncut = classify(window, text, place.at)
+  proof classes_are_limited(uncut, text, place.at, limit)
+  classes = uncut.cut(limit)
   Classes { letters, digits, commas, size } = classes
   if size == 0 { return place }
 

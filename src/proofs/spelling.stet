@@ -28,6 +28,23 @@ pub proof fn character_has_one_kind(text: [u8], at: Int) {
   claim every i in at..end { kind_at(text, i) == kind_of_code(utf8_point(text, at)) }
 }
 
+pub proof fn character_is_decoded(text: [u8], at: Int) {
+  require 0 <= at < text.size, utf8_whole(text, at)
+  claim char_at(text, at) is some(c) and Int(c) == utf8_point(text, at)
+}
+
+pub proof fn word_has_one_kind(text: [u8], kind: Kind, end: Int, at: Int) {
+  require end <= at, every i in end..at { kind_at(text, i) == :invisible }
+  decreases text.size - at
+  claim every i in end..end_of_word(text, kind, end, at) {
+    kind_at(text, i) == kind or kind_at(text, i) == :invisible
+  }
+
+  if at >= text.size { return }
+  if kind_at(text, at) == kind { word_has_one_kind(text, kind, at + 1, at + 1) }
+  if kind_at(text, at) == :invisible { word_has_one_kind(text, kind, end, at + 1) }
+}
+
 // A word takes in a run of its own kind, and looks past one that's invisible.
 pub proof fn run_is_passed(text: [u8], kind: Kind, run: Kind, end: Int, from: Int, to: Int) {
   require from <= to <= text.size, run == kind or run == :invisible

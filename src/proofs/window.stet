@@ -84,6 +84,7 @@ spec fn View.is_marked(self) -> Bool {
   0 < @size <= window_size
     and is_between_characters(@text, @place.at)
     and is_between_characters(@text, @place.at + @size)
+    and has_no_amount(@text, @place.at, @place.at + @size)
     and (every k in 0..64 { has_bit(@starts, k) == @is_start(k) })
     and (every k in 0..64 { has_bit(@lasts, k) == @is_last(k) })
     and every k in 0..@size {
@@ -99,6 +100,7 @@ spec fn run_lasts(mask: u64) -> u64 { mask & ~(mask >> 1) }
 proof fn masks_mark_edges(view: View, classes: Classes) {
   require classes.describe(view.text, view.place.at), view.size == classes.size > 0
   require is_between_characters(view.text, view.place.at)
+  require has_no_amount(view.text, view.place.at, view.place.at + view.size)
   require view.starts == run_starts(classes.letters) | run_starts(classes.digits)
   require view.lasts == run_lasts(classes.letters) | run_lasts(classes.digits)
   claim view.is_marked()
@@ -239,6 +241,8 @@ proof fn next_word_is_marked(view: View, from: Int, start: Int, end: Int) {
   word_goes_on(view, start, end - 1)
   base = view.place.at
   kind = view.kind(start)
+  prove is_between_characters(view.text, base + start)
+  prove amount_from(view.text, base + start) is none
 
   run_is_passed(view.text, kind, kind, base + start + 1, base + start + 1, base + end)
 }
