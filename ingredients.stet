@@ -7,7 +7,7 @@ part proofs/ingredients
 import ./src/id_table { Hash }
 import ./src/lines { part_lines }
 import ./src/matching { Commas, allows_comma, are_marked }
-import ./src/reading { Word, words_of }
+import ./src/reading { Word, label_words, words_of }
 import ./src/spelling { spelling_of }
 import ./src/trie { NodeId, Phrase, Trie, edge_hash, phrase_of, root, root_hash }
 import ./src/vocabulary { unknown_key }
@@ -292,7 +292,7 @@ fn Dictionary.swept(self) -> Dictionary {
 // with a comma there, so "Lavender, Water" is never taken for "Lavender Water". In a label that has
 // one ingredient to a line, each line break and tab counts as a comma. README.md has that rule.
 pub fn Dictionary.scan(self, label: Str) -> List<Piece> {
-  spec found = words_of(label)
+  spec found = label_words(label)
 
   claim matching.are_apart(result) and matching.are_joined(result)
   claim every piece in result { piece.end <= label.size }
@@ -321,6 +321,11 @@ pub fn Dictionary.scan(self, label: Str) -> List<Piece> {
   proof reading.words_are_slices(label, 0, true)
   var tokens = @tokens(label)
   part_lines(label, edit tokens)
+  prove every at, word in words_of(label) {
+    found[at].start == word.start and found[at].end == word.end
+  }
+
+  proof trie.spellings_make_phrase(found, words_of(label), found.size)
   pieces = matching.pieces(@trie, @commas, tokens, proof_only(found))
   proof if @ingredient_of(phrase_in(label)) is not none and @allows_commas_of(label) {
     matching.whole_phrase_is_one_piece(pieces, @trie, @commas, found)
@@ -383,14 +388,14 @@ spec fn Dictionary.allows_comma(self, phrase: Phrase, count: Int) -> Bool {
   allows_comma(@trie, @commas, phrase, count)
 }
 
-// The text is a name of the ingredient, with no comma that the name lacks.
+// The text is a name of the ingredient, and a scan of it sees no comma that the name lacks.
 internal spec fn Dictionary.knows(self, text: [u8], ingredient: Ingredient) -> Bool {
   @ingredient_of(phrase_in(text)) == ingredient and @allows_commas_of(text)
 }
 
 spec fn Dictionary.allows_commas_of(self, text: [u8]) -> Bool {
   every count: Int {
-    if has_comma(words_of(text), count) { @allows_comma(phrase_in(text), count) }
+    if has_comma(label_words(text), count) { @allows_comma(phrase_in(text), count) }
   }
 }
 

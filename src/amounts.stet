@@ -3,9 +3,8 @@
 part proofs/amounts
 
 import ./spelling {
-  ascii_has_its_kind, char_at, character_has_one_kind, character_is_decoded, end_of_word,
-  has_sign_before, is_between_characters, is_percent_sign, is_space, kind_at, kind_of, word_end,
-  word_has_one_kind,
+  ascii_has_its_kind, char_at, read_char, end_of_word, has_sign_before, is_between_characters,
+  is_percent_sign, is_space, kind_at, kind_of, word_end, word_has_one_kind,
 }
 
 // Returns where an amount ends, if one begins with the run of digits that ends at `whole`.
@@ -25,12 +24,8 @@ pub fn amount_end(text: Str, whole: Size) -> Size? {
   }
 
   sign = skip_padding(text, number, has_spaces: true)
-  (c, size) = try text.bytes.decode_char(sign)
-  proof character_has_one_kind(text, sign)
-  proof character_is_decoded(text, sign)
-  prove Int(c) == utf8_point(text, sign)
-  prove char_at(text, sign) == c
-  if is_percent_sign(c) { sign + size } else { none }
+  c = try read_char(text, sign)
+  if is_percent_sign(c) { sign + c.utf8_size() } else { none }
 }
 
 // Skips invisible characters, which are ignored as they are in any word, and perhaps spaces.
@@ -40,17 +35,12 @@ fn skip_padding(text: Str, from: Size, has_spaces: Bool) -> Size {
   claim kind_at(text, result) != :invisible
 
   var at = from
-  while text.bytes.decode_char(at) is some((c, size)) {
+  while read_char(text, at) is some(c) {
     invariant at <= text.size and is_between_characters(text, at)
     invariant end_of_padding(text, at, has_spaces) == end_of_padding(text, from, has_spaces)
 
-    kind = kind_of(c)
-    proof character_has_one_kind(text, at)
-    proof character_is_decoded(text, at)
-    prove Int(c) == utf8_point(text, at)
-    prove kind == kind_at(text, at) and char_at(text, at) == c
-    if kind != :invisible and not (has_spaces and is_space(c)) { break }
-    at += size
+    if kind_of(c) != :invisible and not (has_spaces and is_space(c)) { break }
+    at += c.utf8_size()
   }
 
   at

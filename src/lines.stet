@@ -1,16 +1,42 @@
 // Parts a label that has one ingredient to a line, as a spreadsheet's column has. Any other label
 // may wrap a name, so its line breaks count for nothing.
 
-import ./spelling { Kind, is_line_break, is_period_or_dash, is_space, kind_of }
+import ./reading {
+  commas_are_noted, has_break_at, has_comma_at, has_line_break_at, has_no_comma, has_stop_at,
+  is_one_to_a_line, is_stop_inside_line, label_words, words_lose_nothing, words_of,
+}
+import ./spelling { Kind, is_line_break, is_period_or_dash, is_space, kind_at, kind_of, read_char }
 import ./words { Token }
 
 // If the label is one to a line, this makes each line break and tab count as a comma.
 pub fn part_lines(label: Str, edit tokens: [Token]) {
-  if has_comma(label, tokens) or not may_have_break(label) or has_stop_inside_line(label, tokens) {
-    return
+  spec words = label_words(label)
+
+  proved require have_places(tokens, label)
+  claim every at, token in tokens {
+    token == Token { ..(old tokens)[at], follows_comma: words[at].follows_comma }
   }
 
+  if has_comma(label, tokens) or not may_have_break(label) { return }
   for at in 1..tokens.size {
+    invariant every n in 1..at {
+      not is_stop_inside_line(label, tokens[n - 1].end, tokens[n].start)
+    }
+
+    if has_stop_between(label, tokens[at - 1].end, tokens[at].start) { return }
+  }
+
+  prove is_one_to_a_line(label)
+  for at in 1..tokens.size {
+    invariant every n, token in tokens {
+      token
+        == if n < at {
+          Token { ..(old tokens)[n], follows_comma: words[n].follows_comma }
+        } else {
+          (old tokens)[n]
+        }
+    }
+
     if any i in tokens[at - 1].end..tokens[at].start {
       is_line_break_at(label, i) or label[i] == '\t'
     } {
@@ -21,13 +47,22 @@ pub fn part_lines(label: Str, edit tokens: [Token]) {
 
 // Every line break and tab ends in one of these bytes.
 simd fn may_have_break(label: Str) -> Bool {
+  claim result or every at: Int { not has_break_at(label, at) }
+
   label.bytes.any(byte => (byte <= '\r') | (byte == 0x85) | (byte == 0xa8) | (byte == 0xa9))
 }
 
 // Most labels have a comma within their first few words, and the tokens say where to look.
 inline fn has_comma(label: Str, tokens: [Token]) -> Bool {
+  proved require have_places(tokens, label)
+  claim result != has_no_comma(label, label.size)
+
+  proof words_lose_nothing(label, 0, true)
+  proof commas_are_noted(label, 0, true)
   var from = 0
-  for token in tokens {
+  for _at, token in tokens {
+    invariant from == (tokens.get(_at - 1)?.end else 0) and has_no_comma(label, from)
+
     if token.follows_comma and any i in from..token.start { is_comma_at(label, i) } { return true }
     from = token.end
   }
@@ -35,17 +70,19 @@ inline fn has_comma(label: Str, tokens: [Token]) -> Bool {
   any i in from..label.size { is_comma_at(label, i) }
 }
 
-fn has_stop_inside_line(label: Str, tokens: [Token]) -> Bool {
-  any at in 1..tokens.size {
-    (from, to) = (tokens[at - 1].end, tokens[at].start)
-    (any i in from..to - 1 { is_stop_at(label, i) })
-      and not any i in from..to { is_line_break_at(label, i) }
-  }
+// Whether the gap between two words has a stop, and the words are on one line.
+inline fn has_stop_between(label: Str, from: Size, to: Size) -> Bool {
+  claim result == is_stop_inside_line(label, from, to)
+
+  (any i in from..to { is_stop_at(label, i) })
+    and not any i in from..to { is_line_break_at(label, i) }
 }
 
 // A "," between two digits is left out.
 inline fn is_comma_at(label: Str, at: Size) -> Bool {
-  (c, _) = label.bytes.decode_char(at) else return false
+  claim result == has_comma_at(label, at)
+
+  c = read_char(label, at) else return false
   kind_of(c) == :comma
     and not (c == ','
       and kind_of_byte(label, at - 1) == :digit
@@ -54,17 +91,38 @@ inline fn is_comma_at(label: Str, at: Size) -> Bool {
 
 // A stop is a period or a dash with a space after it.
 inline fn is_stop_at(label: Str, at: Size) -> Bool {
-  (c, size) = label.bytes.decode_char(at) else return false
-  is_period_or_dash(c) and label.bytes.decode_char(at + size) is some((next, _)) and is_space(next)
+  claim result == has_stop_at(label, at)
+
+  c = read_char(label, at) else return false
+  is_period_or_dash(c) and read_char(label, at + c.utf8_size()) is some(next) and is_space(next)
 }
 
 inline fn is_line_break_at(label: Str, at: Size) -> Bool {
-  label.bytes.decode_char(at) is some((c, _)) and is_line_break(c)
+  claim result == has_line_break_at(label, at)
+
+  read_char(label, at) is some(c) and is_line_break(c)
 }
 
 // The kind of the character that this byte is part of. There's a gap on each side of a text.
 inline fn kind_of_byte(text: Str, at: Int) -> Kind {
+  claim result == kind_at(text, at)
+
   var start = at
-  while text.get(start) is some(0x80..=0xbf) { start -= 1 }
-  if text.bytes.decode_char(start) is some((c, _)) { kind_of(c) } else { :gap }
+  while text.get(start) is some(0x80..=0xbf) {
+    invariant kind_at(text, start) == kind_at(text, at)
+
+    start -= 1
+  }
+
+  if read_char(text, start) is some(c) { kind_of(c) } else { :gap }
+}
+
+// The tokens have the places and the commas of the label's words.
+spec fn have_places(tokens: [Token], label: [u8]) -> Bool {
+  words = words_of(label)
+  tokens.size == words.size and every at, token in tokens {
+    token.start == words[at].start
+      and token.end == words[at].end
+      and token.follows_comma == words[at].follows_comma
+  }
 }

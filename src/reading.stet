@@ -2,7 +2,10 @@
 // proved to read the same words, and the dictionary's claims are about them.
 
 import ./amounts { amount_from }
-import ./spelling { Kind, end_of_word, is_between_characters, kind_at, spelled }
+import ./spelling {
+  Kind, char_at, end_of_word, is_between_characters, is_line_break, is_period_or_dash, is_space,
+  kind_at, spelled,
+}
 import ./vocabulary { Key }
 
 // `start` and `end` are byte offsets. The start of the text counts as a comma.
@@ -33,6 +36,72 @@ pub spec fn end_of_word_from(text: [u8], start: Int) -> Int {
 }
 
 pub spec fn is_word(kind: Kind) -> Bool { kind is :letter | :digit | :numeral }
+
+// The words as a scan takes them. If the label is one to a line, a break counts as a comma.
+pub spec fn label_words(label: [u8]) -> [Word] {
+  opaque
+
+  claim result.size == words_of(label).size
+  claim every n, word in result { word == label_word(label, n) }
+
+  range_list(0, words_of(label).size).map(n => label_word(label, n))
+}
+
+pub spec fn label_word(label: [u8], n: Int) -> Word {
+  require 0 <= n < words_of(label).size
+
+  words = words_of(label)
+  follows_break = n > 0 and any at in words[n - 1].end..words[n].start { has_break_at(label, at) }
+  Word {
+    ..words[n],
+    follows_comma: words[n].follows_comma or (is_one_to_a_line(label) and follows_break),
+  }
+}
+
+pub spec fn is_one_to_a_line(label: [u8]) -> Bool {
+  opaque
+  words = words_of(label)
+  has_no_comma(label, label.size) and every n in 1..words.size {
+    not is_stop_inside_line(label, words[n - 1].end, words[n].start)
+  }
+}
+
+// Any comma before `end` is between two digits, or inside a word, as an amount's is.
+pub spec fn has_no_comma(label: [u8], end: Int) -> Bool {
+  every at in 0..end {
+    if has_comma_at(label, at) {
+      any word in words_of(label) { word.start <= at < word.end }
+    }
+  }
+}
+
+pub spec fn has_comma_at(label: [u8], at: Int) -> Bool {
+  char_at(label, at) is some(c)
+    and kind_at(label, at) == :comma
+    and not (c == ',' and kind_at(label, at - 1) == :digit and kind_at(label, at + 1) == :digit)
+}
+
+// The gap from `from` to `to` has a stop, and no line break.
+pub spec fn is_stop_inside_line(label: [u8], from: Int, to: Int) -> Bool {
+  (any at in from..to { has_stop_at(label, at) })
+    and not any at in from..to { has_line_break_at(label, at) }
+}
+
+pub spec fn has_stop_at(label: [u8], at: Int) -> Bool {
+  char_at(label, at) is some(c)
+    and is_period_or_dash(c)
+    and char_at(label, at + utf8_width(label[at])) is some(next)
+    and is_space(next)
+}
+
+pub spec fn has_line_break_at(label: [u8], at: Int) -> Bool {
+  char_at(label, at) is some(c) and is_line_break(c)
+}
+
+// A break is a line break or a tab.
+pub spec fn has_break_at(label: [u8], at: Int) -> Bool {
+  has_line_break_at(label, at) or label.get(at) == '\t'
+}
 
 // No word is empty, and each ends before any later one starts.
 pub spec fn are_in_order(words: [Word]) -> Bool {
@@ -103,5 +172,26 @@ pub proof fn words_are_spelled(text: [u8], at: Int, follows_comma: Bool) {
     words_are_spelled(text, end_of_word_from(text, at), false)
   } else {
     words_are_spelled(text, at + 1, follows_comma or kind == :comma)
+  }
+}
+
+// A word knows of any comma between it and the word before.
+pub proof fn commas_are_noted(text: [u8], at: Int, follows_comma: Bool) {
+  require 0 <= at <= text.size
+  decreases text.size - at
+
+  spec words = words_from(text, at, follows_comma)
+  claim every n, word in words {
+    word.follows_comma
+      or (not (n == 0 and follows_comma)
+        and every i in (words.get(n - 1)?.end else at)..word.start { kind_at(text, i) != :comma })
+  }
+
+  kind = kind_at(text, at)
+  if at == text.size { return }
+  if is_word(kind) {
+    commas_are_noted(text, end_of_word_from(text, at), false)
+  } else {
+    commas_are_noted(text, at + 1, follows_comma or kind == :comma)
   }
 }

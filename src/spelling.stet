@@ -20,6 +20,22 @@ pub inline fn kind_of(c: Char) -> Kind {
   look_up_kind(c)
 }
 
+// Returns the character that starts at this byte, if one does.
+pub inline fn read_char(text: Str, at: Int) -> Char? {
+  claim result == char_at(text, at)
+  claim if result is some(c) {
+    kind_of_code(Int(c)) == kind_at(text, at)
+      and c.utf8_size() == utf8_width(text[at])
+      and at + c.utf8_size() <= text.size
+      and is_between_characters(text, at + c.utf8_size())
+  }
+
+  (c, _) = try text.bytes.decode_char(at)
+  proof character_has_one_kind(text, at)
+  prove Int(c) == utf8_point(text, at)
+  c
+}
+
 inline fn look_up_kind(c: Char) -> Kind { common_kinds.get(Int(c)) else work_out_kind(c) }
 
 // These reach past the alphabets, past the symbols, to the end of the Japanese kana.

@@ -28,11 +28,6 @@ pub proof fn character_has_one_kind(text: [u8], at: Int) {
   claim every i in at..end { kind_at(text, i) == kind_of_code(utf8_point(text, at)) }
 }
 
-pub proof fn character_is_decoded(text: [u8], at: Int) {
-  require 0 <= at < text.size, utf8_whole(text, at)
-  claim char_at(text, at) is some(c) and Int(c) == utf8_point(text, at)
-}
-
 pub proof fn word_has_one_kind(text: [u8], kind: Kind, end: Int, at: Int) {
   require end <= at, every i in end..at { kind_at(text, i) == :invisible }
   decreases text.size - at

@@ -24,6 +24,15 @@ pub proof fn first_words(words: [Word], count: Int, fewer: Int) {
   if fewer < count { first_words(words, count - 1, fewer) }
 }
 
+pub proof fn spellings_make_phrase(words: [Word], others: [Word], count: Int) {
+  require 0 <= count <= words.size, words.size == others.size
+  require every at, word in words { word.spelling == others[at].spelling }
+  decreases count
+  claim phrase_of(words, count) == phrase_of(others, count)
+
+  if count > 0 { spellings_make_phrase(words, others, count - 1) }
+}
+
 // A trie that has a phrase has each of its beginnings.
 pub proof fn beginnings_have_nodes(trie: Trie, phrase: Phrase, count: Int) {
   require trie.node_of(phrase) is not none
