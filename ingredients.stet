@@ -4,6 +4,7 @@ pub module
 
 part proofs/ingredients
 
+import ./src/amounts
 import ./src/id_table { Hash }
 import ./src/lines { part_lines }
 import ./src/matching { Commas, allows_comma, are_marked }
@@ -317,7 +318,15 @@ pub fn Dictionary.scan(self, label: Str) -> List<Piece> {
     result.size == 1 and result[0].ingredient == number
   }
 
+  // The number that an amount begins with never finishes a name.
+  claim every piece in result { not amounts.ascii_amount_goes_on(label, piece.end) }
+
+  // In a label that's one to a line, an ingredient runs across a line break or a tab only where
+  // its phrase has a comma.
+  claim every piece in result { @has_commas_at_breaks(label, piece) }
+
   proof reading.words_lose_nothing(label, 0, true)
+  proof reading.words_stop_in_place(label, 0, true)
   proof reading.words_are_slices(label, 0, true)
   var tokens = @tokens(label)
   part_lines(label, edit tokens)
@@ -329,6 +338,10 @@ pub fn Dictionary.scan(self, label: Str) -> List<Piece> {
   pieces = matching.pieces(@trie, @commas, tokens, proof_only(found))
   proof if @ingredient_of(phrase_in(label)) is not none and @allows_commas_of(label) {
     matching.whole_phrase_is_one_piece(pieces, @trie, @commas, found)
+  }
+
+  prove every piece in pieces { @has_commas_at_breaks(label, piece) } by {
+    breaks_need_commas(self, label, piece)
   }
 
   pieces
@@ -396,6 +409,30 @@ internal spec fn Dictionary.knows(self, text: [u8], ingredient: Ingredient) -> B
 spec fn Dictionary.allows_commas_of(self, text: [u8]) -> Bool {
   every count: Int {
     if has_comma(label_words(text), count) { @allows_comma(phrase_in(text), count) }
+  }
+}
+
+spec fn Dictionary.has_commas_at_breaks(self, label: [u8], piece: Piece) -> Bool {
+  opaque
+  if piece.ingredient is none or not reading.is_one_to_a_line(label) { return true }
+
+  every at in piece.start..piece.end {
+    if spelling.has_break_at(label, at) { @has_comma_around(label_words(label), piece, at) }
+  }
+}
+
+// This byte is between two of the piece's words, and the piece's phrase may have a comma there.
+spec fn Dictionary.has_comma_around(self, words: [Word], piece: Piece, at: Int) -> Bool {
+  opaque
+  any first in 0..words.size {
+    any last in first..words.size {
+      any next in first + 1..=last {
+        words[first].start == piece.start
+          and words[last].end == piece.end
+          and words[next - 1].end <= at < words[next].start
+          and @allows_comma(phrase_of(words[first..], last + 1 - first), next - first)
+      }
+    }
   }
 }
 

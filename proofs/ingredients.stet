@@ -69,3 +69,42 @@ proof fn sweeping_keeps_commas(
     trie.beginnings_have_nodes(after, phrase, count)
   }
 }
+
+proof fn breaks_need_commas(dictionary: Dictionary, label: [u8], piece: Piece) {
+  spec words = label_words(label)
+
+  require matching.is_whole_words(piece, words),
+    matching.is_longest(piece, dictionary.trie, dictionary.commas, words)
+
+  claim dictionary.has_commas_at_breaks(label, piece)
+
+  if piece.ingredient is none or not reading.is_one_to_a_line(label) { return }
+  prove every at in piece.start..piece.end {
+    if spelling.has_break_at(label, at) { dictionary.has_comma_around(words, piece, at) }
+  } by {
+    if spelling.has_break_at(label, at) { break_needs_comma(dictionary, label, piece, at) }
+  }
+}
+
+proof fn break_needs_comma(dictionary: Dictionary, label: [u8], piece: Piece, at: Int) {
+  spec words = label_words(label)
+
+  require matching.is_whole_words(piece, words),
+    matching.is_longest(piece, dictionary.trie, dictionary.commas, words)
+  require piece.ingredient is not none, piece.start <= at < piece.end
+  require reading.is_one_to_a_line(label), spelling.has_break_at(label, at)
+
+  claim dictionary.has_comma_around(words, piece, at)
+
+  first = words.find_where(word => word.start == piece.start) else return
+  count = matching.longest_count(dictionary.trie, dictionary.commas, words[first..])
+  last = first + count - 1
+  prove count > 0 and piece.end == words[last].end
+  passed = words[first..last + 1].find_where(word => at < word.end) else return
+  next = first + passed
+  reading.words_stop_in_place(label, 0, true)
+  prove reading.stops_in_place(label, words_of(label)[next].start, words_of(label)[next].end)
+  prove first < next <= last and words[next - 1].end <= at < words[next].start
+  prove words[first..][next - first].follows_comma
+  prove dictionary.allows_comma(phrase_of(words[first..], last + 1 - first), next - first)
+}

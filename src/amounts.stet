@@ -3,8 +3,9 @@
 part proofs/amounts
 
 import ./spelling {
-  ascii_has_its_kind, char_at, read_char, end_of_word, has_sign_before, is_between_characters,
-  is_percent_sign, is_space, kind_at, kind_of, word_end, word_has_one_kind,
+  ascii_has_its_kind, has_break_at, break_is_gap, run_is_passed, char_at, read_char, end_of_word,
+  has_sign_before, is_between_characters, is_percent_sign, is_space, kind_at, kind_of, word_end,
+  word_has_one_kind,
 }
 
 // Returns where an amount ends, if one begins with the run of digits that ends at `whole`.
@@ -130,4 +131,20 @@ pub spec fn has_no_amount(text: [u8], from: Int, to: Int) -> Bool {
   every at in from..to {
     not is_between_characters(text, at) or amount_from(text, at) is none
   }
+}
+
+// An ASCII digit comes just before `at`, and then the rest of an amount. This doesn't use the
+// definition above, so that a claim about it would catch a slip there.
+pub spec fn ascii_amount_goes_on(text: [u8], at: Int) -> Bool {
+  text.get(at - 1) is some('0'..='9') and any number in at..text.size {
+    any sign in number..text.size { is_ascii_rest(text, at, number, sign) }
+  }
+}
+
+spec fn is_ascii_rest(text: [u8], whole: Int, number: Int, sign: Int) -> Bool {
+  0 <= whole <= number <= sign < text.size
+    and (number == whole or (text[whole] is '.' | ',' and number > whole + 1))
+    and (every at in whole + 1..number { text[at].is_digit() })
+    and (every at in number..sign { text[at] == ' ' })
+    and text[sign] == '%'
 }

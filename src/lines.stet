@@ -2,10 +2,13 @@
 // may wrap a name, so its line breaks count for nothing.
 
 import ./reading {
-  commas_are_noted, has_break_at, has_comma_at, has_line_break_at, has_no_comma, has_stop_at,
-  is_one_to_a_line, is_stop_inside_line, label_words, words_lose_nothing, words_of,
+  commas_are_noted, has_comma_at, has_no_comma, has_stop_at, is_one_to_a_line, is_stop_inside_line,
+  label_words, words_lose_nothing, words_of,
 }
-import ./spelling { Kind, is_line_break, is_period_or_dash, is_space, kind_at, kind_of, read_char }
+import ./spelling {
+  Kind, has_break_at, has_line_break_at, is_line_break, is_period_or_dash, is_space, kind_at,
+  kind_of, read_char,
+}
 import ./words { Token }
 
 // If the label is one to a line, this makes each line break and tab count as a comma.

@@ -1,10 +1,11 @@
 // Says what the words of a text are, one byte at a time. Only claims use this: src/words.stet is
 // proved to read the same words, and the dictionary's claims are about them.
 
-import ./amounts { amount_from }
+import ./amounts { amount_from, amounts_end_in_signs, ascii_amount_goes_on, ascii_amount_is_found }
 import ./spelling {
-  Kind, char_at, end_of_word, is_between_characters, is_line_break, is_period_or_dash, is_space,
-  kind_at, spelled,
+  Kind, ascii_has_its_kind, break_is_gap, word_has_one_kind, char_at, end_of_word,
+  is_between_characters, has_break_at, has_line_break_at, is_period_or_dash, is_space, kind_at,
+  spelled,
 }
 import ./vocabulary { Key }
 
@@ -92,15 +93,6 @@ pub spec fn has_stop_at(label: [u8], at: Int) -> Bool {
     and is_period_or_dash(c)
     and char_at(label, at + utf8_width(label[at])) is some(next)
     and is_space(next)
-}
-
-pub spec fn has_line_break_at(label: [u8], at: Int) -> Bool {
-  char_at(label, at) is some(c) and is_line_break(c)
-}
-
-// A break is a line break or a tab.
-pub spec fn has_break_at(label: [u8], at: Int) -> Bool {
-  has_line_break_at(label, at) or label.get(at) == '\t'
 }
 
 // No word is empty, and each ends before any later one starts.
@@ -194,4 +186,43 @@ pub proof fn commas_are_noted(text: [u8], at: Int, follows_comma: Bool) {
   } else {
     commas_are_noted(text, at + 1, follows_comma or kind == :comma)
   }
+}
+
+pub proof fn words_stop_in_place(text: [u8], at: Int, follows_comma: Bool) {
+  require 0 <= at <= text.size
+  decreases text.size - at
+  claim every word in words_from(text, at, follows_comma) {
+    stops_in_place(text, word.start, word.end)
+  }
+
+  kind = kind_at(text, at)
+  if at == text.size { return }
+  if is_word(kind) {
+    word_stops_in_place(text, at)
+    words_stop_in_place(text, end_of_word_from(text, at), false)
+  } else {
+    words_stop_in_place(text, at + 1, follows_comma or kind == :comma)
+  }
+}
+
+// The word doesn't end inside an amount, or run across a line break or a tab.
+pub spec fn stops_in_place(text: [u8], start: Int, end: Int) -> Bool {
+  opaque
+  not ascii_amount_goes_on(text, end) and every at in start..end { not has_break_at(text, at) }
+}
+
+proof fn word_stops_in_place(text: [u8], start: Int) {
+  require 0 <= start < text.size, is_word(kind_at(text, start))
+
+  spec end = end_of_word_from(text, start)
+  claim stops_in_place(text, start, end)
+
+  amounts_end_in_signs(text)
+  word_has_one_kind(text, kind_at(text, start), start + 1, start + 1)
+  prove every at in start..end { not has_break_at(text, at) } by {
+    if has_break_at(text, at) { break_is_gap(text, at) }
+  }
+
+  if text[end - 1] < 0x80 { ascii_has_its_kind(text, end - 1) }
+  ascii_amount_is_found(text, end)
 }

@@ -7,7 +7,7 @@ part proofs/spelling
 
 import hint
 import unicode
-import ./vocabulary { Key, chunked, chunks_lose_no_byte, chunks_of, is_spelling }
+import ./vocabulary { Key, chunked, chunks_keep_byte, chunks_lose_no_byte, chunks_of, is_spelling }
 
 // A word is a run of one of the first three kinds, so "CI77891" has the same words as "CI 77891".
 // Numerals such as ² are kept apart from digits, or a footnote would turn "PEG-4²" into "PEG-42".
@@ -348,6 +348,15 @@ pub spec fn char_at(text: [u8], at: Int) -> Char? {
 
   code = utf8_point(text, at)
   if 0 <= code <= 0x10_ffff { Char.of(u32(code)) } else { none }
+}
+
+pub spec fn has_line_break_at(text: [u8], at: Int) -> Bool {
+  char_at(text, at) is some(c) and is_line_break(c)
+}
+
+// A break is a line break or a tab.
+pub spec fn has_break_at(text: [u8], at: Int) -> Bool {
+  has_line_break_at(text, at) or text.get(at) == '\t'
 }
 
 pub spec fn is_between_characters(text: [u8], at: Int) -> Bool {

@@ -1,58 +1,72 @@
-// Why a look ahead misses no amount.
+// What an amount is made of, and so why a look ahead misses none.
 
 part of amounts
 
 spec fn may_start_amount(byte: u8) -> Bool { byte is '0'..='9' or byte >= 0xc0 }
 
-spec fn has_no_letter(text: [u8], from: Int, to: Int) -> Bool {
-  every at in from..to { text.get(at) is not some('a'..='z' | 'A'..='Z') }
+spec fn is_letter_or_break(text: [u8], at: Int) -> Bool {
+  text.get(at) is some('a'..='z' | 'A'..='Z') or has_break_at(text, at)
 }
 
-proof fn digits_have_no_letter(text: [u8], from: Int) {
-  require 0 <= from
-  claim every at in from..end_of_word(text, :digit, from, from) {
-    text.get(at) is not some('a'..='z' | 'A'..='Z')
-  } by {
-    word_has_one_kind(text, :digit, from, from)
-    if text[at] < 0x80 { ascii_has_its_kind(text, at) }
+spec fn has_no_letter_or_break(text: [u8], from: Int, to: Int) -> Bool {
+  every at in from..to { not is_letter_or_break(text, at) }
+}
+
+proof fn kinds_of_letter_and_break(text: [u8], at: Int) {
+  claim if is_letter_or_break(text, at) { kind_at(text, at) is :letter | :gap }
+
+  if has_break_at(text, at) {
+    break_is_gap(text, at)
+  } else if is_letter_or_break(text, at) {
+    ascii_has_its_kind(text, at)
   }
 }
 
-proof fn padding_has_no_letter(text: [u8], at: Int, has_spaces: Bool) {
-  decreases text.size - at
-  claim has_no_letter(text, at, end_of_padding(text, at, has_spaces))
-
-  if char_at(text, at) is none { return }
-  if text[at] < 0x80 { ascii_has_its_kind(text, at) }
-  padding_has_no_letter(text, at + utf8_width(text[at]), has_spaces)
+proof fn digits_fit_amount(text: [u8], from: Int) {
+  claim every at in from..end_of_word(text, :digit, from, from) {
+    not is_letter_or_break(text, at)
+  } by {
+    word_has_one_kind(text, :digit, from, from)
+    kinds_of_letter_and_break(text, at)
+  }
 }
 
-proof fn amount_has_no_letter(text: [u8], whole: Int) {
+proof fn padding_fits_amount(text: [u8], at: Int, has_spaces: Bool) {
+  decreases text.size - at
+  claim has_no_letter_or_break(text, at, end_of_padding(text, at, has_spaces))
+
+  if char_at(text, at) is none { return }
+  kinds_of_letter_and_break(text, at)
+  padding_fits_amount(text, at + utf8_width(text[at]), has_spaces)
+}
+
+proof fn rest_fits_amount(text: [u8], whole: Int) {
   require 0 <= whole
   claim if end_of_amount(text, whole) is some(end) {
-    has_no_letter(text, whole, end) and has_sign_before(text, end)
+    has_no_letter_or_break(text, whole, end) and has_sign_before(text, end)
   }
 
   mark = end_of_padding(text, whole, false)
   decimals = end_of_padding(text, mark + 1, false)
-  padding_has_no_letter(text, whole, false)
-  padding_has_no_letter(text, whole, true)
-  padding_has_no_letter(text, mark + 1, false)
-  digits_have_no_letter(text, decimals)
-  padding_has_no_letter(text, end_of_word(text, :digit, decimals, decimals), true)
+  padding_fits_amount(text, whole, false)
+  padding_fits_amount(text, whole, true)
+  padding_fits_amount(text, mark + 1, false)
+  digits_fit_amount(text, decimals)
+  padding_fits_amount(text, end_of_word(text, :digit, decimals, decimals), true)
 }
 
 pub proof fn amounts_end_in_signs(text: [u8]) {
   claim every start in 0..text.size {
-    if is_between_characters(text, start) and amount_from(text, start) is some(end) {
-      may_start_amount(text[start])
-        and has_no_letter(text, start, end)
+    if amount_from(text, start) is some(end) {
+      (may_start_amount(text[start]) or not is_between_characters(text, start))
+        and has_no_letter_or_break(text, start, end)
         and has_sign_before(text, end)
     }
   } by {
     if text[start] < 0x80 { ascii_has_its_kind(text, start) }
-    digits_have_no_letter(text, start + 1)
-    amount_has_no_letter(text, end_of_word(text, :digit, start + 1, start + 1))
+    kinds_of_letter_and_break(text, start)
+    digits_fit_amount(text, start + 1)
+    rest_fits_amount(text, end_of_word(text, :digit, start + 1, start + 1))
   }
 }
 
@@ -65,4 +79,47 @@ proof fn mark_ends_padding(text: [u8], at: Int) {
   if char_at(text, at) is not none and kind_at(text, at) == :invisible {
     mark_ends_padding(text, at + utf8_width(text[at]))
   }
+}
+
+proof fn spaces_are_passed(text: [u8], from: Int, sign: Int) {
+  require 0 <= from <= sign < text.size,
+    text[sign] == '%',
+    every at in from..sign { text[at] == ' ' }
+  decreases sign - from
+  claim end_of_padding(text, from, true) == sign and end_of_padding(text, from, false) == from
+  claim kind_at(text, from) == :gap
+
+  ascii_has_its_kind(text, from)
+  if from < sign { spaces_are_passed(text, from + 1, sign) }
+}
+
+// The definition finds each amount that's written in ASCII.
+pub proof fn ascii_amount_is_found(text: [u8], whole: Int) {
+  claim if ascii_amount_goes_on(text, whole) { end_of_amount(text, whole) is not none }
+
+  prove every number in whole..text.size {
+    every sign in number..text.size {
+      if is_ascii_rest(text, whole, number, sign) { end_of_amount(text, whole) is not none }
+    }
+  } by {
+    ascii_rest_is_found(text, whole, number, sign)
+  }
+}
+
+proof fn ascii_rest_is_found(text: [u8], whole: Int, number: Int, sign: Int) {
+  claim if is_ascii_rest(text, whole, number, sign) { end_of_amount(text, whole) is not none }
+
+  if not is_ascii_rest(text, whole, number, sign) { return }
+  spaces_are_passed(text, number, sign)
+  if number == whole { return }
+
+  ascii_has_its_kind(text, whole)
+  prove every at in whole + 1..number { kind_at(text, at) == :digit } by {
+    ascii_has_its_kind(text, at)
+  }
+
+  run_is_passed(text, :digit, :digit, whole + 1, whole + 1, number)
+  prove end_of_padding(text, whole, false) == whole
+    and end_of_padding(text, whole + 1, false) == whole + 1
+  prove end_of_word(text, :digit, whole + 1, whole + 1) == number
 }

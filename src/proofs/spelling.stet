@@ -28,6 +28,18 @@ pub proof fn character_has_one_kind(text: [u8], at: Int) {
   claim every i in at..end { kind_at(text, i) == kind_of_code(utf8_point(text, at)) }
 }
 
+pub proof fn break_is_gap(text: [u8], at: Int) {
+  require has_break_at(text, at)
+  claim kind_at(text, at) == :gap
+
+  breaks_have_their_kinds(utf8_point(text, at))
+}
+
+proof fn breaks_have_their_kinds(code: Int) {
+  require code is 9..=13 | 0x85 | 0x2028 | 0x2029
+  claim kind_of_code(code) == :gap
+}
+
 pub proof fn word_has_one_kind(text: [u8], kind: Kind, end: Int, at: Int) {
   require end <= at, every i in end..at { kind_at(text, i) == :invisible }
   decreases text.size - at
@@ -64,4 +76,22 @@ pub proof fn only_case_is_ignored(one: [u8], other: [u8]) {
   prove made_small(other) == other.map(byte => byte.lower_ascii())
 
   if spelled(one) == spelled(other) { chunks_lose_no_byte(made_small(one), made_small(other)) }
+}
+
+// However an amount is written, it isn't taken for a word of ASCII digits.
+pub proof fn amount_is_no_number(amount: [u8], number: [u8]) {
+  require has_sign_before(amount, amount.size)
+  require number.size > 0, every byte in number { byte.is_digit() }
+  claim spelled(amount) != spelled(number)
+
+  prove not is_simple(amount) by {
+    prove not is_simple_byte(amount[amount.size - 1]) or not is_simple_byte(amount[amount.size - 3])
+  }
+
+  if amount.size <= 1 << 48
+      and is_utf8(amount)
+      and known_bytes(amount) is some(bytes)
+      and spelled(amount) == spelled(number) {
+    chunks_keep_byte(bytes, made_small(number), bytes.size - 1)
+  }
 }

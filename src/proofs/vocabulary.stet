@@ -34,12 +34,19 @@ pub proof fn chunks_lose_no_byte(one: [u8], other: [u8]) {
   prove every at in 0..max(one.size, other.size) {
     padded_byte(one, at) == padded_byte(other, at)
   } by {
-    eight_lose_no_byte(one, at / 8 * 8, at % 8)
-    eight_lose_no_byte(other, at / 8 * 8, at % 8)
+    chunks_keep_byte(one, other, at)
   }
 
   shorter = min(one.size, other.size)
   prove padded_byte(one, shorter) == padded_byte(other, shorter)
+}
+
+pub proof fn chunks_keep_byte(one: [u8], other: [u8], at: Int) {
+  require chunked(one) == chunked(other), 0 <= at < max(one.size, other.size)
+  claim padded_byte(one, at) == padded_byte(other, at)
+
+  eight_lose_no_byte(one, at / 8 * 8, at % 8)
+  eight_lose_no_byte(other, at / 8 * 8, at % 8)
 }
 
 proof fn eight_lose_no_byte(bytes: [u8], at: Int, k: Int) {
