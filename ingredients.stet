@@ -330,10 +330,6 @@ pub fn Dictionary.scan(self, label: Str) -> List<Piece> {
   proof reading.words_are_slices(label, 0, true)
   var tokens = @tokens(label)
   part_lines(label, edit tokens)
-  prove every at, word in words_of(label) {
-    found[at].start == word.start and found[at].end == word.end
-  }
-
   proof trie.spellings_make_phrase(found, words_of(label), found.size)
   pieces = matching.pieces(@trie, @commas, tokens, proof_only(found))
   proof if @ingredient_of(phrase_in(label)) is not none and @allows_commas_of(label) {

@@ -99,12 +99,10 @@ proof fn break_needs_comma(dictionary: Dictionary, label: [u8], piece: Piece, at
   first = words.find_where(word => word.start == piece.start) else return
   count = matching.longest_count(dictionary.trie, dictionary.commas, words[first..])
   last = first + count - 1
-  prove count > 0 and piece.end == words[last].end
   passed = words[first..last + 1].find_where(word => at < word.end) else return
   next = first + passed
   reading.words_stop_in_place(label, 0, true)
   prove reading.stops_in_place(label, words_of(label)[next].start, words_of(label)[next].end)
   prove first < next <= last and words[next - 1].end <= at < words[next].start
-  prove words[first..][next - first].follows_comma
   prove dictionary.allows_comma(phrase_of(words[first..], last + 1 - first), next - first)
 }

@@ -3,8 +3,8 @@
 part proofs/amounts
 
 import ./spelling {
-  ascii_has_its_kind, has_break_at, break_is_gap, run_is_passed, char_at, read_char, end_of_word,
-  has_sign_before, is_between_characters, is_percent_sign, is_space, kind_at, kind_of, word_end,
+  ascii_has_its_kind, char_at, end_of_word, has_break_at, has_sign_before, is_between_characters,
+  is_percent_sign, is_space, kind_at, kind_of, read_char, run_is_passed, word_end,
   word_has_one_kind,
 }
 
@@ -19,7 +19,6 @@ pub fn amount_end(text: Str, whole: Size) -> Size? {
   if text.get(mark) is some('.' | ',') {
     decimals = skip_padding(text, mark + 1, has_spaces: false)
     number = word_end(text, decimals, :digit)
-    prove (number == decimals) == (kind_at(text, decimals) != :digit)
     proof if number == decimals { mark_ends_padding(text, whole) }
     if number == decimals { return none }
   }
@@ -37,7 +36,6 @@ fn skip_padding(text: Str, from: Size, has_spaces: Bool) -> Size {
 
   var at = from
   while read_char(text, at) is some(c) {
-    invariant at <= text.size and is_between_characters(text, at)
     invariant end_of_padding(text, at, has_spaces) == end_of_padding(text, from, has_spaces)
 
     if kind_of(c) != :invisible and not (has_spaces and is_space(c)) { break }

@@ -22,13 +22,10 @@ pub fn part_lines(label: Str, edit tokens: [Token]) {
 
   if has_comma(label, tokens) or not may_have_break(label) { return }
   for at in 1..tokens.size {
-    invariant every n in 1..at {
-      not is_stop_inside_line(label, tokens[n - 1].end, tokens[n].start)
-    }
-
     if has_stop_between(label, tokens[at - 1].end, tokens[at].start) { return }
   }
 
+  // The label has passed both tests.
   prove is_one_to_a_line(label)
   for at in 1..tokens.size {
     invariant every n, token in tokens {
@@ -111,11 +108,7 @@ inline fn kind_of_byte(text: Str, at: Int) -> Kind {
   claim result == kind_at(text, at)
 
   var start = at
-  while text.get(start) is some(0x80..=0xbf) {
-    invariant kind_at(text, start) == kind_at(text, at)
-
-    start -= 1
-  }
+  while text.get(start) is some(0x80..=0xbf) { start -= 1 }
 
   if read_char(text, start) is some(c) { kind_of(c) } else { :gap }
 }

@@ -3,9 +3,8 @@
 
 import ./amounts { amount_from, amounts_end_in_signs, ascii_amount_goes_on, ascii_amount_is_found }
 import ./spelling {
-  Kind, ascii_has_its_kind, break_is_gap, word_has_one_kind, char_at, end_of_word,
-  is_between_characters, has_break_at, has_line_break_at, is_period_or_dash, is_space, kind_at,
-  spelled,
+  Kind, ascii_has_its_kind, break_is_gap, char_at, end_of_word, has_break_at, has_line_break_at,
+  is_between_characters, is_period_or_dash, is_space, kind_at, spelled, word_has_one_kind,
 }
 import ./vocabulary { Key }
 

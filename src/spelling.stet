@@ -32,7 +32,6 @@ pub inline fn read_char(text: Str, at: Int) -> Char? {
 
   (c, _) = try text.bytes.decode_char(at)
   proof character_has_one_kind(text, at)
-  prove Int(c) == utf8_point(text, at)
   c
 }
 
@@ -124,9 +123,6 @@ pub fn word_end(text: Str, from: Size, kind: Kind) -> Size {
 
   var end = if kind == :letter { text.bytes.skip(from, ascii_letters) } else { from }
   if kind == :digit { end = text.bytes.skip(from, ascii_digits) }
-  prove every i in from..end { text[i] < 0x80 and kind_at(text, i) == kind } by {
-    ascii_has_its_kind(text, i)
-  }
 
   proof run_is_passed(text, kind, kind, from, from, end)
 

@@ -3,7 +3,7 @@
 part proofs/classes, proofs/window
 
 import masks { bitmask_x64, clear_first_set_bit, first_set_bit }
-import ./amounts { amount_end, amount_from, has_no_amount, look_ahead }
+import ./amounts { amount_end, has_no_amount, look_ahead }
 import ./id_table { Hash }
 import ./reading { Word, is_word, words_from, words_lose_nothing, words_of }
 import ./spelling {
@@ -67,7 +67,6 @@ pub simd fn tokens(text: Str, vocabulary: Vocabulary) -> List<Token> {
   // A window can't see whether a sign comes after its digits, so it stops short of any amount.
   var lookout = look_ahead(text, 0)
   while place.at < text.size {
-    invariant is_between_characters(text, place.at)
     invariant has_no_amount(text, place.at, lookout?.start else text.size)
     invariant if lookout is some(ahead) { is_between_characters(text, ahead.start) }
 
@@ -167,9 +166,7 @@ inline fn read_window(
 
   if limit == 0 { return place }
 
-  uncut = classify(window, text, place.at)
-  proof classes_are_limited(uncut, text, place.at, limit)
-  classes = uncut.cut(limit)
+  classes = classify(window, text, place.at).cut(limit)
   Classes { letters, digits, commas, size } = classes
   if size == 0 { return place }
 

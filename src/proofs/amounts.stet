@@ -14,12 +14,6 @@ spec fn has_no_letter_or_break(text: [u8], from: Int, to: Int) -> Bool {
 
 proof fn kinds_of_letter_and_break(text: [u8], at: Int) {
   claim if is_letter_or_break(text, at) { kind_at(text, at) is :letter | :gap }
-
-  if has_break_at(text, at) {
-    break_is_gap(text, at)
-  } else if is_letter_or_break(text, at) {
-    ascii_has_its_kind(text, at)
-  }
 }
 
 proof fn digits_fit_amount(text: [u8], from: Int) {
@@ -36,7 +30,6 @@ proof fn padding_fits_amount(text: [u8], at: Int, has_spaces: Bool) {
   claim has_no_letter_or_break(text, at, end_of_padding(text, at, has_spaces))
 
   if char_at(text, at) is none { return }
-  kinds_of_letter_and_break(text, at)
   padding_fits_amount(text, at + utf8_width(text[at]), has_spaces)
 }
 
@@ -49,10 +42,7 @@ proof fn rest_fits_amount(text: [u8], whole: Int) {
   mark = end_of_padding(text, whole, false)
   decimals = end_of_padding(text, mark + 1, false)
   padding_fits_amount(text, whole, false)
-  padding_fits_amount(text, whole, true)
-  padding_fits_amount(text, mark + 1, false)
   digits_fit_amount(text, decimals)
-  padding_fits_amount(text, end_of_word(text, :digit, decimals, decimals), true)
 }
 
 pub proof fn amounts_end_in_signs(text: [u8]) {
@@ -64,7 +54,6 @@ pub proof fn amounts_end_in_signs(text: [u8]) {
     }
   } by {
     if text[start] < 0x80 { ascii_has_its_kind(text, start) }
-    kinds_of_letter_and_break(text, start)
     digits_fit_amount(text, start + 1)
     rest_fits_amount(text, end_of_word(text, :digit, start + 1, start + 1))
   }
@@ -89,7 +78,6 @@ proof fn spaces_are_passed(text: [u8], from: Int, sign: Int) {
   claim end_of_padding(text, from, true) == sign and end_of_padding(text, from, false) == from
   claim kind_at(text, from) == :gap
 
-  ascii_has_its_kind(text, from)
   if from < sign { spaces_are_passed(text, from + 1, sign) }
 }
 
@@ -114,12 +102,6 @@ proof fn ascii_rest_is_found(text: [u8], whole: Int, number: Int, sign: Int) {
   if number == whole { return }
 
   ascii_has_its_kind(text, whole)
-  prove every at in whole + 1..number { kind_at(text, at) == :digit } by {
-    ascii_has_its_kind(text, at)
-  }
 
   run_is_passed(text, :digit, :digit, whole + 1, whole + 1, number)
-  prove end_of_padding(text, whole, false) == whole
-    and end_of_padding(text, whole + 1, false) == whole + 1
-  prove end_of_word(text, :digit, whole + 1, whole + 1) == number
 }

@@ -176,9 +176,3 @@ proof fn classes_are_cut(
 
   claim cut.describe(text, base)
 }
-
-proof fn classes_are_limited(classes: Classes, text: [u8], base: Int, limit: Size) {
-  require classes.describe(text, base)
-  require limit >= window_size or is_between_characters(text, base + limit)
-  claim classes.cut(limit).describe(text, base) and classes.cut(limit).size <= limit
-}

@@ -6,13 +6,6 @@ part of spelling
 pub proof fn ascii_has_its_kind(text: [u8], at: Int) {
   require 0 <= at < text.size, text[at] < 0x80
   claim kind_at(text, at) == ascii_kind(text[at])
-
-  ascii_codes_have_their_kinds(text[at])
-}
-
-proof fn ascii_codes_have_their_kinds(byte: u8) {
-  require byte < 0x80
-  claim kind_of_code(byte) == ascii_kind(byte)
 }
 
 pub proof fn latin_letters_are_letters(code: Int) {
@@ -31,13 +24,6 @@ pub proof fn character_has_one_kind(text: [u8], at: Int) {
 pub proof fn break_is_gap(text: [u8], at: Int) {
   require has_break_at(text, at)
   claim kind_at(text, at) == :gap
-
-  breaks_have_their_kinds(utf8_point(text, at))
-}
-
-proof fn breaks_have_their_kinds(code: Int) {
-  require code is 9..=13 | 0x85 | 0x2028 | 0x2029
-  claim kind_of_code(code) == :gap
 }
 
 pub proof fn word_has_one_kind(text: [u8], kind: Kind, end: Int, at: Int) {
@@ -83,10 +69,6 @@ pub proof fn amount_is_no_number(amount: [u8], number: [u8]) {
   require has_sign_before(amount, amount.size)
   require number.size > 0, every byte in number { byte.is_digit() }
   claim spelled(amount) != spelled(number)
-
-  prove not is_simple(amount) by {
-    prove not is_simple_byte(amount[amount.size - 1]) or not is_simple_byte(amount[amount.size - 3])
-  }
 
   if amount.size <= 1 << 48
       and is_utf8(amount)

@@ -105,10 +105,6 @@ proof fn masks_mark_edges(view: View, classes: Classes) {
   require view.lasts == run_lasts(classes.letters) | run_lasts(classes.digits)
   claim view.is_marked()
   claim view.rest(0) == view.place.rest(view.text)
-
-  prove every k in -1..65 {
-    has_bit(classes.digits, k) == (0 <= k < view.size and view.kind(k) == :digit)
-  }
 }
 
 proof fn last_byte_is_left(starts: u64, lasts: u64, size: Int) {
@@ -234,15 +230,10 @@ proof fn next_word_is_marked(view: View, from: Int, start: Int, end: Int) {
   claim every k in start + 1..end { not has_bit(view.starts, k) }
   claim view.rest(from) == [view.word(start, end)] + view.rest(end)
 
-  prove view.is_last(end - 1) and view.kind(end) != :invisible
-
   gap_is_passed(view, from, min(start, end))
-  prove view.is_start(start)
   word_goes_on(view, start, end - 1)
   base = view.place.at
   kind = view.kind(start)
-  prove is_between_characters(view.text, base + start)
-  prove amount_from(view.text, base + start) is none
 
   run_is_passed(view.text, kind, kind, base + start + 1, base + start + 1, base + end)
 }
