@@ -1,5 +1,6 @@
 // Fills dictionaries of a realistic size and of a million phrases, scans labels made from them, and
-// removes every phrase again. It panics at a wrong answer, and prints how long each part took.
+// removes every phrase again. It also scans some very long labels. It panics at a wrong answer, and
+// prints how long each part took.
 
 import ingredients { Dictionary, Piece }
 import random
@@ -91,7 +92,35 @@ fn exercise(phrase_count: Size) {
   if dictionary.size != 0 or dictionary.scan(all_labels).size != 1 { panic("a phrase was left") }
 }
 
+// Each label is a part that's repeated a million times, between two others. If a search for an
+// amount or a line went back over the label each time, it wouldn't finish.
+const long_labels: List<(Text, Text, Text, Size)> = [
+  ("", "Aqua\n", "", 1_000_000),
+  ("", "Aqua 0,5 %\t", "", 2_000_000),
+  ("", "1,", "5%\n", 1),
+  ("", "1％", "", 1),
+  ("", "%", "", 0),
+  ("", "Å", "%", 1),
+  ("", "1", "%", 1),
+  ("1", "\u{a0}\u{ad}", "% Aqua", 2),
+  ("1", " ", "Aqua %", 2),
+  ("Aqua", ". ", "\nAqua", 2),
+]
+
+fn scan_long_labels() {
+  var dictionary = Dictionary.new()
+  dictionary.add("Aqua", 1)
+  Console.print("long labels")
+  for number, (start, part, end, piece_count) in long_labels {
+    label = "{start}{part.repeat(1_000_000)}{end}"
+    timed("a part of label {number}", 1_000_000, () => {
+      if dictionary.scan(label).size != piece_count { panic("a long label was misread") }
+    })
+  }
+}
+
 fn main() {
+  scan_long_labels()
   exercise(50_000)
   exercise(1_000_000)
 }
