@@ -1,11 +1,9 @@
 # Notes
 
 ## Open questions about the spec
-- **May a phrase that has no comma match across a label's comma?** The spec says that a phrase wins "even when it contains a comma", and that punctuation is inconsistent. Here a match crosses a comma only where the dictionary's phrase has one. Otherwise "Lavender, Water" would silently become the single ingredient "Lavender Water". The price is that "Alcohol, Denat." needs a spelling with that comma in the dictionary, or "Denat" is reported as unknown. The same goes for the Japanese `・`, which both parts lists and appears inside names.
-- **Should more marks part a list?** A period, colon, slash, dash, star, arrow or emoji doesn't, since a name may have one inside it.
-- **Should signs and primes tell two names apart?** They're ignored, so "(-)-Limonene" is taken for "(+)-Limonene", and "N,N-Dimethylurea" for "N,N'-Dimethylurea", with no warning. A dictionary can't give the two different numbers. If they counted, a label that left one out would need a synonym.
-- **Are enclosed letters words?** Here they're symbols, because labels use Ⓡ for ®. So "Ⓐⓠⓤⓐ" gives no piece at all. As words they'd be found, and each Ⓡ would be reported as unknown.
-- **What is a standard ingredient number?** The spec names no register, so it's any u32 that the caller supplies.
+- **Should a period or a dash between a name and a number turn off the rule about lines?** It does, since numbers are words. So a numbered list ("1. Lanolin") isn't one to a line, and nor is one with a line like "Alcohol Denat. 5%" or "Aqua - 70%". Its lines may then be merged with no warning.
+- **Should more ways to write an amount count?** Only `%` and `％` are signs, so "Ceramide 3٪" and "Ceramide 3﹪" are Ceramide 3 with no warning, and so is a row with a tab before its `%`. An amount starts at a digit, so "Retinol .5%" is taken for "Retinol 5%". "Ceramide 3-5%" and the full-width "Ceramide ３．５％" are Ceramide 3 and an unknown amount.
+- **Should more footnotes be kept out of names?** A circled digit is still alike to a plain one, so "Ceramide③" is Ceramide 3 with no warning. Raised and lowered digits side by side are one word, so "Vitamin B₁₂¹" isn't found as Vitamin B12.
 
 ## Rules that must always hold
 1. No word of a label is silently dropped: each is in exactly one ingredient or unrecognized stretch. That includes amounts and footnotes.
@@ -18,18 +16,23 @@
 8. In a label that's one to a line, no ingredient runs across a line break or a tab, unless its phrase was added with a comma there.
 
 ## Other rules
-- A word is a run of letters and accents, of digits, or of numerals such as ² and ½. So "B12" is two words, and "Linalool¹" is an ingredient and an unknown "¹".
+- A word is an amount, or else a run of letters and accents, of digits, or of numerals such as ² and ½. So "B12" is two words, and "Linalool¹" is an ingredient and an unknown "¹".
 - An amount is a run of digits, then perhaps a `.` or `,` and another run, then perhaps spaces, then `%` or `％`. It's read from the left, so the amount in "1,2,5%" is "2,5%". It's one word, which ends after its sign, and its decimal comma doesn't count as a comma. Invisible characters inside it are ignored.
 - Two amounts are alike just if they have the same digits before and after the decimal mark, so "0,5 %" is "0.5%" but not "0.50%".
 - A space is any of Unicode's space separators, such as the no-break ones, or a zero-width space. A tab or a line break isn't one. A digit may be of any script, but a numeral isn't one.
-- The raised digits ⁰ to ⁹ are alike only to themselves. Lowered digits are alike to plain ones, so "B₁₂" is "B12". Both are numerals, so in "B₁₂¹" they make one word, which isn't 12.
-- Punctuation and symbols, such as `*`, `®`, `+/-`, emoji and a `%` that ends no amount, aren't words, and are never reported as unknown. So "(+)-Limonene" and "(-)-Limonene" are the same phrase, and an apostrophe parts "John's" into two words. But the digit of a keycap emoji is a word, and ℹ is a letter.
+- The raised digits ⁰ to ⁹ are alike only to themselves. Lowered digits are alike to plain ones, so "B₁₂" is "B12".
+- Punctuation and symbols, such as `*`, `®`, `+/-`, emoji and a `%` that ends no amount, aren't words, and are never reported as unknown. An apostrophe parts "John's" into two words. But the digit of a keycap emoji is a word, and ℹ is a letter.
+- Signs and primes are ignored. So "(-)-Limonene" is taken for "(+)-Limonene", and "N,N-Dimethylurea" for "N,N'-Dimethylurea", with no warning, and a dictionary can't give the two different numbers.
+- Enclosed letters are symbols, because labels use Ⓡ for ®. So "Ⓐⓠⓤⓐ" gives no piece at all.
+- A match crosses a comma only where the phrase has one. So "Alcohol, Denat." needs a spelling with that comma in the dictionary, or "Denat" is reported as unknown. That goes for the Japanese `・` too, which both parts lists and appears inside names.
 - The marks that count as commas are the commas and semicolons of every script, the low quotation mark `‚`, upright bars, raised dots such as `·` and `・`, bullets, and the geometric shapes from U+25A0 to U+25FF, such as `▪` and `◆`.
+- Apart from the line breaks and tabs of a label that's one to a line, no further mark parts a list. So two names with only a period, colon, slash, dash, star, arrow or emoji between them may be taken for a third, with no warning.
 - README.md says when a label is one to a line. A line break is a line feed, carriage return, vertical tab, form feed, U+0085, U+2028 or U+2029. A tab counts as a comma there but doesn't end a line, so "Aqua⇥- Mica" has a dash between two words. A period is `.` or `。` in any of their forms, and a dash is any that Unicode lists, including hyphens and minus signs. Either needs a space directly after it to turn the rule off, so "PEG-40" and "C.I.77491" don't.
 - The replacement character U+FFFD counts as a letter, so a damaged word is reported as unknown.
 - Chinese radicals, which text from a PDF often has in place of characters, count as letters, and so do Unicode's outlined capitals. So "⽔" is found as "水". A radical that has no normal form, such as "⻩", isn't taken for the character that it looks like.
 - Words are compared after Unicode's compatibility normalization and full case folding, with the Turkish ı and İ taken as i. Invisible characters such as a soft hyphen are ignored, but a zero-width space parts words.
 - A piece runs from the start of its first word to the end of its last, so it leaves out a closing bracket or period.
 - Unknown words in a row are one stretch, even across commas.
+- An ingredient's number is any u32 that the caller supplies. It isn't checked against any register.
 - An ingredient that's named twice, as in "Aqua (Water)", is reported twice.
 - Adding a phrase again with the same number is allowed, and labels may then have the commas of either spelling, or of both at once. `get` and `remove` ignore commas, and a removal forgets all of the phrase's spellings.
