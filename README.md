@@ -52,7 +52,7 @@ demo/main.stet is a longer example. Build it with `stet build demo/main.stet -o 
 NOTES.md has the finer rules.
 
 ## Size and speed
-Each word is stored once, and a phrase is a path of 16-byte nodes. All the edges are in one hash table with slots of 4 bytes, and an edge's hash is made from its parent node's and its word's. A scan reads a label 64 bytes at a time. Where the words between two commas are exactly one phrase, it goes straight to that phrase's last edge and checks the words against the path. Elsewhere it walks the trie word by word.
+Each word is stored once, and a phrase is a path of 16-byte nodes. All the edges are in one hash table with slots of 4 bytes, and an edge's hash is made from its parent node's and its word's. A scan reads a label 64 bytes at a time, apart from its amounts. Where the words between two commas are exactly one phrase, it goes straight to that phrase's last edge and checks the words against the path. Elsewhere it walks the trie word by word.
 
 A removed phrase's nodes and words stay until about half of the trie may be unused. That removal then rebuilds the tables at the size that's needed, so it takes time in proportion to the dictionary, as an `add` does when a table grows.
 
@@ -64,7 +64,7 @@ bench/batch.stet times an exporter's batch, made up of 100,000 phrases and 100,0
 | Scan the labels | 230 ms | 2.3 µs |
 | Get, remove and add again a tenth of the phrases | 6 ms | 0.2 µs a call |
 
-To run it, use `stet build bench/batch.stet -o tmp/batch && tmp/batch`. bench/unusual.stet times tiny and odd inputs. In test/large.stet, with a million phrases and no common names, a label takes about 6 µs.
+To run it, use `stet build bench/batch.stet -o tmp/batch && tmp/batch`. bench/unusual.stet times tiny and odd inputs. The table was measured before a scan looked for amounts and lines, which adds about 8%. In test/large.stet, with a million phrases and no common names, a label takes about 6 µs.
 
 From each word of a label, a scan looks ahead no further than the longest phrase, counting removed ones until the next rebuild. The hash isn't keyed, so labels can come from anyone, but the dictionary should come from someone you trust. A scan holds 40 bytes for each of the label's words, so limit the size of a stranger's label.
 
@@ -79,21 +79,26 @@ These hold for every dictionary and every text, in each call that returns. The c
 
 **A scan**
 - The pieces are in label order, aren't empty and don't overlap. Each runs from the start of a word to the end of one, and can be sliced from the label.
-- Every word, and so every letter, digit and numeral, is in a piece. Unknown words in a row are one stretch.
-- Each ingredient is the longest phrase at its first word, among those that may have the label's commas. No such phrase starts at any word of an unrecognized stretch.
-- A label that's just one known phrase is found whole, across the phrase's own commas, whatever else is added or removed. In a longer label, a phrase that starts earlier may take some of its words.
+- Every word, and so every letter, digit, numeral and amount, is in a piece. Unknown words in a row are one stretch.
+- Each ingredient is the longest phrase at its first word, among those that may have the label's commas. Line breaks and tabs are among those commas just if the label is one to a line. No such phrase starts at any word of an unrecognized stretch.
+- A label that's just one known phrase is found whole, across the phrase's own commas, whatever else is added or removed, unless it's one to a line and has a line break or a tab between two words. In a longer label, a phrase that starts earlier may take some of its words.
+- In a label that's one to a line, an ingredient has a line break or a tab inside it only where its phrase was added with a comma.
+- No piece ends where the digits of an amount in ASCII do, as at the 3 of "3%" or at either digit of "3.5 %".
 
 **The words**
-- Reading 64 bytes at a time gives just the words, positions and commas that src/reading.stet defines a byte at a time. Each word is compared by the spelling that src/spelling.stet gives it, however long it is and whichever hashes collide.
-- Two words of ASCII letters or digits are alike just if they differ only in case.
+- Reading 64 bytes at a time gives just the words, amounts, positions and commas that src/reading.stet and src/amounts.stet define a byte at a time. Each word is compared by the spelling that src/spelling.stet gives it, however long it is and whichever hashes collide.
+- Two words of ASCII letters or digits are alike just if they differ only in case. No amount is alike to a word of ASCII digits.
 
 ### Where the proofs stop
 - They know the kind of each ASCII character and of the letters from À to ÿ, and how words of those are spelled, apart from ß. Of any other character or word, they know only that it gets the same kind or spelling each time. So for those, the proofs would miss a letter that was dropped as a symbol, or a bullet that didn't count as a comma.
+- The claims take the lists of spaces, line breaks, periods, dashes and percent signs from the code, so they'd miss one that was left out.
 - They take it that Unicode's functions return, and say nothing of a call that panics or never ends.
 - They say nothing of time or memory. A shortcut that was never taken, or a rebuild that freed nothing, would pass.
 
 ## What's only tested
 - Which other characters are letters, commas or invisible, and which of their spellings are alike. test/characters.stet tries every Unicode character, and checks it against Unicode's normal forms and its lists of marks, radicals and emoji. They're also compared with the plain dictionary in tests/plain.stet, which has a copy of the same rules.
+- That a raised digit is never alike to a plain one, which amounts are alike, and that none is alike to a number in other digits than ASCII's. tests/numbers.tests draws numbers and writes them in each way.
+- Which characters are spaces, line breaks, periods, dashes and percent signs. test/characters.stet tries every character as each.
 - That `:full` comes only when the phrases that are left really need the room, and that removed phrases give their memory back.
 - That an ordinary label is read by the bit masks, and its items are found by their last edges.
 - That calls end and don't panic. tests/model.tests, tests/same_as_plain.tests and test/batch.stet run many, and compare their answers with plain versions.
