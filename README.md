@@ -64,7 +64,7 @@ bench/batch.stet times an exporter's batch, made up of 100,000 phrases and 100,0
 | Scan the labels | 230 ms | 2.3 µs |
 | Get, remove and add again a tenth of the phrases | 6 ms | 0.2 µs a call |
 
-To run it, use `stet build bench/batch.stet -o tmp/batch && tmp/batch`. bench/unusual.stet times tiny and odd inputs. The table was measured before a scan looked for amounts and lines, which adds about 8%. In test/large.stet, with a million phrases and no common names, a label takes about 6 µs.
+To run it, use `stet build bench/batch.stet -o tmp/batch && tmp/batch`. bench/unusual.stet times tiny and odd inputs. The table was measured before a scan looked for amounts and lines, which adds about 5%. In test/large.stet, with a million phrases and no common names, a label takes about 6 µs.
 
 From each word of a label, a scan looks ahead no further than the longest phrase, counting removed ones until the next rebuild. The hash isn't keyed, so labels can come from anyone, but the dictionary should come from someone you trust. A scan holds 40 bytes for each of the label's words, so limit the size of a stranger's label.
 

@@ -5,7 +5,6 @@
 
 part proofs/spelling
 
-import hint
 import unicode
 import ./vocabulary { Key, chunked, chunks_keep_byte, chunks_lose_no_byte, chunks_of, is_spelling }
 
@@ -171,15 +170,14 @@ inline fn bytes_of(word: Str) -> List<u8> {
 fn amount_bytes(amount: Str) -> List<u8> {
   claim result.last() == '%'
 
-  // If this is inlined, the readers of ordinary words lose their AVX-512 versions.
-  hint.no_inline()
   var number = ""
   for c in amount.chars {
     if c is '.' | ',' { number.push('.') }
     if kind_of(c) == :digit { number.push_char(c) }
   }
 
-  uniform_bytes(number) + ['%']
+  digits = if number.is_ascii() { number.into_bytes() } else { work_out_spelling(number) }
+  digits + ['%']
 }
 
 inline fn uniform_bytes(word: Str) -> List<u8> {
