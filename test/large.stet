@@ -98,6 +98,7 @@ const long_labels: List<(Text, Text, Text, Size)> = [
   ("", "Aqua\n", "", 1_000_000),
   ("", "Aqua 0,5 %\t", "", 2_000_000),
   ("", "1,", "5%\n", 1),
+  ("", "9 ", "%", 1),
   ("", "1％", "", 1),
   ("", "%", "", 0),
   ("", "Å", "%", 1),

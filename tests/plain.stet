@@ -53,6 +53,7 @@ fn amount_size(text: Str) -> Size? {
     }
 
     if part == "." or not shape.ends_with(part) { shape.add(part) }
+    if shape.size > "9.9 ".size { return none }
   }
 
   none
@@ -98,11 +99,13 @@ fn is_period_or_dash(c: Char) -> Bool {
 }
 
 fn is_one_to_a_line(label: Str) -> Bool {
-  found = words(label)
+  var is_in_word = List.filled(label.size, false)
+  for word in words(label) { is_in_word[word.start..word.end].fill(true) }
+
   chars = label.char_list()
   var lines: List<Text> = [""], i = 0
   for (at, c) in unicode.char_indices(label) {
-    if kind_of(c) == :comma and not found.any(word => word.start <= at < word.end) {
+    if kind_of(c) == :comma and not is_in_word[at] {
       sides = [i - 1, i + 1].filter_map(side => chars.get(side).map(near => kind_of(near)))
       if c != ',' or sides != [:digit, :digit] { return false }
     }
