@@ -5,11 +5,13 @@ pub module
 part proofs/ingredients
 
 import ./src/amounts
+import ./src/entries
 import ./src/id_table { Hash }
 import ./src/lines { part_lines }
 import ./src/matching { Commas, allows_comma, are_marked }
 import ./src/reading { Word, label_words, words_of }
 import ./src/spelling { spelling_of }
+import ./src/terms { terms_of }
 import ./src/trie { NodeId, Phrase, Trie, edge_hash, phrase_of, root, root_hash }
 import ./src/vocabulary { unknown_key }
 import ./src/words { Token, stand_for }
@@ -20,6 +22,12 @@ pub type Ingredient = u32
 // A part of a label: one ingredient's name, or an unrecognized stretch if `ingredient` is none.
 // `start` and `end` are byte offsets, and `label[piece.start..piece.end]` is its text.
 pub type Piece = matching.Piece
+
+// An item of a label's list, with one verdict. `start` and `end` are byte offsets.
+pub type Entry = entries.Entry
+
+// `one(number)`, `mixed(numbers)` or `unknown`.
+pub type Verdict = entries.Verdict
 
 // Why a phrase wasn't added. `taken` holds the other ingredient that its words already name, and
 // `full` means that the trie would need 2^32 nodes.
@@ -329,7 +337,7 @@ pub fn Dictionary.scan(self, label: Str) -> List<Piece> {
   proof reading.words_stop_in_place(label, 0, true)
   proof reading.words_are_slices(label, 0, true)
   var tokens = @tokens(label)
-  part_lines(label, edit tokens)
+  _ = part_lines(label, edit tokens)
   proof trie.spellings_make_phrase(found, words_of(label), found.size)
   pieces = matching.pieces(@trie, @commas, tokens, proof_only(found))
   proof if @ingredient_of(phrase_in(label)) is not none and @allows_commas_of(label) {
@@ -341,6 +349,17 @@ pub fn Dictionary.scan(self, label: Str) -> List<Piece> {
   }
 
   pieces
+}
+
+// Returns a label's entries, in order. Every word is in one of them. README.md says where they
+// part, and how each gets its verdict.
+pub fn Dictionary.entries(self, label: Str) -> List<Entry> {
+  spec found = label_words(label)
+
+  var tokens = @tokens(label)
+  is_one_to_a_line = part_lines(label, edit tokens)
+  pieces = matching.pieces(@trie, @commas, tokens, proof_only(found))
+  entries.entries_of(terms_of(label, tokens, is_one_to_a_line), tokens, pieces)
 }
 
 fn Dictionary.tokens(self, text: Str) -> List<Token> { words.tokens(text, @trie.vocabulary) }

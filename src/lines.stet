@@ -11,8 +11,9 @@ import ./spelling {
 }
 import ./words { Token }
 
-// If the label is one to a line, this makes each line break and tab count as a comma.
-pub fn part_lines(label: Str, edit tokens: [Token]) {
+// If the label is one to a line, this makes each line break and tab count as a comma. It returns
+// whether they count, though for a label that has none, it may not trouble to find out.
+pub fn part_lines(label: Str, edit tokens: [Token]) -> Bool {
   spec words = label_words(label)
 
   proved require have_places(tokens, label)
@@ -20,9 +21,11 @@ pub fn part_lines(label: Str, edit tokens: [Token]) {
     token == Token { ..(old tokens)[at], follows_comma: words[at].follows_comma }
   }
 
-  if has_comma(label, tokens) or not may_have_break(label) { return }
+  claim if any at: Int { has_break_at(label, at) } { result == is_one_to_a_line(label) }
+
+  if has_comma(label, tokens) or not may_have_break(label) { return false }
   for at in 1..tokens.size {
-    if has_stop_between(label, tokens[at - 1].end, tokens[at].start) { return }
+    if has_stop_between(label, tokens[at - 1].end, tokens[at].start) { return false }
   }
 
   // The label has passed both tests.
@@ -43,6 +46,8 @@ pub fn part_lines(label: Str, edit tokens: [Token]) {
       tokens[at].follows_comma = true
     }
   }
+
+  true
 }
 
 // Every line break and tab ends in one of these bytes.

@@ -99,11 +99,13 @@ pub fn is_space(c: Char) -> Bool {
 
 pub fn is_line_break(c: Char) -> Bool { c is '\n'..='\r' | '\u{85}' | '\u{2028}' | '\u{2029}' }
 
-pub fn is_period_or_dash(c: Char) -> Bool {
-  match c {
-    '.' | '․' | '﹒' | '．' | '。' | '｡' | '︒' => true
+pub fn is_period_or_dash(c: Char) -> Bool { is_period(c) or is_dash(c) }
 
-    // These are all that Unicode lists as dashes, which includes hyphens and minus signs.
+pub fn is_period(c: Char) -> Bool { c is '.' | '․' | '﹒' | '．' | '。' | '｡' | '︒' }
+
+// These are all that Unicode lists as dashes, which includes hyphens and minus signs.
+pub fn is_dash(c: Char) -> Bool {
+  match c {
     '-' | '\u{58a}' | '\u{5be}' | '\u{1400}' | '\u{1806}' | '\u{2010}'..='\u{2015}' => true
     '\u{2053}' | '\u{207b}' | '\u{208b}' | '\u{2212}' | '\u{2e17}' | '\u{2e1a}' | '\u{2e3a}' => true
     '\u{2e3b}' | '\u{2e40}' | '\u{2e5d}' | '\u{301c}' | '\u{3030}' | '\u{30a0}' | '\u{fe31}' => true

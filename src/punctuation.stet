@@ -1,0 +1,34 @@
+// Says what the characters between a label's words mean for its entries.
+
+import ./spelling { is_dash, is_line_break, is_period, is_space, kind_of, read_char }
+
+// A `stop` is a period, a dash or a colon that parts entries.
+pub type Sign = comma | stop
+
+// Returns the sign that starts at this byte, which isn't in a word.
+pub fn sign_at(label: Str, at: Size, is_one_to_a_line: Bool) -> Sign? {
+  c = try read_char(label, at)
+  after = at + c.utf8_size()
+  match c {
+    ' ' => none
+    ',' | ':' if is_digit(char_before(label, at)) and is_digit(read_char(label, after)) => none
+    ':' | '：' => :stop
+    _ if kind_of(c) == :comma or (is_one_to_a_line and is_break(c)) => :comma
+    _ if not is_white_space(read_char(label, after)) => none
+    _ if is_period(c) or (is_dash(c) and is_white_space(char_before(label, at))) => :stop
+    else => none
+  }
+}
+
+fn is_break(c: Char) -> Bool { is_line_break(c) or c == '\t' }
+
+fn is_white_space(neighbor: Char?) -> Bool { neighbor is some(c) and (is_space(c) or is_break(c)) }
+
+fn is_digit(neighbor: Char?) -> Bool { neighbor is some(c) and kind_of(c) == :digit }
+
+fn char_before(text: Str, at: Size) -> Char? {
+  var start = at - 1
+  while text.get(start) is some(0x80..=0xbf) { start -= 1 }
+
+  read_char(text, start)
+}

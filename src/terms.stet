@@ -1,0 +1,46 @@
+// Reads a label as a row of terms, with the punctuation that's before each. It needs no dictionary.
+
+import ./punctuation { sign_at }
+import ./words { Token }
+
+// The strongest thing between two terms that would part two entries.
+pub type Parting = joined | stop | comma
+
+pub data Gap { parting: Parting = :joined }
+
+// `start` and `end` are byte offsets. The term has the words from `first_word` up to `end_word`.
+pub data Term { start: Size, end: Size, first_word: Size, end_word: Size, before: Gap }
+
+// `gap` is what has come since the last term.
+type Reader { terms: List<Term> = [], gap: Gap = Gap {} }
+
+pub fn terms_of(label: Str, tokens: [Token], is_one_to_a_line: Bool) -> List<Term> {
+  var reader = Reader {}, from = 0
+  for n, token in tokens {
+    for at in from..token.start { reader.read_sign(label, at, is_one_to_a_line) }
+
+    reader.add(Term {
+      start: token.start,
+      end: token.end,
+      first_word: n,
+      end_word: n + 1,
+      before: reader.gap,
+    })
+
+    from = token.end
+  }
+
+  reader.terms
+}
+
+fn Reader.read_sign(edit self, label: Str, at: Size, is_one_to_a_line: Bool) {
+  match sign_at(label, at, is_one_to_a_line) else return {
+    :comma => @gap.parting = :comma
+    :stop => if @gap.parting == :joined { @gap.parting = :stop }
+  }
+}
+
+fn Reader.add(edit self, term: Term) {
+  @terms.push(term)
+  @gap = Gap {}
+}

@@ -1,0 +1,93 @@
+import ingredients { Dictionary, Entry, Ingredient }
+
+const register: List<(Ingredient, List<Text>)> = [
+  (1, ["Aqua", "Water", "Eau"]),
+  (2, ["Alcohol"]),
+  (3, ["Alcohol Denat."]),
+  (4, ["Lanolin"]),
+  (5, ["Lanolin Alcohol"]),
+  (6, ["1,2-Hexanediol"]),
+  (7, ["Simmondsia Chinensis Seed Oil", "Jojoba Oil"]),
+  (8, ["Zinc Oxide", "CI 77947"]),
+  (9, ["Parfum"]),
+  (10, ["Limonene"]),
+  (11, ["CI 15850"]),
+  (12, ["Mica"]),
+]
+
+// The register, and some more phrases.
+fn dictionary(more: [(Str, Ingredient)] = []) -> Dictionary {
+  var known = Dictionary.new()
+  for (number, names) in register {
+    for name in names { known.add(name, number) }
+  }
+
+  for (name, number) in more { known.add(name, number) }
+
+  known
+}
+
+// Shows an entry as "text=1", as "text=1+2" if it's mixed, or as "text=?".
+fn shown_entry(label: Str, entry: Entry) -> Text {
+  verdict = match entry.verdict {
+    :one(number) => "{number}"
+    :mixed(numbers) => numbers.map(number => "{number}").join("+")
+    :unknown => "?"
+  }
+
+  "{label[entry.start..entry.end]}={verdict}"
+}
+
+fn shown(label: Str, known: Dictionary = dictionary()) -> Text {
+  known.entries(label).map(entry => shown_entry(label, entry)).join(" | ")
+}
+
+fn places(label: Str) -> List<(Size, Size)> {
+  dictionary().entries(label).map(entry => (entry.start, entry.end))
+}
+
+test "each entry of a list has one verdict" {
+  label = "Ingredients: Aqua/Water/Eau, Cetearyl Alcohol, Moon Dust, 1,2-Hexanediol."
+  expect shown(label)
+    == "Ingredients=? | Aqua/Water/Eau=1 | Cetearyl Alcohol=? | Moon Dust=? | 1,2-Hexanediol=6"
+  expect places(label) == [(0, 11), (13, 27), (29, 45), (47, 56), (58, 72)]
+}
+
+test "a label with no words has no entries" {
+  expect dictionary().entries(each("", "(*), -")).is_empty()
+}
+
+test "a heading can have a number of its own" {
+  expect shown("INGREDIENTS: Aqua", dictionary([("Ingredients", 0)])) == "INGREDIENTS=0 | Aqua=1"
+}
+
+test "a mixed entry gives its numbers in label order, each once" {
+  expect shown("Mica / Aqua / Mica / Eau / Parfum") == "Mica / Aqua / Mica / Eau / Parfum=12+1+9"
+}
+
+test "entries part at commas, colons, and periods and dashes with their white space" {
+  between =
+    each(",", ";", " • ", "、", ":", "：", ". ", ".\n", "。\u{3000}", " - ", "\t–\u{a0}", ", *, ")
+  expect shown("Aqua{between}Mica, Eau") == "Aqua=1 | Mica=12 | Eau=1"
+}
+
+test "other punctuation doesn't part entries" {
+  between = each(" ", "/", ".", " .", "。", ".* ", "-", "- ", " -", " -- ", "\n", "\t", " + ")
+  expect shown("Aqua{between}Mica, Eau") == "Aqua{between}Mica=1+12 | Eau=1"
+}
+
+test "entries part at the line breaks and tabs of a label that's one to a line" {
+  expect shown("Lanolin\nAlcohol\tMoon\r\nDust") == "Lanolin=4 | Alcohol=2 | Moon=? | Dust=?"
+}
+
+test "only a plain comma or colon between two digits doesn't part entries" {
+  expect shown("2,4-Hexanediol, CI 15850:1") == "2,4-Hexanediol=? | CI 15850:1=?"
+  expect shown("２,４-Hexanediol") == "２,４-Hexanediol=?"
+  expect shown("CI 15850{each("：", "，", ";", ", ", " :")}1") == "CI 15850=11 | 1=?"
+}
+
+test "entries never part inside a name that a scan finds" {
+  expect shown("Lanolin. Alcohol") == "Lanolin. Alcohol=5"
+  expect shown("Mica, 1, 2 - Hexanediol") == "Mica=12 | 1, 2 - Hexanediol=6"
+  expect shown("Moon Lanolin: Alcohol: Dust") == "Moon Lanolin: Alcohol=? | Dust=?"
+}
