@@ -29,6 +29,9 @@ pub type Entry = entries.Entry
 // `one(number)`, `mixed(numbers)` or `unknown`.
 pub type Verdict = entries.Verdict
 
+// The `start` and `end` of an aside, such as "5%" or "(nano)", that has a word in no name.
+pub type Note = entries.Note
+
 // Why a phrase wasn't added. `taken` holds the other ingredient that its words already name, and
 // `full` means that the trie would need 2^32 nodes.
 pub type Refusal = no_words | taken(Ingredient) | full

@@ -6,14 +6,16 @@ import ./words { Token }
 
 pub type Verdict = one(u32) | mixed(List<u32>) | unknown
 
-pub data Entry { start: Size, end: Size, verdict: Verdict }
+pub data Note { start: Size, end: Size }
+
+pub data Entry { start: Size, end: Size, verdict: Verdict, notes: List<Note> }
 
 // `pieces` is the label's scan.
 pub fn entries_of(terms: [Term], tokens: [Token], pieces: [Piece]) -> List<Entry> {
   by_word = pieces_by_word(tokens, pieces)
   var entries = List<Entry>(), first = 0
   while first < terms.size {
-    end = end_of_part(terms, by_word, first)
+    end = end_of_entry(terms, by_word, first)
     entries.push(entry_of(terms[first..end], by_word))
     first = end
   }
@@ -38,6 +40,18 @@ fn is_inside(start: Size, end: Size, piece: Piece) -> Bool {
   piece.start <= start and end <= piece.end
 }
 
+// An entry is a part, and any parts after it that have only asides and are parted only by stops.
+fn end_of_entry(terms: [Term], by_word: [Piece], first: Size) -> Size {
+  var end = end_of_part(terms, by_word, first)
+  while end < terms.size and terms[end].before.parting == :stop {
+    next = end_of_part(terms, by_word, end)
+    if not terms[end..next].all(term => term.is_aside) { break }
+    end = next
+  }
+
+  end
+}
+
 fn end_of_part(terms: [Term], by_word: [Piece], first: Size) -> Size {
   var end = first + 1
   while end < terms.size and parting_before(terms[end], by_word) == :joined { end += 1 }
@@ -56,13 +70,24 @@ fn parting_before(term: Term, by_word: [Piece]) -> Parting {
 }
 
 fn entry_of(terms: [Term], by_word: [Piece]) -> Entry {
-  unknown = Entry { start: terms[0].start, end: terms[terms.size - 1].end, verdict: :unknown }
-  var numbers = List<u32>()
-  for term in terms {
-    numbers.push(by_word[term.first_word].ingredient else return unknown)
+  (start, end) = (terms[0].start, terms[terms.size - 1].end)
+  unknown = Entry { start, end, verdict: :unknown, notes: [] }
+  if terms.all(term => term.is_aside) { return unknown }
+  if terms.any(term => not term.is_aside and by_word[term.first_word].ingredient is none) {
+    return unknown
   }
 
-  Entry { ..unknown, verdict: verdict_of(numbers) }
+  var numbers = List<u32>(), notes = List<Note>()
+  for term in terms {
+    var is_note = false
+    for piece in by_word[term.first_word..term.end_word] {
+      if piece.ingredient is some(number) { numbers.push(number) } else { is_note = true }
+    }
+
+    if is_note { notes.push(Note { start: term.start, end: term.end }) }
+  }
+
+  Entry { start, end, verdict: verdict_of(numbers), notes }
 }
 
 fn verdict_of(numbers: [u32]) -> Verdict {

@@ -116,6 +116,8 @@ pub fn is_dash(c: Char) -> Bool {
 
 pub fn is_percent_sign(c: Char) -> Bool { c is '%' | '％' }
 
+pub fn is_raised_digit(c: Char) -> Bool { c is '⁰' | '¹' | '²' | '³' | '⁴'..='⁹' }
+
 // Returns where a word of this kind ends, given that it has got as far as `from`. An invisible
 // character, such as a soft hyphen, is part of the word only if the word goes on after it.
 pub fn word_end(text: Str, from: Size, kind: Kind) -> Size {
@@ -267,7 +269,7 @@ fn work_out_spelling(word: Str) -> List<u8> {
   var visible = ""
   for c in word.chars {
     // A raised digit's normal form is a plain one, so it gets a mark that no other word has.
-    if c is '⁰' | '¹' | '²' | '³' | '⁴'..='⁹' { visible.push('^') }
+    if is_raised_digit(c) { visible.push('^') }
     if not unicode.is_default_ignorable(c) { visible.push_char(c) }
   }
 

@@ -1,6 +1,8 @@
-// Reads a label as a row of terms, with the punctuation that's before each. It needs no dictionary.
+// Reads a label as a row of terms, with the punctuation that's before each. A term is a main word
+// or an aside. None of this depends on the dictionary.
 
 import ./punctuation { sign_at }
+import ./spelling { is_raised_digit, kind_of }
 import ./words { Token }
 
 // The strongest thing between two terms that would part two entries.
@@ -9,7 +11,14 @@ pub type Parting = joined | stop | comma
 pub data Gap { parting: Parting = :joined }
 
 // `start` and `end` are byte offsets. The term has the words from `first_word` up to `end_word`.
-pub data Term { start: Size, end: Size, first_word: Size, end_word: Size, before: Gap }
+pub data Term {
+  start: Size,
+  end: Size,
+  first_word: Size,
+  end_word: Size,
+  is_aside: Bool,
+  before: Gap,
+}
 
 // `gap` is what has come since the last term.
 type Reader { terms: List<Term> = [], gap: Gap = Gap {} }
@@ -24,6 +33,7 @@ pub fn terms_of(label: Str, tokens: [Token], is_one_to_a_line: Bool) -> List<Ter
       end: token.end,
       first_word: n,
       end_word: n + 1,
+      is_aside: is_amount_or_footnote(label[token.start..token.end]),
       before: reader.gap,
     })
 
@@ -31,6 +41,12 @@ pub fn terms_of(label: Str, tokens: [Token], is_one_to_a_line: Bool) -> List<Ter
   }
 
   reader.terms
+}
+
+fn is_amount_or_footnote(word: Str) -> Bool {
+  word.ends_with("%")
+    or word.ends_with("％")
+    or word.chars.all(c => is_raised_digit(c) or kind_of(c) == :invisible)
 }
 
 fn Reader.read_sign(edit self, label: Str, at: Size, is_one_to_a_line: Bool) {

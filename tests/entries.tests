@@ -27,7 +27,8 @@ fn dictionary(more: [(Str, Ingredient)] = []) -> Dictionary {
   known
 }
 
-// Shows an entry as "text=1", as "text=1+2" if it's mixed, or as "text=?".
+// Shows an entry as "text=1", as "text=1+2" if it's mixed, or as "text=?". Each note follows in
+// angle brackets.
 fn shown_entry(label: Str, entry: Entry) -> Text {
   verdict = match entry.verdict {
     :one(number) => "{number}"
@@ -35,7 +36,8 @@ fn shown_entry(label: Str, entry: Entry) -> Text {
     :unknown => "?"
   }
 
-  "{label[entry.start..entry.end]}={verdict}"
+  notes = entry.notes.map(note => " <{label[note.start..note.end]}>").join("")
+  "{label[entry.start..entry.end]}={verdict}{notes}"
 }
 
 fn shown(label: Str, known: Dictionary = dictionary()) -> Text {
@@ -90,4 +92,33 @@ test "entries never part inside a name that a scan finds" {
   expect shown("Lanolin. Alcohol") == "Lanolin. Alcohol=5"
   expect shown("Mica, 1, 2 - Hexanediol") == "Mica=12 | 1, 2 - Hexanediol=6"
   expect shown("Moon Lanolin: Alcohol: Dust") == "Moon Lanolin: Alcohol=? | Dust=?"
+}
+
+test "an amount or a footnote is a note" {
+  aside = each("5%", "12,5 %", "３％", "¹", "²\u{ad}⁰")
+  expect shown("Aqua {aside}, {aside} Mica")
+    == "Aqua {aside}=1 <{aside}> | {aside} Mica=12 <{aside}>"
+}
+
+test "any other number is a main word" {
+  word = each("5", "₁", "₁¹", "¹₂", "½", "③")
+  expect shown("Aqua {word}") == "Aqua {word}=?"
+}
+
+test "an aside that's in a name is no note" {
+  expect shown("Retinol 0,5% ¹", dictionary([("Retinol 0.5%", 13)])) == "Retinol 0,5% ¹=13 <¹>"
+}
+
+test "an unknown entry has no notes" { expect shown("Moon Dust¹ 5%") == "Moon Dust¹ 5%=?" }
+
+test "a part with only asides joins the entry before it, across periods, dashes and colons" {
+  expect shown("Aqua - Lanolin. Mica: 2%") == "Aqua=1 | Lanolin=4 | Mica: 2%=12 <2%>"
+  expect shown("Alcohol Denat. 5%") == "Alcohol Denat. 5%=3 <5%>"
+  expect shown("Aqua. : 5% - ¹. 2% Mica") == "Aqua. : 5% - ¹=1 <5%> <¹> | 2% Mica=12 <2%>"
+}
+
+test "any other part with only asides is an unknown entry" {
+  expect shown("Aqua{each(", ", ":, ", ", - ", ":\n", "\t")}5%") == "Aqua=1 | 5%=?"
+  expect shown("5%: ¹: Aqua") == "5%: ¹=? | Aqua=1"
+  expect shown("Aqua, 5%", dictionary([("5%", 13)])) == "Aqua=1 | 5%=?"
 }
