@@ -2,8 +2,9 @@
 
 import ./spelling { is_dash, is_line_break, is_period, is_space, kind_of, read_char }
 
-// A `stop` is a period, a dash or a colon that parts entries.
-pub type Sign = comma | stop
+// A `stop` is a period, a dash or a colon that parts entries. A `line_end` is a line break or a tab
+// that counts as a comma. `closing` has the offset just after its bracket.
+pub type Sign = comma | line_end | stop | opening | closing(Size)
 
 // Returns the sign that starts at this byte, which isn't in a word.
 pub fn sign_at(label: Str, at: Size, is_one_to_a_line: Bool) -> Sign? {
@@ -11,9 +12,12 @@ pub fn sign_at(label: Str, at: Size, is_one_to_a_line: Bool) -> Sign? {
   after = at + c.utf8_size()
   match c {
     ' ' => none
+    '(' | '[' | '（' => :opening
+    ')' | ']' | '）' => :closing(after)
     ',' | ':' if is_digit(char_before(label, at)) and is_digit(read_char(label, after)) => none
     ':' | '：' => :stop
-    _ if kind_of(c) == :comma or (is_one_to_a_line and is_break(c)) => :comma
+    _ if kind_of(c) == :comma => :comma
+    _ if is_one_to_a_line and is_break(c) => :line_end
     _ if not is_white_space(read_char(label, after)) => none
     _ if is_period(c) or (is_dash(c) and is_white_space(char_before(label, at))) => :stop
     else => none

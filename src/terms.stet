@@ -20,8 +20,13 @@ pub data Term {
   before: Gap,
 }
 
-// `gap` is what has come since the last term.
-type Reader { terms: List<Term> = [], gap: Gap = Gap {} }
+// A bracket that's still open, with the number of terms before it, and the gap since the last.
+data Opening { start: Size, term_count: Size, before: Gap }
+
+// `gap` is what has come since the last term. A bracket may never close, so what follows it is read
+// as if it weren't there, and those terms are folded into one if it does. A term is folded only
+// once, so deep brackets cost no more than shallow ones.
+type Reader { terms: List<Term> = [], openings: List<Opening> = [], gap: Gap = Gap {} }
 
 pub fn terms_of(label: Str, tokens: [Token], is_one_to_a_line: Bool) -> List<Term> {
   var reader = Reader {}, from = 0
@@ -40,6 +45,8 @@ pub fn terms_of(label: Str, tokens: [Token], is_one_to_a_line: Bool) -> List<Ter
     from = token.end
   }
 
+  for at in from..label.size { reader.read_sign(label, at, is_one_to_a_line) }
+
   reader.terms
 }
 
@@ -53,7 +60,23 @@ fn Reader.read_sign(edit self, label: Str, at: Size, is_one_to_a_line: Bool) {
   match sign_at(label, at, is_one_to_a_line) else return {
     :comma => @gap.parting = :comma
     :stop => if @gap.parting == :joined { @gap.parting = :stop }
+    :line_end => {
+      @gap.parting = :comma
+      @openings.clear()
+    }
+    :opening => @openings.push(Opening { start: at, term_count: @terms.size, before: @gap })
+    :closing(end) => @close(end)
   }
+}
+
+fn Reader.close(edit self, end: Size) {
+  Opening { start, term_count, before } = @openings.pop() else return
+  if term_count == @terms.size { return }
+
+  first_word = @terms[term_count].first_word
+  end_word = @terms[@terms.size - 1].end_word
+  @terms.truncate(term_count)
+  @add(Term { start, end, first_word, end_word, is_aside: true, before })
 }
 
 fn Reader.add(edit self, term: Term) {

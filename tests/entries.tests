@@ -122,3 +122,51 @@ test "any other part with only asides is an unknown entry" {
   expect shown("5%: ¹: Aqua") == "5%: ¹=? | Aqua=1"
   expect shown("Aqua, 5%", dictionary([("5%", 13)])) == "Aqua=1 | 5%=?"
 }
+
+test "a pair of brackets is a note unless all its words are in names" {
+  expect shown("Zinc Oxide [nano] (CI 77947) 12,5%, Aqua (Water)")
+    == "Zinc Oxide [nano] (CI 77947) 12,5%=8 <[nano]> <12,5%> | Aqua (Water)=1"
+  expect shown("5% Alcohol (Denat.)") == "5% Alcohol (Denat.)=3 <5%>"
+}
+
+test "a name inside an aside counts toward the verdict" {
+  expect shown("Zinc Oxide (CI 15850)") == "Zinc Oxide (CI 15850)=8+11"
+  expect shown("Parfum (Limonene, Citral)") == "Parfum (Limonene, Citral)=9+10 <(Limonene, Citral)>"
+  expect shown("Lanolin (and) Alcohol") == "Lanolin (and) Alcohol=4+2 <(and)>"
+}
+
+test "a name inside an aside doesn't make an entry known" {
+  expect shown("Moon Dust (Mica)") == "Moon Dust (Mica)=?"
+  expect shown("Aqua, 5%, (Cetearyl Alcohol)") == "Aqua=1 | 5%=? | (Cetearyl Alcohol)=?"
+}
+
+test "whatever is inside a pair belongs to that one aside" {
+  aside = "( [a: 5%¹], (b). c - Eau; )"
+  expect shown("Aqua {aside} Water") == "Aqua {aside} Water=1 <{aside}>"
+}
+
+test "a bracket pairs with the nearest open one of any shape" {
+  aside = "{each("(", "[", "（")}a, b{each(")", "]", "）")}"
+  expect shown("(Aqua {aside}, Mica") == "Aqua {aside}=1 <{aside}> | Mica=12"
+}
+
+test "an unpaired bracket is mere punctuation, and so is a pair with no word" {
+  expect shown("Aqua (Water, Parfum (Fragrance), Mica")
+    == "Aqua (Water=1 | Parfum (Fragrance)=9 <(Fragrance)> | Mica=12"
+  expect shown("Aqua) (*), Mica (,) Eau \{a}") == "Aqua=1 | Mica=12 | Eau \{a=?"
+}
+
+test "brackets pair across a line break or a tab only if it doesn't count as a comma" {
+  gap = each("\n", "\t")
+  expect shown("Lanolin (pure{gap}Alcohol{gap}Mica)") == "Lanolin (pure=? | Alcohol=2 | Mica=12"
+  expect shown("Mica ({gap}Aqua) (Eau{gap})") == "Mica=12 | Aqua) (Eau=1"
+  expect shown("Lanolin (pure{gap}wax), Mica")
+    == "Lanolin (pure{gap}wax)=4 <(pure{gap}wax)> | Mica=12"
+}
+
+test "entries follow the dictionary's changes" {
+  var known = dictionary([("Cetearyl Alcohol", 13)])
+  expect known.remove("Water") == 1
+  expect shown("Cetearyl Alcohol, Aqua/Water, Aqua (Water)", known)
+    == "Cetearyl Alcohol=13 | Aqua/Water=? | Aqua (Water)=1 <(Water)>"
+}
