@@ -362,7 +362,8 @@ pub fn Dictionary.entries(self, label: Str) -> List<Entry> {
   var tokens = @tokens(label)
   is_one_to_a_line = part_lines(label, edit tokens)
   pieces = matching.pieces(@trie, @commas, tokens, proof_only(found))
-  entries.entries_of(terms_of(label, tokens, is_one_to_a_line), tokens, pieces)
+  terms = terms_of(label, tokens, is_one_to_a_line)
+  entries.entries_of(@trie, @commas, terms, tokens, proof_only(found), pieces)
 }
 
 fn Dictionary.tokens(self, text: Str) -> List<Token> { words.tokens(text, @trie.vocabulary) }

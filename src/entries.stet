@@ -1,7 +1,9 @@
 // Groups a label's terms into entries, and gives each its verdict.
 
-import ./matching { Piece }
+import ./matching { Commas, Piece }
+import ./reading { Word }
 import ./terms { Parting, Term }
+import ./trie { Trie }
 import ./words { Token }
 
 pub type Verdict = one(u32) | mixed(List<u32>) | unknown
@@ -11,12 +13,19 @@ pub data Note { start: Size, end: Size }
 pub data Entry { start: Size, end: Size, verdict: Verdict, notes: List<Note> }
 
 // `pieces` is the label's scan.
-pub fn entries_of(terms: [Term], tokens: [Token], pieces: [Piece]) -> List<Entry> {
+pub fn entries_of(
+  trie: Trie,
+  commas: Commas,
+  terms: [Term],
+  tokens: [Token],
+  words: ProofOnly<List<Word>>,
+  pieces: [Piece],
+) -> List<Entry> {
   by_word = pieces_by_word(tokens, pieces)
   var entries = List<Entry>(), first = 0
   while first < terms.size {
     end = end_of_entry(terms, by_word, first)
-    entries.push(entry_of(terms[first..end], by_word))
+    entries.push(entry_of(trie, commas, terms[first..end], tokens, words, by_word))
     first = end
   }
 
@@ -28,16 +37,12 @@ fn pieces_by_word(tokens: [Token], pieces: [Piece]) -> List<Piece> {
   var by_word = List<Piece>(), at = 0
   by_word.reserve(tokens.size)
   for token in tokens {
-    while not is_inside(token.start, token.end, pieces[at]) { at += 1 }
+    while not (pieces[at].start <= token.start and token.end <= pieces[at].end) { at += 1 }
 
     by_word.push(pieces[at])
   }
 
   by_word
-}
-
-fn is_inside(start: Size, end: Size, piece: Piece) -> Bool {
-  piece.start <= start and end <= piece.end
 }
 
 // An entry is a part, and any parts after it that have only asides and are parted only by stops.
@@ -69,19 +74,32 @@ fn parting_before(term: Term, by_word: [Piece]) -> Parting {
   }
 }
 
-fn entry_of(terms: [Term], by_word: [Piece]) -> Entry {
+fn entry_of(
+  trie: Trie,
+  commas: Commas,
+  terms: [Term],
+  tokens: [Token],
+  words: ProofOnly<List<Word>>,
+  by_word: [Piece],
+) -> Entry {
   (start, end) = (terms[0].start, terms[terms.size - 1].end)
   unknown = Entry { start, end, verdict: :unknown, notes: [] }
   if terms.all(term => term.is_aside) { return unknown }
+
+  var rescanned: u32? = none
   if terms.any(term => not term.is_aside and by_word[term.first_word].ingredient is none) {
-    return unknown
+    rescanned = rescan(trie, commas, terms, tokens, words) else return unknown
   }
 
   var numbers = List<u32>(), notes = List<Note>()
   for term in terms {
     var is_note = false
     for piece in by_word[term.first_word..term.end_word] {
-      if piece.ingredient is some(number) { numbers.push(number) } else { is_note = true }
+      if number_of(term, piece, rescanned) is some(number) {
+        numbers.push(number)
+      } else {
+        is_note = true
+      }
     }
 
     if is_note { notes.push(Note { start: term.start, end: term.end }) }
@@ -90,7 +108,57 @@ fn entry_of(terms: [Term], by_word: [Piece]) -> Entry {
   Entry { start, end, verdict: verdict_of(numbers), notes }
 }
 
+// Scans an entry's main words alone, and returns their ingredient if they're all in names of one.
+// This goes by their tokens, since their text alone might be one to a line when the label isn't.
+fn rescan(
+  trie: Trie,
+  commas: Commas,
+  terms: [Term],
+  tokens: [Token],
+  words: ProofOnly<List<Word>>,
+) -> u32? {
+  var main = List<Token>(), follows_comma = true
+  for term in terms {
+    follows_comma |= term.before.has_comma
+    if term.is_aside { continue }
+    main.push(Token { ..tokens[term.first_word], follows_comma })
+    follows_comma = false
+  }
+
+  pieces = matching.pieces(trie, commas, main, proof_only(main_words(terms, words)))
+  number = pieces[0].ingredient
+  if pieces.all(piece => piece.ingredient == number) { number } else { none }
+}
+
+// The number of the name that a word is in, given its term and its piece of the first scan. After
+// a second scan, a name from the first counts only if it's wholly inside an aside.
+fn number_of(term: Term, piece: Piece, rescanned: u32?) -> u32? {
+  if rescanned is none { return piece.ingredient }
+  if not term.is_aside { return rescanned }
+  if term.start <= piece.start and piece.end <= term.end { piece.ingredient } else { none }
+}
+
 fn verdict_of(numbers: [u32]) -> Verdict {
   first = numbers[0]
   if numbers.all(number => number == first) { :one(first) } else { :mixed(Set.of(numbers).keys()) }
+}
+
+// The claims are written in these terms.
+
+// An entry's main words, as if its asides weren't there.
+spec fn main_words(terms: [Term], words: [Word]) -> [Word] {
+  last = terms.last() else return []
+  earlier = main_words(terms[..terms.size - 1], words)
+  if last.is_aside { return earlier }
+
+  word = words.get(last.first_word) else return earlier
+  earlier + [
+    Word { ..word, follows_comma: last.before.has_comma or ends_in_comma(terms[..terms.size - 1]) },
+  ]
+}
+
+// There's a comma after the last main word, or there's no such word.
+spec fn ends_in_comma(terms: [Term]) -> Bool {
+  last = terms.last() else return true
+  last.is_aside and (last.before.has_comma or ends_in_comma(terms[..terms.size - 1]))
 }

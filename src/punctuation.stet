@@ -3,8 +3,9 @@
 import ./spelling { is_dash, is_line_break, is_period, is_space, kind_of, read_char }
 
 // A `stop` is a period, a dash or a colon that parts entries. A `line_end` is a line break or a tab
-// that counts as a comma. `closing` has the offset just after its bracket.
-pub type Sign = comma | line_end | stop | opening | closing(Size)
+// that counts as a comma. A `digit_comma` parts no entries, but a scan counts it like any other.
+// `closing` has the offset just after its bracket.
+pub type Sign = comma | digit_comma | line_end | stop | opening | closing(Size)
 
 // Returns the sign that starts at this byte, which isn't in a word.
 pub fn sign_at(label: Str, at: Size, is_one_to_a_line: Bool) -> Sign? {
@@ -14,7 +15,8 @@ pub fn sign_at(label: Str, at: Size, is_one_to_a_line: Bool) -> Sign? {
     ' ' => none
     '(' | '[' | '（' => :opening
     ')' | ']' | '）' => :closing(after)
-    ',' | ':' if is_digit(char_before(label, at)) and is_digit(read_char(label, after)) => none
+    ',' if is_between_digits(label, at) => :digit_comma
+    ':' if is_between_digits(label, at) => none
     ':' | '：' => :stop
     _ if kind_of(c) == :comma => :comma
     _ if is_one_to_a_line and is_break(c) => :line_end
@@ -27,6 +29,10 @@ pub fn sign_at(label: Str, at: Size, is_one_to_a_line: Bool) -> Sign? {
 fn is_break(c: Char) -> Bool { is_line_break(c) or c == '\t' }
 
 fn is_white_space(neighbor: Char?) -> Bool { neighbor is some(c) and (is_space(c) or is_break(c)) }
+
+fn is_between_digits(label: Str, at: Size) -> Bool {
+  is_digit(char_before(label, at)) and is_digit(read_char(label, at + 1))
+}
 
 fn is_digit(neighbor: Char?) -> Bool { neighbor is some(c) and kind_of(c) == :digit }
 

@@ -8,7 +8,8 @@ import ./words { Token }
 // The strongest thing between two terms that would part two entries.
 pub type Parting = joined | stop | comma
 
-pub data Gap { parting: Parting = :joined }
+// `has_comma` is for whatever a scan counts as one, even if it parts no entries.
+pub data Gap { parting: Parting = :joined, has_comma: Bool = false }
 
 // `start` and `end` are byte offsets. The term has the words from `first_word` up to `end_word`.
 pub data Term {
@@ -57,13 +58,15 @@ fn is_amount_or_footnote(word: Str) -> Bool {
 }
 
 fn Reader.read_sign(edit self, label: Str, at: Size, is_one_to_a_line: Bool) {
-  match sign_at(label, at, is_one_to_a_line) else return {
-    :comma => @gap.parting = :comma
-    :stop => if @gap.parting == :joined { @gap.parting = :stop }
-    :line_end => {
+  sign = sign_at(label, at, is_one_to_a_line) else return
+  match sign {
+    :comma | :line_end => {
       @gap.parting = :comma
-      @openings.clear()
+      @gap.has_comma = true
+      if sign is :line_end { @openings.clear() }
     }
+    :digit_comma => @gap.has_comma = true
+    :stop => if @gap.parting == :joined { @gap.parting = :stop }
     :opening => @openings.push(Opening { start: at, term_count: @terms.size, before: @gap })
     :closing(end) => @close(end)
   }

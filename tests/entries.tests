@@ -1,4 +1,4 @@
-import ingredients { Dictionary, Entry, Ingredient }
+import ingredients { Dictionary, Entry, Ingredient, Note }
 
 const register: List<(Ingredient, List<Text>)> = [
   (1, ["Aqua", "Water", "Eau"]),
@@ -169,4 +169,54 @@ test "entries follow the dictionary's changes" {
   expect known.remove("Water") == 1
   expect shown("Cetearyl Alcohol, Aqua/Water, Aqua (Water)", known)
     == "Cetearyl Alcohol=13 | Aqua/Water=? | Aqua (Water)=1 <(Water)>"
+}
+
+test "a name is found past the asides between its words" {
+  label =
+    "Simmondsia Chinensis (Jojoba) Seed Oil¹, Zinc Oxide [nano] (CI 77947) 12,5%, Aqua (Water)"
+  [oil, oxide, water] = dictionary().entries(label) else panic("there are three entries")
+  expect places(label) == [(0, 40), (42, 76), (78, 90)]
+  expect [oil.verdict, oxide.verdict, water.verdict] == [:one(7), :one(8), :one(1)]
+  expect oil.notes == [Note { start: 21, end: 29 }, Note { start: 38, end: 40 }]
+  expect oxide.notes.map(note => label[note.start..note.end]) == ["[nano]", "12,5%"]
+  expect water.notes.is_empty()
+}
+
+test "the second scan may find several names, but only of one ingredient" {
+  oil = "Simmondsia Chinensis (Jojoba) Seed Oil"
+  expect shown("{oil} / Jojoba Oil") == "{oil} / Jojoba Oil=7 <(Jojoba)>"
+  expect shown("{oil} / Mica") == "{oil} / Mica=?"
+  expect shown("{oil} Unsaponifiables") == "{oil} Unsaponifiables=?"
+}
+
+test "after a second scan, a name wholly inside an aside still counts, in its place" {
+  oil = "Simmondsia Chinensis (Jojoba) Seed Oil"
+  expect shown("{oil} (Limonene)") == "{oil} (Limonene)=7+10 <(Jojoba)>"
+  expect shown("(Mica) Zinc (Eau) Oxide") == "(Mica) Zinc (Eau) Oxide=12+8+1"
+}
+
+test "after a second scan, a name that's partly in an aside doesn't count" {
+  expect shown("Zinc¹ Oxide (Alcohol) (Denat.)")
+    == "Zinc¹ Oxide (Alcohol) (Denat.)=8 <¹> <(Alcohol)> <(Denat.)>"
+  expect shown("Zinc (Lanolin) Alcohol", dictionary([("Zinc Alcohol", 13)]))
+    == "Zinc (Lanolin) Alcohol=13 <(Lanolin)>"
+}
+
+test "the second scan keeps the commas outside the asides, and no others" {
+  known =
+    dictionary([("2 4 Diol", 13), ("Rose, Water", 14), ("Moon Rose Water", 15), ("3 Diol", 16)])
+  expect shown("Zinc (a, b) Oxide") == "Zinc (a, b) Oxide=8 <(a, b)>"
+  expect shown("1,2 (a) Hexanediol") == "1,2 (a) Hexanediol=6 <(a)>"
+  expect shown("2,4 (a) Diol", known) == "2,4 (a) Diol=?"
+  expect shown("3,2,5% Diol", known) == "3,2,5% Diol=?"
+  between = each(", ", "\n")
+  expect shown("Moon¹ Rose{between}Water", known) == "Moon¹ Rose{between}Water=?"
+}
+
+test "the second scan crosses a line break that the label's scan would" {
+  expect shown("Zinc (nano)\nOxide, Mica") == "Zinc (nano)\nOxide=8 <(nano)> | Mica=12"
+}
+
+test "the words on each side of an aside stay apart" {
+  expect shown("Lano(x)lin, CI 158¹50") == "Lano(x)lin=? | CI 158¹50=?"
 }
