@@ -23,7 +23,9 @@ pub type Ingredient = u32
 // `start` and `end` are byte offsets, and `label[piece.start..piece.end]` is its text.
 pub type Piece = matching.Piece
 
-// An item of a label's list, with one verdict. `start` and `end` are byte offsets.
+// An item of a label's list, with one verdict. `start` and `end` are byte offsets. An unknown entry
+// has no `notes`. `may_contain` flags one that comes after a mark such as "+/-", and so needn't be
+// in the product.
 pub type Entry = entries.Entry
 
 // `one(number)`, `mixed(numbers)` or `unknown`.

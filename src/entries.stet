@@ -10,7 +10,7 @@ pub type Verdict = one(u32) | mixed(List<u32>) | unknown
 
 pub data Note { start: Size, end: Size }
 
-pub data Entry { start: Size, end: Size, verdict: Verdict, notes: List<Note> }
+pub data Entry { start: Size, end: Size, verdict: Verdict, notes: List<Note>, may_contain: Bool }
 
 // `pieces` is the label's scan.
 pub fn entries_of(
@@ -82,8 +82,14 @@ fn entry_of(
   words: ProofOnly<List<Word>>,
   by_word: [Piece],
 ) -> Entry {
-  (start, end) = (terms[0].start, terms[terms.size - 1].end)
-  unknown = Entry { start, end, verdict: :unknown, notes: [] }
+  unknown = Entry {
+    start: terms[0].start,
+    end: terms[terms.size - 1].end,
+    verdict: :unknown,
+    notes: [],
+    may_contain: terms[0].before.follows_mark,
+  }
+
   if terms.all(term => term.is_aside) { return unknown }
 
   var rescanned: u32? = none
@@ -105,7 +111,7 @@ fn entry_of(
     if is_note { notes.push(Note { start: term.start, end: term.end }) }
   }
 
-  Entry { start, end, verdict: verdict_of(numbers), notes }
+  Entry { ..unknown, verdict: verdict_of(numbers), notes }
 }
 
 // Scans an entry's main words alone, and returns their ingredient if they're all in names of one.

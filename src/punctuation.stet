@@ -4,8 +4,8 @@ import ./spelling { is_dash, is_line_break, is_period, is_space, kind_of, read_c
 
 // A `stop` is a period, a dash or a colon that parts entries. A `line_end` is a line break or a tab
 // that counts as a comma. A `digit_comma` parts no entries, but a scan counts it like any other.
-// `closing` has the offset just after its bracket.
-pub type Sign = comma | digit_comma | line_end | stop | opening | closing(Size)
+// `mark` is a may-contain mark, and `closing` has the offset just after its bracket.
+pub type Sign = comma | digit_comma | line_end | stop | mark | opening | closing(Size)
 
 // Returns the sign that starts at this byte, which isn't in a word.
 pub fn sign_at(label: Str, at: Size, is_one_to_a_line: Bool) -> Sign? {
@@ -15,6 +15,8 @@ pub fn sign_at(label: Str, at: Size, is_one_to_a_line: Bool) -> Sign? {
     ' ' => none
     '(' | '[' | '（' => :opening
     ')' | ']' | '）' => :closing(after)
+    '±' => :mark
+    '+' if label.get(after) == '/' and has_dash_at(label, after + 1) => :mark
     ',' if is_between_digits(label, at) => :digit_comma
     ':' if is_between_digits(label, at) => none
     ':' | '：' => :stop
@@ -25,6 +27,8 @@ pub fn sign_at(label: Str, at: Size, is_one_to_a_line: Bool) -> Sign? {
     else => none
   }
 }
+
+fn has_dash_at(label: Str, at: Int) -> Bool { read_char(label, at) is some(c) and is_dash(c) }
 
 fn is_break(c: Char) -> Bool { is_line_break(c) or c == '\t' }
 

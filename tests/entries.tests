@@ -28,7 +28,7 @@ fn dictionary(more: [(Str, Ingredient)] = []) -> Dictionary {
 }
 
 // Shows an entry as "text=1", as "text=1+2" if it's mixed, or as "text=?". Each note follows in
-// angle brackets.
+// angle brackets, and a flag is a ~ in front.
 fn shown_entry(label: Str, entry: Entry) -> Text {
   verdict = match entry.verdict {
     :one(number) => "{number}"
@@ -37,7 +37,8 @@ fn shown_entry(label: Str, entry: Entry) -> Text {
   }
 
   notes = entry.notes.map(note => " <{label[note.start..note.end]}>").join("")
-  "{label[entry.start..entry.end]}={verdict}{notes}"
+  flag = if entry.may_contain { "~" } else { "" }
+  "{flag}{label[entry.start..entry.end]}={verdict}{notes}"
 }
 
 fn shown(label: Str, known: Dictionary = dictionary()) -> Text {
@@ -219,4 +220,52 @@ test "the second scan crosses a line break that the label's scan would" {
 
 test "the words on each side of an aside stay apart" {
   expect shown("Lano(x)lin, CI 158¹50") == "Lano(x)lin=? | CI 158¹50=?"
+}
+
+test "the entries after a may-contain mark are flagged" {
+  label = "Lanolin [+/- Mica, Zinc Oxide (nano)]"
+  expect shown(label) == "Lanolin=4 | ~Mica=12 | ~Zinc Oxide (nano)=8 <(nano)>"
+  expect places(label) == [(0, 7), (13, 17), (19, 36)]
+  expect shown("Aqua (may contain Mica)") == "Aqua=1 | may contain=? | ~Mica=12"
+}
+
+test "a mark is a sign with any dash, or the phrase as a scan would match it" {
+  expect shown("Aqua{each("±", "+/-", "+/–", "++/−")}Mica") == "Aqua=1 | ~Mica=12"
+  phrase = each("MAY CONTAIN", "May-contain", "May\ncon\u{ad}tain", "Ｍａｙ contain")
+  expect shown("Aqua {phrase} Mica,") == "Aqua=1 | {phrase}=? | ~Mica=12"
+}
+
+test "nothing else is a mark" {
+  near =
+    each("+-", "+/", "+ / -", "-/+", "May, contain", "May\ncontain", "May contains", "May¹ contain")
+  expect dictionary().entries("Aqua {near} Mica\nEau").all(entry => not entry.may_contain)
+}
+
+test "the flag stays on to the end of the label" {
+  expect shown("± Aqua. [Mica ± Eau] Parfum, may contain: 5%")
+    == "~Aqua=1 | ~Mica=12 | ~Eau] Parfum=1+9 | ~may contain=? | ~5%=?"
+}
+
+test "a pair that holds a mark at any depth is mere punctuation" {
+  expect shown("Aqua (Eau [(a) Mica (±) Parfum], Limonene)")
+    == "Aqua (Eau [(a) Mica=1+12 <(a)> | ~Parfum=9 | ~Limonene=10"
+}
+
+test "a pair that holds only half of the phrase is an aside" {
+  expect shown("Aqua May (contain, Eau), Mica") == "Aqua=1 | May (contain, Eau)=? | ~Mica=12"
+  expect shown("Aqua (Eau, may) contain Mica") == "Aqua (Eau, may) contain=? | ~Mica=12"
+}
+
+test "asides don't join an entry across a mark" {
+  expect shown("Aqua: +/- (Mica)") == "Aqua=1 | ~(Mica)=?"
+}
+
+test "the phrase can have a number of its own, and is still a mark" {
+  expect shown("Aqua May contain: Mica", dictionary([("May contain", 0)]))
+    == "Aqua=1 | May contain=0 | ~Mica=12"
+}
+
+test "a mark inside a name doesn't part it, and flags only the later entries" {
+  expect shown("Lanolin [+/- Alcohol, Mica]") == "Lanolin [+/- Alcohol=5 | ~Mica=12"
+  expect shown("Aqua, (±)-Limonene, Mica") == "Aqua=1 | ~Limonene=10 | ~Mica=12"
 }
