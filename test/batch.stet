@@ -3,11 +3,19 @@
 import ingredients { Dictionary }
 import /bench/load { Load }
 import /tests/plain
+import /tests/plain_entries
 
 fn compare(real: Dictionary, model: plain.Dictionary, labels: [Text]) {
   if real.size != model.size() { panic("the sizes differ") }
   for label in labels {
     if real.scan(label) != model.scan(label) { panic("the pieces differ for {label}") }
+  }
+
+  // The plain entries are too slow for every label.
+  for label in labels.first_items(200) {
+    if real.entries(label) != plain_entries.entries(model, label) {
+      panic("the entries differ for {label}")
+    }
   }
 }
 

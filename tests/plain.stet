@@ -4,7 +4,7 @@
 import ingredients { Ingredient, Piece, Refusal }
 import unicode
 
-type Kind = letter | digit | numeral | comma | gap | invisible
+pub type Kind = letter | digit | numeral | comma | gap | invisible
 
 const list_marks: Set<Char> = Set.of(
   [
@@ -14,7 +14,7 @@ const list_marks: Set<Char> = Set.of(
   ].join("").char_list()
 )
 
-fn kind_of(c: Char) -> Kind {
+pub fn kind_of(c: Char) -> Kind {
   match c {
     '\u{25a0}'..='\u{25ff}' => :comma
     _ if list_marks.has(c) => :comma
@@ -33,7 +33,7 @@ fn kind_of(c: Char) -> Kind {
 
 pub data Word { start: Size, end: Size, follows_comma: Bool }
 
-fn is_space(c: Char) -> Bool { unicode.category(c) == :space_separator or c == '\u{200b}' }
+pub fn is_space(c: Char) -> Bool { unicode.category(c) == :space_separator or c == '\u{200b}' }
 
 // Returns the size of the amount that a text begins with.
 fn amount_size(text: Str) -> Size? {
@@ -88,17 +88,19 @@ pub fn words(text: Str) -> List<Word> {
   found
 }
 
-const line_breaks = "\n\u{b}\u{c}\r\u{85}\u{2028}\u{2029}"
-const periods = ".․﹒．。｡︒"
+pub const line_breaks = "\n\u{b}\u{c}\r\u{85}\u{2028}\u{2029}"
+pub const periods = ".․﹒．。｡︒"
 const dash_ranges: List<Int> = unicode.property_ranges("Dash") else panic("Unicode has dashes")
 
-fn is_among(c: Char, set: Str) -> Bool { set.contains("{c}") }
+pub fn is_among(c: Char, set: Str) -> Bool { set.contains("{c}") }
 
-fn is_period_or_dash(c: Char) -> Bool {
-  is_among(c, periods) or dash_ranges.chunks(2).any(range => range[0] <= Int(c) <= range[1])
+pub fn is_dash(c: Char) -> Bool {
+  dash_ranges.chunks(2).any(range => range[0] <= Int(c) <= range[1])
 }
 
-fn is_one_to_a_line(label: Str) -> Bool {
+fn is_period_or_dash(c: Char) -> Bool { is_among(c, periods) or is_dash(c) }
+
+pub fn is_one_to_a_line(label: Str) -> Bool {
   var is_in_word = List.filled(label.size, false)
   for word in words(label) { is_in_word[word.start..word.end].fill(true) }
 

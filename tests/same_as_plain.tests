@@ -4,6 +4,7 @@ import ingredients { Dictionary, Ingredient, Refusal }
 import random
 import /bench/load { Load }
 import ./plain
+import ./plain_entries
 
 type Both { real: Dictionary = Dictionary.new(), model: plain.Dictionary = plain.Dictionary.new() }
 
@@ -22,6 +23,10 @@ fn Both.remove(edit self, phrase: Str) {
 fn Both.read(self, text: Str) {
   expect @real.get(text) == @model.get(text)
   expect @real.scan(text) == @model.scan(text)
+}
+
+fn Both.read_entries(self, label: Str) {
+  expect @real.entries(label) == plain_entries.entries(@model, label)
 }
 
 test "it agrees with the plain version on an exporter's batch" {
@@ -147,4 +152,51 @@ test "it agrees with the plain version on a phrase that fills a batch" {
   both.add(phrase, 1)
   both.read(phrase)
   both.read("{phrase}, b")
+}
+
+// A name may have a comma, an amount, a footnote, or a word of the phrase that's a mark.
+const short_names: List<Text> = [
+  "a", "b", "1", "a b", "b c a", "c c", "b, a", "1,1 c", "1 1 b", "a 5%", "5%", "c¹", "a may",
+  "may contain", "contain b",
+]
+
+const entry_words: List<Text> = [
+  "a ", " a", "b ", " b", " c ", "c", "1", "1,1", " x", "5%", "¹", " (a)", " (x) ", "[b]",
+  " 1,1¹ b",
+]
+
+const entry_signs: List<Text> = [
+  "(", "(", "[", "（", ")", ")", "]", "）", " ", "/", ":", "：", ".", "-", "\n", "\t",
+]
+
+const entry_partings: List<Text> = [
+  ",", ", ", "•", ". ", " – ", "±", "+/-", " may ", " contain ", " May contain ", " may (contain ",
+]
+
+test "its entries agree with the plain version's on jumbles of names and signs" (seed: u32) {
+  var rng = random.new(seed), both = Both {}
+  for name in short_names {
+    if rng.below(3) > 0 { both.add(name, u32(rng.below(3))) }
+  }
+
+  // Each label has just a few kinds of parting, so that some are one to a line or have no mark.
+  for _ in 0..20 {
+    partings = List.filled_by(rng.below(6), _ => jumble(edit rng, entry_partings, 1))
+    both.read_entries(jumble(edit rng, entry_words + entry_words + entry_signs + partings, 16))
+  }
+}
+
+test "its entries agree with the plain version's on jumbles of odd characters" (seed: u32) {
+  var rng = random.new(seed), both = Both {}
+  phrases = List.filled_by(6, _ => jumble(edit rng, scraps, 3))
+  for phrase in phrases { both.add(phrase, u32(rng.below(3))) }
+  for _ in 0..10 {
+    both.read_entries(jumble(edit rng, phrases + phrases + entry_signs + entry_partings, 12))
+  }
+}
+
+test "its entries agree with the plain version's on any text" (phrases: FewTexts, rest: Text) {
+  var both = Both {}
+  for number, phrase in phrases.first_items(4) { both.add(phrase, u32(number)) }
+  both.read_entries("{rest}({phrases.first_items(6).join("), ")}")
 }

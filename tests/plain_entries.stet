@@ -1,0 +1,225 @@
+// A label's entries, worked out as plainly as can be from the rules, for tests to compare the real
+// ones with. It finds each kind of thing in a pass of its own, and shares no code with the package.
+
+import ingredients { Entry, Ingredient, Note, Verdict }
+import unicode
+import ./plain { Dictionary, is_among, is_dash, is_space, kind_of, line_breaks, periods }
+
+data Span { start: Size, end: Size }
+
+fn Span.holds(self, other: Span) -> Bool { @start <= other.start and other.end <= @end }
+
+// A character that's in no word. Its neighbors are NUL at the ends of the label.
+data Sign { span: Span, c: Char, before: Char, after: Char }
+
+// A place where entries may part. A side of a mark is an empty span.
+data Cut { span: Span, is_stop: Bool }
+
+data Name { words: List<Span>, ingredient: Ingredient }
+
+// `commas` has whatever a scan counts as one.
+data Label { text: Text, words: List<Span>, signs: List<Sign>, commas: List<Span> }
+
+fn read_label(text: Str) -> Label {
+  words = plain.words(text).map(word => Span { start: word.start, end: word.end })
+  is_one_to_a_line = plain.is_one_to_a_line(text)
+  chars = "\u{0}{text}\u{0}".char_list()
+  var signs = List<Sign>(), start = 0
+  for i in 1..chars.size - 1 {
+    span = Span { start, end: start + chars[i].utf8_size() }
+    start = span.end
+    if words.any(word => word.holds(span)) { continue }
+    signs.push(Sign { span, c: chars[i], before: chars[i - 1], after: chars[i + 1] })
+  }
+
+  commas =
+    signs.filter(sign => kind_of(sign.c) == :comma or (is_one_to_a_line and is_break(sign.c)))
+  Label { text, words, signs, commas: commas.map(sign => sign.span) }
+}
+
+fn is_break(c: Char) -> Bool { c == '\t' or is_among(c, line_breaks) }
+
+fn is_white(c: Char) -> Bool { is_space(c) or is_break(c) }
+
+fn Label.at(self, span: Span) -> Str { @text[span.start..span.end] }
+
+fn Label.words_in(self, span: Span) -> List<Span> { @words.filter(word => span.holds(word)) }
+
+fn Label.commas_between(self, one: Span, other: Span) -> List<Span> {
+  @commas.filter(comma => one.end <= comma.start and comma.end <= other.start)
+}
+
+fn Label.marks(self) -> List<Span> {
+  var marks = List<Span>()
+  for sign in @signs {
+    if sign.c == '±' { marks.push(sign.span) }
+    if is_dash(sign.c) and @text[..sign.span.start].ends_with("+/") {
+      marks.push(Span { start: sign.span.start - 2, end: sign.span.end })
+    }
+  }
+
+  for n in 1..@words.size {
+    (one, other) = (@words[n - 1], @words[n])
+    if plain.spelling_of(@at(one)) == "may"
+        and plain.spelling_of(@at(other)) == "contain"
+        and @commas_between(one, other).is_empty() {
+      marks.push(Span { start: one.start, end: other.end })
+    }
+  }
+
+  marks
+}
+
+fn Label.pairs(self) -> List<Span> {
+  var pairs = List<Span>(), open = List<Size>()
+  for sign in @signs {
+    if is_among(sign.c, "([（") { open.push(sign.span.start) }
+    if is_among(sign.c, ")]）") and open.pop() is some(start) {
+      pairs.push(Span { start, end: sign.span.end })
+    }
+
+    if is_break(sign.c) and @commas.has(sign.span) { open.clear() }
+  }
+
+  pairs
+}
+
+fn is_aside_word(word: Str) -> Bool {
+  visible = word.char_list().filter(c => not unicode.is_default_ignorable(c))
+  visible.any(c => is_among(c, "%％")) or visible.all(c => is_among(c, "⁰¹²³⁴⁵⁶⁷⁸⁹"))
+}
+
+fn Label.asides(self, marks: [Span]) -> List<Span> {
+  pairs = @pairs().filter(pair => {
+    not @words_in(pair).is_empty() and not marks.any(mark => pair.holds(mark))
+  })
+
+  all = pairs + @words.filter(word => is_aside_word(@at(word)))
+  all.filter(aside => not all.any(outer => outer != aside and outer.holds(aside)))
+}
+
+fn Label.cuts(self, marks: [Span]) -> List<Cut> {
+  var cuts = List<Cut>()
+  for Sign { span, c, before, after } in @signs {
+    if is_among(c, ",:") and kind_of(before) == :digit and kind_of(after) == :digit { continue }
+
+    if @commas.has(span) { cuts.push(Cut { span, is_stop: false }) }
+    if is_among(c, ":：")
+        or (is_among(c, periods) and is_white(after))
+        or (is_dash(c) and is_white(before) and is_white(after)) {
+      cuts.push(Cut { span, is_stop: true })
+    }
+  }
+
+  for mark in marks {
+    for side in [mark.start, mark.end] {
+      cuts.push(Cut { span: Span { start: side, end: side }, is_stop: false })
+    }
+  }
+
+  cuts
+}
+
+fn cuts_between(cuts: [Cut], one: Span, other: Span) -> List<Cut> {
+  cuts.filter(cut => one.end <= cut.span.start and cut.span.end <= other.start)
+}
+
+// Returns the words of each entry.
+fn groups(words: [Span], asides: [Span], cuts: [Cut]) -> List<List<Span>> {
+  var parts = List<List<Span>>()
+  for n, word in words {
+    if n == 0 or not cuts_between(cuts, words[n - 1], word).is_empty() { parts.push([]) }
+    parts[parts.size - 1].push(word)
+  }
+
+  var found = List<List<Span>>()
+  for part in parts {
+    if found.last()?.last() is some(last)
+        and part.all(word => asides.any(aside => aside.holds(word)))
+        and cuts_between(cuts, last, part[0]).all(cut => cut.is_stop) {
+      found[found.size - 1].extend(part)
+    } else {
+      found.push(part)
+    }
+  }
+
+  found
+}
+
+// Writes out the main words with their commas, and scans that. It returns none if a word is
+// unrecognized.
+fn scan_again(dictionary: Dictionary, label: Label, main: [Span], asides: [Span]) -> List<Name>? {
+  var text = ""
+  for n, word in main {
+    commas = label.commas_between(main[max(n - 1, 0)], word)
+    text.add(if commas.all(comma => asides.any(aside => aside.holds(comma))) { " " } else { ";" })
+    text.add(label.at(word))
+  }
+
+  var names = List<Name>(), done = 0
+  for piece in dictionary.scan(text) {
+    count = plain.words(text[piece.start..piece.end]).size
+    names.push(Name { words: copy main[done..done + count], ingredient: try piece.ingredient })
+    done += count
+  }
+
+  names
+}
+
+// Returns an entry's names, or none if it's unknown.
+fn names_of(
+  dictionary: Dictionary,
+  label: Label,
+  words: [Span],
+  asides: [Span],
+  scanned: [Name],
+) -> List<Name>? {
+  main = words.filter(word => not asides.any(aside => aside.holds(word)))
+  if main.is_empty() { return none }
+
+  names = scanned.filter(name => name.words.all(word => words.has(word)))
+  if main.all(word => names.any(name => name.words.has(word))) { return names }
+
+  again = try scan_again(dictionary, label, main, asides)
+  if again.any(name => name.ingredient != again[0].ingredient) { return none }
+  again + names.filter(name => asides.any(aside => name.words.all(word => aside.holds(word))))
+}
+
+pub fn entries(dictionary: Dictionary, text: Str) -> List<Entry> {
+  label = read_label(text)
+  marks = label.marks()
+  asides = label.asides(marks).sorted_by(aside => aside.start)
+  var scanned = List<Name>(), unparted = copy asides
+  for piece in dictionary.scan(text) {
+    span = Span { start: piece.start, end: piece.end }
+    ingredient = piece.ingredient else continue
+    scanned.push(Name { words: label.words_in(span), ingredient })
+    unparted.push(span)
+  }
+
+  cuts = label.cuts(marks).filter(cut => {
+    not unparted.any(span => span.start < cut.span.end and cut.span.start < span.end)
+  })
+
+  groups(label.words, asides, cuts).map(words => {
+    own = asides.filter(aside => words.any(word => aside.holds(word)))
+    start = (words + own).map(span => span.start).min() else panic("an entry has a word")
+    end = (words + own).map(span => span.end).max() else panic("an entry has a word")
+    may_contain = marks.any(mark => mark.end <= start)
+    names = names_of(dictionary, label, words, own, scanned)
+      else return Entry { start, end, verdict: :unknown, notes: [], may_contain }
+
+    var numbers = List<Ingredient>()
+    for name in names.sorted_by(name => name.words[0].start) {
+      numbers.push_unique(name.ingredient)
+    }
+
+    notes = own
+      .filter(
+        aside => label.words_in(aside).any(word => not names.any(name => name.words.has(word)))
+      )
+      .map(aside => Note { start: aside.start, end: aside.end })
+    verdict: Verdict = if numbers.size == 1 { :one(numbers[0]) } else { :mixed(numbers) }
+    Entry { start, end, verdict, notes, may_contain }
+  })
+}
