@@ -173,6 +173,55 @@ fn is_split(dictionary: Dictionary, label: Str) -> Bool {
   dictionary.scan(label).any(piece => piece.ingredient == 1)
 }
 
+fn try_entries() {
+  var dictionary = Dictionary.new()
+  for number, phrase in ["Rose", "Water", "Rose Water", "Aqua"] {
+    dictionary.add(phrase, u32(number))
+  }
+
+  dashes = Set.of(characters_that_are("Dash"))
+  for code in 0..=0x10_ffff {
+    c = Char.of(u32(code)) else continue
+    if not dictionary.scan("{c}").is_empty() {
+      check(
+        c,
+        has_note(dictionary, "Aqua {c}") == is_raised(c),
+        "just a raised digit is a footnote",
+      )
+      is_digit = unicode.category(c) == :decimal_number
+      check(c, is_parted(dictionary, "{c}:{c} a") != is_digit, "a colon joins just two digits")
+      continue
+    }
+
+    // The last comma keeps each label from being one to a line.
+    always_parts = is_split(dictionary, "Rose {c} Water,") or c is ':' | '：' | '±'
+    is_white =
+      unicode.category(c) == :space_separator or c is '\u{200b}' | '\t' or line_breaks.has(c)
+    is_period = unicode.nfkc("{c}") is "." | "。"
+    for (label, parts) in [
+      ("a{c}b,", false),
+      ("a{c} b,", is_period),
+      ("a {c} b,", is_period or dashes.has(c)),
+      ("a.{c}b,", is_white),
+      ("a{c}-{c}b,", is_white),
+    ] {
+      check(c, is_parted(dictionary, label) == (always_parts or parts), "entries part as listed")
+    }
+
+    check(c, has_note(dictionary, "Aqua{c}b)") == (c is '(' | '[' | '（'), "three brackets open")
+    is_closed = has_note(dictionary, "Aqua(b{c}")
+    check(c, is_closed == (c is ')' | ']' | '）'), "three brackets close")
+    is_flagged = dictionary.entries("+/{c}Aqua")[0].may_contain
+    check(c, is_flagged == (dashes.has(c) or c == '±'), "a mark may have any dash")
+  }
+}
+
+fn is_parted(dictionary: Dictionary, label: Str) -> Bool { dictionary.entries(label).size > 1 }
+
+fn has_note(dictionary: Dictionary, label: Str) -> Bool {
+  not dictionary.entries(label)[0].notes.is_empty()
+}
+
 // Gives each new plain spelling a number, and expects the dictionary to tell just the same apart.
 fn compare(edit dictionary: Dictionary, edit model: plain.Dictionary, text: Str) {
   number = u32(dictionary.size)
@@ -205,6 +254,7 @@ fn main() {
   try_emoji()
   try_amounts()
   try_lines()
+  try_entries()
 
   var dictionary = Dictionary.new()
   for code in 0..=0x10_ffff {

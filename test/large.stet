@@ -1,8 +1,8 @@
 // Fills dictionaries of a realistic size and of a million phrases, scans labels made from them, and
-// removes every phrase again. It also scans some very long labels. It panics at a wrong answer, and
+// removes every phrase again. It also reads some very long labels. It panics at a wrong answer, and
 // prints how long each part took.
 
-import ingredients { Dictionary, Piece }
+import ingredients { Dictionary, Entry, Piece }
 import random
 
 const names_per_label = 30
@@ -82,6 +82,20 @@ fn exercise(phrase_count: Size) {
     }
   })
 
+  timed("read a label's entries", label_count, () => {
+    for label in labels {
+      if dictionary.entries(label.text).size != names_per_label { panic("an entry was lost") }
+    }
+  })
+
+  // The footnotes keep two phrases from being taken for a third.
+  all_phrases = phrases.join("¹ ")
+  timed("read a phrase, with all of them in one entry", phrase_count, () => {
+    [Entry { verdict: :mixed(numbers), .. }] =
+      dictionary.entries(all_phrases) else panic("an entry isn't mixed")
+    if numbers.size != phrase_count { panic("a number was lost") }
+  })
+
   // Each phrase goes before the longer ones that begin with it.
   timed("remove a phrase", phrase_count, () => {
     for number, text in phrases {
@@ -120,8 +134,43 @@ fn scan_long_labels() {
   }
 }
 
+// Each label has two parts that are repeated a million times, with a third between them. The
+// numbers are of its entries and of their notes.
+const long_lists: List<(Text, Text, Text, Size, Size)> = [
+  ("Aqua (", "x", ")", 1, 1),
+  ("(", "Aqua", ")", 1, 0),
+  ("(Aqua, ", "", "", 1_000_000, 0),
+  ("(Aqua, ", "±", ")", 1_000_000, 0),
+  ("(", "", "±Aqua", 1_000_000, 0),
+  ("(", "", "May [contain ", 1_000_000, 0),
+  ("(", "", "Aqua\n", 1_000_000, 0),
+  ("", "Aqua", ")", 1, 0),
+  ("", "Aqua", ": 5%", 1, 1_000_000),
+  ("Aqua: ", "", "5% ", 1_000_000, 1_000_000),
+  ("Zinc (nano) Oxide ", "", "", 1, 1_000_000),
+  ("Zinc (nano) Oxide, ", "", "", 1_000_000, 1_000_000),
+  ("", "Aqua ", "¹", 1, 1),
+]
+
+fn read_long_lists() {
+  var dictionary = Dictionary.new()
+  dictionary.add("Aqua", 1)
+  dictionary.add("Zinc Oxide", 2)
+  Console.print("long lists")
+  for number, (start, middle, end, entry_count, note_count) in long_lists {
+    label = "{start.repeat(1_000_000)}{middle}{end.repeat(1_000_000)}"
+    timed("a part of list {number}", 1_000_000, () => {
+      entries = dictionary.entries(label)
+      if entries.size != entry_count or entries.sum(entry => entry.notes.size) != note_count {
+        panic("a long list was misread")
+      }
+    })
+  }
+}
+
 fn main() {
   scan_long_labels()
+  read_long_lists()
   exercise(50_000)
   exercise(1_000_000)
 }
