@@ -361,11 +361,23 @@ pub fn Dictionary.scan(self, label: Str) -> List<Piece> {
 pub fn Dictionary.entries(self, label: Str) -> List<Entry> {
   spec found = label_words(label)
 
+  // The entries are in order and don't overlap, so no word is in two.
+  claim entries.are_apart(result)
+  claim every entry in result { reading.is_slice(label, entry.start, entry.end) }
+  claim every word in found {
+    any entry in result { entries.has_word(entry, word) }
+  }
+
+  // Each word of a known entry is in a name of its ingredients, or in an aside that's a note.
+  claim every entry in result { entries.is_right(entry, @trie, @commas, label) }
+
+  proof reading.words_lose_nothing(label, 0, true)
+  proof reading.words_are_slices(label, 0, true)
   var tokens = @tokens(label)
   is_one_to_a_line = part_lines(label, edit tokens)
   pieces = matching.pieces(@trie, @commas, tokens, proof_only(found))
   terms = terms_of(label, tokens, is_one_to_a_line)
-  entries.entries_of(@trie, @commas, terms, tokens, proof_only(found), pieces)
+  entries.entries_of(@trie, @commas, label, terms, tokens, pieces)
 }
 
 fn Dictionary.tokens(self, text: Str) -> List<Token> { words.tokens(text, @trie.vocabulary) }

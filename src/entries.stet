@@ -1,10 +1,14 @@
 // Groups a label's terms into entries, and gives each its verdict.
 
-import ./matching { Commas, Piece }
-import ./reading { Word }
-import ./terms { Parting, Term }
+part proofs/entries
+
+import ./matching {
+  Commas, Piece, are_marked, covers, is_longest, is_whole_words, longest_count, named_by,
+}
+import ./reading { Word, are_in_order, is_slice, label_words }
+import ./terms { Parting, Term, are_terms, is_term, word_count }
 import ./trie { Trie }
-import ./words { Token }
+import ./words { Token, stand_for }
 
 pub type Verdict = one(u32) | mixed(List<u32>) | unknown
 
@@ -16,16 +20,46 @@ pub data Entry { start: Size, end: Size, verdict: Verdict, notes: List<Note>, ma
 pub fn entries_of(
   trie: Trie,
   commas: Commas,
+  label: Str,
   terms: [Term],
   tokens: [Token],
-  words: ProofOnly<List<Word>>,
   pieces: [Piece],
 ) -> List<Entry> {
+  spec words = label_words(label)
+
+  proved require stand_for(tokens, words, trie.vocabulary)
+    and are_in_order(words)
+    and are_marked(trie, commas)
+  proved require are_terms(terms, label) and word_count(terms) == words.size
+  proved require every piece in pieces {
+    is_whole_words(piece, words) and is_longest(piece, trie, commas, words)
+  }
+
+  claim are_apart(result)
+  claim every entry in result { is_slice(label, entry.start, entry.end) }
+  claim every word in words {
+    any entry in result { has_word(entry, word) }
+  }
+
+  claim every entry in result { is_right(entry, trie, commas, label) }
+
   by_word = pieces_by_word(tokens, pieces)
+  prove every n, piece in by_word { is_piece_of(piece, trie, commas, words, n) } by {
+    piece_has_word(piece, trie, commas, words, n)
+  }
+
   var entries = List<Entry>(), first = 0
   while first < terms.size {
+    invariant 0 <= first <= terms.size and are_apart(entries)
+    invariant every entry in entries { first > 0 and entry.end <= terms[first - 1].end }
+    invariant every entry in entries { is_slice(label, entry.start, entry.end) }
+    invariant every entry in entries { is_right(entry, trie, commas, label) }
+    invariant every n in 0..word_count(terms[..first]) {
+      any entry in entries { has_word(entry, words[n]) }
+    }
+
     end = end_of_entry(terms, by_word, first)
-    entries.push(entry_of(trie, commas, terms[first..end], tokens, words, by_word))
+    entries.push(entry_of(trie, commas, label, terms[first..end], tokens, by_word))
     first = end
   }
 
@@ -34,10 +68,14 @@ pub fn entries_of(
 
 // Returns the piece that each word is in.
 fn pieces_by_word(tokens: [Token], pieces: [Piece]) -> List<Piece> {
+  claim result.size == tokens.size and every n, piece in result {
+    pieces.has(piece) and piece.start <= tokens[n].start and tokens[n].end <= piece.end
+  }
+
   var by_word = List<Piece>(), at = 0
   by_word.reserve(tokens.size)
   for token in tokens {
-    while not (pieces[at].start <= token.start and token.end <= pieces[at].end) { at += 1 }
+    while pieces[at].start > token.start or pieces[at].end < token.end { at += 1 }
 
     by_word.push(pieces[at])
   }
@@ -47,6 +85,8 @@ fn pieces_by_word(tokens: [Token], pieces: [Piece]) -> List<Piece> {
 
 // An entry is a part, and any parts after it that have only asides and are parted only by stops.
 fn end_of_entry(terms: [Term], by_word: [Piece], first: Size) -> Size {
+  claim if first < terms.size { first < result <= terms.size }
+
   var end = end_of_part(terms, by_word, first)
   while end < terms.size and terms[end].before.parting == :stop {
     next = end_of_part(terms, by_word, end)
@@ -58,6 +98,8 @@ fn end_of_entry(terms: [Term], by_word: [Piece], first: Size) -> Size {
 }
 
 fn end_of_part(terms: [Term], by_word: [Piece], first: Size) -> Size {
+  claim if first < terms.size { first < result <= terms.size }
+
   var end = first + 1
   while end < terms.size and parting_before(terms[end], by_word) == :joined { end += 1 }
 
@@ -77,11 +119,21 @@ fn parting_before(term: Term, by_word: [Piece]) -> Parting {
 fn entry_of(
   trie: Trie,
   commas: Commas,
+  label: Str,
   terms: [Term],
   tokens: [Token],
-  words: ProofOnly<List<Word>>,
   by_word: [Piece],
 ) -> Entry {
+  spec words = label_words(label)
+
+  proved require stand_for(tokens, words, trie.vocabulary)
+    and are_in_order(words)
+    and are_marked(trie, commas)
+  proved require are_in_a_row(terms, label)
+  proved require by_word.size == words.size
+    and every n, piece in by_word { is_piece_of(piece, trie, commas, words, n) }
+  claim result.is_made_of(terms, trie, commas, label)
+
   unknown = Entry {
     start: terms[0].start,
     end: terms[terms.size - 1].end,
@@ -94,14 +146,32 @@ fn entry_of(
 
   var rescanned: u32? = none
   if terms.any(term => not term.is_aside and by_word[term.first_word].ingredient is none) {
-    rescanned = rescan(trie, commas, terms, tokens, words) else return unknown
+    rescanned = rescan(trie, commas, terms, tokens, proof_only(words)) else return unknown
   }
 
+  spec source = Source { trie, commas, words, main: main_words(terms, words) }
   var numbers = List<u32>(), notes = List<Note>()
-  for term in terms {
+  for _at, term in terms {
+    invariant are_asides(notes, terms) and are_named(numbers, terms, source)
+    invariant every j in 0.._at {
+      is_noted(terms[j], notes) or is_all_named(terms[j], numbers, source)
+    }
+
+    spec before = numbers
     var is_note = false
-    for piece in by_word[term.first_word..term.end_word] {
-      if number_of(term, piece, rescanned) is some(number) {
+    for n in term.first_word..term.end_word {
+      invariant are_named(numbers, terms, source)
+      invariant every number in before { numbers.has(number) }
+      invariant if is_note {
+        term.is_aside
+      } else {
+        every i in term.first_word..n {
+          any number in numbers { is_named(term, i, number, source) }
+        }
+      }
+
+      if number_of(term, by_word[n], rescanned) is some(number) {
+        prove is_named(term, n, number, source)
         numbers.push(number)
       } else {
         is_note = true
@@ -111,7 +181,16 @@ fn entry_of(
     if is_note { notes.push(Note { start: term.start, end: term.end }) }
   }
 
-  Entry { ..unknown, verdict: verdict_of(numbers), notes }
+  verdict = verdict_of(numbers)
+  prove every term in terms {
+    is_noted(term, notes) or is_all_named(term, verdict.numbers(), source)
+  } by {
+    if not is_noted(term, notes) {
+      repeats_name_nothing(term, numbers, verdict.numbers(), source)
+    }
+  }
+
+  Entry { ..unknown, verdict, notes }
 }
 
 // Scans an entry's main words alone, and returns their ingredient if they're all in names of one.
@@ -123,14 +202,32 @@ fn rescan(
   tokens: [Token],
   words: ProofOnly<List<Word>>,
 ) -> u32? {
+  proved require stand_for(tokens, words, trie.vocabulary)
+    and are_in_order(words)
+    and are_marked(trie, commas)
+  proved require every j, term in terms {
+    term.first_word < words.size and every i in 0..j { terms[i].first_word < term.first_word }
+  }
+
+  claim if result is some(number) {
+    every term in terms {
+      term.is_aside
+        or is_in_name(words[term.first_word], number, trie, commas, main_words(terms, words))
+    }
+  }
+
   var main = List<Token>(), follows_comma = true
-  for term in terms {
+  for _at, term in terms {
+    invariant stand_for(main, main_words(terms[.._at], words), trie.vocabulary)
+    invariant follows_comma == ends_in_comma(terms[.._at])
+
     follows_comma |= term.before.has_comma
     if term.is_aside { continue }
     main.push(Token { ..tokens[term.first_word], follows_comma })
     follows_comma = false
   }
 
+  proof main_words_are_in_order(terms, words)
   pieces = matching.pieces(trie, commas, main, proof_only(main_words(terms, words)))
   number = pieces[0].ingredient
   if pieces.all(piece => piece.ingredient == number) { number } else { none }
@@ -145,11 +242,137 @@ fn number_of(term: Term, piece: Piece, rescanned: u32?) -> u32? {
 }
 
 fn verdict_of(numbers: [u32]) -> Verdict {
+  claim result is not :unknown
+    and every number: u32 { result.numbers().has(number) == numbers.has(number) }
+  claim if result is :mixed(all) {
+    any number in all { number != all[0] }
+  }
+
   first = numbers[0]
   if numbers.all(number => number == first) { :one(first) } else { :mixed(Set.of(numbers).keys()) }
 }
 
 // The claims are written in these terms.
+
+// No entry is empty, and each ends before any later one starts.
+pub spec fn are_apart(entries: [Entry]) -> Bool {
+  every j, entry in entries {
+    entry.start < entry.end and every i in 0..j { entries[i].end <= entry.start }
+  }
+}
+
+pub spec fn has_word(entry: Entry, word: Word) -> Bool {
+  entry.start <= word.start and word.end <= entry.end
+}
+
+// The entry is a row of main words and asides that has all of its words, and its verdict and notes
+// are true to them.
+pub spec fn is_right(entry: Entry, trie: Trie, commas: Commas, label: [u8]) -> Bool {
+  opaque
+  any terms: List<Term> {
+    are_in_a_row(terms, label)
+      and have_words_of(terms, entry, label_words(label))
+      and entry.is_made_of(terms, trie, commas, label)
+  }
+}
+
+spec fn are_in_a_row(terms: [Term], label: [u8]) -> Bool {
+  not terms.is_empty() and every j, term in terms {
+    is_term(term, label)
+      and (j == 0 or terms[j - 1].end_word == term.first_word)
+      and every i in 0..j { terms[i].end <= term.start }
+  }
+}
+
+spec fn have_words_of(terms: [Term], entry: Entry, words: [Word]) -> Bool {
+  every n, word in words {
+    if has_word(entry, word) { (terms.first()?.first_word else 0) <= n < word_count(terms) }
+  }
+}
+
+spec fn Entry.is_made_of(self, terms: [Term], trie: Trie, commas: Commas, label: [u8]) -> Bool {
+  words = label_words(label)
+  source = Source { trie, commas, words, main: main_words(terms, words) }
+  if terms.first()?.start != @start or terms.last()?.end != @end { return false }
+
+  // An entry is unknown only if it has no main word, or one at which no name starts.
+  if @verdict is :unknown {
+    return @notes.is_empty()
+      and ((every term in terms { term.is_aside }) or any term in terms {
+        not term.is_aside
+          and term.first_word <= words.size
+          and longest_count(trie, commas, words[term.first_word..]) == 0
+      })
+  }
+
+  numbers = @verdict.numbers()
+  (any term in terms { not term.is_aside })
+    and are_asides(@notes, terms)
+    and are_named(numbers, terms, source)
+    and (@verdict is :one(_) or any number in numbers { number != numbers[0] })
+    and every term in terms {
+      is_noted(term, @notes) or is_all_named(term, numbers, source)
+    }
+}
+
+spec fn Verdict.numbers(self) -> [u32] {
+  match self {
+    :one(number) => [number]
+    :mixed(numbers) => numbers
+    :unknown => []
+  }
+}
+
+spec fn is_noted(term: Term, notes: [Note]) -> Bool {
+  term.is_aside and notes.has(Note { start: term.start, end: term.end })
+}
+
+spec fn are_asides(notes: [Note], terms: [Term]) -> Bool {
+  every note in notes {
+    any term in terms {
+      term.is_aside and note == Note { start: term.start, end: term.end }
+    }
+  }
+}
+
+// Where an entry's names may be found: among the label's words, or among the entry's main words.
+spec data Source { trie: Trie, commas: Commas, words: List<Word>, main: List<Word> }
+
+// Each of the numbers has a name with a word of these terms in it.
+spec fn are_named(numbers: [u32], terms: [Term], source: Source) -> Bool {
+  every number in numbers {
+    any term in terms {
+      any n in term.first_word..term.end_word { is_named(term, n, number, source) }
+    }
+  }
+}
+
+// Each of the term's words is in a name that has one of the numbers.
+spec fn is_all_named(term: Term, numbers: [u32], source: Source) -> Bool {
+  every n in term.first_word..term.end_word {
+    any number in numbers { is_named(term, n, number, source) }
+  }
+}
+
+// The label's word n, which is in this term, is in a name of the ingredient.
+spec fn is_named(term: Term, n: Int, number: u32, source: Source) -> Bool {
+  opaque
+  word = source.words.get(n) else return false
+  is_in_name(word, number, source.trie, source.commas, source.words)
+    or (not term.is_aside and is_in_name(word, number, source.trie, source.commas, source.main))
+}
+
+// The word is in a run of these words that names the ingredient.
+spec fn is_in_name(word: Word, number: u32, trie: Trie, commas: Commas, words: [Word]) -> Bool {
+  opaque
+  any at in 0..words.size {
+    count = longest_count(trie, commas, words[at..])
+    count > 0
+      and named_by(trie, commas, words[at..], count) == number
+      and words[at].start <= word.start
+      and word.end <= words[at + count - 1].end
+  }
+}
 
 // An entry's main words, as if its asides weren't there.
 spec fn main_words(terms: [Term], words: [Word]) -> [Word] {

@@ -1,6 +1,8 @@
 // Says what the characters between a label's words mean for its entries.
 
-import ./spelling { is_dash, is_line_break, is_period, is_space, kind_of, read_char }
+import ./spelling {
+  char_at, is_between_characters, is_dash, is_line_break, is_period, is_space, kind_of, read_char,
+}
 
 // A `stop` is a period, a dash or a colon that parts entries. A `line_end` is a line break or a tab
 // that counts as a comma. A `digit_comma` parts no entries, but a scan counts it like any other.
@@ -9,6 +11,15 @@ pub type Sign = comma | digit_comma | line_end | stop | mark | opening | closing
 
 // Returns the sign that starts at this byte, which isn't in a word.
 pub fn sign_at(label: Str, at: Size, is_one_to_a_line: Bool) -> Sign? {
+  claim if result is some(:opening) { has_opening_at(label, at) }
+  claim if result is some(:closing(end)) {
+    has_closing_before(label, end)
+      and at < end <= label.size
+      and is_between_characters(label, at)
+      and is_between_characters(label, end)
+      and every i in at + 1..end { not is_between_characters(label, i) }
+  }
+
   c = try read_char(label, at)
   after = at + c.utf8_size()
   match c {
@@ -45,4 +56,14 @@ fn char_before(text: Str, at: Size) -> Char? {
   while text.get(start) is some(0x80..=0xbf) { start -= 1 }
 
   read_char(text, start)
+}
+
+// The claims are written in these terms.
+
+pub spec fn has_opening_at(label: [u8], at: Int) -> Bool {
+  char_at(label, at) is some('(' | '[' | '（')
+}
+
+pub spec fn has_closing_before(label: [u8], end: Int) -> Bool {
+  char_at(label, end - 1) is some(')' | ']') or char_at(label, end - 3) == '）'
 }
