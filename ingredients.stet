@@ -371,7 +371,6 @@ pub fn Dictionary.entries(self, label: Str) -> List<Entry> {
   // Each word of a known entry is in a name of its ingredients, or in an aside that's a note.
   claim every entry in result { entries.is_right(entry, @trie, @commas, label) }
 
-  proof reading.words_lose_nothing(label, 0, true)
   proof reading.words_are_slices(label, 0, true)
   var tokens = @tokens(label)
   is_one_to_a_line = part_lines(label, edit tokens)

@@ -2,9 +2,7 @@
 
 part proofs/entries
 
-import ./matching {
-  Commas, Piece, are_marked, covers, is_longest, is_whole_words, longest_count, named_by,
-}
+import ./matching { Commas, Piece, are_marked, is_longest, is_whole_words, longest_count, named_by }
 import ./reading { Word, are_in_order, is_slice, label_words }
 import ./terms { Parting, Term, are_terms, is_term, word_count }
 import ./trie { Trie }
@@ -44,15 +42,9 @@ pub fn entries_of(
   claim every entry in result { is_right(entry, trie, commas, label) }
 
   by_word = pieces_by_word(tokens, pieces)
-  prove every n, piece in by_word { is_piece_of(piece, trie, commas, words, n) } by {
-    piece_has_word(piece, trie, commas, words, n)
-  }
-
   var entries = List<Entry>(), first = 0
   while first < terms.size {
-    invariant 0 <= first <= terms.size and are_apart(entries)
     invariant every entry in entries { first > 0 and entry.end <= terms[first - 1].end }
-    invariant every entry in entries { is_slice(label, entry.start, entry.end) }
     invariant every entry in entries { is_right(entry, trie, commas, label) }
     invariant every n in 0..word_count(terms[..first]) {
       any entry in entries { has_word(entry, words[n]) }

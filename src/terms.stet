@@ -97,11 +97,7 @@ fn Reader.read_gap(edit self, label: Str, from: Size, to: Size, is_one_to_a_line
   proved require from <= to and @has_read(label, count, from)
   claim @has_read(label, count, to)
 
-  for at in from..to {
-    invariant @has_read(label, count, at)
-
-    @read_sign(label, at, is_one_to_a_line)
-  }
+  for at in from..to { @read_sign(label, at, is_one_to_a_line) }
 }
 
 fn Reader.read_sign(edit self, label: Str, at: Size, is_one_to_a_line: Bool) {

@@ -11,12 +11,6 @@ spec fn is_piece_of(piece: Piece, trie: Trie, commas: Commas, words: [Word], n: 
     }
 }
 
-proof fn piece_has_word(piece: Piece, trie: Trie, commas: Commas, words: [Word], n: Int) {
-  require is_whole_words(piece, words), is_longest(piece, trie, commas, words)
-  require 0 <= n < words.size, covers(piece, words[n])
-  claim is_piece_of(piece, trie, commas, words, n)
-}
-
 proof fn main_words_are_in_order(terms: [Term], words: [Word]) {
   spec main = main_words(terms, words)
 
