@@ -1,49 +1,82 @@
 # ingredients
-A Stet package that finds the ingredients in a cosmetics label. You give it a dictionary of names and synonyms. It returns each ingredient's number and position, in label order, along with every stretch that it didn't recognize.
+A Stet package that finds the ingredients in a cosmetics label. You give it a dictionary of names and synonyms. It returns the label's entries in order, each with one verdict: one ingredient, mixed or unknown.
 
 Add it to your program with `stet add DIR labels/ingredients`, where DIR is this folder.
 
 ```stet
 import labels/ingredients { Dictionary }
 
+// A heading is an entry like any other. Give it a number that your register doesn't use.
+const heading: u32 = 0
+
 fn main() {
   var dictionary = Dictionary.new()
+  dictionary.add("Ingredients", heading)
+  dictionary.add("May contain", heading)
   dictionary.add("Aqua", 1)
   dictionary.add("Water", 1)  // A synonym is another phrase with the same number.
-  dictionary.add("1,2-Hexanediol", 2)
+  dictionary.add("Alcohol", 2)
+  dictionary.add("Zinc Oxide", 3)
+  dictionary.add("Mica", 4)
 
-  label = "WATER, Moon Dust; 1,2 hexanediol."
-  for piece in dictionary.scan(label) {
-    text = label[piece.start..piece.end]
-    match piece.ingredient {
-      some(number) => Console.print("{text} is ingredient {number}")
-      none => Console.print("{text} needs a look")
+  label = "Ingredients: Aqua/Water, Cetearyl Alcohol, Mica (Zinc Oxide). May contain Zinc Oxide (nano)"
+  for entry in dictionary.entries(label) {
+    text = label[entry.start..entry.end]
+    match entry.verdict {
+      :one(number) if number == heading => continue
+      :one(number) => Console.print("{text} is ingredient {number}")
+      :mixed(numbers) => Console.print("{text} mixes {numbers}, and needs a look")
+      :unknown => Console.print("{text} needs a look")
     }
+
+    for note in entry.notes { Console.print("  check the note {label[note.start..note.end]}") }
+    if entry.may_contain { Console.print("  it needn't be in the product") }
   }
 }
 ```
 ```text
-WATER is ingredient 1
-Moon Dust needs a look
-1,2 hexanediol is ingredient 2
+Aqua/Water is ingredient 1
+Cetearyl Alcohol needs a look
+Mica (Zinc Oxide) mixes [4, 3], and needs a look
+Zinc Oxide (nano) is ingredient 3
+  check the note (nano)
+  it needn't be in the product
 ```
 
-demo/main.stet is a longer example. Build it with `stet build demo/main.stet -o tmp/demo`, and run `tmp/demo "Eau, Shea Butter, Mica"`.
+To find each name wherever it stands, use `scan`. demo/main.stet is an example of that. Build it with `stet build demo/main.stet -o tmp/demo`, and run `tmp/demo "Eau, Shea Butter, Mica"`.
 
 | Call | What it does |
 |-|-|
+| `entries(label)` | Returns a list of `Entry { start, end, verdict, notes, may_contain }`. Positions are byte offsets. `verdict` is `:one(number)`, `:mixed(numbers)` or `:unknown`, and each note is a `Note { start, end }`. |
 | `add(phrase, number)` | Makes the phrase a name of that ingredient. It fails with `:no_words`, `:taken(other)` if the phrase names another ingredient, or `:full` at 2^32 nodes. |
 | `scan(label)` | Returns a list of `Piece { start, end, ingredient }`. Positions are byte offsets, and `ingredient` is none for an unrecognized stretch. |
 | `get(phrase)` | Returns the number that exactly this phrase names, or none. |
 | `remove(phrase)` | Removes the phrase and returns its number, or none. Longer phrases and synonyms stay. |
 | `size` | The number of phrases. |
 
+## How entries are read
+- **An aside** is an amount, a word of raised digits, or a pair of ( ), [ ] or （ ） with a word inside, along with all that's in it. Other words are **main words**.
+- **A may-contain mark** is "±", "+/-" with any dash, or the phrase "May contain". Every entry after the label's first mark has `may_contain` set. A pair of brackets that holds a mark is no aside.
+- **Entries part** at whatever a scan counts as a comma, at a colon, at a period with white space after it, at a dash with white space on both sides, and on each side of a mark. They don't part at a "," or ":" between two digits, inside an aside, or inside a name that a scan finds. A part with only asides joins the entry before it across periods, dashes and colons, as in "Mica: 2%".
+- **An entry's names** are those that a scan finds in it. If those leave a main word unrecognized, its main words are scanned again without the asides, which finds "Simmondsia Chinensis (Jojoba) Seed Oil". That has to find nothing but names of one ingredient. Names that are wholly inside an aside still count.
+- **The verdict** is unknown if that second scan fails, or if the entry has no main word. Otherwise it's one ingredient if all the names have the same number, or else mixed, with their numbers in label order, each once.
+- **The notes** are the asides that have a word in none of the names. An unknown entry has none.
+
+These limits give no warning:
+- **A comma or an abbreviation's period can cut an unknown name in two,** and a half may be known. With only "Alcohol" known, "Alcohol, Denat." and "Denat. Alcohol" each give an unknown entry and Alcohol. So look at the neighbors of an unknown entry too.
+- **A "±" is a mark wherever it stands.** "(±)-Limonene" and "Aqua 70 ± 2%" flag the rest of the label.
+- **A note may change what the substance is,** as in "Zinc Oxide (nano)" or "Lanolin (hydrogenated)". The verdict doesn't allow for that, so read the notes.
+- **A name that a scan finds is never parted.** "Lanolin. Alcohol" is one entry, Lanolin Alcohol, and so is "Lanolin [+/- Alcohol]", which isn't flagged.
+
 ## How names are matched
 - **Only words count.** Case, spaces, punctuation and symbols don't, so "PEG-40", "peg 40" and "PEG40" are one phrase. But they do part words, so "SheaButter" and a hyphenated "Glyce-rin" are unknown. Accents do count, so add "Karite" as a synonym of "Karité" if your labels drop them.
-- **An amount or a footnote isn't a plain number.** "Ceramide 3%", "Ceramide 3.5%" and "Ceramide³" aren't Ceramide 3, but "B₁₂" is "B12". An amount is one word, so a dictionary may have "Retinol 0.5%", and then "Retinol 0,5 %" is found too. One that's in no name is reported as unknown, and so is a footnote.
+- **An amount or a footnote isn't a plain number.** "Ceramide 3%", "Ceramide 3.5%" and "Ceramide³" aren't Ceramide 3, but "B₁₂" is "B12". An amount is one word, so a dictionary may have "Retinol 0.5%", and then "Retinol 0,5 %" is found too. One that's in no name is reported as unknown, and so is a footnote. But these forms give no warning:
+  - Only `%` and `％` end an amount, which starts at a digit and has no range. So "Ceramide 3٪" and "Ceramide 3-5%" have the name Ceramide 3, and "Retinol .5%" is taken for "Retinol 5%".
+  - A circled digit is a plain one, so "Ceramide③" is Ceramide 3.
+- **Raised and lowered digits side by side are one word,** so "Vitamin B₁₂¹" isn't found as Vitamin B12.
 - **The longest phrase wins** at each position, from left to right.
 - **A match crosses a comma only where the phrase was added with one.** "1,2-Hexanediol" is found with or without its comma, but "Lavender, Water" is never taken for "Lavender Water". Semicolons, upright bars, raised dots and bullets count as commas. Periods, slashes and dashes don't.
-- **A label may have one ingredient to a line,** as a spreadsheet's column does. Then every line break and tab counts as a comma, and in any other label they count for nothing. A label is one to a line if it passes two tests: it has no mark that counts as a comma, leaving out a "," between two digits, and none of its lines has a period or a dash with a space after it between two of its words. This is only for `scan`, and it has limits that give no warning:
+- **A label may have one ingredient to a line,** as a spreadsheet's column does. Then every line break and tab counts as a comma, and in any other label they count for nothing. A label is one to a line if it passes two tests: it has no mark that counts as a comma, leaving out a "," between two digits, and none of its lines has a period or a dash with a space after it between two of its words. This is only for `scan` and `entries`, and it has limits that give no warning:
   - A period or a dash still doesn't keep two ingredients apart, so "Lanolin. Alcohol" is Lanolin Alcohol.
   - One stray comma turns the rule off, and so does one line like "Alcohol Denat. 5%" or "1. Aqua". Two lines may then be merged.
   - A wrapped name is split in a label that passes both tests.
@@ -68,6 +101,8 @@ To run it, use `stet build bench/batch.stet -o tmp/batch && tmp/batch`. bench/un
 
 From each word of a label, a scan looks ahead no further than the longest phrase, counting removed ones until the next rebuild. The hash isn't keyed, so labels can come from anyone, but the dictionary should come from someone you trust. A scan holds 40 bytes for each of the label's words, so limit the size of a stranger's label.
 
+`entries` takes about two and a half times as long as `scan` on an ordinary label. Its time grows in step with the label's size, however the brackets nest. It holds about 200 bytes for each of the label's words, and 20 for each open bracket.
+
 ## What's proved
 These hold for every dictionary and every text, in each call that returns. The claims are on the calls in ingredients.stet, and proved.stet has one about several calls.
 
@@ -85,17 +120,26 @@ These hold for every dictionary and every text, in each call that returns. The c
 - In a label that's one to a line, an ingredient has a line break or a tab inside it only where its phrase was added with a comma.
 - No piece ends where the digits of an amount in ASCII do, as at the 3 of "3%" or at either digit of "3.5 %".
 
+**Entries**
+- The entries are in label order, aren't empty, don't overlap and can be sliced from the label. Every word is in exactly one.
+- An entry is one ingredient only if it has a main word, and each of its main words is in a name of that ingredient, as the label stands or with the entry's asides left out.
+- Unless an entry is unknown, each of its words is in a note, or in a name that has one of the entry's numbers. Each of those numbers has such a name, and a mixed entry has at least two.
+- Each note is an aside. An entry is unknown only if it has no main word, or has one at which no known name starts, and then it has no notes.
+
 **The words**
 - Reading 64 bytes at a time gives just the words, amounts, positions and commas that src/reading.stet and src/amounts.stet define a byte at a time. Each word is compared by the spelling that src/spelling.stet gives it, however long it is and whichever hashes collide.
 - Two words of ASCII letters or digits are alike just if they differ only in case. No amount is alike to a word of ASCII digits.
 
 ### Where the proofs stop
 - They know the kind of each ASCII character and of the letters from À to ÿ, and how words of those are spelled, apart from ß. Of any other character or word, they know only that it gets the same kind or spelling each time. So for those, the proofs would miss a letter that was dropped as a symbol, or a bullet that didn't count as a comma.
-- The claims take the lists of spaces, line breaks, periods, dashes and percent signs from the code, so they'd miss one that was left out.
+- The claims take the lists of spaces, line breaks, periods, dashes, percent signs and raised digits from the code, so they'd miss one that was left out.
+- To the claims on entries, an aside is a word that ends in a percent sign, a word of raised digits, or any stretch from an opening bracket to a closing one. They'd miss brackets that were paired wrongly, a comma that the second scan lost, or a name that ran on into the next entry.
 - They take it that Unicode's functions return, and say nothing of a call that panics or never ends.
 - They say nothing of time or memory. A shortcut that was never taken, or a rebuild that freed nothing, would pass.
 
 ## What's only tested
+- Where entries part, which brackets pair, the may-contain flag, that the second scan finds the names that are there, and the order of an entry's numbers and notes, with none repeated and no needless note. tests/entries.tests has examples, and tests/same_as_plain.tests compares jumbled labels with the plain version in tests/plain_entries.stet. test/characters.stet tries every character as a bracket, a footnote and a place to part.
+- That the time for entries grows in step with the label. test/large.stet reads labels with a million brackets, marks or asides.
 - Which other characters are letters, commas or invisible, and which of their spellings are alike. test/characters.stet tries every Unicode character, and checks it against Unicode's normal forms and its lists of marks, radicals and emoji. They're also compared with the plain dictionary in tests/plain.stet, which has a copy of the same rules.
 - That a raised digit is never alike to a plain one, which amounts are alike, and that none is alike to a number in other digits than ASCII's. tests/numbers.tests draws numbers and writes them in each way.
 - Which characters are spaces, line breaks, periods, dashes and percent signs. test/characters.stet tries every character as each.
