@@ -1,14 +1,14 @@
 # Notes
 
 ## Open questions about the spec
-- **Should a may-contain mark part a name that a scan finds?** It doesn't, since entries never part inside one. So "Lanolin [+/- Alcohol]" is one entry, Lanolin Alcohol, with no flag and no warning. The entries after it are flagged.
-- **Should more ways to write a mark count?** "+ / -", "＋／－", "+-", "May also contain" and "Peut contenir" aren't marks, so nothing after them is flagged. "Lanolin [+ / - Mica]" is one mixed entry.
+- **Should a word be broken in a label that's one to a line?** It isn't, since rule 8 keeps an ingredient from running across a line break there, and the ticket on broken words doesn't name that rule. So "Aqua⏎Phenoxy-⏎ethanol" is still Aqua, an unknown "Phenoxy" and Ethanol, and a label that's only "Phenoxy-⏎ethanol" is still two entries.
+- **Should a piece of an unknown broken word count as a name?** It still does, since the hyphen may be a real one and rule 4 says that punctuation hides no name. So "Aqua (Butoxy-⏎ethanol)" mixes Aqua and Ethanol, as "Aqua (Butoxy-ethanol)" does.
 
 ## Rules that must always hold
 1. No word of a label is silently dropped: each is in exactly one ingredient or unrecognized stretch. That includes amounts and footnotes.
 2. Ingredients come back in label order, and their positions point at the words that named them.
 3. At each position the longest known phrase wins, even when it contains a comma.
-4. An ingredient is reported only where the label has one of its names, which in an entry may have asides between its words. Case and punctuation don't hide a name, except as rules 7 and 8 say, and two ingredients in a list aren't merged into a third.
+4. An ingredient is reported only where the label has one of its names, which in an entry may have asides between its words, and words that are broken at the ends of lines. Case and punctuation don't hide a name, except as rules 7 and 8 say, and two ingredients in a list aren't merged into a third.
 5. Adding or removing a phrase changes no other phrase, not even a longer one that begins with it.
 6. A phrase that's refused changes nothing.
 7. An amount or a raised digit is never taken for a plain number in a name, nor the other way round.
@@ -16,7 +16,9 @@
 9. An entry is one ingredient only if each of its main words is in a name of that ingredient, so part of an unknown name never passes for the whole.
 10. Every word is in exactly one entry. Unless that entry is unknown, the word is in one of its names or notes.
 11. Entries keep their label order, and don't overlap.
-12. The time to read a label's entries grows in step with its size, however its brackets nest.
+12. The time to read a label's entries grows in step with its size, however its brackets nest and however often its words are broken.
+13. A known name is still recognized in an entry when its words are broken at the ends of lines, except as rule 8 says.
+14. An entry's start and end take in every piece of its broken words, and can be sliced from the label as it was given.
 
 ## Other rules
 - A word is an amount, or else a run of letters and accents, of digits, or of numerals such as ² and ½. So "B12" is two words, and "Linalool¹" is an ingredient and an unknown "¹".
@@ -45,11 +47,19 @@
 ### Entries
 - An aside is an amount, a word of raised digits, or a pair of brackets with a word inside, along with all that's in it. Other words are main words, and that includes a word like "₁₂¹" or "½".
 - The brackets are ( ), [ ] and （ ）. A closing one pairs with the nearest open one of any shape, but not across a line break or a tab that counts as a comma. An unpaired one is mere punctuation, and so is a pair that holds a may-contain mark at any depth.
-- A may-contain mark is "±", "+/-" with any dash, or the phrase "May contain". The phrase is matched as a name is, so in any case and across any punctuation but a comma. A pair holds it only if it has both words.
+- A may-contain mark is "±", "+/-" with any dash, or the phrase "May contain". The phrase is matched as a name is, so in any case and across any punctuation but a comma. A pair holds it only if it has both words. Nothing else is a mark, so "+ / -", "＋／－", "+-", "May also contain" and "Peut contenir" flag nothing.
 - An entry is flagged if it starts at or after the end of a mark. So one that has the label's first mark inside it isn't.
-- Entries part at whatever a scan counts as a comma, at `:` and `：`, at a period with white space after it, at a dash with white space on both sides, and on each side of a mark. They don't part at a `,` or `:` with a digit directly on each side, inside an aside, or inside a name that a scan finds.
+- Entries part at whatever a scan counts as a comma, at `:` and `：`, at a period with white space after it, at a dash with white space on both sides, and on each side of a mark. They don't part at a `,` or `:` with a digit directly on each side, inside an aside, inside a broken word, or inside a name that a scan finds. So "Lanolin [+/- Alcohol]" is one entry with no flag.
 - White space is a space, a tab or a line break, as those are given above. Periods and dashes are as above too, so a `。` parts entries only with white space after it.
 - A part with no words is no entry. A part with only asides joins the entry before it, if nothing but periods, dashes or colons parts them.
 - If a scan leaves a main word unrecognized, the entry's main words are scanned again. They stay separate words, and keep the commas and line breaks that the label's scan counted, apart from those inside an aside. If that finds only names of one ingredient, they replace the entry's names, apart from any that lie wholly inside one aside. Otherwise the entry is unknown, as is one with no main word.
 - A mixed entry's numbers are in the order in which their names start.
 - A note is an aside that has a word in none of the entry's names. A name from the second scan has only main words, even if it runs past an aside.
+
+### Broken words
+- A word is broken at a letter, a hyphen, one line break and a letter, unless the label is one to a line. The hyphen is "-", U+2010 or a soft hyphen. Spaces may stand on either side of the line break, but a tab or another invisible character may not. A carriage return and then a line feed are one line break.
+- Only the two scans for entries join a broken word's pieces. Each break may be joined, or else kept as a hyphen of the name, so "Coco-⏎Gluco-⏎side" is Coco-Glucoside.
+- The breaks are settled from left to right, by the longest name that starts and ends with a whole word. Of two that are as long, the one that joins the first break where they differ wins.
+- A broken word that's in no such name stays in pieces, which are scanned as separate words. So "Aqua-⏎Water" is Aqua, but "Aqua-⏎Wa-⏎ter" is unknown.
+- An entry is also scanned again if two pieces of a main word are in different names. If its main words were all recognized, that scan counts only if it joins two such pieces and finds only names of one ingredient.
+- A mark is found among the pieces, as if none were joined. So "May con-⏎tain" isn't one. "May contain-⏎Mica" has one, but is a single entry with no flag.
