@@ -2,6 +2,7 @@
 
 part proofs/entries
 
+import ./hyphens { is_broken_before }
 import ./matching { Commas, Piece, are_marked, is_longest, is_whole_words, longest_count, named_by }
 import ./reading { Word, are_in_order, is_slice, label_words }
 import ./terms { Parting, Term, are_terms, is_term, word_count }
@@ -50,7 +51,7 @@ pub fn entries_of(
       any entry in entries { has_word(entry, words[n]) }
     }
 
-    end = end_of_entry(terms, by_word, first)
+    end = end_of_entry(label, terms, tokens, by_word, first)
     entries.push(entry_of(trie, commas, label, terms[first..end], tokens, by_word))
     first = end
   }
@@ -76,12 +77,12 @@ fn pieces_by_word(tokens: [Token], pieces: [Piece]) -> List<Piece> {
 }
 
 // An entry is a part, and any parts after it that have only asides and are parted only by stops.
-fn end_of_entry(terms: [Term], by_word: [Piece], first: Size) -> Size {
+fn end_of_entry(label: Str, terms: [Term], tokens: [Token], by_word: [Piece], first: Size) -> Size {
   claim if first < terms.size { first < result <= terms.size }
 
-  var end = end_of_part(terms, by_word, first)
+  var end = end_of_part(label, terms, tokens, by_word, first)
   while end < terms.size and terms[end].before.parting == :stop {
-    next = end_of_part(terms, by_word, end)
+    next = end_of_part(label, terms, tokens, by_word, end)
     if not terms[end..next].all(term => term.is_aside) { break }
     end = next
   }
@@ -89,19 +90,22 @@ fn end_of_entry(terms: [Term], by_word: [Piece], first: Size) -> Size {
   end
 }
 
-fn end_of_part(terms: [Term], by_word: [Piece], first: Size) -> Size {
+fn end_of_part(label: Str, terms: [Term], tokens: [Token], by_word: [Piece], first: Size) -> Size {
   claim if first < terms.size { first < result <= terms.size }
 
   var end = first + 1
-  while end < terms.size and parting_before(terms[end], by_word) == :joined { end += 1 }
+  while end < terms.size and parting_before(label, terms[end], tokens, by_word) == :joined {
+    end += 1
+  }
 
   end
 }
 
-// Nothing parts a name that the scan found.
-fn parting_before(term: Term, by_word: [Piece]) -> Parting {
+// Nothing parts a name that the scan found, or a broken word.
+fn parting_before(label: Str, term: Term, tokens: [Token], by_word: [Piece]) -> Parting {
   piece = by_word[term.first_word]
-  if piece.ingredient is not none and piece.start < term.start {
+  is_inside_name = piece.ingredient is not none and piece.start < term.start
+  if is_inside_name or is_broken_before(label, tokens, term.first_word) {
     :joined
   } else {
     term.before.parting

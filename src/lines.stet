@@ -109,7 +109,7 @@ inline fn is_line_break_at(label: Str, at: Size) -> Bool {
 }
 
 // The kind of the character that this byte is part of. There's a gap on each side of a text.
-inline fn kind_of_byte(text: Str, at: Int) -> Kind {
+pub inline fn kind_of_byte(text: Str, at: Int) -> Kind {
   claim result == kind_at(text, at)
 
   var start = at

@@ -269,3 +269,9 @@ test "a mark inside a name doesn't part it, and flags only the later entries" {
   expect shown("Lanolin [+/- Alcohol, Mica]") == "Lanolin [+/- Alcohol=5 | ~Mica=12"
   expect shown("Aqua, (±)-Limonene, Mica") == "Aqua=1 | ~Limonene=10 | ~Mica=12"
 }
+
+test "a mark doesn't part a broken word, and flags only the later entries" {
+  expect shown("Aqua, Dis-\nmay contain Mica") == "Aqua=1 | Dis-\nmay contain=? | ~Mica=12"
+  expect shown("May contain-\ners, Mica") == "May contain-\ners=? | ~Mica=12"
+  expect shown("Aqua, May-\ncontain Mica") == "Aqua=1 | May-\ncontain=? | ~Mica=12"
+}

@@ -49,6 +49,19 @@ fn Label.commas_between(self, one: Span, other: Span) -> List<Span> {
   @commas.filter(comma => one.end <= comma.start and comma.end <= other.start)
 }
 
+// Whether these words are two pieces in a row of one broken word.
+fn Label.is_broken(self, one: Span, other: Span) -> Bool {
+  around = @text[one.start..other.end].char_list()
+  if kind_of(around[0]) != :letter or kind_of(around[around.size - 1]) != :letter { return false }
+
+  gap = @text[one.end..other.start].replace("\r\n", "\n").char_list()
+  [hyphen, line_break] = gap.filter(c => not is_space(c)) else return false
+  gap[0] == hyphen
+    and is_among(hyphen, "-\u{2010}\u{ad}")
+    and is_among(line_break, line_breaks)
+    and @commas_between(one, other).is_empty()
+}
+
 fn Label.marks(self) -> List<Span> {
   var marks = List<Span>()
   for sign in @signs {
@@ -195,6 +208,11 @@ pub fn entries(dictionary: Dictionary, text: Str) -> List<Entry> {
     ingredient = piece.ingredient else continue
     scanned.push(Name { words: label.words_in(span), ingredient })
     unparted.push(span)
+  }
+
+  for n in 1..label.words.size {
+    (one, other) = (label.words[n - 1], label.words[n])
+    if label.is_broken(one, other) { unparted.push(Span { start: one.start, end: other.end }) }
   }
 
   cuts = label.cuts(marks).filter(cut => {
