@@ -7,6 +7,7 @@ part proofs/ingredients
 import ./src/amounts
 import ./src/entries
 import ./src/id_table { Hash }
+import ./src/joining
 import ./src/lines { part_lines }
 import ./src/matching { Commas, allows_comma, are_marked }
 import ./src/reading { Word, label_words, words_of }
@@ -374,7 +375,7 @@ pub fn Dictionary.entries(self, label: Str) -> List<Entry> {
   proof reading.words_are_slices(label, 0, true)
   var tokens = @tokens(label)
   is_one_to_a_line = part_lines(label, edit tokens)
-  pieces = matching.pieces(@trie, @commas, tokens, proof_only(found))
+  pieces = joining.pieces(@trie, @commas, label, tokens, proof_only(found))
   terms = terms_of(label, tokens, is_one_to_a_line)
   entries.entries_of(@trie, @commas, label, terms, tokens, pieces)
 }

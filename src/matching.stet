@@ -193,7 +193,7 @@ inline fn longest_match(
 }
 
 // Whether the phrase that ends at the node has a comma wherever these tokens have one between them.
-fn allows_commas(commas: Commas, node: NodeId, tokens: [Token]) -> Bool {
+pub fn allows_commas(commas: Commas, node: NodeId, tokens: [Token]) -> Bool {
   claim result == has_its_commas(commas, node, tokens)
 
   every at in 1..tokens.size { not tokens[at].follows_comma or commas.has((node, at)) }

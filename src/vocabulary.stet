@@ -22,12 +22,17 @@ const vacant = Key { low: 0, high: 0 }
 
 // `slots` is a hash table with linear probing, and a word's id is the slot that has its key. So a
 // word's hash says where to fetch its key from, before its id is known. The number of slots is a
-// power of two, and words are only ever added.
-pub type Vocabulary { slots: List<Key>, chunks: List<Key>, pub readonly size: Size }
+// power of two, and words are only ever added. No word's spelling has more than `most_chunks`.
+pub type Vocabulary {
+  slots: List<Key>,
+  chunks: List<Key>,
+  pub readonly size: Size,
+  pub readonly most_chunks: Size,
+}
   claim is_table(@slots, @chunks)
 
 pub fn Vocabulary.new() -> Vocabulary {
-  Vocabulary { slots: List.filled(8, vacant), chunks: [], size: 0 }
+  Vocabulary { slots: List.filled(8, vacant), chunks: [], size: 0, most_chunks: 1 }
 }
 
 pub fn Vocabulary.chunk_count(self) -> Size { @chunks.size }
@@ -115,6 +120,7 @@ pub fn Vocabulary.intern_spelling(edit self, spelling: [Key]) -> WordId {
   if key == unknown_key {
     key = Key { low: u64(@chunks.size), high: u64(spelling.size) }
     @chunks.extend(spelling)
+    @most_chunks = max(@most_chunks, spelling.size)
   }
 
   @intern(key, hash)

@@ -1,4 +1,5 @@
-import ingredients { Dictionary, Entry, Ingredient, Note }
+import ingredients { Dictionary, Ingredient, Note }
+import ./showing { shown_entry }
 
 const register: List<(Ingredient, List<Text>)> = [
   (1, ["Aqua", "Water", "Eau"]),
@@ -25,20 +26,6 @@ fn dictionary(more: [(Str, Ingredient)] = []) -> Dictionary {
   for (name, number) in more { known.add(name, number) }
 
   known
-}
-
-// Shows an entry as "text=1", as "text=1+2" if it's mixed, or as "text=?". Each note follows in
-// angle brackets, and a flag is a ~ in front.
-fn shown_entry(label: Str, entry: Entry) -> Text {
-  verdict = match entry.verdict {
-    :one(number) => "{number}"
-    :mixed(numbers) => numbers.map(number => "{number}").join("+")
-    :unknown => "?"
-  }
-
-  notes = entry.notes.map(note => " <{label[note.start..note.end]}>").join("")
-  flag = if entry.may_contain { "~" } else { "" }
-  "{flag}{label[entry.start..entry.end]}={verdict}{notes}"
 }
 
 fn shown(label: Str, known: Dictionary = dictionary()) -> Text {

@@ -159,24 +159,90 @@ fn groups(words: [Span], asides: [Span], cuts: [Cut]) -> List<List<Span>> {
   found
 }
 
-// Writes out the main words with their commas, and scans that. It returns none if a word is
-// unrecognized.
-fn scan_again(dictionary: Dictionary, label: Label, main: [Span], asides: [Span]) -> List<Name>? {
-  var text = ""
-  for n, word in main {
-    commas = label.commas_between(main[max(n - 1, 0)], word)
-    text.add(if commas.all(comma => asides.any(aside => aside.holds(comma))) { " " } else { ";" })
-    text.add(label.at(word))
+// A word as a scan for entries is given it. It has several pieces if they've been joined.
+data Word { pieces: List<Span>, follows_comma: Bool }
+
+// Writes out the words with their commas, and scans that.
+fn names_in(dictionary: Dictionary, label: Label, words: [Word]) -> List<Name> {
+  var text = "", starts = List<Size>()
+  for word in words {
+    text.add(if word.follows_comma { ";" } else { " " })
+    starts.push(text.size)
+    for piece in word.pieces { text.add(label.at(piece)) }
   }
 
-  var names = List<Name>(), done = 0
-  for piece in dictionary.scan(text) {
-    count = plain.words(text[piece.start..piece.end]).size
-    names.push(Name { words: copy main[done..done + count], ingredient: try piece.ingredient })
-    done += count
+  var names = List<Name>()
+  for found in dictionary.scan(text) {
+    var name = Name { words: [], ingredient: found.ingredient else continue }
+    for n, word in words {
+      if found.start <= starts[n] < found.end { name.words.extend(word.pieces) }
+    }
+
+    names.push(name)
   }
 
   names
+}
+
+// Every way to join some of the broken words' pieces. Those that join a break come first.
+fn Label.readings(self, words: [Word]) -> List<List<Word>> {
+  var all: List<List<Word>> = [[words[0]]]
+  for n in 1..words.size {
+    all = all.flat_map(earlier => {
+      var joined = copy earlier
+      joined[joined.size - 1].pieces.extend(words[n].pieces)
+      if @is_inside_word(words, n) {
+        [joined, earlier + [words[n]]]
+      } else {
+        [earlier + [words[n]]]
+      }
+    })
+  }
+
+  all
+}
+
+fn Label.is_inside_word(self, words: [Word], n: Int) -> Bool {
+  0 < n < words.size and @is_broken(words[n - 1].pieces[0], words[n].pieces[0])
+}
+
+// Joins the pieces as the longest name at each place needs.
+fn mended(dictionary: Dictionary, label: Label, words: [Word]) -> List<Word> {
+  if not any n in 0..words.size { label.is_inside_word(words, n) } { return copy words }
+
+  var found = List<Word>(), at = 0
+  while at < words.size {
+    var best: List<Word> = [words[at]]
+    for end in at + 1..=words.size {
+      if label.is_inside_word(words, at) or label.is_inside_word(words, end) { continue }
+
+      name = label.readings(words[at..end]).first_where(reading => {
+        names_in(dictionary, label, reading).any(name => name.words.size == end - at)
+      })
+
+      if name is some(reading) { best = reading }
+    }
+
+    found.extend(best)
+    at += best.sum(word => word.pieces.size)
+  }
+
+  found
+}
+
+// Each of these words, with any comma since the one before that isn't in one of the asides.
+fn Label.with_commas(self, words: [Span], asides: [Span]) -> List<Word> {
+  List.filled_by(words.size, n => {
+    commas = @commas_between(words[max(n - 1, 0)], words[n])
+    follows_comma = commas.any(comma => not asides.any(aside => aside.holds(comma)))
+    Word { pieces: [words[n]], follows_comma }
+  })
+}
+
+// Scans the main words alone. It returns none if one is unrecognized.
+fn scan_again(dictionary: Dictionary, label: Label, main: [Span], asides: [Span]) -> List<Name>? {
+  names = names_in(dictionary, label, label.with_commas(main, asides))
+  if names.sum(name => name.words.size) == main.size { names } else { none }
 }
 
 // Returns an entry's names, or none if it's unknown.
@@ -202,12 +268,11 @@ pub fn entries(dictionary: Dictionary, text: Str) -> List<Entry> {
   label = read_label(text)
   marks = label.marks()
   asides = label.asides(marks).sorted_by(aside => aside.start)
-  var scanned = List<Name>(), unparted = copy asides
-  for piece in dictionary.scan(text) {
-    span = Span { start: piece.start, end: piece.end }
-    ingredient = piece.ingredient else continue
-    scanned.push(Name { words: label.words_in(span), ingredient })
-    unparted.push(span)
+  scanned =
+    names_in(dictionary, label, mended(dictionary, label, label.with_commas(label.words, [])))
+  var unparted = copy asides
+  for name in scanned {
+    unparted.push(Span { start: name.words[0].start, end: name.words[name.words.size - 1].end })
   }
 
   for n in 1..label.words.size {
