@@ -3,6 +3,7 @@
 part proofs/entries
 
 import ./hyphens { is_broken_before }
+import ./joining { joins_of }
 import ./matching { Commas, Piece, are_marked, is_longest, is_whole_words, longest_count, named_by }
 import ./reading { Word, are_in_order, is_slice, label_words }
 import ./terms { Parting, Term, are_terms, is_term, word_count }
@@ -142,7 +143,9 @@ fn entry_of(
 
   var rescanned: u32? = none
   if terms.any(term => not term.is_aside and by_word[term.first_word].ingredient is none) {
-    rescanned = rescan(trie, commas, terms, tokens, proof_only(words)) else return unknown
+    rescanned = rescan(trie, commas, label, terms, tokens, proof_only(words)) else return unknown
+  } else if would_rejoin(trie, commas, label, terms, tokens, by_word) {
+    rescanned = rescan(trie, commas, label, terms, tokens, proof_only(words))
   }
 
   spec source = Source { trie, commas, words, main: main_words(terms, words) }
@@ -189,11 +192,34 @@ fn entry_of(
   Entry { ..unknown, verdict, notes }
 }
 
+// Whether a second scan would join two pieces of a main word that the first took for two names.
+fn would_rejoin(
+  trie: Trie,
+  commas: Commas,
+  label: Str,
+  terms: [Term],
+  tokens: [Token],
+  by_word: [Piece],
+) -> Bool {
+  if not terms[1..].any(term => starts_name_in_word(label, term, tokens, by_word)) { return false }
+
+  main = terms.filter(term => not term.is_aside)
+  joins = joins_of(trie, commas, label, main_tokens(terms, tokens))
+  any at, term in main {
+    joins[at] and starts_name_in_word(label, term, tokens, by_word)
+  }
+}
+
+fn starts_name_in_word(label: Str, term: Term, tokens: [Token], by_word: [Piece]) -> Bool {
+  by_word[term.first_word].start == term.start and is_broken_before(label, tokens, term.first_word)
+}
+
 // Scans an entry's main words alone, and returns their ingredient if they're all in names of one.
 // This goes by their tokens, since their text alone might be one to a line when the label isn't.
 fn rescan(
   trie: Trie,
   commas: Commas,
+  label: Str,
   terms: [Term],
   tokens: [Token],
   words: ProofOnly<List<Word>>,
@@ -212,21 +238,23 @@ fn rescan(
     }
   }
 
-  var main = List<Token>(), follows_comma = true
-  for _at, term in terms {
-    invariant stand_for(main, main_words(terms[.._at], words), trie.vocabulary)
-    invariant follows_comma == ends_in_comma(terms[.._at])
+  main = main_tokens(terms, tokens)
+  proof main_words_are_in_order(terms, words)
+  pieces = joining.pieces(trie, commas, label, main, proof_only(main_words(terms, words)))
+  number = pieces[0].ingredient
+  if pieces.all(piece => piece.ingredient == number) { number } else { none }
+}
 
+fn main_tokens(terms: [Term], tokens: [Token]) -> List<Token> {
+  var main = List<Token>(), follows_comma = true
+  for term in terms {
     follows_comma |= term.before.has_comma
     if term.is_aside { continue }
     main.push(Token { ..tokens[term.first_word], follows_comma })
     follows_comma = false
   }
 
-  proof main_words_are_in_order(terms, words)
-  pieces = matching.pieces(trie, commas, main, proof_only(main_words(terms, words)))
-  number = pieces[0].ingredient
-  if pieces.all(piece => piece.ingredient == number) { number } else { none }
+  main
 }
 
 // The number of the name that a word is in, given its term and its piece of the first scan. After

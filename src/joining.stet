@@ -52,7 +52,7 @@ fn text_of(label: Str, row: [Token]) -> Text {
 
 // Says of each token whether it's to be joined to the one before. The longest name settles that for
 // the words that it has, and a broken word that's in no name is left in pieces.
-fn joins_of(trie: Trie, commas: Commas, label: Str, tokens: [Token]) -> List<Bool> {
+pub fn joins_of(trie: Trie, commas: Commas, label: Str, tokens: [Token]) -> List<Bool> {
   var joins = List.filled_by(tokens.size, n => is_broken_before(label, tokens, n)), at = 0
   while at < tokens.size {
     name = longest_name(trie, commas, label, tokens[at..], joins[at..])

@@ -1,4 +1,4 @@
-import ingredients { Dictionary, Ingredient, Piece }
+import ingredients { Dictionary, Ingredient, Note, Piece }
 import ./showing { shown_entry }
 
 const register: List<(Text, Ingredient)> = [
@@ -144,4 +144,32 @@ test "no word is broken in a label that's one to a line" {
   expect shown("Aqua⏎Phenoxy-⏎ethanol⏎Parfum") == "Aqua=1 | Phenoxy=? | ethanol=7 | Parfum=5"
   expect shown("Phenoxy-⏎ethanol") == "Phenoxy=? | ethanol=7"
   expect shown("Aqua - Phenoxy-⏎ethanol") == "Aqua=1 | Phenoxy-⏎ethanol=2"
+}
+
+test "a broken word is known in a name that's found only with the asides left out" {
+  label = "Aqua, Simmond-⏎sia Chinensis (Jo-⏎joba) Seed Oil 5%"
+  expect shown(label)
+    == "Aqua=1 | Simmond-⏎sia Chinensis (Jo-⏎joba) Seed Oil 5%=4 <(Jo-⏎joba)> <5%>"
+  expect places(label) == [(0, 4), (6, 51)]
+  expect dictionary().entries(unfolded(label))[1].notes
+    == [Note { start: 29, end: 39 }, Note { start: 49, end: 51 }]
+}
+
+test "the second scan settles each break afresh" {
+  known = dictionary([("Cocoglucoside", 9), ("Coco-Glucoside Citrate", 10)])
+  name = each("Coco-⏎Glucoside¹ Citrate", "Coco-⏎Gluco-⏎side¹ Ci-⏎trate")
+  expect shown("{name},", known) == "{name}=10 <¹>"
+}
+
+test "a word whose pieces are names too is still known with the asides left out" {
+  known = dictionary([("Sodium", 9), ("Methyl", 10), ("Paraben", 11), ("Sodium Methylparaben", 12)])
+  expect shown("Sodium¹ Methyl-⏎paraben,", known) == "Sodium¹ Methyl-⏎paraben=12 <¹>"
+  expect shown("Aqua Sodium¹ Methyl-⏎paraben,", known)
+    == "Aqua Sodium¹ Methyl-⏎paraben=1+9+10+11 <¹>"
+}
+
+test "a second scan that joins no such pieces changes nothing" {
+  known = dictionary([("Parfum Limonene", 9)])
+  expect shown("Par-⏎fum/Fragrance-⏎Parfum (Limonene),", known)
+    == "Par-⏎fum/Fragrance-⏎Parfum (Limonene)=5+9"
 }

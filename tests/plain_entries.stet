@@ -239,12 +239,6 @@ fn Label.with_commas(self, words: [Span], asides: [Span]) -> List<Word> {
   })
 }
 
-// Scans the main words alone. It returns none if one is unrecognized.
-fn scan_again(dictionary: Dictionary, label: Label, main: [Span], asides: [Span]) -> List<Name>? {
-  names = names_in(dictionary, label, label.with_commas(main, asides))
-  if names.sum(name => name.words.size) == main.size { names } else { none }
-}
-
 // Returns an entry's names, or none if it's unknown.
 fn names_of(
   dictionary: Dictionary,
@@ -257,10 +251,17 @@ fn names_of(
   if main.is_empty() { return none }
 
   names = scanned.filter(name => name.words.all(word => words.has(word)))
-  if main.all(word => names.any(name => name.words.has(word))) { return names }
+  reading = mended(dictionary, label, label.with_commas(main, asides))
+  again = names_in(dictionary, label, reading)
+  is_one = again.sum(name => name.words.size) == main.size
+    and again.all(name => name.ingredient == again[0].ingredient)
+  if main.all(word => names.any(name => name.words.has(word))) {
+    is_rejoined =
+      reading.any(word => not names.any(name => word.pieces.all(piece => name.words.has(piece))))
+    if not (is_one and is_rejoined) { return names }
+  }
 
-  again = try scan_again(dictionary, label, main, asides)
-  if again.any(name => name.ingredient != again[0].ingredient) { return none }
+  if not is_one { return none }
   again + names.filter(name => asides.any(aside => name.words.all(word => aside.holds(word))))
 }
 
