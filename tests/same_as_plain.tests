@@ -200,3 +200,34 @@ test "its entries agree with the plain version's on any text" (phrases: FewTexts
   for number, phrase in phrases.first_items(4) { both.add(phrase, u32(number)) }
   both.read_entries("{rest}({phrases.first_items(6).join("), ")}")
 }
+
+// These are each other's pieces, so most breaks could be read in more than one way.
+const joinable_names: List<Text> = [
+  "a", "b", "ab", "ba", "aab", "a b", "b a", "ab a", "a ba", "b ab", "a a b", "ab, a", "a, b",
+  "a 1", "bé", "aamethylchloroisob",
+]
+
+const joinable_pieces: List<Text> = ["a", "b", "a", "B", "ab"]
+const odd_pieces: List<Text> = ["1", "e", "\u{301}", "methylchloroiso", "may", "contain"]
+const breaks: List<Text> = ["-\n", "-\n", "-\n", "\u{ad}\r\n", "\u{2010} \u{2028}\u{a0}"]
+const other_gaps: List<Text> = [" ", " ", "¹", ", ", " (", ") ", " (x) ", ". ", "\n", "-", "-\n\n"]
+
+test "its entries agree with the plain version's on jumbles of broken words" (seed: u32) {
+  var rng = random.new(seed), both = Both {}
+  for name in joinable_names {
+    if rng.below(3) > 0 { both.add(name, u32(rng.below(3))) }
+  }
+
+  for _ in 0..15 {
+    pieces = joinable_pieces + joinable_pieces + if rng.below(3) == 0 { odd_pieces } else { [] }
+    gaps = breaks + List.filled_by(5, _ => jumble(edit rng, other_gaps, 1))
+    var label = jumble(edit rng, pieces, 1)
+    for _ in 0..rng.below(7) {
+      label.add(jumble(edit rng, gaps, 1))
+      label.add(jumble(edit rng, pieces, 1))
+    }
+
+    // Without a comma, most of these labels are one to a line.
+    both.read_entries(if rng.below(8) == 0 { label } else { "{label}," })
+  }
+}
