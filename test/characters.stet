@@ -222,6 +222,44 @@ fn has_note(dictionary: Dictionary, label: Str) -> Bool {
   not dictionary.entries(label)[0].notes.is_empty()
 }
 
+// The last comma keeps each label from being one to a line.
+fn try_broken_words() {
+  var dictionary = Dictionary.new()
+  dictionary.add("Aqua", 1)
+  for code in 0..=0x10_ffff {
+    c = Char.of(u32(code)) else continue
+    if not dictionary.scan("{c}").is_empty() {
+      try_broken_at(c)
+      continue
+    }
+
+    is_space = unicode.category(c) == :space_separator or c == '\u{200b}'
+    for (label, is_joined) in [
+      ("Aq{c}\nua,", c is '-' | '\u{2010}' | '\u{ad}'),
+      ("Aq-{c}ua,", line_breaks.has(c)),
+      ("Aq-{c}\nua,", is_space or c == '\r'),
+      ("Aq-\n{c}ua,", is_space),
+      ("Aq{c}-\nua,", false),
+    ] {
+      check(c, is_known(dictionary, label) == is_joined, "a word is broken as listed")
+    }
+  }
+}
+
+// Any letter may stand on either side of a break, but no digit or numeral may.
+fn try_broken_at(c: Char) {
+  is_number = unicode.category(c) is :decimal_number | :other_number
+  word = if is_number { "{c}" } else { "e" }
+  var dictionary = Dictionary.new()
+  dictionary.add("{word}{c}{word}", 1)
+  is_joined = is_known(dictionary, "{word}-\n{c}-\n{word},")
+  check(c, is_joined != is_number, "just letters are joined")
+}
+
+fn is_known(dictionary: Dictionary, label: Str) -> Bool {
+  dictionary.entries(label).map(entry => entry.verdict) == [:one(1)]
+}
+
 // Gives each new plain spelling a number, and expects the dictionary to tell just the same apart.
 fn compare(edit dictionary: Dictionary, edit model: plain.Dictionary, text: Str) {
   number = u32(dictionary.size)
@@ -255,6 +293,7 @@ fn main() {
   try_amounts()
   try_lines()
   try_entries()
+  try_broken_words()
 
   var dictionary = Dictionary.new()
   for code in 0..=0x10_ffff {

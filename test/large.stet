@@ -168,9 +168,44 @@ fn read_long_lists() {
   }
 }
 
+// Each label has a part that's repeated a million times, between two others. The numbers are of its
+// entries and of the known ones. Trying every way to join the pieces wouldn't finish.
+const long_wrappings: List<(Text, Text, Text, Size, Size)> = [
+  ("", "Aq-\nua, ", "", 1_000_000, 1_000_000),
+  ("", "Aq-\nua ", ",", 1, 1),
+  ("", "Aqua-\n", "Aqua,", 1, 1),
+  ("", "a-\n", "x,", 1, 0),
+  ("", "Zi-\nnc (na-\nno) Ox-\nide ", ",", 1, 1),
+  ("", "a¹ a-\na-\na ", "Aqua,", 1, 1),
+  ("Aq-", " ", "\nua,", 1, 1),
+  ("A", "\u{ad}", "q-\nua,", 1, 1),
+  ("a-\na-\na-\n", "é", "-\na-\na,", 1, 0),
+]
+
+fn read_long_wrappings() {
+  var dictionary = Dictionary.new()
+  for number, phrase in ["Aqua", "Zinc Oxide", "a", "a aa", "aa a a", "a aaa a aaa"] {
+    dictionary.add(phrase, u32(number))
+  }
+
+  dictionary.add("Methylchloroisothiazolinone", 9)
+  Console.print("long wrappings")
+  for number, (start, part, end, entry_count, known_count) in long_wrappings {
+    label = "{start}{part.repeat(1_000_000)}{end}"
+    timed("a part of wrapping {number}", 1_000_000, () => {
+      entries = dictionary.entries(label)
+      if entries.size != entry_count
+          or entries.count(entry => entry.verdict != :unknown) != known_count {
+        panic("a long wrapping was misread")
+      }
+    })
+  }
+}
+
 fn main() {
   scan_long_labels()
   read_long_lists()
+  read_long_wrappings()
   exercise(50_000)
   exercise(1_000_000)
 }

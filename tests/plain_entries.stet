@@ -216,11 +216,12 @@ fn mended(dictionary: Dictionary, label: Label, words: [Word]) -> List<Word> {
     for end in at + 1..=words.size {
       if label.is_inside_word(words, at) or label.is_inside_word(words, end) { continue }
 
-      name = label.readings(words[at..end]).first_where(reading => {
-        names_in(dictionary, label, reading).any(name => name.words.size == end - at)
-      })
-
-      if name is some(reading) { best = reading }
+      for reading in label.readings(words[at..end]) {
+        if names_in(dictionary, label, reading).any(name => name.words.size == end - at) {
+          best = reading
+          break
+        }
+      }
     }
 
     found.extend(best)
