@@ -104,6 +104,8 @@ fn end_of_part(label: Str, terms: [Term], tokens: [Token], by_word: [Piece], fir
 
 // Nothing parts a name that the scan found, or a broken word.
 fn parting_before(label: Str, term: Term, tokens: [Token], by_word: [Piece]) -> Parting {
+  if term.before.parting == :joined { return :joined }
+
   piece = by_word[term.first_word]
   is_inside_name = piece.ingredient is not none and piece.start < term.start
   if is_inside_name or is_broken_before(label, tokens, term.first_word) {
@@ -201,7 +203,9 @@ fn would_rejoin(
   tokens: [Token],
   by_word: [Piece],
 ) -> Bool {
-  if not terms[1..].any(term => starts_name_in_word(label, term, tokens, by_word)) { return false }
+  // Most entries are just one name.
+  if by_word[terms[0].first_word].end >= terms[terms.size - 1].end { return false }
+  if not terms.any(term => starts_name_in_word(label, term, tokens, by_word)) { return false }
 
   main = terms.filter(term => not term.is_aside)
   joins = joins_of(trie, commas, label, main_tokens(terms, tokens))

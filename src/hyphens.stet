@@ -8,15 +8,15 @@ import ./words { Token }
 // Whether token n is a later piece of a broken word. A line break that counts as a comma breaks no
 // word, since no ingredient may run across it.
 pub inline fn is_broken_before(label: Str, tokens: [Token], n: Size) -> Bool {
-  0 < n < tokens.size
-    and not tokens[n].follows_comma
-    and is_word_break(label, tokens[n - 1].end, tokens[n].start)
+  if n == 0 { return false }
+
+  // Nearly every gap is one byte or has a comma. With one branch for both, it's well predicted.
+  (from, to) = (tokens[n - 1].end, tokens[n].start)
+  (to - from > 1) & (not tokens[n].follows_comma) and is_word_break(label, from, to)
 }
 
 // Whether a gap is a hyphen and one line break, with a letter on each side.
-inline fn is_word_break(label: Str, from: Size, to: Size) -> Bool {
-  if to - from < 2 { return false }
-
+fn is_word_break(label: Str, from: Size, to: Size) -> Bool {
   hyphen = read_char(label, from) else return false
   hyphen is '-' | '\u{2010}' | '\u{ad}'
     and next_line(label, from + hyphen.utf8_size()) == to
