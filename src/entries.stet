@@ -2,9 +2,9 @@
 
 part proofs/entries
 
-import ./hyphens { is_broken_before }
-import ./joining { joins_of }
-import ./matching { Commas, Piece, are_marked, is_longest, is_whole_words, longest_count, named_by }
+import ./hyphens { is_broken, is_broken_before, is_later_piece }
+import ./joining { is_in_name, is_piece_of, is_true_to, joins_of, starts_no_name }
+import ./matching { Commas, Piece, are_marked }
 import ./reading { Word, are_in_order, is_slice, label_words }
 import ./terms { Parting, Term, are_terms, is_term, word_count }
 import ./trie { Trie }
@@ -31,9 +31,7 @@ pub fn entries_of(
     and are_in_order(words)
     and are_marked(trie, commas)
   proved require are_terms(terms, label) and word_count(terms) == words.size
-  proved require every piece in pieces {
-    is_whole_words(piece, words) and is_longest(piece, trie, commas, words)
-  }
+  proved require every piece in pieces { is_true_to(piece, trie, commas, label, words) }
 
   claim are_apart(result)
   claim every entry in result { is_slice(label, entry.start, entry.end) }
@@ -41,6 +39,7 @@ pub fn entries_of(
     any entry in result { has_word(entry, word) }
   }
 
+  claim every n in 1..words.size { is_kept_whole(result, label, n) }
   claim every entry in result { is_right(entry, trie, commas, label) }
 
   by_word = pieces_by_word(tokens, pieces)
@@ -51,6 +50,9 @@ pub fn entries_of(
     invariant every n in 0..word_count(terms[..first]) {
       any entry in entries { has_word(entry, words[n]) }
     }
+
+    invariant first >= terms.size or not is_later_piece(label, tokens, terms[first].first_word)
+    invariant every n in 1..word_count(terms[..first]) { is_kept_whole(entries, label, n) }
 
     end = end_of_entry(label, terms, tokens, by_word, first)
     entries.push(entry_of(trie, commas, label, terms[first..end], tokens, by_word))
@@ -80,6 +82,7 @@ fn pieces_by_word(tokens: [Token], pieces: [Piece]) -> List<Piece> {
 // An entry is a part, and any parts after it that have only asides and are parted only by stops.
 fn end_of_entry(label: Str, terms: [Term], tokens: [Token], by_word: [Piece], first: Size) -> Size {
   claim if first < terms.size { first < result <= terms.size }
+  claim if result < terms.size { not is_later_piece(label, tokens, terms[result].first_word) }
 
   var end = end_of_part(label, terms, tokens, by_word, first)
   while end < terms.size and terms[end].before.parting == :stop {
@@ -93,6 +96,7 @@ fn end_of_entry(label: Str, terms: [Term], tokens: [Token], by_word: [Piece], fi
 
 fn end_of_part(label: Str, terms: [Term], tokens: [Token], by_word: [Piece], first: Size) -> Size {
   claim if first < terms.size { first < result <= terms.size }
+  claim if result < terms.size { not is_later_piece(label, tokens, terms[result].first_word) }
 
   var end = first + 1
   while end < terms.size and parting_before(label, terms[end], tokens, by_word) == :joined {
@@ -130,7 +134,7 @@ fn entry_of(
     and are_marked(trie, commas)
   proved require are_in_a_row(terms, label)
   proved require by_word.size == words.size
-    and every n, piece in by_word { is_piece_of(piece, trie, commas, words, n) }
+    and every n, piece in by_word { is_piece_of(piece, words[n], trie, commas, label, words) }
   claim result.is_made_of(terms, trie, commas, label)
 
   unknown = Entry {
@@ -150,7 +154,7 @@ fn entry_of(
     rescanned = rescan(trie, commas, label, terms, tokens, proof_only(words))
   }
 
-  spec source = Source { trie, commas, words, main: main_words(terms, words) }
+  spec source = Source { trie, commas, label, words, main: main_words(terms, words) }
   var numbers = List<u32>(), notes = List<Note>()
   for _at, term in terms {
     invariant are_asides(notes, terms) and are_named(numbers, terms, source)
@@ -203,12 +207,15 @@ fn would_rejoin(
   tokens: [Token],
   by_word: [Piece],
 ) -> Bool {
+  proved require stand_for(tokens, label_words(label), trie.vocabulary)
+
   // Most entries are just one name.
   if by_word[terms[0].first_word].end >= terms[terms.size - 1].end { return false }
   if not terms.any(term => starts_name_in_word(label, term, tokens, by_word)) { return false }
 
   main = terms.filter(term => not term.is_aside)
-  joins = joins_of(trie, commas, label, main_tokens(terms, tokens))
+  joins =
+    joins_of(trie, commas, label, main_tokens(trie, terms, tokens, proof_only(label_words(label))))
   any at, term in main {
     joins[at] and starts_name_in_word(label, term, tokens, by_word)
   }
@@ -238,20 +245,31 @@ fn rescan(
   claim if result is some(number) {
     every term in terms {
       term.is_aside
-        or is_in_name(words[term.first_word], number, trie, commas, main_words(terms, words))
+        or is_in_name(words[term.first_word], number, trie, commas, label, main_words(terms, words))
     }
   }
 
-  main = main_tokens(terms, tokens)
+  main = main_tokens(trie, terms, tokens, words)
   proof main_words_are_in_order(terms, words)
   pieces = joining.pieces(trie, commas, label, main, proof_only(main_words(terms, words)))
   number = pieces[0].ingredient
   if pieces.all(piece => piece.ingredient == number) { number } else { none }
 }
 
-fn main_tokens(terms: [Term], tokens: [Token]) -> List<Token> {
+fn main_tokens(
+  _trie: Trie,
+  terms: [Term],
+  tokens: [Token],
+  words: ProofOnly<List<Word>>,
+) -> List<Token> {
+  proved require stand_for(tokens, words, _trie.vocabulary)
+  claim stand_for(result, main_words(terms, words), _trie.vocabulary)
+
   var main = List<Token>(), follows_comma = true
-  for term in terms {
+  for _at, term in terms {
+    invariant stand_for(main, main_words(terms[.._at], words), _trie.vocabulary)
+    invariant follows_comma == ends_in_comma(terms[.._at])
+
     follows_comma |= term.before.has_comma
     if term.is_aside { continue }
     main.push(Token { ..tokens[term.first_word], follows_comma })
@@ -293,6 +311,16 @@ pub spec fn has_word(entry: Entry, word: Word) -> Bool {
   entry.start <= word.start and word.end <= entry.end
 }
 
+// If the label's word n is a later piece of a broken word, one entry has it and the piece before.
+pub spec fn is_kept_whole(entries: [Entry], label: [u8], n: Int) -> Bool {
+  words = label_words(label)
+  if 0 < n < words.size and is_broken(label, words[n - 1], words[n]) {
+    any entry in entries { has_word(entry, words[n - 1]) and has_word(entry, words[n]) }
+  } else {
+    true
+  }
+}
+
 // The entry is a row of main words and asides that has all of its words, and its verdict and notes
 // are true to them.
 pub spec fn is_right(entry: Entry, trie: Trie, commas: Commas, label: [u8]) -> Bool {
@@ -320,7 +348,7 @@ spec fn have_words_of(terms: [Term], entry: Entry, words: [Word]) -> Bool {
 
 spec fn Entry.is_made_of(self, terms: [Term], trie: Trie, commas: Commas, label: [u8]) -> Bool {
   words = label_words(label)
-  source = Source { trie, commas, words, main: main_words(terms, words) }
+  source = Source { trie, commas, label, words, main: main_words(terms, words) }
   if terms.first()?.start != @start or terms.last()?.end != @end { return false }
 
   // An entry is unknown only if it has no main word, or one at which no name starts.
@@ -328,8 +356,8 @@ spec fn Entry.is_made_of(self, terms: [Term], trie: Trie, commas: Commas, label:
     return @notes.is_empty()
       and ((every term in terms { term.is_aside }) or any term in terms {
         not term.is_aside
-          and term.first_word <= words.size
-          and longest_count(trie, commas, words[term.first_word..]) == 0
+          and term.first_word < words.size
+          and starts_no_name(words[term.first_word], trie, commas, label, words)
       })
   }
 
@@ -364,7 +392,13 @@ spec fn are_asides(notes: [Note], terms: [Term]) -> Bool {
 }
 
 // Where an entry's names may be found: among the label's words, or among the entry's main words.
-spec data Source { trie: Trie, commas: Commas, words: List<Word>, main: List<Word> }
+spec data Source {
+  trie: Trie,
+  commas: Commas,
+  label: List<u8>,
+  words: List<Word>,
+  main: List<Word>,
+}
 
 // Each of the numbers has a name with a word of these terms in it.
 spec fn are_named(numbers: [u32], terms: [Term], source: Source) -> Bool {
@@ -386,20 +420,9 @@ spec fn is_all_named(term: Term, numbers: [u32], source: Source) -> Bool {
 spec fn is_named(term: Term, n: Int, number: u32, source: Source) -> Bool {
   opaque
   word = source.words.get(n) else return false
-  is_in_name(word, number, source.trie, source.commas, source.words)
-    or (not term.is_aside and is_in_name(word, number, source.trie, source.commas, source.main))
-}
-
-// The word is in a run of these words that names the ingredient.
-spec fn is_in_name(word: Word, number: u32, trie: Trie, commas: Commas, words: [Word]) -> Bool {
-  opaque
-  any at in 0..words.size {
-    count = longest_count(trie, commas, words[at..])
-    count > 0
-      and named_by(trie, commas, words[at..], count) == number
-      and words[at].start <= word.start
-      and word.end <= words[at + count - 1].end
-  }
+  is_in_name(word, number, source.trie, source.commas, source.label, source.words)
+    or (not term.is_aside
+      and is_in_name(word, number, source.trie, source.commas, source.label, source.main))
 }
 
 // An entry's main words, as if its asides weren't there.

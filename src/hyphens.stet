@@ -2,12 +2,15 @@
 // piece of such a word as a word of its own.
 
 import ./lines { kind_of_byte }
-import ./spelling { is_line_break, is_space, read_char }
+import ./reading { Word }
+import ./spelling { char_at, has_line_break_at, is_line_break, is_space, kind_at, read_char }
 import ./words { Token }
 
 // Whether token n is a later piece of a broken word. A line break that counts as a comma breaks no
 // word, since no ingredient may run across it.
 pub inline fn is_broken_before(label: Str, tokens: [Token], n: Size) -> Bool {
+  claim result == is_later_piece(label, tokens, n)
+
   if n == 0 { return false }
 
   // Nearly every gap is one byte or has a comma. With one branch for both, it's well predicted.
@@ -17,6 +20,8 @@ pub inline fn is_broken_before(label: Str, tokens: [Token], n: Size) -> Bool {
 
 // Whether a gap is a hyphen and one line break, with a letter on each side.
 fn is_word_break(label: Str, from: Size, to: Size) -> Bool {
+  claim result == has_word_break(label, from, to)
+
   hyphen = read_char(label, from) else return false
   hyphen is '-' | '\u{2010}' | '\u{ad}'
     and next_line(label, from + hyphen.utf8_size()) == to
@@ -35,8 +40,57 @@ fn next_line(label: Str, from: Size) -> Size? {
 }
 
 fn skip_spaces(label: Str, from: Size) -> Size {
+  claim result == end_of_spaces(label, from)
+
   var at = from
-  while read_char(label, at) is some(c) and is_space(c) { at += c.utf8_size() }
+  while read_char(label, at) is some(c) and is_space(c) {
+    invariant end_of_spaces(label, at) == end_of_spaces(label, from)
+
+    at += c.utf8_size()
+  }
 
   at
+}
+
+// The claims are written in these terms.
+
+// These are two pieces in a row of one broken word.
+pub spec fn is_broken(label: [u8], one: Word, other: Word) -> Bool {
+  not other.follows_comma and has_word_break(label, one.end, other.start)
+}
+
+pub spec fn is_later_piece(label: [u8], tokens: [Token], n: Int) -> Bool {
+  0 < n < tokens.size
+    and not tokens[n].follows_comma
+    and has_word_break(label, tokens[n - 1].end, tokens[n].start)
+}
+
+spec fn has_word_break(label: [u8], from: Int, to: Int) -> Bool {
+  opaque
+
+  claim if result { to - from > 1 }
+
+  if char_at(label, from) is not some('-' | '\u{2010}' | '\u{ad}') { return false }
+
+  line_end = end_of_spaces(label, from + utf8_width(label[from]))
+  if not has_line_break_at(label, line_end) { return false }
+
+  is_pair = char_at(label, line_end) == '\r' and label.get(line_end + 1) == '\n'
+  line_start = line_end + if is_pair { 2 } else { utf8_width(label[line_end]) }
+  end_of_spaces(label, line_start) == to
+    and kind_at(label, from - 1) == :letter
+    and kind_at(label, to) == :letter
+}
+
+spec fn end_of_spaces(label: [u8], at: Int) -> Int {
+  opaque
+
+  decreases label.size - at
+  claim result >= at
+
+  if char_at(label, at) is some(c) and is_space(c) {
+    end_of_spaces(label, at + utf8_width(label[at]))
+  } else {
+    at
+  }
 }

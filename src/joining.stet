@@ -3,13 +3,18 @@
 // A hyphen at the end of a line may be the name's own, as in "Coco-Glucoside". Only the dictionary
 // can tell, so this tries each break both ways.
 
-import ./hyphens { is_broken_before }
+part proofs/joining
+
+import ./hyphens { is_broken, is_broken_before, is_later_piece }
 import ./id_table { Hash }
-import ./matching { Commas, Piece, allows_commas }
-import ./reading { Word }
-import ./spelling { spelling_of }
+import ./matching {
+  Commas, Piece, allows_commas, are_marked, covers, is_longest, is_whole_words, longest_count,
+  named_by,
+}
+import ./reading { Word, are_in_order }
+import ./spelling { spelled, spelling_of }
 import ./trie { NodeId, Trie, edge_hash, root, root_hash }
-import ./words { Token }
+import ./words { Token, stand_for }
 
 pub fn pieces(
   trie: Trie,
@@ -18,34 +23,68 @@ pub fn pieces(
   tokens: [Token],
   words: ProofOnly<List<Word>>,
 ) -> List<Piece> {
+  proved require stand_for(tokens, words, trie.vocabulary)
+    and are_in_order(words)
+    and are_marked(trie, commas)
+  claim every word in words {
+    any piece in result { covers(piece, word) }
+  }
+
+  claim every piece in result { is_true_to(piece, trie, commas, label, words) }
+
   if not any n in 1..tokens.size { is_broken_before(label, tokens, n) } {
-    return matching.pieces(trie, commas, tokens, words)
+    found = matching.pieces(trie, commas, tokens, words)
+    proof words_are_a_reading(label, words)
+    proof reading_gives_pieces(found, trie, commas, label, words, words)
+    return found
   }
 
   joins = joins_of(trie, commas, label, tokens)
   var joined = List<Token>(), first = 0
+  spec var reading: List<Word> = []
   while first < tokens.size {
-    var end = first + 1
-    while end < tokens.size and joins[end] { end += 1 }
+    invariant 0 <= first <= tokens.size and has_read(reading, label, words, first)
+    invariant stand_for(joined, reading, trie.vocabulary)
 
-    joined.push(joined_token(trie, label, tokens[first..end]))
+    var end = first + 1
+    while end < tokens.size and joins[end] {
+      invariant first < end <= tokens.size and every n in first + 1..end { joins[n] }
+
+      end += 1
+    }
+
+    proof one_more_is_read(reading, label, words, first, end)
+    joined.push(joined_token(trie, label, tokens[first..end], proof_only(words[first..end])))
+    spec reading = reading + [joined_word(label, words[first..end])]
     first = end
   }
 
-  matching.pieces(trie, commas, joined, words)
+  found = matching.pieces(trie, commas, joined, proof_only(reading))
+  proof reading_gives_pieces(found, trie, commas, label, words, reading)
+  found
 }
 
-fn joined_token(trie: Trie, label: Str, row: [Token]) -> Token {
+fn joined_token(trie: Trie, label: Str, row: [Token], words: ProofOnly<List<Word>>) -> Token {
+  proved require not row.is_empty() and stand_for(row, words, trie.vocabulary)
+  claim result.stands_for(joined_word(label, words), trie.vocabulary)
+
   if row.size == 1 { return row[0] }
 
   (key, hash) = trie.vocabulary.identify(spelling_of(text_of(label, row)))
+  proof tokens_have_letters(label, row, words)
   Token { ..row[0], key, hash, end: row[row.size - 1].end }
 }
 
 // The pieces are joined before they're spelled, since one may begin with the last one's accent.
 fn text_of(label: Str, row: [Token]) -> Text {
+  claim result.bytes == letters_of_tokens(label, row)
+
   var text = ""
-  for token in row { text.add(label[token.start..token.end]) }
+  for _at, token in row {
+    invariant text.bytes == letters_of_tokens(label, row[.._at])
+
+    text.add(label[token.start..token.end])
+  }
 
   text
 }
@@ -53,6 +92,10 @@ fn text_of(label: Str, row: [Token]) -> Text {
 // Says of each token whether it's to be joined to the one before. The longest name settles that for
 // the words that it has, and a broken word that's in no name is left in pieces.
 pub fn joins_of(trie: Trie, commas: Commas, label: Str, tokens: [Token]) -> List<Bool> {
+  claim result.size == tokens.size and every n, is_joined in result {
+    if is_joined { is_later_piece(label, tokens, n) }
+  }
+
   var joins = List.filled_by(tokens.size, n => is_broken_before(label, tokens, n)), at = 0
   while at < tokens.size {
     name = longest_name(trie, commas, label, tokens[at..], joins[at..])
@@ -130,4 +173,112 @@ fn add_steps(
     if spelling.size > trie.vocabulary.most_chunks { return }
     (key, word_hash) = trie.vocabulary.identify(spelling)
   }
+}
+
+// The claims are written in these terms.
+
+// The word is in a name of the ingredient, in some reading of these words.
+pub spec fn is_in_name(
+  word: Word,
+  number: u32,
+  trie: Trie,
+  commas: Commas,
+  label: [u8],
+  words: [Word],
+) -> Bool {
+  opaque
+  any reading: List<Word> {
+    is_reading(reading, label, words) and any at in 0..reading.size {
+      count = longest_count(trie, commas, reading[at..])
+      count > 0
+        and named_by(trie, commas, reading[at..], count) == number
+        and reading[at].start <= word.start
+        and word.end <= reading[at + count - 1].end
+    }
+  }
+}
+
+// No name starts at the word, in some reading of these words.
+pub spec fn starts_no_name(
+  word: Word,
+  trie: Trie,
+  commas: Commas,
+  label: [u8],
+  words: [Word],
+) -> Bool {
+  opaque
+  any reading: List<Word> {
+    is_reading(reading, label, words) and any at in 0..reading.size {
+      holds(reading[at], word) and longest_count(trie, commas, reading[at..]) == 0
+    }
+  }
+}
+
+pub spec fn is_true_to(
+  piece: Piece,
+  trie: Trie,
+  commas: Commas,
+  label: [u8],
+  words: [Word],
+) -> Bool {
+  every word in words {
+    if covers(piece, word) { is_piece_of(piece, word, trie, commas, label, words) }
+  }
+}
+
+pub spec fn is_piece_of(
+  piece: Piece,
+  word: Word,
+  trie: Trie,
+  commas: Commas,
+  label: [u8],
+  words: [Word],
+) -> Bool {
+  if piece.ingredient is some(number) {
+    is_in_name(word, number, trie, commas, label, words)
+  } else {
+    starts_no_name(word, trie, commas, label, words)
+  }
+}
+
+// A reading has all of the words in order, with some of the broken words' pieces joined. So where
+// none is broken, the only reading is the words themselves.
+spec fn is_reading(reading: [Word], label: [u8], words: [Word]) -> Bool {
+  opaque
+  are_in_order(reading)
+    and (every whole in reading { is_made_from(whole, label, words) })
+    and every word in words {
+      any whole in reading { holds(whole, word) }
+    }
+}
+
+spec fn holds(whole: Word, word: Word) -> Bool {
+  whole.start <= word.start and word.end <= whole.end
+}
+
+// It's one of the words, or else pieces in a row of a broken one.
+spec fn is_made_from(whole: Word, label: [u8], words: [Word]) -> Bool {
+  opaque
+  any first in 0..words.size {
+    any end in first + 1..=words.size {
+      whole == joined_word(label, words[first..end])
+        and every n in first + 1..end { is_broken(label, words[n - 1], words[n]) }
+    }
+  }
+}
+
+spec fn joined_word(label: [u8], row: [Word]) -> Word {
+  require not row.is_empty()
+
+  if row.size == 1 { return row[0] }
+  Word { ..row[0], end: row[row.size - 1].end, spelling: spelled(letters_of(label, row)) }
+}
+
+spec fn letters_of(label: [u8], row: [Word]) -> [u8] {
+  last = row.last() else return []
+  letters_of(label, row[..row.size - 1]) + part_of(label, last.start, last.end)
+}
+
+spec fn part_of(label: [u8], start: Int, end: Int) -> [u8] {
+  if 0 <= start <= end <= label.size { label[start..end] } else { [] }
 }

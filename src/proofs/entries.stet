@@ -2,15 +2,6 @@
 
 part of entries
 
-spec fn is_piece_of(piece: Piece, trie: Trie, commas: Commas, words: [Word], n: Int) -> Bool {
-  0 <= n < words.size
-    and if piece.ingredient is some(number) {
-      is_in_name(words[n], number, trie, commas, words)
-    } else {
-      longest_count(trie, commas, words[n..]) == 0
-    }
-}
-
 proof fn main_words_are_in_order(terms: [Term], words: [Word]) {
   spec main = main_words(terms, words)
 
