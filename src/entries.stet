@@ -16,7 +16,7 @@ pub data Note { start: Size, end: Size }
 
 pub data Entry { start: Size, end: Size, verdict: Verdict, notes: List<Note>, may_contain: Bool }
 
-// `pieces` is the label's scan.
+// `pieces` is the label's scan, with its broken words joined.
 pub fn entries_of(
   trie: Trie,
   commas: Commas,

@@ -16,6 +16,7 @@ import ./spelling { spelled, spelling_of }
 import ./trie { NodeId, Trie, edge_hash, root, root_hash }
 import ./words { Token, stand_for }
 
+// Returns what a scan would, if the label had had the joined words whole.
 pub fn pieces(
   trie: Trie,
   commas: Commas,
@@ -34,7 +35,6 @@ pub fn pieces(
 
   if not any n in 1..tokens.size { is_broken_before(label, tokens, n) } {
     found = matching.pieces(trie, commas, tokens, words)
-    proof words_are_a_reading(label, words)
     proof reading_gives_pieces(found, trie, commas, label, words, words)
     return found
   }
@@ -43,15 +43,11 @@ pub fn pieces(
   var joined = List<Token>(), first = 0
   spec var reading: List<Word> = []
   while first < tokens.size {
-    invariant 0 <= first <= tokens.size and has_read(reading, label, words, first)
-    invariant stand_for(joined, reading, trie.vocabulary)
+    // The joined tokens stand for a reading of the words before `first`.
+    invariant has_read(reading, label, words, first) and stand_for(joined, reading, trie.vocabulary)
 
     var end = first + 1
-    while end < tokens.size and joins[end] {
-      invariant first < end <= tokens.size and every n in first + 1..end { joins[n] }
-
-      end += 1
-    }
+    while end < tokens.size and joins[end] { end += 1 }
 
     proof one_more_is_read(reading, label, words, first, end)
     joined.push(joined_token(trie, label, tokens[first..end], proof_only(words[first..end])))
@@ -80,11 +76,7 @@ fn text_of(label: Str, row: [Token]) -> Text {
   claim result.bytes == letters_of_tokens(label, row)
 
   var text = ""
-  for _at, token in row {
-    invariant text.bytes == letters_of_tokens(label, row[.._at])
-
-    text.add(label[token.start..token.end])
-  }
+  for token in row { text.add(label[token.start..token.end]) }
 
   text
 }

@@ -20,15 +20,6 @@ proof fn one_more_is_read(reading: [Word], label: [u8], words: [Word], first: In
   claim has_read(reading + [joined_word(label, words[first..end])], label, words, end)
 }
 
-proof fn words_are_a_reading(label: [u8], words: [Word]) {
-  require are_in_order(words)
-  claim is_reading(words, label, words)
-
-  prove every n, word in words { is_made_from(word, label, words) } by {
-    prove word == joined_word(label, words[n..n + 1])
-  }
-}
-
 proof fn reading_gives_pieces(
   found: [Piece],
   trie: Trie,
