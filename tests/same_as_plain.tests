@@ -231,3 +231,16 @@ test "its entries agree with the plain version's on jumbles of broken words" (se
     both.read_entries(if rng.below(8) == 0 { label } else { "{label}," })
   }
 }
+
+// Here the first scan recognizes every piece, so a second has to join some if it's to count.
+test "its entries agree with the plain version's where each piece is a name" (seed: u32) {
+  var rng = random.new(seed), both = Both {}
+  for name in joinable_names {
+    if name.size == 1 or rng.below(2) == 0 { both.add(name, u32(rng.below(2))) }
+  }
+
+  for _ in 0..15 {
+    parts: List<Text> = ["-\na", "-\nb", "¹a", "¹b", " a", " (b) a"]
+    both.read_entries("{jumble(edit rng, ["a", "b"], 1)}{jumble(edit rng, parts, 4)},")
+  }
+}
