@@ -57,8 +57,8 @@ To find each name wherever it stands, use `scan`. demo/main.stet is an example o
 ## How entries are read
 - **An aside** is an amount, a word of raised digits, or a pair of ( ), [ ] or （ ） with a word inside, along with all that's in it. Other words are **main words**.
 - **A may-contain mark** is "±", "+/-" with any dash, or the phrase "May contain". Every entry after the label's first mark has `may_contain` set. A pair of brackets that holds a mark is no aside.
-- **Entries part** at whatever a scan counts as a comma, at a colon, at a period with white space after it, at a dash with white space on both sides, and on each side of a mark. They don't part at a "," or ":" between two digits, inside an aside, or inside a name that a scan finds. A part with only asides joins the entry before it across periods, dashes and colons, as in "Mica: 2%".
-- **An entry's names** are those that a scan finds in it. If those leave a main word unrecognized, its main words are scanned again without the asides, which finds "Simmondsia Chinensis (Jojoba) Seed Oil". That has to find nothing but names of one ingredient. Names that are wholly inside an aside still count.
+- **Entries part** at whatever a scan counts as a comma, at a colon, at a period with white space after it, at a dash with white space on both sides, and on each side of a mark. They don't part at a "," or ":" between two digits, inside an aside, inside a broken word, or inside a name that a scan finds. A part with only asides joins the entry before it across periods, dashes and colons, as in "Mica: 2%".
+- **An entry's names** are those that a scan finds in it, once its broken words are joined as below. If those leave a main word unrecognized, its main words are scanned again without the asides, which finds "Simmondsia Chinensis (Jojoba) Seed Oil". That has to find nothing but names of one ingredient. Names that are wholly inside an aside still count.
 - **The verdict** is unknown if that second scan fails, or if the entry has no main word. Otherwise it's one ingredient if all the names have the same number, or else mixed, with their numbers in label order, each once.
 - **The notes** are the asides that have a word in none of the names. An unknown entry has none.
 
@@ -66,7 +66,20 @@ These limits give no warning:
 - **A comma or an abbreviation's period can cut an unknown name in two,** and a half may be known. With only "Alcohol" known, "Alcohol, Denat." and "Denat. Alcohol" each give an unknown entry and Alcohol. So look at the neighbors of an unknown entry too.
 - **A "±" is a mark wherever it stands.** "(±)-Limonene" and "Aqua 70 ± 2%" flag the rest of the label.
 - **A note may change what the substance is,** as in "Zinc Oxide (nano)" or "Lanolin (hydrogenated)". The verdict doesn't allow for that, so read the notes.
-- **A name that a scan finds is never parted.** "Lanolin. Alcohol" is one entry, Lanolin Alcohol, and so is "Lanolin [+/- Alcohol]", which isn't flagged.
+- **A name that a scan finds is never parted.** "Lanolin. Alcohol" is one entry, Lanolin Alcohol. Not even a mark parts one, so "Lanolin [+/- Alcohol]" is that entry too, and isn't flagged.
+- **There are no other ways to write a mark.** Nothing is flagged after "+ / -", "＋／－", "+-", "May also contain" or "Peut contenir".
+
+### Words that are broken at the end of a line
+`entries` finds Phenoxyethanol in "Aqua, Phenoxy-⏎ethanol", where ⏎ is a line break. `scan`, `add`, `get` and `remove` still take the pieces for separate words.
+- **A word is broken** at a letter, a hyphen, one line break and a letter. The hyphen is "-", "‐" (U+2010) or a soft hyphen. There may be spaces on either side of the line break, and a carriage return and then a line feed are one line break. A word may be broken more than once.
+- **It's recognized in a name as the whole word would be,** whether it's a main word or in an aside, and in the second scan too. An entry takes in all of its pieces, and positions are in the label as it was given.
+- **The hyphen may be the name's own.** Each break is tried both ways, so "Coco-⏎Glucoside" and "Coco-⏎Gluco-⏎side" are both Coco-Glucoside. The longest name wins, and of two that are as long, the one that joins the pieces.
+
+These limits give no warning:
+- **No word is broken in a label that's one to a line,** since a line break counts as a comma there. That includes most labels with no comma, so "Phenoxy-⏎ethanol" by itself is an unknown "Phenoxy" and then Ethanol.
+- **A broken word that's in no name is read as separate words,** and they may be names. "Aqua (Butoxy-⏎ethanol)" mixes Aqua and Ethanol. They aren't joined in part, so "Aqua-⏎Water" is Aqua, but "Aqua-⏎Wa-⏎ter" is unknown.
+- **Nothing else is joined:** not digits, and not across a blank line, a tab, another dash, a space before the hyphen or a line break with no hyphen. So "Phenoxy -⏎ethanol" is an unknown entry and then Ethanol.
+- **A mark is read from the pieces.** "May con-⏎tain" isn't one. "May contain-⏎Mica" has one, but is a single entry that isn't flagged.
 
 ## How names are matched
 - **Only words count.** Case, spaces, punctuation and symbols don't, so "PEG-40", "peg 40" and "PEG40" are one phrase. But they do part words, so "SheaButter" and a hyphenated "Glyce-rin" are unknown. Accents do count, so add "Karite" as a synonym of "Karité" if your labels drop them.
@@ -101,7 +114,7 @@ To run it, use `stet build bench/batch.stet -o tmp/batch && tmp/batch`. bench/un
 
 From each word of a label, a scan looks ahead no further than the longest phrase, counting removed ones until the next rebuild. The hash isn't keyed, so labels can come from anyone, but the dictionary should come from someone you trust. A scan holds 40 bytes for each of the label's words, so limit the size of a stranger's label.
 
-`entries` takes about two and a half times as long as `scan` on an ordinary label. Its time grows in step with the label's size, however the brackets nest. It holds about 200 bytes for each of the label's words, and 20 for each open bracket.
+`entries` takes about two and a half times as long as `scan` on an ordinary label. Its time grows in step with the label's size, however the brackets nest. It holds about 200 bytes for each of the label's words, and 20 for each open bracket. A label with a broken word takes about twice as long as one without. Its time still grows in step with its size, since no more pieces are joined than the dictionary's longest word could have.
 
 ## What's proved
 These hold for every dictionary and every text, in each call that returns. The claims are on the calls in ingredients.stet, and proved.stet has one about several calls.
@@ -121,10 +134,11 @@ These hold for every dictionary and every text, in each call that returns. The c
 - No piece ends where the digits of an amount in ASCII do, as at the 3 of "3%" or at either digit of "3.5 %".
 
 **Entries**
-- The entries are in label order, aren't empty, don't overlap and can be sliced from the label. Every word is in exactly one.
+- The entries are in label order, aren't empty, don't overlap and can be sliced from the label. Every word is in exactly one, and so are all the pieces of a broken word.
 - An entry is one ingredient only if it has a main word, and each of its main words is in a name of that ingredient, as the label stands or with the entry's asides left out.
 - Unless an entry is unknown, each of its words is in a note, or in a name that has one of the entry's numbers. Each of those numbers has such a name, and a mixed entry has at least two.
 - Each note is an aside. An entry is unknown only if it has no main word, or has one at which no known name starts, and then it has no notes.
+- Those names are read from the label's words, with nothing joined but pieces in a row of one broken word. Nothing is joined across a line break that counts as a comma.
 
 **The words**
 - Reading 64 bytes at a time gives just the words, amounts, positions and commas that src/reading.stet and src/amounts.stet define a byte at a time. Each word is compared by the spelling that src/spelling.stet gives it, however long it is and whichever hashes collide.
@@ -134,12 +148,14 @@ These hold for every dictionary and every text, in each call that returns. The c
 - They know the kind of each ASCII character and of the letters from À to ÿ, and how words of those are spelled, apart from ß. Of any other character or word, they know only that it gets the same kind or spelling each time. So for those, the proofs would miss a letter that was dropped as a symbol, or a bullet that didn't count as a comma.
 - The claims take the lists of spaces, line breaks, periods, dashes, percent signs and raised digits from the code, so they'd miss one that was left out.
 - To the claims on entries, an aside is a word that ends in a percent sign, a word of raised digits, or any stretch from an opening bracket to a closing one. They'd miss brackets that were paired wrongly, a comma that the second scan lost, or a name that ran on into the next entry.
+- Of a label with a broken word, they say only that each name, or the lack of one, is true of some way to join the pieces. They'd miss a broken word that should have been joined and wasn't, or the wrong choice between two ways.
 - They take it that Unicode's functions return, and say nothing of a call that panics or never ends.
 - They say nothing of time or memory. A shortcut that was never taken, or a rebuild that freed nothing, would pass.
 
 ## What's only tested
 - Where entries part, which brackets pair, the may-contain flag, that the second scan finds the names that are there, and the order of an entry's numbers and notes, with none repeated and no needless note. tests/entries.tests has examples, and tests/same_as_plain.tests compares jumbled labels with the plain version in tests/plain_entries.stet. test/characters.stet tries every character as a bracket, a footnote and a place to part.
-- That the time for entries grows in step with the label. test/large.stet reads labels with a million brackets, marks or asides.
+- That a known name is found when its words are broken, and which breaks are joined. tests/broken_words.tests has examples, and the plain version tries every way to join them. test/batch.stet wraps thousands of labels and expects the same entries, and test/characters.stet tries every character in a break.
+- That the time for entries grows in step with the label. test/large.stet reads labels with a million brackets, marks, asides or breaks.
 - Which other characters are letters, commas or invisible, and which of their spellings are alike. test/characters.stet tries every Unicode character, and checks it against Unicode's normal forms and its lists of marks, radicals and emoji. They're also compared with the plain dictionary in tests/plain.stet, which has a copy of the same rules.
 - That a raised digit is never alike to a plain one, which amounts are alike, and that none is alike to a number in other digits than ASCII's. tests/numbers.tests draws numbers and writes them in each way.
 - Which characters are spaces, line breaks, periods, dashes and percent signs. test/characters.stet tries every character as each.
