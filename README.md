@@ -137,8 +137,10 @@ These hold for every dictionary and every text, in each call that returns. The c
 - The entries are in label order, aren't empty, don't overlap and can be sliced from the label. Every word is in exactly one, and so are all the pieces of a broken word.
 - An entry is one ingredient only if it has a main word, and each of its main words is in a name of that ingredient, as the label stands or with the entry's asides left out.
 - Unless an entry is unknown, each of its words is in a note, or in a name that has one of the entry's numbers. Each of those numbers has such a name, and a mixed entry has at least two.
-- Each note is an aside. An entry is unknown only if it has no main word, or has one at which no known name starts, and then it has no notes.
-- Those names are read from the label's words, with nothing joined but pieces in a row of one broken word. Nothing is joined across a line break that counts as a comma.
+- Each note is an aside, and an unknown entry has no notes.
+- Those names are read from the label's own words. Two words are joined only across a hyphen and one line break.
+
+So a known entry's numbers are never made up. But it's only tested that a known name is found in an entry, and that the longest one wins there.
 
 **The words**
 - Reading 64 bytes at a time gives just the words, amounts, positions and commas that src/reading.stet and src/amounts.stet define a byte at a time. Each word is compared by the spelling that src/spelling.stet gives it, however long it is and whichever hashes collide.
@@ -147,14 +149,17 @@ These hold for every dictionary and every text, in each call that returns. The c
 ### Where the proofs stop
 - They know the kind of each ASCII character and of the letters from À to ÿ, and how words of those are spelled, apart from ß. Of any other character or word, they know only that it gets the same kind or spelling each time. So for those, the proofs would miss a letter that was dropped as a symbol, or a bullet that didn't count as a comma.
 - The claims take the lists of spaces, line breaks, periods, dashes, percent signs and raised digits from the code, so they'd miss one that was left out.
-- To the claims on entries, an aside is a word that ends in a percent sign, a word of raised digits, or any stretch from an opening bracket to a closing one. They'd miss brackets that were paired wrongly, a comma that the second scan lost, or a name that ran on into the next entry.
-- Of a label with a broken word, they say only that each name, or the lack of one, is true of some way to join the pieces. They'd miss a broken word that should have been joined and wasn't, or the wrong choice between two ways.
+- They let an entry be unknown if any of its main words starts no known name. So they'd miss "Zinc Oxide" being called unknown, since no name starts with "Oxide".
+- They let any aside be a note. So they'd miss "Mica (Zinc Oxide)" being called Mica with a note, when it's mixed.
+- They take any stretch from an opening bracket to a closing one for an aside, so they'd miss brackets that were paired wrongly.
+- They don't say which commas the second scan keeps, or that a name stays inside its entry. So they'd miss an entry that took "Lavender, Water" for Lavender Water, or that joined a word in a label that's one to a line.
+- They allow any way of joining a broken word's pieces, or none. So they'd miss a broken word that should have been joined and wasn't, or the wrong choice between two ways.
 - They take it that Unicode's functions return, and say nothing of a call that panics or never ends.
 - They say nothing of time or memory. A shortcut that was never taken, or a rebuild that freed nothing, would pass.
 
 ## What's only tested
-- Where entries part, which brackets pair, the may-contain flag, that the second scan finds the names that are there, and the order of an entry's numbers and notes, with none repeated and no needless note. tests/entries.tests has examples, and tests/same_as_plain.tests compares jumbled labels with the plain version in tests/plain_entries.stet. test/characters.stet tries every character as a bracket, a footnote and a place to part.
-- That a known name is found when its words are broken, and which breaks are joined. tests/broken_words.tests has examples, and the plain version tries every way to join them. test/batch.stet wraps thousands of labels and expects the same entries, and test/characters.stet tries every character in a break.
+- That an entry has the names that the two scans should find, and that none of them crosses a comma that its phrase lacks. Also where entries part, which brackets pair, the may-contain flag, and the order of an entry's numbers and notes, with none repeated and no needless note. tests/entries.tests has examples, and tests/same_as_plain.tests compares jumbled labels with the plain version in tests/plain_entries.stet. test/characters.stet tries every character as a bracket, a footnote and a place to part.
+- That a known name is found when its words are broken, and which breaks are joined. tests/broken_words.tests has examples, and the plain version tries every way to join them. test/batch.stet wraps thousands of labels and expects the same entries, and test/characters.stet tries every character in a break. REVIEWS.md has two rare cases where the name is missed.
 - That the time for entries grows in step with the label. test/large.stet reads labels with a million brackets, marks, asides or breaks.
 - Which other characters are letters, commas or invisible, and which of their spellings are alike. test/characters.stet tries every Unicode character, and checks it against Unicode's normal forms and its lists of marks, radicals and emoji. They're also compared with the plain dictionary in tests/plain.stet, which has a copy of the same rules.
 - That a raised digit is never alike to a plain one, which amounts are alike, and that none is alike to a number in other digits than ASCII's. tests/numbers.tests draws numbers and writes them in each way.
