@@ -1,0 +1,77 @@
+// Labels whose remarks, periods or broken words could be taken for something that they don't say.
+
+import ingredients { Dictionary, Ingredient }
+import ./showing { shown_entry }
+
+const register: List<(Ingredient, List<Text>)> = [
+  (0, ["May contain"]),
+  (1, ["Aqua", "Aqua (Water)", "Eau"]),
+  (2, ["Lanolin"]),
+  (3, ["Alcohol"]),
+  (4, ["Lanolin Alcohol"]),
+  (5, ["Alcohol Denat."]),
+  (6, ["Ceramide 1"]),
+  (7, ["Butyrospermum Parkii Butter", "Shea Butter"]),
+  (8, ["Urea"]),
+  (9, ["Retinol 5%"]),
+  (10, ["Retinol 0.5%"]),
+  (11, ["Mica"]),
+  (12, ["Talc"]),
+  (13, ["Coconut"]),
+  (14, ["Coconut Water"]),
+  (15, ["Watermelon Seed Oil"]),
+  (16, ["Lemon"]),
+  (17, ["Tea Tree Oil"]),
+  (18, ["Lemon Teatree Oil"]),
+]
+
+// The register, and some more phrases.
+fn dictionary(more: [(Str, Ingredient)] = []) -> Dictionary {
+  var known = Dictionary.new()
+  for (number, names) in register {
+    for name in names { known.add(name, number) }
+  }
+
+  for (name, number) in more { known.add(name, number) }
+
+  known
+}
+
+// In these tests a ⏎ stands for a line feed.
+fn unfolded(label: Str) -> Text { label.replace("⏎", "\n") }
+
+fn shown(label: Str, known: Dictionary = dictionary()) -> Text {
+  text = unfolded(label)
+  known.entries(text).map(entry => shown_entry(text, entry)).join(" | ").replace("\n", "⏎")
+}
+
+fn places(label: Str) -> List<(Size, Size)> {
+  dictionary().entries(unfolded(label)).map(entry => (entry.start, entry.end))
+}
+
+fn scanned(label: Str) -> List<(Size, Size, Ingredient?)> {
+  dictionary().scan(label).map(piece => (piece.start, piece.end, piece.ingredient))
+}
+
+test "an entry is unknown if a name has words both inside and outside a note" {
+  label = "Lanolin (alcohol free), Ceramide (1,000 ppm), (from shea) Butter"
+  expect shown(label) == "Lanolin (alcohol free)=? | Ceramide (1,000 ppm)=? | (from shea) Butter=?"
+  expect places(label) == [(0, 22), (24, 44), (46, 64)]
+  expect shown("Alcohol (Denat. 5%)") == "Alcohol (Denat. 5%)=?"
+  expect shown("Urea (Lanolin) (alcohol free)") == "Urea (Lanolin) (alcohol free)=?"
+}
+
+test "a scan still finds a name that runs into a remark" {
+  expect scanned("Lanolin (alcohol free)") == [(0, 16, 4), (17, 21, none)]
+}
+
+test "a name may run into an aside that's no note, or lie inside a note" {
+  expect shown("Alcohol (Denat.) 5%") == "Alcohol (Denat.) 5%=5 <5%>"
+  expect shown("Aqua (Water/Eau)") == "Aqua (Water/Eau)=1"
+  expect shown("Urea (alcohol free)") == "Urea (alcohol free)=8+3 <(alcohol free)>"
+}
+
+test "a name that the second scan replaces may have run out of a note" {
+  label = "Butyrospermum Parkii (Organic Shea) Butter"
+  expect shown(label) == "{label}=7 <(Organic Shea)>"
+}
