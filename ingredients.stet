@@ -372,7 +372,8 @@ pub fn Dictionary.entries(self, label: Str) -> List<Entry> {
   // No entry ends between two pieces of a broken word.
   claim every n in 1..found.size { entries.is_kept_whole(result, label, n) }
 
-  // Each word of a known entry is in a name of its ingredients, or in an aside that's a note.
+  // Each word of a known entry is in a name of its ingredients, or in an aside that's a note. None
+  // of those names has words both inside and outside a note.
   claim every entry in result { entries.is_right(entry, @trie, @commas, label) }
 
   proof reading.words_are_slices(label, 0, true)

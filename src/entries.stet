@@ -3,8 +3,8 @@
 part proofs/entries
 
 import ./hyphens { is_broken, is_broken_before, is_later_piece }
-import ./joining { is_in_name, is_piece_of, is_true_to, joins_of, starts_no_name }
-import ./matching { Commas, Piece, are_marked }
+import ./joining { is_in_name, is_name, is_piece_of, is_true_to, joins_of, starts_no_name }
+import ./matching { Commas, Piece, are_marked, covers }
 import ./reading { Word, are_in_order, is_slice, label_words }
 import ./terms { Parting, Term, are_terms, is_term, word_count }
 import ./trie { Trie }
@@ -154,36 +154,37 @@ fn entry_of(
     rescanned = rescan(trie, commas, label, terms, tokens, proof_only(words))
   }
 
-  spec source = Source { trie, commas, label, words, main: main_words(terms, words) }
-  var numbers = List<u32>(), notes = List<Note>()
+  var notes = List<Note>()
   for _at, term in terms {
-    invariant are_asides(notes, terms) and are_named(numbers, terms, source)
+    invariant are_asides(notes, terms)
+    invariant every j, other in terms {
+      is_noted(other, notes) == (j < _at and is_note(other, by_word, rescanned))
+    }
+
+    if is_note(term, by_word, rescanned) { notes.push(Note { start: term.start, end: term.end }) }
+  }
+
+  spec source = Source.of(terms, notes, trie, commas, label)
+  var numbers = List<u32>()
+  for _at, term in terms {
+    invariant are_named(numbers, terms, source)
     invariant every j in 0.._at {
       is_noted(terms[j], notes) or is_all_named(terms[j], numbers, source)
     }
 
     spec before = numbers
-    var is_note = false
     for n in term.first_word..term.end_word {
       invariant are_named(numbers, terms, source)
       invariant every number in before { numbers.has(number) }
-      invariant if is_note {
-        term.is_aside
-      } else {
-        every i in term.first_word..n {
-          any number in numbers { is_named(term, i, number, source) }
-        }
+      invariant is_noted(term, notes) or every i in term.first_word..n {
+        any number in numbers { is_named(term, i, number, source) }
       }
 
       if number_of(term, by_word[n], rescanned) is some(number) {
         prove is_named(term, n, number, source)
         numbers.push(number)
-      } else {
-        is_note = true
       }
     }
-
-    if is_note { notes.push(Note { start: term.start, end: term.end }) }
   }
 
   verdict = verdict_of(numbers)
@@ -287,6 +288,11 @@ fn number_of(term: Term, piece: Piece, rescanned: u32?) -> u32? {
   if term.start <= piece.start and piece.end <= term.end { piece.ingredient } else { none }
 }
 
+fn is_note(term: Term, by_word: [Piece], rescanned: u32?) -> Bool {
+  term.is_aside
+    and any n in term.first_word..term.end_word { number_of(term, by_word[n], rescanned) is none }
+}
+
 fn verdict_of(numbers: [u32]) -> Verdict {
   claim result is not :unknown
     and every number: u32 { result.numbers().has(number) == numbers.has(number) }
@@ -348,7 +354,7 @@ spec fn have_words_of(terms: [Term], entry: Entry, words: [Word]) -> Bool {
 
 spec fn Entry.is_made_of(self, terms: [Term], trie: Trie, commas: Commas, label: [u8]) -> Bool {
   words = label_words(label)
-  source = Source { trie, commas, label, words, main: main_words(terms, words) }
+  source = Source.of(terms, @notes, trie, commas, label)
   if terms.first()?.start != @start or terms.last()?.end != @end { return false }
 
   // An entry is unknown only if it has no main word, or one at which no name starts.
@@ -398,6 +404,27 @@ spec data Source {
   label: List<u8>,
   words: List<Word>,
   main: List<Word>,
+  terms: List<Term>,
+  notes: List<Note>,
+}
+
+spec fn Source.of(terms: [Term], notes: [Note], trie: Trie, commas: Commas, label: [u8]) -> Source {
+  words = label_words(label)
+  Source { trie, commas, label, words, main: main_words(terms, words), terms, notes }
+}
+
+// A name among the label's words counts for an entry only if no note has just a part of it.
+spec fn Source.has_name(self, name: Piece) -> Bool {
+  is_name(name, @trie, @commas, @label, @words) and every term in @terms {
+    not (is_noted(term, @notes) and has_part_of(term, name, @words))
+  }
+}
+
+// The term has one of the name's words, but not the whole name.
+spec fn has_part_of(term: Term, name: Piece, words: [Word]) -> Bool {
+  (name.start < term.start or term.end < name.end) and any n in term.first_word..term.end_word {
+    words.get(n) is some(word) and covers(name, word)
+  }
 }
 
 // Each of the numbers has a name with a word of these terms in it.
@@ -420,7 +447,9 @@ spec fn is_all_named(term: Term, numbers: [u32], source: Source) -> Bool {
 spec fn is_named(term: Term, n: Int, number: u32, source: Source) -> Bool {
   opaque
   word = source.words.get(n) else return false
-  is_in_name(word, number, source.trie, source.commas, source.label, source.words)
+  (any name: Piece {
+    name.ingredient == number and covers(name, word) and source.has_name(name)
+  })
     or (not term.is_aside
       and is_in_name(word, number, source.trie, source.commas, source.label, source.main))
 }

@@ -169,7 +169,21 @@ fn add_steps(
 
 // The claims are written in these terms.
 
-// The word is in a name of the ingredient, in some reading of these words.
+// The piece is the longest name at its first word, in some reading of these words.
+pub spec fn is_name(piece: Piece, trie: Trie, commas: Commas, label: [u8], words: [Word]) -> Bool {
+  opaque
+  any reading: List<Word> {
+    is_reading(reading, label, words) and any at in 0..reading.size {
+      count = longest_count(trie, commas, reading[at..])
+      count > 0
+        and named_by(trie, commas, reading[at..], count) == piece.ingredient
+        and reading[at].start == piece.start
+        and reading[at + count - 1].end == piece.end
+    }
+  }
+}
+
+// The word is in a name of the ingredient.
 pub spec fn is_in_name(
   word: Word,
   number: u32,
@@ -179,14 +193,8 @@ pub spec fn is_in_name(
   words: [Word],
 ) -> Bool {
   opaque
-  any reading: List<Word> {
-    is_reading(reading, label, words) and any at in 0..reading.size {
-      count = longest_count(trie, commas, reading[at..])
-      count > 0
-        and named_by(trie, commas, reading[at..], count) == number
-        and reading[at].start <= word.start
-        and word.end <= reading[at + count - 1].end
-    }
+  any name: Piece {
+    name.ingredient == number and covers(name, word) and is_name(name, trie, commas, label, words)
   }
 }
 
@@ -226,8 +234,8 @@ pub spec fn is_piece_of(
   label: [u8],
   words: [Word],
 ) -> Bool {
-  if piece.ingredient is some(number) {
-    is_in_name(word, number, trie, commas, label, words)
+  if piece.ingredient is not none {
+    covers(piece, word) and is_name(piece, trie, commas, label, words)
   } else {
     starts_no_name(word, trie, commas, label, words)
   }

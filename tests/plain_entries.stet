@@ -266,6 +266,11 @@ fn names_of(
   again + names.filter(name => asides.any(aside => name.words.all(word => aside.holds(word))))
 }
 
+fn is_partly_in(note: Note, name: Name) -> Bool {
+  inside = name.words.count(word => note.start <= word.start and word.end <= note.end)
+  0 < inside < name.words.size
+}
+
 pub fn entries(dictionary: Dictionary, text: Str) -> List<Entry> {
   label = read_label(text)
   marks = label.marks()
@@ -304,6 +309,10 @@ pub fn entries(dictionary: Dictionary, text: Str) -> List<Entry> {
         aside => label.words_in(aside).any(word => not names.any(name => name.words.has(word)))
       )
       .map(aside => Note { start: aside.start, end: aside.end })
+    if notes.any(note => names.any(name => is_partly_in(note, name))) {
+      return Entry { start, end, verdict: :unknown, notes: [], may_contain }
+    }
+
     verdict: Verdict = if numbers.size == 1 { :one(numbers[0]) } else { :mixed(numbers) }
     Entry { start, end, verdict, notes, may_contain }
   })
