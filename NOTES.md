@@ -19,6 +19,7 @@
 12. The time to read a label's entries grows in step with its size, however its brackets nest and however often its words are broken.
 13. A known name is still recognized in an entry when its words are broken at the ends of lines, except as rule 8 says.
 14. An entry's start and end take in every piece of its broken words, and can be sliced from the label as it was given.
+15. Unless an entry is unknown, none of its names has words both inside and outside one of its notes.
 
 ## Other rules
 - A word is an amount, or else a run of letters and accents, of digits, or of numerals such as ² and ½. So "B12" is two words, and "Linalool¹" is an ingredient and an unknown "¹".
@@ -55,6 +56,7 @@
 - If a scan leaves a main word unrecognized, the entry's main words are scanned again. They stay separate words, and keep the commas and line breaks that the label's scan counted, apart from those inside an aside. If that finds only names of one ingredient, they replace the entry's names, apart from any that lie wholly inside one aside. Otherwise the entry is unknown, as is one with no main word.
 - A mixed entry's numbers are in the order in which their names start.
 - A note is an aside that has a word in none of the entry's names. A name from the second scan has only main words, even if it runs past an aside.
+- Rule 15 goes by the names and notes that an entry would otherwise end up with, and breaking it doesn't lead to a second scan. So "Butyrospermum Parkii (Organic Shea) Butter" is known, but "Lanolin (alcohol free)" is neither Lanolin Alcohol nor Lanolin.
 
 ### Broken words
 - A word is broken at a letter, a hyphen, one line break and a letter, unless the label is one to a line. The hyphen is "-", U+2010 or a soft hyphen. Spaces may stand on either side of the line break, but a tab or another invisible character may not. A carriage return and then a line feed are one line break.

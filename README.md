@@ -61,6 +61,7 @@ To find each name wherever it stands, use `scan`. demo/main.stet is an example o
 - **An entry's names** are those that a scan finds in it, once its broken words are joined as below. If those leave a main word unrecognized, its main words are scanned again without the asides, which finds "Simmondsia Chinensis (Jojoba) Seed Oil". That has to find nothing but names of one ingredient. Names that are wholly inside an aside still count.
 - **The verdict** is unknown if that second scan fails, or if the entry has no main word. Otherwise it's one ingredient if all the names have the same number, or else mixed, with their numbers in label order, each once.
 - **The notes** are the asides that have a word in none of the names. An unknown entry has none.
+- **A name can't be partly in a note.** An entry is unknown if one of its names would have a word inside a note and a word outside it, as with Lanolin Alcohol in "Lanolin (alcohol free)". "Alcohol (Denat.)" is known, since that aside is no note.
 
 These limits give no warning:
 - **A comma or an abbreviation's period can cut an unknown name in two,** and a half may be known. With only "Alcohol" known, "Alcohol, Denat." and "Denat. Alcohol" each give an unknown entry and Alcohol. So look at the neighbors of an unknown entry too.
@@ -137,6 +138,7 @@ These hold for every dictionary and every text, in each call that returns. The c
 - The entries are in label order, aren't empty, don't overlap and can be sliced from the label. Every word is in exactly one, and so are all the pieces of a broken word.
 - An entry is one ingredient only if it has a main word, and each of its main words is in a name of that ingredient, as the label stands or with the entry's asides left out.
 - Unless an entry is unknown, each of its words is in a note, or in a name that has one of the entry's numbers. Each of those numbers has such a name, and a mixed entry has at least two.
+- None of those names has words both inside and outside one of the entry's notes.
 - Each note is an aside, and an unknown entry has no notes.
 - Those names are read from the label's own words. Two words are joined only across a hyphen and one line break.
 
@@ -149,7 +151,7 @@ So a known entry's numbers are never made up. But it's only tested that a known 
 ### Where the proofs stop
 - They know the kind of each ASCII character and of the letters from À to ÿ, and how words of those are spelled, apart from ß. Of any other character or word, they know only that it gets the same kind or spelling each time. So for those, the proofs would miss a letter that was dropped as a symbol, or a bullet that didn't count as a comma.
 - The claims take the lists of spaces, line breaks, periods, dashes, percent signs and raised digits from the code, so they'd miss one that was left out.
-- They let an entry be unknown if any of its main words starts no known name. So they'd miss "Zinc Oxide" being called unknown, since no name starts with "Oxide".
+- They let an entry be unknown if any of its main words starts no known name, or any word of an aside that has part of a name. So they'd miss "Zinc Oxide" being called unknown, since no name starts with "Oxide".
 - They let any aside be a note. So they'd miss "Mica (Zinc Oxide)" being called Mica with a note, when it's mixed.
 - They take any stretch from an opening bracket to a closing one for an aside, so they'd miss brackets that were paired wrongly.
 - They don't say which commas the second scan keeps, or that a name stays inside its entry. So they'd miss an entry that took "Lavender, Water" for Lavender Water, or that joined a word in a label that's one to a line.

@@ -31,6 +31,7 @@ pub fn entries_of(
     and are_in_order(words)
     and are_marked(trie, commas)
   proved require are_terms(terms, label) and word_count(terms) == words.size
+  proved require matching.are_apart(pieces)
   proved require every piece in pieces { is_true_to(piece, trie, commas, label, words) }
 
   claim are_apart(result)
@@ -43,6 +44,8 @@ pub fn entries_of(
   claim every entry in result { is_right(entry, trie, commas, label) }
 
   by_word = pieces_by_word(tokens, pieces)
+  proof pieces_do_not_overlap(pieces)
+  prove are_shared(by_word, words)
   var entries = List<Entry>(), first = 0
   while first < terms.size {
     invariant every entry in entries { first > 0 and entry.end <= terms[first - 1].end }
@@ -134,6 +137,7 @@ fn entry_of(
     and are_marked(trie, commas)
   proved require are_in_a_row(terms, label)
   proved require by_word.size == words.size
+    and are_shared(by_word, words)
     and every n, piece in by_word { is_piece_of(piece, words[n], trie, commas, label, words) }
   claim result.is_made_of(terms, trie, commas, label)
 
@@ -161,7 +165,15 @@ fn entry_of(
       is_noted(other, notes) == (j < _at and is_note(other, by_word, rescanned))
     }
 
-    if is_note(term, by_word, rescanned) { notes.push(Note { start: term.start, end: term.end }) }
+    invariant every j in 0.._at {
+      rescanned is not none or not (is_noted(terms[j], notes) and shares_name(terms[j], by_word))
+    }
+
+    if not is_note(term, by_word, rescanned) { continue }
+
+    // The text can't say whether "Lanolin (alcohol free)" names Lanolin Alcohol.
+    if rescanned is none and shares_name(term, by_word) { return unknown }
+    notes.push(Note { start: term.start, end: term.end })
   }
 
   spec source = Source.of(terms, notes, trie, commas, label)
@@ -181,13 +193,21 @@ fn entry_of(
       }
 
       if number_of(term, by_word[n], rescanned) is some(number) {
-        prove is_named(term, n, number, source)
+        prove is_named(term, n, number, source) by {
+          if rescanned is none {
+            unshared_name_counts(by_word[n], by_word, source)
+          } else if term.is_aside {
+            enclosed_name_counts(by_word[n], _at, source)
+          }
+        }
+
         numbers.push(number)
       }
     }
   }
 
   verdict = verdict_of(numbers)
+  prove are_named(verdict.numbers(), terms, source)
   prove every term in terms {
     is_noted(term, notes) or is_all_named(term, verdict.numbers(), source)
   } by {
@@ -285,12 +305,23 @@ fn main_tokens(
 fn number_of(term: Term, piece: Piece, rescanned: u32?) -> u32? {
   if rescanned is none { return piece.ingredient }
   if not term.is_aside { return rescanned }
-  if term.start <= piece.start and piece.end <= term.end { piece.ingredient } else { none }
+  if is_inside(piece, term) { piece.ingredient } else { none }
 }
 
 fn is_note(term: Term, by_word: [Piece], rescanned: u32?) -> Bool {
   term.is_aside
     and any n in term.first_word..term.end_word { number_of(term, by_word[n], rescanned) is none }
+}
+
+// Whether a name of the first scan has words both inside and outside the term.
+fn shares_name(term: Term, by_word: [Piece]) -> Bool {
+  any n in term.first_word..term.end_word {
+    by_word[n].ingredient is not none and not is_inside(by_word[n], term)
+  }
+}
+
+fn is_inside(piece: Piece, term: Term) -> Bool {
+  term.start <= piece.start and piece.end <= term.end
 }
 
 fn verdict_of(numbers: [u32]) -> Verdict {
@@ -357,13 +388,15 @@ spec fn Entry.is_made_of(self, terms: [Term], trie: Trie, commas: Commas, label:
   source = Source.of(terms, @notes, trie, commas, label)
   if terms.first()?.start != @start or terms.last()?.end != @end { return false }
 
-  // An entry is unknown only if it has no main word, or one at which no name starts.
+  // An entry is unknown only if it has no main word, or a word at which no name starts. If that
+  // word is in an aside, the aside has just a part of some name.
   if @verdict is :unknown {
     return @notes.is_empty()
       and ((every term in terms { term.is_aside }) or any term in terms {
-        not term.is_aside
-          and term.first_word < words.size
-          and starts_no_name(words[term.first_word], trie, commas, label, words)
+        has_unnamed_word(term, source)
+          and (not term.is_aside or any name: Piece {
+            is_name(name, trie, commas, label, words) and has_part_of(term, name, words)
+          })
       })
   }
 
@@ -375,6 +408,20 @@ spec fn Entry.is_made_of(self, terms: [Term], trie: Trie, commas: Commas, label:
     and every term in terms {
       is_noted(term, @notes) or is_all_named(term, numbers, source)
     }
+}
+
+spec fn has_unnamed_word(term: Term, source: Source) -> Bool {
+  any n in term.first_word..term.end_word {
+    source.words.get(n) is some(word)
+      and starts_no_name(word, source.trie, source.commas, source.label, source.words)
+  }
+}
+
+// A word's piece is also the piece of each other word that it covers.
+spec fn are_shared(by_word: [Piece], words: [Word]) -> Bool {
+  every piece in by_word {
+    every n, word in words { not covers(piece, word) or by_word.get(n) == piece }
+  }
 }
 
 spec fn Verdict.numbers(self) -> [u32] {

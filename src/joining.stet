@@ -8,8 +8,8 @@ part proofs/joining
 import ./hyphens { is_broken, is_broken_before, is_later_piece }
 import ./id_table { Hash }
 import ./matching {
-  Commas, Piece, allows_commas, are_marked, covers, is_longest, is_whole_words, longest_count,
-  named_by,
+  Commas, Piece, allows_commas, are_apart, are_marked, covers, is_longest, is_whole_words,
+  longest_count, named_by,
 }
 import ./reading { Word, are_in_order }
 import ./spelling { spelled, spelling_of }
@@ -31,6 +31,7 @@ pub fn pieces(
     any piece in result { covers(piece, word) }
   }
 
+  claim are_apart(result)
   claim every piece in result { is_true_to(piece, trie, commas, label, words) }
 
   if not any n in 1..tokens.size { is_broken_before(label, tokens, n) } {

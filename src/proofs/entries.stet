@@ -30,3 +30,32 @@ proof fn repeats_name_nothing(term: Term, numbers: [u32], kept: [u32], source: S
   require is_all_named(term, numbers, source), every number in numbers { kept.has(number) }
   claim is_all_named(term, kept, source)
 }
+
+proof fn pieces_do_not_overlap(pieces: [Piece]) {
+  require matching.are_apart(pieces)
+  decreases pieces.size
+  claim every j, piece in pieces {
+    every i in 0..j { pieces[i].end <= piece.start }
+  }
+
+  if not pieces.is_empty() { pieces_do_not_overlap(pieces[..pieces.size - 1]) }
+}
+
+proof fn unshared_name_counts(name: Piece, by_word: [Piece], source: Source) {
+  require name.ingredient is not none, by_word.has(name), are_shared(by_word, source.words)
+  require is_name(name, source.trie, source.commas, source.label, source.words)
+  require every term in source.terms {
+    term.end_word <= by_word.size
+      and not (is_noted(term, source.notes) and shares_name(term, by_word))
+  }
+
+  claim source.has_name(name)
+}
+
+proof fn enclosed_name_counts(name: Piece, at: Int, source: Source) {
+  require source.words == label_words(source.label), are_in_order(source.words)
+  require are_in_a_row(source.terms, source.label)
+  require 0 <= at < source.terms.size, is_inside(name, source.terms[at])
+  require is_name(name, source.trie, source.commas, source.label, source.words)
+  claim source.has_name(name)
+}
