@@ -75,3 +75,32 @@ test "a name that the second scan replaces may have run out of a note" {
   label = "Butyrospermum Parkii (Organic Shea) Butter"
   expect shown(label) == "{label}=7 <(Organic Shea)>"
 }
+
+test "an amount may start with its period" {
+  label = "Retinol .5%, Urea .25 %"
+  expect shown(label) == "Retinol .5%=10 | Urea .25 %=8 <.25 %>"
+  expect places(label) == [(0, 11), (13, 23)]
+  expect scanned(label) == [(0, 11, 10), (13, 17, 8), (18, 23, none)]
+  expect shown("Retinol (.5%)") == "Retinol (.5%)=10"
+  expect shown(".5% Urea") == ".5% Urea=8 <.5%>"
+}
+
+test "a phrase's amount may start with its period too" {
+  var known = dictionary()
+  expect known.get("Retinol .5%") == 10
+  expect known.add("Retinol .5%", 9) fails :taken(10)
+  expect known.remove("Retinol .5%") == 10 and known.get("Retinol 5%") == 9
+}
+
+test "any other period or comma is no part of an amount" {
+  expect shown("Alcohol Denat.5%") == "Alcohol Denat.5%=5 <5%>"
+  expect shown("Urea....5%") == "Urea....5%=8 <5%>"
+  expect shown("Urea .5.5%") == "Urea .5.5%=8 <5.5%>"
+  expect shown("Urea .5,5%") == "Urea .5,5%=8 <5,5%>"
+  expect shown("Urea ,5%") == "Urea=8 | 5%=?"
+  expect shown("Ceramide .1") == "Ceramide .1=6"
+
+  name =
+    each("Retinol . 5%", "Retinol .\u{ad}5%", "Retinol \u{ad}.5%", "Retinol ．5%", "Retinol <.5%")
+  expect shown(name) == "{name}=9"
+}
