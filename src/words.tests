@@ -106,6 +106,7 @@ test "words and commas are read wherever a window's edge falls" {
     "a🌿b",
     "a12,5 %b",
     "1.2,5％3%",
+    "a\u{a0}.25%(.5 %",
     "Abcdefghijklmnopqrstuvwxyzabcdefg",
   )
   filler = each(" ", ",", "x", "y ", "1")

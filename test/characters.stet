@@ -120,16 +120,26 @@ fn try_emoji() {
   }
 }
 
-// Only spaces and invisible characters may come between an amount's number and its sign.
+// Only spaces and invisible characters may come between an amount's number and its sign. Only white
+// space or an opening bracket may come before a period that starts one.
 fn try_amounts() {
   var dictionary = Dictionary.new()
   dictionary.add("3%", 1)
+  dictionary.add("0.3%", 2)
   for code in 0..=0x10_ffff {
     c = Char.of(u32(code)) else continue
     is_sign = c is '%' | '％'
     is_padding = unicode.category(c) == :space_separator or unicode.is_default_ignorable(c)
     check(c, (dictionary.get("3{c}") == 1) == is_sign, "just two signs end an amount")
     check(c, (dictionary.get("3{c}%") == 1) == (is_padding or is_sign), "an amount may have spaces")
+
+    is_white =
+      unicode.category(c) == :space_separator or c is '\u{200b}' | '\t' or line_breaks.has(c)
+    may_lead = is_white or c is '(' | '[' | '（'
+    check(c, (dictionary.get("* {c}3%") == 2) == (c == '.'), "just one period starts an amount")
+    if dictionary.scan("{c}").is_empty() {
+      check(c, (dictionary.get("{c}.3%") == 2) == may_lead, "its period follows what's listed")
+    }
   }
 }
 

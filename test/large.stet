@@ -114,6 +114,9 @@ const long_labels: List<(Text, Text, Text, Size)> = [
   ("", "1,", "5%\n", 1),
   ("", "9 ", "%", 1),
   ("", "1％", "", 1),
+  ("", " .5", "%", 1),
+  ("", ".", "5%", 1),
+  (" .", "5", ".5%", 1),
   ("", "%", "", 0),
   ("", "Å", "%", 1),
   ("", "1", "%", 1),

@@ -1,6 +1,6 @@
 // Writes numbers in every way, and checks that two are alike just if they mean the same.
 
-import ingredients { Dictionary }
+import ingredients { Dictionary, Piece }
 
 type Digit = Int where 0 <= it <= 9
 type Digits = List<Digit> where 1 <= it.size <= 20
@@ -93,4 +93,22 @@ test "an amount is one word wherever it stands" (number: Number, form: Form, off
   middle = before.size + amount.size
   expect found.map(piece => (piece.start, piece.end))
     == [(before.size, middle), (middle, middle + amount.size)]
+}
+
+test "an amount is the same without its leading zero, wherever it stands" (
+  decimals: Digits,
+  form: Form,
+  offset: Offset,
+) {
+  amount = Form { ..form, has_comma: false }.amount(Number { whole: [0], decimals })
+  short = amount[amount.find('.') else panic("it has a period")..]
+  var dictionary = Dictionary.new()
+  dictionary.add(form.amount(Number { whole: decimals, decimals: none }), 1)
+  dictionary.add(short, 2)
+  expect dictionary.get(form.amount(Number { whole: [0], decimals })) == 2
+
+  filler = each(" ", "a, ", "7. ", "5%").repeat(offset)[..offset]
+  before = "{filler}{each(" ", "\u{a0}", "\t", "\n", "(", "[", "（")}"
+  piece = dictionary.scan("{before}{short}").last()
+  expect piece == Piece { start: before.size, end: before.size + short.size, ingredient: 2 }
 }

@@ -59,13 +59,24 @@ fn amount_size(text: Str) -> Size? {
   none
 }
 
+// Returns the size of the amount that starts here with a period, in place of "0.".
+fn short_amount_size(text: Str, at: Size) -> Size? {
+  if text[at] != '.' or text[at + 1..].char_list().first().map(kind_of) != :digit { return none }
+
+  before = text[..at].char_list().last() else ' '
+  if not (is_space(before) or is_among(before, "\t([（{line_breaks}")) { return none }
+  amount_size("0{text[at..]}").map(size => size - 1)
+}
+
 pub fn words(text: Str) -> List<Word> {
   var found = List<Word>(), last_kind = Kind.gap, follows_comma = false
   for (at, c) in unicode.char_indices(text) {
     if at < (found.last()?.end else 0) { continue }
 
     kind = kind_of(c)
-    if kind == :digit and last_kind != :digit and amount_size(text[at..]) is some(size) {
+    is_number = kind == :digit and last_kind != :digit
+    amount = if is_number { amount_size(text[at..]) } else { short_amount_size(text, at) }
+    if amount is some(size) {
       found.push(Word { start: at, end: at + size, follows_comma })
       (last_kind, follows_comma) = (:gap, false)
       continue
@@ -141,7 +152,7 @@ fn with_commas(label: Str) -> Text {
 }
 
 pub fn spelling_of(word: Str) -> Text {
-  var visible = ""
+  var visible = if word.starts_with(".") { "0" } else { "" }
   for c in word.chars {
     if is_among(c, "⁰¹²³⁴⁵⁶⁷⁸⁹") {
       visible.add("<raised {c}>")

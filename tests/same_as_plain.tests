@@ -80,6 +80,7 @@ const scraps: List<Text> = [
   "％",
   "5%",
   "0,",
+  " .5",
   ".",
   "\u{ad}",
   "\u{200b}",
@@ -135,7 +136,7 @@ test "it agrees with the plain version on jumbles of lines" (seed: u32) {
   }
 
   parts: List<Text> = ["a", "1", "a\na", "1\t1", "\r", "\u{2028}", "\t", " ", "\u{a0}", "\u{ad}"]
-  marks: List<Text> = [",", "1,1", "，", ".", "。", "-", "–", ". ", "- ", "%", "²"]
+  marks: List<Text> = [",", "1,1", "，", ".", "。", "-", "–", ". ", "- ", "%", ".1%", "²"]
   for _ in 0..30 { both.read(jumble(edit rng, parts + parts + marks, 10)) }
 }
 
@@ -162,7 +163,7 @@ const short_names: List<Text> = [
 
 const entry_words: List<Text> = [
   "a ", " a", "b ", " b", " c ", "c", "1", "1,1", " x", "5%", "¹", " (a)", " (x) ", "[b]",
-  " 1,1¹ b",
+  " 1,1¹ b", ".5%",
 ]
 
 const entry_signs: List<Text> = [
