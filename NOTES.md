@@ -24,8 +24,9 @@
 ## Other rules
 - A word is an amount, or else a run of letters and accents, of digits, or of numerals such as ² and ½. So "B12" is two words, and "Linalool¹" is an ingredient and an unknown "¹".
 - An amount is a run of digits, then perhaps a `.` or `,` and another run, then perhaps spaces, then `%` or `％`. It's read from the left, so the amount in "1,2,5%" is "2,5%". It's one word, which ends after its sign, and its decimal comma doesn't count as a comma. Invisible characters inside it are ignored.
+- An amount with no other decimal mark may start with a `.` that's directly before its digits, if that starts the text or directly follows white space or an opening bracket. It's then alike to the amount with an ASCII 0 in front. An invisible character on either side of the period keeps it out, and no other period or comma starts an amount.
 - Two amounts are alike just if they have the same digits before and after the decimal mark, so "0,5 %" is "0.5%" but not "0.50%".
-- Only `%` and `％` are signs, so "Ceramide 3٪" and "Ceramide 3﹪" are Ceramide 3 with no warning, and so is a row with a tab before its `%`. An amount starts at a digit, so "Retinol .5%" is taken for "Retinol 5%". "Ceramide 3-5%" and the full-width "Ceramide ３．５％" are Ceramide 3 and an amount.
+- Only `%` and `％` are signs, so "Ceramide 3٪" and "Ceramide 3﹪" are Ceramide 3 with no warning, and so is a row with a tab before its `%`. "Retinol <.5%" and "Retinol ．5%" are taken for "Retinol 5%". "Ceramide 3-5%" and the full-width "Ceramide ３．５％" are Ceramide 3 and an amount.
 - A space is any of Unicode's space separators, such as the no-break ones, or a zero-width space. A tab or a line break isn't one. A digit may be of any script, but a numeral isn't one.
 - The raised digits ⁰ to ⁹ are alike only to themselves. Lowered digits are alike to plain ones, so "B₁₂" is "B12". So is a circled digit, and "Ceramide③" is Ceramide 3 with no warning. Raised and lowered digits side by side are one word, so "Vitamin B₁₂¹" isn't found as Vitamin B12.
 - Punctuation and symbols, such as `*`, `®`, `+/-`, emoji and a `%` that ends no amount, aren't words, and are never reported as unknown. An apostrophe parts "John's" into two words. But the digit of a keycap emoji is a word, and ℹ is a letter.

@@ -84,8 +84,9 @@ These limits give no warning:
 
 ## How names are matched
 - **Only words count.** Case, spaces, punctuation and symbols don't, so "PEG-40", "peg 40" and "PEG40" are one phrase. But they do part words, so "SheaButter" and a hyphenated "Glyce-rin" are unknown. Accents do count, so add "Karite" as a synonym of "Karité" if your labels drop them.
-- **An amount or a footnote isn't a plain number.** "Ceramide 3%", "Ceramide 3.5%" and "Ceramide³" aren't Ceramide 3, but "B₁₂" is "B12". An amount is one word, so a dictionary may have "Retinol 0.5%", and then "Retinol 0,5 %" is found too. One that's in no name is reported as unknown, and so is a footnote. But these forms give no warning:
-  - Only `%` and `％` end an amount, which starts at a digit and has no range. So "Ceramide 3٪" and "Ceramide 3-5%" have the name Ceramide 3, and "Retinol .5%" is taken for "Retinol 5%".
+- **An amount or a footnote isn't a plain number.** "Ceramide 3%", "Ceramide 3.5%" and "Ceramide³" aren't Ceramide 3, but "B₁₂" is "B12". An amount is one word, so a dictionary may have "Retinol 0.5%", and then "Retinol 0,5 %" and "Retinol .5%" are found too. One that's in no name is reported as unknown, and so is a footnote. But these forms give no warning:
+  - Only `%` and `％` end an amount, which has no range. So "Ceramide 3٪" and "Ceramide 3-5%" have the name Ceramide 3.
+  - A "." starts an amount only at the start of the text, or right after white space or an opening bracket. So "Retinol.5%" and "Retinol <.5%" are taken for "Retinol 5%".
   - A circled digit is a plain one, so "Ceramide③" is Ceramide 3.
 - **Raised and lowered digits side by side are one word,** so "Vitamin B₁₂¹" isn't found as Vitamin B12.
 - **The longest phrase wins** at each position, from left to right.
@@ -150,7 +151,7 @@ So a known entry's numbers are never made up. But it's only tested that a known 
 
 ### Where the proofs stop
 - They know the kind of each ASCII character and of the letters from À to ÿ, and how words of those are spelled, apart from ß. Of any other character or word, they know only that it gets the same kind or spelling each time. So for those, the proofs would miss a letter that was dropped as a symbol, or a bullet that didn't count as a comma.
-- The claims take the lists of spaces, line breaks, periods, dashes, percent signs and raised digits from the code, so they'd miss one that was left out.
+- The claims take the lists of spaces, line breaks, periods, dashes, opening brackets, percent signs and raised digits from the code, so they'd miss one that was left out.
 - They let an entry be unknown if any of its main words starts no known name, or any word of an aside that has part of a name. So they'd miss "Zinc Oxide" being called unknown, since no name starts with "Oxide".
 - They let any aside be a note. So they'd miss "Mica (Zinc Oxide)" being called Mica with a note, when it's mixed.
 - They take any stretch from an opening bracket to a closing one for an aside, so they'd miss brackets that were paired wrongly.
@@ -165,7 +166,7 @@ So a known entry's numbers are never made up. But it's only tested that a known 
 - That the time for entries grows in step with the label. test/large.stet reads labels with a million brackets, marks, asides or breaks.
 - Which other characters are letters, commas or invisible, and which of their spellings are alike. test/characters.stet tries every Unicode character, and checks it against Unicode's normal forms and its lists of marks, radicals and emoji. They're also compared with the plain dictionary in tests/plain.stet, which has a copy of the same rules.
 - That a raised digit is never alike to a plain one, which amounts are alike, and that none is alike to a number in other digits than ASCII's. tests/numbers.tests draws numbers and writes them in each way.
-- Which characters are spaces, line breaks, periods, dashes and percent signs. test/characters.stet tries every character as each.
+- Which characters are spaces, line breaks, periods, dashes and percent signs, and which may come before the period of ".5%". test/characters.stet tries every character as each.
 - That `:full` comes only when the phrases that are left really need the room, and that removed phrases give their memory back.
 - That an ordinary label is read by the bit masks, and its items are found by their last edges.
 - That calls end and don't panic. tests/model.tests, tests/same_as_plain.tests and test/batch.stet run many, and compare their answers with plain versions.

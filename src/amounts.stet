@@ -1,14 +1,33 @@
-// Finds the amounts in a text, such as "3%" and "0,5 %". Each of them is one word.
+// Finds the amounts in a text, such as "3%", "0,5 %" and ".5%". Each of them is one word.
 
 part proofs/amounts
 
 import ./spelling {
-  ascii_has_its_kind, char_at, end_of_word, has_break_at, has_sign_before, is_between_characters,
-  is_percent_sign, is_space, kind_at, kind_of, read_char, run_is_passed, word_end,
-  word_has_one_kind,
+  ascii_has_its_kind, char_at, char_before, char_with, end_of_word, has_break_at, has_sign_before,
+  is_between_characters, is_opening_bracket, is_percent_sign, is_space, is_white_space, kind_at,
+  kind_of, read_char, run_is_passed, word_end, word_has_one_kind,
 }
 
-// Returns where an amount ends, if one begins with the run of digits that ends at `whole`.
+// Returns where an amount ends, if one begins with a period at this byte.
+pub fn short_amount_end(text: Str, start: Size) -> Size? {
+  proved require is_between_characters(text, start) and start <= text.size
+  claim result == if has_leading_period(text, start) { end_of_amount(text, start) } else { none }
+  claim if result is some(end) { is_between_characters(text, end) }
+
+  is_leading = text.get(start) == '.'
+    and read_char(text, start + 1) is some(next)
+    and kind_of(next) == :digit
+    and may_precede_period(char_before(text, start))
+  if is_leading { amount_end(text, start) } else { none }
+}
+
+// Any other period may end an abbreviation or be one of a row, as in "Denat.5%" and "Urea....5%".
+fn may_precede_period(before: Char?) -> Bool {
+  c = before else return true
+  is_white_space(c) or is_opening_bracket(c)
+}
+
+// Returns where an amount ends, if its digits before any decimal mark end at `whole`.
 pub fn amount_end(text: Str, whole: Size) -> Size? {
   proved require is_between_characters(text, whole) and whole <= text.size
   claim result == end_of_amount(text, whole)
@@ -58,14 +77,14 @@ pub inline fn look_ahead(text: Str, from: Size) -> Lookout? {
   proof amounts_end_in_signs(text)
   sign = try find_sign(text, from)
 
-  // An amount has no letter, and starts with a digit, which needn't be ASCII.
+  // An amount has no letter, and starts with a period or a digit, which needn't be ASCII.
   var start = sign
   for at in reverse from..sign {
     invariant start <= sign and every i in at..start { not may_start_amount(text[i]) }
     invariant start == sign or may_start_amount(text[start])
 
     if text[at].is_letter() { break }
-    if text[at].is_digit() or text[at] >= 0xc0 { start = at }
+    if text[at] is '.' | '0'..='9' or text[at] >= 0xc0 { start = at }
   }
 
   Lookout { start, sign }
@@ -89,7 +108,7 @@ inline fn find_sign(text: Str, from: Size) -> Size? {
 
 // The claims are written in these terms.
 
-// Where an amount ends, if its first run of digits ends at `whole`.
+// Where an amount ends, if its digits before any decimal mark end at `whole`.
 pub spec fn end_of_amount(text: [u8], whole: Int) -> Int? {
   opaque
 
@@ -120,8 +139,20 @@ spec fn end_of_padding(text: [u8], at: Int, has_spaces: Bool) -> Int {
 
 // Where the amount that starts here ends, if there is one.
 pub spec fn amount_from(text: [u8], start: Int) -> Int? {
+  if has_leading_period(text, start) { return end_of_amount(text, start) }
   if kind_at(text, start) != :digit { return none }
   end_of_amount(text, end_of_word(text, :digit, start + 1, start + 1))
+}
+
+spec fn has_leading_period(text: [u8], at: Int) -> Bool {
+  opaque
+
+  claim if result { text.get(at) == '.' and kind_at(text, at) == :gap }
+
+  text.get(at) == '.'
+    and char_at(text, at + 1) is not none
+    and kind_at(text, at + 1) == :digit
+    and may_precede_period(char_with(text, at - 1))
 }
 
 // No amount starts at any character from `from` to `to`.

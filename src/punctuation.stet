@@ -1,7 +1,8 @@
 // Says what the characters between a label's words mean for its entries.
 
 import ./spelling {
-  char_at, is_between_characters, is_dash, is_line_break, is_period, is_space, kind_of, read_char,
+  char_at, char_before, is_between_characters, is_dash, is_line_break, is_opening_bracket,
+  is_period, is_white_space, kind_of, read_char,
 }
 
 // A `stop` is a period, a dash or a colon that parts entries. A `line_end` is a line break or a tab
@@ -24,7 +25,7 @@ pub fn sign_at(label: Str, at: Size, is_one_to_a_line: Bool) -> Sign? {
   after = at + c.utf8_size()
   match c {
     ' ' => none
-    '(' | '[' | '（' => :opening
+    _ if is_opening_bracket(c) => :opening
     ')' | ']' | '）' => :closing(after)
     '±' => :mark
     '+' if label.get(after) == '/' and has_dash_at(label, after + 1) => :mark
@@ -33,8 +34,8 @@ pub fn sign_at(label: Str, at: Size, is_one_to_a_line: Bool) -> Sign? {
     ':' | '：' => :stop
     _ if kind_of(c) == :comma => :comma
     _ if is_one_to_a_line and is_break(c) => :line_end
-    _ if not is_white_space(read_char(label, after)) => none
-    _ if is_period(c) or (is_dash(c) and is_white_space(char_before(label, at))) => :stop
+    _ if not is_white(read_char(label, after)) => none
+    _ if is_period(c) or (is_dash(c) and is_white(char_before(label, at))) => :stop
     else => none
   }
 }
@@ -43,20 +44,13 @@ fn has_dash_at(label: Str, at: Int) -> Bool { read_char(label, at) is some(c) an
 
 fn is_break(c: Char) -> Bool { is_line_break(c) or c == '\t' }
 
-fn is_white_space(neighbor: Char?) -> Bool { neighbor is some(c) and (is_space(c) or is_break(c)) }
+fn is_white(neighbor: Char?) -> Bool { neighbor is some(c) and is_white_space(c) }
 
 fn is_between_digits(label: Str, at: Size) -> Bool {
   is_digit(char_before(label, at)) and is_digit(read_char(label, at + 1))
 }
 
 fn is_digit(neighbor: Char?) -> Bool { neighbor is some(c) and kind_of(c) == :digit }
-
-fn char_before(text: Str, at: Size) -> Char? {
-  var start = at - 1
-  while text.get(start) is some(0x80..=0xbf) { start -= 1 }
-
-  read_char(text, start)
-}
 
 // The claims are written in these terms.
 

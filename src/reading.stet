@@ -21,13 +21,17 @@ pub spec fn words_from(text: [u8], at: Int, follows_comma: Bool) -> [Word] {
   if at < 0 or at >= text.size { return [] }
 
   kind = kind_at(text, at)
-  if not is_word(kind) {
+  if not starts_word(text, at) {
     return words_from(text, at + 1, follows_comma or kind == :comma)
   }
 
   end = end_of_word_from(text, at)
   [Word { start: at, end, follows_comma, spelling: spelled(text[at..end]) }]
     + words_from(text, end, false)
+}
+
+pub spec fn starts_word(text: [u8], at: Int) -> Bool {
+  is_word(kind_at(text, at)) or amount_from(text, at) is not none
 }
 
 // A word is an amount, or else a run of one kind.
@@ -124,7 +128,7 @@ pub proof fn words_lose_nothing(text: [u8], at: Int, follows_comma: Bool) {
 
   kind = kind_at(text, at)
   if at == text.size { return }
-  if is_word(kind) {
+  if starts_word(text, at) {
     end = end_of_word_from(text, at)
     words_lose_nothing(text, end, false)
   } else {
@@ -141,7 +145,7 @@ pub proof fn words_are_slices(text: [u8], at: Int, follows_comma: Bool) {
 
   kind = kind_at(text, at)
   if at == text.size { return }
-  if is_word(kind) {
+  if starts_word(text, at) {
     end = end_of_word_from(text, at)
     words_are_slices(text, end, false)
   } else {
@@ -159,7 +163,7 @@ pub proof fn words_are_spelled(text: [u8], at: Int, follows_comma: Bool) {
 
   kind = kind_at(text, at)
   if at == text.size { return }
-  if is_word(kind) {
+  if starts_word(text, at) {
     words_are_spelled(text, end_of_word_from(text, at), false)
   } else {
     words_are_spelled(text, at + 1, follows_comma or kind == :comma)
@@ -180,7 +184,7 @@ pub proof fn commas_are_noted(text: [u8], at: Int, follows_comma: Bool) {
 
   kind = kind_at(text, at)
   if at == text.size { return }
-  if is_word(kind) {
+  if starts_word(text, at) {
     commas_are_noted(text, end_of_word_from(text, at), false)
   } else {
     commas_are_noted(text, at + 1, follows_comma or kind == :comma)
@@ -196,7 +200,7 @@ pub proof fn words_stop_in_place(text: [u8], at: Int, follows_comma: Bool) {
 
   kind = kind_at(text, at)
   if at == text.size { return }
-  if is_word(kind) {
+  if starts_word(text, at) {
     word_stops_in_place(text, at)
     words_stop_in_place(text, end_of_word_from(text, at), false)
   } else {
@@ -211,7 +215,7 @@ pub spec fn stops_in_place(text: [u8], start: Int, end: Int) -> Bool {
 }
 
 proof fn word_stops_in_place(text: [u8], start: Int) {
-  require 0 <= start < text.size, is_word(kind_at(text, start))
+  require 0 <= start < text.size, starts_word(text, start)
 
   spec end = end_of_word_from(text, start)
   claim stops_in_place(text, start, end)

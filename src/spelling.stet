@@ -34,6 +34,16 @@ pub inline fn read_char(text: Str, at: Int) -> Char? {
   c
 }
 
+// Returns the character that ends just before this byte, if one does.
+pub fn char_before(text: Str, at: Size) -> Char? {
+  claim result == char_with(text, at - 1)
+
+  var start = at - 1
+  while text.get(start) is some(0x80..=0xbf) { start -= 1 }
+
+  read_char(text, start)
+}
+
 inline fn look_up_kind(c: Char) -> Kind { common_kinds.get(Int(c)) else work_out_kind(c) }
 
 // These reach past the alphabets, past the symbols, to the end of the Japanese kana.
@@ -98,6 +108,10 @@ pub fn is_space(c: Char) -> Bool {
 }
 
 pub fn is_line_break(c: Char) -> Bool { c is '\n'..='\r' | '\u{85}' | '\u{2028}' | '\u{2029}' }
+
+pub fn is_white_space(c: Char) -> Bool { is_space(c) or is_line_break(c) or c == '\t' }
+
+pub fn is_opening_bracket(c: Char) -> Bool { c is '(' | '[' | '（' }
 
 pub fn is_period_or_dash(c: Char) -> Bool { is_period(c) or is_dash(c) }
 
@@ -170,11 +184,12 @@ inline fn bytes_of(word: Str) -> List<u8> {
   if word.ends_with("%") or word.ends_with("％") { amount_bytes(word) } else { uniform_bytes(word) }
 }
 
-// An amount is spelled like "0.5%", whichever mark, spacing and sign it has.
+// An amount is spelled like "0.5%", whichever mark, spacing and sign it has, and even if it's
+// ".5%".
 fn amount_bytes(amount: Str) -> List<u8> {
   claim result.last() == '%'
 
-  var number = ""
+  var number = if amount.starts_with(".") { "0" } else { "" }
   for c in amount.chars {
     if c is '.' | ',' { number.push('.') }
     if kind_of(c) == :digit { number.push_char(c) }
@@ -346,6 +361,19 @@ pub spec fn char_at(text: [u8], at: Int) -> Char? {
 
   code = utf8_point(text, at)
   if 0 <= code <= 0x10_ffff { Char.of(u32(code)) } else { none }
+}
+
+// The character that this byte is part of.
+pub spec fn char_with(text: [u8], at: Int) -> Char? {
+  opaque
+
+  decreases at + 1
+
+  if at >= 0 and is_continuation_byte(text, at) {
+    char_with(text, at - 1)
+  } else {
+    char_at(text, at)
+  }
 }
 
 pub spec fn has_line_break_at(text: [u8], at: Int) -> Bool {

@@ -3,7 +3,7 @@
 part proofs/classes, proofs/window
 
 import masks { bitmask_x64, clear_first_set_bit, first_set_bit }
-import ./amounts { amount_end, has_no_amount, look_ahead }
+import ./amounts { amount_end, amount_from, has_no_amount, look_ahead, short_amount_end }
 import ./id_table { Hash }
 import ./reading { Word, is_word, words_from, words_lose_nothing, words_of }
 import ./spelling {
@@ -298,21 +298,19 @@ fn read_general(text: Str, place: Place, vocabulary: Vocabulary, edit found: Lis
   kind = kind_of(c)
   proof character_has_one_kind(text, start)
   prove every i in start..start + size { kind_at(text, i) == kind }
-  proof if not is_word(kind) {
-    marks_are_passed(text, kind, start, start + size, follows_comma)
-  }
-
-  match kind {
-    :comma => Place { at: start + size, follows_comma: true }
-    :gap | :invisible => Place { at: start + size, follows_comma }
+  end = match kind {
     :letter | :digit | :numeral => {
       run_end = word_end(text, start + size, kind)
-      end = if kind == :digit { amount_end(text, run_end) else run_end } else { run_end }
-      (key, hash) = vocabulary.identify(spelling_of(text[start..end]))
-      token = Token { key, start, end, hash, follows_comma }
       proof run_is_passed(text, kind, kind, start + 1, start + 1, start + size)
-      found.push(token)
-      Place { at: end, follows_comma: false }
+      if kind == :digit { amount_end(text, run_end) else run_end } else { run_end }
+    }
+    :comma | :gap | :invisible => short_amount_end(text, start) else {
+      proof marks_are_passed(text, kind, start, start + size, follows_comma)
+      return Place { at: start + size, follows_comma: follows_comma or kind == :comma }
     }
   }
+
+  (key, hash) = vocabulary.identify(spelling_of(text[start..end]))
+  found.push(Token { key, start, end, hash, follows_comma })
+  Place { at: end, follows_comma: false }
 }

@@ -140,15 +140,17 @@ pub fn is_one_to_a_line(label: Str) -> Bool {
   true
 }
 
-// In a label that's one to a line, this puts commas in place of each line break and tab.
-fn with_commas(label: Str) -> Text {
-  if not is_one_to_a_line(label) { return label }
+// In a label that's one to a line, each line break and tab counts as a comma.
+fn label_words(label: Str) -> List<Word> {
+  var found = words(label)
+  if not is_one_to_a_line(label) { return found }
 
-  parts = label.char_list().map(c => {
-    if c == '\t' or is_among(c, line_breaks) { ";".repeat(c.utf8_size()) } else { "{c}" }
-  })
+  for n in 1..found.size {
+    between = label[found[n - 1].end..found[n].start].char_list()
+    found[n].follows_comma |= between.any(c => c == '\t' or is_among(c, line_breaks))
+  }
 
-  parts.join("")
+  found
 }
 
 pub fn spelling_of(word: Str) -> Text {
@@ -199,7 +201,7 @@ pub fn Dictionary.remove(edit self, text: Str) -> Ingredient? {
 }
 
 pub fn Dictionary.scan(self, label: Str) -> List<Piece> {
-  (found, spelled) = (words(with_commas(label)), spellings(label))
+  (found, spelled) = (label_words(label), spellings(label))
   var pieces = List<Piece>(), at = 0
   while at < found.size {
     var start = found[at].start, size = 1, ingredient: Ingredient? = none

@@ -166,7 +166,7 @@ data Word { pieces: List<Span>, follows_comma: Bool }
 fn names_in(dictionary: Dictionary, label: Label, words: [Word]) -> List<Name> {
   var text = "", starts = List<Size>()
   for word in words {
-    text.add(if word.follows_comma { ";" } else { " " })
+    text.add(if word.follows_comma { "; " } else { " " })
     starts.push(text.size)
     for piece in word.pieces { text.add(label.at(piece)) }
   }

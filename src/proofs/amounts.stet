@@ -2,7 +2,7 @@
 
 part of amounts
 
-spec fn may_start_amount(byte: u8) -> Bool { byte is '0'..='9' or byte >= 0xc0 }
+spec fn may_start_amount(byte: u8) -> Bool { byte is '.' | '0'..='9' or byte >= 0xc0 }
 
 spec fn is_letter_or_break(text: [u8], at: Int) -> Bool {
   text.get(at) is some('a'..='z' | 'A'..='Z') or has_break_at(text, at)
@@ -55,6 +55,7 @@ pub proof fn amounts_end_in_signs(text: [u8]) {
   } by {
     if text[start] < 0x80 { ascii_has_its_kind(text, start) }
     digits_fit_amount(text, start + 1)
+    rest_fits_amount(text, start)
     rest_fits_amount(text, end_of_word(text, :digit, start + 1, start + 1))
   }
 }

@@ -28,7 +28,7 @@ proof fn token_is_read(
 
 proof fn marks_are_passed(text: [u8], kind: Kind, from: Int, to: Int, follows_comma: Bool) {
   require 0 <= from < to <= text.size, not is_word(kind)
-  require every i in from..to { kind_at(text, i) == kind }
+  require every i in from..to { kind_at(text, i) == kind and amount_from(text, i) is none }
   decreases to - from
   claim words_from(text, from, follows_comma)
     == words_from(text, to, follows_comma or kind == :comma)
