@@ -104,3 +104,33 @@ test "any other period or comma is no part of an amount" {
     each("Retinol . 5%", "Retinol .\u{ad}5%", "Retinol \u{ad}.5%", "Retinol ．5%", "Retinol <.5%")
   expect shown(name) == "{name}=9"
 }
+
+test "a broken \"May contain\" is a mark, whatever the dictionary has" {
+  label = "Aqua. May con-⏎tain: Mica, Talc"
+  expect shown(label) == "Aqua=1 | May con-⏎tain=0 | ~Mica=11 | ~Talc=12"
+  expect places(label) == [(0, 4), (6, 19), (21, 25), (27, 31)]
+
+  var known = dictionary()
+  expect known.remove("May contain") == 0
+  expect shown(label, known) == "Aqua=1 | May con-⏎tain=? | ~Mica=11 | ~Talc=12"
+
+  bracketed = "Aqua, Talc (MAY CON-⏎TAIN Mica)"
+  expect shown(bracketed) == "Aqua=1 | Talc=12 | MAY CON-⏎TAIN=0 | ~Mica=11"
+  expect places(bracketed) == [(0, 4), (6, 10), (12, 25), (26, 30)]
+}
+
+test "entries part where a hyphen and a line break touch the phrase" {
+  after = "Aqua, May contain-⏎Mica, Talc"
+  expect shown(after) == "Aqua=1 | May contain=0 | ~Mica=11 | ~Talc=12"
+  expect places(after) == [(0, 4), (6, 17), (19, 23), (25, 29)]
+
+  before = "Aqua, Talc-⏎May contain Mica"
+  expect shown(before) == "Aqua=1 | Talc=12 | May contain=0 | ~Mica=11"
+  expect places(before) == [(0, 4), (6, 10), (12, 23), (24, 28)]
+}
+
+test "a name that runs across a side of the phrase isn't parted there" {
+  known = dictionary([("May Container", 19), ("Dismay Contain", 20)])
+  expect shown("May contain-⏎er, Mica", known) == "May contain-⏎er=19 | ~Mica=11"
+  expect shown("Dis-⏎may contain, Mica", known) == "Dis-⏎may contain=20 | ~Mica=11"
+}
