@@ -180,6 +180,8 @@ const long_wrappings: List<(Text, Text, Text, Size, Size)> = [
   ("", "a-\n", "x,", 1, 0),
   ("", "Zi-\nnc (na-\nno) Ox-\nide ", ",", 1, 1),
   ("", "a¹ a-\na-\na ", "Aqua,", 1, 1),
+  ("", "May con-\ntain-\nAq-\nua-\n", ",", 2_000_000, 1_000_000),
+  ("", "m-\n", "x,", 1, 0),
   ("Aq-", " ", "\nua,", 1, 1),
   ("A", "\u{ad}", "q-\nua,", 1, 1),
   ("a-\na-\na-\n", "é", "-\na-\na,", 1, 0),

@@ -173,3 +173,35 @@ test "a second scan that joins no such pieces changes nothing" {
   expect shown("Par-⏎fum/Fragrance-⏎Parfum (Limonene),", known)
     == "Par-⏎fum/Fragrance-⏎Parfum (Limonene)=5+9"
 }
+
+// Each bit of `breaks` breaks the phrase at one place, which may be between its words.
+fn broken_phrase(breaks: Int) -> Text {
+  var text = "M"
+  for at, letter in "aycontain".char_list() {
+    if (breaks >> at) & 1 == 1 { text.add("-⏎") } else if letter == 'c' { text.add(" ") }
+    text.push_char(letter)
+  }
+
+  text
+}
+
+test "the phrase is a mark however it's broken, and whatever touches it" {
+  var known = dictionary(), verdict = "?"
+  if each(false, true) {
+    known.add("May contain", 0)
+    verdict = "0"
+  }
+
+  (before, after) = (each(" ", " (", "-⏎"), each(" ", ": ", "-⏎"))
+  for breaks in 0..1 << 9 {
+    phrase = broken_phrase(breaks)
+    expect shown("Aq-⏎ua/Parfum{before}{phrase}{after}Limo-⏎nene/Aqua), Aqua", known)
+      == "Aq-⏎ua/Parfum=1+5 | {phrase}={verdict} | ~Limo-⏎nene/Aqua=6+1 | ~Aqua=1"
+  }
+}
+
+test "pieces that spell anything else are no mark" {
+  near =
+    each("May con-⏎tains", "Ma-⏎yo contain", "Ma-⏎ycon-⏎tain", "May con-tain", "May, con-⏎tain")
+  expect dictionary().entries(unfolded("{near} Aqua, Aqua")).all(entry => not entry.may_contain)
+}

@@ -257,8 +257,8 @@ test "a mark inside a name doesn't part it, and flags only the later entries" {
   expect shown("Aqua, (±)-Limonene, Mica") == "Aqua=1 | ~Limonene=10 | ~Mica=12"
 }
 
-test "a mark doesn't part a broken word, and flags only the later entries" {
-  expect shown("Aqua, Dis-\nmay contain Mica") == "Aqua=1 | Dis-\nmay contain=? | ~Mica=12"
-  expect shown("May contain-\ners, Mica") == "May contain-\ners=? | ~Mica=12"
+test "each side of the phrase parts a broken word" {
+  expect shown("Aqua, Dis-\nmay contain Mica") == "Aqua=1 | Dis=? | may contain=? | ~Mica=12"
+  expect shown("May contain-\ners, Mica") == "May contain=? | ~ers=? | ~Mica=12"
   expect shown("Aqua, May-\ncontain Mica") == "Aqua=1 | May-\ncontain=? | ~Mica=12"
 }

@@ -71,16 +71,34 @@ fn Label.marks(self) -> List<Span> {
     }
   }
 
-  for n in 1..@words.size {
-    (one, other) = (@words[n - 1], @words[n])
-    if plain.spelling_of(@at(one)) == "may"
-        and plain.spelling_of(@at(other)) == "contain"
-        and @commas_between(one, other).is_empty() {
-      marks.push(Span { start: one.start, end: other.end })
+  marks + @phrases(@with_commas(@words, []))
+}
+
+// Each "May contain" among these words.
+fn Label.phrases(self, words: [Word]) -> List<Span> {
+  var found = List<Span>()
+  for middle in 1..words.size {
+    for first in 0..middle {
+      if words[middle].follows_comma or not @spell(words[first..middle], "may") { continue }
+
+      for end in middle + 1..=words.size {
+        if @spell(words[middle..end], "contain") {
+          found.push(Span {
+            start: words[first].pieces[0].start,
+            end: words[end - 1].pieces[0].end,
+          })
+        }
+      }
     }
   }
 
-  marks
+  found
+}
+
+// Whether these are the word, whole or broken.
+fn Label.spell(self, words: [Word], spelling: Str) -> Bool {
+  (every n in 1..words.size { @is_joinable(words, n) })
+    and plain.spelling_of(words.map(word => "{@at(word.pieces[0])}").join("")) == spelling
 }
 
 fn Label.pairs(self) -> List<Span> {
@@ -191,24 +209,27 @@ fn Label.readings(self, words: [Word]) -> List<List<Word>> {
     all = all.flat_map(earlier => {
       var joined = copy earlier
       joined[joined.size - 1].pieces.extend(words[n].pieces)
-      if @is_inside_word(words, n) {
-        [joined, earlier + [words[n]]]
-      } else {
-        [earlier + [words[n]]]
-      }
+      if @is_joinable(words, n) { [joined, earlier + [words[n]]] } else { [earlier + [words[n]]] }
     })
   }
 
   all
 }
 
-fn Label.is_inside_word(self, words: [Word], n: Int) -> Bool {
+fn Label.is_joinable(self, words: [Word], n: Int) -> Bool {
   0 < n < words.size and @is_broken(words[n - 1].pieces[0], words[n].pieces[0])
+}
+
+// A side of the phrase is the edge of a word, even at a break.
+fn Label.is_inside_word(self, words: [Word], n: Int) -> Bool {
+  @is_joinable(words, n) and not @phrases(words).any(phrase => {
+    phrase.start == words[n].pieces[0].start or phrase.end == words[n - 1].pieces[0].end
+  })
 }
 
 // Joins the pieces as the longest name at each place needs.
 fn mended(dictionary: Dictionary, label: Label, words: [Word]) -> List<Word> {
-  if not any n in 0..words.size { label.is_inside_word(words, n) } { return copy words }
+  if not any n in 0..words.size { label.is_joinable(words, n) } { return copy words }
 
   var found = List<Word>(), at = 0
   while at < words.size {
@@ -275,8 +296,8 @@ pub fn entries(dictionary: Dictionary, text: Str) -> List<Entry> {
   label = read_label(text)
   marks = label.marks()
   asides = label.asides(marks).sorted_by(aside => aside.start)
-  scanned =
-    names_in(dictionary, label, mended(dictionary, label, label.with_commas(label.words, [])))
+  pieces = label.with_commas(label.words, [])
+  scanned = names_in(dictionary, label, mended(dictionary, label, pieces))
   var unparted = copy asides
   for name in scanned {
     unparted.push(Span { start: name.words[0].start, end: name.words[name.words.size - 1].end })
@@ -284,7 +305,7 @@ pub fn entries(dictionary: Dictionary, text: Str) -> List<Entry> {
 
   for n in 1..label.words.size {
     (one, other) = (label.words[n - 1], label.words[n])
-    if label.is_broken(one, other) { unparted.push(Span { start: one.start, end: other.end }) }
+    if label.is_inside_word(pieces, n) { unparted.push(Span { start: one.start, end: other.end }) }
   }
 
   cuts = label.cuts(marks).filter(cut => {

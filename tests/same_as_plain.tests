@@ -233,6 +233,24 @@ test "its entries agree with the plain version's on jumbles of broken words" (se
   }
 }
 
+test "its entries agree with the plain version's on jumbles of broken marks" (seed: u32) {
+  var rng = random.new(seed), both = Both {}
+  for name in ["a", "b", "ab", "may", "may contain", "amay", "containa", "contain a", "b may con"] {
+    if rng.below(2) == 0 { both.add(name, u32(rng.below(3))) }
+  }
+
+  parts: List<Text> = ["a", "b", "a-\nb", "May contain", "ma-\ny con-\ntain", "may", "con-\ntain"]
+  for _ in 0..10 {
+    var label = ""
+    for _ in 0..1 + rng.below(4) {
+      label.add(jumble(edit rng, parts, 1))
+      label.add(jumble(edit rng, if rng.below(2) == 0 { breaks } else { other_gaps }, 1))
+    }
+
+    both.read_entries(if rng.below(8) == 0 { label } else { "{label}," })
+  }
+}
+
 // Here the first scan recognizes every piece, so a second has to join some if it's to count.
 test "its entries agree with the plain version's where each piece is a name" (seed: u32) {
   var rng = random.new(seed), both = Both {}
