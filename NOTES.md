@@ -18,8 +18,9 @@
 11. Entries keep their label order, and don't overlap.
 12. The time to read a label's entries grows in step with its size, however its brackets nest and however often its words are broken.
 13. A known name is still recognized in an entry when its words are broken at the ends of lines, except as rule 8 says.
-14. An entry's start and end take in every piece of its broken words, and can be sliced from the label as it was given.
+14. An entry's start and end take in every piece of its broken words, and can be sliced from the label as it was given. But a side of "May contain" ends a word.
 15. Unless an entry is unknown, none of its names has words both inside and outside one of its notes.
+16. "May contain" is still a mark when its words are broken, whatever the dictionary has.
 
 ## Other rules
 - A word is an amount, or else a run of letters and accents, of digits, or of numerals such as ² and ½. So "B12" is two words, and "Linalool¹" is an ingredient and an unknown "¹".
@@ -65,4 +66,4 @@
 - The breaks are settled from left to right, by the longest name that starts and ends with a whole word. Of two that are as long, the one that joins the first break where they differ wins.
 - A broken word that's in no such name stays in pieces, which are scanned as separate words. So "Aqua-⏎Water" is Aqua, but "Aqua-⏎Wa-⏎ter" is unknown.
 - An entry is also scanned again if two pieces of a main word are in different names. If its main words were all recognized, that scan counts only if it joins two such pieces and finds only names of one ingredient.
-- A mark is found among the pieces, as if none were joined. So "May con-⏎tain" isn't one. "May contain-⏎Mica" has one, but is a single entry with no flag.
+- The phrase "May contain" may start and end at any piece, so "Talc-⏎May con-⏎tain-⏎Mica" has the mark. A break at its side counts as the edge of a word, where entries part and a name may start or end. Only a name of the first scan is kept whole across it, as at any mark.

@@ -369,7 +369,7 @@ pub fn Dictionary.entries(self, label: Str) -> List<Entry> {
     any entry in result { entries.has_word(entry, word) }
   }
 
-  // No entry ends between two pieces of a broken word.
+  // No entry ends between two pieces of a broken word, except at a side of "May contain".
   claim every n in 1..found.size { entries.is_kept_whole(result, label, n) }
 
   // Each word of a known entry is in a name of its ingredients, or in an aside that's a note. None

@@ -2,8 +2,9 @@
 
 part proofs/entries
 
-import ./hyphens { is_broken, is_broken_before, is_later_piece }
+import ./hyphens { is_broken_before }
 import ./joining { is_in_name, is_name, is_piece_of, is_true_to, joins_of, starts_no_name }
+import ./marks { are_all_of, is_inner_piece, is_inside_word }
 import ./matching { Commas, Piece, are_marked, covers }
 import ./reading { Word, are_in_order, is_slice, label_words }
 import ./terms { Parting, Term, are_terms, is_term, word_count }
@@ -54,7 +55,7 @@ pub fn entries_of(
       any entry in entries { has_word(entry, words[n]) }
     }
 
-    invariant first >= terms.size or not is_later_piece(label, tokens, terms[first].first_word)
+    invariant first >= terms.size or not is_inner_piece(label, terms[first].first_word)
     invariant every n in 1..word_count(terms[..first]) { is_kept_whole(entries, label, n) }
 
     end = end_of_entry(label, terms, tokens, by_word, first)
@@ -85,7 +86,9 @@ fn pieces_by_word(tokens: [Token], pieces: [Piece]) -> List<Piece> {
 // An entry is a part, and any parts after it that have only asides and are parted only by stops.
 fn end_of_entry(label: Str, terms: [Term], tokens: [Token], by_word: [Piece], first: Size) -> Size {
   claim if first < terms.size { first < result <= terms.size }
-  claim if result < terms.size { not is_later_piece(label, tokens, terms[result].first_word) }
+  claim if result < terms.size and are_all_of(tokens, label) {
+    not is_inner_piece(label, terms[result].first_word)
+  }
 
   var end = end_of_part(label, terms, tokens, by_word, first)
   while end < terms.size and terms[end].before.parting == :stop {
@@ -99,7 +102,9 @@ fn end_of_entry(label: Str, terms: [Term], tokens: [Token], by_word: [Piece], fi
 
 fn end_of_part(label: Str, terms: [Term], tokens: [Token], by_word: [Piece], first: Size) -> Size {
   claim if first < terms.size { first < result <= terms.size }
-  claim if result < terms.size { not is_later_piece(label, tokens, terms[result].first_word) }
+  claim if result < terms.size and are_all_of(tokens, label) {
+    not is_inner_piece(label, terms[result].first_word)
+  }
 
   var end = first + 1
   while end < terms.size and parting_before(label, terms[end], tokens, by_word) == :joined {
@@ -115,7 +120,7 @@ fn parting_before(label: Str, term: Term, tokens: [Token], by_word: [Piece]) -> 
 
   piece = by_word[term.first_word]
   is_inside_name = piece.ingredient is not none and piece.start < term.start
-  if is_inside_name or is_broken_before(label, tokens, term.first_word) {
+  if is_inside_name or is_inside_word(label, tokens, term.first_word) {
     :joined
   } else {
     term.before.parting
@@ -349,9 +354,10 @@ pub spec fn has_word(entry: Entry, word: Word) -> Bool {
 }
 
 // If the label's word n is a later piece of a broken word, one entry has it and the piece before.
+// But a side of "May contain" may part them.
 pub spec fn is_kept_whole(entries: [Entry], label: [u8], n: Int) -> Bool {
   words = label_words(label)
-  if 0 < n < words.size and is_broken(label, words[n - 1], words[n]) {
+  if is_inner_piece(label, n) {
     any entry in entries { has_word(entry, words[n - 1]) and has_word(entry, words[n]) }
   } else {
     true

@@ -52,6 +52,16 @@ fn skip_spaces(label: Str, from: Size) -> Size {
   at
 }
 
+// The pieces are joined before they're spelled, since one may begin with the last one's accent.
+pub fn text_of(label: Str, row: [Token]) -> Text {
+  claim result.bytes == letters_of_tokens(label, row)
+
+  var text = ""
+  for token in row { text.add(label[token.start..token.end]) }
+
+  text
+}
+
 // The claims are written in these terms.
 
 // These are two pieces in a row of one broken word.
@@ -92,5 +102,30 @@ spec fn end_of_spaces(label: [u8], at: Int) -> Int {
     end_of_spaces(label, at + utf8_width(label[at]))
   } else {
     at
+  }
+}
+
+pub spec fn letters_of(label: [u8], row: [Word]) -> [u8] {
+  last = row.last() else return []
+  letters_of(label, row[..row.size - 1]) + part_of(label, last.start, last.end)
+}
+
+spec fn part_of(label: [u8], start: Int, end: Int) -> [u8] {
+  if 0 <= start <= end <= label.size { label[start..end] } else { [] }
+}
+
+pub spec fn letters_of_tokens(label: [u8], row: [Token]) -> [u8] {
+  last = row.last() else return []
+  letters_of_tokens(label, row[..row.size - 1]) + part_of(label, last.start, last.end)
+}
+
+pub proof fn tokens_have_letters(label: [u8], row: [Token], words: [Word]) {
+  require row.size == words.size
+  require every n, token in row { token.start == words[n].start and token.end == words[n].end }
+  decreases row.size
+  claim letters_of_tokens(label, row) == letters_of(label, words)
+
+  if not row.is_empty() {
+    tokens_have_letters(label, row[..row.size - 1], words[..words.size - 1])
   }
 }

@@ -5,8 +5,11 @@
 
 part proofs/joining
 
-import ./hyphens { is_broken, is_broken_before, is_later_piece }
+import ./hyphens {
+  is_broken, is_broken_before, is_later_piece, letters_of, text_of, tokens_have_letters,
+}
 import ./id_table { Hash }
+import ./marks { is_inside_word }
 import ./matching {
   Commas, Piece, allows_commas, are_apart, are_marked, covers, is_longest, is_whole_words,
   longest_count, named_by,
@@ -72,16 +75,6 @@ fn joined_token(trie: Trie, label: Str, row: [Token], words: ProofOnly<List<Word
   Token { ..row[0], key, hash, end: row[row.size - 1].end }
 }
 
-// The pieces are joined before they're spelled, since one may begin with the last one's accent.
-fn text_of(label: Str, row: [Token]) -> Text {
-  claim result.bytes == letters_of_tokens(label, row)
-
-  var text = ""
-  for token in row { text.add(label[token.start..token.end]) }
-
-  text
-}
-
 // Says of each token whether it's to be joined to the one before. The longest name settles that for
 // the words that it has, and a broken word that's in no name is left in pieces.
 pub fn joins_of(trie: Trie, commas: Commas, label: Str, tokens: [Token]) -> List<Bool> {
@@ -90,12 +83,14 @@ pub fn joins_of(trie: Trie, commas: Commas, label: Str, tokens: [Token]) -> List
   }
 
   var joins = List.filled_by(tokens.size, n => is_broken_before(label, tokens, n)), at = 0
+  inner = List.filled_by(tokens.size, n => is_inside_word(label, tokens, n))
   while at < tokens.size {
-    name = longest_name(trie, commas, label, tokens[at..], joins[at..])
+    name = longest_name(trie, commas, label, tokens[at..], joins[at..], inner[at..])
+    joins[at] = false
     for step in name { joins[at + step.first] = false }
 
     at += name.last()?.end else 1
-    while at < tokens.size and joins[at] {
+    while at < tokens.size and inner[at] {
       joins[at] = false
       at += 1
     }
@@ -109,7 +104,8 @@ pub fn joins_of(trie: Trie, commas: Commas, label: Str, tokens: [Token]) -> List
 data Step { first: Size, end: Size, word_count: Size, node: NodeId, hash: Hash }
 
 // Returns the words of the longest name that the tokens begin with, and that doesn't end inside a
-// broken word. `breaks` says of each token whether it's a later piece of one.
+// broken word. `breaks` says of each token whether it's a later piece of one. `inner` is the same,
+// but for the breaks at a side of "May contain", where a name may end.
 //
 // Longer words are tried first, so they win a tie. Only steps that the trie has are followed, so
 // the dictionary limits the search, however many ways there are to join the pieces.
@@ -119,6 +115,7 @@ fn longest_name(
   label: Str,
   tokens: [Token],
   breaks: [Bool],
+  inner: [Bool],
 ) -> List<Step> {
   var best = List<Step>(), path = List<Step>(), untried = List<Step>()
   start = Step { first: 0, end: 0, word_count: 0, node: root, hash: root_hash }
@@ -127,7 +124,7 @@ fn longest_name(
     path.truncate(step.word_count - 1)
     path.push(step)
     if step.end > (best.last()?.end else 0)
-        and breaks.get(step.end) != true
+        and inner.get(step.end) != true
         and trie.ingredient(step.node) is not none
         and allows_commas(commas, step.node, path.map(word => tokens[word.first])) {
       best = path
@@ -273,13 +270,4 @@ spec fn joined_word(label: [u8], row: [Word]) -> Word {
 
   if row.size == 1 { return row[0] }
   Word { ..row[0], end: row[row.size - 1].end, spelling: spelled(letters_of(label, row)) }
-}
-
-spec fn letters_of(label: [u8], row: [Word]) -> [u8] {
-  last = row.last() else return []
-  letters_of(label, row[..row.size - 1]) + part_of(label, last.start, last.end)
-}
-
-spec fn part_of(label: [u8], start: Int, end: Int) -> [u8] {
-  if 0 <= start <= end <= label.size { label[start..end] } else { [] }
 }

@@ -1,13 +1,12 @@
 // Reads a label as a row of terms, with the punctuation that's before each. A term is a main word
 // or an aside. None of this depends on the dictionary.
 
+import ./marks { end_of_phrase }
 import ./punctuation { has_closing_before, has_opening_at, sign_at }
 import ./reading { Word, are_in_order, is_slice, label_words }
 import ./spelling {
   char_at, has_sign_before, is_between_characters, kind_at, read_char, is_raised_digit, kind_of,
-  spelling_of,
 }
-import ./vocabulary { Key }
 import ./words { Token }
 
 // The strongest thing between two terms that would part two entries. A comma or a side of a
@@ -48,12 +47,16 @@ pub fn terms_of(label: Str, tokens: [Token], is_one_to_a_line: Bool) -> List<Ter
   proved require are_in_order(words)
   claim are_terms(result, label) and word_count(result) == words.size
 
-  var reader = Reader {}, from = 0
+  var reader = Reader {}, from = 0, phrase_start = 0, phrase_end = 0
   for n, token in tokens {
     invariant from == (tokens.get(n - 1)?.end else 0) and reader.has_read(label, n, from)
 
     reader.read_gap(label, from, token.start, is_one_to_a_line)
-    if starts_may_contain(tokens, n) { reader.gap.parting = :firm }
+    if end_of_phrase(label, tokens, n) is some(end) {
+      reader.gap.parting = :firm
+      (phrase_start, phrase_end) = (n, end)
+    }
+
     reader.add(Term {
       start: token.start,
       end: token.end,
@@ -63,23 +66,12 @@ pub fn terms_of(label: Str, tokens: [Token], is_one_to_a_line: Bool) -> List<Ter
       before: reader.gap,
     })
 
-    if n > 0 and starts_may_contain(tokens, n - 1) { reader.end_mark(tokens[n - 1].start) }
+    if n + 1 == phrase_end { reader.end_mark(tokens[phrase_start].start) }
     from = token.end
   }
 
   reader.read_gap(label, from, label.size, is_one_to_a_line)
   reader.terms
-}
-
-// A short word's key is its spelling, whatever the dictionary.
-const may_key: Key = spelling_of("May")[0]
-const contain_key: Key = spelling_of("contain")[0]
-
-fn starts_may_contain(tokens: [Token], n: Size) -> Bool {
-  tokens[n].key == may_key
-    and tokens.get(n + 1) is some(next)
-    and next.key == contain_key
-    and not next.follows_comma
 }
 
 fn is_amount_or_footnote(label: Str, token: Token) -> Bool {

@@ -43,19 +43,3 @@ proof fn reading_gives_pieces(
 
   claim every piece in found { is_true_to(piece, trie, commas, label, words) }
 }
-
-spec fn letters_of_tokens(label: [u8], row: [Token]) -> [u8] {
-  last = row.last() else return []
-  letters_of_tokens(label, row[..row.size - 1]) + part_of(label, last.start, last.end)
-}
-
-proof fn tokens_have_letters(label: [u8], row: [Token], words: [Word]) {
-  require row.size == words.size
-  require every n, token in row { token.start == words[n].start and token.end == words[n].end }
-  decreases row.size
-  claim letters_of_tokens(label, row) == letters_of(label, words)
-
-  if not row.is_empty() {
-    tokens_have_letters(label, row[..row.size - 1], words[..words.size - 1])
-  }
-}
