@@ -134,3 +134,23 @@ test "a name that runs across a side of the phrase isn't parted there" {
   expect shown("May contain-⏎er, Mica", known) == "May contain-⏎er=19 | ~Mica=11"
   expect shown("Dis-⏎may contain, Mica", known) == "Dis-⏎may contain=20 | ~Mica=11"
 }
+
+test "a piece of a known word doesn't merge its entry with the one before" {
+  oil = "Water-⏎melon (Citrullus Lanatus) Seed Oil"
+  found = "{oil}=15 <(Citrullus Lanatus)>"
+  expect shown("Aqua - Coconut - {oil}") == "Aqua=1 | Coconut=13 | {found}"
+  expect places("Aqua - Coconut - {oil}") == [(0, 4), (7, 14), (17, 58)]
+  expect shown("Aqua, Coconut. {oil}") == "Aqua=1 | Coconut=13 | {found}"
+  expect shown("Aqua, Coconut [+/- {oil}]") == "Aqua=1 | Coconut=13 | ~{found}"
+  expect places("Aqua, Coconut [+/- {oil}]") == [(0, 4), (6, 13), (19, 60)]
+  expect shown("Aqua, Mica/Coconut: {oil}") == "Aqua=1 | Mica/Coconut=11+13 | {found}"
+}
+
+test "a piece of a known word doesn't hide a name in an aside" {
+  expect shown("(Coconut) Water-⏎melon¹ Seed Oil,") == "(Coconut) Water-⏎melon¹ Seed Oil=13+15 <¹>"
+}
+
+test "a piece of an unknown word may still be in a name that runs across a stop" {
+  expect shown("Coconut - Water-⏎Lemon") == "Coconut - Water-⏎Lemon=14+16"
+  expect shown("Coconut - Water-⏎proof") == "Coconut - Water-⏎proof=?"
+}
