@@ -154,3 +154,17 @@ test "a piece of an unknown word may still be in a name that runs across a stop"
   expect shown("Coconut - Water-⏎Lemon") == "Coconut - Water-⏎Lemon=14+16"
   expect shown("Coconut - Water-⏎proof") == "Coconut - Water-⏎proof=?"
 }
+
+test "a name is known when its broken word's pieces are both in another name" {
+  label = "Aqua, Lemon¹ Tea-⏎tree Oil"
+  expect shown(label) == "Aqua=1 | Lemon¹ Tea-⏎tree Oil=18 <¹>"
+  expect places(label) == [(0, 4), (6, 27)]
+}
+
+test "that other name is still found where it's whole, or its hyphen is plain" {
+  expect shown("Aqua, Tea-⏎tree Oil") == "Aqua=1 | Tea-⏎tree Oil=17"
+  expect shown("Aqua, Lemon¹ Tea-tree Oil") == "Aqua=1 | Lemon¹ Tea-tree Oil=16+17 <¹>"
+
+  known = dictionary([("Teatree", 19)])
+  expect shown("Tea-⏎tree (Oil) 5%,", known) == "Tea-⏎tree (Oil) 5%=17 <5%>"
+}
