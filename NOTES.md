@@ -17,7 +17,7 @@
 10. Every word is in exactly one entry. Unless that entry is unknown, the word is in one of its names or notes.
 11. Entries keep their label order, and don't overlap.
 12. The time to read a label's entries grows in step with its size, however its brackets nest and however often its words are broken.
-13. A known name is still recognized in an entry when its words are broken at the ends of lines, except as rule 8 says.
+13. A known name is still recognized in an entry when its words are broken at the ends of lines, even if their pieces are words of other names, except as rules 3 and 8 say.
 14. An entry's start and end take in every piece of its broken words, and can be sliced from the label as it was given. But a side of "May contain" ends a word.
 15. Unless an entry is unknown, none of its names has words both inside and outside one of its notes.
 16. "May contain" is still a mark when its words are broken, whatever the dictionary has.
@@ -65,5 +65,8 @@
 - Only the two scans for entries join a broken word's pieces. Each break may be joined, or else kept as a hyphen of the name, so "Coco-⏎Gluco-⏎side" is Coco-Glucoside.
 - The breaks are settled from left to right, by the longest name that starts and ends with a whole word. Of two that are as long, the one that joins the first break where they differ wins.
 - A broken word that's in no such name stays in pieces, which are scanned as separate words. So "Aqua-⏎Water" is Aqua, but "Aqua-⏎Wa-⏎ter" is unknown.
-- An entry is also scanned again if two pieces of a main word are in different names. If its main words were all recognized, that scan counts only if it joins two such pieces and finds only names of one ingredient.
+- If the second scan fails with a word in pieces, it's tried once more with every word whole.
+- A word that the first scan left in pieces may still be known. To find out, the label is scanned and parted with every word whole. The word is known if it's then in a name, or is a main word of an entry whose second scan succeeds by joining such pieces.
+- An entry is in doubt if it's unknown, or has a main word of such a second scan. But that scan raises no doubt if one name of the first has all of its words, so "Tea-⏎tree (Oil)" is Tea Tree Oil even if Teatree is known.
+- The label is read again with the known words whole. Between two places where both readings end an entry, the new entries replace the old if any of those is in doubt.
 - The phrase "May contain" may start and end at any piece, so "Talc-⏎May con-⏎tain-⏎Mica" has the mark. A break at its side counts as the edge of a word, where entries part and a name may start or end. Only a name of the first scan is kept whole across it, as at any mark.

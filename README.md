@@ -75,11 +75,13 @@ These limits give no warning:
 - **A word is broken** at a letter, a hyphen, one line break and a letter. The hyphen is "-", "‐" (U+2010) or a soft hyphen. There may be spaces on either side of the line break, and a carriage return and then a line feed are one line break. A word may be broken more than once.
 - **It's recognized in a name as the whole word would be,** whether it's a main word or in an aside, and in the second scan too. An entry takes in all of its pieces, and positions are in the label as it was given.
 - **The hyphen may be the name's own.** Each break is tried both ways, so "Coco-⏎Glucoside" and "Coco-⏎Gluco-⏎side" are both Coco-Glucoside. The longest name wins, and of two that are as long, the one that joins the pieces.
+- **A known word's pieces don't pass for other names.** "Coconut - Water-⏎melon (Citrullus Lanatus) Seed Oil" is two entries, even if Coconut Water is known, and "Lemon¹ Tea-⏎tree Oil" is Lemon Teatree Oil, even if Tea Tree Oil is.
 - **"May con-⏎tain" is a mark too,** whatever the dictionary has. Entries part where a break touches the phrase, so "Aqua, May contain-⏎Mica" flags Mica.
 
 These limits give no warning:
 - **No word is broken in a label that's one to a line,** since a line break counts as a comma there. That includes most labels with no comma, so "Phenoxy-⏎ethanol" by itself is an unknown "Phenoxy" and then Ethanol, and "May con-⏎tain: Mica" by itself has no mark.
-- **A broken word that's in no name is read as separate words,** and they may be names. "Aqua (Butoxy-⏎ethanol)" mixes Aqua and Ethanol. They aren't joined in part, so "Aqua-⏎Water" is Aqua, but "Aqua-⏎Wa-⏎ter" is unknown.
+- **A broken word that's in no name is read as separate words,** and they may be names. "Aqua (Butoxy-⏎ethanol)" mixes Aqua and Ethanol, and Coconut Water makes one unknown entry of "Coconut - Water-⏎proof". They aren't joined in part, so "Aqua-⏎Water" is Aqua, but "Aqua-⏎Wa-⏎ter" is unknown.
+- **A longer name that has all of a word's pieces may still win.** With Coconut Water Melon known, "Coconut - Water-⏎melon" is that name, and not Coconut and Watermelon.
 - **Nothing else is joined:** not digits, and not across a blank line, a tab, another dash, a space before the hyphen or a line break with no hyphen. So "Phenoxy -⏎ethanol" is an unknown entry and then Ethanol.
 
 ## How names are matched
@@ -162,7 +164,7 @@ So a known entry's numbers are never made up. But it's only tested that a known 
 
 ## What's only tested
 - That an entry has the names that the two scans should find, and that none of them crosses a comma that its phrase lacks. Also where entries part, which brackets pair, the may-contain flag (even when the phrase is broken), and the order of an entry's numbers and notes, with none repeated and no needless note. tests/entries.tests has examples, and tests/same_as_plain.tests compares jumbled labels with the plain version in tests/plain_entries.stet. test/characters.stet tries every character as a bracket, a footnote and a place to part.
-- That a known name is found when its words are broken, and which breaks are joined. tests/broken_words.tests has examples, and the plain version tries every way to join them. test/batch.stet wraps thousands of labels and expects the same entries, and test/characters.stet tries every character in a break. REVIEWS.md has two rare cases where the name is missed.
+- That a known name is found when its words are broken, and which breaks are joined. tests/broken_words.tests has examples, and the plain version tries every way to join them. test/batch.stet wraps thousands of labels and expects the same entries, and test/characters.stet tries every character in a break. tests/decoys.tests fills the dictionary with names that have the pieces, and compares each label with its unbroken form.
 - That the time for entries grows in step with the label. test/large.stet reads labels with a million brackets, marks, asides or breaks.
 - Which other characters are letters, commas or invisible, and which of their spellings are alike. test/characters.stet tries every Unicode character, and checks it against Unicode's normal forms and its lists of marks, radicals and emoji. They're also compared with the plain dictionary in tests/plain.stet, which has a copy of the same rules.
 - That a raised digit is never alike to a plain one, which amounts are alike, and that none is alike to a number in other digits than ASCII's. tests/numbers.tests draws numbers and writes them in each way.

@@ -11,6 +11,7 @@ import ./src/joining
 import ./src/lines { part_lines }
 import ./src/matching { Commas, allows_comma, are_marked }
 import ./src/reading { Word, label_words, words_of }
+import ./src/rejoining { Draft }
 import ./src/spelling { spelling_of }
 import ./src/terms { terms_of }
 import ./src/trie { NodeId, Phrase, Trie, edge_hash, phrase_of, root, root_hash }
@@ -379,9 +380,11 @@ pub fn Dictionary.entries(self, label: Str) -> List<Entry> {
   proof reading.words_are_slices(label, 0, true)
   var tokens = @tokens(label)
   is_one_to_a_line = part_lines(label, edit tokens)
-  pieces = joining.pieces(@trie, @commas, label, tokens, proof_only(found))
   terms = terms_of(label, tokens, is_one_to_a_line)
-  entries.entries_of(@trie, @commas, label, terms, tokens, pieces)
+  seams = joining.seams_of(@trie, @commas, label, tokens)
+  pieces = joining.pieces(@trie, @commas, label, tokens, seams, proof_only(found))
+  listed = entries.entries_of(@trie, @commas, label, terms, tokens, pieces)
+  rejoining.mended(@trie, @commas, label, terms, tokens, Draft { seams, pieces, entries: listed })
 }
 
 fn Dictionary.tokens(self, text: Str) -> List<Token> { words.tokens(text, @trie.vocabulary) }

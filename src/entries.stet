@@ -2,8 +2,10 @@
 
 part proofs/entries
 
-import ./hyphens { is_broken_before }
-import ./joining { is_in_name, is_name, is_piece_of, is_true_to, joins_of, starts_no_name }
+import ./joining {
+  Seam, are_seams, is_in_name, is_name, is_piece_of, is_true_to, made_whole, seams_of,
+  starts_no_name,
+}
 import ./marks { are_all_of, is_inner_piece, is_inside_word }
 import ./matching { Commas, Piece, are_marked, covers }
 import ./reading { Word, are_in_order, is_slice, label_words }
@@ -35,14 +37,7 @@ pub fn entries_of(
   proved require matching.are_apart(pieces)
   proved require every piece in pieces { is_true_to(piece, trie, commas, label, words) }
 
-  claim are_apart(result)
-  claim every entry in result { is_slice(label, entry.start, entry.end) }
-  claim every word in words {
-    any entry in result { has_word(entry, word) }
-  }
-
-  claim every n in 1..words.size { is_kept_whole(result, label, n) }
-  claim every entry in result { is_right(entry, trie, commas, label) }
+  claim are_entries_of(result, trie, commas, label)
 
   by_word = pieces_by_word(tokens, pieces)
   proof pieces_do_not_overlap(pieces)
@@ -67,7 +62,7 @@ pub fn entries_of(
 }
 
 // Returns the piece that each word is in.
-fn pieces_by_word(tokens: [Token], pieces: [Piece]) -> List<Piece> {
+pub fn pieces_by_word(tokens: [Token], pieces: [Piece]) -> List<Piece> {
   claim result.size == tokens.size and every n, piece in result {
     pieces.has(piece) and piece.start <= tokens[n].start and tokens[n].end <= piece.end
   }
@@ -84,7 +79,13 @@ fn pieces_by_word(tokens: [Token], pieces: [Piece]) -> List<Piece> {
 }
 
 // An entry is a part, and any parts after it that have only asides and are parted only by stops.
-fn end_of_entry(label: Str, terms: [Term], tokens: [Token], by_word: [Piece], first: Size) -> Size {
+pub fn end_of_entry(
+  label: Str,
+  terms: [Term],
+  tokens: [Token],
+  by_word: [Piece],
+  first: Size,
+) -> Size {
   claim if first < terms.size { first < result <= terms.size }
   claim if result < terms.size and are_all_of(tokens, label) {
     not is_inner_piece(label, terms[result].first_word)
@@ -158,9 +159,8 @@ fn entry_of(
 
   var rescanned: u32? = none
   if terms.any(term => not term.is_aside and by_word[term.first_word].ingredient is none) {
-    rescanned = rescan(trie, commas, label, terms, tokens, proof_only(words)) else return unknown
-  } else if would_rejoin(trie, commas, label, terms, tokens, by_word) {
-    rescanned = rescan(trie, commas, label, terms, tokens, proof_only(words))
+    rescanned =
+      rescan(trie, commas, label, terms, tokens, proof_only(words))?.number else return unknown
   }
 
   var notes = List<Note>()
@@ -224,43 +224,19 @@ fn entry_of(
   Entry { ..unknown, verdict, notes }
 }
 
-// Whether a second scan would join two pieces of a main word that the first took for two names.
-fn would_rejoin(
-  trie: Trie,
-  commas: Commas,
-  label: Str,
-  terms: [Term],
-  tokens: [Token],
-  by_word: [Piece],
-) -> Bool {
-  proved require stand_for(tokens, label_words(label), trie.vocabulary)
-
-  // Most entries are just one name.
-  if by_word[terms[0].first_word].end >= terms[terms.size - 1].end { return false }
-  if not terms.any(term => starts_name_in_word(label, term, tokens, by_word)) { return false }
-
-  main = terms.filter(term => not term.is_aside)
-  joins =
-    joins_of(trie, commas, label, main_tokens(trie, terms, tokens, proof_only(label_words(label))))
-  any at, term in main {
-    joins[at] and starts_name_in_word(label, term, tokens, by_word)
-  }
-}
-
-fn starts_name_in_word(label: Str, term: Term, tokens: [Token], by_word: [Piece]) -> Bool {
-  by_word[term.first_word].start == term.start and is_broken_before(label, tokens, term.first_word)
-}
+// `seams` has one for each main word.
+pub data Rescan { number: u32, seams: List<Seam> }
 
 // Scans an entry's main words alone, and returns their ingredient if they're all in names of one.
 // This goes by their tokens, since their text alone might be one to a line when the label isn't.
-fn rescan(
+pub fn rescan(
   trie: Trie,
   commas: Commas,
   label: Str,
   terms: [Term],
   tokens: [Token],
   words: ProofOnly<List<Word>>,
-) -> u32? {
+) -> Rescan? {
   proved require stand_for(tokens, words, trie.vocabulary)
     and are_in_order(words)
     and are_marked(trie, commas)
@@ -268,7 +244,7 @@ fn rescan(
     term.first_word < words.size and every i in 0..j { terms[i].first_word < term.first_word }
   }
 
-  claim if result is some(number) {
+  claim if result?.number is some(number) {
     every term in terms {
       term.is_aside
         or is_in_name(words[term.first_word], number, trie, commas, label, main_words(terms, words))
@@ -277,9 +253,19 @@ fn rescan(
 
   main = main_tokens(trie, terms, tokens, words)
   proof main_words_are_in_order(terms, words)
-  pieces = joining.pieces(trie, commas, label, main, proof_only(main_words(terms, words)))
-  number = pieces[0].ingredient
-  if pieces.all(piece => piece.ingredient == number) { number } else { none }
+  var seams = seams_of(trie, commas, label, main)
+  loop {
+    invariant are_seams(seams, label, main)
+
+    pieces = joining.pieces(trie, commas, label, main, seams, proof_only(main_words(terms, words)))
+    if pieces[0].ingredient is some(number) and pieces.all(piece => piece.ingredient == number) {
+      return Rescan { number, seams }
+    }
+
+    // A longer name may have taken a word's pieces and led nowhere, so the words are tried whole.
+    if not seams.has(:split) { return none }
+    seams = made_whole(seams)
+  }
 }
 
 fn main_tokens(
@@ -341,6 +327,18 @@ fn verdict_of(numbers: [u32]) -> Verdict {
 }
 
 // The claims are written in these terms.
+
+// ingredients.stet says what each of these means to a caller.
+pub spec fn are_entries_of(entries: [Entry], trie: Trie, commas: Commas, label: [u8]) -> Bool {
+  words = label_words(label)
+  are_apart(entries)
+    and (every entry in entries { is_slice(label, entry.start, entry.end) })
+    and (every word in words {
+      any entry in entries { has_word(entry, word) }
+    })
+    and (every n in 1..words.size { is_kept_whole(entries, label, n) })
+    and every entry in entries { is_right(entry, trie, commas, label) }
+}
 
 // No entry is empty, and each ends before any later one starts.
 pub spec fn are_apart(entries: [Entry]) -> Bool {

@@ -19,17 +19,22 @@ import ./spelling { spelled, spelling_of }
 import ./trie { NodeId, Trie, edge_hash, root, root_hash }
 import ./words { Token, stand_for }
 
+// How a token stands to the one before. Two pieces of a broken word are `split` or `joined`.
+pub type Seam = apart | split | joined
+
 // Returns what a scan would, if the label had had the joined words whole.
 pub fn pieces(
   trie: Trie,
   commas: Commas,
   label: Str,
   tokens: [Token],
+  seams: [Seam],
   words: ProofOnly<List<Word>>,
 ) -> List<Piece> {
   proved require stand_for(tokens, words, trie.vocabulary)
     and are_in_order(words)
     and are_marked(trie, commas)
+  proved require are_seams(seams, label, tokens)
   claim every word in words {
     any piece in result { covers(piece, word) }
   }
@@ -37,13 +42,12 @@ pub fn pieces(
   claim are_apart(result)
   claim every piece in result { is_true_to(piece, trie, commas, label, words) }
 
-  if not any n in 1..tokens.size { is_broken_before(label, tokens, n) } {
+  if not seams.has(:joined) {
     found = matching.pieces(trie, commas, tokens, words)
     proof reading_gives_pieces(found, trie, commas, label, words, words)
     return found
   }
 
-  joins = joins_of(trie, commas, label, tokens)
   var joined = List<Token>(), first = 0
   spec var reading: List<Word> = []
   while first < tokens.size {
@@ -51,7 +55,7 @@ pub fn pieces(
     invariant has_read(reading, label, words, first) and stand_for(joined, reading, trie.vocabulary)
 
     var end = first + 1
-    while end < tokens.size and joins[end] { end += 1 }
+    while end < tokens.size and seams[end] == :joined { end += 1 }
 
     proof one_more_is_read(reading, label, words, first, end)
     joined.push(joined_token(trie, label, tokens[first..end], proof_only(words[first..end])))
@@ -75,16 +79,21 @@ fn joined_token(trie: Trie, label: Str, row: [Token], words: ProofOnly<List<Word
   Token { ..row[0], key, hash, end: row[row.size - 1].end }
 }
 
-// Says of each token whether it's to be joined to the one before. The longest name settles that for
-// the words that it has, and a broken word that's in no name is left in pieces.
-pub fn joins_of(trie: Trie, commas: Commas, label: Str, tokens: [Token]) -> List<Bool> {
-  claim result.size == tokens.size and every n, is_joined in result {
-    if is_joined { is_later_piece(label, tokens, n) }
+// Returns each token's seam. The longest name settles those of the words that it has, and a broken
+// word that's in no name is left in pieces.
+pub fn seams_of(trie: Trie, commas: Commas, label: Str, tokens: [Token]) -> List<Seam> {
+  claim are_seams(result, label, tokens)
+
+  if not any n in 1..tokens.size { is_broken_before(label, tokens, n) } {
+    return List.filled(tokens.size, :apart)
   }
 
   var joins = List.filled_by(tokens.size, n => is_broken_before(label, tokens, n)), at = 0
   inner = List.filled_by(tokens.size, n => is_inside_word(label, tokens, n))
+  prove every n, is_inner in inner { not is_inner or is_later_piece(label, tokens, n) }
   while at < tokens.size {
+    invariant every n, is_joined in joins { not is_joined or is_later_piece(label, tokens, n) }
+
     name = longest_name(trie, commas, label, tokens[at..], joins[at..], inner[at..])
     joins[at] = false
     for step in name { joins[at + step.first] = false }
@@ -96,7 +105,17 @@ pub fn joins_of(trie: Trie, commas: Commas, label: Str, tokens: [Token]) -> List
     }
   }
 
-  joins
+  List.filled_by(tokens.size, n => if joins[n] {
+    :joined
+  } else if inner[n] {
+    :split
+  } else {
+    :apart
+  })
+}
+
+pub fn made_whole(seams: [Seam]) -> List<Seam> {
+  seams.map(seam => if seam == :split { :joined } else { seam })
 }
 
 // The tokens from `first` up to `end` make one word, which leads to `node`. It's the last of the
@@ -166,6 +185,12 @@ fn add_steps(
 }
 
 // The claims are written in these terms.
+
+// Each token has a seam, and only a later piece of a broken word isn't apart.
+pub spec fn are_seams(seams: [Seam], label: [u8], tokens: [Token]) -> Bool {
+  seams.size == tokens.size
+    and every n, seam in seams { seam == :apart or is_later_piece(label, tokens, n) }
+}
 
 // The piece is the longest name at its first word, in some reading of these words.
 pub spec fn is_name(piece: Piece, trie: Trie, commas: Commas, label: [u8], words: [Word]) -> Bool {

@@ -47,6 +47,7 @@ fn end_of_word(label: Str, tokens: [Token], first: Size, word: Str) -> Size? {
 // Whether token n is a later piece of a broken word, and the break isn't at a side of the phrase.
 // A word ends there, unless a name needs it to go on.
 pub inline fn is_inside_word(label: Str, tokens: [Token], n: Size) -> Bool {
+  claim if result { is_later_piece(label, tokens, n) }
   claim if are_all_of(tokens, label) and is_inner_piece(label, n) { result }
 
   is_broken_before(label, tokens, n) and not touches_phrase(label, tokens, n)

@@ -182,6 +182,8 @@ const long_wrappings: List<(Text, Text, Text, Size, Size)> = [
   ("", "a¹ a-\na-\na ", "Aqua,", 1, 1),
   ("", "May con-\ntain-\nAq-\nua-\n", ",", 2_000_000, 1_000_000),
   ("", "m-\n", "x,", 1, 0),
+  ("", "Aqua - Zi-\nnc (nano) Oxide - ", "", 2_000_000, 2_000_000),
+  ("", "Zi-\nnc¹ Oxide ", ",", 1, 1),
   ("Aq-", " ", "\nua,", 1, 1),
   ("A", "\u{ad}", "q-\nua,", 1, 1),
   ("a-\na-\na-\n", "é", "-\na-\na,", 1, 0),
@@ -189,7 +191,7 @@ const long_wrappings: List<(Text, Text, Text, Size, Size)> = [
 
 fn read_long_wrappings() {
   var dictionary = Dictionary.new()
-  for number, phrase in ["Aqua", "Zinc Oxide", "a", "a aa", "aa a a", "a aaa a aaa"] {
+  for number, phrase in ["Aqua", "Zinc Oxide", "a", "a aa", "aa a a", "a aaa a aaa", "Aqua Zi"] {
     dictionary.add(phrase, u32(number))
   }
 

@@ -146,6 +146,26 @@ test "a piece of a known word doesn't merge its entry with the one before" {
   expect shown("Aqua, Mica/Coconut: {oil}") == "Aqua=1 | Mica/Coconut=11+13 | {found}"
 }
 
+test "a known word's last piece, or all of its pieces, hide no name either" {
+  known = dictionary([("Lemon Rosewater", 19), ("Water Lemon", 20), ("Coconut Water Melon", 21)])
+  expect shown("Lemon¹ Rose-⏎water - Lemon", known) == "Lemon¹ Rose-⏎water=19 <¹> | Lemon=16"
+  expect shown("Coconut - Water-⏎melon Seed Oil", known) == "Coconut=13 | Water-⏎melon Seed Oil=15"
+  expect shown("Coconut/Water-⏎melon Seed Oil,", known) == "Coconut/Water-⏎melon Seed Oil=13+15"
+}
+
+test "mending one entry doesn't let the next one's pieces merge with it" {
+  decoys = dictionary([
+    ("Teatree", 19),
+    ("Tea Tree", 20),
+    ("Lemon Watermelon Leaf", 21),
+    ("Melon Leaf", 22),
+    ("Leaf Tea Tree", 23),
+  ])
+
+  expect shown("Lemon¹ Water-⏎melon Leaf - Tea-⏎tree/Mica", decoys)
+    == "Lemon¹ Water-⏎melon Leaf=21 <¹> | Tea-⏎tree/Mica=20+11"
+}
+
 test "a piece of a known word doesn't hide a name in an aside" {
   expect shown("(Coconut) Water-⏎melon¹ Seed Oil,") == "(Coconut) Water-⏎melon¹ Seed Oil=13+15 <¹>"
 }

@@ -261,6 +261,51 @@ fn Label.with_commas(self, words: [Span], asides: [Span]) -> List<Word> {
   })
 }
 
+// The pieces that this reading joins to the one before.
+fn joins_in(reading: [Word]) -> List<Span> { reading.flat_map(word => copy word.pieces[1..]) }
+
+// Returns the words with each of these pieces joined to the one before.
+fn joined(words: [Word], joins: [Span]) -> List<Word> {
+  var reading = List<Word>()
+  for word in words {
+    if joins.has(word.pieces[0]) {
+      reading[reading.size - 1].pieces.extend(word.pieces)
+    } else {
+      reading.push(word)
+    }
+  }
+
+  reading
+}
+
+fn Label.inner_pieces(self, words: [Word]) -> List<Span> {
+  var found = List<Span>()
+  for n, word in words {
+    if @is_inside_word(words, n) { found.push(word.pieces[0]) }
+  }
+
+  found
+}
+
+fn main_of(words: [Span], asides: [Span]) -> List<Span> {
+  words.filter(word => not asides.any(aside => aside.holds(word)))
+}
+
+// Returns a reading of an entry's main words in which they're all in names of one ingredient.
+fn second_scan(dictionary: Dictionary, label: Label, main: [Span], asides: [Span]) -> List<Word>? {
+  words = label.with_commas(main, asides)
+  joins = joins_in(mended(dictionary, label, words))
+  for reading in [joined(words, joins), joined(words, joins + label.inner_pieces(words))] {
+    names = names_in(dictionary, label, reading)
+    if names.sum(name => name.words.size) == main.size
+        and names.all(name => name.ingredient == names[0].ingredient) {
+      return reading
+    }
+  }
+
+  none
+}
+
 // Returns an entry's names, or none if it's unknown.
 fn names_of(
   dictionary: Dictionary,
@@ -269,50 +314,90 @@ fn names_of(
   asides: [Span],
   scanned: [Name],
 ) -> List<Name>? {
-  main = words.filter(word => not asides.any(aside => aside.holds(word)))
+  main = main_of(words, asides)
   if main.is_empty() { return none }
 
   names = scanned.filter(name => name.words.all(word => words.has(word)))
-  reading = mended(dictionary, label, label.with_commas(main, asides))
-  again = names_in(dictionary, label, reading)
-  is_one = again.sum(name => name.words.size) == main.size
-    and again.all(name => name.ingredient == again[0].ingredient)
-  if main.all(word => names.any(name => name.words.has(word))) {
-    is_rejoined =
-      reading.any(word => not names.any(name => word.pieces.all(piece => name.words.has(piece))))
-    if not (is_one and is_rejoined) { return names }
-  }
+  if main.all(word => is_named(word, names)) { return names }
 
-  if not is_one { return none }
-  again + names.filter(name => asides.any(aside => name.words.all(word => aside.holds(word))))
+  names_in(dictionary, label, try second_scan(dictionary, label, main, asides))
+    + names.filter(name => asides.any(aside => name.words.all(word => aside.holds(word))))
 }
+
+fn is_named(word: Span, names: [Name]) -> Bool { names.any(name => name.words.has(word)) }
 
 fn is_partly_in(note: Note, name: Name) -> Bool {
   inside = name.words.count(word => note.start <= word.start and word.end <= note.end)
   0 < inside < name.words.size
 }
 
-pub fn entries(dictionary: Dictionary, text: Str) -> List<Entry> {
-  label = read_label(text)
-  marks = label.marks()
-  asides = label.asides(marks).sorted_by(aside => aside.start)
-  pieces = label.with_commas(label.words, [])
-  scanned = names_in(dictionary, label, mended(dictionary, label, pieces))
+// Returns the words of each entry, given the names that the first scan found.
+fn Label.parted(self, scanned: [Name]) -> List<List<Span>> {
+  marks = @marks()
+  asides = @asides(marks)
   var unparted = copy asides
   for name in scanned {
     unparted.push(Span { start: name.words[0].start, end: name.words[name.words.size - 1].end })
   }
 
-  for n in 1..label.words.size {
-    (one, other) = (label.words[n - 1], label.words[n])
-    if label.is_inside_word(pieces, n) { unparted.push(Span { start: one.start, end: other.end }) }
+  pieces = @with_commas(@words, [])
+  for n in 1..@words.size {
+    (one, other) = (@words[n - 1], @words[n])
+    if @is_inside_word(pieces, n) { unparted.push(Span { start: one.start, end: other.end }) }
   }
 
-  cuts = label.cuts(marks).filter(cut => {
+  cuts = @cuts(marks).filter(cut => {
     not unparted.any(span => span.start < cut.span.end and cut.span.start < span.end)
   })
 
-  groups(label.words, asides, cuts).map(words => {
+  groups(@words, asides, cuts)
+}
+
+pub fn entries(dictionary: Dictionary, text: Str) -> List<Entry> {
+  label = read_label(text)
+  words = label.with_commas(label.words, [])
+  joins = joins_in(mended(dictionary, label, words))
+  scanned = names_in(dictionary, label, joined(words, joins))
+  draft = entries_with(dictionary, label, scanned)
+  split = label.inner_pieces(words).filter(piece => not joins.has(piece))
+  if split.is_empty() { return draft }
+
+  // These are the words that are known when whole, and those that put their entries in doubt.
+  whole = names_in(dictionary, label, joined(words, joins + split))
+  asides = label.asides(label.marks())
+  var known = label.words.filter(word => is_named(word, whole)), doubts = List<Span>()
+  for group in label.parted(whole) {
+    main = main_of(group, asides)
+    if main.is_empty() { continue }
+
+    reading = second_scan(dictionary, label, main, asides) else continue
+    if not joins_in(reading).any(piece => split.has(piece)) { continue }
+    known.extend(main)
+    if not scanned.any(name => main.all(word => name.words.has(word))) { doubts.extend(main) }
+  }
+
+  settled = joined(words, joins + split.filter(piece => known.has(piece)))
+  again = entries_with(dictionary, label, names_in(dictionary, label, settled))
+  var found = List<Entry>(), start = 0
+  for last in draft.filter(entry => again.any(other => other.end == entry.end)) {
+    stretch = Span { start, end: last.end }
+    is_in_doubt = doubts.any(word => stretch.holds(word))
+      or entries_in(draft, stretch).any(entry => entry.verdict == :unknown)
+    found.extend(entries_in(if is_in_doubt { again } else { draft }, stretch))
+    start = last.end
+  }
+
+  found
+}
+
+fn entries_in(all: [Entry], stretch: Span) -> List<Entry> {
+  all.filter(entry => stretch.holds(Span { start: entry.start, end: entry.end }))
+}
+
+fn entries_with(dictionary: Dictionary, label: Label, scanned: [Name]) -> List<Entry> {
+  marks = label.marks()
+  asides = label.asides(marks).sorted_by(aside => aside.start)
+  label.parted(scanned).map(words => {
     own = asides.filter(aside => words.any(word => aside.holds(word)))
     start = (words + own).map(span => span.start).min() else panic("an entry has a word")
     end = (words + own).map(span => span.end).max() else panic("an entry has a word")
@@ -326,9 +411,7 @@ pub fn entries(dictionary: Dictionary, text: Str) -> List<Entry> {
     }
 
     notes = own
-      .filter(
-        aside => label.words_in(aside).any(word => not names.any(name => name.words.has(word)))
-      )
+      .filter(aside => label.words_in(aside).any(word => not is_named(word, names)))
       .map(aside => Note { start: aside.start, end: aside.end })
     if notes.any(note => names.any(name => is_partly_in(note, name))) {
       return Entry { start, end, verdict: :unknown, notes: [], may_contain }
