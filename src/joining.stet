@@ -49,6 +49,7 @@ pub fn pieces(
   }
 
   var joined = List<Token>(), first = 0
+  joined.reserve(tokens.size)
   spec var reading: List<Word> = []
   while first < tokens.size {
     // The joined tokens stand for a reading of the words before `first`.

@@ -12,8 +12,8 @@ import ./words { Token }
 // A short word's key is its spelling, whatever the dictionary.
 const first_keys = [spelling_of("M")[0], spelling_of("Ma")[0], spelling_of("May")[0]]
 
-// A word has at most a piece for each letter, and one for a dot above its i.
-const most_pieces = "contain".size + 1
+// A word has at most a piece for each letter, and one for a dot above an i.
+fn most_pieces(word: Str) -> Size { word.size + 1 }
 
 // Returns the number of the token after the phrase, if that starts at token `first`.
 pub inline fn end_of_phrase(label: Str, tokens: [Token], first: Size) -> Size? {
@@ -30,7 +30,7 @@ fn end_of_word(label: Str, tokens: [Token], first: Size, word: Str) -> Size? {
   claim if result is some(end) and are_all_of(tokens, label) { spells(label, first, end, word) }
 
   spelling = spelling_of(word)
-  for last in first..min(first + most_pieces, tokens.size) {
+  for last in first..min(first + most_pieces(word), tokens.size) {
     invariant every n in first + 1..last { is_later_piece(label, tokens, n) }
 
     if last > first and not is_broken_before(label, tokens, last) { break }
@@ -56,8 +56,9 @@ pub inline fn is_inside_word(label: Str, tokens: [Token], n: Size) -> Bool {
 fn touches_phrase(label: Str, tokens: [Token], n: Size) -> Bool {
   claim if result and are_all_of(tokens, label) { is_side(label, n) }
 
+  earliest = max(n - most_pieces("Maycontain"), 0)
   end_of_phrase(label, tokens, n) is not none
-    or any first in max(n - 2 * most_pieces, 0)..n { end_of_phrase(label, tokens, first) == n }
+    or any first in earliest..n { end_of_phrase(label, tokens, first) == n }
 }
 
 // The claims are written in these terms.

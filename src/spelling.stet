@@ -35,7 +35,7 @@ pub inline fn read_char(text: Str, at: Int) -> Char? {
 }
 
 // Returns the character that ends just before this byte, if one does.
-pub fn char_before(text: Str, at: Size) -> Char? {
+pub inline fn char_before(text: Str, at: Size) -> Char? {
   claim result == char_with(text, at - 1)
 
   var start = at - 1

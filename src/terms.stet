@@ -48,6 +48,7 @@ pub fn terms_of(label: Str, tokens: [Token], is_one_to_a_line: Bool) -> List<Ter
   claim are_terms(result, label) and word_count(result) == words.size
 
   var reader = Reader {}, from = 0, phrase_start = 0, phrase_end = 0
+  reader.terms.reserve(tokens.size)
   for n, token in tokens {
     invariant from == (tokens.get(n - 1)?.end else 0) and reader.has_read(label, n, from)
 
