@@ -1,8 +1,7 @@
 # Notes
 
 ## Open questions about the spec
-- **Should a word be broken in a label that's one to a line?** It isn't, since rule 8 keeps an ingredient from running across a line break there, and the ticket on broken words doesn't name that rule. So "Aqua⏎Phenoxy-⏎ethanol" is still Aqua, an unknown "Phenoxy" and Ethanol, and a label that's only "Phenoxy-⏎ethanol" is still two entries.
-- **Should a piece of an unknown broken word count as a name?** It still does, since the hyphen may be a real one and rule 4 says that punctuation hides no name. So "Aqua (Butoxy-⏎ethanol)" mixes Aqua and Ethanol, as "Aqua (Butoxy-ethanol)" does.
+None.
 
 ## Rules that must always hold
 1. No word of a label is silently dropped: each is in exactly one ingredient or unrecognized stretch. That includes amounts and footnotes.
@@ -62,7 +61,7 @@
 
 ### Broken words
 - A word is broken at a letter, a hyphen, one line break and a letter, unless the label is one to a line. The hyphen is "-", U+2010 or a soft hyphen. Spaces may stand on either side of the line break, but a tab or another invisible character may not. A carriage return and then a line feed are one line break.
-- Only the two scans for entries join a broken word's pieces. Each break may be joined, or else kept as a hyphen of the name, so "Coco-⏎Gluco-⏎side" is Coco-Glucoside.
+- Only the scans for entries join a broken word's pieces. Each break may be joined, or else kept as a hyphen of the name, so "Coco-⏎Gluco-⏎side" is Coco-Glucoside.
 - The breaks are settled from left to right, by the longest name that starts and ends with a whole word. Of two that are as long, the one that joins the first break where they differ wins.
 - A broken word that's in no such name stays in pieces, which are scanned as separate words. So "Aqua-⏎Water" is Aqua, but "Aqua-⏎Wa-⏎ter" is unknown.
 - If the second scan fails with a word in pieces, it's tried once more with every word whole.

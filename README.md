@@ -65,10 +65,12 @@ To find each name wherever it stands, use `scan`. demo/main.stet is an example o
 
 These limits give no warning:
 - **A comma or an abbreviation's period can cut an unknown name in two,** and a half may be known. With only "Alcohol" known, "Alcohol, Denat." and "Denat. Alcohol" each give an unknown entry and Alcohol. So look at the neighbors of an unknown entry too.
+- **A flag runs on past its brackets.** "Parfum (may contain Limonene), Glycerin" flags Glycerin too, and a mark in one shade's list flags all the later lists.
+- **"Free from" means nothing to the package.** "Aqua. Free from: Talc, Alcohol" gives Talc and Alcohol as certain, after one unknown entry, and "Parfum (alcohol-free)" mixes Parfum and Alcohol.
 - **A "±" is a mark wherever it stands.** "(±)-Limonene" and "Aqua 70 ± 2%" flag the rest of the label.
-- **A note may change what the substance is,** as in "Zinc Oxide (nano)" or "Lanolin (hydrogenated)". The verdict doesn't allow for that, so read the notes.
+- **A note may change what the substance is,** as in "Zinc Oxide (nano)" or "Lanolin (hydrogenated)". The verdict doesn't allow for that, so read the notes. That goes for a heading too, which has a note in "Ingredients: [Moon Dust], Aqua". The example above would skip it.
 - **A name that a scan finds is never parted.** "Lanolin. Alcohol" is one entry, Lanolin Alcohol. Not even a mark parts one, so "Lanolin [+/- Alcohol]" is that entry too, and isn't flagged.
-- **There are no other ways to write a mark.** Nothing is flagged after "+ / -", "＋／－", "+-", "May also contain" or "Peut contenir".
+- **There are no other ways to write a mark.** Nothing is flagged after "+ / -", "＋／－", "+-", "May also contain" or "Peut contenir", or after a "+/-" with a line break or a zero-width space inside.
 
 ### Words that are broken at the end of a line
 `entries` finds Phenoxyethanol in "Aqua, Phenoxy-⏎ethanol", where ⏎ is a line break. `scan`, `add`, `get` and `remove` still take the pieces for separate words.
@@ -80,22 +82,24 @@ These limits give no warning:
 
 These limits give no warning:
 - **No word is broken in a label that's one to a line,** since a line break counts as a comma there. That includes most labels with no comma, so "Phenoxy-⏎ethanol" by itself is an unknown "Phenoxy" and then Ethanol, and "May con-⏎tain: Mica" by itself has no mark.
-- **A broken word that's in no name is read as separate words,** and they may be names. "Aqua (Butoxy-⏎ethanol)" mixes Aqua and Ethanol, and Coconut Water makes one unknown entry of "Coconut - Water-⏎proof". They aren't joined in part, so "Aqua-⏎Water" is Aqua, but "Aqua-⏎Wa-⏎ter" is unknown.
+- **A broken word that's in no name is read as separate words,** and they may be names. "Aqua (Butoxy-⏎ethanol)" mixes Aqua and Ethanol, a common name such as "(Honey-⏎suckle)" adds Honey to its entry, and Coconut Water makes one unknown entry of "Coconut - Water-⏎proof". They aren't joined in part, so "Aqua-⏎Water" is Aqua, but "Aqua-⏎Wa-⏎ter" and "Tita-⏎nium Dioxide-⏎CI 77891" are unknown.
 - **A longer name that has all of a word's pieces may still win.** With Coconut Water Melon known, "Coconut - Water-⏎melon" is that name, and not Coconut and Watermelon.
 - **Nothing else is joined:** not digits, and not across a blank line, a tab, another dash, a space before the hyphen or a line break with no hyphen. So "Phenoxy -⏎ethanol" is an unknown entry and then Ethanol.
 
 ## How names are matched
-- **Only words count.** Case, spaces, punctuation and symbols don't, so "PEG-40", "peg 40" and "PEG40" are one phrase. But they do part words, so "SheaButter" and a hyphenated "Glyce-rin" are unknown. Accents do count, so add "Karite" as a synonym of "Karité" if your labels drop them.
+- **Only words count.** Case, spaces, punctuation and symbols don't, so "PEG-40", "peg 40" and "PEG40" are one phrase. But they do part words, so "SheaButter" and a hyphenated "Glyce-rin" are unknown. Accents do count, so add "Karite" as a synonym of "Karité" if your labels drop them. Signs and enclosed letters are symbols, so "(-)-Limonene" is taken for "(+)-Limonene", and "Ⓐⓠⓤⓐ" is dropped.
 - **An amount or a footnote isn't a plain number.** "Ceramide 3%", "Ceramide 3.5%" and "Ceramide³" aren't Ceramide 3, but "B₁₂" is "B12". An amount is one word, so a dictionary may have "Retinol 0.5%", and then "Retinol 0,5 %" and "Retinol .5%" are found too. One that's in no name is reported as unknown, and so is a footnote. But these forms give no warning:
   - Only `%` and `％` end an amount, which has no range. So "Ceramide 3٪" and "Ceramide 3-5%" have the name Ceramide 3.
   - A "." starts an amount only at the start of the text, or right after white space or an opening bracket. So "Retinol.5%" and "Retinol <.5%" are taken for "Retinol 5%".
-  - A circled digit is a plain one, so "Ceramide③" is Ceramide 3.
+  - A "<" is no part of an amount, so "Retinol <1%" is Retinol 1%, and the note of "Urea <1%" is "1%".
+  - A footnote in plain or circled digits is a plain number, and so is an amount whose sign comes first or on the next line. "Ceramide [3]", "Ceramide*3", "Ceramide③", "Ceramide %3" and "Ceramide 3⏎%" are all Ceramide 3.
 - **Raised and lowered digits side by side are one word,** so "Vitamin B₁₂¹" isn't found as Vitamin B12.
 - **The longest phrase wins** at each position, from left to right.
-- **A match crosses a comma only where the phrase was added with one.** "1,2-Hexanediol" is found with or without its comma, but "Lavender, Water" is never taken for "Lavender Water". Semicolons, upright bars, raised dots and bullets count as commas. Periods, slashes and dashes don't.
+- **A match crosses a comma only where the phrase was added with one.** "1,2-Hexanediol" is found with or without its comma, but "Lavender, Water" is never taken for "Lavender Water". Semicolons, upright bars, raised dots and bullets count as commas. Periods, slashes, dashes, "&" and "+" don't, so "Lanolin & Alcohol" is Lanolin Alcohol.
 - **A label may have one ingredient to a line,** as a spreadsheet's column does. Then every line break and tab counts as a comma, and in any other label they count for nothing. A label is one to a line if it passes two tests: it has no mark that counts as a comma, leaving out a "," between two digits, and none of its lines has a period or a dash with a space after it between two of its words. This is only for `scan` and `entries`, and it has limits that give no warning:
   - A period or a dash still doesn't keep two ingredients apart, so "Lanolin. Alcohol" is Lanolin Alcohol.
-  - One stray comma turns the rule off, and so does one line like "Alcohol Denat. 5%" or "1. Aqua". Two lines may then be merged.
+  - One stray comma turns the rule off, and so does one line like "Alcohol Denat. 5%", "C.I. 77491" or "1. Aqua". Two lines may then be merged.
+  - "+/- " turns it off too, if it's between two words of a line. So "Lanolin⏎Alcohol⏎May contain +/- Mica" has Lanolin Alcohol.
   - A wrapped name is split in a label that passes both tests.
 - **Look at any label that has an unrecognized stretch.** It may be half of a name: with only "Alcohol" known, "Cetyl Alcohol" is an unknown "Cetyl" and then Alcohol.
 
@@ -118,7 +122,7 @@ To run it, use `stet build bench/batch.stet -o tmp/batch && tmp/batch`. bench/un
 
 From each word of a label, a scan looks ahead no further than the longest phrase, counting removed ones until the next rebuild. The hash isn't keyed, so labels can come from anyone, but the dictionary should come from someone you trust. A scan holds 40 bytes for each of the label's words, so limit the size of a stranger's label.
 
-`entries` takes about two and a half times as long as `scan` on an ordinary label. Its time grows in step with the label's size, however the brackets nest. It holds about 200 bytes for each of the label's words, and 20 for each open bracket. A label with a broken word takes about twice as long as one without. Its time still grows in step with its size, since no more pieces are joined than the dictionary's longest word could have.
+`entries` takes about two and a half times as long as `scan` on an ordinary label. Its time grows in step with the label's size, however the brackets nest. It holds about 200 bytes for each of the label's words, and 20 for each open bracket. A label with a broken word takes two or three times as long as one without, since it may be read twice. Its time still grows in step with its size, since no more pieces are joined than the dictionary's longest word could have.
 
 ## What's proved
 These hold for every dictionary and every text, in each call that returns. The claims are on the calls in ingredients.stet, and proved.stet has one about several calls.
