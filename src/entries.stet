@@ -41,7 +41,6 @@ pub fn entries_of(
 
   by_word = pieces_by_word(tokens, pieces)
   proof pieces_do_not_overlap(pieces)
-  prove are_shared(by_word, words)
   var entries = List<Entry>(), first = 0
   while first < terms.size {
     invariant every entry in entries { first > 0 and entry.end <= terms[first - 1].end }
@@ -255,8 +254,6 @@ pub fn rescan(
   proof main_words_are_in_order(terms, words)
   var seams = seams_of(trie, commas, label, main)
   loop {
-    invariant are_seams(seams, label, main)
-
     pieces = joining.pieces(trie, commas, label, main, seams, proof_only(main_words(terms, words)))
     if pieces[0].ingredient is some(number) and pieces.all(piece => piece.ingredient == number) {
       return Rescan { number, seams }

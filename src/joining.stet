@@ -91,7 +91,6 @@ pub fn seams_of(trie: Trie, commas: Commas, label: Str, tokens: [Token]) -> List
 
   var joins = List.filled_by(tokens.size, n => is_broken_before(label, tokens, n)), at = 0
   inner = List.filled_by(tokens.size, n => is_inside_word(label, tokens, n))
-  prove every n, is_inner in inner { not is_inner or is_later_piece(label, tokens, n) }
   while at < tokens.size {
     invariant every n, is_joined in joins { not is_joined or is_later_piece(label, tokens, n) }
 

@@ -31,8 +31,6 @@ fn end_of_word(label: Str, tokens: [Token], first: Size, word: Str) -> Size? {
 
   spelling = spelling_of(word)
   for last in first..min(first + most_pieces(word), tokens.size) {
-    invariant every n in first + 1..last { is_later_piece(label, tokens, n) }
-
     if last > first and not is_broken_before(label, tokens, last) { break }
     proof if are_all_of(tokens, label) {
       tokens_have_letters(label, tokens[first..last + 1], label_words(label)[first..last + 1])

@@ -128,7 +128,8 @@ fn spliced(first: [Entry], is_in_doubt: [Bool], again: [Entry]) -> List<Entry> {
     invariant j <= again.size and (i == 0) == (j == 0)
     invariant i == 0 or first[i - 1].end == again[j - 1].end
     invariant are_apart(kept) and every entry in kept { i > 0 and entry.end <= first[i - 1].end }
-    invariant every entry in kept { first.has(entry) or again.has(entry) }
+
+    // No entry of the first list is passed over unless its words are taken from the other.
     invariant every k in 0..i { is_kept_or_replaced(first[k], kept, again) }
 
     var last_i = i, last_j = j

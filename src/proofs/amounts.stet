@@ -55,6 +55,8 @@ pub proof fn amounts_end_in_signs(text: [u8]) {
   } by {
     if text[start] < 0x80 { ascii_has_its_kind(text, start) }
     digits_fit_amount(text, start + 1)
+
+    // The rest starts at a leading period, or else after the first run of digits.
     rest_fits_amount(text, start)
     rest_fits_amount(text, end_of_word(text, :digit, start + 1, start + 1))
   }
