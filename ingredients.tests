@@ -1,8 +1,4 @@
-fn dictionary_of(entries: [(Str, Ingredient)]) -> Dictionary {
-  var dictionary = Dictionary.new()
-  for (phrase, ingredient) in entries { dictionary.add(phrase, ingredient) }
-  dictionary
-}
+import ./tests/helpers { dictionary_of }
 
 test "a phrase is found whatever its case and punctuation" {
   dictionary = dictionary_of([("PEG-40 Castor Oil", 7)])

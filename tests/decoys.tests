@@ -3,7 +3,7 @@
 
 import ingredients { Dictionary }
 import random
-import ./showing { shown_entry }
+import ./helpers { shown_entry }
 
 // Each piece is used once, and each name has its own number.
 type Draft {
