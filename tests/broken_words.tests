@@ -1,3 +1,5 @@
+// Words that are broken by a hyphen at the end of a line.
+
 import ingredients { Note, Piece }
 import ./dictionaries { long_names, long_phrases }
 import ./helpers { places, shown, unfolded }
@@ -91,11 +93,6 @@ test "the longest name wins, and of two that are as long, the one that joins the
     == "Phenoxy-⏎ethanol=2 | Phenoxy-⏎ethanol Ester=10"
 }
 
-test "a name doesn't take a piece of a word that's known whole" {
-  known = long_names([("Aqua Phenoxy", 9), ("Phenoxy", 10)])
-  expect shown(known, "Aqua/Phenoxy-⏎ethanol,") == "Aqua/Phenoxy-⏎ethanol=1+2"
-}
-
 test "a broken word that's in no name stays in pieces" {
   expect shown(long_names(), "Parfum-⏎Fragrance, Aqua (Butoxy-⏎ethanol)")
     == "Parfum-⏎Fragrance=5 | Aqua (Butoxy-⏎ethanol)=1+7 <(Butoxy-⏎ethanol)>"
@@ -129,49 +126,4 @@ test "the second scan settles each break afresh" {
   known = long_names([("Cocoglucoside", 9), ("Coco-Glucoside Citrate", 10)])
   name = each("Coco-⏎Glucoside¹ Citrate", "Coco-⏎Gluco-⏎side¹ Ci-⏎trate")
   expect shown(known, "{name},") == "{name}=10 <¹>"
-}
-
-test "a word whose pieces are names too is still known with the asides left out" {
-  known = long_names([("Sodium", 9), ("Methyl", 10), ("Paraben", 11), ("Sodium Methylparaben", 12)])
-  expect shown(known, "Sodium¹ Methyl-⏎paraben,") == "Sodium¹ Methyl-⏎paraben=12 <¹>"
-  expect shown(known, "Aqua Sodium¹ Methyl-⏎paraben,")
-    == "Aqua Sodium¹ Methyl-⏎paraben=1+9+10+11 <¹>"
-}
-
-test "a second scan that joins no such pieces changes nothing" {
-  known = long_names([("Parfum Limonene", 9)])
-  expect shown(known, "Par-⏎fum/Fragrance-⏎Parfum (Limonene),")
-    == "Par-⏎fum/Fragrance-⏎Parfum (Limonene)=5+9"
-}
-
-// Each bit of `breaks` breaks the phrase at one place, which may be between its words.
-fn broken_phrase(breaks: Int) -> Text {
-  var text = "M"
-  for at, letter in "aycontain".char_list() {
-    if (breaks >> at) & 1 == 1 { text.add("-⏎") } else if letter == 'c' { text.add(" ") }
-    text.push_char(letter)
-  }
-
-  text
-}
-
-test "the phrase is a mark however it's broken, and whatever touches it" {
-  var known = long_names(), verdict = "?"
-  if each(false, true) {
-    known.add("May contain", 0)
-    verdict = "0"
-  }
-
-  (before, after) = (each(" ", " (", "-⏎"), each(" ", ": ", "-⏎"))
-  for breaks in 0..1 << 9 {
-    phrase = broken_phrase(breaks)
-    expect shown(known, "Aq-⏎ua/Parfum{before}{phrase}{after}Limo-⏎nene/Aqua), Aqua")
-      == "Aq-⏎ua/Parfum=1+5 | {phrase}={verdict} | ~Limo-⏎nene/Aqua=6+1 | ~Aqua=1"
-  }
-}
-
-test "pieces that spell anything else are no mark" {
-  near =
-    each("May con-⏎tains", "Ma-⏎yo contain", "Ma-⏎ycon-⏎tain", "May con-tain", "May, con-⏎tain")
-  expect long_names().entries(unfolded("{near} Aqua, Aqua")).all(entry => not entry.may_contain)
 }

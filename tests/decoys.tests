@@ -1,9 +1,85 @@
-// Breaks the words of known names, and fills the dictionary with other names that have the pieces.
-// The whole label says what's right, so these share no rule for broken words with the package.
+// Broken words whose pieces are words of other names. After the examples, this breaks the words of
+// known names, and fills the dictionary with such decoys. The unbroken label says what's right, so
+// those tests share no rule for broken words with the package.
 
 import ingredients { Dictionary }
 import random
-import ./helpers { shown_entry }
+import ./dictionaries { long_names, lookalikes }
+import ./helpers { places, shown, shown_entry }
+
+test "a name doesn't take a piece of a word that's known whole" {
+  known = long_names([("Aqua Phenoxy", 9), ("Phenoxy", 10)])
+  expect shown(known, "Aqua/Phenoxy-⏎ethanol,") == "Aqua/Phenoxy-⏎ethanol=1+2"
+}
+
+test "a word whose pieces are names too is still known with the asides left out" {
+  known = long_names([("Sodium", 9), ("Methyl", 10), ("Paraben", 11), ("Sodium Methylparaben", 12)])
+  expect shown(known, "Sodium¹ Methyl-⏎paraben,") == "Sodium¹ Methyl-⏎paraben=12 <¹>"
+  expect shown(known, "Aqua Sodium¹ Methyl-⏎paraben,")
+    == "Aqua Sodium¹ Methyl-⏎paraben=1+9+10+11 <¹>"
+}
+
+test "a second scan that joins no such pieces changes nothing" {
+  known = long_names([("Parfum Limonene", 9)])
+  expect shown(known, "Par-⏎fum/Fragrance-⏎Parfum (Limonene),")
+    == "Par-⏎fum/Fragrance-⏎Parfum (Limonene)=5+9"
+}
+
+test "a piece of a known word doesn't merge its entry with the one before" {
+  oil = "Water-⏎melon (Citrullus Lanatus) Seed Oil"
+  found = "{oil}=15 <(Citrullus Lanatus)>"
+  expect shown(lookalikes(), "Aqua - Coconut - {oil}") == "Aqua=1 | Coconut=13 | {found}"
+  expect places(lookalikes(), "Aqua - Coconut - {oil}") == [(0, 4), (7, 14), (17, 58)]
+  expect shown(lookalikes(), "Aqua, Coconut. {oil}") == "Aqua=1 | Coconut=13 | {found}"
+  expect shown(lookalikes(), "Aqua, Coconut [+/- {oil}]") == "Aqua=1 | Coconut=13 | ~{found}"
+  expect places(lookalikes(), "Aqua, Coconut [+/- {oil}]") == [(0, 4), (6, 13), (19, 60)]
+  expect shown(lookalikes(), "Aqua, Mica/Coconut: {oil}") == "Aqua=1 | Mica/Coconut=11+13 | {found}"
+}
+
+test "a known word's last piece, or all of its pieces, hide no name either" {
+  known = lookalikes([("Lemon Rosewater", 19), ("Water Lemon", 20), ("Coconut Water Melon", 21)])
+  expect shown(known, "Lemon¹ Rose-⏎water - Lemon") == "Lemon¹ Rose-⏎water=19 <¹> | Lemon=16"
+  expect shown(known, "Coconut - Water-⏎melon Seed Oil") == "Coconut=13 | Water-⏎melon Seed Oil=15"
+  expect shown(known, "Coconut/Water-⏎melon Seed Oil,") == "Coconut/Water-⏎melon Seed Oil=13+15"
+}
+
+test "mending one entry doesn't let the next one's pieces merge with it" {
+  decoys = lookalikes([
+    ("Teatree", 19),
+    ("Tea Tree", 20),
+    ("Lemon Watermelon Leaf", 21),
+    ("Melon Leaf", 22),
+    ("Leaf Tea Tree", 23),
+  ])
+
+  expect shown(decoys, "Lemon¹ Water-⏎melon Leaf - Tea-⏎tree/Mica")
+    == "Lemon¹ Water-⏎melon Leaf=21 <¹> | Tea-⏎tree/Mica=20+11"
+}
+
+test "a piece of a known word doesn't hide a name in an aside" {
+  expect shown(lookalikes(), "(Coconut) Water-⏎melon¹ Seed Oil,")
+    == "(Coconut) Water-⏎melon¹ Seed Oil=13+15 <¹>"
+}
+
+test "a piece of an unknown word may still be in a name that runs across a stop" {
+  expect shown(lookalikes(), "Coconut - Water-⏎Lemon") == "Coconut - Water-⏎Lemon=14+16"
+  expect shown(lookalikes(), "Coconut - Water-⏎proof") == "Coconut - Water-⏎proof=?"
+}
+
+test "a name is known when its broken word's pieces are both in another name" {
+  label = "Aqua, Lemon¹ Tea-⏎tree Oil"
+  expect shown(lookalikes(), label) == "Aqua=1 | Lemon¹ Tea-⏎tree Oil=18 <¹>"
+  expect places(lookalikes(), label) == [(0, 4), (6, 27)]
+}
+
+test "that other name is still found where it's whole, or its hyphen is plain" {
+  expect shown(lookalikes(), "Aqua, Tea-⏎tree Oil") == "Aqua=1 | Tea-⏎tree Oil=17"
+  expect shown(lookalikes(), "Aqua, Lemon¹ Tea-tree Oil")
+    == "Aqua=1 | Lemon¹ Tea-tree Oil=16+17 <¹>"
+
+  known = lookalikes([("Teatree", 19)])
+  expect shown(known, "Tea-⏎tree (Oil) 5%,") == "Tea-⏎tree (Oil) 5%=17 <5%>"
+}
 
 // Each piece is used once, and each name has its own number.
 type Draft {

@@ -1,6 +1,53 @@
-// Writes lists with one name to a line, from names that would make others if they were joined.
+// Labels that are one to a line. After the examples, this writes such lists from names that would
+// make others if they were joined.
 
-import ingredients { Dictionary, Ingredient }
+import ingredients { Ingredient, Piece }
+import ./dictionaries { everyday, numbered }
+import ./helpers { dictionary_of, shown, shown_scan }
+
+test "a list with one ingredient to a line isn't merged" {
+  expect numbered().scan(each("Lanolin\nAlcohol\nAqua", "Lanolin\tAlcohol\tAqua")) == [
+    Piece { start: 0, end: 7, ingredient: 1 },
+    Piece { start: 8, end: 15, ingredient: 2 },
+    Piece { start: 16, end: 20, ingredient: 4 },
+  ]
+}
+
+test "its lines may begin with a dash, end with a period and have a comma between digits" {
+  expect numbered().scan("- Lanolin\r\n- Alcohol Denat.\r\n- 1,2-Hexanediol") == [
+    Piece { start: 2, end: 9, ingredient: 1 },
+    Piece { start: 13, end: 26, ingredient: 8 },
+    Piece { start: 31, end: 45, ingredient: 5 },
+  ]
+}
+
+test "its lines may have amounts and footnotes" {
+  expect shown_scan(numbered(), "Aqua 70,5%⏎Lanolin⏎Alcohol¹")
+    == "Aqua=4 | 70,5%=? | Lanolin=1 | Alcohol=2 | ¹=?"
+}
+
+test "a name may be wrapped in a list that's parted by commas, periods or dashes" {
+  label = each("Aqua, Lanolin⏎Alcohol", "Aqua. Lanolin⏎Alcohol.", "Aqua - Lanolin⏎Alcohol")
+  expect shown_scan(numbered(), label) == "Aqua=4 | Lanolin⏎Alcohol=3"
+}
+
+test "a name runs across two lines if its phrase has a comma there" {
+  dictionary = dictionary_of([("Alcohol", 1), ("Alcohol, Denat.", 2)])
+  expect shown_scan(dictionary, "Alcohol⏎Denat.⏎Alcohol") == "Alcohol⏎Denat=2 | Alcohol=1"
+}
+
+test "a line break isn't a comma in a phrase that's added, looked up or removed" {
+  var dictionary = numbered()
+  expect dictionary.get("Lanolin\nAlcohol") == 3 and dictionary.remove("Lanolin\nAlcohol") == 3
+  dictionary.add("Lanolin\nAlcohol", 3)
+  expect shown_scan(dictionary, "Lanolin Alcohol") == "Lanolin Alcohol=3"
+  expect dictionary.scan(each("Lanolin, Alcohol", "Lanolin\nAlcohol")).size == 2
+}
+
+test "entries part at the line breaks and tabs of a label that's one to a line" {
+  expect shown(everyday(), "Lanolin⏎Alcohol\tMoon\r⏎Dust")
+    == "Lanolin=4 | Alcohol=2 | Moon=? | Dust=?"
+}
 
 table Name        | text: Str {
   lanolin         | "Lanolin"
@@ -45,14 +92,9 @@ table Parting | text: Str {
   cells       | "Aqua\t- Mica"
 }
 
-fn dictionary() -> Dictionary {
-  var known = Dictionary.new()
-  for name in Name.all { known.add(name.text, u32(Int(name))) }
-  known
-}
-
 fn numbers(label: Str) -> List<Ingredient?> {
-  dictionary().scan(label).map(piece => piece.ingredient)
+  known = dictionary_of(Name.all.map(name => (name.text, u32(Int(name)))))
+  known.scan(label).map(piece => piece.ingredient)
 }
 
 test "each line of a list gives just its own ingredient" (lines: List<(Break, Name)>, last: Break) {

@@ -1,6 +1,78 @@
-// Writes numbers in every way, and checks that two are alike just if they mean the same.
+// Amounts, footnotes and plain numbers. After the examples, this writes numbers in every way, and
+// checks that two are alike just if they mean the same.
 
 import ingredients { Dictionary, Piece }
+import ./dictionaries { lookalikes, numbered }
+import ./helpers { dictionary_of, places, scanned, shown, shown_scan }
+
+test "a footnote doesn't finish a name, but a lowered digit does" {
+  var dictionary = numbered()
+  expect shown_scan(dictionary, "Ceramide³") == "Ceramide³=?"
+  expect shown_scan(dictionary, "Ceramide 3¹") == "Ceramide 3=6 | ¹=?"
+  expect shown_scan(dictionary, "Vitamin B₁₂") == "Vitamin B₁₂=7"
+  expect dictionary.get("Ceramide³") is none and dictionary.remove("Ceramide³") is none
+  expect dictionary.size == 9
+}
+
+test "an amount doesn't finish or begin a name" {
+  expect numbered().scan("Ceramide 3%, Aqua")
+    == [Piece { start: 0, end: 11, ingredient: none }, Piece { start: 13, end: 17, ingredient: 4 }]
+  label = each("Ceramide 3.5%", "Ceramide 3,5 %", "1,2% Hexanediol")
+  expect shown_scan(numbered(), label) == "{label}=?"
+}
+
+test "an amount after a name is reported as unknown" {
+  expect shown_scan(numbered(), "Ceramide 3 0.5%") == "Ceramide 3=6 | 0.5%=?"
+  expect shown_scan(numbered(), "Ceramide 3, 5%") == "Ceramide 3=6 | 5%=?"
+}
+
+test "an amount is read from the left" {
+  expect shown_scan(dictionary_of([("1", 1), ("1,2", 2), ("2.5%", 3), ("5%", 4)]), "1,2,5%")
+    == "1=1 | 2,5%=3"
+}
+
+test "a name may have an amount" {
+  expect numbered().scan("Retinol 0,5 %") == [Piece { start: 0, end: 13, ingredient: 9 }]
+  label = each("Retinol 0.5", "Retinol 0.55%")
+  expect shown_scan(numbered(), label) == "{label}=?"
+}
+
+test "a phrase with an amount isn't the phrase with that number" {
+  var dictionary = numbered()
+  expect dictionary.get("Ceramide 3%") is none and dictionary.remove("Ceramide 3%") is none
+  expect dictionary.size == 9
+  dictionary.add("Ceramide 3%", 10)
+  expect shown_scan(dictionary, "Ceramide 3 %, Ceramide 3") == "Ceramide 3 %=10 | Ceramide 3=6"
+}
+
+test "an amount may start with its period" {
+  label = "Retinol .5%, Urea .25 %"
+  expect shown(lookalikes(), label) == "Retinol .5%=10 | Urea .25 %=8 <.25 %>"
+  expect places(lookalikes(), label) == [(0, 11), (13, 23)]
+  expect scanned(lookalikes(), label) == [(0, 11, 10), (13, 17, 8), (18, 23, none)]
+  expect shown(lookalikes(), "Retinol (.5%)") == "Retinol (.5%)=10"
+  expect shown(lookalikes(), ".5% Urea") == ".5% Urea=8 <.5%>"
+}
+
+test "a phrase's amount may start with its period too" {
+  var known = lookalikes()
+  expect known.get("Retinol .5%") == 10
+  expect known.add("Retinol .5%", 9) fails :taken(10)
+  expect known.remove("Retinol .5%") == 10 and known.get("Retinol 5%") == 9
+}
+
+test "any other period or comma is no part of an amount" {
+  expect shown(lookalikes(), "Alcohol Denat.5%") == "Alcohol Denat.5%=5 <5%>"
+  expect shown(lookalikes(), "Urea....5%") == "Urea....5%=8 <5%>"
+  expect shown(lookalikes(), "Urea .5.5%") == "Urea .5.5%=8 <5.5%>"
+  expect shown(lookalikes(), "Urea .5,5%") == "Urea .5,5%=8 <5,5%>"
+  expect shown(lookalikes(), "Urea ,5%") == "Urea=8 | 5%=?"
+  expect shown(lookalikes(), "Ceramide .1") == "Ceramide .1=6"
+
+  name =
+    each("Retinol . 5%", "Retinol .\u{ad}5%", "Retinol \u{ad}.5%", "Retinol ．5%", "Retinol <.5%")
+  expect shown(lookalikes(), name) == "{name}=9"
+}
 
 type Digit = Int where 0 <= it <= 9
 type Digits = List<Digit> where 1 <= it.size <= 20

@@ -1,5 +1,6 @@
+// Which ingredients and unrecognized stretches a scan finds.
+
 import ingredients { Dictionary, Piece }
-import ./dictionaries { numbered }
 import ./helpers { dictionary_of, shown_scan }
 
 test "ingredients keep their label order, repeats included" {
@@ -91,83 +92,4 @@ test "a keycap emoji doesn't hide the name after it" {
   expect shown_scan(dictionary, "*{keycap}Aqua, Glycerin#{keycap}") == "Aqua=1 | Glycerin=2"
   expect shown_scan(dictionary, "1{keycap}Aqua 2{keycap}Glycerin")
     == "1=? | Aqua=1 | 2=? | Glycerin=2"
-}
-
-test "a footnote doesn't finish a name, but a lowered digit does" {
-  var dictionary = numbered()
-  expect shown_scan(dictionary, "Ceramide³") == "Ceramide³=?"
-  expect shown_scan(dictionary, "Ceramide 3¹") == "Ceramide 3=6 | ¹=?"
-  expect shown_scan(dictionary, "Vitamin B₁₂") == "Vitamin B₁₂=7"
-  expect dictionary.get("Ceramide³") is none and dictionary.remove("Ceramide³") is none
-  expect dictionary.size == 9
-}
-
-test "an amount doesn't finish or begin a name" {
-  expect numbered().scan("Ceramide 3%, Aqua")
-    == [Piece { start: 0, end: 11, ingredient: none }, Piece { start: 13, end: 17, ingredient: 4 }]
-  label = each("Ceramide 3.5%", "Ceramide 3,5 %", "1,2% Hexanediol")
-  expect shown_scan(numbered(), label) == "{label}=?"
-}
-
-test "an amount after a name is reported as unknown" {
-  expect shown_scan(numbered(), "Ceramide 3 0.5%") == "Ceramide 3=6 | 0.5%=?"
-  expect shown_scan(numbered(), "Ceramide 3, 5%") == "Ceramide 3=6 | 5%=?"
-}
-
-test "an amount is read from the left" {
-  expect shown_scan(dictionary_of([("1", 1), ("1,2", 2), ("2.5%", 3), ("5%", 4)]), "1,2,5%")
-    == "1=1 | 2,5%=3"
-}
-
-test "a name may have an amount" {
-  expect numbered().scan("Retinol 0,5 %") == [Piece { start: 0, end: 13, ingredient: 9 }]
-  label = each("Retinol 0.5", "Retinol 0.55%")
-  expect shown_scan(numbered(), label) == "{label}=?"
-}
-
-test "a phrase with an amount isn't the phrase with that number" {
-  var dictionary = numbered()
-  expect dictionary.get("Ceramide 3%") is none and dictionary.remove("Ceramide 3%") is none
-  expect dictionary.size == 9
-  dictionary.add("Ceramide 3%", 10)
-  expect shown_scan(dictionary, "Ceramide 3 %, Ceramide 3") == "Ceramide 3 %=10 | Ceramide 3=6"
-}
-
-test "a list with one ingredient to a line isn't merged" {
-  expect numbered().scan(each("Lanolin\nAlcohol\nAqua", "Lanolin\tAlcohol\tAqua")) == [
-    Piece { start: 0, end: 7, ingredient: 1 },
-    Piece { start: 8, end: 15, ingredient: 2 },
-    Piece { start: 16, end: 20, ingredient: 4 },
-  ]
-}
-
-test "its lines may begin with a dash, end with a period and have a comma between digits" {
-  expect numbered().scan("- Lanolin\r\n- Alcohol Denat.\r\n- 1,2-Hexanediol") == [
-    Piece { start: 2, end: 9, ingredient: 1 },
-    Piece { start: 13, end: 26, ingredient: 8 },
-    Piece { start: 31, end: 45, ingredient: 5 },
-  ]
-}
-
-test "its lines may have amounts and footnotes" {
-  expect shown_scan(numbered(), "Aqua 70,5%⏎Lanolin⏎Alcohol¹")
-    == "Aqua=4 | 70,5%=? | Lanolin=1 | Alcohol=2 | ¹=?"
-}
-
-test "a name may be wrapped in a list that's parted by commas, periods or dashes" {
-  label = each("Aqua, Lanolin⏎Alcohol", "Aqua. Lanolin⏎Alcohol.", "Aqua - Lanolin⏎Alcohol")
-  expect shown_scan(numbered(), label) == "Aqua=4 | Lanolin⏎Alcohol=3"
-}
-
-test "a name runs across two lines if its phrase has a comma there" {
-  dictionary = dictionary_of([("Alcohol", 1), ("Alcohol, Denat.", 2)])
-  expect shown_scan(dictionary, "Alcohol⏎Denat.⏎Alcohol") == "Alcohol⏎Denat=2 | Alcohol=1"
-}
-
-test "a line break isn't a comma in a phrase that's added, looked up or removed" {
-  var dictionary = numbered()
-  expect dictionary.get("Lanolin\nAlcohol") == 3 and dictionary.remove("Lanolin\nAlcohol") == 3
-  dictionary.add("Lanolin\nAlcohol", 3)
-  expect shown_scan(dictionary, "Lanolin Alcohol") == "Lanolin Alcohol=3"
-  expect dictionary.scan(each("Lanolin, Alcohol", "Lanolin\nAlcohol")).size == 2
 }
