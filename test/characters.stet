@@ -42,6 +42,19 @@ fn is_sign(c: Char) -> Bool {
 
 fn is_raised(c: Char) -> Bool { "⁰¹²³⁴⁵⁶⁷⁸⁹".char_list().has(c) }
 
+// Unicode's rules for breaking lines always break at these, and only at these.
+const line_breaks: List<Char> = "\n\u{b}\u{c}\r\u{85}\u{2028}\u{2029}".char_list()
+
+fn is_line_break_or_tab(c: Char) -> Bool { c == '\t' or line_breaks.has(c) }
+
+fn is_space(c: Char) -> Bool { unicode.category(c) == :space_separator or c == '\u{200b}' }
+
+fn is_white(c: Char) -> Bool { is_space(c) or is_line_break_or_tab(c) }
+
+fn is_period(c: Char) -> Bool { unicode.nfkc("{c}") is "." | "。" }
+
+fn is_opening_bracket(c: Char) -> Bool { c is '(' | '[' | '（' }
+
 fn try_character(edit dictionary: Dictionary, c: Char) {
   text = "{c}"
   normal = unicode.nfkc(text)
@@ -129,22 +142,17 @@ fn try_amounts() {
   for code in 0..=0x10_ffff {
     c = Char.of(u32(code)) else continue
     is_sign = c is '%' | '％'
-    is_padding = unicode.category(c) == :space_separator or unicode.is_default_ignorable(c)
+    is_padding = is_space(c) or unicode.is_default_ignorable(c)
     check(c, (dictionary.get("3{c}") == 1) == is_sign, "just two signs end an amount")
     check(c, (dictionary.get("3{c}%") == 1) == (is_padding or is_sign), "an amount may have spaces")
 
-    is_white =
-      unicode.category(c) == :space_separator or c is '\u{200b}' | '\t' or line_breaks.has(c)
-    may_lead = is_white or c is '(' | '[' | '（'
+    may_lead = is_white(c) or is_opening_bracket(c)
     check(c, (dictionary.get("* {c}3%") == 2) == (c == '.'), "just one period starts an amount")
     if dictionary.scan("{c}").is_empty() {
       check(c, (dictionary.get("{c}.3%") == 2) == may_lead, "its period follows what's listed")
     }
   }
 }
-
-// Unicode's rules for breaking lines always break at these, and only at these.
-const line_breaks: List<Char> = "\n\u{b}\u{c}\r\u{85}\u{2028}\u{2029}".char_list()
 
 fn try_lines() {
   var dictionary = Dictionary.new()
@@ -156,9 +164,7 @@ fn try_lines() {
     if not dictionary.scan("{c}").is_empty() { continue }
 
     is_comma = is_split(dictionary, "Rose {c} Water,")
-    is_break = c == '\t' or line_breaks.has(c)
-    is_stop = dashes.has(c) or unicode.nfkc("{c}") is "." | "。"
-    is_space = unicode.category(c) == :space_separator or c == '\u{200b}'
+    is_period_or_dash = is_period(c) or dashes.has(c)
     if is_comma {
       check(c, not is_split(dictionary, "{c}Rose\nWater"), "a comma joins lines")
       continue
@@ -166,11 +172,15 @@ fn try_lines() {
 
     check(
       c,
-      is_split(dictionary, "Rose {c} Water") == is_break,
+      is_split(dictionary, "Rose {c} Water") == is_line_break_or_tab(c),
       "a line break or a tab parts a list",
     )
-    check(c, is_split(dictionary, "a{c} Rose\nWater") != is_stop, "a period or a dash joins lines")
-    check(c, is_split(dictionary, "a.{c}*Rose\nWater") != is_space, "it needs a space after it")
+    check(
+      c,
+      is_split(dictionary, "a{c} Rose\nWater") != is_period_or_dash,
+      "a period or a dash joins lines",
+    )
+    check(c, is_split(dictionary, "a.{c}*Rose\nWater") != is_space(c), "it needs a space after it")
     check(
       c,
       is_split(dictionary, "a{c}- Rose\nWater") == line_breaks.has(c),
@@ -205,20 +215,17 @@ fn try_entries() {
 
     // The last comma keeps each label from being one to a line.
     always_parts = is_split(dictionary, "Rose {c} Water,") or c is ':' | '：' | '±'
-    is_white =
-      unicode.category(c) == :space_separator or c is '\u{200b}' | '\t' or line_breaks.has(c)
-    is_period = unicode.nfkc("{c}") is "." | "。"
     for (label, parts) in [
       ("a{c}b,", false),
-      ("a{c} b,", is_period),
-      ("a {c} b,", is_period or dashes.has(c)),
-      ("a.{c}b,", is_white),
-      ("a{c}-{c}b,", is_white),
+      ("a{c} b,", is_period(c)),
+      ("a {c} b,", is_period(c) or dashes.has(c)),
+      ("a.{c}b,", is_white(c)),
+      ("a{c}-{c}b,", is_white(c)),
     ] {
       check(c, is_parted(dictionary, label) == (always_parts or parts), "entries part as listed")
     }
 
-    check(c, has_note(dictionary, "Aqua{c}b)") == (c is '(' | '[' | '（'), "three brackets open")
+    check(c, has_note(dictionary, "Aqua{c}b)") == is_opening_bracket(c), "three brackets open")
     is_closed = has_note(dictionary, "Aqua(b{c}")
     check(c, is_closed == (c is ')' | ']' | '）'), "three brackets close")
     is_flagged = dictionary.entries("+/{c}Aqua")[0].may_contain
@@ -243,12 +250,11 @@ fn try_broken_words() {
       continue
     }
 
-    is_space = unicode.category(c) == :space_separator or c == '\u{200b}'
     for (label, is_joined) in [
       ("Aq{c}\nua,", c is '-' | '\u{2010}' | '\u{ad}'),
       ("Aq-{c}ua,", line_breaks.has(c)),
-      ("Aq-{c}\nua,", is_space or c == '\r'),
-      ("Aq-\n{c}ua,", is_space),
+      ("Aq-{c}\nua,", is_space(c) or c == '\r'),
+      ("Aq-\n{c}ua,", is_space(c)),
       ("Aq{c}-\nua,", false),
     ] {
       check(c, is_known(dictionary, label) == is_joined, "a word is broken as listed")

@@ -106,53 +106,57 @@ fn exercise(phrase_count: Size) {
   if dictionary.size != 0 or dictionary.scan(all_labels).size != 1 { panic("a phrase was left") }
 }
 
-// Each label is a part that's repeated a million times, between two others. If a search for an
-// amount or a line went back over the label each time, it wouldn't finish.
-const long_labels: List<(Text, Text, Text, Size)> = [
-  ("", "Aqua\n", "", 1_000_000),
-  ("", "Aqua 0,5 %\t", "", 2_000_000),
-  ("", "1,", "5%\n", 1),
-  ("", "9 ", "%", 1),
-  ("", "1％", "", 1),
-  ("", " .5", "%", 1),
-  ("", ".", "5%", 1),
-  (" .", "5", ".5%", 1),
-  ("", "%", "", 0),
-  ("", "Å", "%", 1),
-  ("", "1", "%", 1),
-  ("1", "\u{a0}\u{ad}", "% Aqua", 2),
-  ("1", " ", "Aqua %", 2),
-  ("Aqua", ". ", "\nAqua", 2),
+// The `part` is repeated a million times, and a scan should find this many `pieces`.
+data LongLabel { start: Str = "", part: Str, end: Str = "", pieces: Size }
+
+// If a search for an amount or a line went back over the label each time, these wouldn't finish.
+const long_labels: List<LongLabel> = [
+  LongLabel { part: "Aqua\n", pieces: 1_000_000 },
+  LongLabel { part: "Aqua 0,5 %\t", pieces: 2_000_000 },
+  LongLabel { part: "1,", end: "5%\n", pieces: 1 },
+  LongLabel { part: "9 ", end: "%", pieces: 1 },
+  LongLabel { part: "1％", pieces: 1 },
+  LongLabel { part: " .5", end: "%", pieces: 1 },
+  LongLabel { part: ".", end: "5%", pieces: 1 },
+  LongLabel { start: " .", part: "5", end: ".5%", pieces: 1 },
+  LongLabel { part: "%", pieces: 0 },
+  LongLabel { part: "Å", end: "%", pieces: 1 },
+  LongLabel { part: "1", end: "%", pieces: 1 },
+  LongLabel { start: "1", part: "\u{a0}\u{ad}", end: "% Aqua", pieces: 2 },
+  LongLabel { start: "1", part: " ", end: "Aqua %", pieces: 2 },
+  LongLabel { start: "Aqua", part: ". ", end: "\nAqua", pieces: 2 },
 ]
 
 fn scan_long_labels() {
   var dictionary = Dictionary.new()
   dictionary.add("Aqua", 1)
   Console.print("long labels")
-  for number, (start, part, end, piece_count) in long_labels {
-    label = "{start}{part.repeat(1_000_000)}{end}"
+  for number, long in long_labels {
+    label = "{long.start}{long.part.repeat(1_000_000)}{long.end}"
     timed("a part of label {number}", 1_000_000, () => {
-      if dictionary.scan(label).size != piece_count { panic("a long label was misread") }
+      if dictionary.scan(label).size != long.pieces { panic("a long label was misread") }
     })
   }
 }
 
-// Each label has two parts that are repeated a million times, with a third between them. The
-// numbers are of its entries and of their notes.
-const long_lists: List<(Text, Text, Text, Size, Size)> = [
-  ("Aqua (", "x", ")", 1, 1),
-  ("(", "Aqua", ")", 1, 0),
-  ("(Aqua, ", "", "", 1_000_000, 0),
-  ("(Aqua, ", "±", ")", 1_000_000, 0),
-  ("(", "", "±Aqua", 1_000_000, 0),
-  ("(", "", "May [contain ", 1_000_000, 0),
-  ("(", "", "Aqua\n", 1_000_000, 0),
-  ("", "Aqua", ")", 1, 0),
-  ("", "Aqua", ": 5%", 1, 1_000_000),
-  ("Aqua: ", "", "5% ", 1_000_000, 1_000_000),
-  ("Zinc (nano) Oxide ", "", "", 1, 1_000_000),
-  ("Zinc (nano) Oxide, ", "", "", 1_000_000, 1_000_000),
-  ("", "Aqua ", "¹", 1, 1),
+// `left` and `right` are each repeated a million times. The label should have this many `entries`,
+// with this many `notes` in all.
+data LongList { left: Str = "", middle: Str = "", right: Str = "", entries: Size, notes: Size }
+
+const long_lists: List<LongList> = [
+  LongList { left: "Aqua (", middle: "x", right: ")", entries: 1, notes: 1 },
+  LongList { left: "(", middle: "Aqua", right: ")", entries: 1, notes: 0 },
+  LongList { left: "(Aqua, ", entries: 1_000_000, notes: 0 },
+  LongList { left: "(Aqua, ", middle: "±", right: ")", entries: 1_000_000, notes: 0 },
+  LongList { left: "(", right: "±Aqua", entries: 1_000_000, notes: 0 },
+  LongList { left: "(", right: "May [contain ", entries: 1_000_000, notes: 0 },
+  LongList { left: "(", right: "Aqua\n", entries: 1_000_000, notes: 0 },
+  LongList { middle: "Aqua", right: ")", entries: 1, notes: 0 },
+  LongList { middle: "Aqua", right: ": 5%", entries: 1, notes: 1_000_000 },
+  LongList { left: "Aqua: ", right: "5% ", entries: 1_000_000, notes: 1_000_000 },
+  LongList { left: "Zinc (nano) Oxide ", entries: 1, notes: 1_000_000 },
+  LongList { left: "Zinc (nano) Oxide, ", entries: 1_000_000, notes: 1_000_000 },
+  LongList { middle: "Aqua ", right: "¹", entries: 1, notes: 1 },
 ]
 
 fn read_long_lists() {
@@ -160,33 +164,36 @@ fn read_long_lists() {
   dictionary.add("Aqua", 1)
   dictionary.add("Zinc Oxide", 2)
   Console.print("long lists")
-  for number, (start, middle, end, entry_count, note_count) in long_lists {
-    label = "{start.repeat(1_000_000)}{middle}{end.repeat(1_000_000)}"
+  for number, long in long_lists {
+    label = "{long.left.repeat(1_000_000)}{long.middle}{long.right.repeat(1_000_000)}"
     timed("a part of list {number}", 1_000_000, () => {
       entries = dictionary.entries(label)
-      if entries.size != entry_count or entries.sum(entry => entry.notes.size) != note_count {
+      if entries.size != long.entries or entries.sum(entry => entry.notes.size) != long.notes {
         panic("a long list was misread")
       }
     })
   }
 }
 
-// Each label has a part that's repeated a million times, between two others. The numbers are of its
-// entries and of the known ones. Trying every way to join the pieces wouldn't finish.
-const long_wrappings: List<(Text, Text, Text, Size, Size)> = [
-  ("", "Aq-\nua, ", "", 1_000_000, 1_000_000),
-  ("", "Aq-\nua ", ",", 1, 1),
-  ("", "Aqua-\n", "Aqua,", 1, 1),
-  ("", "a-\n", "x,", 1, 0),
-  ("", "Zi-\nnc (na-\nno) Ox-\nide ", ",", 1, 1),
-  ("", "a¹ a-\na-\na ", "Aqua,", 1, 1),
-  ("", "May con-\ntain-\nAq-\nua-\n", ",", 2_000_000, 1_000_000),
-  ("", "m-\n", "x,", 1, 0),
-  ("", "Aqua - Zi-\nnc (nano) Oxide - ", "", 2_000_000, 2_000_000),
-  ("", "Zi-\nnc¹ Oxide ", ",", 1, 1),
-  ("Aq-", " ", "\nua,", 1, 1),
-  ("A", "\u{ad}", "q-\nua,", 1, 1),
-  ("a-\na-\na-\n", "é", "-\na-\na,", 1, 0),
+// The `part` is repeated a million times. The label should have this many `entries`, and this many
+// of them should be `known`.
+data Wrapping { start: Str = "", part: Str, end: Str = "", entries: Size, known: Size }
+
+// Trying every way to join the pieces wouldn't finish.
+const long_wrappings: List<Wrapping> = [
+  Wrapping { part: "Aq-\nua, ", entries: 1_000_000, known: 1_000_000 },
+  Wrapping { part: "Aq-\nua ", end: ",", entries: 1, known: 1 },
+  Wrapping { part: "Aqua-\n", end: "Aqua,", entries: 1, known: 1 },
+  Wrapping { part: "a-\n", end: "x,", entries: 1, known: 0 },
+  Wrapping { part: "Zi-\nnc (na-\nno) Ox-\nide ", end: ",", entries: 1, known: 1 },
+  Wrapping { part: "a¹ a-\na-\na ", end: "Aqua,", entries: 1, known: 1 },
+  Wrapping { part: "May con-\ntain-\nAq-\nua-\n", end: ",", entries: 2_000_000, known: 1_000_000 },
+  Wrapping { part: "m-\n", end: "x,", entries: 1, known: 0 },
+  Wrapping { part: "Aqua - Zi-\nnc (nano) Oxide - ", entries: 2_000_000, known: 2_000_000 },
+  Wrapping { part: "Zi-\nnc¹ Oxide ", end: ",", entries: 1, known: 1 },
+  Wrapping { start: "Aq-", part: " ", end: "\nua,", entries: 1, known: 1 },
+  Wrapping { start: "A", part: "\u{ad}", end: "q-\nua,", entries: 1, known: 1 },
+  Wrapping { start: "a-\na-\na-\n", part: "é", end: "-\na-\na,", entries: 1, known: 0 },
 ]
 
 fn read_long_wrappings() {
@@ -197,12 +204,12 @@ fn read_long_wrappings() {
 
   dictionary.add("Methylchloroisothiazolinone", 9)
   Console.print("long wrappings")
-  for number, (start, part, end, entry_count, known_count) in long_wrappings {
-    label = "{start}{part.repeat(1_000_000)}{end}"
+  for number, long in long_wrappings {
+    label = "{long.start}{long.part.repeat(1_000_000)}{long.end}"
     timed("a part of wrapping {number}", 1_000_000, () => {
       entries = dictionary.entries(label)
-      if entries.size != entry_count
-          or entries.count(entry => entry.verdict != :unknown) != known_count {
+      if entries.size != long.entries
+          or entries.count(entry => entry.verdict != :unknown) != long.known {
         panic("a long wrapping was misread")
       }
     })
