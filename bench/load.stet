@@ -1,9 +1,14 @@
-// Makes up an exporter's dictionary and labels, in the proportions that TICKET.md gives.
+// Makes up an exporter's dictionary and labels.
+//
+// The names are chemical and botanical ones that share many words. About 3 in 100 have a comma, and
+// 4 in 100 an accent. A label lists 10 to 50 of them, mostly from 400 common ones, and 1 in 20 is
+// unknown. A third of the labels are in capitals, and a fifth are parted by semicolons or bullets.
+// None has an amount, a may-contain mark or a line break.
 
 import random
 import unicode
 
-pub data Entry { phrase: Text, ingredient: u32 }
+pub data Name { phrase: Text, ingredient: u32 }
 
 const syllables =
   "ba ca ce ci co da di fo ga gi he la le li lo ma me mi mo na ni no pa pe pi ra ri ro sa si ta ti"
@@ -92,8 +97,8 @@ fn Lexicon.name(self, edit rng: random.Rng) -> Text {
 
 const vowels = ascii_set("aeiou")
 
-// The entries are all different phrases, and the unknown names are none of them.
-pub data Load { entries: List<Entry>, labels: List<Text> }
+// The register's names are all different phrases, and a label's unknown names are none of them.
+pub data Load { register: List<Name>, labels: List<Text> }
 
 pub fn Load.new(phrase_count: Size, label_count: Size, seed: Int = 1) -> Load {
   var rng = random.new(seed), seen = Set<Text>()
@@ -114,8 +119,8 @@ pub fn Load.new(phrase_count: Size, label_count: Size, seed: Int = 1) -> Load {
   })
 
   labels = List.filled_by(label_count, _ => label(edit rng, common, names, unknown))
-  entries = List.filled_by(names.size, at => Entry { phrase: names[at], ingredient: u32(at / 3) })
-  Load { entries, labels }
+  register = List.filled_by(names.size, at => Name { phrase: names[at], ingredient: u32(at / 3) })
+  Load { register, labels }
 }
 
 fn label(edit rng: random.Rng, common: [Text], rare: [Text], unknown: [Text]) -> Text {

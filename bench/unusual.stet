@@ -52,7 +52,7 @@ fn main() {
   timed("10,000 words that nearly match a phrase of 1,000", 1, () => long.scan(longer).size)
 
   load = Load.new(100_000, 10_000)
-  large = dictionary_of(load.entries.map(entry => entry.phrase[..]))
+  large = dictionary_of(load.register.map(name => name.phrase[..]))
   joined = load.labels.join(", ")
   timed("10,000 labels in one text", 1, () => large.scan(joined).size)
   unparted = load.labels.map(label => label.replace(",", "\n"))
@@ -61,7 +61,7 @@ fn main() {
   })
 
   for (marks, separator) in [("line breaks", "\n"), ("slashes", " / ")] {
-    names = load.entries.map(entry => entry.phrase.replace(",", " ").replace(".", ""))
+    names = load.register.map(name => name.phrase.replace(",", " ").replace(".", ""))
     labels = names.chunks(25).map(chunk => chunk.join(separator))
     timed("4,000 labels parted only by {marks}", 1, () => {
       labels.sum(label => large.scan(label).size)

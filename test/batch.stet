@@ -70,16 +70,16 @@ fn main() {
 
   // Each round adds what's missing, and then removes more than the last did.
   for round, kept_of_ten in [9, 5, 1] {
-    for entry in load.entries {
-      real.add(entry.phrase, entry.ingredient)
-      _ = model.add(entry.phrase, entry.ingredient)
+    for name in load.register {
+      real.add(name.phrase, name.ingredient)
+      _ = model.add(name.phrase, name.ingredient)
     }
 
     compare(real, model, load.labels.chunk(2 * round, 1000))
     check_wrapped(real, load.labels.chunk(2 * round, 1000))
-    for at, entry in load.entries {
-      if at % 10 >= kept_of_ten and real.remove(entry.phrase) != model.remove(entry.phrase) {
-        panic("the removals differ for {entry.phrase}")
+    for at, name in load.register {
+      if at % 10 >= kept_of_ten and real.remove(name.phrase) != model.remove(name.phrase) {
+        panic("the removals differ for {name.phrase}")
       }
     }
 

@@ -32,9 +32,9 @@ fn Both.read_entries(self, label: Str) {
 test "it agrees with the plain version on an exporter's batch" {
   load = Load.new(300, 20)
   var both = Both {}
-  for entry in load.entries { both.add(entry.phrase, entry.ingredient) }
+  for name in load.register { both.add(name.phrase, name.ingredient) }
   for label in load.labels { both.read(label) }
-  for at in 0..load.entries.size by 3 { both.remove(load.entries[at].phrase) }
+  for at in 0..load.register.size by 3 { both.remove(load.register[at].phrase) }
   for label in load.labels { both.read(label) }
 }
 
