@@ -338,10 +338,10 @@ pub fn Dictionary.scan(self, label: Str) -> List<Piece> {
 
   // In a label that's one to a line, an ingredient runs across a line break or a tab only where
   // its phrase has a comma.
-  claim every piece in result { @has_commas_at_breaks(label, piece) }
+  claim every piece in result { @has_commas_at_dividers(label, piece) }
 
   proof reading.words_lose_nothing(label, 0, true)
-  proof reading.words_stop_in_place(label, 0, true)
+  proof reading.words_end_in_place(label, 0, true)
   proof reading.words_are_slices(label, 0, true)
   var tokens = @tokens(label)
   _ = part_lines(label, edit tokens)
@@ -351,8 +351,8 @@ pub fn Dictionary.scan(self, label: Str) -> List<Piece> {
     matching.whole_phrase_is_one_piece(pieces, @trie, @commas, found)
   }
 
-  prove every piece in pieces { @has_commas_at_breaks(label, piece) } by {
-    breaks_need_commas(self, label, piece)
+  prove every piece in pieces { @has_commas_at_dividers(label, piece) } by {
+    dividers_need_commas(self, label, piece)
   }
 
   pieces
@@ -370,7 +370,7 @@ pub fn Dictionary.entries(self, label: Str) -> List<Entry> {
     any entry in result { entries.has_word(entry, word) }
   }
 
-  // No entry ends between two pieces of a broken word, except at a side of "May contain".
+  // No entry ends between two fragments of a broken word, except at a side of "May contain".
   claim every n in 1..found.size { entries.is_kept_whole(result, label, n) }
 
   // Each word of a known entry is in a name of its ingredients, or in an aside that's a note. None
@@ -452,12 +452,12 @@ spec fn Dictionary.allows_commas_of(self, text: [u8]) -> Bool {
   }
 }
 
-spec fn Dictionary.has_commas_at_breaks(self, label: [u8], piece: Piece) -> Bool {
+spec fn Dictionary.has_commas_at_dividers(self, label: [u8], piece: Piece) -> Bool {
   opaque
   if piece.ingredient is none or not reading.is_one_to_a_line(label) { return true }
 
   every at in piece.start..piece.end {
-    if spelling.has_break_at(label, at) { @has_comma_around(label_words(label), piece, at) }
+    if spelling.has_divider_at(label, at) { @has_comma_around(label_words(label), piece, at) }
   }
 }
 

@@ -70,29 +70,29 @@ proof fn sweeping_keeps_commas(
   }
 }
 
-proof fn breaks_need_commas(dictionary: Dictionary, label: [u8], piece: Piece) {
+proof fn dividers_need_commas(dictionary: Dictionary, label: [u8], piece: Piece) {
   spec words = label_words(label)
 
   require matching.is_whole_words(piece, words),
     matching.is_longest(piece, dictionary.trie, dictionary.commas, words)
 
-  claim dictionary.has_commas_at_breaks(label, piece)
+  claim dictionary.has_commas_at_dividers(label, piece)
 
   if piece.ingredient is none or not reading.is_one_to_a_line(label) { return }
   prove every at in piece.start..piece.end {
-    if spelling.has_break_at(label, at) { dictionary.has_comma_around(words, piece, at) }
+    if spelling.has_divider_at(label, at) { dictionary.has_comma_around(words, piece, at) }
   } by {
-    if spelling.has_break_at(label, at) { break_needs_comma(dictionary, label, piece, at) }
+    if spelling.has_divider_at(label, at) { divider_needs_comma(dictionary, label, piece, at) }
   }
 }
 
-proof fn break_needs_comma(dictionary: Dictionary, label: [u8], piece: Piece, at: Int) {
+proof fn divider_needs_comma(dictionary: Dictionary, label: [u8], piece: Piece, at: Int) {
   spec words = label_words(label)
 
   require matching.is_whole_words(piece, words),
     matching.is_longest(piece, dictionary.trie, dictionary.commas, words)
   require piece.ingredient is not none, piece.start <= at < piece.end
-  require reading.is_one_to_a_line(label), spelling.has_break_at(label, at)
+  require reading.is_one_to_a_line(label), spelling.has_divider_at(label, at)
 
   claim dictionary.has_comma_around(words, piece, at)
 
@@ -101,8 +101,8 @@ proof fn break_needs_comma(dictionary: Dictionary, label: [u8], piece: Piece, at
   last = first + count - 1
   passed = words[first..last + 1].find_where(word => at < word.end) else return
   next = first + passed
-  reading.words_stop_in_place(label, 0, true)
-  prove reading.stops_in_place(label, words_of(label)[next].start, words_of(label)[next].end)
+  reading.words_end_in_place(label, 0, true)
+  prove reading.ends_in_place(label, words_of(label)[next].start, words_of(label)[next].end)
   prove first < next <= last and words[next - 1].end <= at < words[next].start
   prove dictionary.allows_comma(phrase_of(words[first..], last + 1 - first), next - first)
 }

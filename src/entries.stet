@@ -6,7 +6,7 @@ import ./joining {
   Seam, are_seams, is_in_name, is_name, is_piece_of, is_true_to, made_whole, seams_of,
   starts_no_name,
 }
-import ./marks { are_all_of, is_inner_piece, is_inside_word }
+import ./marks { are_all_of, is_inner_fragment, is_inside_word }
 import ./matching { Commas, Piece, are_marked, covers }
 import ./reading { Word, are_in_order, is_slice, label_words }
 import ./terms { Parting, Term, are_terms, is_term, word_count }
@@ -49,7 +49,7 @@ pub fn entries_of(
       any entry in entries { has_word(entry, words[n]) }
     }
 
-    invariant first >= terms.size or not is_inner_piece(label, terms[first].first_word)
+    invariant first >= terms.size or not is_inner_fragment(label, terms[first].first_word)
     invariant every n in 1..word_count(terms[..first]) { is_kept_whole(entries, label, n) }
 
     end = end_of_entry(label, terms, tokens, by_word, first)
@@ -87,7 +87,7 @@ pub fn end_of_entry(
 ) -> Size {
   claim if first < terms.size { first < result <= terms.size }
   claim if result < terms.size and are_all_of(tokens, label) {
-    not is_inner_piece(label, terms[result].first_word)
+    not is_inner_fragment(label, terms[result].first_word)
   }
 
   var end = end_of_part(label, terms, tokens, by_word, first)
@@ -103,7 +103,7 @@ pub fn end_of_entry(
 fn end_of_part(label: Str, terms: [Term], tokens: [Token], by_word: [Piece], first: Size) -> Size {
   claim if first < terms.size { first < result <= terms.size }
   claim if result < terms.size and are_all_of(tokens, label) {
-    not is_inner_piece(label, terms[result].first_word)
+    not is_inner_fragment(label, terms[result].first_word)
   }
 
   var end = first + 1
@@ -259,7 +259,8 @@ pub fn rescan(
       return Rescan { number, seams }
     }
 
-    // A longer name may have taken a word's pieces and led nowhere, so the words are tried whole.
+    // A longer name may have taken a word's fragments and led nowhere, so the words are tried
+    // whole.
     if not seams.has(:split) { return none }
     seams = made_whole(seams)
   }
@@ -348,11 +349,11 @@ pub spec fn has_word(entry: Entry, word: Word) -> Bool {
   entry.start <= word.start and word.end <= entry.end
 }
 
-// If the label's word n is a later piece of a broken word, one entry has it and the piece before.
-// But a side of "May contain" may part them.
+// If the label's word n is a later fragment of a broken word, one entry has it and the fragment
+// before. But a side of "May contain" may part them.
 pub spec fn is_kept_whole(entries: [Entry], label: [u8], n: Int) -> Bool {
   words = label_words(label)
-  if is_inner_piece(label, n) {
+  if is_inner_fragment(label, n) {
     any entry in entries { has_word(entry, words[n - 1]) and has_word(entry, words[n]) }
   } else {
     true

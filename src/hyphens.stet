@@ -1,26 +1,26 @@
-// Finds the words of a label that are broken by a hyphen at the end of a line. A scan reads each
-// piece of such a word as a word of its own.
+// Finds the words of a label that are broken at the end of a line. A hyphenation, which is a hyphen
+// and a line break, cuts such a word into fragments, and a scan reads each as a word of its own.
 
 import ./lines { kind_of_byte }
 import ./reading { Word }
 import ./spelling { char_at, has_line_break_at, is_line_break, is_space, kind_at, read_char }
 import ./words { Token }
 
-// Whether token n is a later piece of a broken word. A line break that counts as a comma breaks no
-// word, since no ingredient may run across it.
+// Whether token n is a later fragment of a broken word. A line break that counts as a comma breaks
+// no word, since no ingredient may run across it.
 pub inline fn is_broken_before(label: Str, tokens: [Token], n: Size) -> Bool {
-  claim result == is_later_piece(label, tokens, n)
+  claim result == is_later_fragment(label, tokens, n)
 
   if n == 0 { return false }
 
   // Nearly every gap is one byte or has a comma. With one branch for both, it's well predicted.
   (from, to) = (tokens[n - 1].end, tokens[n].start)
-  (to - from > 1) & (not tokens[n].follows_comma) and is_word_break(label, from, to)
+  (to - from > 1) & (not tokens[n].follows_comma) and is_hyphenation(label, from, to)
 }
 
 // Whether a gap is a hyphen and one line break, with a letter on each side.
-fn is_word_break(label: Str, from: Size, to: Size) -> Bool {
-  claim result == has_word_break(label, from, to)
+fn is_hyphenation(label: Str, from: Size, to: Size) -> Bool {
+  claim result == has_hyphenation(label, from, to)
 
   hyphen = read_char(label, from) else return false
   hyphen is '-' | '\u{2010}' | '\u{ad}'
@@ -52,7 +52,7 @@ fn skip_spaces(label: Str, from: Size) -> Size {
   at
 }
 
-// The pieces are joined before they're spelled, since one may begin with the last one's accent.
+// The fragments are joined before they're spelled, since one may begin with the last one's accent.
 pub fn text_of(label: Str, row: [Token]) -> Text {
   claim result.bytes == letters_of_tokens(label, row)
 
@@ -64,18 +64,18 @@ pub fn text_of(label: Str, row: [Token]) -> Text {
 
 // The claims are written in these terms.
 
-// These are two pieces in a row of one broken word.
+// These are two fragments in a row of one broken word.
 pub spec fn is_broken(label: [u8], one: Word, other: Word) -> Bool {
-  not other.follows_comma and has_word_break(label, one.end, other.start)
+  not other.follows_comma and has_hyphenation(label, one.end, other.start)
 }
 
-pub spec fn is_later_piece(label: [u8], tokens: [Token], n: Int) -> Bool {
+pub spec fn is_later_fragment(label: [u8], tokens: [Token], n: Int) -> Bool {
   0 < n < tokens.size
     and not tokens[n].follows_comma
-    and has_word_break(label, tokens[n - 1].end, tokens[n].start)
+    and has_hyphenation(label, tokens[n - 1].end, tokens[n].start)
 }
 
-spec fn has_word_break(label: [u8], from: Int, to: Int) -> Bool {
+spec fn has_hyphenation(label: [u8], from: Int, to: Int) -> Bool {
   opaque
 
   claim if result { to - from > 1 }

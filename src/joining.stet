@@ -1,12 +1,13 @@
-// Scans a label's words for entries, with the pieces of broken words joined where a name needs it.
+// Scans a label's words for entries, with the fragments of broken words joined where a name needs
+// it.
 //
 // A hyphen at the end of a line may be the name's own, as in "Coco-Glucoside". Only the dictionary
-// can tell, so this tries each break both ways.
+// can tell, so this tries each hyphenation both ways.
 
 part proofs/joining
 
 import ./hyphens {
-  is_broken, is_broken_before, is_later_piece, letters_of, text_of, tokens_have_letters,
+  is_broken, is_broken_before, is_later_fragment, letters_of, text_of, tokens_have_letters,
 }
 import ./id_table { Hash }
 import ./marks { is_inside_word }
@@ -19,7 +20,7 @@ import ./spelling { spelled, spelling_of }
 import ./trie { NodeId, Trie, edge_hash, root, root_hash }
 import ./words { Token, stand_for }
 
-// How a token stands to the one before. Two pieces of a broken word are `split` or `joined`.
+// How a token stands to the one before. Two fragments of a broken word are `split` or `joined`.
 pub type Seam = apart | split | joined
 
 // Returns what a scan would, if the label had had the joined words whole.
@@ -81,7 +82,7 @@ fn joined_token(trie: Trie, label: Str, row: [Token], words: ProofOnly<List<Word
 }
 
 // Returns each token's seam. The longest name settles those of the words that it has, and a broken
-// word that's in no name is left in pieces.
+// word that's in no name is left in fragments.
 pub fn seams_of(trie: Trie, commas: Commas, label: Str, tokens: [Token]) -> List<Seam> {
   claim are_seams(result, label, tokens)
 
@@ -92,7 +93,7 @@ pub fn seams_of(trie: Trie, commas: Commas, label: Str, tokens: [Token]) -> List
   var joins = List.filled_by(tokens.size, n => is_broken_before(label, tokens, n)), at = 0
   inner = List.filled_by(tokens.size, n => is_inside_word(label, tokens, n))
   while at < tokens.size {
-    invariant every n, is_joined in joins { not is_joined or is_later_piece(label, tokens, n) }
+    invariant every n, is_joined in joins { not is_joined or is_later_fragment(label, tokens, n) }
 
     name = longest_name(trie, commas, label, tokens[at..], joins[at..], inner[at..])
     joins[at] = false
@@ -123,11 +124,11 @@ pub fn made_whole(seams: [Seam]) -> List<Seam> {
 data Step { first: Size, end: Size, word_count: Size, node: NodeId, hash: Hash }
 
 // Returns the words of the longest name that the tokens begin with, and that doesn't end inside a
-// broken word. `breaks` says of each token whether it's a later piece of one. `inner` is the same,
-// but for the breaks at a side of "May contain", where a name may end.
+// broken word. `breaks` says of each token whether it's a later fragment of one. `inner` is the
+// same, but for the breaks at a side of "May contain", where a name may end.
 //
 // Longer words are tried first, so they win a tie. Only steps that the trie has are followed, so
-// the dictionary limits the search, however many ways there are to join the pieces.
+// the dictionary limits the search, however many ways there are to join the fragments.
 fn longest_name(
   trie: Trie,
   commas: Commas,
@@ -178,7 +179,7 @@ fn add_steps(
     end += 1
     spelling = spelling_of(text_of(label, tokens[first..end]))
 
-    // No further piece could make it a known word, and there may be a million of them.
+    // No further fragment could make it a known word, and there may be a million of them.
     if spelling.size > trie.vocabulary.most_chunks { return }
     (key, word_hash) = trie.vocabulary.identify(spelling)
   }
@@ -186,10 +187,10 @@ fn add_steps(
 
 // The claims are written in these terms.
 
-// Each token has a seam, and only a later piece of a broken word isn't apart.
+// Each token has a seam, and only a later fragment of a broken word isn't apart.
 pub spec fn are_seams(seams: [Seam], label: [u8], tokens: [Token]) -> Bool {
   seams.size == tokens.size
-    and every n, seam in seams { seam == :apart or is_later_piece(label, tokens, n) }
+    and every n, seam in seams { seam == :apart or is_later_fragment(label, tokens, n) }
 }
 
 // The piece is the longest name at its first word, in some reading of these words.
@@ -264,8 +265,8 @@ pub spec fn is_piece_of(
   }
 }
 
-// A reading has all of the words in order, with some of the broken words' pieces joined. So where
-// none is broken, the only reading is the words themselves.
+// A reading has all of the words in order, with some of the broken words' fragments joined. So
+// where none is broken, the only reading is the words themselves.
 spec fn is_reading(reading: [Word], label: [u8], words: [Word]) -> Bool {
   opaque
   are_in_order(reading)
@@ -279,7 +280,7 @@ spec fn holds(whole: Word, word: Word) -> Bool {
   whole.start <= word.start and word.end <= whole.end
 }
 
-// It's one of the words, or else pieces in a row of a broken one.
+// It's one of the words, or else fragments in a row of a broken one.
 spec fn is_made_from(whole: Word, label: [u8], words: [Word]) -> Bool {
   opaque
   any first in 0..words.size {

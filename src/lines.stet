@@ -2,11 +2,11 @@
 // may wrap a name, so its line breaks count for nothing.
 
 import ./reading {
-  commas_are_noted, has_comma_at, has_no_comma, has_stop_at, is_one_to_a_line, is_stop_inside_line,
-  label_words, words_lose_nothing, words_of,
+  commas_are_noted, has_comma_at, has_no_comma, has_pause_at, is_one_to_a_line,
+  is_pause_inside_line, label_words, words_lose_nothing, words_of,
 }
 import ./spelling {
-  Kind, has_break_at, has_line_break_at, is_line_break, is_period_or_dash, is_space, kind_at,
+  Kind, has_divider_at, has_line_break_at, is_line_break, is_period_or_dash, is_space, kind_at,
   kind_of, read_char,
 }
 import ./words { Token }
@@ -21,11 +21,11 @@ pub fn part_lines(label: Str, edit tokens: [Token]) -> Bool {
     token == Token { ..(old tokens)[at], follows_comma: words[at].follows_comma }
   }
 
-  claim if any at: Int { has_break_at(label, at) } { result == is_one_to_a_line(label) }
+  claim if any at: Int { has_divider_at(label, at) } { result == is_one_to_a_line(label) }
 
-  if has_comma(label, tokens) or not may_have_break(label) { return false }
+  if has_comma(label, tokens) or not may_have_divider(label) { return false }
   for at in 1..tokens.size {
-    if has_stop_between(label, tokens[at - 1].end, tokens[at].start) { return false }
+    if has_pause_between(label, tokens[at - 1].end, tokens[at].start) { return false }
   }
 
   // The label has passed both tests.
@@ -51,8 +51,8 @@ pub fn part_lines(label: Str, edit tokens: [Token]) -> Bool {
 }
 
 // Every line break and tab ends in one of these bytes.
-simd fn may_have_break(label: Str) -> Bool {
-  claim result or every at: Int { not has_break_at(label, at) }
+simd fn may_have_divider(label: Str) -> Bool {
+  claim result or every at: Int { not has_divider_at(label, at) }
 
   label.bytes.any(byte => (byte <= '\r') | (byte == 0x85) | (byte == 0xa8) | (byte == 0xa9))
 }
@@ -75,11 +75,11 @@ inline fn has_comma(label: Str, tokens: [Token]) -> Bool {
   any i in from..label.size { is_comma_at(label, i) }
 }
 
-// Whether the gap between two words has a stop, and the words are on one line.
-inline fn has_stop_between(label: Str, from: Size, to: Size) -> Bool {
-  claim result == is_stop_inside_line(label, from, to)
+// Whether the gap between two words has a pause, and the words are on one line.
+inline fn has_pause_between(label: Str, from: Size, to: Size) -> Bool {
+  claim result == is_pause_inside_line(label, from, to)
 
-  (any i in from..to { is_stop_at(label, i) })
+  (any i in from..to { is_pause_at(label, i) })
     and not any i in from..to { is_line_break_at(label, i) }
 }
 
@@ -94,9 +94,9 @@ inline fn is_comma_at(label: Str, at: Size) -> Bool {
       and kind_of_byte(label, at + 1) == :digit)
 }
 
-// A stop is a period or a dash with a space after it.
-inline fn is_stop_at(label: Str, at: Size) -> Bool {
-  claim result == has_stop_at(label, at)
+// A pause is a period or a dash with a space after it.
+inline fn is_pause_at(label: Str, at: Size) -> Bool {
+  claim result == has_pause_at(label, at)
 
   c = read_char(label, at) else return false
   is_period_or_dash(c) and read_char(label, at + c.utf8_size()) is some(next) and is_space(next)

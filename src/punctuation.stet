@@ -5,10 +5,10 @@ import ./spelling {
   is_period, is_white_space, kind_of, read_char,
 }
 
-// A `stop` is a period, a dash or a colon that parts entries. A `line_end` is a line break or a tab
-// that counts as a comma. A `digit_comma` parts no entries, but a scan counts it like any other.
+// A `stop` is a period, a dash or a colon that parts entries. A `divider` is a sign only where it
+// counts as a comma. A `digit_comma` parts no entries, but a scan counts it like any other.
 // `mark` is a may-contain mark, and `closing` has the offset just after its bracket.
-pub type Sign = comma | digit_comma | line_end | stop | mark | opening | closing(Size)
+pub type Sign = comma | digit_comma | divider | stop | mark | opening | closing(Size)
 
 // Returns the sign that starts at this byte, which isn't in a word.
 pub fn sign_at(label: Str, at: Size, is_one_to_a_line: Bool) -> Sign? {
@@ -33,7 +33,7 @@ pub fn sign_at(label: Str, at: Size, is_one_to_a_line: Bool) -> Sign? {
     ':' if is_between_digits(label, at) => none
     ':' | '：' => :stop
     _ if kind_of(c) == :comma => :comma
-    _ if is_one_to_a_line and is_break(c) => :line_end
+    _ if is_one_to_a_line and is_divider(c) => :divider
     _ if not is_white(read_char(label, after)) => none
     _ if is_period(c) or (is_dash(c) and is_white(char_before(label, at))) => :stop
     else => none
@@ -42,7 +42,7 @@ pub fn sign_at(label: Str, at: Size, is_one_to_a_line: Bool) -> Sign? {
 
 fn has_dash_at(label: Str, at: Int) -> Bool { read_char(label, at) is some(c) and is_dash(c) }
 
-fn is_break(c: Char) -> Bool { is_line_break(c) or c == '\t' }
+fn is_divider(c: Char) -> Bool { is_line_break(c) or c == '\t' }
 
 fn is_white(neighbor: Char?) -> Bool { neighbor is some(c) and is_white_space(c) }
 

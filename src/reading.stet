@@ -3,7 +3,7 @@
 
 import ./amounts { amount_from, amounts_end_in_signs, ascii_amount_goes_on, ascii_amount_is_found }
 import ./spelling {
-  Kind, ascii_has_its_kind, break_is_gap, char_at, end_of_word, has_break_at, has_line_break_at,
+  Kind, ascii_has_its_kind, divider_is_gap, char_at, end_of_word, has_divider_at, has_line_break_at,
   is_between_characters, is_period_or_dash, is_space, kind_at, spelled, word_has_one_kind,
 }
 import ./vocabulary { Key }
@@ -41,7 +41,7 @@ pub spec fn end_of_word_from(text: [u8], start: Int) -> Int {
 
 pub spec fn is_word(kind: Kind) -> Bool { kind is :letter | :digit | :numeral }
 
-// The words as a scan takes them. If the label is one to a line, a break counts as a comma.
+// The words as a scan takes them. If the label is one to a line, a divider counts as a comma.
 pub spec fn label_words(label: [u8]) -> [Word] {
   opaque
 
@@ -55,10 +55,11 @@ pub spec fn label_word(label: [u8], n: Int) -> Word {
   require 0 <= n < words_of(label).size
 
   words = words_of(label)
-  follows_break = n > 0 and any at in words[n - 1].end..words[n].start { has_break_at(label, at) }
+  follows_divider = n > 0
+    and any at in words[n - 1].end..words[n].start { has_divider_at(label, at) }
   Word {
     ..words[n],
-    follows_comma: words[n].follows_comma or (is_one_to_a_line(label) and follows_break),
+    follows_comma: words[n].follows_comma or (is_one_to_a_line(label) and follows_divider),
   }
 }
 
@@ -66,7 +67,7 @@ pub spec fn is_one_to_a_line(label: [u8]) -> Bool {
   opaque
   words = words_of(label)
   has_no_comma(label, label.size) and every n in 1..words.size {
-    not is_stop_inside_line(label, words[n - 1].end, words[n].start)
+    not is_pause_inside_line(label, words[n - 1].end, words[n].start)
   }
 }
 
@@ -85,13 +86,14 @@ pub spec fn has_comma_at(label: [u8], at: Int) -> Bool {
     and not (c == ',' and kind_at(label, at - 1) == :digit and kind_at(label, at + 1) == :digit)
 }
 
-// The gap from `from` to `to` has a stop, and no line break.
-pub spec fn is_stop_inside_line(label: [u8], from: Int, to: Int) -> Bool {
-  (any at in from..to { has_stop_at(label, at) })
+// The gap from `from` to `to` has a pause, and no line break.
+pub spec fn is_pause_inside_line(label: [u8], from: Int, to: Int) -> Bool {
+  (any at in from..to { has_pause_at(label, at) })
     and not any at in from..to { has_line_break_at(label, at) }
 }
 
-pub spec fn has_stop_at(label: [u8], at: Int) -> Bool {
+// A pause is a period or a dash with a space after it.
+pub spec fn has_pause_at(label: [u8], at: Int) -> Bool {
   char_at(label, at) is some(c)
     and is_period_or_dash(c)
     and char_at(label, at + utf8_width(label[at])) is some(next)
@@ -191,39 +193,39 @@ pub proof fn commas_are_noted(text: [u8], at: Int, follows_comma: Bool) {
   }
 }
 
-pub proof fn words_stop_in_place(text: [u8], at: Int, follows_comma: Bool) {
+pub proof fn words_end_in_place(text: [u8], at: Int, follows_comma: Bool) {
   require 0 <= at <= text.size
   decreases text.size - at
   claim every word in words_from(text, at, follows_comma) {
-    stops_in_place(text, word.start, word.end)
+    ends_in_place(text, word.start, word.end)
   }
 
   kind = kind_at(text, at)
   if at == text.size { return }
   if starts_word(text, at) {
-    word_stops_in_place(text, at)
-    words_stop_in_place(text, end_of_word_from(text, at), false)
+    word_ends_in_place(text, at)
+    words_end_in_place(text, end_of_word_from(text, at), false)
   } else {
-    words_stop_in_place(text, at + 1, follows_comma or kind == :comma)
+    words_end_in_place(text, at + 1, follows_comma or kind == :comma)
   }
 }
 
 // The word doesn't end inside an amount, or run across a line break or a tab.
-pub spec fn stops_in_place(text: [u8], start: Int, end: Int) -> Bool {
+pub spec fn ends_in_place(text: [u8], start: Int, end: Int) -> Bool {
   opaque
-  not ascii_amount_goes_on(text, end) and every at in start..end { not has_break_at(text, at) }
+  not ascii_amount_goes_on(text, end) and every at in start..end { not has_divider_at(text, at) }
 }
 
-proof fn word_stops_in_place(text: [u8], start: Int) {
+proof fn word_ends_in_place(text: [u8], start: Int) {
   require 0 <= start < text.size, starts_word(text, start)
 
   spec end = end_of_word_from(text, start)
-  claim stops_in_place(text, start, end)
+  claim ends_in_place(text, start, end)
 
   amounts_end_in_signs(text)
   word_has_one_kind(text, kind_at(text, start), start + 1, start + 1)
-  prove every at in start..end { not has_break_at(text, at) } by {
-    if has_break_at(text, at) { break_is_gap(text, at) }
+  prove every at in start..end { not has_divider_at(text, at) } by {
+    if has_divider_at(text, at) { divider_is_gap(text, at) }
   }
 
   if text[end - 1] < 0x80 { ascii_has_its_kind(text, end - 1) }

@@ -1,7 +1,7 @@
-// Reads a label again if the first scan left a word in pieces that's known when it's whole.
+// Reads a label again if the first scan left a word in fragments that's known when it's whole.
 //
 // That scan can't see past an aside. So it leaves "Water-melon (Citrullus Lanatus) Seed Oil" in
-// pieces, which may then make names with their neighbors, even in another entry.
+// fragments, which may then make names with their neighbors, even in another entry.
 
 import ./entries {
   Entry, are_apart, are_entries_of, end_of_entry, entries_of, pieces_by_word, rescan,
@@ -17,7 +17,7 @@ import ./words { Token, stand_for }
 pub data Draft { seams: List<Seam>, pieces: List<Piece>, entries: List<Entry> }
 
 // Returns the draft's entries, with those that are in doubt read again. An entry is in doubt if
-// it's unknown, or if a second scan would join some of its pieces.
+// it's unknown, or if a second scan would join some of its fragments.
 pub fn mended(
   trie: Trie,
   commas: Commas,
@@ -38,7 +38,7 @@ pub fn mended(
 
   if not draft.seams.has(:split) { return take draft.entries }
 
-  // With every word whole, no piece is in a name, and so none holds two entries together.
+  // With every word whole, no fragment is in a name, and so none holds two entries together.
   whole = pieces_by_word(
     tokens,
     joining.pieces(trie, commas, label, tokens, made_whole(draft.seams), proof_only(words)),
@@ -91,7 +91,7 @@ fn main_word_numbers(terms: [Term]) -> List<Size> {
   terms.filter(term => not term.is_aside).map(term => term.first_word)
 }
 
-// Whether a second scan of these terms finds an ingredient, by joining pieces that are split.
+// Whether a second scan of these terms finds an ingredient, by joining fragments that are split.
 fn would_rejoin(
   trie: Trie,
   commas: Commas,

@@ -380,8 +380,8 @@ pub spec fn has_line_break_at(text: [u8], at: Int) -> Bool {
   char_at(text, at) is some(c) and is_line_break(c)
 }
 
-// A break is a line break or a tab.
-pub spec fn has_break_at(text: [u8], at: Int) -> Bool {
+// A divider is a line break or a tab.
+pub spec fn has_divider_at(text: [u8], at: Int) -> Bool {
   has_line_break_at(text, at) or text.get(at) == '\t'
 }
 

@@ -1,7 +1,7 @@
 // Reads a label as a row of terms, with the punctuation that's before each. A term is a main word
 // or an aside. None of this depends on the dictionary.
 
-import ./marks { end_of_phrase }
+import ./marks { end_of_may_contain }
 import ./punctuation { has_closing_before, has_opening_at, sign_at }
 import ./reading { Word, are_in_order, is_slice, label_words }
 import ./spelling {
@@ -47,15 +47,15 @@ pub fn terms_of(label: Str, tokens: [Token], is_one_to_a_line: Bool) -> List<Ter
   proved require are_in_order(words)
   claim are_terms(result, label) and word_count(result) == words.size
 
-  var reader = Reader {}, from = 0, phrase_start = 0, phrase_end = 0
+  var reader = Reader {}, from = 0, mark_first = 0, mark_end = 0
   reader.terms.reserve(tokens.size)
   for n, token in tokens {
     invariant from == (tokens.get(n - 1)?.end else 0) and reader.has_read(label, n, from)
 
     reader.read_gap(label, from, token.start, is_one_to_a_line)
-    if end_of_phrase(label, tokens, n) is some(end) {
+    if end_of_may_contain(label, tokens, n) is some(end) {
       reader.gap.parting = :firm
-      (phrase_start, phrase_end) = (n, end)
+      (mark_first, mark_end) = (n, end)
     }
 
     reader.add(Term {
@@ -67,7 +67,7 @@ pub fn terms_of(label: Str, tokens: [Token], is_one_to_a_line: Bool) -> List<Ter
       before: reader.gap,
     })
 
-    if n + 1 == phrase_end { reader.end_mark(tokens[phrase_start].start) }
+    if n + 1 == mark_end { reader.end_mark(tokens[mark_first].start) }
     from = token.end
   }
 
@@ -101,10 +101,10 @@ fn Reader.read_sign(edit self, label: Str, at: Size, is_one_to_a_line: Bool) {
 
   sign = sign_at(label, at, is_one_to_a_line) else return
   match sign {
-    :comma | :line_end => {
+    :comma | :divider => {
       @gap.parting = :firm
       @gap.has_comma = true
-      if sign is :line_end { @openings.clear() }
+      if sign is :divider { @openings.clear() }
     }
     :digit_comma => @gap.has_comma = true
     :stop => if @gap.parting == :joined { @gap.parting = :stop }

@@ -106,7 +106,7 @@ pub inline fn Trie.ingredient_before_comma(self, id: NodeId) -> u32? {
   claim if result is some(ingredient) {
     @has(id)
       and id != root
-      and @entry(@phrase(id)) == Entry { node: id, ingredient, precedes_comma: false }
+      and @state(@phrase(id)) == NodeState { node: id, ingredient, precedes_comma: false }
   }
 
   node = @nodes[Int(id)]
@@ -118,7 +118,7 @@ pub inline fn Trie.ingredient_before_comma(self, id: NodeId) -> u32? {
 }
 
 pub inline fn Trie.may_precede_comma(self, id: NodeId) -> Bool {
-  claim @has(id) and result == @entry(@phrase(id))?.precedes_comma
+  claim @has(id) and result == @state(@phrase(id))?.precedes_comma
 
   @nodes[Int(id)].bits & precedes_comma != 0
 }
@@ -126,11 +126,11 @@ pub inline fn Trie.may_precede_comma(self, id: NodeId) -> Bool {
 pub fn Trie.mark_comma_after(edit self, id: NodeId) {
   claim @has_nodes_of(old self)
   claim every phrase: Phrase {
-    @entry(phrase)
-      == if (old self).entry(phrase) is some(entry) and entry.node == id {
-        Entry { ..entry, precedes_comma: true }
+    @state(phrase)
+      == if (old self).state(phrase) is some(state) and state.node == id {
+        NodeState { ..state, precedes_comma: true }
       } else {
-        (old self).entry(phrase)
+        (old self).state(phrase)
       }
   }
 
@@ -150,11 +150,11 @@ pub inline fn Trie.set_ingredient(edit self, id: NodeId, ingredient: u32?) {
   proved require id != root
   claim @has_nodes_of(old self)
   claim every phrase: Phrase {
-    @entry(phrase)
-      == if (old self).entry(phrase) is some(entry) and entry.node == id {
-        Entry { ..entry, ingredient }
+    @state(phrase)
+      == if (old self).state(phrase) is some(state) and state.node == id {
+        NodeState { ..state, ingredient }
       } else {
-        (old self).entry(phrase)
+        (old self).state(phrase)
       }
   }
 
@@ -169,7 +169,7 @@ pub inline fn Trie.set_ingredient(edit self, id: NodeId, ingredient: u32?) {
 pub inline fn Trie.intern(edit self, key: Key, hash: Hash) -> WordId {
   proved require @vocabulary.knows(key) and hash == word_hash(@vocabulary.spelled(key))
   claim @vocabulary.has(result) and @vocabulary.word(result) == (old @vocabulary).spelled(key)
-  claim @has_nodes_of(old self) and @has_entries_of(old self)
+  claim @has_nodes_of(old self) and @has_states_of(old self)
 
   if not @vocabulary.has_room() { @grow_vocabulary() }
   word = @vocabulary.intern(key, hash)
@@ -179,7 +179,7 @@ pub inline fn Trie.intern(edit self, key: Key, hash: Hash) -> WordId {
 pub fn Trie.intern_spelling(edit self, spelling: [Key]) -> WordId {
   proved require is_spelling(spelling)
   claim @vocabulary.has(result) and @vocabulary.word(result) == spelling
-  claim @has_nodes_of(old self) and @has_entries_of(old self)
+  claim @has_nodes_of(old self) and @has_states_of(old self)
 
   if not @vocabulary.has_room() { @grow_vocabulary() }
   word = @vocabulary.intern_spelling(spelling)
@@ -187,7 +187,7 @@ pub fn Trie.intern_spelling(edit self, spelling: [Key]) -> WordId {
 }
 
 fn Trie.grow_vocabulary(edit self) {
-  claim @has_nodes_of(old self) and @has_entries_of(old self)
+  claim @has_nodes_of(old self) and @has_states_of(old self)
 
   new_ids = @vocabulary.grow()
   for edit node in @nodes { node.word = new_ids[Int(node.word)] }
@@ -203,11 +203,11 @@ pub inline fn Trie.add_child(edit self, parent: NodeId, word: WordId, hash: Hash
   claim @phrases == old @phrases + [added] and Int(result) == old @phrases.size
   claim @max_edges == old @max_edges and identical(@vocabulary, old @vocabulary)
   claim every phrase: Phrase {
-    @entry(phrase)
+    @state(phrase)
       == if phrase == added {
-        Entry { node: result, ingredient: none, precedes_comma: false }
+        NodeState { node: result, ingredient: none, precedes_comma: false }
       } else {
-        (old self).entry(phrase)
+        (old self).state(phrase)
       }
   }
 
@@ -218,7 +218,7 @@ pub inline fn Trie.add_child(edit self, parent: NodeId, word: WordId, hash: Hash
   proof pushing_keeps_places(@phrases, added)
   @nodes.push(Node { parent, word, bits: hash & hash_bits })
   @nodes[Int(parent)].bits |= has_children
-  proof a_child_changes_no_entry((old @nodes)[Int(parent)], Int(parent))
+  proof a_child_changes_no_state((old @nodes)[Int(parent)], Int(parent))
   @phrases = proof_only(@phrases + [added])
   NodeId(id)
 }
@@ -248,11 +248,11 @@ pub simd fn Trie.swept(self) -> (Trie, List<NodeId>) {
     invariant kept.max_edges == @max_edges and new_ids.size == @nodes.size and new_ids[0] == root
     invariant every phrase: Phrase {
       if phrase != :empty {
-        kept.entry(phrase)
-          == if @entry(phrase) is some(entry)
-              and Int(entry.node) < id
-              and is_needed[Int(entry.node)] {
-                Entry { ..entry, node: new_ids[Int(entry.node)] }
+        kept.state(phrase)
+          == if @state(phrase) is some(state)
+              and Int(state.node) < id
+              and is_needed[Int(state.node)] {
+                NodeState { ..state, node: new_ids[Int(state.node)] }
               } else {
                 none
               }
@@ -301,17 +301,17 @@ inline fn Trie.add_copy(edit self, source: Trie, id: NodeId, parent: NodeId) -> 
   proved require @node_of(source.phrase(source.parent_of(id))) == parent
   claim @max_edges == old @max_edges
   claim every phrase: Phrase {
-    @entry(phrase)
-      == if phrase == copied and source.entry(copied) is some(entry) {
-        Entry { ..entry, node: result }
+    @state(phrase)
+      == if phrase == copied and source.state(copied) is some(state) {
+        NodeState { ..state, node: result }
       } else {
-        (old self).entry(phrase)
+        (old self).state(phrase)
       }
   }
 
   proof unfold are_linked(source.nodes, source.phrases, source.vocabulary)
   node = source.nodes[Int(id)]
-  prove source.entry(copied) == entry_in(node, Int(id))
+  prove source.state(copied) == state_in(node, Int(id))
   word = @intern_spelling(source.vocabulary.spelling(node.word))
   prove copied == :then(@phrase(parent), @vocabulary.word(word))
   added = @add_child(parent, word, node.bits)
@@ -357,19 +357,19 @@ pub spec fn Phrase.hash(self) -> Hash {
 }
 
 // What a trie has for a phrase that leads to one of its nodes.
-pub spec data Entry { node: NodeId, ingredient: u32?, precedes_comma: Bool }
+pub spec data NodeState { node: NodeId, ingredient: u32?, precedes_comma: Bool }
 
-pub spec fn Trie.entry(self, phrase: Phrase) -> Entry? {
+pub spec fn Trie.state(self, phrase: Phrase) -> NodeState? {
   id = try place_of(@phrases, phrase)
-  entry_in(@nodes[id], id)
+  state_in(@nodes[id], id)
 }
 
-pub spec fn Trie.node_of(self, phrase: Phrase) -> NodeId? { @entry(phrase)?.node }
+pub spec fn Trie.node_of(self, phrase: Phrase) -> NodeId? { @state(phrase)?.node }
 
-pub spec fn Trie.ingredient_of(self, phrase: Phrase) -> u32? { (try @entry(phrase)).ingredient }
+pub spec fn Trie.ingredient_of(self, phrase: Phrase) -> u32? { (try @state(phrase)).ingredient }
 
 pub spec fn Trie.is_marked(self, phrase: Phrase) -> Bool {
-  @entry(phrase) is some(entry) and entry.precedes_comma
+  @state(phrase) is some(state) and state.precedes_comma
 }
 
 pub spec fn Trie.has(self, id: NodeId) -> Bool { Int(id) < @phrases.size }
@@ -400,8 +400,8 @@ pub spec fn Trie.has_nodes_of(self, earlier: Trie) -> Bool {
 // No node, ingredient or mark of the earlier trie has been lost.
 pub spec fn Trie.has_grown_from(self, earlier: Trie) -> Bool {
   @max_edges == earlier.max_edges and every phrase: Phrase {
-    if earlier.entry(phrase) is some(before) {
-      @entry(phrase) is some(now)
+    if earlier.state(phrase) is some(before) {
+      @state(phrase) is some(now)
         and now.node == before.node
         and (before.ingredient is none or now.ingredient is not none)
         and (now.precedes_comma or not before.precedes_comma)
@@ -415,9 +415,9 @@ pub spec fn Trie.is_swept_from(self, earlier: Trie, new_ids: [NodeId]) -> Bool {
     and new_ids.size == earlier.phrases.size
     and (every phrase: Phrase { @ingredient_of(phrase) == earlier.ingredient_of(phrase) })
     and every phrase: Phrase {
-      if phrase != :empty and @entry(phrase) is some(moved) {
-        earlier.entry(phrase) is some(entry)
-          and moved == Entry { ..entry, node: new_ids[Int(entry.node)] }
+      if phrase != :empty and @state(phrase) is some(moved) {
+        earlier.state(phrase) is some(state)
+          and moved == NodeState { ..state, node: new_ids[Int(state.node)] }
       }
     }
 }
@@ -426,16 +426,16 @@ pub spec fn Trie.lacks_room_for(self, more_edges: Int) -> Bool {
   @nodes.size - 1 + more_edges > @max_edges
 }
 
-pub spec fn Trie.has_entries_of(self, earlier: Trie) -> Bool {
-  every phrase: Phrase { @entry(phrase) == earlier.entry(phrase) }
+pub spec fn Trie.has_states_of(self, earlier: Trie) -> Bool {
+  every phrase: Phrase { @state(phrase) == earlier.state(phrase) }
 }
 
-spec fn entry_in(node: Node, id: Int) -> Entry {
+spec fn state_in(node: Node, id: Int) -> NodeState {
   opaque
 
   claim result.node == NodeId(u32.wrap(id))
 
-  Entry {
+  NodeState {
     node: NodeId(u32.wrap(id)),
     ingredient: ingredient_in(node),
     precedes_comma: has_flag(node, precedes_comma),

@@ -40,7 +40,8 @@ fn wrapped(edit rng: random.Rng, label: Str, width: Int) -> (Text, List<Size>) {
   (text, moved)
 }
 
-// A piece of an unknown word may be a name, so this leaves out the entries that have such a word.
+// A fragment of an unknown word may be a name, so this leaves out the entries that have such a
+// word.
 fn check_wrapped(real: Dictionary, labels: [Text]) {
   var rng = random.new(1), count = 0
   for label in labels {

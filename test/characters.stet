@@ -45,11 +45,11 @@ fn is_raised(c: Char) -> Bool { "⁰¹²³⁴⁵⁶⁷⁸⁹".char_list().has(c)
 // Unicode's rules for breaking lines always break at these, and only at these.
 const line_breaks: List<Char> = "\n\u{b}\u{c}\r\u{85}\u{2028}\u{2029}".char_list()
 
-fn is_line_break_or_tab(c: Char) -> Bool { c == '\t' or line_breaks.has(c) }
+fn is_divider(c: Char) -> Bool { c == '\t' or line_breaks.has(c) }
 
 fn is_space(c: Char) -> Bool { unicode.category(c) == :space_separator or c == '\u{200b}' }
 
-fn is_white(c: Char) -> Bool { is_space(c) or is_line_break_or_tab(c) }
+fn is_white(c: Char) -> Bool { is_space(c) or is_divider(c) }
 
 fn is_period(c: Char) -> Bool { unicode.nfkc("{c}") is "." | "。" }
 
@@ -172,7 +172,7 @@ fn try_lines() {
 
     check(
       c,
-      is_split(dictionary, "Rose {c} Water") == is_line_break_or_tab(c),
+      is_split(dictionary, "Rose {c} Water") == is_divider(c),
       "a line break or a tab parts a list",
     )
     check(
@@ -262,7 +262,7 @@ fn try_broken_words() {
   }
 }
 
-// Any letter may stand on either side of a break, but no digit or numeral may.
+// Any letter may stand on either side of a hyphenation, but no digit or numeral may.
 fn try_broken_at(c: Char) {
   is_number = unicode.category(c) is :decimal_number | :other_number
   word = if is_number { "{c}" } else { "e" }

@@ -179,7 +179,7 @@ fn read_long_lists() {
 // of them should be `known`.
 data Wrapping { start: Str = "", part: Str, end: Str = "", entries: Size, known: Size }
 
-// Trying every way to join the pieces wouldn't finish.
+// Trying every way to join the fragments wouldn't finish.
 const long_wrappings: List<Wrapping> = [
   Wrapping { part: "Aq-\nua, ", entries: 1_000_000, known: 1_000_000 },
   Wrapping { part: "Aq-\nua ", end: ",", entries: 1, known: 1 },

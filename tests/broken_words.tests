@@ -23,7 +23,7 @@ test "a phrase's words are never joined" {
   expect known.get("Butoxy ethanol") == 9 and known.get("Butoxyethanol") is none
 }
 
-test "a break may have any of three hyphens, spaces and a carriage return" {
+test "a hyphenation may have any of three hyphens, spaces and a carriage return" {
   for (word, end) in [
     ("PHENOXY- \r⏎  ETHANOL", 26),
     ("Phenoxy\u{2010}⏎ethanol", 24),
@@ -87,13 +87,13 @@ test "a hyphen at the end of a line may be the name's own" {
   expect shown(known, "{name} Citrate,") == "{name} Citrate=10"
 }
 
-test "the longest name wins, and of two that are as long, the one that joins the pieces" {
+test "the longest name wins, and of two that are as long, the one that joins the fragments" {
   known = long_names([("Phenoxy Ethanol", 9), ("Phenoxy Ethanol Ester", 10)])
   expect shown(known, "Phenoxy-⏎ethanol, Phenoxy-⏎ethanol Ester")
     == "Phenoxy-⏎ethanol=2 | Phenoxy-⏎ethanol Ester=10"
 }
 
-test "a broken word that's in no name stays in pieces" {
+test "a broken word that's in no name stays in fragments" {
   expect shown(long_names(), "Parfum-⏎Fragrance, Aqua (Butoxy-⏎ethanol)")
     == "Parfum-⏎Fragrance=5 | Aqua (Butoxy-⏎ethanol)=1+7 <(Butoxy-⏎ethanol)>"
   expect shown(long_names(), "Parfum-⏎Fra-⏎grance, Aqua (Butoxy-⏎eth-⏎anol)")
@@ -122,7 +122,7 @@ test "a broken word is known in a name that's found only with the asides left ou
     == [Note { start: 29, end: 39 }, Note { start: 49, end: 51 }]
 }
 
-test "the second scan settles each break afresh" {
+test "the second scan settles each hyphenation afresh" {
   known = long_names([("Cocoglucoside", 9), ("Coco-Glucoside Citrate", 10)])
   name = each("Coco-⏎Glucoside¹ Citrate", "Coco-⏎Gluco-⏎side¹ Ci-⏎trate")
   expect shown(known, "{name},") == "{name}=10 <¹>"

@@ -1,31 +1,31 @@
-// Broken words whose pieces are words of other names. After the examples, this breaks the words of
-// known names, and fills the dictionary with such decoys. The unbroken label says what's right, so
-// those tests share no rule for broken words with the package.
+// Broken words whose fragments are words of other names. After the examples, this breaks the words
+// of known names, and fills the dictionary with such decoys. The unbroken label says what's right,
+// so those tests share no rule for broken words with the package.
 
 import ingredients { Dictionary }
 import random
 import ./dictionaries { long_names, lookalikes }
 import ./helpers { places, shown, shown_entry }
 
-test "a name doesn't take a piece of a word that's known whole" {
+test "a name doesn't take a fragment of a word that's known whole" {
   known = long_names([("Aqua Phenoxy", 9), ("Phenoxy", 10)])
   expect shown(known, "Aqua/Phenoxy-⏎ethanol,") == "Aqua/Phenoxy-⏎ethanol=1+2"
 }
 
-test "a word whose pieces are names too is still known with the asides left out" {
+test "a word whose fragments are names too is still known with the asides left out" {
   known = long_names([("Sodium", 9), ("Methyl", 10), ("Paraben", 11), ("Sodium Methylparaben", 12)])
   expect shown(known, "Sodium¹ Methyl-⏎paraben,") == "Sodium¹ Methyl-⏎paraben=12 <¹>"
   expect shown(known, "Aqua Sodium¹ Methyl-⏎paraben,")
     == "Aqua Sodium¹ Methyl-⏎paraben=1+9+10+11 <¹>"
 }
 
-test "a second scan that joins no such pieces changes nothing" {
+test "a second scan that joins no such fragments changes nothing" {
   known = long_names([("Parfum Limonene", 9)])
   expect shown(known, "Par-⏎fum/Fragrance-⏎Parfum (Limonene),")
     == "Par-⏎fum/Fragrance-⏎Parfum (Limonene)=5+9"
 }
 
-test "a piece of a known word doesn't merge its entry with the one before" {
+test "a fragment of a known word doesn't merge its entry with the one before" {
   oil = "Water-⏎melon (Citrullus Lanatus) Seed Oil"
   found = "{oil}=15 <(Citrullus Lanatus)>"
   expect shown(lookalikes(), "Aqua - Coconut - {oil}") == "Aqua=1 | Coconut=13 | {found}"
@@ -36,14 +36,14 @@ test "a piece of a known word doesn't merge its entry with the one before" {
   expect shown(lookalikes(), "Aqua, Mica/Coconut: {oil}") == "Aqua=1 | Mica/Coconut=11+13 | {found}"
 }
 
-test "a known word's last piece, or all of its pieces, hide no name either" {
+test "a known word's last fragment, or all of its fragments, hide no name either" {
   known = lookalikes([("Lemon Rosewater", 19), ("Water Lemon", 20), ("Coconut Water Melon", 21)])
   expect shown(known, "Lemon¹ Rose-⏎water - Lemon") == "Lemon¹ Rose-⏎water=19 <¹> | Lemon=16"
   expect shown(known, "Coconut - Water-⏎melon Seed Oil") == "Coconut=13 | Water-⏎melon Seed Oil=15"
   expect shown(known, "Coconut/Water-⏎melon Seed Oil,") == "Coconut/Water-⏎melon Seed Oil=13+15"
 }
 
-test "mending one entry doesn't let the next one's pieces merge with it" {
+test "mending one entry doesn't let the next one's fragments merge with it" {
   decoys = lookalikes([
     ("Teatree", 19),
     ("Tea Tree", 20),
@@ -56,17 +56,17 @@ test "mending one entry doesn't let the next one's pieces merge with it" {
     == "Lemon¹ Water-⏎melon Leaf=21 <¹> | Tea-⏎tree/Mica=20+11"
 }
 
-test "a piece of a known word doesn't hide a name in an aside" {
+test "a fragment of a known word doesn't hide a name in an aside" {
   expect shown(lookalikes(), "(Coconut) Water-⏎melon¹ Seed Oil,")
     == "(Coconut) Water-⏎melon¹ Seed Oil=13+15 <¹>"
 }
 
-test "a piece of an unknown word may still be in a name that runs across a stop" {
+test "a fragment of an unknown word may still be in a name that runs across a stop" {
   expect shown(lookalikes(), "Coconut - Water-⏎Lemon") == "Coconut - Water-⏎Lemon=14+16"
   expect shown(lookalikes(), "Coconut - Water-⏎proof") == "Coconut - Water-⏎proof=?"
 }
 
-test "a name is known when its broken word's pieces are both in another name" {
+test "a name is known when its broken word's fragments are both in another name" {
   label = "Aqua, Lemon¹ Tea-⏎tree Oil"
   expect shown(lookalikes(), label) == "Aqua=1 | Lemon¹ Tea-⏎tree Oil=18 <¹>"
   expect places(lookalikes(), label) == [(0, 4), (6, 27)]
@@ -81,29 +81,29 @@ test "that other name is still found where it's whole, or its hyphen is plain" {
   expect shown(known, "Tea-⏎tree (Oil) 5%,") == "Tea-⏎tree (Oil) 5%=17 <5%>"
 }
 
-// Each piece is used once, and each name has its own number.
+// Each fragment is used once, and each name has its own number.
 type Draft {
   dictionary: Dictionary = Dictionary.new(),
   label: Text = "",
   words: List<List<Text>> = [],
-  piece_count: Size = 0,
+  fragment_count: Size = 0,
 }
 
 fn pick(edit rng: random.Rng, choices: [Str]) -> Text { choices[rng.below(choices.size)] }
 
 fn Draft.know(edit self, words: [Text]) { @dictionary.add(words.join(" "), u32(@dictionary.size)) }
 
-// Writes a new word in as many as `most` pieces, and returns it whole.
+// Writes a new word in as many as `most` fragments, and returns it whole.
 fn Draft.write_word(edit self, edit rng: random.Rng, most: Size) -> Text {
-  var pieces = List<Text>()
+  var fragments = List<Text>()
   for _ in 0..1 + rng.below(most) {
-    pieces.push("{Char(u8('a' + @piece_count / 26))}{Char(u8('a' + @piece_count % 26))}x")
-    @piece_count += 1
+    fragments.push("{Char(u8('a' + @fragment_count / 26))}{Char(u8('a' + @fragment_count % 26))}x")
+    @fragment_count += 1
   }
 
-  @label.add(pieces.join("-\n"))
-  @words.push(pieces)
-  pieces.join("")
+  @label.add(fragments.join("-\n"))
+  @words.push(fragments)
+  fragments.join("")
 }
 
 // Writes a known name, perhaps with a footnote, a remark or another name between its words.
@@ -128,22 +128,23 @@ fn Draft.part(edit self, edit rng: random.Rng) {
   @label.add(pick(edit rng, [", ", " - ", ". ", ": ", " +/- "]))
 }
 
-// A decoy has a broken word's first piece, its last or all of them, and perhaps a word beside that.
+// A decoy has a broken word's first fragment, its last or all of them, and perhaps a word beside
+// that.
 fn Draft.add_decoys(edit self, edit rng: random.Rng) {
-  for at, pieces in copy @words {
-    if pieces.size == 1 { continue }
+  for at, fragments in copy @words {
+    if fragments.size == 1 { continue }
 
     before = @words[max(at - 1, 0)..at].map(word => word.join(""))
     after = @words[at + 1..].first_items(1).map(word => word.join(""))
-    (first, last) = (copy pieces.first_items(1), copy pieces.last_items(1))
+    (first, last) = (copy fragments.first_items(1), copy fragments.last_items(1))
     for decoy in [
       first,
       last,
-      pieces,
+      fragments,
       before + first,
       last + after,
-      before + pieces,
-      pieces + after,
+      before + fragments,
+      fragments + after,
     ] {
       if rng.below(3) == 0 and @dictionary.get(decoy.join(" ")) is none { @know(decoy) }
     }

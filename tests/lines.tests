@@ -61,20 +61,20 @@ table Name        | text: Str {
   color           | "C.I.77491"
 }
 
-table Break | text: Str {
-  line_feed | "\n"
-  windows   | "\r\n"
-  carriage  | "\r"
-  vertical  | "\u{b}"
-  form_feed | "\u{c}"
-  next_line | "\u{85}"
-  line      | "\u{2028}"
-  paragraph | "\u{2029}"
-  tab       | "\t"
-  cell      | ".\t"
-  spaced    | " * \t "
-  dashed    | " \n - "
-  sentence  | ". \n\n– "
+table Divider | text: Str {
+  line_feed   | "\n"
+  windows     | "\r\n"
+  carriage    | "\r"
+  vertical    | "\u{b}"
+  form_feed   | "\u{c}"
+  next_line   | "\u{85}"
+  line        | "\u{2028}"
+  paragraph   | "\u{2029}"
+  tab         | "\t"
+  cell        | ".\t"
+  spaced      | " * \t "
+  dashed      | " \n - "
+  sentence    | ". \n\n– "
 }
 
 // Each of these shows that the list is parted in another way.
@@ -97,13 +97,16 @@ fn numbers(label: Str) -> List<Ingredient?> {
   known.scan(label).map(piece => piece.ingredient)
 }
 
-test "each line of a list gives just its own ingredient" (lines: List<(Break, Name)>, last: Break) {
+test "each line of a list gives just its own ingredient" (
+  lines: List<(Divider, Name)>,
+  last: Divider,
+) {
   label = lines.map(((before, name)) => "{before.text}{name.text}").join("") + last.text
   expect numbers(label) == lines.map(((_, name)) => some(u32(Int(name))))
 }
 
 test "a line break is like a space in a list that's parted in another way" (
-  lines: List<(Break, Name)>,
+  lines: List<(Divider, Name)>,
   parting: Parting,
 ) {
   parted = lines.map(((before, name)) => "{before.text}{name.text}")

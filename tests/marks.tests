@@ -10,10 +10,10 @@ test "the entries after a may-contain mark are flagged" {
   expect shown(everyday(), "Aqua (may contain Mica)") == "Aqua=1 | may contain=? | ~Mica=12"
 }
 
-test "a mark is a sign with any dash, or the phrase as a scan would match it" {
+test "a mark is a sign with any dash, or \"May contain\" as a scan would match it" {
   expect shown(everyday(), "Aqua{each("±", "+/-", "+/–", "++/−")}Mica") == "Aqua=1 | ~Mica=12"
-  phrase = each("MAY CONTAIN", "May-contain", "May⏎con\u{ad}tain", "Ｍａｙ contain")
-  expect shown(everyday(), "Aqua {phrase} Mica,") == "Aqua=1 | {phrase}=? | ~Mica=12"
+  mark = each("MAY CONTAIN", "May-contain", "May⏎con\u{ad}tain", "Ｍａｙ contain")
+  expect shown(everyday(), "Aqua {mark} Mica,") == "Aqua=1 | {mark}=? | ~Mica=12"
 }
 
 test "nothing else is a mark" {
@@ -32,7 +32,7 @@ test "a pair that holds a mark at any depth is mere punctuation" {
     == "Aqua (Eau [(a) Mica=1+12 <(a)> | ~Parfum=9 | ~Limonene=10"
 }
 
-test "a pair that holds only half of the phrase is an aside" {
+test "a pair that holds only half of \"May contain\" is an aside" {
   expect shown(everyday(), "Aqua May (contain, Eau), Mica")
     == "Aqua=1 | May (contain, Eau)=? | ~Mica=12"
   expect shown(everyday(), "Aqua (Eau, may) contain Mica") == "Aqua (Eau, may) contain=? | ~Mica=12"
@@ -42,7 +42,7 @@ test "asides don't join an entry across a mark" {
   expect shown(everyday(), "Aqua: +/- (Mica)") == "Aqua=1 | ~(Mica)=?"
 }
 
-test "the phrase can have a number of its own, and is still a mark" {
+test "\"May contain\" can have a number of its own, and is still a mark" {
   expect shown(everyday([("May contain", 0)]), "Aqua May contain: Mica")
     == "Aqua=1 | May contain=0 | ~Mica=12"
 }
@@ -66,18 +66,18 @@ test "a broken \"May contain\" is a mark, whatever the dictionary has" {
   expect places(lookalikes(), bracketed) == [(0, 4), (6, 10), (12, 25), (26, 30)]
 }
 
-// Each bit of `breaks` breaks the phrase at one place, which may be between its words.
-fn broken_phrase(breaks: Int) -> Text {
+// Each bit of `bits` hyphenates "May contain" at one place, which may be between its words.
+fn broken_mark(bits: Int) -> Text {
   var text = "M"
   for at, letter in "aycontain".char_list() {
-    if (breaks >> at) & 1 == 1 { text.add("-⏎") } else if letter == 'c' { text.add(" ") }
+    if (bits >> at) & 1 == 1 { text.add("-⏎") } else if letter == 'c' { text.add(" ") }
     text.push_char(letter)
   }
 
   text
 }
 
-test "the phrase is a mark however it's broken, and whatever touches it" {
+test "\"May contain\" is a mark however it's broken, and whatever touches it" {
   var known = long_names(), verdict = "?"
   if each(false, true) {
     known.add("May contain", 0)
@@ -85,27 +85,27 @@ test "the phrase is a mark however it's broken, and whatever touches it" {
   }
 
   (before, after) = (each(" ", " (", "-⏎"), each(" ", ": ", "-⏎"))
-  for breaks in 0..1 << 9 {
-    phrase = broken_phrase(breaks)
-    expect shown(known, "Aq-⏎ua/Parfum{before}{phrase}{after}Limo-⏎nene/Aqua), Aqua")
-      == "Aq-⏎ua/Parfum=1+5 | {phrase}={verdict} | ~Limo-⏎nene/Aqua=6+1 | ~Aqua=1"
+  for bits in 0..1 << 9 {
+    mark = broken_mark(bits)
+    expect shown(known, "Aq-⏎ua/Parfum{before}{mark}{after}Limo-⏎nene/Aqua), Aqua")
+      == "Aq-⏎ua/Parfum=1+5 | {mark}={verdict} | ~Limo-⏎nene/Aqua=6+1 | ~Aqua=1"
   }
 }
 
-test "pieces that spell anything else are no mark" {
+test "fragments that spell anything else are no mark" {
   near =
     each("May con-⏎tains", "Ma-⏎yo contain", "Ma-⏎ycon-⏎tain", "May con-tain", "May, con-⏎tain")
   expect long_names().entries(unfolded("{near} Aqua, Aqua")).all(entry => not entry.may_contain)
 }
 
-test "each side of the phrase parts a broken word" {
+test "each side of \"May contain\" parts a broken word" {
   expect shown(everyday(), "Aqua, Dis-⏎may contain Mica")
     == "Aqua=1 | Dis=? | may contain=? | ~Mica=12"
   expect shown(everyday(), "May contain-⏎ers, Mica") == "May contain=? | ~ers=? | ~Mica=12"
   expect shown(everyday(), "Aqua, May-⏎contain Mica") == "Aqua=1 | May-⏎contain=? | ~Mica=12"
 }
 
-test "entries part where a hyphen and a line break touch the phrase" {
+test "entries part where a hyphen and a line break touch \"May contain\"" {
   after = "Aqua, May contain-⏎Mica, Talc"
   expect shown(lookalikes(), after) == "Aqua=1 | May contain=0 | ~Mica=11 | ~Talc=12"
   expect places(lookalikes(), after) == [(0, 4), (6, 17), (19, 23), (25, 29)]
@@ -115,7 +115,7 @@ test "entries part where a hyphen and a line break touch the phrase" {
   expect places(lookalikes(), before) == [(0, 4), (6, 10), (12, 23), (24, 28)]
 }
 
-test "a name that runs across a side of the phrase isn't parted there" {
+test "a name that runs across a side of \"May contain\" isn't parted there" {
   known = lookalikes([("May Container", 19), ("Dismay Contain", 20)])
   expect shown(known, "May contain-⏎er, Mica") == "May contain-⏎er=19 | ~Mica=11"
   expect shown(known, "Dis-⏎may contain, Mica") == "Dis-⏎may contain=20 | ~Mica=11"

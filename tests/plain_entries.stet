@@ -33,13 +33,13 @@ fn read_label(text: Str) -> Label {
   }
 
   commas =
-    signs.filter(sign => kind_of(sign.c) == :comma or (is_one_to_a_line and is_break(sign.c)))
+    signs.filter(sign => kind_of(sign.c) == :comma or (is_one_to_a_line and is_divider(sign.c)))
   Label { text, words, signs, commas: commas.map(sign => sign.span) }
 }
 
-fn is_break(c: Char) -> Bool { c == '\t' or is_among(c, line_breaks) }
+fn is_divider(c: Char) -> Bool { c == '\t' or is_among(c, line_breaks) }
 
-fn is_white(c: Char) -> Bool { is_space(c) or is_break(c) }
+fn is_white(c: Char) -> Bool { is_space(c) or is_divider(c) }
 
 fn Label.at(self, span: Span) -> Str { @text[span.start..span.end] }
 
@@ -49,7 +49,7 @@ fn Label.commas_between(self, one: Span, other: Span) -> List<Span> {
   @commas.filter(comma => one.end <= comma.start and comma.end <= other.start)
 }
 
-// Whether these words are two pieces in a row of one broken word.
+// Whether these words are two fragments in a row of one broken word.
 fn Label.is_broken(self, one: Span, other: Span) -> Bool {
   around = @text[one.start..other.end].char_list()
   if kind_of(around[0]) != :letter or kind_of(around[around.size - 1]) != :letter { return false }
@@ -71,11 +71,11 @@ fn Label.marks(self) -> List<Span> {
     }
   }
 
-  marks + @phrases(@with_commas(@words, []))
+  marks + @worded_marks(@with_commas(@words, []))
 }
 
 // Each "May contain" among these words.
-fn Label.phrases(self, words: [Word]) -> List<Span> {
+fn Label.worded_marks(self, words: [Word]) -> List<Span> {
   var found = List<Span>()
   for middle in 1..words.size {
     for first in 0..middle {
@@ -84,8 +84,8 @@ fn Label.phrases(self, words: [Word]) -> List<Span> {
       for end in middle + 1..=words.size {
         if @spell(words[middle..end], "contain") {
           found.push(Span {
-            start: words[first].pieces[0].start,
-            end: words[end - 1].pieces[0].end,
+            start: words[first].fragments[0].start,
+            end: words[end - 1].fragments[0].end,
           })
         }
       }
@@ -98,7 +98,7 @@ fn Label.phrases(self, words: [Word]) -> List<Span> {
 // Whether these are the word, whole or broken.
 fn Label.spell(self, words: [Word], spelling: Str) -> Bool {
   (every n in 1..words.size { @is_joinable(words, n) })
-    and plain.spelling_of(words.map(word => "{@at(word.pieces[0])}").join("")) == spelling
+    and plain.spelling_of(words.map(word => "{@at(word.fragments[0])}").join("")) == spelling
 }
 
 fn Label.pairs(self) -> List<Span> {
@@ -109,7 +109,7 @@ fn Label.pairs(self) -> List<Span> {
       pairs.push(Span { start, end: sign.span.end })
     }
 
-    if is_break(sign.c) and @commas.has(sign.span) { open.clear() }
+    if is_divider(sign.c) and @commas.has(sign.span) { open.clear() }
   }
 
   pairs
@@ -177,8 +177,8 @@ fn groups(words: [Span], asides: [Span], cuts: [Cut]) -> List<List<Span>> {
   found
 }
 
-// A word as a scan for entries is given it. It has several pieces if they've been joined.
-data Word { pieces: List<Span>, follows_comma: Bool }
+// A word as a scan for entries is given it. It has several fragments if they've been joined.
+data Word { fragments: List<Span>, follows_comma: Bool }
 
 // Writes out the words with their commas, and scans that.
 fn names_in(dictionary: Dictionary, label: Label, words: [Word]) -> List<Name> {
@@ -186,14 +186,14 @@ fn names_in(dictionary: Dictionary, label: Label, words: [Word]) -> List<Name> {
   for word in words {
     text.add(if word.follows_comma { "; " } else { " " })
     starts.push(text.size)
-    for piece in word.pieces { text.add(label.at(piece)) }
+    for fragment in word.fragments { text.add(label.at(fragment)) }
   }
 
   var names = List<Name>()
   for found in dictionary.scan(text) {
     var name = Name { words: [], ingredient: found.ingredient else continue }
     for n, word in words {
-      if found.start <= starts[n] < found.end { name.words.extend(word.pieces) }
+      if found.start <= starts[n] < found.end { name.words.extend(word.fragments) }
     }
 
     names.push(name)
@@ -202,13 +202,13 @@ fn names_in(dictionary: Dictionary, label: Label, words: [Word]) -> List<Name> {
   names
 }
 
-// Every way to join some of the broken words' pieces. Those that join a break come first.
+// Every way to join some of the broken words' fragments. Those that join one come first.
 fn Label.readings(self, words: [Word]) -> List<List<Word>> {
   var all: List<List<Word>> = [[words[0]]]
   for n in 1..words.size {
     all = all.flat_map(earlier => {
       var joined = copy earlier
-      joined[joined.size - 1].pieces.extend(words[n].pieces)
+      joined[joined.size - 1].fragments.extend(words[n].fragments)
       if @is_joinable(words, n) { [joined, earlier + [words[n]]] } else { [earlier + [words[n]]] }
     })
   }
@@ -217,17 +217,17 @@ fn Label.readings(self, words: [Word]) -> List<List<Word>> {
 }
 
 fn Label.is_joinable(self, words: [Word], n: Int) -> Bool {
-  0 < n < words.size and @is_broken(words[n - 1].pieces[0], words[n].pieces[0])
+  0 < n < words.size and @is_broken(words[n - 1].fragments[0], words[n].fragments[0])
 }
 
-// A side of the phrase is the edge of a word, even at a break.
+// A side of "May contain" is the edge of a word, even at a hyphenation.
 fn Label.is_inside_word(self, words: [Word], n: Int) -> Bool {
-  @is_joinable(words, n) and not @phrases(words).any(phrase => {
-    phrase.start == words[n].pieces[0].start or phrase.end == words[n - 1].pieces[0].end
+  @is_joinable(words, n) and not @worded_marks(words).any(mark => {
+    mark.start == words[n].fragments[0].start or mark.end == words[n - 1].fragments[0].end
   })
 }
 
-// Joins the pieces as the longest name at each place needs.
+// Joins the fragments as the longest name at each place needs.
 fn mended(dictionary: Dictionary, label: Label, words: [Word]) -> List<Word> {
   if not any n in 0..words.size { label.is_joinable(words, n) } { return copy words }
 
@@ -246,7 +246,7 @@ fn mended(dictionary: Dictionary, label: Label, words: [Word]) -> List<Word> {
     }
 
     found.extend(best)
-    at += best.sum(word => word.pieces.size)
+    at += best.sum(word => word.fragments.size)
   }
 
   found
@@ -257,19 +257,19 @@ fn Label.with_commas(self, words: [Span], asides: [Span]) -> List<Word> {
   List.filled_by(words.size, n => {
     commas = @commas_between(words[max(n - 1, 0)], words[n])
     follows_comma = commas.any(comma => not asides.any(aside => aside.holds(comma)))
-    Word { pieces: [words[n]], follows_comma }
+    Word { fragments: [words[n]], follows_comma }
   })
 }
 
-// The pieces that this reading joins to the one before.
-fn joins_in(reading: [Word]) -> List<Span> { reading.flat_map(word => copy word.pieces[1..]) }
+// The fragments that this reading joins to the one before.
+fn joins_in(reading: [Word]) -> List<Span> { reading.flat_map(word => copy word.fragments[1..]) }
 
-// Returns the words with each of these pieces joined to the one before.
+// Returns the words with each of these fragments joined to the one before.
 fn joined(words: [Word], joins: [Span]) -> List<Word> {
   var reading = List<Word>()
   for word in words {
-    if joins.has(word.pieces[0]) {
-      reading[reading.size - 1].pieces.extend(word.pieces)
+    if joins.has(word.fragments[0]) {
+      reading[reading.size - 1].fragments.extend(word.fragments)
     } else {
       reading.push(word)
     }
@@ -278,10 +278,10 @@ fn joined(words: [Word], joins: [Span]) -> List<Word> {
   reading
 }
 
-fn Label.inner_pieces(self, words: [Word]) -> List<Span> {
+fn Label.inner_fragments(self, words: [Word]) -> List<Span> {
   var found = List<Span>()
   for n, word in words {
-    if @is_inside_word(words, n) { found.push(word.pieces[0]) }
+    if @is_inside_word(words, n) { found.push(word.fragments[0]) }
   }
 
   found
@@ -295,7 +295,7 @@ fn main_of(words: [Span], asides: [Span]) -> List<Span> {
 fn second_scan(dictionary: Dictionary, label: Label, main: [Span], asides: [Span]) -> List<Word>? {
   words = label.with_commas(main, asides)
   joins = joins_in(mended(dictionary, label, words))
-  for reading in [joined(words, joins), joined(words, joins + label.inner_pieces(words))] {
+  for reading in [joined(words, joins), joined(words, joins + label.inner_fragments(words))] {
     names = names_in(dictionary, label, reading)
     if names.sum(name => name.words.size) == main.size
         and names.all(name => name.ingredient == names[0].ingredient) {
@@ -340,10 +340,10 @@ fn Label.parted(self, scanned: [Name]) -> List<List<Span>> {
     unparted.push(Span { start: name.words[0].start, end: name.words[name.words.size - 1].end })
   }
 
-  pieces = @with_commas(@words, [])
+  fragments = @with_commas(@words, [])
   for n in 1..@words.size {
     (one, other) = (@words[n - 1], @words[n])
-    if @is_inside_word(pieces, n) { unparted.push(Span { start: one.start, end: other.end }) }
+    if @is_inside_word(fragments, n) { unparted.push(Span { start: one.start, end: other.end }) }
   }
 
   cuts = @cuts(marks).filter(cut => {
@@ -359,7 +359,7 @@ pub fn entries(dictionary: Dictionary, text: Str) -> List<Entry> {
   joins = joins_in(mended(dictionary, label, words))
   scanned = names_in(dictionary, label, joined(words, joins))
   draft = entries_with(dictionary, label, scanned)
-  split = label.inner_pieces(words).filter(piece => not joins.has(piece))
+  split = label.inner_fragments(words).filter(fragment => not joins.has(fragment))
   if split.is_empty() { return draft }
 
   // These are the words that are known when whole, and those that put their entries in doubt.
@@ -371,12 +371,12 @@ pub fn entries(dictionary: Dictionary, text: Str) -> List<Entry> {
     if main.is_empty() { continue }
 
     reading = second_scan(dictionary, label, main, asides) else continue
-    if not joins_in(reading).any(piece => split.has(piece)) { continue }
+    if not joins_in(reading).any(fragment => split.has(fragment)) { continue }
     known.extend(main)
     if not scanned.any(name => main.all(word => name.words.has(word))) { doubts.extend(main) }
   }
 
-  settled = joined(words, joins + split.filter(piece => known.has(piece)))
+  settled = joined(words, joins + split.filter(fragment => known.has(fragment)))
   again = entries_with(dictionary, label, names_in(dictionary, label, settled))
   var found = List<Entry>(), start = 0
   for last in draft.filter(entry => again.any(other => other.end == entry.end)) {

@@ -155,7 +155,7 @@ test "it agrees with the plain version on a phrase that fills a batch" {
   both.read("{phrase}, b")
 }
 
-// A name may have a comma, an amount, a footnote, or a word of the phrase that's a mark.
+// A name may have a comma, an amount, a footnote, or a word of "May contain".
 const short_names: List<Text> = [
   "a", "b", "1", "a b", "b c a", "c c", "b, a", "1,1 c", "1 1 b", "a 5%", "5%", "c¹", "a may",
   "may contain", "contain b",
@@ -202,15 +202,15 @@ test "its entries agree with the plain version's on any text" (phrases: FewTexts
   both.read_entries("{rest}({phrases.first_items(6).join("), ")}")
 }
 
-// These are each other's pieces, so most breaks could be read in more than one way.
+// These are each other's fragments, so most broken words have more than one reading.
 const joinable_names: List<Text> = [
   "a", "b", "ab", "ba", "aab", "a b", "b a", "ab a", "a ba", "b ab", "a a b", "ab, a", "a, b",
   "a 1", "bé", "aamethylchloroisob",
 ]
 
-const joinable_pieces: List<Text> = ["a", "b", "a", "B", "ab"]
-const odd_pieces: List<Text> = ["1", "e", "\u{301}", "methylchloroiso", "may", "contain"]
-const breaks: List<Text> = ["-\n", "-\n", "-\n", "\u{ad}\r\n", "\u{2010} \u{2028}\u{a0}"]
+const joinable_fragments: List<Text> = ["a", "b", "a", "B", "ab"]
+const odd_fragments: List<Text> = ["1", "e", "\u{301}", "methylchloroiso", "may", "contain"]
+const hyphenations: List<Text> = ["-\n", "-\n", "-\n", "\u{ad}\r\n", "\u{2010} \u{2028}\u{a0}"]
 const other_gaps: List<Text> = [" ", " ", "¹", ", ", " (", ") ", " (x) ", ". ", "\n", "-", "-\n\n"]
 
 test "its entries agree with the plain version's on jumbles of broken words" (seed: u32) {
@@ -220,12 +220,14 @@ test "its entries agree with the plain version's on jumbles of broken words" (se
   }
 
   for _ in 0..15 {
-    pieces = joinable_pieces + joinable_pieces + if rng.below(3) == 0 { odd_pieces } else { [] }
-    gaps = breaks + List.filled_by(5, _ => jumble(edit rng, other_gaps, 1))
-    var label = jumble(edit rng, pieces, 1)
+    fragments = joinable_fragments
+      + joinable_fragments
+      + if rng.below(3) == 0 { odd_fragments } else { [] }
+    gaps = hyphenations + List.filled_by(5, _ => jumble(edit rng, other_gaps, 1))
+    var label = jumble(edit rng, fragments, 1)
     for _ in 0..rng.below(7) {
       label.add(jumble(edit rng, gaps, 1))
-      label.add(jumble(edit rng, pieces, 1))
+      label.add(jumble(edit rng, fragments, 1))
     }
 
     // Without a comma, most of these labels are one to a line.
@@ -244,15 +246,15 @@ test "its entries agree with the plain version's on jumbles of broken marks" (se
     var label = ""
     for _ in 0..1 + rng.below(4) {
       label.add(jumble(edit rng, parts, 1))
-      label.add(jumble(edit rng, if rng.below(2) == 0 { breaks } else { other_gaps }, 1))
+      label.add(jumble(edit rng, if rng.below(2) == 0 { hyphenations } else { other_gaps }, 1))
     }
 
     both.read_entries(if rng.below(8) == 0 { label } else { "{label}," })
   }
 }
 
-// Here the first scan recognizes every piece, so a second has to join some if it's to count.
-test "its entries agree with the plain version's where each piece is a name" (seed: u32) {
+// Here the first scan recognizes every fragment, so a second has to join some if it's to count.
+test "its entries agree with the plain version's where each fragment is a name" (seed: u32) {
   var rng = random.new(seed), both = Both {}
   for name in joinable_names {
     if name.size == 1 or rng.below(2) == 0 { both.add(name, u32(rng.below(2))) }

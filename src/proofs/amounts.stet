@@ -4,30 +4,30 @@ part of amounts
 
 spec fn may_start_amount(byte: u8) -> Bool { byte is '.' | '0'..='9' or byte >= 0xc0 }
 
-spec fn is_letter_or_break(text: [u8], at: Int) -> Bool {
-  text.get(at) is some('a'..='z' | 'A'..='Z') or has_break_at(text, at)
+spec fn is_letter_or_divider(text: [u8], at: Int) -> Bool {
+  text.get(at) is some('a'..='z' | 'A'..='Z') or has_divider_at(text, at)
 }
 
-spec fn has_no_letter_or_break(text: [u8], from: Int, to: Int) -> Bool {
-  every at in from..to { not is_letter_or_break(text, at) }
+spec fn has_no_letter_or_divider(text: [u8], from: Int, to: Int) -> Bool {
+  every at in from..to { not is_letter_or_divider(text, at) }
 }
 
-proof fn kinds_of_letter_and_break(text: [u8], at: Int) {
-  claim if is_letter_or_break(text, at) { kind_at(text, at) is :letter | :gap }
+proof fn kinds_of_letter_and_divider(text: [u8], at: Int) {
+  claim if is_letter_or_divider(text, at) { kind_at(text, at) is :letter | :gap }
 }
 
 proof fn digits_fit_amount(text: [u8], from: Int) {
   claim every at in from..end_of_word(text, :digit, from, from) {
-    not is_letter_or_break(text, at)
+    not is_letter_or_divider(text, at)
   } by {
     word_has_one_kind(text, :digit, from, from)
-    kinds_of_letter_and_break(text, at)
+    kinds_of_letter_and_divider(text, at)
   }
 }
 
 proof fn padding_fits_amount(text: [u8], at: Int, has_spaces: Bool) {
   decreases text.size - at
-  claim has_no_letter_or_break(text, at, end_of_padding(text, at, has_spaces))
+  claim has_no_letter_or_divider(text, at, end_of_padding(text, at, has_spaces))
 
   if char_at(text, at) is none { return }
   padding_fits_amount(text, at + utf8_width(text[at]), has_spaces)
@@ -36,7 +36,7 @@ proof fn padding_fits_amount(text: [u8], at: Int, has_spaces: Bool) {
 proof fn rest_fits_amount(text: [u8], whole: Int) {
   require 0 <= whole
   claim if end_of_amount(text, whole) is some(end) {
-    has_no_letter_or_break(text, whole, end) and has_sign_before(text, end)
+    has_no_letter_or_divider(text, whole, end) and has_sign_before(text, end)
   }
 
   mark = end_of_padding(text, whole, false)
@@ -49,7 +49,7 @@ pub proof fn amounts_end_in_signs(text: [u8]) {
   claim every start in 0..text.size {
     if amount_from(text, start) is some(end) {
       (may_start_amount(text[start]) or not is_between_characters(text, start))
-        and has_no_letter_or_break(text, start, end)
+        and has_no_letter_or_divider(text, start, end)
         and has_sign_before(text, end)
     }
   } by {

@@ -21,8 +21,8 @@ pub proof fn character_has_one_kind(text: [u8], at: Int) {
   claim every i in at..end { kind_at(text, i) == kind_of_code(utf8_point(text, at)) }
 }
 
-pub proof fn break_is_gap(text: [u8], at: Int) {
-  require has_break_at(text, at)
+pub proof fn divider_is_gap(text: [u8], at: Int) {
+  require has_divider_at(text, at)
   claim kind_at(text, at) == :gap
 }
 

@@ -152,19 +152,19 @@ proof fn pushing_keeps_places(phrases: [Phrase], added: Phrase) {
   }
 }
 
-proof fn a_child_changes_no_entry(node: Node, id: Int) {
+proof fn a_child_changes_no_state(node: Node, id: Int) {
   spec marked = Node { ..node, bits: node.bits | has_children }
-  claim entry_in(marked, id) == entry_in(node, id)
+  claim state_in(marked, id) == state_in(node, id)
 }
 
-// Marking a comma or setting an ingredient changes nothing else of a node's entry.
+// Marking a comma or setting an ingredient changes nothing else of a node's state.
 proof fn flags_are_apart(node: Node, id: Int, ingredient: u32?) {
-  spec entry = entry_in(node, id)
+  spec state = state_in(node, id)
   spec bits = if ingredient is none { node.bits & ~is_phrase } else { node.bits | is_phrase }
-  claim entry_in(Node { ..node, bits: node.bits | precedes_comma }, id)
-    == Entry { ..entry, precedes_comma: true }
-  claim entry_in(Node { ..node, ingredient: ingredient else 0, bits }, id)
-    == Entry { ..entry, ingredient }
+  claim state_in(Node { ..node, bits: node.bits | precedes_comma }, id)
+    == NodeState { ..state, precedes_comma: true }
+  claim state_in(Node { ..node, ingredient: ingredient else 0, bits }, id)
+    == NodeState { ..state, ingredient }
 
   prove (node.bits | precedes_comma) & is_phrase == node.bits & is_phrase by bits
   prove bits & precedes_comma == node.bits & precedes_comma by bits
