@@ -5,6 +5,7 @@ pub module
 part proofs/ingredients
 
 import ./src/amounts
+import ./src/characters
 import ./src/entries
 import ./src/id_table { Hash }
 import ./src/joining
@@ -321,7 +322,7 @@ pub fn Dictionary.scan(self, label: Str) -> List<Piece> {
 
   // No letter, digit or numeral is dropped, and each piece's text can be sliced from the label.
   claim every at in 0..label.size {
-    if reading.is_word(spelling.kind_at(label, at)) {
+    if reading.is_word(characters.kind_at(label, at)) {
       any piece in result { piece.start <= at < piece.end }
     }
   }
@@ -457,7 +458,7 @@ spec fn Dictionary.has_commas_at_dividers(self, label: [u8], piece: Piece) -> Bo
   if piece.ingredient is none or not reading.is_one_to_a_line(label) { return true }
 
   every at in piece.start..piece.end {
-    if spelling.has_divider_at(label, at) { @has_comma_around(label_words(label), piece, at) }
+    if characters.has_divider_at(label, at) { @has_comma_around(label_words(label), piece, at) }
   }
 }
 

@@ -80,9 +80,9 @@ proof fn dividers_need_commas(dictionary: Dictionary, label: [u8], piece: Piece)
 
   if piece.ingredient is none or not reading.is_one_to_a_line(label) { return }
   prove every at in piece.start..piece.end {
-    if spelling.has_divider_at(label, at) { dictionary.has_comma_around(words, piece, at) }
+    if characters.has_divider_at(label, at) { dictionary.has_comma_around(words, piece, at) }
   } by {
-    if spelling.has_divider_at(label, at) { divider_needs_comma(dictionary, label, piece, at) }
+    if characters.has_divider_at(label, at) { divider_needs_comma(dictionary, label, piece, at) }
   }
 }
 
@@ -92,7 +92,7 @@ proof fn divider_needs_comma(dictionary: Dictionary, label: [u8], piece: Piece, 
   require matching.is_whole_words(piece, words),
     matching.is_longest(piece, dictionary.trie, dictionary.commas, words)
   require piece.ingredient is not none, piece.start <= at < piece.end
-  require reading.is_one_to_a_line(label), spelling.has_divider_at(label, at)
+  require reading.is_one_to_a_line(label), characters.has_divider_at(label, at)
 
   claim dictionary.has_comma_around(words, piece, at)
 

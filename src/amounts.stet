@@ -2,7 +2,7 @@
 
 part proofs/amounts
 
-import ./spelling {
+import ./characters {
   ascii_has_its_kind, char_at, char_before, char_with, end_of_word, has_divider_at, has_sign_before,
   is_between_characters, is_opening_bracket, is_percent_sign, is_space, is_white_space, kind_at,
   kind_of, read_char, run_is_passed, word_end, word_has_one_kind,

@@ -1,9 +1,9 @@
 // Finds the words of a label that are broken at the end of a line. A hyphenation, which is a hyphen
 // and a line break, cuts such a word into fragments, and a scan reads each as a word of its own.
 
+import ./characters { char_at, has_line_break_at, is_line_break, is_space, kind_at, read_char }
 import ./lines { kind_of_byte }
 import ./reading { Word }
-import ./spelling { char_at, has_line_break_at, is_line_break, is_space, kind_at, read_char }
 import ./words { Token }
 
 // Whether token n is a later fragment of a broken word. A line break that counts as a comma breaks

@@ -1,13 +1,13 @@
 // Parts a label that has one ingredient to a line, as a spreadsheet's column has. Any other label
 // may wrap a name, so its line breaks count for nothing.
 
+import ./characters {
+  Kind, has_divider_at, has_line_break_at, is_line_break, is_period_or_dash, is_space, kind_at,
+  kind_of, read_char,
+}
 import ./reading {
   commas_are_noted, has_comma_at, has_no_comma, has_pause_at, is_one_to_a_line,
   is_pause_inside_line, label_words, words_lose_nothing, words_of,
-}
-import ./spelling {
-  Kind, has_divider_at, has_line_break_at, is_line_break, is_period_or_dash, is_space, kind_at,
-  kind_of, read_char,
 }
 import ./words { Token }
 

@@ -1,6 +1,6 @@
 // Says what the characters between a label's words mean for its entries.
 
-import ./spelling {
+import ./characters {
   char_at, char_before, is_between_characters, is_dash, is_line_break, is_opening_bracket,
   is_period, is_white_space, kind_of, read_char,
 }

@@ -2,10 +2,11 @@
 // proved to read the same words, and the dictionary's claims are about them.
 
 import ./amounts { amount_from, amounts_end_in_signs, ascii_amount_goes_on, ascii_amount_is_found }
-import ./spelling {
-  Kind, ascii_has_its_kind, divider_is_gap, char_at, end_of_word, has_divider_at, has_line_break_at,
-  is_between_characters, is_period_or_dash, is_space, kind_at, spelled, word_has_one_kind,
+import ./characters {
+  Kind, ascii_has_its_kind, char_at, divider_is_gap, end_of_word, has_divider_at, has_line_break_at,
+  is_between_characters, is_period_or_dash, is_space, kind_at, word_has_one_kind,
 }
+import ./spelling { spelled }
 import ./vocabulary { Key }
 
 // `start` and `end` are byte offsets. The start of the text counts as a comma.

@@ -1,12 +1,12 @@
 // Reads a label as a row of terms, with the punctuation that's before each. A term is a main word
 // or an aside. None of this depends on the dictionary.
 
+import ./characters {
+  char_at, has_sign_before, is_between_characters, is_raised_digit, kind_at, kind_of, read_char,
+}
 import ./marks { end_of_may_contain }
 import ./punctuation { has_closing_before, has_opening_at, sign_at }
 import ./reading { Word, are_in_order, is_slice, label_words }
-import ./spelling {
-  char_at, has_sign_before, is_between_characters, kind_at, read_char, is_raised_digit, kind_of,
-}
 import ./words { Token }
 
 // The strongest thing between two terms that would part two entries. A comma or a side of a

@@ -4,13 +4,13 @@ part proofs/classes, proofs/window
 
 import masks { bitmask_x64, clear_first_set_bit, first_set_bit }
 import ./amounts { amount_end, amount_from, has_no_amount, look_ahead, short_amount_end }
+import ./characters {
+  Kind, ascii_has_its_kind, ascii_kind, character_has_one_kind, is_between_characters, kind_at,
+  kind_of, kind_of_code, latin_letters_are_letters, run_is_passed, word_end,
+}
 import ./id_table { Hash }
 import ./reading { Word, is_word, words_from, words_lose_nothing, words_of }
-import ./spelling {
-  Kind, ascii_has_its_kind, ascii_kind, character_has_one_kind, is_between_characters,
-  is_latin_letter, is_simple_byte, kind_at, kind_of, kind_of_code, latin_letters_are_letters,
-  made_small, run_is_passed, spelled, spelling_of, word_end,
-}
+import ./spelling { is_latin_letter, is_simple_byte, made_small, spelled, spelling_of }
 import ./vocabulary {
   Key, Vocabulary, chunk_at, chunked, is_short, key_size, padded_byte, word_hash,
 }
