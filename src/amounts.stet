@@ -3,9 +3,9 @@
 part proofs/amounts
 
 import ./characters {
-  ascii_has_its_kind, char_at, char_before, char_with, end_of_word, has_divider_at, has_sign_before,
-  is_between_characters, is_opening_bracket, is_percent_sign, is_space, is_white_space, kind_at,
-  kind_of, read_char, run_is_passed, word_end, word_has_one_kind,
+  ascii_has_its_kind, char_at, char_before, char_with, end_of_word, ends_in_percent_sign,
+  has_divider_at, has_sign_before, is_between_characters, is_opening_bracket, is_percent_sign,
+  is_space, is_white_space, kind_at, kind_of, read_char, run_is_passed, word_end, word_has_one_kind,
 }
 
 // Returns where an amount ends, if one begins with a period at this byte.
@@ -18,7 +18,10 @@ pub fn short_amount_end(text: Str, start: Size) -> Size? {
     and read_char(text, start + 1) is some(next)
     and kind_of(next) == :digit
     and may_precede_period(char_before(text, start))
-  if is_leading { amount_end(text, start) } else { none }
+  if not is_leading { return none }
+
+  // The period is the decimal mark, and no digits come before it. So they end where it starts.
+  amount_end(text, whole: start)
 }
 
 // Any other period may end an abbreviation or be one of a row, as in "Denat.5%" and "Urea....5%".
@@ -101,7 +104,7 @@ inline fn find_sign(text: Str, from: Size) -> Size? {
     invariant from <= at <= text.size and every i in from..at { not has_sign_before(text, i + 1) }
 
     at += try text.bytes[at..].find_where(byte => (byte == '%') | (byte == 0x85))
-    if text[at] == '%' or text.bytes[..at + 1].ends_with("％") { return at }
+    if ends_in_percent_sign(text.bytes[..at + 1]) { return at }
     at += 1
   }
 }

@@ -35,10 +35,27 @@ pub inline fn read_char(text: Str, at: Int) -> Char? {
 pub inline fn char_before(text: Str, at: Size) -> Char? {
   claim result == char_with(text, at - 1)
 
-  var start = at - 1
+  read_char(text, start_of_char(text, at - 1))
+}
+
+// The kind of the character that this byte is part of. There's a gap on each side of a text.
+pub inline fn kind_of_byte(text: Str, at: Int) -> Kind {
+  claim result == kind_at(text, at)
+
+  if read_char(text, start_of_char(text, at)) is some(c) { kind_of(c) } else { :gap }
+}
+
+// Returns the first byte of the character that this byte is part of.
+inline fn start_of_char(text: Str, at: Int) -> Int {
+  var start = at
   while text.get(start) is some(0x80..=0xbf) { start -= 1 }
 
-  read_char(text, start)
+  start
+}
+
+// Whether an ASCII character has a digit directly on each side, as the comma of "1,2" does.
+pub fn is_between_digits(text: Str, at: Size) -> Bool {
+  kind_of_byte(text, at - 1) == :digit and kind_of_byte(text, at + 1) == :digit
 }
 
 inline fn look_up_kind(c: Char) -> Kind { common_kinds.get(Int(c)) else work_out_kind(c) }
@@ -106,9 +123,14 @@ pub fn is_space(c: Char) -> Bool {
 
 pub fn is_line_break(c: Char) -> Bool { c is '\n'..='\r' | '\u{85}' | '\u{2028}' | '\u{2029}' }
 
-pub fn is_white_space(c: Char) -> Bool { is_space(c) or is_line_break(c) or c == '\t' }
+// A divider counts as a comma in a label that's one to a line.
+pub fn is_divider(c: Char) -> Bool { is_line_break(c) or c == '\t' }
+
+pub fn is_white_space(c: Char) -> Bool { is_space(c) or is_divider(c) }
 
 pub fn is_opening_bracket(c: Char) -> Bool { c is '(' | '[' | '（' }
+
+pub fn is_closing_bracket(c: Char) -> Bool { c is ')' | ']' | '）' }
 
 pub fn is_period_or_dash(c: Char) -> Bool { is_period(c) or is_dash(c) }
 
@@ -125,7 +147,17 @@ pub fn is_dash(c: Char) -> Bool {
   }
 }
 
+// These can break a word at the end of a line. The last is the soft hyphen.
+pub fn is_hyphen(c: Char) -> Bool { c is '-' | '\u{2010}' | '\u{ad}' }
+
 pub fn is_percent_sign(c: Char) -> Bool { c is '%' | '％' }
+
+// A word that ends in one is an amount.
+pub inline fn ends_in_percent_sign(text: [u8]) -> Bool {
+  claim result == has_sign_before(text, text.size)
+
+  text.ends_with("%") or text.ends_with("％")
+}
 
 pub fn is_raised_digit(c: Char) -> Bool { c is '⁰' | '¹' | '²' | '³' | '⁴'..='⁹' }
 
@@ -216,6 +248,15 @@ pub spec fn has_line_break_at(text: [u8], at: Int) -> Bool {
 // A divider is a line break or a tab.
 pub spec fn has_divider_at(text: [u8], at: Int) -> Bool {
   has_line_break_at(text, at) or text.get(at) == '\t'
+}
+
+// These two list the brackets again, so that a claim would catch a slip in the lists above.
+pub spec fn has_opening_at(text: [u8], at: Int) -> Bool {
+  char_at(text, at) is some('(' | '[' | '（')
+}
+
+pub spec fn has_closing_before(text: [u8], end: Int) -> Bool {
+  char_at(text, end - 1) is some(')' | ']') or char_at(text, end - 3) == '）'
 }
 
 pub spec fn is_between_characters(text: [u8], at: Int) -> Bool {

@@ -1,8 +1,9 @@
 // Finds the words of a label that are broken at the end of a line. A hyphenation, which is a hyphen
 // and a line break, cuts such a word into fragments, and a scan reads each as a word of its own.
 
-import ./characters { char_at, has_line_break_at, is_line_break, is_space, kind_at, read_char }
-import ./lines { kind_of_byte }
+import ./characters {
+  char_at, has_line_break_at, is_hyphen, is_line_break, is_space, kind_at, kind_of_byte, read_char,
+}
 import ./reading { Word }
 import ./words { Token }
 
@@ -23,7 +24,7 @@ fn is_hyphenation(label: Str, from: Size, to: Size) -> Bool {
   claim result == has_hyphenation(label, from, to)
 
   hyphen = read_char(label, from) else return false
-  hyphen is '-' | '\u{2010}' | '\u{ad}'
+  is_hyphen(hyphen)
     and next_line(label, from + hyphen.utf8_size()) == to
     and kind_of_byte(label, from - 1) == :letter
     and kind_of_byte(label, to) == :letter

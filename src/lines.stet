@@ -2,8 +2,8 @@
 // may wrap a name, so its line breaks count for nothing.
 
 import ./characters {
-  Kind, has_divider_at, has_line_break_at, is_line_break, is_period_or_dash, is_space, kind_at,
-  kind_of, read_char,
+  has_divider_at, has_line_break_at, is_between_digits, is_divider, is_line_break,
+  is_period_or_dash, is_space, kind_of, read_char,
 }
 import ./reading {
   commas_are_noted, has_comma_at, has_no_comma, has_pause_at, is_one_to_a_line,
@@ -40,9 +40,7 @@ pub fn part_lines(label: Str, edit tokens: [Token]) -> Bool {
         }
     }
 
-    if any i in tokens[at - 1].end..tokens[at].start {
-      is_line_break_at(label, i) or label[i] == '\t'
-    } {
+    if any i in tokens[at - 1].end..tokens[at].start { is_divider_at(label, i) } {
       tokens[at].follows_comma = true
     }
   }
@@ -88,10 +86,7 @@ inline fn is_comma_at(label: Str, at: Size) -> Bool {
   claim result == has_comma_at(label, at)
 
   c = read_char(label, at) else return false
-  kind_of(c) == :comma
-    and not (c == ','
-      and kind_of_byte(label, at - 1) == :digit
-      and kind_of_byte(label, at + 1) == :digit)
+  kind_of(c) == :comma and not (c == ',' and is_between_digits(label, at))
 }
 
 // A pause is a period or a dash with a space after it.
@@ -102,20 +97,16 @@ inline fn is_pause_at(label: Str, at: Size) -> Bool {
   is_period_or_dash(c) and read_char(label, at + c.utf8_size()) is some(next) and is_space(next)
 }
 
+inline fn is_divider_at(label: Str, at: Size) -> Bool {
+  claim result == has_divider_at(label, at)
+
+  read_char(label, at) is some(c) and is_divider(c)
+}
+
 inline fn is_line_break_at(label: Str, at: Size) -> Bool {
   claim result == has_line_break_at(label, at)
 
   read_char(label, at) is some(c) and is_line_break(c)
-}
-
-// The kind of the character that this byte is part of. There's a gap on each side of a text.
-pub inline fn kind_of_byte(text: Str, at: Int) -> Kind {
-  claim result == kind_at(text, at)
-
-  var start = at
-  while text.get(start) is some(0x80..=0xbf) { start -= 1 }
-
-  if read_char(text, start) is some(c) { kind_of(c) } else { :gap }
 }
 
 // The tokens have the places and the commas of the label's words.

@@ -1,8 +1,9 @@
 // Says what the characters between a label's words mean for its entries.
 
 import ./characters {
-  char_at, char_before, is_between_characters, is_dash, is_line_break, is_opening_bracket,
-  is_period, is_white_space, kind_of, read_char,
+  char_before, has_closing_before, has_opening_at, is_between_characters, is_between_digits,
+  is_closing_bracket, is_dash, is_divider, is_opening_bracket, is_period, is_white_space, kind_of,
+  read_char,
 }
 
 // A `stop` is a period, a dash or a colon that parts entries. A `divider` is a sign only where it
@@ -26,7 +27,7 @@ pub fn sign_at(label: Str, at: Size, is_one_to_a_line: Bool) -> Sign? {
   match c {
     ' ' => none
     _ if is_opening_bracket(c) => :opening
-    ')' | ']' | '）' => :closing(after)
+    _ if is_closing_bracket(c) => :closing(after)
     '±' => :mark
     '+' if label.get(after) == '/' and has_dash_at(label, after + 1) => :mark
     ',' if is_between_digits(label, at) => :digit_comma
@@ -42,22 +43,4 @@ pub fn sign_at(label: Str, at: Size, is_one_to_a_line: Bool) -> Sign? {
 
 fn has_dash_at(label: Str, at: Int) -> Bool { read_char(label, at) is some(c) and is_dash(c) }
 
-fn is_divider(c: Char) -> Bool { is_line_break(c) or c == '\t' }
-
 fn is_white(neighbor: Char?) -> Bool { neighbor is some(c) and is_white_space(c) }
-
-fn is_between_digits(label: Str, at: Size) -> Bool {
-  is_digit(char_before(label, at)) and is_digit(read_char(label, at + 1))
-}
-
-fn is_digit(neighbor: Char?) -> Bool { neighbor is some(c) and kind_of(c) == :digit }
-
-// The claims are written in these terms.
-
-pub spec fn has_opening_at(label: [u8], at: Int) -> Bool {
-  char_at(label, at) is some('(' | '[' | '（')
-}
-
-pub spec fn has_closing_before(label: [u8], end: Int) -> Bool {
-  char_at(label, end - 1) is some(')' | ']') or char_at(label, end - 3) == '）'
-}

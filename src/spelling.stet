@@ -7,7 +7,8 @@ part proofs/spelling
 
 import unicode
 import ./characters {
-  char_of, character_has_one_kind, has_sign_before, is_between_characters, is_raised_digit, kind_of,
+  char_of, character_has_one_kind, ends_in_percent_sign, has_sign_before, is_between_characters,
+  is_raised_digit, kind_of,
 }
 import ./vocabulary { Key, chunked, chunks_keep_byte, chunks_lose_no_byte, chunks_of, is_spelling }
 
@@ -27,7 +28,7 @@ inline fn bytes_of(word: Str) -> List<u8> {
   claim if is_simple(word) { result == made_small(word) }
   claim if has_sign_before(word, word.size) { result.last() == '%' }
 
-  if word.ends_with("%") or word.ends_with("％") { amount_bytes(word) } else { uniform_bytes(word) }
+  if ends_in_percent_sign(word) { amount_bytes(word) } else { uniform_bytes(word) }
 }
 
 // An amount is spelled like "0.5%", whichever mark, spacing and sign it has, and even if it's

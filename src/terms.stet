@@ -2,10 +2,11 @@
 // or an aside. None of this depends on the dictionary.
 
 import ./characters {
-  char_at, has_sign_before, is_between_characters, is_raised_digit, kind_at, kind_of, read_char,
+  char_at, ends_in_percent_sign, has_closing_before, has_opening_at, has_sign_before,
+  is_between_characters, is_raised_digit, kind_at, kind_of, read_char,
 }
 import ./marks { end_of_may_contain }
-import ./punctuation { has_closing_before, has_opening_at, sign_at }
+import ./punctuation { sign_at }
 import ./reading { Word, are_in_order, is_slice, label_words }
 import ./words { Token }
 
@@ -78,8 +79,7 @@ pub fn terms_of(label: Str, tokens: [Token], is_one_to_a_line: Bool) -> List<Ter
 fn is_amount_or_footnote(label: Str, token: Token) -> Bool {
   claim result == is_aside_word(label, token.start, token.end)
 
-  so_far = label.bytes[..token.end]
-  so_far.ends_with("%") or so_far.ends_with("％") or not any at in token.start..token.end {
+  ends_in_percent_sign(label.bytes[..token.end]) or not any at in token.start..token.end {
     read_char(label, at) is some(c) and not is_raised_digit(c) and kind_of(c) != :invisible
   }
 }
