@@ -252,18 +252,25 @@ pub fn rescan(
 
   main = main_tokens(trie, terms, tokens, words)
   proof main_words_are_in_order(terms, words)
-  var seams = seams_of(trie, commas, label, main)
-  loop {
-    pieces = joining.pieces(trie, commas, label, main, seams, proof_only(main_words(terms, words)))
-    if pieces[0].ingredient is some(number) and pieces.all(piece => piece.ingredient == number) {
-      return Rescan { number, seams }
-    }
-
-    // A longer name may have taken a word's fragments and led nowhere, so the words are tried
-    // whole.
-    if not seams.has(:split) { return none }
-    seams = made_whole(seams)
+  seams = seams_of(trie, commas, label, main)
+  if sole_ingredient(
+    joining.pieces(trie, commas, label, main, seams, proof_only(main_words(terms, words)))
+  ) is some(number) {
+    return Rescan { number, seams }
   }
+
+  // A longer name may have taken a word's fragments and led nowhere, so the words are tried whole.
+  if not seams.has(:split) { return none }
+
+  whole = made_whole(seams)
+  pieces = joining.pieces(trie, commas, label, main, whole, proof_only(main_words(terms, words)))
+  Rescan { number: try sole_ingredient(pieces), seams: whole }
+}
+
+// Returns the ingredient that every piece names, if there's one.
+fn sole_ingredient(pieces: [Piece]) -> u32? {
+  number = try pieces[0].ingredient
+  if pieces.all(piece => piece.ingredient == number) { number } else { none }
 }
 
 fn main_tokens(

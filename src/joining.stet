@@ -10,7 +10,7 @@ import ./hyphens {
   is_broken, is_broken_before, is_later_fragment, letters_of, text_of, tokens_have_letters,
 }
 import ./id_table { Hash }
-import ./marks { is_inside_word }
+import ./marks { touches_may_contain }
 import ./matching {
   Commas, Piece, allows_commas, are_apart, are_marked, covers, is_longest, is_whole_words,
   longest_count, named_by,
@@ -20,8 +20,10 @@ import ./spelling { spelled, spelling_of }
 import ./trie { NodeId, Trie, edge_hash, root, root_hash }
 import ./words { Token, stand_for }
 
-// How a token stands to the one before. Two fragments of a broken word are `split` or `joined`.
-pub type Seam = apart | split | joined
+// How a token stands to the one before. It's `apart` unless they're fragments of one broken word,
+// and those are `split` until a name has them `joined`. At a side of "May contain" they start out
+// `beside_mark`, which a name may join too, but which is otherwise the edge of a word.
+pub type Seam = apart | split | beside_mark | joined
 
 // Returns what a scan would, if the label had had the joined words whole.
 pub fn pieces(
@@ -90,29 +92,28 @@ pub fn seams_of(trie: Trie, commas: Commas, label: Str, tokens: [Token]) -> List
     return List.filled(tokens.size, :apart)
   }
 
-  var joins = List.filled_by(tokens.size, n => is_broken_before(label, tokens, n)), at = 0
-  inner = List.filled_by(tokens.size, n => is_inside_word(label, tokens, n))
+  var seams = List.filled_by(tokens.size, n => unjoined_seam(label, tokens, n)), at = 0
   while at < tokens.size {
-    invariant every n, is_joined in joins { not is_joined or is_later_fragment(label, tokens, n) }
+    invariant are_seams(seams, label, tokens)
 
-    name = longest_name(trie, commas, label, tokens[at..], joins[at..], inner[at..])
-    joins[at] = false
-    for step in name { joins[at + step.first] = false }
+    name = longest_name(trie, commas, label, tokens[at..], seams[at..])
+    for step in name {
+      invariant are_seams(seams, label, tokens)
 
-    at += name.last()?.end else 1
-    while at < tokens.size and inner[at] {
-      joins[at] = false
-      at += 1
+      seams[at + step.first + 1..at + step.end].fill(:joined)
     }
+
+    // No name starts inside a word, so the rest of one that's in no name stays split.
+    at += name.last()?.end else 1
+    while seams.get(at) == :split { at += 1 }
   }
 
-  List.filled_by(tokens.size, n => if joins[n] {
-    :joined
-  } else if inner[n] {
-    :split
-  } else {
-    :apart
-  })
+  seams
+}
+
+inline fn unjoined_seam(label: Str, tokens: [Token], n: Size) -> Seam {
+  if not is_broken_before(label, tokens, n) { return :apart }
+  if touches_may_contain(label, tokens, n) { :beside_mark } else { :split }
 }
 
 pub fn made_whole(seams: [Seam]) -> List<Seam> {
@@ -124,8 +125,7 @@ pub fn made_whole(seams: [Seam]) -> List<Seam> {
 data Step { first: Size, end: Size, word_count: Size, node: NodeId, hash: Hash }
 
 // Returns the words of the longest name that the tokens begin with, and that doesn't end inside a
-// broken word. `breaks` says of each token whether it's a later fragment of one. `inner` is the
-// same, but for the breaks at a side of "May contain", where a name may end.
+// broken word. None of these seams is joined yet.
 //
 // Longer words are tried first, so they win a tie. Only steps that the trie has are followed, so
 // the dictionary limits the search, however many ways there are to join the fragments.
@@ -134,23 +134,28 @@ fn longest_name(
   commas: Commas,
   label: Str,
   tokens: [Token],
-  breaks: [Bool],
-  inner: [Bool],
+  seams: [Seam],
 ) -> List<Step> {
+  claim are_joinable(result, seams)
+
   var best = List<Step>(), path = List<Step>(), untried = List<Step>()
   start = Step { first: 0, end: 0, word_count: 0, node: root, hash: root_hash }
-  add_steps(trie, label, tokens, breaks, start, edit untried)
+  add_steps(trie, label, tokens, seams, start, edit untried)
   while untried.pop() is some(step) {
+    invariant are_joinable(best, seams)
+      and are_joinable(path, seams)
+      and are_joinable(untried, seams)
+
     path.truncate(step.word_count - 1)
     path.push(step)
     if step.end > (best.last()?.end else 0)
-        and inner.get(step.end) != true
+        and seams.get(step.end) != :split
         and trie.ingredient(step.node) is not none
         and allows_commas(commas, step.node, path.map(word => tokens[word.first])) {
       best = path
     }
 
-    add_steps(trie, label, tokens, breaks, step, edit untried)
+    add_steps(trie, label, tokens, seams, step, edit untried)
   }
 
   best
@@ -161,20 +166,25 @@ fn add_steps(
   trie: Trie,
   label: Str,
   tokens: [Token],
-  breaks: [Bool],
+  seams: [Seam],
   last: Step,
   edit untried: List<Step>,
 ) {
+  claim if are_joinable(old untried, seams) { are_joinable(untried, seams) }
+
   first = last.end
   token = tokens.get(first) else return
   var key = token.key, word_hash = token.hash, end = first + 1
   loop {
+    invariant if are_joinable(old untried, seams) { are_joinable(untried, seams) }
+    invariant every n in first + 1..end { n < seams.size and seams[n] != :apart }
+
     hash = edge_hash(last.hash, word_hash)
     if trie.child(last.node, key, hash) is some(node) {
       untried.push(Step { first, end, word_count: last.word_count + 1, node, hash })
     }
 
-    if breaks.get(end) != true { return }
+    if seams.get(end) is none | some(:apart) { return }
 
     end += 1
     spelling = spelling_of(text_of(label, tokens[first..end]))
@@ -191,6 +201,13 @@ fn add_steps(
 pub spec fn are_seams(seams: [Seam], label: [u8], tokens: [Token]) -> Bool {
   seams.size == tokens.size
     and every n, seam in seams { seam == :apart or is_later_fragment(label, tokens, n) }
+}
+
+// Each step's tokens are fragments of one word.
+spec fn are_joinable(steps: [Step], seams: [Seam]) -> Bool {
+  every step in steps {
+    every n in step.first + 1..step.end { n < seams.size and seams[n] != :apart }
+  }
 }
 
 // The piece is the longest name at its first word, in some reading of these words.

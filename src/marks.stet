@@ -42,8 +42,8 @@ fn end_of_word(label: Str, tokens: [Token], first: Size, word: Str) -> Size? {
   none
 }
 
-// Whether token n is a later fragment of a broken word, and "May contain" doesn't start or end just
-// before it. A word ends there, unless a name needs it to go on.
+// Whether token n is a later fragment of a broken word, and isn't at a side of "May contain". A
+// word ends there, unless a name needs it to go on.
 pub inline fn is_inside_word(label: Str, tokens: [Token], n: Size) -> Bool {
   claim if result { is_later_fragment(label, tokens, n) }
   claim if are_all_of(tokens, label) and is_inner_fragment(label, n) { result }
@@ -51,7 +51,8 @@ pub inline fn is_inside_word(label: Str, tokens: [Token], n: Size) -> Bool {
   is_broken_before(label, tokens, n) and not touches_may_contain(label, tokens, n)
 }
 
-fn touches_may_contain(label: Str, tokens: [Token], n: Size) -> Bool {
+// Whether "May contain" starts or ends just before token n.
+pub fn touches_may_contain(label: Str, tokens: [Token], n: Size) -> Bool {
   claim if result and are_all_of(tokens, label) { is_side_of_may_contain(label, n) }
 
   earliest = max(n - most_fragments("Maycontain"), 0)
