@@ -382,8 +382,9 @@ pub fn Dictionary.entries(self, label: Str) -> List<Entry> {
   var tokens = @tokens(label)
   is_one_to_a_line = part_lines(label, edit tokens)
   terms = terms_of(label, tokens, is_one_to_a_line)
-  seams = joining.seams_of(@trie, @commas, label, tokens)
-  pieces = joining.pieces(@trie, @commas, label, tokens, seams, proof_only(found))
+  scanner = joining.Scanner.new(@trie, @commas, label, tokens, proof_only(found))
+  seams = scanner.seams()
+  pieces = scanner.pieces(seams)
   listed = entries.entries_of(@trie, @commas, label, terms, tokens, pieces)
   rejoining.mended(@trie, @commas, label, terms, tokens, Draft { seams, pieces, entries: listed })
 }

@@ -3,7 +3,7 @@
 part proofs/entries
 
 import ./joining {
-  Seam, are_seams, is_in_name, is_name, is_piece_of, is_true_to, made_whole, seams_of,
+  Scanner, Seam, are_seams, is_in_name, is_name, is_piece_of, is_true_to, made_whole,
   starts_no_name,
 }
 import ./marks { are_all_of, is_inner_fragment, is_inside_word }
@@ -252,19 +252,15 @@ pub fn rescan(
 
   main = main_tokens(trie, terms, tokens, words)
   proof main_words_are_in_order(terms, words)
-  seams = seams_of(trie, commas, label, main)
-  if sole_ingredient(
-    joining.pieces(trie, commas, label, main, seams, proof_only(main_words(terms, words)))
-  ) is some(number) {
-    return Rescan { number, seams }
-  }
+  scanner = Scanner.new(trie, commas, label, main, proof_only(main_words(terms, words)))
+  seams = scanner.seams()
+  if sole_ingredient(scanner.pieces(seams)) is some(number) { return Rescan { number, seams } }
 
   // A longer name may have taken a word's fragments and led nowhere, so the words are tried whole.
   if not seams.has(:split) { return none }
 
   whole = made_whole(seams)
-  pieces = joining.pieces(trie, commas, label, main, whole, proof_only(main_words(terms, words)))
-  Rescan { number: try sole_ingredient(pieces), seams: whole }
+  Rescan { number: try sole_ingredient(scanner.pieces(whole)), seams: whole }
 }
 
 // Returns the ingredient that every piece names, if there's one.

@@ -1,5 +1,4 @@
-// Scans a label's words for entries, with the fragments of broken words joined where a name needs
-// it.
+// Scans a label's words for entries, and joins a broken word's fragments where a name needs it.
 //
 // A hyphen at the end of a line may be the name's own, as in "Coco-Glucoside". Only the dictionary
 // can tell, so this tries each hyphenation both ways.
@@ -25,95 +24,113 @@ import ./words { Token, stand_for }
 // `beside_mark`, which a name may join too, but which is otherwise the edge of a word.
 pub type Seam = apart | split | beside_mark | joined
 
-// Returns what a scan would, if the label had had the joined words whole.
-pub fn pieces(
+// A row of a label's words, with the dictionary to scan them by. The row is all of the label's
+// words, or else one entry's main words.
+pub type Scanner {
+  pub readonly trie: read Trie,
+  pub readonly commas: read Commas,
+  pub readonly label: Str,
+  pub readonly tokens: [Token],
+  pub readonly words: ProofOnly<List<Word>>,
+}
+  claim stand_for(@tokens, @words, @trie.vocabulary) and are_in_order(@words)
+  claim are_marked(@trie, @commas)
+
+pub inline fn Scanner.new(
   trie: Trie,
   commas: Commas,
   label: Str,
   tokens: [Token],
-  seams: [Seam],
   words: ProofOnly<List<Word>>,
-) -> List<Piece> {
+) -> Scanner {
   proved require stand_for(tokens, words, trie.vocabulary)
     and are_in_order(words)
     and are_marked(trie, commas)
-  proved require are_seams(seams, label, tokens)
-  claim every word in words {
+
+  Scanner { trie, commas, label, tokens, words }
+}
+
+// Returns what a scan would, if the label had had the joined words whole.
+pub fn Scanner.pieces(self, seams: [Seam]) -> List<Piece> {
+  proved require are_seams(seams, @label, @tokens)
+  claim every word in @words {
     any piece in result { covers(piece, word) }
   }
 
   claim are_apart(result)
-  claim every piece in result { is_true_to(piece, trie, commas, label, words) }
+  claim every piece in result { is_true_to(piece, @trie, @commas, @label, @words) }
 
   if not seams.has(:joined) {
-    found = matching.pieces(trie, commas, tokens, words)
-    proof reading_gives_pieces(found, trie, commas, label, words, words)
+    found = matching.pieces(@trie, @commas, @tokens, @words)
+    proof reading_gives_pieces(found, @trie, @commas, @label, @words, @words)
     return found
   }
 
   var joined = List<Token>(), first = 0
-  joined.reserve(tokens.size)
+  joined.reserve(@tokens.size)
   spec var reading: List<Word> = []
-  while first < tokens.size {
+  while first < @tokens.size {
     // The joined tokens stand for a reading of the words before `first`.
-    invariant has_read(reading, label, words, first) and stand_for(joined, reading, trie.vocabulary)
+    invariant has_read(reading, @label, @words, first)
+      and stand_for(joined, reading, @trie.vocabulary)
 
     var end = first + 1
-    while end < tokens.size and seams[end] == :joined { end += 1 }
+    while end < @tokens.size and seams[end] == :joined { end += 1 }
 
-    proof one_more_is_read(reading, label, words, first, end)
-    joined.push(joined_token(trie, label, tokens[first..end], proof_only(words[first..end])))
-    spec reading = reading + [joined_word(label, words[first..end])]
+    proof one_more_is_read(reading, @label, @words, first, end)
+    joined.push(@joined_token(first, end))
+    spec reading = reading + [joined_word(@label, @words[first..end])]
     first = end
   }
 
-  found = matching.pieces(trie, commas, joined, proof_only(reading))
-  proof reading_gives_pieces(found, trie, commas, label, words, reading)
+  found = matching.pieces(@trie, @commas, joined, proof_only(reading))
+  proof reading_gives_pieces(found, @trie, @commas, @label, @words, reading)
   found
 }
 
-fn joined_token(trie: Trie, label: Str, row: [Token], words: ProofOnly<List<Word>>) -> Token {
-  proved require not row.is_empty() and stand_for(row, words, trie.vocabulary)
-  claim result.stands_for(joined_word(label, words), trie.vocabulary)
+fn Scanner.joined_token(self, first: Size, end: Size) -> Token {
+  proved require first < end <= @tokens.size
+  claim result.stands_for(joined_word(@label, @words[first..end]), @trie.vocabulary)
 
+  row = @tokens[first..end]
   if row.size == 1 { return row[0] }
 
-  (key, hash) = trie.vocabulary.identify(spelling_of(text_of(label, row)))
-  proof tokens_have_letters(label, row, words)
+  (key, hash) = @trie.vocabulary.identify(spelling_of(text_of(@label, row)))
+  proof tokens_have_letters(@label, row, @words[first..end])
   Token { ..row[0], key, hash, end: row[row.size - 1].end }
 }
 
 // Returns each token's seam. The longest name settles those of the words that it has, and a broken
 // word that's in no name is left in fragments.
-pub fn seams_of(trie: Trie, commas: Commas, label: Str, tokens: [Token]) -> List<Seam> {
-  claim are_seams(result, label, tokens)
+pub fn Scanner.seams(self) -> List<Seam> {
+  claim are_seams(result, @label, @tokens)
 
-  if not any n in 1..tokens.size { is_broken_before(label, tokens, n) } {
-    return List.filled(tokens.size, :apart)
+  if not any n in 1..@tokens.size { is_broken_before(@label, @tokens, n) } {
+    return List.filled(@tokens.size, :apart)
   }
 
-  var seams = List.filled_by(tokens.size, n => unjoined_seam(label, tokens, n)), at = 0
-  while at < tokens.size {
-    invariant are_seams(seams, label, tokens)
+  var seams = List.filled_by(@tokens.size, n => @unjoined_seam(n)), at = 0
+  while at < @tokens.size {
+    invariant are_seams(seams, @label, @tokens)
 
-    name = longest_name(trie, commas, label, tokens[at..], seams[at..])
+    name = @longest_name(at, seams)
     for step in name {
-      invariant are_seams(seams, label, tokens)
+      invariant are_seams(seams, @label, @tokens)
 
-      seams[at + step.first + 1..at + step.end].fill(:joined)
+      seams[step.first + 1..step.end].fill(:joined)
     }
 
     // No name starts inside a word, so the rest of one that's in no name stays split.
-    at += name.last()?.end else 1
+    at = name.last()?.end else at + 1
     while seams.get(at) == :split { at += 1 }
   }
 
   seams
 }
 
-inline fn unjoined_seam(label: Str, tokens: [Token], n: Size) -> Seam {
-  if not is_broken_before(label, tokens, n) { return :apart }
-  if touches_may_contain(label, tokens, n) { :beside_mark } else { :split }
+inline fn Scanner.unjoined_seam(self, n: Size) -> Seam {
+  if not is_broken_before(@label, @tokens, n) { return :apart }
+  if touches_may_contain(@label, @tokens, n) { :beside_mark } else { :split }
 }
 
 pub fn made_whole(seams: [Seam]) -> List<Seam> {
@@ -124,23 +141,17 @@ pub fn made_whole(seams: [Seam]) -> List<Seam> {
 // `word_count` words that do, and `hash` is its edge's.
 data Step { first: Size, end: Size, word_count: Size, node: NodeId, hash: Hash }
 
-// Returns the words of the longest name that the tokens begin with, and that doesn't end inside a
-// broken word. None of these seams is joined yet.
+// Returns the words of the longest name that starts at token `from`, and that doesn't end inside a
+// broken word. No seam after that token is joined yet.
 //
 // Longer words are tried first, so they win a tie. Only steps that the trie has are followed, so
 // the dictionary limits the search, however many ways there are to join the fragments.
-fn longest_name(
-  trie: Trie,
-  commas: Commas,
-  label: Str,
-  tokens: [Token],
-  seams: [Seam],
-) -> List<Step> {
+fn Scanner.longest_name(self, from: Size, seams: [Seam]) -> List<Step> {
   claim are_joinable(result, seams)
 
   var best = List<Step>(), path = List<Step>(), untried = List<Step>()
-  start = Step { first: 0, end: 0, word_count: 0, node: root, hash: root_hash }
-  add_steps(trie, label, tokens, seams, start, edit untried)
+  start = Step { first: from, end: from, word_count: 0, node: root, hash: root_hash }
+  @add_steps(start, seams, edit untried)
   while untried.pop() is some(step) {
     invariant are_joinable(best, seams)
       and are_joinable(path, seams)
@@ -150,48 +161,41 @@ fn longest_name(
     path.push(step)
     if step.end > (best.last()?.end else 0)
         and seams.get(step.end) != :split
-        and trie.ingredient(step.node) is not none
-        and allows_commas(commas, step.node, path.map(word => tokens[word.first])) {
+        and @trie.ingredient(step.node) is not none
+        and allows_commas(@commas, step.node, path.map(word => @tokens[word.first])) {
       best = path
     }
 
-    add_steps(trie, label, tokens, seams, step, edit untried)
+    @add_steps(step, seams, edit untried)
   }
 
   best
 }
 
 // Adds each step that can follow the last, from the shortest word to the longest.
-fn add_steps(
-  trie: Trie,
-  label: Str,
-  tokens: [Token],
-  seams: [Seam],
-  last: Step,
-  edit untried: List<Step>,
-) {
+fn Scanner.add_steps(self, last: Step, seams: [Seam], edit untried: List<Step>) {
   claim if are_joinable(old untried, seams) { are_joinable(untried, seams) }
 
   first = last.end
-  token = tokens.get(first) else return
+  token = @tokens.get(first) else return
   var key = token.key, word_hash = token.hash, end = first + 1
   loop {
     invariant if are_joinable(old untried, seams) { are_joinable(untried, seams) }
     invariant every n in first + 1..end { n < seams.size and seams[n] != :apart }
 
     hash = edge_hash(last.hash, word_hash)
-    if trie.child(last.node, key, hash) is some(node) {
+    if @trie.child(last.node, key, hash) is some(node) {
       untried.push(Step { first, end, word_count: last.word_count + 1, node, hash })
     }
 
     if seams.get(end) is none | some(:apart) { return }
 
     end += 1
-    spelling = spelling_of(text_of(label, tokens[first..end]))
+    spelling = spelling_of(text_of(@label, @tokens[first..end]))
 
     // No further fragment could make it a known word, and there may be a million of them.
-    if spelling.size > trie.vocabulary.most_chunks { return }
-    (key, word_hash) = trie.vocabulary.identify(spelling)
+    if spelling.size > @trie.vocabulary.most_chunks { return }
+    (key, word_hash) = @trie.vocabulary.identify(spelling)
   }
 }
 

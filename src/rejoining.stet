@@ -6,7 +6,7 @@
 import ./entries {
   Entry, are_apart, are_entries_of, end_of_entry, entries_of, pieces_by_word, rescan,
 }
-import ./joining { Seam, are_seams, made_whole }
+import ./joining { Scanner, Seam, are_seams, made_whole }
 import ./matching { Commas, Piece, are_marked }
 import ./reading { are_in_order, label_words }
 import ./terms { Term, are_terms, word_count }
@@ -39,10 +39,8 @@ pub fn mended(
   if not draft.seams.has(:split) { return take draft.entries }
 
   // With every word whole, no fragment is in a name, and so none holds two entries together.
-  whole = pieces_by_word(
-    tokens,
-    joining.pieces(trie, commas, label, tokens, made_whole(draft.seams), proof_only(words)),
-  )
+  scanner = Scanner.new(trie, commas, label, tokens, proof_only(words))
+  whole = pieces_by_word(tokens, scanner.pieces(made_whole(draft.seams)))
 
   scanned = pieces_by_word(tokens, draft.pieces)
   entry_at = entries_by_word(tokens, draft.entries)
@@ -70,7 +68,7 @@ pub fn mended(
 
   if seams == draft.seams { return take draft.entries }
 
-  pieces = joining.pieces(trie, commas, label, tokens, seams, proof_only(words))
+  pieces = scanner.pieces(seams)
   spliced(draft.entries, is_in_doubt, entries_of(trie, commas, label, terms, tokens, pieces))
 }
 
