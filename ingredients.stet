@@ -8,13 +8,10 @@ import ./src/amounts
 import ./src/characters
 import ./src/entries
 import ./src/id_table { Hash }
-import ./src/joining
 import ./src/lines { part_lines }
 import ./src/matching { Commas, allows_comma, are_marked }
 import ./src/reading { Word, label_words, words_of }
-import ./src/rejoining { Draft }
 import ./src/spelling { spelling_of }
-import ./src/terms { terms_of }
 import ./src/trie { NodeId, Phrase, Trie, edge_hash, phrase_of, root, root_hash }
 import ./src/vocabulary { unknown_key }
 import ./src/words { Token, stand_for }
@@ -378,15 +375,7 @@ pub fn Dictionary.entries(self, label: Str) -> List<Entry> {
   // of those names has words both inside and outside a note.
   claim every entry in result { entries.is_right(entry, @trie, @commas, label) }
 
-  proof reading.words_are_slices(label, 0, true)
-  var tokens = @tokens(label)
-  is_one_to_a_line = part_lines(label, edit tokens)
-  terms = terms_of(label, tokens, is_one_to_a_line)
-  scanner = joining.Scanner.new(@trie, @commas, label, tokens, proof_only(found))
-  seams = scanner.seams()
-  pieces = scanner.pieces(seams)
-  listed = entries.entries_of(@trie, @commas, label, terms, tokens, pieces)
-  rejoining.mended(@trie, @commas, label, terms, tokens, Draft { seams, pieces, entries: listed })
+  entries.entries_of(@trie, @commas, label)
 }
 
 fn Dictionary.tokens(self, text: Str) -> List<Token> { words.tokens(text, @trie.vocabulary) }

@@ -1,15 +1,16 @@
-// Groups a label's terms into entries, and gives each its verdict.
+// Reads a label as a list of entries. `entries_of` has the steps in order, and the parts in
+// src/entries/ have the details.
 
-part proofs/entries
+part entries/parting, entries/verdicts, entries/second_scan, entries/rereading, proofs/entries
 
 import ./joining {
-  Scanner, Seam, are_seams, is_in_name, is_name, is_piece_of, is_true_to, made_whole,
-  starts_no_name,
+  Scanner, Seam, are_seams, is_in_name, is_name, is_piece_of, made_whole, starts_no_name,
 }
-import ./marks { are_all_of, is_inner_fragment, is_inside_word }
+import ./lines { part_lines }
+import ./marks { is_inner_fragment, is_inside_word }
 import ./matching { Commas, Piece, are_marked, covers }
-import ./reading { Word, are_in_order, is_slice, label_words }
-import ./terms { Parting, Term, are_terms, is_term, word_count }
+import ./reading { Word, are_in_order, is_slice, label_words, words_are_slices }
+import ./terms { Parting, Term, are_terms, is_term, terms_of, word_count }
 import ./trie { Trie }
 import ./words { Token, stand_for }
 
@@ -19,49 +20,89 @@ pub data Note { start: Size, end: Size }
 
 pub data Entry { start: Size, end: Size, verdict: Verdict, notes: List<Note>, may_contain: Bool }
 
-// `pieces` is the label's scan, with its broken words joined.
-pub fn entries_of(
-  trie: Trie,
-  commas: Commas,
-  label: Str,
-  terms: [Term],
-  tokens: [Token],
-  pieces: [Piece],
-) -> List<Entry> {
+pub fn entries_of(trie: Trie, commas: Commas, text: Str) -> List<Entry> {
+  proved require are_marked(trie, commas)
+  claim are_entries_of(result, trie, commas, text)
+
+  // The text is split into words, and those are grouped into main words and asides.
+  proof words_are_slices(text, 0, true)
+  var tokens = words.tokens(text, trie.vocabulary)
+  is_one_to_a_line = part_lines(text, edit tokens)
+  terms = terms_of(text, tokens, is_one_to_a_line)
+  scanner = Scanner.new(trie, commas, text, tokens, proof_only(label_words(text)))
+  label = Label { scanner, terms }
+
+  // For most labels, the first draft is the answer.
+  first = label.draft(scanner.seams())
+  if not first.seams.has(:split) { return take first.entries }
+
+  // A word that it left in fragments may be known when it's whole.
+  whole = label.scan(made_whole(first.seams))
+  rejoined = label.rejoined_entries(first.seams, whole)
+  seams = label.with_known_words_joined(first.seams, whole, rejoined)
+  if seams == first.seams { return take first.entries }
+
+  // If so, a second draft replaces the entries that are in doubt.
+  is_in_doubt = label.doubts(first, rejoined)
+  spliced(first.entries, is_in_doubt, label.draft(seams).entries)
+}
+
+// A label's words and terms, with the dictionary that it's read by.
+type Label { scanner: Scanner, terms: [Term] }
+  claim @scanner.words == label_words(@scanner.label)
+  claim are_terms(@terms, @scanner.label) and word_count(@terms) == @scanner.tokens.size
+
+// An entry's terms are the label's from `first` up to `end`.
+data Span { first: Size, end: Size }
+
+// The entries that one choice of seams leads to. Each of them has a span.
+data Draft { seams: List<Seam>, by_word: List<Piece>, spans: List<Span>, entries: List<Entry> }
+
+// Scans the label, parts it into entries, and gives each its notes and its verdict.
+fn Label.draft(self, take seams: List<Seam>) -> Draft {
+  spec trie = @scanner.trie
+  spec commas = @scanner.commas
+  spec label = @scanner.label
   spec words = label_words(label)
 
-  proved require stand_for(tokens, words, trie.vocabulary)
-    and are_in_order(words)
-    and are_marked(trie, commas)
-  proved require are_terms(terms, label) and word_count(terms) == words.size
-  proved require matching.are_apart(pieces)
-  proved require every piece in pieces { is_true_to(piece, trie, commas, label, words) }
+  proved require are_seams(seams, label, @scanner.tokens)
+  claim result.seams == old seams and are_entries_of(result.entries, trie, commas, label)
 
-  claim are_entries_of(result, trie, commas, label)
+  by_word = @scan(seams)
+  spans = @parted(by_word)
+  var entries = List<Entry>()
+  entries.reserve(spans.size)
+  for _at, span in spans {
+    invariant every entry in entries {
+      end_of(spans[.._at]) > 0 and entry.end <= @terms[end_of(spans[.._at]) - 1].end
+    }
 
-  by_word = pieces_by_word(tokens, pieces)
-  proof pieces_do_not_overlap(pieces)
-  var entries = List<Entry>(), first = 0
-  while first < terms.size {
-    invariant every entry in entries { first > 0 and entry.end <= terms[first - 1].end }
     invariant every entry in entries { is_right(entry, trie, commas, label) }
-    invariant every n in 0..word_count(terms[..first]) {
+    invariant every n in 0..word_count(@terms[..end_of(spans[.._at])]) {
       any entry in entries { has_word(entry, words[n]) }
     }
 
-    invariant first >= terms.size or not is_inner_fragment(label, terms[first].first_word)
-    invariant every n in 1..word_count(terms[..first]) { is_kept_whole(entries, label, n) }
+    invariant every n in 1..word_count(@terms[..end_of(spans[.._at])]) {
+      is_kept_whole(entries, label, n)
+    }
 
-    end = end_of_entry(label, terms, tokens, by_word, first)
-    entries.push(entry_of(trie, commas, label, terms[first..end], tokens, by_word))
-    first = end
+    entries.push(@entry_of(@terms_in(span), by_word))
   }
 
-  entries
+  Draft { seams, by_word, spans, entries }
 }
 
-// Returns the piece that each word is in.
-pub fn pieces_by_word(tokens: [Token], pieces: [Piece]) -> List<Piece> {
+// This is the first scan, which takes in the asides. It returns the piece that each word is in.
+fn Label.scan(self, seams: [Seam]) -> List<Piece> {
+  proved require are_seams(seams, @scanner.label, @scanner.tokens)
+  claim @is_scan(result)
+
+  pieces = @scanner.pieces(seams)
+  proof pieces_do_not_overlap(pieces)
+  pieces_by_word(@scanner.tokens, pieces)
+}
+
+fn pieces_by_word(tokens: [Token], pieces: [Piece]) -> List<Piece> {
   claim result.size == tokens.size and every n, piece in result {
     pieces.has(piece) and piece.start <= tokens[n].start and tokens[n].end <= piece.end
   }
@@ -77,255 +118,7 @@ pub fn pieces_by_word(tokens: [Token], pieces: [Piece]) -> List<Piece> {
   by_word
 }
 
-// An entry is a part, and any parts after it that have only asides and are parted only by stops.
-pub fn end_of_entry(
-  label: Str,
-  terms: [Term],
-  tokens: [Token],
-  by_word: [Piece],
-  first: Size,
-) -> Size {
-  claim if first < terms.size { first < result <= terms.size }
-  claim if result < terms.size and are_all_of(tokens, label) {
-    not is_inner_fragment(label, terms[result].first_word)
-  }
-
-  var end = end_of_part(label, terms, tokens, by_word, first)
-  while end < terms.size and terms[end].before.parting == :stop {
-    next = end_of_part(label, terms, tokens, by_word, end)
-    if not terms[end..next].all(term => term.is_aside) { break }
-    end = next
-  }
-
-  end
-}
-
-fn end_of_part(label: Str, terms: [Term], tokens: [Token], by_word: [Piece], first: Size) -> Size {
-  claim if first < terms.size { first < result <= terms.size }
-  claim if result < terms.size and are_all_of(tokens, label) {
-    not is_inner_fragment(label, terms[result].first_word)
-  }
-
-  var end = first + 1
-  while end < terms.size and parting_before(label, terms[end], tokens, by_word) == :joined {
-    end += 1
-  }
-
-  end
-}
-
-// Nothing parts a name that the scan found, or a broken word.
-fn parting_before(label: Str, term: Term, tokens: [Token], by_word: [Piece]) -> Parting {
-  if term.before.parting == :joined { return :joined }
-
-  piece = by_word[term.first_word]
-  is_inside_name = piece.ingredient is not none and piece.start < term.start
-  if is_inside_name or is_inside_word(label, tokens, term.first_word) {
-    :joined
-  } else {
-    term.before.parting
-  }
-}
-
-fn entry_of(
-  trie: Trie,
-  commas: Commas,
-  label: Str,
-  terms: [Term],
-  tokens: [Token],
-  by_word: [Piece],
-) -> Entry {
-  spec words = label_words(label)
-
-  proved require stand_for(tokens, words, trie.vocabulary)
-    and are_in_order(words)
-    and are_marked(trie, commas)
-  proved require are_in_a_row(terms, label)
-  proved require by_word.size == words.size
-    and are_shared(by_word, words)
-    and every n, piece in by_word { is_piece_of(piece, words[n], trie, commas, label, words) }
-  claim result.is_made_of(terms, trie, commas, label)
-
-  unknown = Entry {
-    start: terms[0].start,
-    end: terms[terms.size - 1].end,
-    verdict: :unknown,
-    notes: [],
-    may_contain: terms[0].before.follows_mark,
-  }
-
-  if terms.all(term => term.is_aside) { return unknown }
-
-  var rescanned: u32? = none
-  if terms.any(term => not term.is_aside and by_word[term.first_word].ingredient is none) {
-    rescanned =
-      rescan(trie, commas, label, terms, tokens, proof_only(words))?.number else return unknown
-  }
-
-  var notes = List<Note>()
-  for _at, term in terms {
-    invariant are_asides(notes, terms)
-    invariant every j, other in terms {
-      is_noted(other, notes) == (j < _at and is_note(other, by_word, rescanned))
-    }
-
-    invariant every j in 0.._at {
-      rescanned is not none or not (is_noted(terms[j], notes) and shares_name(terms[j], by_word))
-    }
-
-    if not is_note(term, by_word, rescanned) { continue }
-
-    // The text can't say whether "Lanolin (alcohol free)" names Lanolin Alcohol.
-    if rescanned is none and shares_name(term, by_word) { return unknown }
-    notes.push(Note { start: term.start, end: term.end })
-  }
-
-  spec source = Source.of(terms, notes, trie, commas, label)
-  var numbers = List<u32>()
-  for _at, term in terms {
-    invariant are_named(numbers, terms, source)
-    invariant every j in 0.._at {
-      is_noted(terms[j], notes) or is_all_named(terms[j], numbers, source)
-    }
-
-    spec before = numbers
-    for n in term.first_word..term.end_word {
-      invariant are_named(numbers, terms, source)
-      invariant every number in before { numbers.has(number) }
-      invariant is_noted(term, notes) or every i in term.first_word..n {
-        any number in numbers { is_named(term, i, number, source) }
-      }
-
-      if number_of(term, by_word[n], rescanned) is some(number) {
-        prove is_named(term, n, number, source) by {
-          if rescanned is none {
-            unshared_name_counts(by_word[n], by_word, source)
-          } else if term.is_aside {
-            enclosed_name_counts(by_word[n], _at, source)
-          }
-        }
-
-        numbers.push(number)
-      }
-    }
-  }
-
-  verdict = verdict_of(numbers)
-  prove are_named(verdict.numbers(), terms, source)
-  prove every term in terms {
-    is_noted(term, notes) or is_all_named(term, verdict.numbers(), source)
-  } by {
-    if not is_noted(term, notes) {
-      repeats_name_nothing(term, numbers, verdict.numbers(), source)
-    }
-  }
-
-  Entry { ..unknown, verdict, notes }
-}
-
-// `seams` has one for each main word.
-pub data Rescan { number: u32, seams: List<Seam> }
-
-// Scans an entry's main words alone, and returns their ingredient if they're all in names of one.
-// This goes by their tokens, since their text alone might be one to a line when the label isn't.
-pub fn rescan(
-  trie: Trie,
-  commas: Commas,
-  label: Str,
-  terms: [Term],
-  tokens: [Token],
-  words: ProofOnly<List<Word>>,
-) -> Rescan? {
-  proved require stand_for(tokens, words, trie.vocabulary)
-    and are_in_order(words)
-    and are_marked(trie, commas)
-  proved require every j, term in terms {
-    term.first_word < words.size and every i in 0..j { terms[i].first_word < term.first_word }
-  }
-
-  claim if result?.number is some(number) {
-    every term in terms {
-      term.is_aside
-        or is_in_name(words[term.first_word], number, trie, commas, label, main_words(terms, words))
-    }
-  }
-
-  main = main_tokens(trie, terms, tokens, words)
-  proof main_words_are_in_order(terms, words)
-  scanner = Scanner.new(trie, commas, label, main, proof_only(main_words(terms, words)))
-  seams = scanner.seams()
-  if sole_ingredient(scanner.pieces(seams)) is some(number) { return Rescan { number, seams } }
-
-  // A longer name may have taken a word's fragments and led nowhere, so the words are tried whole.
-  if not seams.has(:split) { return none }
-
-  whole = made_whole(seams)
-  Rescan { number: try sole_ingredient(scanner.pieces(whole)), seams: whole }
-}
-
-// Returns the ingredient that every piece names, if there's one.
-fn sole_ingredient(pieces: [Piece]) -> u32? {
-  number = try pieces[0].ingredient
-  if pieces.all(piece => piece.ingredient == number) { number } else { none }
-}
-
-fn main_tokens(
-  _trie: Trie,
-  terms: [Term],
-  tokens: [Token],
-  words: ProofOnly<List<Word>>,
-) -> List<Token> {
-  proved require stand_for(tokens, words, _trie.vocabulary)
-  claim stand_for(result, main_words(terms, words), _trie.vocabulary)
-
-  var main = List<Token>(), follows_comma = true
-  for _at, term in terms {
-    invariant stand_for(main, main_words(terms[.._at], words), _trie.vocabulary)
-    invariant follows_comma == ends_in_comma(terms[.._at])
-
-    follows_comma |= term.before.has_comma
-    if term.is_aside { continue }
-    main.push(Token { ..tokens[term.first_word], follows_comma })
-    follows_comma = false
-  }
-
-  main
-}
-
-// The number of the name that a word is in, given its term and its piece of the first scan. After
-// a second scan, a name from the first counts only if it's wholly inside an aside.
-fn number_of(term: Term, piece: Piece, rescanned: u32?) -> u32? {
-  if rescanned is none { return piece.ingredient }
-  if not term.is_aside { return rescanned }
-  if is_inside(piece, term) { piece.ingredient } else { none }
-}
-
-fn is_note(term: Term, by_word: [Piece], rescanned: u32?) -> Bool {
-  term.is_aside
-    and any n in term.first_word..term.end_word { number_of(term, by_word[n], rescanned) is none }
-}
-
-// Whether a name of the first scan has words both inside and outside the term.
-fn shares_name(term: Term, by_word: [Piece]) -> Bool {
-  any n in term.first_word..term.end_word {
-    by_word[n].ingredient is not none and not is_inside(by_word[n], term)
-  }
-}
-
-fn is_inside(piece: Piece, term: Term) -> Bool {
-  term.start <= piece.start and piece.end <= term.end
-}
-
-fn verdict_of(numbers: [u32]) -> Verdict {
-  claim result is not :unknown
-    and every number: u32 { result.numbers().has(number) == numbers.has(number) }
-  claim if result is :mixed(all) {
-    any number in all { number != all[0] }
-  }
-
-  first = numbers[0]
-  if numbers.all(number => number == first) { :one(first) } else { :mixed(Set.of(numbers).keys()) }
-}
+inline fn Label.terms_in(self, span: Span) -> [Term] { @terms[span.first..span.end] }
 
 // The claims are written in these terms.
 
@@ -421,6 +214,31 @@ spec fn has_unnamed_word(term: Term, source: Source) -> Bool {
       and starts_no_name(word, source.trie, source.commas, source.label, source.words)
   }
 }
+
+// Each word has the piece of a scan that it's in.
+spec fn Label.is_scan(self, by_word: [Piece]) -> Bool {
+  words = label_words(@scanner.label)
+  by_word.size == words.size and are_shared(by_word, words) and every n, piece in by_word {
+    is_piece_of(piece, words[n], @scanner.trie, @scanner.commas, @scanner.label, words)
+  }
+}
+
+// The spans follow one another from the first term on, and none starts inside a broken word.
+spec fn Label.are_spans(self, spans: [Span]) -> Bool {
+  every j, span in spans {
+    span.first == end_of(spans[..j])
+      and span.first < span.end <= @terms.size
+      and @may_part_at(span.first)
+      and @may_part_at(span.end)
+  }
+}
+
+spec fn Label.may_part_at(self, at: Int) -> Bool {
+  term = @terms.get(at) else return true
+  not is_inner_fragment(@scanner.label, term.first_word)
+}
+
+spec fn end_of(spans: [Span]) -> Int { spans.last()?.end else 0 }
 
 // A word's piece is also the piece of each other word that it covers.
 spec fn are_shared(by_word: [Piece], words: [Word]) -> Bool {
