@@ -3,120 +3,92 @@
 part of entries
 
 fn Label.entry_of(self, terms: [Term], by_word: [Piece]) -> Entry {
-  spec trie = @scanner.trie
-  spec commas = @scanner.commas
-  spec label = @scanner.label
+  proved require are_in_a_row(terms, @scanner.label) and @is_scan(by_word)
+  claim result.is_made_of(terms, @scanner.trie, @scanner.commas, @scanner.label)
 
-  proved require are_in_a_row(terms, label) and @is_scan(by_word)
-  claim result.is_made_of(terms, trie, commas, label)
+  proof row_is_consecutive(terms, @scanner.label)
+  if terms.all(term => term.is_aside) { return unknown_entry(terms) }
 
-  unknown = Entry {
+  if terms.any(term => not term.is_aside and by_word[term.first_word].ingredient is none) {
+    number = @second_scan(terms)?.number else return unknown_entry(terms)
+    pieces = after_second_scan(terms, by_word, number)
+    entry = known_entry(terms, pieces)
+    proof second_scan_makes_entry(self, entry, terms, by_word, number, pieces)
+    return entry
+  }
+
+  // The text can't say whether "Lanolin (alcohol free)" names Lanolin Alcohol.
+  if terms.any(term => is_note_with_part_of_name(term, by_word)) { return unknown_entry(terms) }
+
+  entry = known_entry(terms, by_word[terms[0].first_word..terms[terms.size - 1].end_word])
+  proof first_scan_makes_entry(self, entry, terms, by_word)
+  entry
+}
+
+inline fn unknown_entry(terms: [Term]) -> Entry {
+  Entry {
     start: terms[0].start,
     end: terms[terms.size - 1].end,
     verdict: :unknown,
     notes: [],
     may_contain: terms[0].before.follows_mark,
   }
+}
 
-  if terms.all(term => term.is_aside) { return unknown }
+// `pieces` has one for each of the entry's words, from whichever scan counts for that word.
+inline fn known_entry(terms: [Term], pieces: [Piece]) -> Entry {
+  proved require are_consecutive(terms)
+  claim result.comes_from(terms, pieces)
 
-  var rescanned: u32? = none
-  if terms.any(term => not term.is_aside and by_word[term.first_word].ingredient is none) {
-    rescanned = @second_scan(terms)?.number else return unknown
+  Entry { ..unknown_entry(terms), verdict: verdict_of(pieces), notes: notes_of(terms, pieces) }
+}
+
+fn verdict_of(pieces: [Piece]) -> Verdict {
+  claim is_verdict_of(result, pieces)
+
+  named = pieces.first_where(piece => piece.ingredient is not none)
+  first = named?.ingredient else panic("a known entry has a name")
+  if pieces.all(piece => piece.ingredient is none or piece.ingredient == first) {
+    :one(first)
+  } else {
+    :mixed(Set.of(pieces.filter_map(piece => piece.ingredient)).keys())
   }
+}
+
+fn notes_of(terms: [Term], pieces: [Piece]) -> List<Note> {
+  proved require are_consecutive(terms)
+  claim are_notes_of(result, terms, pieces)
 
   var notes = List<Note>()
   for _at, term in terms {
     invariant are_asides(notes, terms)
     invariant every j, other in terms {
-      is_noted(other, notes) == (j < _at and is_note(other, by_word, rescanned))
+      is_noted(other, notes) == (j < _at and other.is_aside and lacks_name(other, terms, pieces))
     }
 
-    invariant every j in 0.._at {
-      rescanned is not none or not (is_noted(terms[j], notes) and shares_name(terms[j], by_word))
-    }
-
-    if not is_note(term, by_word, rescanned) { continue }
-
-    // The text can't say whether "Lanolin (alcohol free)" names Lanolin Alcohol.
-    if rescanned is none and shares_name(term, by_word) { return unknown }
-    notes.push(Note { start: term.start, end: term.end })
-  }
-
-  spec source = Source.of(terms, notes, trie, commas, label)
-  var numbers = List<u32>()
-  for _at, term in terms {
-    invariant are_named(numbers, terms, source)
-    invariant every j in 0.._at {
-      is_noted(terms[j], notes) or is_all_named(terms[j], numbers, source)
-    }
-
-    spec before = numbers
-    for n in term.first_word..term.end_word {
-      invariant are_named(numbers, terms, source)
-      invariant every number in before { numbers.has(number) }
-      invariant is_noted(term, notes) or every i in term.first_word..n {
-        any number in numbers { is_named(term, i, number, source) }
-      }
-
-      if number_of(term, by_word[n], rescanned) is some(number) {
-        prove is_named(term, n, number, source) by {
-          if rescanned is none {
-            unshared_name_counts(by_word[n], by_word, source)
-          } else if term.is_aside {
-            enclosed_name_counts(by_word[n], _at, source)
-          }
-        }
-
-        numbers.push(number)
-      }
+    first = terms[0].first_word
+    if is_note(term, pieces[term.first_word - first..term.end_word - first]) {
+      notes.push(Note { start: term.start, end: term.end })
     }
   }
 
-  verdict = verdict_of(numbers)
-  prove are_named(verdict.numbers(), terms, source)
-  prove every term in terms {
-    is_noted(term, notes) or is_all_named(term, verdict.numbers(), source)
-  } by {
-    if not is_noted(term, notes) {
-      repeats_name_nothing(term, numbers, verdict.numbers(), source)
-    }
-  }
-
-  Entry { ..unknown, verdict, notes }
+  notes
 }
 
-// The number of the name that a word is in, given its term and its piece of the first scan. After
-// a second scan, a name from the first counts only if it's wholly inside an aside.
-fn number_of(term: Term, piece: Piece, rescanned: u32?) -> u32? {
-  if rescanned is none { return piece.ingredient }
-  if not term.is_aside { return rescanned }
-  if is_inside(piece, term) { piece.ingredient } else { none }
+// A note is an aside that has a word in no name. `pieces` has one for each of the term's words.
+fn is_note(term: Term, pieces: [Piece]) -> Bool {
+  term.is_aside and pieces.any(piece => piece.ingredient is none)
 }
 
-fn is_note(term: Term, by_word: [Piece], rescanned: u32?) -> Bool {
-  term.is_aside
-    and any n in term.first_word..term.end_word { number_of(term, by_word[n], rescanned) is none }
-}
+// Whether the term is a note, and a name of the first scan has words both inside and outside it.
+fn is_note_with_part_of_name(term: Term, by_word: [Piece]) -> Bool {
+  if not term.is_aside { return false }
 
-// Whether a name of the first scan has words both inside and outside the term.
-fn shares_name(term: Term, by_word: [Piece]) -> Bool {
-  any n in term.first_word..term.end_word {
-    by_word[n].ingredient is not none and not is_inside(by_word[n], term)
-  }
+  pieces = by_word[term.first_word..term.end_word]
+  is_note(term, pieces)
+    and pieces.any(piece => piece.ingredient is not none and not is_inside(piece, term))
 }
 
 fn is_inside(piece: Piece, term: Term) -> Bool {
   term.start <= piece.start and piece.end <= term.end
-}
-
-fn verdict_of(numbers: [u32]) -> Verdict {
-  claim result is not :unknown
-    and every number: u32 { result.numbers().has(number) == numbers.has(number) }
-  claim if result is :mixed(all) {
-    any number in all { number != all[0] }
-  }
-
-  first = numbers[0]
-  if numbers.all(number => number == first) { :one(first) } else { :mixed(Set.of(numbers).keys()) }
 }
