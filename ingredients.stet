@@ -1,8 +1,11 @@
 // Finds the ingredients in a cosmetics label, by a dictionary of their names and synonyms.
+//
+// This file has the public calls and their claims. src/phrases.stet has the helpers that store and
+// find phrases, src/entries.stet reads entries, and src/matching.stet scans.
 
 pub module
 
-part proofs/ingredients
+part src/phrases, proofs/ingredients
 
 import ./src/amounts
 import ./src/characters
@@ -64,240 +67,26 @@ pub fn Dictionary.new() -> Dictionary {
   Dictionary { trie: Trie.new(), commas: Set(), litter: 0, size: 0 }
 }
 
-// Makes a phrase a name of an ingredient. For a synonym, add another phrase with the same number.
-// Adding a phrase again with other commas lets labels have those commas too.
-pub fn Dictionary.add(edit self, phrase: Str, ingredient: Ingredient) fails Refusal {
-  claim if fails { identical(self, old self) }
-  claim if succeeds { @has_added(old self, words_of(phrase), ingredient) }
+// Returns a label's entries, in order. Every word is in one of them. README.md says where they
+// part, and how each gets its verdict.
+pub fn Dictionary.entries(self, label: Str) -> List<Entry> {
+  spec found = label_words(label)
 
-  // It's refused for these reasons and no others.
-  claim (fails :no_words) == words_of(phrase).is_empty()
-  claim if (old self).ingredient_of(phrase_in(phrase)) is some(other) and other != ingredient {
-    fails :taken(other)
+  // The entries are in order and don't overlap, so no word is in two.
+  claim entries.are_apart(result)
+  claim every entry in result { reading.is_slice(label, entry.start, entry.end) }
+  claim every word in found {
+    any entry in result { entries.has_word(entry, word) }
   }
 
-  claim if fails :taken(other) {
-    other != ingredient and (old self).ingredient_of(phrase_in(phrase)) == other
-  }
+  // No entry ends between two fragments of a broken word, except at a side of "May contain".
+  claim every n in 1..found.size { entries.is_kept_whole(result, label, n) }
 
-  claim if fails :full { (old @trie).lacks_room_for(words_of(phrase).size) }
+  // Each word of a known entry is in a name of its ingredients, or in an aside that's a note. None
+  // of those names has words both inside and outside a note.
+  claim every entry in result { entries.is_right(entry, @trie, @commas, label) }
 
-  // `get` returns what was added, and no name that it knew is lost or changed.
-  claim if succeeds and @get(phrase) returns found { found == ingredient }
-  claim every other: Text {
-    if (old self).get(other) returns some(number) and @get(other) returns found { found == number }
-  }
-
-  if @add_if_room(phrase, ingredient) { return }
-  if @litter == 0 { fail :full }
-
-  var swept = @swept()
-  if not swept.add_if_room(phrase, ingredient) { fail :full }
-  self = swept
-}
-
-// Returns false, having changed nothing, if the trie has no room.
-simd fn Dictionary.add_if_room(edit self, phrase: Str, ingredient: Ingredient) -> Bool
-    fails Refusal {
-  spec words = words_of(phrase)
-  spec known = (old self).ingredient_of(phrase_in(phrase))
-
-  claim if succeeds and result {
-    @has_added(old self, words, ingredient)
-  } else {
-    identical(self, old self)
-  }
-
-  claim if succeeds and not result { (old @trie).lacks_room_for(words.size) }
-  claim (fails :no_words) == words.is_empty()
-  claim if known is some(other) and other != ingredient { fails :taken(other) }
-  claim if fails :taken(other) { other != ingredient and known == other }
-  claim never fails :full
-  claim @trie.max_edges == old @trie.max_edges
-
-  tokens = @tokens(phrase)
-  proof trie.no_words_lead_to_root(@trie, words)
-  if tokens.is_empty() { fail :no_words }
-
-  path = @path(tokens, phrase)
-  existing = if path.word_count == tokens.size { @trie.ingredient(path.node) } else { none }
-  prove existing == known
-  if existing is some(other) and other != ingredient { fail :taken(other) }
-  if not @trie.has_room_for(tokens.size - path.word_count) { return false }
-
-  node = extend(edit @trie, path, phrase, tokens)
-  proof growing_keeps_commas(old @trie, @trie, @commas)
-  spec extended = @trie
-  @trie.set_ingredient(node, ingredient)
-  proof growing_keeps_commas(extended, @trie, @commas)
-  if existing is none { @size += 1 }
-
-  if tokens[1..].any(token => token.follows_comma) {
-    @allow_commas(node, tokens, proof_only(words))
-  } else {
-    prove every at in 1..words.size { not words[at].follows_comma } by {
-      prove tokens[1..][at - 1] == tokens[at]
-    }
-  }
-
-  true
-}
-
-// Adds nodes for the words that come after the path, and returns the whole phrase's node.
-inline fn extend(edit into: Trie, path: Path, phrase: Str, tokens: [Token]) -> NodeId {
-  spec words = words_of(phrase)
-
-  proved require stand_for(tokens, words, into.vocabulary) and path.follows(into, words)
-  claim into.node_of(phrase_in(phrase)) == result and into.has_grown_from(old into)
-  claim every other: Phrase { into.ingredient_of(other) == (old into).ingredient_of(other) }
-
-  proof reading.words_are_spelled(phrase, 0, true)
-  var Path { node, hash, word_count } = path
-  for at in word_count..tokens.size {
-    invariant into.node_of(phrase_of(words, at)) == node and hash == phrase_of(words, at).hash()
-    invariant every more in at + 1..words.size + 1 { into.node_of(phrase_of(words, more)) is none }
-    invariant into.has_grown_from(old into) and into.vocabulary.has_keys_of(old into.vocabulary)
-
-    token = tokens[at]
-    prove token.stands_for(words[at], old into.vocabulary)
-    word = if token.key == unknown_key {
-      into.intern_spelling(spelling_of(phrase[token.start..token.end]))
-    } else {
-      into.intern(token.key, token.hash)
-    }
-
-    prove into.vocabulary.word(word) == words[at].spelling
-    proof trie.one_more_word(words, at)
-    prove into.has(node) and into.phrase(node) == phrase_of(words, at)
-    hash = edge_hash(hash, token.hash)
-    node = into.add_child(node, word, hash)
-  }
-
-  node
-}
-
-fn Dictionary.allow_commas(edit self, last: NodeId, tokens: [Token], words: ProofOnly<List<Word>>) {
-  spec phrase = phrase_of(words, words.size)
-
-  proved require @trie.node_of(phrase) == last and @ingredient_of(phrase) is not none
-  proved require tokens.size == words.size
-    and every at, token in tokens { token.follows_comma == words[at].follows_comma }
-  claim @size == old @size and @trie.has_nodes_of(old @trie)
-  claim every other: Phrase { @ingredient_of(other) == (old self).ingredient_of(other) }
-  claim every other: Phrase {
-    every count: Int {
-      @allows_comma(other, count)
-        == ((old self).allows_comma(other, count) or (other == phrase and has_comma(words, count)))
-    }
-  }
-
-  var node = last
-  for at in reverse 1..tokens.size {
-    invariant are_marked(@trie, @commas) and @trie.has_nodes_of(old @trie)
-    invariant @trie.has(node) and @trie.phrase(node) == phrase_of(words, at)
-    invariant every other: Phrase {
-      @trie.ingredient_of(other) == (old @trie).ingredient_of(other)
-    }
-
-    invariant every id: NodeId {
-      every count: Int {
-        @commas.has((id, count))
-          == ((old @commas).has((id, count))
-            or (id == last and count >= at and has_comma(words, count)))
-      }
-    }
-
-    proof trie.one_more_word(words, at)
-    proof trie.node_follows_parent(@trie, node)
-    node = @trie.parent(node)
-    if tokens[at].follows_comma {
-      spec unmarked = @trie
-      spec fewer = @commas
-      @commas.add((last, at))
-      @trie.mark_comma_after(node)
-      proof growing_keeps_commas(unmarked, @trie, fewer)
-      proof trie.first_words(words, words.size, at)
-      prove @trie.is_marked(phrase.first(at)) and @trie.phrase(last) == phrase
-      proof unfold are_marked(@trie, fewer)
-      proof unfold are_marked(@trie, @commas)
-    }
-  }
-}
-
-// Returns the ingredient that exactly this phrase names.
-pub fn Dictionary.get(self, phrase: Str) -> Ingredient? {
-  claim result == @ingredient_of(phrase_in(phrase))
-
-  @trie.ingredient(try @find(@tokens(phrase), phrase))
-}
-
-// Removes a phrase, and returns the ingredient that it named, or none if it wasn't there. Longer
-// phrases that begin with it stay, and so do its synonyms.
-pub fn Dictionary.remove(edit self, phrase: Str) -> Ingredient? {
-  claim result == (old self).get(phrase)
-  claim if result is none {
-    identical(self, old self)
-  } else {
-    @has_removed(old self, phrase_in(phrase))
-  }
-
-  // The phrase is gone, and no longer or shorter one goes with it.
-  claim if @get(phrase) returns found { found is none }
-  claim every other: Text {
-    if words_of(other).size != words_of(phrase).size
-        and (old self).get(other) returns before
-        and @get(other) returns now {
-      now == before
-    }
-  }
-
-  tokens = @tokens(phrase)
-  node = try @find(tokens, phrase)
-  ingredient = try @trie.ingredient(node)
-  @forget(node, tokens.size)
-
-  // A sweep takes time in proportion to the trie, so it waits until half of that may be litter.
-  @litter += tokens.sum(token => 1 + token.key.chunk_count())
-  if 2 * @litter > @trie.edge_count() + @trie.vocabulary.chunk_count() { self = @swept() }
-  ingredient
-}
-
-inline fn Dictionary.forget(edit self, node: NodeId, word_count: Size) {
-  spec phrase = (old @trie).phrase(node)
-
-  proved require @trie.has(node)
-    and @ingredient_of(phrase) is not none
-    and word_count == phrase.size()
-  claim @has_removed(old self, phrase) and @trie.has_nodes_of(old @trie)
-
-  proof trie.no_words_lead_to_root(@trie, [])
-  proof trie.nodes_are_phrases(@trie)
-  proof unfold are_marked(@trie, @commas)
-  @trie.set_ingredient(node, none)
-  @size -= 1
-  for at in 1..word_count {
-    invariant every id: NodeId {
-      every count: Int {
-        @commas.has((id, count))
-          == ((old @commas).has((id, count)) and not (id == node and count < at))
-      }
-    }
-
-    _ = @commas.swap_remove((node, at))
-  }
-
-  proof unfold are_marked(@trie, @commas)
-}
-
-fn Dictionary.swept(self) -> Dictionary {
-  claim result.trie.max_edges == @trie.max_edges
-  claim result.size == @size and every phrase: Phrase { result.agrees_on(self, phrase) }
-
-  (kept, new_ids) = @trie.swept()
-  commas = Set.of(@commas.map(((node, at)) => (new_ids[Int(node)], at)))
-
-  proof sweeping_keeps_commas(@trie, @commas, kept, commas, new_ids)
-  Dictionary { trie: kept, commas, litter: 0, size: @size }
+  entries.entries_of(@trie, @commas, label)
 }
 
 // Returns a label's ingredients and unrecognized stretches, in order. Every word is in one of them.
@@ -356,66 +145,74 @@ pub fn Dictionary.scan(self, label: Str) -> List<Piece> {
   pieces
 }
 
-// Returns a label's entries, in order. Every word is in one of them. README.md says where they
-// part, and how each gets its verdict.
-pub fn Dictionary.entries(self, label: Str) -> List<Entry> {
-  spec found = label_words(label)
+// Makes a phrase a name of an ingredient. For a synonym, add another phrase with the same number.
+// Adding a phrase again with other commas lets labels have those commas too.
+pub fn Dictionary.add(edit self, phrase: Str, ingredient: Ingredient) fails Refusal {
+  claim if fails { identical(self, old self) }
+  claim if succeeds { @has_added(old self, words_of(phrase), ingredient) }
 
-  // The entries are in order and don't overlap, so no word is in two.
-  claim entries.are_apart(result)
-  claim every entry in result { reading.is_slice(label, entry.start, entry.end) }
-  claim every word in found {
-    any entry in result { entries.has_word(entry, word) }
+  // It's refused for these reasons and no others.
+  claim (fails :no_words) == words_of(phrase).is_empty()
+  claim if (old self).ingredient_of(phrase_in(phrase)) is some(other) and other != ingredient {
+    fails :taken(other)
   }
 
-  // No entry ends between two fragments of a broken word, except at a side of "May contain".
-  claim every n in 1..found.size { entries.is_kept_whole(result, label, n) }
+  claim if fails :taken(other) {
+    other != ingredient and (old self).ingredient_of(phrase_in(phrase)) == other
+  }
 
-  // Each word of a known entry is in a name of its ingredients, or in an aside that's a note. None
-  // of those names has words both inside and outside a note.
-  claim every entry in result { entries.is_right(entry, @trie, @commas, label) }
+  claim if fails :full { (old @trie).lacks_room_for(words_of(phrase).size) }
 
-  entries.entries_of(@trie, @commas, label)
+  // `get` returns what was added, and no name that it knew is lost or changed.
+  claim if succeeds and @get(phrase) returns found { found == ingredient }
+  claim every other: Text {
+    if (old self).get(other) returns some(number) and @get(other) returns found { found == number }
+  }
+
+  if @add_if_room(phrase, ingredient) { return }
+  if @litter == 0 { fail :full }
+
+  var swept = @swept()
+  if not swept.add_if_room(phrase, ingredient) { fail :full }
+  self = swept
 }
 
-fn Dictionary.tokens(self, text: Str) -> List<Token> { words.tokens(text, @trie.vocabulary) }
+// Returns the ingredient that exactly this phrase names.
+pub fn Dictionary.get(self, phrase: Str) -> Ingredient? {
+  claim result == @ingredient_of(phrase_in(phrase))
 
-// The node that the first `word_count` words of a phrase lead to, and its hash.
-data Path { node: NodeId, hash: Hash, word_count: Size }
+  @trie.ingredient(try @find(@tokens(phrase), phrase))
+}
 
-// Follows a text's tokens as far as the trie has them.
-inline fn Dictionary.path(self, tokens: [Token], _text: Str) -> Path {
-  spec words = words_of(_text)
+// Removes a phrase, and returns the ingredient that it named, or none if it wasn't there. Longer
+// phrases that begin with it stay, and so do its synonyms.
+pub fn Dictionary.remove(edit self, phrase: Str) -> Ingredient? {
+  claim result == (old self).get(phrase)
+  claim if result is none {
+    identical(self, old self)
+  } else {
+    @has_removed(old self, phrase_in(phrase))
+  }
 
-  proved require stand_for(tokens, words, @trie.vocabulary)
-  claim result.follows(@trie, words)
-
-  matching.prefetch_path(@trie, tokens)
-  var path = Path { node: root, hash: root_hash, word_count: 0 }
-  for at, token in tokens {
-    invariant path.word_count == at and path.hash == phrase_of(words, at).hash()
-    invariant @trie.node_of(phrase_of(words, at)) == path.node
-
-    proof trie.one_more_word(words, at)
-    prove @trie.is_step(path.node, token.key, phrase_of(words, at + 1))
-    hash = edge_hash(path.hash, token.hash)
-    node = @trie.child(path.node, token.key, hash) else {
-      proof trie.dead_end(@trie, words, at + 1)
-      break
+  // The phrase is gone, and no longer or shorter one goes with it.
+  claim if @get(phrase) returns found { found is none }
+  claim every other: Text {
+    if words_of(other).size != words_of(phrase).size
+        and (old self).get(other) returns before
+        and @get(other) returns now {
+      now == before
     }
-
-    path = Path { node, hash, word_count: at + 1 }
   }
 
-  path
-}
+  tokens = @tokens(phrase)
+  node = try @find(tokens, phrase)
+  ingredient = try @trie.ingredient(node)
+  @forget(node, tokens.size)
 
-simd fn Dictionary.find(self, tokens: [Token], text: Str) -> NodeId? {
-  proved require stand_for(tokens, words_of(text), @trie.vocabulary)
-  claim result == @trie.node_of(phrase_in(text))
-
-  path = @path(tokens, text)
-  if path.word_count == tokens.size { path.node } else { none }
+  // A sweep takes time in proportion to the trie, so it waits until half of that may be litter.
+  @litter += tokens.sum(token => 1 + token.key.chunk_count())
+  if 2 * @litter > @trie.edge_count() + @trie.vocabulary.chunk_count() { self = @swept() }
+  ingredient
 }
 
 // The claims are written in these terms.
@@ -501,14 +298,4 @@ spec fn Dictionary.has_removed(self, before: Dictionary, removed: Phrase) -> Boo
     and (every count: Int { not @allows_comma(removed, count) })
     and @size == before.size - 1
     and every other: Phrase { other == removed or @agrees_on(before, other) }
-}
-
-// The path goes as far along the words as the trie does.
-spec fn Path.follows(self, within: Trie, words: [Word]) -> Bool {
-  @word_count <= words.size
-    and within.node_of(phrase_of(words, @word_count)) == @node
-    and @hash == phrase_of(words, @word_count).hash()
-    and every more in @word_count + 1..words.size + 1 {
-      within.node_of(phrase_of(words, more)) is none
-    }
 }
