@@ -24,7 +24,7 @@ pub fn entries_of(trie: Trie, commas: Commas, text: Str) -> List<Entry> {
   proved require are_marked(trie, commas)
   claim are_entries_of(result, trie, commas, text)
 
-  // The text is split into words, and those are grouped into main words and asides.
+  // The text is split into words, and those are grouped into terms: main words and asides.
   proof words_are_slices(text, 0, true)
   var tokens = words.tokens(text, trie.vocabulary)
   is_one_to_a_line = part_lines(text, edit tokens)
@@ -32,7 +32,7 @@ pub fn entries_of(trie: Trie, commas: Commas, text: Str) -> List<Entry> {
   scanner = Scanner.new(trie, commas, text, tokens, proof_only(label_words(text)))
   label = Label { scanner, terms }
 
-  // For most labels, the first draft is the answer.
+  // The first draft joins a broken word only where a name needs it. For most labels, that's all.
   first = label.draft(scanner.seams())
   if not first.seams.has(:split) { return take first.entries }
 
@@ -55,7 +55,7 @@ type Label { scanner: Scanner, terms: [Term] }
 // An entry's terms are the label's from `first` up to `end`.
 data Span { first: Size, end: Size }
 
-// The entries that one choice of seams leads to. Each of them has a span.
+// The entries that one choice of seams leads to, with each one's span and each word's piece.
 data Draft { seams: List<Seam>, by_word: List<Piece>, spans: List<Span>, entries: List<Entry> }
 
 // Scans the label, parts it into entries, and gives each its notes and its verdict.
@@ -72,21 +72,20 @@ fn Label.draft(self, take seams: List<Seam>) -> Draft {
   spans = @parted(by_word)
   var entries = List<Entry>()
   entries.reserve(spans.size)
+  spec var done = 0
   for _at, span in spans {
-    invariant every entry in entries {
-      end_of(spans[.._at]) > 0 and entry.end <= @terms[end_of(spans[.._at]) - 1].end
-    }
-
+    // The entries so far are right, and have just the terms before `done`.
+    invariant done == end_of(spans[.._at])
+    invariant every entry in entries { done > 0 and entry.end <= @terms[done - 1].end }
     invariant every entry in entries { is_right(entry, trie, commas, label) }
-    invariant every n in 0..word_count(@terms[..end_of(spans[.._at])]) {
+    invariant every n in 0..word_count(@terms[..done]) {
       any entry in entries { has_word(entry, words[n]) }
     }
 
-    invariant every n in 1..word_count(@terms[..end_of(spans[.._at])]) {
-      is_kept_whole(entries, label, n)
-    }
+    invariant every n in 1..word_count(@terms[..done]) { is_kept_whole(entries, label, n) }
 
     entries.push(@entry_of(@terms_in(span), by_word))
+    spec done = span.end
   }
 
   Draft { seams, by_word, spans, entries }
