@@ -97,7 +97,6 @@ fn Label.scan(self, seams: [Seam]) -> List<Piece> {
   claim @is_scan(result)
 
   pieces = @scanner.pieces(seams)
-  proof pieces_do_not_overlap(pieces)
   pieces_by_word(@scanner.tokens, pieces)
 }
 

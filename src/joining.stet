@@ -111,14 +111,8 @@ pub fn Scanner.seams(self) -> List<Seam> {
 
   var seams = List.filled_by(@tokens.size, n => @unjoined_seam(n)), at = 0
   while at < @tokens.size {
-    invariant are_seams(seams, @label, @tokens)
-
     name = @longest_name(at, seams)
-    for step in name {
-      invariant are_seams(seams, @label, @tokens)
-
-      seams[step.first + 1..step.end].fill(:joined)
-    }
+    for step in name { seams[step.first + 1..step.end].fill(:joined) }
 
     // No name starts inside a word, so the rest of one that's in no name stays split.
     at = name.last()?.end else at + 1
@@ -180,7 +174,6 @@ fn Scanner.add_steps(self, last: Step, seams: [Seam], edit untried: List<Step>) 
   token = @tokens.get(first) else return
   var key = token.key, word_hash = token.hash, end = first + 1
   loop {
-    invariant if are_joinable(old untried, seams) { are_joinable(untried, seams) }
     invariant every n in first + 1..end { n < seams.size and seams[n] != :apart }
 
     hash = edge_hash(last.hash, word_hash)

@@ -72,17 +72,10 @@ fn after_second_scan(terms: [Term], by_word: [Piece], number: u32) -> List<Piece
 
   var pieces = List<Piece>()
   pieces.reserve(terms[terms.size - 1].end_word - terms[0].first_word)
-  for _at, term in terms {
-    invariant are_after_second_scan(pieces, terms[.._at], by_word, number)
-
+  for term in terms {
     spec before = pieces
     for n in term.first_word..term.end_word {
       invariant pieces.size == before.size + n - term.first_word
-      invariant every i, piece in before { pieces[i] == piece }
-      invariant every i in term.first_word..n {
-        pieces[before.size + i - term.first_word].ingredient
-          == number_after(term, by_word[i], number)
-      }
 
       pieces.push(piece_after_second_scan(term, by_word[n], number))
     }

@@ -26,16 +26,6 @@ proof fn main_words_are_in_order(terms: [Term], words: [Word]) {
   if not terms.is_empty() { main_words_are_in_order(terms[..terms.size - 1], words) }
 }
 
-proof fn pieces_do_not_overlap(pieces: [Piece]) {
-  require matching.are_apart(pieces)
-  decreases pieces.size
-  claim every j, piece in pieces {
-    every i in 0..j { pieces[i].end <= piece.start }
-  }
-
-  if not pieces.is_empty() { pieces_do_not_overlap(pieces[..pieces.size - 1]) }
-}
-
 proof fn enclosed_name_counts(name: Piece, at: Int, source: Source) {
   require source.words == label_words(source.label), are_in_order(source.words)
   require are_in_a_row(source.terms, source.label)
@@ -195,12 +185,6 @@ proof fn first_scan_makes_entry(label: Label, entry: Entry, terms: [Term], by_wo
 
   row_is_consecutive(terms, source.label)
   prove every term in terms {
-    every n in term.first_word..term.end_word {
-      number_at(pieces, terms, n) == by_word[n].ingredient
-    }
-  }
-
-  prove every term in terms {
     not (is_noted(term, entry.notes) and shares_name(term, by_word))
   }
 
@@ -245,7 +229,6 @@ proof fn second_scan_makes_entry(
 
   claim entry.is_made_of(terms, label.scanner.trie, label.scanner.commas, label.scanner.label)
 
-  row_is_consecutive(terms, source.label)
   prove every at, term in terms {
     every n in term.first_word..term.end_word {
       if number_after(term, by_word[n], number) is some(found) { is_named(term, n, found, source) }
