@@ -64,31 +64,3 @@ fn Label.main_tokens(self, terms: [Term]) -> List<Token> {
 
   main
 }
-
-// Returns a piece for each of the entry's words, given the ingredient that the second scan found.
-fn after_second_scan(terms: [Term], by_word: [Piece], number: u32) -> List<Piece> {
-  proved require are_consecutive(terms)
-  claim are_after_second_scan(result, terms, by_word, number)
-
-  var pieces = List<Piece>()
-  pieces.reserve(terms[terms.size - 1].end_word - terms[0].first_word)
-  for term in terms {
-    spec before = pieces
-    for n in term.first_word..term.end_word {
-      invariant pieces.size == before.size + n - term.first_word
-
-      pieces.push(piece_after_second_scan(term, by_word[n], number))
-    }
-  }
-
-  pieces
-}
-
-// A name from the first scan still counts only if it's wholly inside an aside.
-fn piece_after_second_scan(term: Term, earlier: Piece, number: u32) -> Piece {
-  if not term.is_aside {
-    return Piece { start: term.start, end: term.end, ingredient: number }
-  }
-
-  if is_inside(earlier, term) { earlier } else { Piece { ..earlier, ingredient: none } }
-}

@@ -11,18 +11,17 @@ fn Label.entry_of(self, terms: [Term], by_word: [Piece]) -> Entry {
 
   if terms.any(term => not term.is_aside and by_word[term.first_word].ingredient is none) {
     number = @second_scan(terms)?.number else return unknown_entry(terms)
-    pieces = after_second_scan(terms, by_word, number)
-    entry = known_entry(terms, pieces)
-    proof second_scan_makes_entry(self, entry, terms, by_word, number, pieces)
-    return entry
+    tally = second_scan_tally(terms, by_word, number)
+    proof second_scan_is_true(self, tally, terms, by_word, number)
+    return @known_entry(terms, tally)
   }
 
   // The text can't say whether "Lanolin (alcohol free)" names Lanolin Alcohol.
   if terms.any(term => is_note_with_part_of_name(term, by_word)) { return unknown_entry(terms) }
 
-  entry = known_entry(terms, by_word[terms[0].first_word..terms[terms.size - 1].end_word])
-  proof first_scan_makes_entry(self, entry, terms, by_word)
-  entry
+  tally = first_scan_tally(terms, by_word)
+  proof first_scan_is_true(self, tally, terms, by_word)
+  @known_entry(terms, tally)
 }
 
 inline fn unknown_entry(terms: [Term]) -> Entry {
@@ -35,60 +34,110 @@ inline fn unknown_entry(terms: [Term]) -> Entry {
   }
 }
 
-// `pieces` has one for each of the entry's words, from whichever scan counts for that word.
-inline fn known_entry(terms: [Term], pieces: [Piece]) -> Entry {
-  proved require are_consecutive(terms)
-  claim result.comes_from(terms, pieces)
+inline fn Label.known_entry(self, terms: [Term], take tally: Tally) -> Entry {
+  spec source = Source.of(terms, (old tally).notes, @scanner.trie, @scanner.commas, @scanner.label)
 
-  Entry { ..unknown_entry(terms), verdict: verdict_of(pieces), notes: notes_of(terms, pieces) }
+  proved require tally.is_true(terms, source) and any term in terms { not term.is_aside }
+  claim result.is_made_of(terms, @scanner.trie, @scanner.commas, @scanner.label)
+
+  verdict = tally.verdict()
+  proof verdict_names_words(tally, verdict.numbers(), terms, source)
+  Entry { ..unknown_entry(terms), verdict, notes: take tally.notes }
 }
 
-fn verdict_of(pieces: [Piece]) -> Verdict {
-  claim is_verdict_of(result, pieces)
-
-  named = pieces.first_where(piece => piece.ingredient is not none)
-  first = named?.ingredient else panic("a known entry has a name")
-  if pieces.all(piece => piece.ingredient is none or piece.ingredient == first) {
-    :one(first)
-  } else {
-    :mixed(Set.of(pieces.filter_map(piece => piece.ingredient)).keys())
-  }
-}
-
-fn notes_of(terms: [Term], pieces: [Piece]) -> List<Note> {
-  proved require are_consecutive(terms)
-  claim are_notes_of(result, terms, pieces)
-
-  var notes = List<Note>()
-  for _at, term in terms {
-    invariant are_asides(notes, terms)
-    invariant every j, other in terms {
-      is_noted(other, notes) == (j < _at and other.is_aside and lacks_name(other, terms, pieces))
-    }
-
-    first = terms[0].first_word
-    if is_note(term, pieces[term.first_word - first..term.end_word - first]) {
-      notes.push(Note { start: term.start, end: term.end })
-    }
-  }
-
-  notes
-}
-
-// A note is an aside that has a word in no name. `pieces` has one for each of the term's words.
-fn is_note(term: Term, pieces: [Piece]) -> Bool {
-  term.is_aside and pieces.any(piece => piece.ingredient is none)
-}
-
-// Whether the term is a note, and a name of the first scan has words both inside and outside it.
+// Whether the term is an aside with a word in no name, and a name has words both inside and outside
+// it.
 fn is_note_with_part_of_name(term: Term, by_word: [Piece]) -> Bool {
   if not term.is_aside { return false }
 
   pieces = by_word[term.first_word..term.end_word]
-  is_note(term, pieces)
+  pieces.any(piece => piece.ingredient is none)
     and pieces.any(piece => piece.ingredient is not none and not is_inside(piece, term))
 }
 
 fn is_inside(piece: Piece, term: Term) -> Bool {
   term.start <= piece.start and piece.end <= term.end
+}
+
+inline fn first_scan_tally(terms: [Term], by_word: [Piece]) -> Tally {
+  proved require are_consecutive(terms)
+  claim result.has_counted(terms, by_word, none, word_count(terms))
+
+  var tally = Tally {}
+  for _at, term in terms {
+    invariant tally.has_counted(terms, by_word, none, word_count(terms[.._at]))
+
+    for n in term.first_word..term.end_word {
+      invariant tally.has_counted(terms, by_word, none, n)
+
+      tally.add_word(term, by_word[n].ingredient)
+    }
+  }
+
+  tally
+}
+
+// The main words name the ingredient that the second scan found. A name from the first scan still
+// counts only if it's wholly inside an aside.
+fn second_scan_tally(terms: [Term], by_word: [Piece], number: u32) -> Tally {
+  proved require are_consecutive(terms)
+  claim result.has_counted(terms, by_word, number, word_count(terms))
+
+  var tally = Tally {}
+  for _at, term in terms {
+    invariant tally.has_counted(terms, by_word, number, word_count(terms[.._at]))
+
+    for n in term.first_word..term.end_word {
+      invariant tally.has_counted(terms, by_word, number, n)
+
+      enclosed = if is_inside(by_word[n], term) { by_word[n].ingredient } else { none }
+      tally.add_word(term, if term.is_aside { enclosed } else { number })
+    }
+  }
+
+  tally
+}
+
+// The ingredients and notes of an entry's words so far. Most entries have one ingredient, so
+// `mixed` stays empty until a second comes. It then has them all in label order, perhaps with
+// repeats.
+type Tally { first: u32? = none, mixed: List<u32> = [], notes: List<Note> = [] }
+  claim @mixed.is_empty() or (@first == @mixed[0] and @mixed.size >= 2 and @mixed[1] != @mixed[0])
+
+// Counts one of a term's words. If it's in no name, the term is a note.
+inline fn Tally.add_word(edit self, term: Term, ingredient: u32?) {
+  claim every number: u32 {
+    @has(number) == ((old self).has(number) or ingredient == number)
+  }
+
+  claim every note: Note {
+    @notes.has(note)
+      == ((old @notes).has(note)
+        or (ingredient is none and note == Note { start: term.start, end: term.end }))
+  }
+
+  if ingredient is some(number) {
+    @add_number(number)
+  } else if @notes.last() != Note { start: term.start, end: term.end } {
+    @notes.push(Note { start: term.start, end: term.end })
+  }
+}
+
+inline fn Tally.add_number(edit self, number: u32) {
+  first = @first else number
+  @first = first
+  if number == first { return }
+  if @mixed.is_empty() { @mixed.push(first) }
+  @mixed.push(number)
+}
+
+inline fn Tally.verdict(self) -> Verdict {
+  claim result is not :unknown
+    and every number: u32 { result.numbers().has(number) == @has(number) }
+  claim if result is :mixed(all) {
+    any number in all { number != all[0] }
+  }
+
+  first = @first else panic("a known entry has a name")
+  if @mixed.is_empty() { :one(first) } else { :mixed(Set.of(@mixed).keys()) }
 }
